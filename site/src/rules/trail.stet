@@ -1,0 +1,109 @@
+// A trail is a chain of legs from the trailhead, with shortcuts between some of its landmarks.
+import json { Json }
+import ./ground { Ground }
+import ./group { Name }
+
+// Landmarks are numbered along the trail. The trailhead is 0, and `legs[n]` leads from n to n + 1.
+pub type Landmark = Size
+
+// Every other landmark has the id of the leg that leads to it.
+pub const trailhead_id = 0
+
+pub type Minutes = Int where 0 <= it <= 240, "Enter 0 to 240 minutes."
+pub type Note = Text where not it.is_blank(), "Say what the helpers should do."
+pub data HelperSpot { note: Note, minutes: Minutes }
+
+// `stop_minutes` is a stop that's planned at the landmark on the way out, such as lunch.
+pub data Leg {
+  key id: Int,
+  landmark: Name,
+  ground: Ground,
+  stop_minutes: Minutes = 0,
+  helper_spot: HelperSpot? = none,
+}
+
+// A shortcut names its ends by id, so that it stays with them when legs are put in a new order.
+pub data Shortcut {
+  key id: Int,
+  name: Name,
+  from_id: Int,
+  to_id: Int,
+  ground: Ground,
+  is_closed: Bool = false,
+}
+
+pub data Trail { legs: List<Leg> = [], shortcuts: List<Shortcut> = [] }
+pub Trail is Json
+
+// A leg or a shortcut, by its index in the trail. Shortcuts are only taken homeward.
+pub type Way = out(leg: Size) | back(leg: Size) | shortcut(index: Size)
+pub Way is Json
+
+// A way as the group meets it, with its slope in their direction of travel.
+pub data Passage {
+  way: Way,
+  from: Landmark,
+  to: Landmark,
+  ground: Ground,
+  helper_spot: HelperSpot? = none,
+}
+
+pub fn Trail.name_of(self, landmark: Landmark) -> Text {
+  if landmark == 0 { "Trailhead" } else { @legs[landmark - 1].landmark }
+}
+
+pub fn Trail.landmark_with(self, id: Int) -> Landmark? {
+  if id == trailhead_id { return 0 }
+  (try @legs.find_where(leg => leg.id == id)) + 1
+}
+
+pub fn Trail.leg_out(self, index: Size) -> Passage {
+  leg = @legs[index]
+  Passage {
+    way: :out(index),
+    from: index,
+    to: index + 1,
+    ground: leg.ground,
+    helper_spot: leg.helper_spot,
+  }
+}
+
+pub fn Trail.leg_back(self, index: Size) -> Passage {
+  claim result.ground.slope == -@legs[index].ground.slope
+
+  leg = @legs[index]
+  Passage {
+    way: :back(index),
+    from: index + 1,
+    to: index,
+    ground: leg.ground.reversed(),
+    helper_spot: leg.helper_spot,
+  }
+}
+
+// Returns a shortcut in its homeward direction, whichever way round it was entered. It's none
+// unless it joins two different landmarks.
+pub fn Trail.shortcut_home(self, index: Size) -> Passage? {
+  shortcut = try @shortcuts.get(index)
+  from = try @landmark_with(shortcut.from_id)
+  to = try @landmark_with(shortcut.to_id)
+  if from == to { return none }
+
+  ground = if to < from { shortcut.ground } else { shortcut.ground.reversed() }
+  Passage { way: :shortcut(index), from: max(from, to), to: min(from, to), ground }
+}
+
+pub fn Trail.passage(self, way: Way) -> Passage? {
+  match way {
+    :out(index) if index < @legs.size => @leg_out(index)
+    :back(index) if index < @legs.size => @leg_back(index)
+    :shortcut(index) => @shortcut_home(index)
+    else => none
+  }
+}
+
+// A shortcut can't outlast either of its ends.
+pub fn Trail.remove_leg(edit self, id: Int) {
+  @legs.retain(leg => leg.id != id)
+  @shortcuts.retain(shortcut => shortcut.from_id != id and shortcut.to_id != id)
+}
