@@ -1,7 +1,9 @@
 // People and ground with round numbers, so that the tests' answers can be worked out by hand.
 import ./ground { Ground, Length, Slope, Surface }
 import ./group { Equipment, Member, RestInterval, RestLength, Speed }
+import ./pace { Pace }
 import ./trail { Leg, Shortcut, Trail }
+import ./trips { Situation }
 
 pub fn stretch(length: Length, slope: Slope = 0, surface: Surface = :paved) -> Ground {
   Ground { length, slope, surface, width: 60 }
@@ -34,4 +36,16 @@ pub fn trail_of(grounds: [Ground], shortcuts: List<Shortcut> = []) -> Trail {
 
 pub fn cutoff(from_id: Int, to_id: Int, ground: Ground) -> Shortcut {
   Shortcut { id: 100 * from_id + to_id, name: "Cutoff", from_id, to_id, ground }
+}
+
+// It's time 0 at the foot of three legs that each take 45 minutes up and 31.8 down, for one walker
+// who rests 10 minutes in every hour.
+pub fn climb(deadline_minutes: Int, margin_minutes: Size = 0) -> Situation {
+  Situation {
+    trail: trail_of(List.filled(3, stretch(1, slope: 10))),
+    pace: Pace { members: [person(:on_foot, 2, rest_minutes: 10, rest_every: 60)] },
+    now: 0,
+    deadline: deadline_minutes * 60,
+    margin: margin_minutes * 60,
+  }
 }

@@ -1,17 +1,11 @@
 // A timetable that's built a step at a time, and puts in each rest as it falls due.
 import ./group { Member }
-import ./trail { Landmark, Passage }
+import ./trail { Landmark }
 
 // Whenever the group halts, anyone who's this close to needing a rest takes it, to save a halt.
 const nearly_due = 5 * 60
 
-pub type Activity =
-  | move
-  | stand
-  | rest(names: List<Text>)
-  | stop(Landmark)
-  | set_off(Passage)
-  | arrive(Landmark)
+pub type Activity = move | stand | rest(names: List<Text>) | stop(Landmark) | arrive(Landmark)
 
 pub data Step { activity: Activity, seconds: Size = 0 }
 

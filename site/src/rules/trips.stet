@@ -1,0 +1,125 @@
+// The rest of the day, from where the group is now to the trailhead, for each place to turn.
+import ./pace { Pace }
+import ./routes { way_home }
+import ./schedule { Schedule, Step }
+import ./trail { Landmark, Passage, Trail }
+
+pub type Percent = Int where 0 <= it <= 100
+
+// Nothing locates the group between landmarks, so these are judged by their time on the move.
+pub data Underway { passage: Passage, seconds_left: Size, percent_done: Percent }
+
+// All that a forecast goes by. Times are in seconds, and `landmark` is the last one reached.
+pub data Situation {
+  trail: Trail,
+  pace: Pace,
+  now: Int,
+  deadline: Int,
+  margin: Size,
+  landmark: Landmark = 0,
+  stop_left: Size = 0,
+  underway: Underway? = none,
+  is_homeward: Bool = false,
+  past: List<Step> = [],
+} where landmark <= trail.legs.size
+
+// A passage with its time on the move, and the stop that follows it.
+pub data Stage { passage: Passage, seconds: Size, stop: Size = 0 }
+
+pub data Trip { stages: List<Stage>, schedule: Schedule, back_at: Int }
+
+// A trip is timed from now, for the whole group, and as tired as they really are.
+pub spec fn Situation.is_timed_fairly(self, trip: Trip) -> Bool {
+  trip.back_at == @now + trip.schedule.ahead().sum(step => Int(step.seconds))
+    and trip.schedule.members == @pace.members
+    and trip.schedule.past() == @past
+    and trip.schedule.moving_seconds() == trip.stages.sum(stage => Int(stage.seconds))
+    and trip.schedule.stop_seconds() >= trip.stages.sum(stage => Int(stage.stop))
+}
+
+fn add_stage(edit schedule: Schedule, stage: Stage) {
+  claim schedule.members == old schedule.members and schedule.past() == old schedule.past()
+  claim schedule.moving_seconds() == old schedule.moving_seconds() + stage.seconds
+  claim schedule.stop_seconds() == old schedule.stop_seconds() + stage.stop
+
+  schedule.travel(stage.seconds)
+  schedule.note(Step { activity: :arrive(stage.passage.to) })
+  schedule.note(Step { activity: :stop(stage.passage.to), seconds: stage.stop })
+}
+
+fn Situation.timed(self, wait: Size, stages: List<Stage>) -> Trip {
+  claim result.stages == stages and @is_timed_fairly(result)
+  claim result.schedule.stop_seconds() == wait + stages.sum(stage => Int(stage.stop))
+
+  var schedule = Schedule.after(@pace.members, @past)
+  if wait > 0 {
+    schedule.note(Step { activity: :stop(@landmark), seconds: wait })
+  }
+
+  for i, stage in stages {
+    invariant schedule.members == @pace.members and schedule.past() == @past
+    invariant schedule.moving_seconds() == stages[..i].sum(done => Int(done.seconds))
+    invariant schedule.stop_seconds() == wait + stages[..i].sum(done => Int(done.stop))
+
+    add_stage(edit schedule, stage)
+  }
+
+  Trip { stages, back_at: @now + schedule.seconds(), schedule }
+}
+
+// A passage that's under way only takes the time that's left of it.
+fn Situation.seconds_over(self, passage: Passage) -> Size {
+  if @underway is some(current) and current.passage.way == passage.way {
+    current.seconds_left
+  } else {
+    @pace.seconds(passage)
+  }
+}
+
+pub fn Situation.stage_out(self, leg: Size) -> Stage {
+  passage = @trail.leg_out(leg)
+  Stage { passage, seconds: @seconds_over(passage), stop: @trail.legs[leg].stop_minutes * 60 }
+}
+
+pub fn Situation.stages_home(self, from: Landmark) -> List<Stage> {
+  way_home(@trail, @pace, from).map(passage => Stage { passage, seconds: @pace.seconds(passage) })
+}
+
+// Returns the trip that goes on as far as `turn`, and then home.
+pub fn Situation.trip_to(self, turn: Landmark) -> Trip {
+  require @landmark < turn <= @trail.legs.size
+  claim @is_timed_fairly(result)
+
+  outward = List.filled_by(turn - @landmark, i => @stage_out(@landmark + i))
+  @timed(@stop_left, outward + @stages_home(turn))
+}
+
+// Returns the trip that waits, and then goes straight home. Partway out along a leg, that begins by
+// going back over the part that's done.
+pub fn Situation.trip_home(self, wait: Size = 0) -> Trip {
+  claim @is_timed_fairly(result)
+
+  current = @underway else return @timed(wait, @stages_home(@landmark))
+  first = if current.passage.way is :out(leg) {
+    passage = @trail.leg_back(leg)
+    Stage { passage, seconds: (@pace.seconds(passage) * current.percent_done).ceil_div(100) }
+  } else {
+    Stage { passage: current.passage, seconds: current.seconds_left }
+  }
+
+  @timed(wait, [first] + @stages_home(first.passage.to))
+}
+
+// Returns how long it is until the trip first reaches a landmark.
+pub fn Trip.seconds_to(self, landmark: Landmark) -> Int {
+  steps = @schedule.ahead()
+  arrival =
+    steps.find_where(step => step.activity == :arrive(landmark)) else panic("it's not on this trip")
+  steps[..arrival].sum(step => Int(step.seconds))
+}
+
+pub fn Trip.moving_seconds(self) -> Int { @stages.sum(stage => Int(stage.seconds)) }
+
+pub fn Trip.stop_seconds(self) -> Int { @schedule.ahead().sum(step => step.stop_seconds()) }
+
+pub fn Trip.rest_seconds(self) -> Int { @schedule.seconds() - @moving_seconds() - @stop_seconds() }

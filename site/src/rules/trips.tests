@@ -1,0 +1,40 @@
+import ./examples { climb }
+
+test "a trip has the climb, the descent and the rests on both" {
+  trip = climb(600).trip_to(2)
+  expect trip.stages.map(stage => stage.seconds) == [2700, 2700, 1908, 1908]
+  expect trip.rest_seconds() == 2 * 600
+  expect trip.seconds_to(2) == 2700 + 600 + 2700
+  expect trip.back_at == 10_416
+}
+
+test "a planned stop is made on the way out alone, and a long one serves as a rest" {
+  var situation = climb(600)
+  situation.trail.legs[0].stop_minutes = 15
+  trip = situation.trip_to(2)
+  expect (trip.stop_seconds(), trip.rest_seconds()) == (900, 600)
+}
+
+test "partway up a leg, going on takes what's left and turning back takes what's done" {
+  var situation = climb(600)
+  situation.underway = Underway {
+    passage: situation.trail.leg_out(0),
+    seconds_left: 2025,
+    percent_done: 25,
+  }
+
+  expect situation.trip_to(1).stages.map(stage => stage.seconds) == [2025, 1908]
+  expect situation.trip_home().back_at == 477
+}
+
+test "a group that's on the move isn't halted for a rest until it's due" {
+  var situation = climb(600)
+  situation.past = [Step { activity: :move, seconds: 58 * 60 }]
+  situation.underway = Underway {
+    passage: situation.trail.leg_out(0),
+    seconds_left: 100,
+    percent_done: 95,
+  }
+
+  expect situation.trip_to(1).seconds_to(1) == 100
+}
