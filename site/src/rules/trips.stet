@@ -1,6 +1,6 @@
 // The rest of the day, from where the group is now to the trailhead, for each place to turn.
 import ./pace { Pace }
-import ./routes { way_home }
+import ./routes { is_fit_way_back, leads, way_home }
 import ./schedule { Schedule, Step }
 import ./trail { Landmark, Passage, Trail }
 
@@ -76,19 +76,31 @@ fn Situation.seconds_over(self, passage: Passage) -> Size {
   }
 }
 
-pub fn Situation.stage_out(self, leg: Size) -> Stage {
+fn Situation.stage_out(self, leg: Size) -> Stage {
   passage = @trail.leg_out(leg)
   Stage { passage, seconds: @seconds_over(passage), stop: @trail.legs[leg].stop_minutes * 60 }
 }
 
-pub fn Situation.stages_home(self, from: Landmark) -> List<Stage> {
+// The stages lead to the trailhead, by ways that the group can use, and each has its full time.
+spec fn Situation.is_whole_way_home(self, stages: [Stage], from: Int) -> Bool {
+  leads(stages.map(stage => stage.passage), from, 0) and every stage in stages {
+    is_fit_way_back(@trail, @pace.members, stage.passage)
+      and stage.seconds == @pace.seconds(stage.passage)
+  }
+}
+
+fn Situation.stages_home(self, from: Landmark) -> List<Stage> {
+  claim @is_whole_way_home(result, from)
+
   way_home(@trail, @pace, from).map(passage => Stage { passage, seconds: @pace.seconds(passage) })
 }
 
 // Returns the trip that goes on as far as `turn`, and then home.
 pub fn Situation.trip_to(self, turn: Landmark) -> Trip {
   require @landmark < turn <= @trail.legs.size
-  claim @is_timed_fairly(result)
+  claim @is_timed_fairly(result) and result.stages.size > turn - @landmark
+  claim every leg in @landmark..turn { result.stages[leg - @landmark] == @stage_out(leg) }
+  claim @is_whole_way_home(result.stages[turn - @landmark..], turn)
 
   outward = List.filled_by(turn - @landmark, i => @stage_out(@landmark + i))
   @timed(@stop_left, outward + @stages_home(turn))
@@ -98,6 +110,11 @@ pub fn Situation.trip_to(self, turn: Landmark) -> Trip {
 // going back over the part that's done.
 pub fn Situation.trip_home(self, wait: Size = 0) -> Trip {
   claim @is_timed_fairly(result)
+  claim if @underway is none {
+    @is_whole_way_home(result.stages, @landmark)
+  } else {
+    result.stages.size > 0 and @is_whole_way_home(result.stages[1..], result.stages[0].passage.to)
+  }
 
   current = @underway else return @timed(wait, @stages_home(@landmark))
   first = if current.passage.way is :out(leg) {
