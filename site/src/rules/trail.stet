@@ -107,3 +107,8 @@ pub fn Trail.remove_leg(edit self, id: Int) {
   @legs.retain(leg => leg.id != id)
   @shortcuts.retain(shortcut => shortcut.from_id != id and shortcut.to_id != id)
 }
+
+pub fn Trail.shortcut_name(self, way: Way) -> Text? {
+  :shortcut(index) = way else return none
+  @shortcuts[index].name
+}

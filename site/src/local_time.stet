@@ -1,0 +1,20 @@
+// The rules count time in seconds since 1970. This puts that on the device's own clock face.
+import locale
+import time { TimeOfDay }
+
+pub fn seconds_now() -> Int { Clock.now().ms() / 1000 }
+
+fn moment(seconds: Int) -> Moment {
+  Moment.checked_from_ms(seconds * 1000) else panic("the time is out of range")
+}
+
+// Returns when the clock shows `of_day`, on the same local day as `seconds`.
+pub fn on_day_of(seconds: Int, of_day: TimeOfDay) -> Int {
+  day = locale.local_date(moment(seconds)) else panic("the day is out of range")
+  (locale.moment_at(day, of_day) else panic("the time is out of range")).ms() / 1000
+}
+
+pub fn clock_time(seconds: Int) -> Text { locale.moment_time(moment(seconds)) }
+
+// An estimate is rounded up, so that it never looks better than it is.
+pub fn estimated_time(seconds: Int) -> Text { clock_time(seconds.ceil_div(60) * 60) }

@@ -1,0 +1,49 @@
+// What the page tests share.
+import json
+import test_tabs { BrowserTab, css, open_blank_tab }
+import time { TimeOfDay }
+import ./rules/examples { cutoff, person, stretch, trail_of }
+import ./rules/group { Member }
+import ./rules/plan { Plan }
+
+// Three paved miles that climb at 4%, from 8:00 to noon with a margin of 20 minutes. Going up,
+// Hal's handcycle is slowest, at 40 minutes a mile. Coming down it's Wen on foot, at 24. Hal rests
+// for 10 minutes after each 60 on the move.
+pub fn simple_plan() -> Plan {
+  var trail = trail_of(List.filled(3, stretch(1, slope: 4)))
+  for i, name in ["Pond", "Hut", "Peak"] { trail.legs[i].landmark = name }
+  Plan {
+    title: "Test Hill",
+    trail,
+    members: [
+      Member { ..person(:handcycle, 3, rest_minutes: 10, rest_every: 60), name: "Hal" },
+      Member { ..person(:on_foot, 2.4), name: "Wen" },
+    ],
+    start: TimeOfDay { hour: 8, minute: 0, second: 0, ms: 0 },
+  }
+}
+
+// The same, with a level mile from the Hut to the trailhead, which takes Wen 25 minutes.
+pub fn plan_with_shortcut() -> Plan {
+  var plan = simple_plan()
+  plan.trail.shortcuts = [cutoff(2, 0, stretch(1))]
+  plan
+}
+
+pub fn open_with(plan: Plan) -> BrowserTab {
+  tab = open_blank_tab()
+  tab.set_time_zone("America/Denver")
+  tab.visit("/")
+  tab.store(:unsent, "turnaround", `{"plan":` + json.encode(plan) + "}")
+  tab
+}
+
+// Returns the text of each match, with a plain space before AM and PM.
+pub fn shown(tab: BrowserTab, selector: Str) -> List<Text> {
+  tab.texts(css(selector)).map(text => text.replace("\u{202f}", " "))
+}
+
+pub fn enter(tab: BrowserTab, field: Str, text: Str) {
+  tab.type(field, text)
+  tab.press("enter")
+}

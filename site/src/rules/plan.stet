@@ -1,0 +1,18 @@
+// All that the leader enters before the hike.
+import json { Json }
+import time { TimeOfDay }
+import ./group { Member }
+import ./trail { Minutes, Trail }
+
+pub data Plan {
+  title: Text = "",
+  trail: Trail = Trail {},
+  members: List<Member> = [],
+  start: TimeOfDay = TimeOfDay { hour: 7, minute: 30, second: 0, ms: 0 },
+  deadline: TimeOfDay = TimeOfDay { hour: 12, minute: 0, second: 0, ms: 0 },
+  margin_minutes: Minutes = 20,
+}
+
+pub Plan is Json
+
+pub fn Plan.is_ready(self) -> Bool { not @members.is_empty() and not @trail.legs.is_empty() }
