@@ -18,7 +18,10 @@
 
 body { background: var(--paper) }
 
-.page { max-width: 74rem; margin-inline: auto; padding: 0 1.25rem 3rem; overflow-wrap: anywhere }
+h2 { font-family: var(--font-heading); font-weight: 700 }
+h2, h3, p { margin: 0 }
+
+.page { max-width: 74rem; margin-inline: auto; padding: 0 1.25rem 3rem; overflow-wrap: break-word }
 
 .masthead { display: flex; flex-wrap: wrap; align-items: center; gap: .75rem; padding-block: 1rem }
 .masthead > svg { width: 2.75rem; height: 2.75rem; padding: .55rem; border-radius: 50%; background: var(--go); color: #fff }
@@ -38,7 +41,7 @@ body { background: var(--paper) }
   border-radius: 16px;
   background: var(--panel);
 }
-.panel h2 { font-size: 1.3rem }
+.panel h2 { font-size: 1.4rem }
 
 .fields { display: grid; grid-template-columns: repeat(auto-fit, minmax(8.5rem, 1fr)); gap: .75rem 1rem; align-items: start }
 
@@ -62,3 +65,11 @@ body { background: var(--paper) }
   .page { padding-inline: .75rem }
   .panel { padding: 1rem }
 }
+
+[data-surface=paved] { --surface: #8d99a8 }
+[data-surface=boardwalk] { --surface: #e9a15b }
+[data-surface=dirt] { --surface: #b9653c }
+[data-surface=gravel] { --surface: #d8d2bf }
+[data-surface=rocky] { --surface: #ab8fd0 }
+[data-surface=sand] { --surface: #efd962 }
+.swatch { display: inline-block; flex: none; width: 1.25rem; height: .45rem; border-radius: 1rem; background: var(--surface) }

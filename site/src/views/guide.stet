@@ -4,6 +4,7 @@ import ../rules/trips { Situation }
 import ../state
 import ./budget { Budget }
 import ./landmarks { Landmarks }
+import ./profile { Profile }
 import ./verdict { Preview }
 
 pub view Guide() {
@@ -16,6 +17,7 @@ view Outlook(situation: Situation) {
   <div class="guide">
     <section class="hero">
       <Preview situation={situation} forecast={@forecast}/>
+      <Profile situation={situation} forecast={@forecast}/>
     </section>
     <div class="pile">
       <Budget situation={situation} trip={@forecast.trip}/>

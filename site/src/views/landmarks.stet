@@ -42,7 +42,8 @@ pub view Landmarks(situation: Situation, forecast: Forecast) {
     data_table.column("back", "Back at", sortable: false, cell_class: "wrap"),
     data_table.column("spare", "With margin", sortable: false, cell_class: "card-top"),
   ]
-  live table = data_table.table(@rows, row => "{row.number}", @columns, is_paged: false)
+  live one_page = data_table.Query { page_size: max(@rows.size, 1) }
+  live table = data_table.table(@rows, row => "{row.number}", @columns, @one_page)
 
   <section class="panel landmarks">
     <h2>"Where you could turn"</h2>
