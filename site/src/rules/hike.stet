@@ -1,0 +1,76 @@
+// A hike is the log of what the leader has ticked off. All else is worked out from that, so undoing
+// a tick is just dropping the last entry.
+import json { Json }
+import ./learning { Sample }
+import ./schedule { Step }
+import ./trail { Landmark, Way }
+import ./trips { Percent }
+
+// An arrival keeps its sample, so that later changes to the plan don't rewrite what was learned.
+pub type Event =
+  | set_off(Way)
+  | pause
+  | resume
+  | turn_round(percent_done: Percent)
+  | arrive(landmark: Landmark, sample: Sample?)
+
+pub data Entry { at: Int, event: Event }
+pub data Hike { started: Int, entries: List<Entry> = [] }
+pub Hike is Json
+
+// Where the log leaves the group. `landmark` is the last one reached, and `moved` is their time on
+// the move since then. `share` is less than 100 if they've turned round partway along a leg.
+pub data Progress {
+  landmark: Landmark = 0,
+  way: Way? = none,
+  share: Percent = 100,
+  moved: Int = 0,
+  is_moving: Bool = false,
+  is_homeward: Bool = false,
+  samples: List<Sample> = [],
+  steps: List<Step> = [],
+}
+
+pub fn Progress.is_finished(self) -> Bool { @is_homeward and @way is none and @landmark == 0 }
+
+fn Progress.pass(edit self, seconds: Size) {
+  @steps.push(Step { activity: if @is_moving { :move } else { :stand }, seconds })
+  if @is_moving { @moved += seconds }
+}
+
+fn Progress.begin(edit self, way: Way, share: Percent) {
+  (@way, @share, @moved, @is_moving) = (way, share, 0, true)
+  @is_homeward = way is not :out(_)
+}
+
+fn Progress.apply(edit self, event: Event) {
+  match event {
+    :set_off(way) => @begin(way, 100)
+    :pause => @is_moving = false
+    :resume => @is_moving = true
+    :turn_round(percent_done) => @begin(:back(@landmark), percent_done)
+    :arrive(landmark, sample) => {
+      (@landmark, @way, @moved, @is_moving) = (landmark, none, 0, false)
+      if sample is some(timed) { @samples.push(timed) }
+    }
+  }
+}
+
+pub fn Hike.last_tick(self) -> Int { @entries.last()?.at else @started }
+
+// The log stays in order even if the device's clock is set back.
+pub fn Hike.record(edit self, event: Event, now: Int) {
+  @entries.push(Entry { at: max(now, @last_tick()), event })
+}
+
+pub fn Hike.progress(self, now: Int) -> Progress {
+  var progress = Progress {}, time = @started
+  for entry in @entries {
+    progress.pass(max(entry.at - time, 0))
+    progress.apply(entry.event)
+    time = entry.at
+  }
+
+  progress.pass(max(now - time, 0))
+  progress
+}

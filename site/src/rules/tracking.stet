@@ -1,0 +1,76 @@
+// Turns the plan and the hike so far into the situation that a forecast goes by.
+import ./hike { Event, Progress }
+import ./learning { Sample }
+import ./pace { Pace }
+import ./plan { Plan }
+import ./trail { Passage, Trail }
+import ./trips { Situation, Underway }
+
+fn sample_so_far(pace: Pace, passage: Passage, progress: Progress) -> Sample? {
+  // Nobody knows just how long a part of a leg is, so it says nothing about the pace.
+  if progress.share < 100 { return none }
+  Sample {
+    surface: passage.ground.surface,
+    planned: pace.planned_seconds(passage),
+    actual: progress.moved,
+  }
+}
+
+pub fn arrival(pace: Pace, passage: Passage, progress: Progress) -> Event {
+  :arrive(passage.to, sample_so_far(pace, passage, progress))
+}
+
+// A leg that's overdue is already known to be slow, so the forecast doesn't wait for its tick.
+fn revised_pace(pace: Pace, passage: Passage, progress: Progress) -> Pace {
+  if progress.moved <= pace.seconds(passage) { return pace }
+  sample = sample_so_far(pace, passage, progress) else return pace
+  Pace { ..pace, samples: pace.samples + [sample] }
+}
+
+// Until its end is ticked off, at least a tenth of a passage is taken to be left.
+fn underway(pace: Pace, passage: Passage, progress: Progress) -> Underway {
+  expected = max((pace.seconds(passage) * progress.share).ceil_div(100), 1)
+  Underway {
+    passage,
+    seconds_left: max(expected - progress.moved, expected.ceil_div(10)),
+    percent_done: min(
+      100 - progress.share + (progress.moved * progress.share).ceil_div(expected),
+      100,
+    ),
+  }
+}
+
+fn stop_left(trail: Trail, progress: Progress) -> Size {
+  if progress.is_homeward or progress.landmark == 0 { return 0 }
+  stayed = progress.steps.last()?.seconds else 0
+  max(trail.legs[progress.landmark - 1].stop_minutes * 60 - stayed, 0)
+}
+
+// It's none if the plan has no people or no legs, or if the log is of some other trail.
+pub fn situation(plan: Plan, progress: Progress, now: Int, deadline: Int) -> Situation? {
+  claim if result is some(found) {
+    found.trail == plan.trail
+      and found.pace.members == plan.members
+      and found.past == progress.steps
+      and found.now == now
+      and found.deadline == deadline
+      and found.margin == plan.margin_minutes * 60
+  }
+
+  if not plan.is_ready() or progress.landmark > plan.trail.legs.size { return none }
+  halted = Situation {
+    trail: plan.trail,
+    pace: Pace { members: plan.members, samples: progress.samples },
+    now,
+    deadline,
+    margin: plan.margin_minutes * 60,
+    landmark: progress.landmark,
+    is_homeward: progress.is_homeward,
+    past: progress.steps,
+  }
+
+  way = progress.way else return Situation { ..halted, stop_left: stop_left(plan.trail, progress) }
+  passage = try plan.trail.passage(way)
+  pace = revised_pace(halted.pace, passage, progress)
+  Situation { ..halted, pace, underway: underway(pace, passage, progress) }
+}
