@@ -1,4 +1,5 @@
 import icons { Icon }
+import widgets/dialog
 import ./state
 import ./views/guide { Guide }
 
@@ -9,5 +10,6 @@ view Page() {
       <hgroup><h1>"Turnaround Guide"</h1><p>{state.plan.title}</p></hgroup>
     </header>
     <main><Guide/></main>
+    <dialog.ConfirmDialog/>
   </div>
 }

@@ -12,7 +12,7 @@ test "each landmark has its arrival, its return and its spare time" {
   expect shown(tab, ".advice > *") == [
     "If you leave at 8:00 AM",
     "Hut is within reach",
-    "You’d be there at 9:30 AM, and back at 10:28 AM.",
+    "Back at 10:28 AM, with 1 h 12 min to spare.",
   ]
   expect shown(tab, ".landmarks strong") == ["Pond", "Hut", "Peak"]
   expect shown(tab, ".landmarks .slowest") == ["Hal", "Hal", "Hal"]
@@ -34,7 +34,7 @@ test "the margin, the start and the deadline each move the turnaround, and are k
   tab.reload()
   expect shown(tab, ".verdict h2") == ["No landmark is within reach"]
   expect shown(tab, ".detail")
-    == ["You’re 3 min short for even the quickest trip. Try leaving earlier."]
+    == ["To be down by 9:30 AM, you’re 3 min short for even the quickest trip."]
 }
 
 test "a margin that makes no sense changes nothing" {

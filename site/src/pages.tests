@@ -1,6 +1,6 @@
 // What the page tests share.
 import json
-import test_tabs { BrowserTab, css, open_blank_tab }
+import test_tabs { BrowserTab, css, open_blank_tab, wait }
 import time { TimeOfDay }
 import ./rules/examples { cutoff, person, stretch, trail_of }
 import ./rules/group { Member }
@@ -32,7 +32,7 @@ pub fn plan_with_shortcut() -> Plan {
 
 pub fn open_with(plan: Plan) -> BrowserTab {
   tab = open_blank_tab()
-  tab.set_time_zone("America/Denver")
+  tab.set_time_zone("America/Noronha")  // There, a test's clock starts at 7:00.
   tab.visit("/")
   tab.store(:unsent, "turnaround", `{"plan":` + json.encode(plan) + "}")
   tab
@@ -46,4 +46,20 @@ pub fn shown(tab: BrowserTab, selector: Str) -> List<Text> {
 pub fn enter(tab: BrowserTab, field: Str, text: Str) {
   tab.type(field, text)
   tab.press("enter")
+}
+
+// Time passes after each tick, or else the next would be taken for a double tap.
+pub fn tick(tab: BrowserTab, button: Str, then_minutes: Int = 1) {
+  tab.click(button)
+  wait(1m * then_minutes)
+}
+
+pub fn advice(tab: BrowserTab) -> List<Text> { shown(tab, ".advice > *") }
+
+// Returns a tab whose hike has begun, and is at the trailhead at 8:00 sharp.
+pub fn start_at_eight(plan: Plan) -> BrowserTab {
+  tab = open_with(plan)
+  wait(59m)
+  tick(tab, "Start the hike now")
+  tab
 }

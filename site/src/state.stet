@@ -3,31 +3,80 @@ import json { Json }
 import storage
 import time { TimeOfDay }
 import ./local_time { on_day_of, seconds_now }
-import ./rules/pace { Pace }
+import ./rules/choices { Choice, event_for }
+import ./rules/hike { Hike, Progress }
 import ./rules/plan { Plan }
 import ./rules/sample
+import ./rules/tracking
 import ./rules/trail { Minutes }
-import ./rules/trips { Situation }
 
-data Outing { plan: Plan }
+data Outing { plan: Plan, hike: Hike? = none }
 Outing is Json
 
+// This area survives a phone that kills the browser halfway up the trail.
 live saved = storage.slot("turnaround", Outing { plan: sample.plan() }, area: :unsent)
-var now = seconds_now()
+var clock = seconds_now()
 
 pub live plan = @saved.value.plan
+pub live hike = @saved.value.hike
 
-pub live situation: Situation? = if @plan.is_ready() {
-  Situation {
-    trail: @plan.trail,
-    pace: Pace { members: @plan.members },
-    now: on_day_of(@now, @plan.start),
-    deadline: on_day_of(@now, @plan.deadline),
-    margin: @plan.margin_minutes * 60,
+// Until a hike begins, the guide looks ahead from today's planned start.
+live started = @hike?.started else on_day_of(@clock, @plan.start)
+live now = if @hike is some(hike) { max(@clock, hike.last_tick()) } else { @started }
+
+pub live progress = @hike?.progress(@now) else Progress {}
+pub live situation = tracking.situation(@plan, @progress, @now, on_day_of(@started, @plan.deadline))
+
+task keep_time {
+  loop {
+    await sleep(10s)
+    @clock = seconds_now()
   }
-} else {
-  none
 }
+
+// A phone stops timers while it's in a pocket, and mustn't wake showing old advice.
+task catch_up {
+  loop {
+    await Window.wait_for(["visibilitychange", "focus"])
+    @clock = seconds_now()
+  }
+}
+
+// Each tick puts a new button under the finger, so a double tap would tick twice.
+action settle() {
+  restart if running
+
+  await sleep(700ms)
+}
+
+fn accepts_press() -> Bool {
+  if settle.running { return false }
+  settle()
+  @clock = seconds_now()
+  true
+}
+
+pub fn start_hike() {
+  if not accepts_press() { return }
+  fresh = Hike { started: @clock }
+  @saved.change(it => if it.hike is none { it.hike = fresh })
+}
+
+pub fn choose(choice: Choice) {
+  if not accepts_press() { return }
+  happened = event_for(choice, @situation else return, @progress) else return
+  (seen, at) = (@hike, @now)
+
+  // Another tab may have ticked something that this one hasn't heard of yet.
+  @saved.change(it => if it.hike == seen and edit it.hike is some(log) { log.record(happened, at) })
+}
+
+pub fn undo_tick() {
+  if not accepts_press() { return }
+  @saved.change(it => if edit it.hike is some(log) { _ = log.entries.pop() })
+}
+
+pub fn end_hike() { @saved.change(it => it.hike = none) }
 
 pub fn set_start(start: TimeOfDay) { @saved.change(it => it.plan.start = start) }
 

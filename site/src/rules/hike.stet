@@ -19,11 +19,11 @@ pub data Hike { started: Int, entries: List<Entry> = [] }
 pub Hike is Json
 
 // Where the log leaves the group. `landmark` is the last one reached, and `moved` is their time on
-// the move since then. `share` is less than 100 if they've turned round partway along a leg.
+// the move since then. `share` is how much of a leg they had done, if they turned round on it.
 pub data Progress {
   landmark: Landmark = 0,
   way: Way? = none,
-  share: Percent = 100,
+  share: Percent? = none,
   moved: Int = 0,
   is_moving: Bool = false,
   is_homeward: Bool = false,
@@ -38,14 +38,14 @@ fn Progress.pass(edit self, seconds: Size) {
   if @is_moving { @moved += seconds }
 }
 
-fn Progress.begin(edit self, way: Way, share: Percent) {
+fn Progress.begin(edit self, way: Way, share: Percent?) {
   (@way, @share, @moved, @is_moving) = (way, share, 0, true)
   @is_homeward = way is not :out(_)
 }
 
 fn Progress.apply(edit self, event: Event) {
   match event {
-    :set_off(way) => @begin(way, 100)
+    :set_off(way) => @begin(way, none)
     :pause => @is_moving = false
     :resume => @is_moving = true
     :turn_round(percent_done) => @begin(:back(@landmark), percent_done)

@@ -8,7 +8,7 @@ import ./trips { Situation, Underway }
 
 fn sample_so_far(pace: Pace, passage: Passage, progress: Progress) -> Sample? {
   // Nobody knows just how long a part of a leg is, so it says nothing about the pace.
-  if progress.share < 100 { return none }
+  if progress.share is not none { return none }
   Sample {
     surface: passage.ground.surface,
     planned: pace.planned_seconds(passage),
@@ -29,14 +29,12 @@ fn revised_pace(pace: Pace, passage: Passage, progress: Progress) -> Pace {
 
 // Until its end is ticked off, at least a tenth of a passage is taken to be left.
 fn underway(pace: Pace, passage: Passage, progress: Progress) -> Underway {
-  expected = max((pace.seconds(passage) * progress.share).ceil_div(100), 1)
+  share = progress.share else 100
+  expected = max((pace.seconds(passage) * share).ceil_div(100), 1)
   Underway {
     passage,
     seconds_left: max(expected - progress.moved, expected.ceil_div(10)),
-    percent_done: min(
-      100 - progress.share + (progress.moved * progress.share).ceil_div(expected),
-      100,
-    ),
+    percent_done: min(100 - share + (progress.moved * share).ceil_div(expected), 100),
   }
 }
 

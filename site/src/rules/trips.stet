@@ -140,3 +140,7 @@ pub fn Trip.moving_seconds(self) -> Int { @stages.sum(stage => Int(stage.seconds
 pub fn Trip.stop_seconds(self) -> Int { @schedule.ahead().sum(step => step.stop_seconds()) }
 
 pub fn Trip.rest_seconds(self) -> Int { @schedule.seconds() - @moving_seconds() - @stop_seconds() }
+
+pub fn Situation.shortcuts_on(self, trip: Trip) -> List<Text> {
+  trip.stages.filter_map(stage => @trail.shortcut_name(stage.passage.way))
+}

@@ -49,9 +49,11 @@ pub view Budget(situation: Situation, trip: Trip) {
 
 view Limits() {
   <div class="fields">
-    <label>
-      "Leave at" <input type="time" value={state.plan.start} on.change={state.set_start(value)}/>
-    </label>
+    if state.hike is none {
+      <label>
+        "Leave at" <input type="time" value={state.plan.start} on.change={state.set_start(value)}/>
+      </label>
+    }
     <label>
       "Be down by"
       <input type="time" value={state.plan.deadline} on.change={state.set_deadline(value)}/>

@@ -3,9 +3,10 @@ import ../rules/forecast { advise }
 import ../rules/trips { Situation }
 import ../state
 import ./budget { Budget }
+import ./hike_bar { HikeBar }
 import ./landmarks { Landmarks }
 import ./profile { Profile }
-import ./verdict { Preview }
+import ./verdict { Advisor }
 
 pub view Guide() {
   if state.situation is some(situation) { <Outlook situation={situation}/> }
@@ -15,13 +16,16 @@ view Outlook(situation: Situation) {
   live forecast = advise(situation)
 
   <div class="guide">
-    <section class="hero">
-      <Preview situation={situation} forecast={@forecast}/>
+    <section class="hero" tabindex="-1">
+      <Advisor situation={situation} forecast={@forecast}/>
+      if state.hike is some(hike) { <HikeBar hike={hike}/> }
       <Profile situation={situation} forecast={@forecast}/>
     </section>
     <div class="pile">
-      <Budget situation={situation} trip={@forecast.trip}/>
-      <Landmarks situation={situation} forecast={@forecast}/>
+      if not state.progress.is_finished() { <Budget situation={situation} trip={@forecast.trip}/> }
+      if not @forecast.options.is_empty() {
+        <Landmarks situation={situation} forecast={@forecast}/>
+      }
     </div>
   </div>
 }

@@ -26,9 +26,7 @@ fn row_for(situation: Situation, option: Option) -> Row {
     slowest: situation.pace.slowest(trail.legs[option.turn - 1].ground).name,
     arrive: estimated_time(situation.now + trip.seconds_to(option.turn)),
     back: estimated_time(trip.back_at),
-    shortcuts: trip.stages
-      .filter_map(stage => trail.shortcut_name(stage.passage.way))
-      .join(" and "),
+    shortcuts: situation.shortcuts_on(trip).join(" and "),
     spare: spare(situation, trip),
   }
 }

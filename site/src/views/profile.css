@@ -51,6 +51,15 @@ figure { margin: 0; background: var(--spruce); color: #f3efe2 }
 }
 .flag::after { content: ""; position: absolute; top: 100%; left: calc(50% - 6px); border: 6px solid #0000; border-top-color: var(--turn) }
 
+.group { position: absolute; z-index: 2; translate: -50% calc(-100% - .95rem) }
+.group span { display: grid; place-items: center; width: 2.2rem; height: 2.2rem; border: 2px solid #fff; border-radius: 50%; background: #1763b8; color: #fff; font-size: 1.15rem }
+.group::after { content: ""; position: absolute; top: calc(100% - 2px); left: calc(50% - 7px); border: 7px solid #0000; border-top-color: #fff }
+.homeward { scale: -1 1 }
+
+@media (prefers-reduced-motion: no-preference) {
+  .group, .storm { transition: left .6s, top .6s }
+}
+
 figcaption { display: flex; flex-wrap: wrap; gap: .25rem 1.1rem; margin: 0; padding: .65rem clamp(1.1rem, 3vw, 2rem); color: inherit; font-size: .8rem }
 figcaption span { display: flex; align-items: center; gap: .4rem }
 .dashes { width: 1.25rem; border-top: 3px dotted }

@@ -4,6 +4,7 @@ import ../rules/forecast { Forecast }
 import ../rules/ground { Surface }
 import ../rules/trail { Landmark, Trail }
 import ../rules/trips { Situation, Trip }
+import ../state
 import ./skyline { Point, landmark_points, named_landmarks }
 
 pub view Profile(situation: Situation, forecast: Forecast) {
@@ -27,6 +28,7 @@ pub view Profile(situation: Situation, forecast: Forecast) {
         reach={@reach}
         is_flagged={forecast.advice is :go_on(_)}
       />
+      if state.hike is not none { <Group situation={situation} points={@points}/> }
     </div>
     <Legend trail={situation.trail} trip={forecast.trip}/>
   </figure>
@@ -125,4 +127,16 @@ view Legend(trail: Trail, trip: Trip) {
       <span><i class="dashes"></i>"Home by {name}"</span>
     }
   </figcaption>
+}
+
+view Group(situation: Situation, points: [Point]) {
+  place = if situation.underway is some(current) {
+    points[current.passage.from].toward(points[current.passage.to], current.percent_done)
+  } else {
+    points[situation.landmark]
+  }
+
+  <div class="group" style.left="{place.x}%" style.top="{place.y}%">
+    <span class.homeward={situation.is_homeward}><Icon name={icons.accessibility}/></span>
+  </div>
 }

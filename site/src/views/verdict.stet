@@ -1,42 +1,78 @@
-// The advice, in words that can be read at a glance.
-import ../local_time { clock_time, estimated_time }
-import ../rules/forecast { Forecast, spare }
+// The advice, beside the buttons that the leader answers it with.
+import ../local_time { clock_time }
+import ../rules/choices { Choice, possible, suggested }
+import ../rules/forecast { Advice, Forecast }
 import ../rules/trips { Situation }
-import ../words
+import ../state
+import ../verdicts { Verdict }
 
-type Tone = go | turn | late
+pub view Advisor(situation: Situation, forecast: Forecast) {
+  match state.hike {
+    none => {
+      <Banner
+        context="If you leave at {clock_time(situation.now)}"
+        verdict={verdicts.before_hike(situation, forecast)}
+      >
+        <button class="lead" on.click={state.start_hike()}>"Start the hike now"</button>
+      </Banner>
+    }
+    some(hike) if state.progress.is_finished() => {
+      <Banner
+        context="At the trailhead"
+        verdict={verdicts.after_hike(hike.last_tick(), situation.deadline)}
+      ></Banner>
+    }
+    some(_) => {
+      <Banner
+        context="{clock_time(situation.now)} · {whereabouts(situation, state.progress.is_moving)}"
+        verdict={verdicts.during_hike(situation, forecast)}
+      >
+        <Choices situation={situation} advice={forecast.advice}/>
+      </Banner>
+    }
+  }
+}
 
-view Banner(tone: Tone, context: Str, headline: Str, detail: Str) {
-  <div class="verdict" data-tone={tone.name}>
+view Banner(context: Str, verdict: Verdict, children: view()) {
+  <div class="verdict" data-tone={verdict.tone.name}>
     <div class="advice">
       <p class="context">{context}</p>
-      <h2 aria-live="polite">{headline}</h2>
-      <p class="detail">{detail}</p>
+      <h2 aria-live="polite">{verdict.headline}</h2>
+      <p class="detail">{verdict.detail}</p>
     </div>
+    <div class="choices">children()</div>
   </div>
 }
 
-pub view Preview(situation: Situation, forecast: Forecast) {
-  context = "If you leave at {clock_time(situation.now)}"
+view Choices(situation: Situation, advice: Advice) {
+  live lead = suggested(situation, advice, state.progress.is_moving)
+  live others = possible(situation, state.progress.is_moving).filter(choice => choice != @lead)
 
-  match forecast.advice {
-    :go_on(turn) => {
-      there = estimated_time(situation.now + forecast.trip.seconds_to(turn))
-      <Banner
-        tone={:go}
-        context={context}
-        headline="{situation.trail.name_of(turn)} is within reach"
-        detail="You’d be there at {there}, and back at {estimated_time(forecast.trip.back_at)}."
-      />
-    }
-    :turn_back => {
-      best = forecast.options.map(option => spare(situation, option.trip)).max() else return
-      <Banner
-        tone={:late}
-        context={context}
-        headline="No landmark is within reach"
-        detail="You’re {words.spare(best)} for even the quickest trip. Try leaving earlier."
-      />
-    }
+  if @lead is some(choice) {
+    <button class="lead" on.click={state.choose(choice)}>{label(choice, situation, advice)}</button>
+  }
+  for i, choice in @others key i {
+    <button on.click={state.choose(choice)}>{label(choice, situation, advice)}</button>
+  }
+}
+
+fn whereabouts(situation: Situation, is_moving: Bool) -> Text {
+  current = situation.underway else return "At {situation.trail.name_of(situation.landmark)}"
+  next = situation.trail.name_of(current.passage.to)
+  if is_moving { "On the way to {next}" } else { "Resting before {next}" }
+}
+
+fn label(choice: Choice, situation: Situation, advice: Advice) -> Text {
+  trail = situation.trail
+  match choice {
+    :go_on if advice is :turn_back => "Go on against advice"
+    :go_on => "Set off for {trail.name_of(situation.landmark + 1)}"
+    :go_home(:shortcut(index)) => "Head home by {trail.shortcuts[index].name}"
+    :go_home(_) => "Head back to {trail.name_of(situation.landmark - 1)}"
+    :reach =>
+      "We’ve reached {trail.name_of(situation.underway?.passage.to else situation.landmark)}"
+    :pause => "Stop for a rest"
+    :resume => "Move on again"
+    :turn_round => "Turn around"
   }
 }

@@ -1,0 +1,62 @@
+// What the leader can tick next.
+import ./forecast { Advice }
+import ./hike { Event, Progress }
+import ./routes { way_home }
+import ./tracking { arrival }
+import ./trail { Way }
+import ./trips { Situation }
+
+pub type Choice = go_on | go_home(Way) | reach | pause | resume | turn_round
+
+// The quickest way comes first. If that's a shortcut, the group may still keep to the trail.
+fn ways_home(situation: Situation) -> List<Choice> {
+  claim every choice in result { choice is :go_home(_) }
+
+  route = way_home(situation.trail, situation.pace, situation.landmark)
+  first = route.first() else return []
+  if first.way is :back(_) { return [:go_home(first.way)] }
+  [:go_home(first.way), :go_home(:back(situation.landmark - 1))]
+}
+
+// Returns the choice that follows the advice. There's none for staying at the trailhead.
+pub fn suggested(situation: Situation, advice: Advice, is_moving: Bool) -> Choice? {
+  // Against the advice, nothing is suggested that takes the group farther out.
+  claim if advice is :turn_back and not situation.is_homeward {
+    result is none or result is some(:turn_round | :go_home(_))
+  }
+
+  if situation.underway is none {
+    return if advice is :go_on(_) { :go_on } else { ways_home(situation).first() }
+  }
+
+  if advice is :turn_back and not situation.is_homeward { return :turn_round }
+  if is_moving { :reach } else { :resume }
+}
+
+// The leader has the last word, so going on can be recorded even where it isn't advised.
+pub fn possible(situation: Situation, is_moving: Bool) -> List<Choice> {
+  is_outward = not situation.is_homeward
+  if situation.underway is none {
+    var choices = ways_home(situation)
+    if is_outward and situation.landmark < situation.trail.legs.size { choices.push(:go_on) }
+    return choices
+  }
+
+  var choices: List<Choice> = [:reach, if is_moving { :pause } else { :resume }]
+  if is_outward { choices.push(:turn_round) }
+  choices
+}
+
+// Returns the entry for the log, or none if the moment for this choice has passed.
+pub fn event_for(choice: Choice, situation: Situation, progress: Progress) -> Event? {
+  if not possible(situation, progress.is_moving).has(choice) { return none }
+
+  match choice {
+    :go_on => :set_off(:out(situation.landmark))
+    :go_home(way) => :set_off(way)
+    :reach => arrival(situation.pace, (try situation.underway).passage, progress)
+    :pause => :pause
+    :resume => :resume
+    :turn_round => :turn_round((try situation.underway).percent_done)
+  }
+}

@@ -1,0 +1,100 @@
+// The advice, in words that can be read at a glance.
+import ./local_time { clock_time, estimated_time }
+import ./rules/forecast { Forecast, last_start_home, spare }
+import ./rules/trips { Situation, Trip }
+import ./words
+
+pub type Tone = go | turn | late
+pub data Verdict { tone: Tone, headline: Text, detail: Text }
+
+fn return_sentence(situation: Situation, trip: Trip) -> Text {
+  shortcuts = situation.shortcuts_on(trip)
+  by = if shortcuts.is_empty() { "" } else { " by {shortcuts.join(" and ")}" }
+  left = spare(situation, trip)
+  outcome = if left >= 0 {
+    "with {words.spare(left)}"
+  } else if trip.back_at <= situation.deadline {
+    "{words.duration(-left)} into your margin"
+  } else {
+    "{words.duration(trip.back_at - situation.deadline)} after the deadline"
+  }
+
+  "Back at {estimated_time(trip.back_at)}{by}, {outcome}."
+}
+
+fn out_of_reach(situation: Situation, forecast: Forecast) -> Verdict {
+  best = forecast.options.map(option => spare(situation, option.trip)).max()
+    else panic("a trail has legs")
+  Verdict {
+    tone: :late,
+    headline: "No landmark is within reach",
+    detail: "To be down by {clock_time(situation.deadline)}, you’re {words.spare(best)} for even the quickest trip.",
+  }
+}
+
+fn turning_back(situation: Situation, trip: Trip) -> Verdict {
+  sentence = return_sentence(situation, trip)
+  tone: Tone = if spare(situation, trip) >= 0 { :turn } else { :late }
+  if situation.underway is some(current) {
+    next = situation.trail.name_of(current.passage.to)
+    return Verdict { tone, headline: "Turn back now", detail: "{next} is out of reach. {sentence}" }
+  }
+
+  if tone == :turn and last_start_home(situation) is some(start) {
+    return Verdict {
+      tone,
+      headline: "Turn back here",
+      detail: "Start home by {clock_time(start)}. {sentence}",
+    }
+  }
+
+  Verdict { tone, headline: "Turn back now", detail: sentence }
+}
+
+pub fn before_hike(situation: Situation, forecast: Forecast) -> Verdict {
+  :go_on(turn) = forecast.advice else return out_of_reach(situation, forecast)
+  Verdict {
+    tone: :go,
+    headline: "{situation.trail.name_of(turn)} is within reach",
+    detail: return_sentence(situation, forecast.trip),
+  }
+}
+
+pub fn during_hike(situation: Situation, forecast: Forecast) -> Verdict {
+  detail = return_sentence(situation, forecast.trip)
+  if forecast.advice is :go_on(turn) {
+    return Verdict {
+      tone: :go,
+      headline: "Go on as far as {situation.trail.name_of(turn)}",
+      detail,
+    }
+  }
+
+  if situation.is_homeward {
+    if spare(situation, forecast.trip) >= 0 {
+      return Verdict { tone: :go, headline: "Heading home, on time", detail }
+    }
+
+    return Verdict { tone: :late, headline: "Heading home, running late", detail }
+  }
+
+  if forecast.trip.stages.is_empty() { return out_of_reach(situation, forecast) }
+  turning_back(situation, forecast.trip)
+}
+
+pub fn after_hike(ended: Int, deadline: Int) -> Verdict {
+  (headline, back) = ("Everyone’s down", "Back at {estimated_time(ended)}")
+  if ended > deadline {
+    return Verdict {
+      tone: :turn,
+      headline,
+      detail: "{back}, {words.duration(ended - deadline)} after the deadline.",
+    }
+  }
+
+  Verdict {
+    tone: :go,
+    headline,
+    detail: "{back}, {words.minutes((deadline - ended) / 60)} before the deadline.",
+  }
+}

@@ -1,0 +1,133 @@
+import test_tabs { css, open_blank_tab, wait }
+import ../pages { advice, enter, plan_with_shortcut, shown, simple_plan, start_at_eight, tick }
+
+with test_tabs
+
+test "a hike that goes to plan turns at the hut, and gets down" {
+  set_time_limit(120s)
+  tab = start_at_eight(simple_plan())
+  expect advice(tab) == [
+    "8:00 AM · At Trailhead",
+    "Go on as far as Hut",
+    "Back at 10:28 AM, with 1 h 12 min to spare.",
+  ]
+  tick(tab, "Set off for Pond", then_minutes: 40)
+  tick(tab, "We’ve reached Pond")
+  tick(tab, "Set off for Hut", then_minutes: 20)
+  tick(tab, "Stop for a rest", then_minutes: 10)
+  expect advice(tab) == [
+    "9:11 AM · Resting before Hut",
+    "Go on as far as Hut",
+    "Back at 10:29 AM, with 1 h 11 min to spare.",
+  ]
+  expect (tab.attribute(css(".scene .group"), "style") else "").contains("left: 49.5%")
+  tick(tab, "Move on again", then_minutes: 20)
+  tick(tab, "We’ve reached Hut")
+  expect advice(tab) == [
+    "9:32 AM · At Hut",
+    "Turn back here",
+    "Start home by 10:52 AM. Back at 10:30 AM, with 1 h 10 min to spare.",
+  ]
+  expect shown(tab, ".choices button") == ["Head back to Pond", "Go on against advice"]
+  tick(tab, "Head back to Pond", then_minutes: 24)
+  tick(tab, "We’ve reached Pond")
+  expect advice(tab)[1] == "Heading home, on time"
+  tick(tab, "Head back to Trailhead", then_minutes: 24)
+  tick(tab, "We’ve reached Trailhead", then_minutes: 5)
+  expect advice(tab)
+    == ["At the trailhead", "Everyone’s down", "Back at 10:21 AM, 1 h 39 min before the deadline."]
+  tab.click("End hike")
+  expect advice(tab)[1] == "Hut is within reach"
+}
+
+test "a slow leg eats the spare time, and lingering then moves the turnaround" {
+  set_time_limit(120s)
+  tab = start_at_eight(simple_plan())
+  tick(tab, "Set off for Pond", then_minutes: 60)
+  tick(tab, "We’ve reached Pond")
+
+  // Legs now take 140% of their plan, which is 56 minutes up and 33.6 down.
+  expect advice(tab)[2] == "Back at 11:34 AM, with 6 min to spare."
+  wait(15m)
+  expect advice(tab)[1] == "Go on as far as Hut"
+  wait(1m)
+  expect advice(tab) == [
+    "9:17 AM · At Pond",
+    "Turn back here",
+    "Start home by 11:06 AM. Back at 9:51 AM, with 1 h 49 min to spare.",
+  ]
+  tick(tab, "Go on against advice")
+  expect advice(tab)[1] == "Turn back now" and shown(tab, ".lead") == ["Turn around"]
+}
+
+test "an early storm turns the group round in the middle of a leg" {
+  set_time_limit(120s)
+  tab = start_at_eight(simple_plan())
+  tick(tab, "Set off for Pond", then_minutes: 10)
+  enter(tab, "Be down by", "09:00")
+  expect advice(tab)[1..]
+    == ["Turn back now", "Pond is out of reach. Back at 8:16 AM, with 24 min to spare."]
+  tick(tab, "Turn around")
+  enter(tab, "Be down by", "08:30")
+  expect advice(tab)[1..]
+    == ["Heading home, running late", "Back at 8:16 AM, 6 min into your margin."]
+  enter(tab, "Be down by", "08:12")
+  expect advice(tab)[2] == "Back at 8:16 AM, 4 min after the deadline."
+}
+
+test "a hike that starts after the deadline is never told to set off" {
+  set_time_limit(120s)
+  tab = start_at_eight(simple_plan())
+  enter(tab, "Be down by", "07:00")
+  expect advice(tab)[1] == "No landmark is within reach" and tab.count(css(".lead")) == 0
+}
+
+test "the group can go home by a shortcut, or keep to the trail" {
+  set_time_limit(120s)
+  tab = start_at_eight(plan_with_shortcut())
+  for button in ["Set off for Pond", "We’ve reached Pond", "Set off for Hut", "We’ve reached Hut"] {
+    tick(tab, button)
+  }
+
+  expect shown(tab, ".choices button")
+    == ["Set off for Peak", "Head home by Cutoff", "Head back to Pond"]
+  tick(tab, "Head home by Cutoff")
+  expect advice(tab)[2] == "Back at 8:29 AM by Cutoff, with 3 h 11 min to spare."
+  expect shown(tab, ".choices button") == ["We’ve reached Trailhead", "Stop for a rest"]
+}
+
+test "a double tap ticks once, a wrong tick can be undone, and a reload loses nothing" {
+  set_time_limit(120s)
+  tab = start_at_eight(simple_plan())
+  tab.double_click("Set off for Pond")
+  wait(10m)
+  tick(tab, "We’ve reached Pond")
+  tick(tab, "Undo last tick")
+  tab.reload()
+  expect advice(tab) == [
+    "8:12 AM · On the way to Pond",
+    "Go on as far as Hut",
+    "Back at 10:28 AM, with 1 h 12 min to spare.",
+  ]
+}
+
+test "ending a hike early has to be confirmed" {
+  set_time_limit(120s)
+  tab = start_at_eight(simple_plan())
+  tab.click("End hike")
+  tab.click("Cancel")
+  expect tab.is_visible("Set off for Pond")
+  tab.click("End hike")
+  tab.click("End it")
+  expect tab.is_visible("Start the hike now")
+}
+
+test "two tabs keep one log" {
+  set_time_limit(120s)
+  tab = start_at_eight(simple_plan())
+  other = open_blank_tab()
+  other.visit("/")
+  tab.click("Set off for Pond")
+  other.click("Stop for a rest")
+  expect advice(tab)[0] == "8:00 AM · Resting before Pond"
+}
