@@ -73,3 +73,19 @@ h2, h3, p { margin: 0 }
 [data-surface=rocky] { --surface: #ab8fd0 }
 [data-surface=sand] { --surface: #efd962 }
 .swatch { display: inline-block; flex: none; width: 1.25rem; height: .45rem; border-radius: 1rem; background: var(--surface) }
+
+[data-topic=rest] { --topic: #4f9bd1 }
+[data-topic=stop] { --topic: var(--turn) }
+[data-topic=helpers] { --topic: #b071d6 }
+.helpers {
+  display: flex;
+  gap: .4rem;
+  align-items: center;
+  width: fit-content;
+  margin-top: .3rem;
+  padding: .2rem .5rem;
+  border-radius: 6px;
+  background: color-mix(in srgb, var(--topic) 22%, var(--panel));
+  color: var(--foreground);
+}
+.helpers svg { flex: none }

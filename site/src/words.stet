@@ -1,5 +1,7 @@
-// How amounts are worded, wherever they're shown.
+// How things are worded, wherever they're shown.
 import ./rules/ground { Ground }
+import ./rules/group { Member }
+import ./rules/trail { HelperSpot }
 
 pub fn minutes(count: Int) -> Text {
   if count < 60 { return "{count} min" }
@@ -22,5 +24,33 @@ pub fn ground(stretch: Ground) -> Text {
   "{stretch.length} mi · {slope(stretch.slope)} · {stretch.surface.noun}"
 }
 
+pub fn listed(names: [Text]) -> Text {
+  if names.size < 2 { return names.join("") }
+  "{names[..names.size - 1].join(", ")} and {names[names.size - 1]}"
+}
+
+// Returns each person whose equipment can't use the ground, with the reason.
+pub fn barred(stretch: Ground, members: [Member]) -> List<Text> {
+  members.filter_map(member => {
+    reason = match try member.barrier(stretch) {
+      :steps => "steps"
+      :too_narrow => "too narrow"
+      :too_steep => "too steep"
+      :surface => stretch.surface.noun
+    }
+
+    some("{member.name} ({reason})")
+  })
+}
+
+pub fn helper_jobs(spot: HelperSpot?, stretch: Ground, members: [Member]) -> Text? {
+  var jobs = List<Text>()
+  if spot?.note.trim() is some(note) { jobs.push("{note.strip_suffix(".") else note}.") }
+  helped = barred(stretch, members)
+  if not helped.is_empty() { jobs.push("Help {listed(helped)}.") }
+  if jobs.is_empty() { none } else { jobs.join(" ") }
+}
+
+expect listed(["Al", "Bo", "Cy"]) == "Al, Bo and Cy"
 expect [minutes(59), minutes(60), minutes(125)] == ["59 min", "1 h", "2 h 5 min"]
 expect [spare(119), spare(0), spare(-1)] == ["1 min to spare", "0 min to spare", "1 min short"]

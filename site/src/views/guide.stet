@@ -1,9 +1,12 @@
 // The screen that the leader hikes by.
+import ../announcements { announcements }
 import ../rules/forecast { advise }
 import ../rules/trips { Situation }
 import ../state
 import ./budget { Budget }
+import ./callouts { Callouts }
 import ./hike_bar { HikeBar }
+import ./itinerary { Itinerary }
 import ./landmarks { Landmarks }
 import ./profile { Profile }
 import ./verdict { Advisor }
@@ -18,13 +21,23 @@ view Outlook(situation: Situation) {
   <div class="guide">
     <section class="hero" tabindex="-1">
       <Advisor situation={situation} forecast={@forecast}/>
-      if state.hike is some(hike) { <HikeBar hike={hike}/> }
+      if state.hike is some(hike) {
+        <Callouts
+          announcements={announcements(situation, @forecast.trip, state.progress.is_moving)}
+        />
+        <HikeBar hike={hike}/>
+      }
       <Profile situation={situation} forecast={@forecast}/>
     </section>
     <div class="pile">
       if not state.progress.is_finished() { <Budget situation={situation} trip={@forecast.trip}/> }
       if not @forecast.options.is_empty() {
         <Landmarks situation={situation} forecast={@forecast}/>
+      }
+    </div>
+    <div class="pile">
+      if not @forecast.trip.stages.is_empty() {
+        <Itinerary situation={situation} trip={@forecast.trip}/>
       }
     </div>
   </div>
