@@ -8,6 +8,7 @@ import ./callouts { Callouts }
 import ./hike_bar { HikeBar }
 import ./itinerary { Itinerary }
 import ./landmarks { Landmarks }
+import ./learned { Learned }
 import ./profile { Profile }
 import ./verdict { Advisor }
 
@@ -34,6 +35,7 @@ view Outlook(situation: Situation) {
       if not @forecast.options.is_empty() {
         <Landmarks situation={situation} forecast={@forecast}/>
       }
+      if state.hike is some(hike) { <Learned situation={situation} hike={hike}/> }
     </div>
     <div class="pile">
       if not @forecast.trip.stages.is_empty() {

@@ -1,0 +1,60 @@
+// What the guide has learned about the group's pace, and the ticks that it learned from.
+import icons { Icon }
+import ../local_time { clock_time }
+import ../rules/ground { Surface }
+import ../rules/hike { Hike }
+import ../rules/learning { Sample, percent_on }
+import ../rules/trail { Trail }
+import ../rules/trips { Situation }
+import ../words
+
+fn has_surface(trail: Trail, surface: Surface) -> Bool {
+  trail.legs.any(leg => leg.ground.surface == surface)
+    or trail.shortcuts.any(shortcut => shortcut.ground.surface == surface)
+}
+
+fn evidence(samples: [Sample], surface: Surface) -> Text {
+  legs = samples.count(sample => sample.surface == surface and sample.is_believable())
+  if legs > 0 { return "Timed on {legs.with_noun("leg", "legs")}" }
+  if percent_on(samples, surface) == 100 { "Not timed yet" } else { "Guessed from the others" }
+}
+
+fn difference(percent: Int) -> Text {
+  if percent == 100 { return "As planned" }
+  if percent > 100 { "{percent - 100}% more time" } else { "{100 - percent}% less time" }
+}
+
+fn timing(sample: Sample) -> Text {
+  if not sample.is_believable() { return "Too quick to learn from" }
+  "{words.duration(sample.actual)} moving, against {words.duration(sample.planned)} planned"
+}
+
+pub view Learned(situation: Situation, hike: Hike) {
+  samples = situation.pace.samples
+
+  <section class="panel learned">
+    <h2>"Today’s pace"</h2>
+    <dl>
+      for surface in Surface.all if has_surface(situation.trail, surface) {
+        percent = percent_on(samples, surface)
+        <div data-surface={surface.name}>
+          <dt>{surface.label}</dt>
+          <dd class="figure" class.danger={percent > 100} class.success={percent < 100}>
+            {difference(percent)}
+          </dd>
+          <dd class="muted">{evidence(samples, surface)}</dd>
+        </div>
+      }
+    </dl>
+    <ol>
+      for i, entry in hike.entries key i {
+        :arrive(landmark, sample) = entry.event else continue
+        <li>
+          <Icon name={icons.circle_check}/>
+          <strong>"{situation.trail.name_of(landmark)}, {clock_time(entry.at)}"</strong>
+          if sample is some(timed) { <small class="muted">{timing(timed)}</small> }
+        </li>
+      }
+    </ol>
+  </section>
+}
