@@ -10,7 +10,8 @@ import ./rules/sample
 import ./rules/tracking
 import ./rules/trail { Minutes }
 
-data Outing { plan: Plan, hike: Hike? = none }
+// A rehearsal is a hike that has a clock of its own, which only moves when it's told to.
+data Outing { plan: Plan, hike: Hike? = none, rehearsal_clock: Int? = none }
 Outing is Json
 
 // This area survives a phone that kills the browser halfway up the trail.
@@ -19,10 +20,11 @@ var clock = seconds_now()
 
 pub live plan = @saved.value.plan
 pub live hike = @saved.value.hike
+pub live is_rehearsal = @saved.value.rehearsal_clock is not none
 
 // Until a hike begins, the guide looks ahead from today's planned start.
 live started = @hike?.started else on_day_of(@clock, @plan.start)
-live now = if @hike is some(hike) { max(@clock, hike.last_tick()) } else { @started }
+pub live now = if @hike is some(hike) { max(@saved.value.rehearsal_clock else @clock, hike.last_tick()) } else { @started }
 
 pub live progress = @hike?.progress(@now) else Progress {}
 pub live situation = tracking.situation(@plan, @progress, @now, on_day_of(@started, @plan.deadline))
@@ -62,6 +64,16 @@ pub fn start_hike() {
   @saved.change(it => if it.hike is none { it.hike = fresh })
 }
 
+pub fn start_rehearsal() {
+  if not accepts_press() { return }
+  start = @started
+  @saved.change(it => if it.hike is none { (it.hike, it.rehearsal_clock) = (Hike { started: start }, start) })
+}
+
+pub fn skip_ahead(seconds: Size) {
+  @saved.change(it => if edit it.rehearsal_clock is some(time) { time += seconds })
+}
+
 pub fn choose(choice: Choice) {
   if not accepts_press() { return }
   happened = event_for(choice, @situation else return, @progress) else return
@@ -76,7 +88,7 @@ pub fn undo_tick() {
   @saved.change(it => if edit it.hike is some(log) { _ = log.entries.pop() })
 }
 
-pub fn end_hike() { @saved.change(it => it.hike = none) }
+pub fn end_hike() { @saved.change(it => it = Outing { plan: it.plan }) }
 
 pub fn set_start(start: TimeOfDay) { @saved.change(it => it.plan.start = start) }
 

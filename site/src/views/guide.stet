@@ -21,12 +21,12 @@ view Outlook(situation: Situation) {
 
   <div class="guide">
     <section class="hero" tabindex="-1">
+      if state.hike is some(hike) { <HikeBar hike={hike} trip={@forecast.trip}/> }
       <Advisor situation={situation} forecast={@forecast}/>
-      if state.hike is some(hike) {
+      if state.hike is not none {
         <Callouts
           announcements={announcements(situation, @forecast.trip, state.progress.is_moving)}
         />
-        <HikeBar hike={hike}/>
       }
       <Profile situation={situation} forecast={@forecast}/>
     </section>

@@ -14,6 +14,7 @@ pub view Advisor(situation: Situation, forecast: Forecast) {
         verdict={verdicts.before_hike(situation, forecast)}
       >
         <button class="lead" on.click={state.start_hike()}>"Start the hike now"</button>
+        <button on.click={state.start_rehearsal()}>"Rehearse it first"</button>
       </Banner>
     }
     some(hike) if state.progress.is_finished() => {
