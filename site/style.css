@@ -29,6 +29,11 @@ h2, h3, p { margin: 0 }
 .masthead h1 { font-size: 1.45rem; line-height: 1.1 }
 .masthead p { margin: 0; font-size: .875rem; color: var(--muted-foreground) }
 
+[role=tablist] { gap: .15rem; margin: 0; padding: .25rem; border: 1px solid var(--border); border-radius: 2rem; background: var(--panel); box-shadow: none }
+[role=tab] { flex: 1; justify-content: center; min-height: 2.4rem; margin: 0; padding-inline: 1.25rem; border: 0; border-radius: 2rem; box-shadow: none; font-weight: 600 }
+[role=tab][aria-selected=true] { background: var(--go); color: #fff }
+[role=tabpanel] { margin: 0; padding: 0 }
+
 .pile { display: grid; grid-template-columns: minmax(0, 1fr); gap: 1.25rem; align-content: start }
 
 .panel {
@@ -43,6 +48,15 @@ h2, h3, p { margin: 0 }
 }
 .panel h2 { font-size: 1.4rem }
 
+.panel:focus { outline: none }
+.panel > header { display: flex; flex-wrap: wrap; align-items: start; gap: .75rem }
+.panel > header hgroup { flex: 1 1 16rem }
+
+.not-ready { justify-items: center; padding-block: 4rem; text-align: center }
+.not-ready > svg { width: 3rem; height: 3rem; color: var(--primary-text) }
+
+.entry-buttons { display: flex; flex: none }
+.editor { width: min(36rem, 100%) }
 .fields { display: grid; grid-template-columns: repeat(auto-fit, minmax(8.5rem, 1fr)); gap: .75rem 1rem; align-items: start }
 
 .pin {
@@ -62,6 +76,7 @@ h2, h3, p { margin: 0 }
 .pin.chosen { background: var(--turn) }
 
 @media (max-width: 40rem) {
+  [role=tablist] { flex-basis: 100%; order: 1 }
   .page { padding-inline: .75rem }
   .panel { padding: 1rem }
 }

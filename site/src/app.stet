@@ -1,15 +1,57 @@
 import icons { Icon }
 import widgets/dialog
+import widgets/tabs
 import ./state
 import ./views/guide { Guide }
+import ./views/people { People }
+
+table Screen | label: Str {
+  guide      | "Guide"
+  group      | "Group"
+}
+
+var screen = Screen.guide
 
 view Page() {
   <div class="page">
     <header class="masthead">
       <Icon name={icons.mountain_snow}/>
       <hgroup><h1>"Turnaround Guide"</h1><p>{state.plan.title}</p></hgroup>
+      <tabs.Tabs
+        id="screens"
+        aria-label="Screens"
+        items={Screen.all}
+        selected={@screen}
+        on.select={@screen = value}
+      >
+        view label(tab) { {tab.label} }
+      </tabs.Tabs>
     </header>
-    <main><Guide/></main>
+    <main>
+      <tabs.Panel id="screens">
+        match @screen {
+          :guide => if state.situation is some(situation) {
+            <Guide situation={situation}/>
+          } else {
+            <NotReady/>
+          }
+          :group => <People/>
+        }
+      </tabs.Panel>
+    </main>
     <dialog.ConfirmDialog/>
   </div>
+}
+
+view NotReady() {
+  <section class="panel not-ready">
+    <Icon name={icons.signpost}/>
+    <h2>"There’s nothing to time yet"</h2>
+    <p>"The guide needs at least one leg of trail, and one person to take it."</p>
+    <div class="row">
+      if state.plan.members.is_empty() {
+        <button class="primary" on.click={@screen = :group}>"Enter the group"</button>
+      }
+    </div>
+  </section>
 }

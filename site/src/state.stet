@@ -4,6 +4,7 @@ import storage
 import time { TimeOfDay }
 import ./local_time { on_day_of, seconds_now }
 import ./rules/choices { Choice, event_for }
+import ./rules/group { Member }
 import ./rules/hike { Hike, Progress }
 import ./rules/plan { Plan }
 import ./rules/sample
@@ -24,7 +25,12 @@ pub live is_rehearsal = @saved.value.rehearsal_clock is not none
 
 // Until a hike begins, the guide looks ahead from today's planned start.
 live started = @hike?.started else on_day_of(@clock, @plan.start)
-pub live now = if @hike is some(hike) { max(@saved.value.rehearsal_clock else @clock, hike.last_tick()) } else { @started }
+
+pub live now = if @hike is some(hike) {
+  max(@saved.value.rehearsal_clock else @clock, hike.last_tick())
+} else {
+  @started
+}
 
 pub live progress = @hike?.progress(@now) else Progress {}
 pub live situation = tracking.situation(@plan, @progress, @now, on_day_of(@started, @plan.deadline))
@@ -67,7 +73,9 @@ pub fn start_hike() {
 pub fn start_rehearsal() {
   if not accepts_press() { return }
   start = @started
-  @saved.change(it => if it.hike is none { (it.hike, it.rehearsal_clock) = (Hike { started: start }, start) })
+  @saved.change(it => if it.hike is none {
+    (it.hike, it.rehearsal_clock) = (Hike { started: start }, start)
+  })
 }
 
 pub fn skip_ahead(seconds: Size) {
@@ -95,3 +103,11 @@ pub fn set_start(start: TimeOfDay) { @saved.change(it => it.plan.start = start) 
 pub fn set_deadline(deadline: TimeOfDay) { @saved.change(it => it.plan.deadline = deadline) }
 
 pub fn set_margin(minutes: Minutes) { @saved.change(it => it.plan.margin_minutes = minutes) }
+
+pub fn new_id() -> Int { 1 + Random.below(1 << 50) }
+
+pub fn save_member(member: Member) { @saved.change(it => it.plan.put_member(member)) }
+
+pub fn remove_member(id: Int) {
+  @saved.change(it => it.plan.members.retain(member => member.id != id))
+}

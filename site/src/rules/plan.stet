@@ -16,3 +16,11 @@ pub data Plan {
 pub Plan is Json
 
 pub fn Plan.is_ready(self) -> Bool { not @members.is_empty() and not @trail.legs.is_empty() }
+
+// Each of these replaces the entry that has the same id, or else adds one.
+pub fn Plan.put_member(edit self, member: Member) {
+  match @members.find_where(other => other.id == member.id) {
+    some(index) => @members[index] = member
+    none => @members.push(member)
+  }
+}

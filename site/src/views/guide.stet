@@ -12,11 +12,7 @@ import ./learned { Learned }
 import ./profile { Profile }
 import ./verdict { Advisor }
 
-pub view Guide() {
-  if state.situation is some(situation) { <Outlook situation={situation}/> }
-}
-
-view Outlook(situation: Situation) {
+pub view Guide(situation: Situation) {
   live forecast = advise(situation)
 
   <div class="guide">

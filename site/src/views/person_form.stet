@@ -1,0 +1,79 @@
+import editing { Draft }
+import widgets/dialog
+import ../rules/ground { Surface }
+import ../rules/group { Equipment, Limits, Member }
+import ../state
+
+fn start_blank(edit draft: Draft<Member?>, id: Int) {
+  draft.id.set(id)
+  draft.equipment.set(:trail_wheelchair)
+  draft.limits.set(Equipment.trail_wheelchair.usual_limits())
+}
+
+// Edits the person who has this id, or adds one if nobody has.
+pub view PersonForm(id: Int, on.close) {
+  live saved: Member? = state.plan.members.first_where(member => member.id == id)
+  var draft = Draft.of(@saved).preset((edit new) => if @saved is none { start_blank(edit new, id) })
+
+  fn save(member: Member) {
+    state.save_member(member)
+    on.close()
+  }
+
+  fn suggest_limits() {
+    if @draft.equipment.value() is some(equipment) { @draft.limits.set(equipment.usual_limits()) }
+  }
+
+  <dialog.AlertDialog class="editor" aria-label="Person" on.close={on.close()}>
+    <form edits={edit @draft} key={id} on.submit={save(form)}>
+      <h2>
+        if @saved is none { "A new person" } else { "Edit this person" }
+      </h2>
+      <div class="fields">
+        <label>"Name" <input autofocus value={edit @draft.name}/></label>
+        <label>
+          "Equipment"
+          <select value={edit @draft.equipment} on.change={suggest_limits()}>
+            for equipment in Equipment.all {
+              <option value={equipment.name}>{equipment.label}</option>
+            }
+          </select>
+        </label>
+      </div>
+      <div class="fields">
+        <label>"Level pace (mph)" <input inputmode="decimal" value={edit @draft.speed}/></label>
+        <label>
+          "Rests for (min)" <input inputmode="numeric" value={edit @draft.rest_minutes}/>
+        </label>
+        <label>
+          "After every (min)" <input inputmode="numeric" value={edit @draft.rest_every}/>
+        </label>
+      </div>
+      <LimitFields limits={edit @draft.limits}/>
+      <footer>
+        <button type="button" on.click={on.close()}>"Cancel"</button>
+        <button class="primary">"Save"</button>
+      </footer>
+    </form>
+  </dialog.AlertDialog>
+}
+
+view LimitFields(edit limits: Draft<Limits>) {
+  <hgroup>
+    <h3>"Without helpers"</h3>
+    <p>"These start as guesses for the equipment, so check them with its owner."</p>
+  </hgroup>
+  <div class="fields">
+    <label>"Width needed (in)" <input inputmode="numeric" value={edit @limits.width}/></label>
+    <label>"Steepest slope (%)" <input inputmode="numeric" value={edit @limits.steepest}/></label>
+  </div>
+  <fieldset class="fields">
+    <legend>"Can use"</legend>
+    for surface in Surface.all {
+      <label>
+        <input type="checkbox" value={surface.name} checked={edit @limits.surfaces}/>{surface.label}
+      </label>
+    }
+    <label><input type="checkbox" checked={edit @limits.takes_steps}/>"Steps"</label>
+  </fieldset>
+}
