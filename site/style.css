@@ -34,6 +34,7 @@ h2, h3, p { margin: 0 }
 [role=tab][aria-selected=true] { background: var(--go); color: #fff }
 [role=tabpanel] { margin: 0; padding: 0 }
 
+.sides { display: grid; grid-template-columns: minmax(0, 8fr) minmax(0, 5fr); gap: 1.25rem; align-items: start }
 .pile { display: grid; grid-template-columns: minmax(0, 1fr); gap: 1.25rem; align-content: start }
 
 .panel {
@@ -55,6 +56,8 @@ h2, h3, p { margin: 0 }
 .not-ready { justify-items: center; padding-block: 4rem; text-align: center }
 .not-ready > svg { width: 3rem; height: 3rem; color: var(--primary-text) }
 
+.entry { display: flex; flex: 1; align-items: center; gap: .75rem; min-width: 0; padding-left: .75rem; border-left: 6px solid var(--surface) }
+.entry .about { display: grid; flex: 1; grid-template-columns: minmax(0, 1fr) }
 .entry-buttons { display: flex; flex: none }
 .editor { width: min(36rem, 100%) }
 .fields { display: grid; grid-template-columns: repeat(auto-fit, minmax(8.5rem, 1fr)); gap: .75rem 1rem; align-items: start }
@@ -74,6 +77,10 @@ h2, h3, p { margin: 0 }
   line-height: 1;
 }
 .pin.chosen { background: var(--turn) }
+
+@media (max-width: 62rem) {
+  .sides { grid-template-columns: minmax(0, 1fr) }
+}
 
 @media (max-width: 40rem) {
   [role=tablist] { flex-basis: 100%; order: 1 }

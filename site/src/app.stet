@@ -3,10 +3,12 @@ import widgets/dialog
 import widgets/tabs
 import ./state
 import ./views/guide { Guide }
+import ./views/legs { Legs }
 import ./views/people { People }
 
 table Screen | label: Str {
   guide      | "Guide"
+  trail | "Trail"
   group      | "Group"
 }
 
@@ -35,6 +37,7 @@ view Page() {
           } else {
             <NotReady/>
           }
+          :trail => <div class="sides"><Legs/></div>
           :group => <People/>
         }
       </tabs.Panel>
@@ -49,6 +52,7 @@ view NotReady() {
     <h2>"There’s nothing to time yet"</h2>
     <p>"The guide needs at least one leg of trail, and one person to take it."</p>
     <div class="row">
+      if state.plan.trail.legs.is_empty() { <button class="primary" on.click={@screen = :trail}>"Enter the trail"</button> }
       if state.plan.members.is_empty() {
         <button class="primary" on.click={@screen = :group}>"Enter the group"</button>
       }

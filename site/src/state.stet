@@ -1,4 +1,5 @@
 // What the page knows, and what follows from it.
+import extra/sortable { Move }
 import json { Json }
 import storage
 import time { TimeOfDay }
@@ -9,7 +10,7 @@ import ./rules/hike { Hike, Progress }
 import ./rules/plan { Plan }
 import ./rules/sample
 import ./rules/tracking
-import ./rules/trail { Minutes }
+import ./rules/trail { Leg, Minutes }
 
 // A rehearsal is a hike that has a clock of its own, which only moves when it's told to.
 data Outing { plan: Plan, hike: Hike? = none, rehearsal_clock: Int? = none }
@@ -110,4 +111,15 @@ pub fn save_member(member: Member) { @saved.change(it => it.plan.put_member(memb
 
 pub fn remove_member(id: Int) {
   @saved.change(it => it.plan.members.retain(member => member.id != id))
+}
+
+pub fn set_title(title: Str) { @saved.change(it => it.plan.title = title) }
+
+pub fn save_leg(leg: Leg) { @saved.change(it => it.plan.put_leg(leg)) }
+
+// A hike's log names legs and shortcuts by position, so none can go or move until it has ended.
+pub fn remove_leg(id: Int) { @saved.change(it => if it.hike is none { it.plan.trail.remove_leg(id) }) }
+
+pub fn move_leg(move: Move<Int>) {
+  @saved.change(it => if it.hike is none { move.apply(edit it.plan.trail.legs, leg => leg.id) })
 }

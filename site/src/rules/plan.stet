@@ -2,7 +2,7 @@
 import json { Json }
 import time { TimeOfDay }
 import ./group { Member }
-import ./trail { Minutes, Trail }
+import ./trail { Leg, Minutes, Trail }
 
 pub data Plan {
   title: Text = "",
@@ -22,5 +22,12 @@ pub fn Plan.put_member(edit self, member: Member) {
   match @members.find_where(other => other.id == member.id) {
     some(index) => @members[index] = member
     none => @members.push(member)
+  }
+}
+
+pub fn Plan.put_leg(edit self, leg: Leg) {
+  match @trail.legs.find_where(other => other.id == leg.id) {
+    some(index) => @trail.legs[index] = leg
+    none => @trail.legs.push(leg)
   }
 }

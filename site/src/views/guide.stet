@@ -15,7 +15,7 @@ import ./verdict { Advisor }
 pub view Guide(situation: Situation) {
   live forecast = advise(situation)
 
-  <div class="guide">
+  <div class="sides">
     <section class="hero" tabindex="-1">
       if state.hike is some(hike) { <HikeBar hike={hike} trip={@forecast.trip}/> }
       <Advisor situation={situation} forecast={@forecast}/>

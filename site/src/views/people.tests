@@ -1,4 +1,4 @@
-import test_tabs { css }
+import test_tabs { css, open_tab }
 import ../pages { advice, open_with, plan_with_shortcut, shown, simple_plan }
 
 with test_tabs
@@ -64,4 +64,21 @@ test "with everyone removed, there's no advice" {
   expect advice(tab).is_empty()
   tab.click("Enter the group")
   expect tab.is_visible("Nobody is in the group yet.")
+}
+
+test "two tabs that edit one person at once keep both changes" {
+  set_time_limit(120s)
+  tabs = [open_with(simple_plan()), open_tab("/")]
+  for tab in tabs {
+    tab.click("Group")
+    tab.click("Edit Hal")
+  }
+
+  tabs[0].type("Level pace (mph)", "2")
+  tabs[1].type("Rests for (min)", "12")
+  tabs[0].click("Save")
+
+  tabs[1].click("Save")
+  expect shown(tabs[0], ".people dd")[..2]
+    == ["2.0 mph on level pavement", "12 min after every 1 h"]
 }

@@ -13,6 +13,7 @@ fn start_blank(edit draft: Draft<Member?>, id: Int) {
 // Edits the person who has this id, or adds one if nobody has.
 pub view PersonForm(id: Int, on.close) {
   live saved: Member? = state.plan.members.first_where(member => member.id == id)
+  // allow(unchecked-edit): Only another tab can change it, and the draft takes that in at once.
   var draft = Draft.of(@saved).preset((edit new) => if @saved is none { start_blank(edit new, id) })
 
   fn save(member: Member) {

@@ -112,7 +112,7 @@ view Marks(trail: Trail, points: [Point], reach: Landmark, is_flagged: Bool) {
       <span class="pin" class.chosen={is_turn}>
         if landmark == 0 { "P" } else { "{landmark}" }
       </span>
-      if named.has(landmark) { <span class="name">{trail.name_of(landmark)}</span> }
+      if named.has(Size(landmark)) { <span class="name">{trail.name_of(landmark)}</span> }
     </div>
   }
 }
