@@ -5,6 +5,7 @@ import ./state
 import ./views/guide { Guide }
 import ./views/legs { Legs }
 import ./views/people { People }
+import ./views/shortcuts { Shortcuts }
 
 table Screen | label: Str {
   guide      | "Guide"
@@ -37,7 +38,7 @@ view Page() {
           } else {
             <NotReady/>
           }
-          :trail => <div class="sides"><Legs/></div>
+          :trail => <div class="sides"><Legs/><Shortcuts/></div>
           :group => <People/>
         }
       </tabs.Panel>

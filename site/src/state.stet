@@ -10,7 +10,7 @@ import ./rules/hike { Hike, Progress }
 import ./rules/plan { Plan }
 import ./rules/sample
 import ./rules/tracking
-import ./rules/trail { Leg, Minutes }
+import ./rules/trail { Leg, Minutes, Shortcut }
 
 // A rehearsal is a hike that has a clock of its own, which only moves when it's told to.
 data Outing { plan: Plan, hike: Hike? = none, rehearsal_clock: Int? = none }
@@ -122,4 +122,10 @@ pub fn remove_leg(id: Int) { @saved.change(it => if it.hike is none { it.plan.tr
 
 pub fn move_leg(move: Move<Int>) {
   @saved.change(it => if it.hike is none { move.apply(edit it.plan.trail.legs, leg => leg.id) })
+}
+
+pub fn save_shortcut(shortcut: Shortcut) { @saved.change(it => it.plan.put_shortcut(shortcut)) }
+
+pub fn remove_shortcut(id: Int) {
+  @saved.change(it => if it.hike is none { it.plan.trail.shortcuts.retain(other => other.id != id) })
 }

@@ -2,7 +2,7 @@
 import json { Json }
 import time { TimeOfDay }
 import ./group { Member }
-import ./trail { Leg, Minutes, Trail }
+import ./trail { Leg, Minutes, Shortcut, Trail }
 
 pub data Plan {
   title: Text = "",
@@ -29,5 +29,12 @@ pub fn Plan.put_leg(edit self, leg: Leg) {
   match @trail.legs.find_where(other => other.id == leg.id) {
     some(index) => @trail.legs[index] = leg
     none => @trail.legs.push(leg)
+  }
+}
+
+pub fn Plan.put_shortcut(edit self, shortcut: Shortcut) {
+  match @trail.shortcuts.find_where(other => other.id == shortcut.id) {
+    some(index) => @trail.shortcuts[index] = shortcut
+    none => @trail.shortcuts.push(shortcut)
   }
 }

@@ -1,0 +1,44 @@
+import test_tabs { open_tab }
+import ../pages { advice, open_with, plan_with_shortcut, shown, simple_plan, start_at_eight }
+
+with test_tabs
+
+test "a shortcut that's entered uphill is listed and timed downhill" {
+  tab = open_with(simple_plan())
+  tab.click("Trail")
+  tab.click("Add a shortcut")
+  tab.type("Name", "Road")
+  tab.type("From", "Trailhead")
+  tab.type("To", "Trailhead")
+  tab.type("Length (miles)", "2")
+  tab.type("Average slope (%)", "6")
+  tab.type("Surface", "Paved")
+  tab.type("Narrowest (in)", "96")
+  tab.click("Save")
+  expect tab.is_visible("Choose two different landmarks.")
+  tab.type("To", "Peak")
+  tab.click("Save")
+  expect shown(tab, ".cuts .about > *")
+    == ["Road", "Peak to Trailhead", "2.00 mi · 6% down · pavement", "Everyone can use it."]
+
+  // That's 120 minutes up, 47 down and two rests.
+  tab.click("Guide")
+  expect advice(tab)[2] == "Back at 11:07 AM by Road, with 33 min to spare."
+}
+
+test "a shortcut that isn't offered says why" {
+  tab = open_tab("/")
+  expect tab.screen().contains("Mine Road") and not tab.screen().contains("Goat Steps")
+  tab.click("Trail")
+  expect shown(tab, ".cuts strong") == ["Mine Road", "Goat Steps"]
+  expect shown(tab, ".cuts .danger")
+    == ["Not offered. It won’t do for Maya (steps), Theo (steps) and Ruth (steps)."]
+}
+
+test "closing a shortcut during the hike moves the turnaround" {
+  set_time_limit(120s)
+  tab = start_at_eight(plan_with_shortcut())
+  expect advice(tab)[1] == "Go on as far as Peak"
+  for button in ["Trail", "Edit Cutoff", "It’s closed", "Save", "Guide"] { tab.click(button) }
+  expect advice(tab)[1] == "Go on as far as Hut"
+}
