@@ -16,7 +16,7 @@
   --storm: #4a4f6e;
 }
 
-body { background: var(--paper) }
+html, body { background: var(--paper) }
 
 h2 { font-family: var(--font-heading); font-weight: 700 }
 h2, h3, p { margin: 0 }
@@ -59,8 +59,9 @@ h2, h3, p { margin: 0 }
 .entry { display: flex; flex: 1; align-items: center; gap: .75rem; min-width: 0; padding-left: .75rem; border-left: 6px solid var(--surface) }
 .entry .about { display: grid; flex: 1; grid-template-columns: minmax(0, 1fr) }
 .entry-buttons { display: flex; flex: none }
-.editor { width: min(36rem, 100%) }
-.fields { display: grid; grid-template-columns: repeat(auto-fit, minmax(8.5rem, 1fr)); gap: .75rem 1rem; align-items: start }
+.editor { --field-width: 9.5rem; width: min(36rem, 100%) }
+.editor fieldset { --field-width: 7.5rem }
+.fields { display: grid; grid-template-columns: repeat(auto-fit, minmax(var(--field-width, 8.5rem), 1fr)); gap: .75rem 1rem; align-items: start }
 
 .pin {
   display: inline-grid;

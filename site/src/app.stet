@@ -9,7 +9,7 @@ import ./views/shortcuts { Shortcuts }
 
 table Screen | label: Str {
   guide      | "Guide"
-  trail | "Trail"
+  trail      | "Trail"
   group      | "Group"
 }
 
@@ -53,7 +53,9 @@ view NotReady() {
     <h2>"There’s nothing to time yet"</h2>
     <p>"The guide needs at least one leg of trail, and one person to take it."</p>
     <div class="row">
-      if state.plan.trail.legs.is_empty() { <button class="primary" on.click={@screen = :trail}>"Enter the trail"</button> }
+      if state.plan.trail.legs.is_empty() {
+        <button class="primary" on.click={@screen = :trail}>"Enter the trail"</button>
+      }
       if state.plan.members.is_empty() {
         <button class="primary" on.click={@screen = :group}>"Enter the group"</button>
       }

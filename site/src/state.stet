@@ -1,8 +1,8 @@
 // What the page knows, and what follows from it.
-import extra/sortable { Move }
 import json { Json }
 import storage
 import time { TimeOfDay }
+import extra/sortable { Move }
 import ./local_time { on_day_of, seconds_now }
 import ./rules/choices { Choice, event_for }
 import ./rules/group { Member }
@@ -118,7 +118,9 @@ pub fn set_title(title: Str) { @saved.change(it => it.plan.title = title) }
 pub fn save_leg(leg: Leg) { @saved.change(it => it.plan.put_leg(leg)) }
 
 // A hike's log names legs and shortcuts by position, so none can go or move until it has ended.
-pub fn remove_leg(id: Int) { @saved.change(it => if it.hike is none { it.plan.trail.remove_leg(id) }) }
+pub fn remove_leg(id: Int) {
+  @saved.change(it => if it.hike is none { it.plan.trail.remove_leg(id) })
+}
 
 pub fn move_leg(move: Move<Int>) {
   @saved.change(it => if it.hike is none { move.apply(edit it.plan.trail.legs, leg => leg.id) })
@@ -127,5 +129,7 @@ pub fn move_leg(move: Move<Int>) {
 pub fn save_shortcut(shortcut: Shortcut) { @saved.change(it => it.plan.put_shortcut(shortcut)) }
 
 pub fn remove_shortcut(id: Int) {
-  @saved.change(it => if it.hike is none { it.plan.trail.shortcuts.retain(other => other.id != id) })
+  @saved.change(it => if it.hike is none {
+    it.plan.trail.shortcuts.retain(other => other.id != id)
+  })
 }

@@ -3,6 +3,7 @@ import widgets/dialog
 import ../rules/ground { Surface }
 import ../rules/group { Equipment, Limits, Member }
 import ../state
+import ./field { Field }
 
 fn start_blank(edit draft: Draft<Member?>, id: Int) {
   draft.id.set(id)
@@ -13,6 +14,7 @@ fn start_blank(edit draft: Draft<Member?>, id: Int) {
 // Edits the person who has this id, or adds one if nobody has.
 pub view PersonForm(id: Int, on.close) {
   live saved: Member? = state.plan.members.first_where(member => member.id == id)
+
   // allow(unchecked-edit): Only another tab can change it, and the draft takes that in at once.
   var draft = Draft.of(@saved).preset((edit new) => if @saved is none { start_blank(edit new, id) })
 
@@ -31,24 +33,25 @@ pub view PersonForm(id: Int, on.close) {
         if @saved is none { "A new person" } else { "Edit this person" }
       </h2>
       <div class="fields">
-        <label>"Name" <input autofocus value={edit @draft.name}/></label>
-        <label>
-          "Equipment"
+        <Field label="Name"><input autofocus value={edit @draft.name}/></Field>
+        <Field label="Equipment">
           <select value={edit @draft.equipment} on.change={suggest_limits()}>
             for equipment in Equipment.all {
               <option value={equipment.name}>{equipment.label}</option>
             }
           </select>
-        </label>
+        </Field>
       </div>
       <div class="fields">
-        <label>"Level pace (mph)" <input inputmode="decimal" value={edit @draft.speed}/></label>
-        <label>
-          "Rests for (min)" <input inputmode="numeric" value={edit @draft.rest_minutes}/>
-        </label>
-        <label>
-          "After every (min)" <input inputmode="numeric" value={edit @draft.rest_every}/>
-        </label>
+        <Field label="Level pace (mph)">
+          <input inputmode="decimal" value={edit @draft.speed}/>
+        </Field>
+        <Field label="Rests for (min)">
+          <input inputmode="numeric" value={edit @draft.rest_minutes}/>
+        </Field>
+        <Field label="After every (min)">
+          <input inputmode="numeric" value={edit @draft.rest_every}/>
+        </Field>
       </div>
       <LimitFields limits={edit @draft.limits}/>
       <footer>
@@ -65,8 +68,10 @@ view LimitFields(edit limits: Draft<Limits>) {
     <p>"These start as guesses for the equipment, so check them with its owner."</p>
   </hgroup>
   <div class="fields">
-    <label>"Width needed (in)" <input inputmode="numeric" value={edit @limits.width}/></label>
-    <label>"Steepest slope (%)" <input inputmode="numeric" value={edit @limits.steepest}/></label>
+    <Field label="Width needed (in)"><input inputmode="numeric" value={edit @limits.width}/></Field>
+    <Field label="Steepest slope (%)">
+      <input inputmode="numeric" value={edit @limits.steepest}/>
+    </Field>
   </div>
   <fieldset class="fields">
     <legend>"Can use"</legend>
