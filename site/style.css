@@ -53,6 +53,8 @@ h2, h3, p { margin: 0 }
 .panel > header { display: flex; flex-wrap: wrap; align-items: start; gap: .75rem }
 .panel > header hgroup { flex: 1 1 16rem }
 
+.caution { margin-top: 1.5rem; color: var(--muted-foreground); font-size: .875rem; text-align: center }
+
 .not-ready { justify-items: center; padding-block: 4rem; text-align: center }
 .not-ready > svg { width: 3rem; height: 3rem; color: var(--primary-text) }
 

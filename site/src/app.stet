@@ -1,10 +1,12 @@
 import icons { Icon }
 import widgets/dialog
 import widgets/tabs
+import widgets/toasts
 import ./state
 import ./views/guide { Guide }
 import ./views/legs { Legs }
 import ./views/people { People }
+import ./views/plan_menu { PlanMenu }
 import ./views/shortcuts { Shortcuts }
 
 table Screen | label: Str {
@@ -29,8 +31,12 @@ view Page() {
       >
         view label(tab) { {tab.label} }
       </tabs.Tabs>
+      <PlanMenu/>
     </header>
-    <main>
+    <main class="pile">
+      if state.is_unreadable {
+        <p class="alert danger" role="alert">"Your saved plan couldn’t be read, so this is the sample."</p>
+      }
       <tabs.Panel id="screens">
         match @screen {
           :guide => if state.situation is some(situation) {
@@ -43,7 +49,9 @@ view Page() {
         }
       </tabs.Panel>
     </main>
+    <footer class="caution">"These are estimates, and the page can’t see the sky. If you hear thunder, head down."</footer>
     <dialog.ConfirmDialog/>
+    <toasts.ToastList/>
   </div>
 }
 

@@ -20,6 +20,7 @@ Outing is Json
 live saved = storage.slot("turnaround", Outing { plan: sample.plan() }, area: :unsent)
 var clock = seconds_now()
 
+pub live is_unreadable = @saved.is_unreadable
 pub live plan = @saved.value.plan
 pub live hike = @saved.value.hike
 pub live is_rehearsal = @saved.value.rehearsal_clock is not none
@@ -131,5 +132,13 @@ pub fn save_shortcut(shortcut: Shortcut) { @saved.change(it => it.plan.put_short
 pub fn remove_shortcut(id: Int) {
   @saved.change(it => if it.hike is none {
     it.plan.trail.shortcuts.retain(other => other.id != id)
+  })
+}
+
+// Returns false during a hike, whose log would make no sense on another trail.
+pub fn replace_plan(other: Plan) -> Bool {
+  @saved.change(it => {
+    if it.hike is none { it.plan = other }
+    it.hike is none
   })
 }

@@ -1,0 +1,57 @@
+import test_tabs { BrowserTab, css, open_tab }
+import ../pages { advice, open_with, shown, simple_plan }
+
+with test_tabs
+
+fn open_file(tab: BrowserTab, contents: [u8]) {
+  tab.click("Plan")
+  tab.click("Open a plan")
+  tab.add_file("plan.json", "application/json", contents)
+  tab.type("Plan file", "plan.json")
+}
+
+test "a plan that was saved to a file comes back after a fresh start" {
+  set_time_limit(120s)
+  tab = open_with(simple_plan())
+  for button in ["Plan", "Save the plan to a file", "Plan", "New trail and group", "Go ahead"] {
+    tab.click(button)
+  }
+
+  expect shown(tab, ".not-ready button") == ["Enter the trail", "Enter the group"]
+  file = tab.downloads()[0]
+  expect file.name == "Test Hill.json"
+  open_file(tab, file.body)
+  expect advice(tab)[2] == "Back at 10:28 AM, with 1 h 12 min to spare."
+}
+
+test "a file that isn't a plan changes nothing" {
+  tab = open_with(simple_plan())
+  open_file(tab, `{}`)
+  expect tab.is_visible("That isn’t a plan from this page, so nothing has changed.")
+  tab.click("Cancel")
+  expect advice(tab)[1] == "Hut is within reach"
+}
+
+test "a new trail can keep the group" {
+  tab = open_with(simple_plan())
+  for button in ["Plan", "New trail, same group", "Go ahead"] { tab.click(button) }
+  expect shown(tab, ".not-ready button") == ["Enter the trail"]
+}
+
+test "the plan can't be replaced once a hike has begun, even in another tab" {
+  set_time_limit(120s)
+  tab = open_with(simple_plan())
+  tab.click("Plan")
+  tab.click("Load the sample")
+  open_tab("/").click("Start the hike now")
+  tab.click("Go ahead")
+  expect tab.is_visible("Test Hill")
+  tab.click("Plan")
+  expect tab.is_disabled("Load the sample")
+}
+
+test "the sample isn't passed off as a saved plan that can't be read" {
+  tab = open_tab("/")
+  tab.store(:unsent, "turnaround", "damaged")
+  expect tab.has_text(css(".alert"), "couldn’t be read")
+}
