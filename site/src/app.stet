@@ -8,6 +8,9 @@ import ./views/legs { Legs }
 import ./views/people { People }
 import ./views/plan_menu { PlanMenu }
 import ./views/shortcuts { Shortcuts }
+import ./voice { BrowserSpeaker, Speaker }
+
+with Speaker = BrowserSpeaker {}
 
 table Screen | label: Str {
   guide      | "Guide"
@@ -39,8 +42,8 @@ view Page() {
       }
       <tabs.Panel id="screens">
         match @screen {
-          :guide => if state.situation is some(situation) {
-            <Guide situation={situation}/>
+          :guide => if state.situation is some(situation) and state.forecast is some(forecast) {
+            <Guide situation={situation} forecast={forecast}/>
           } else {
             <NotReady/>
           }

@@ -5,6 +5,7 @@ import time { TimeOfDay }
 import extra/sortable { Move }
 import ./local_time { on_day_of, seconds_now }
 import ./rules/choices { Choice, event_for }
+import ./rules/forecast { advise }
 import ./rules/group { Member }
 import ./rules/hike { Hike, Progress }
 import ./rules/plan { Plan }
@@ -36,6 +37,7 @@ pub live now = if @hike is some(hike) {
 
 pub live progress = @hike?.progress(@now) else Progress {}
 pub live situation = tracking.situation(@plan, @progress, @now, on_day_of(@started, @plan.deadline))
+pub live forecast = @situation.map(found => advise(found))
 
 task keep_time {
   loop {

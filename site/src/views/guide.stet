@@ -1,6 +1,6 @@
 // The screen that the leader hikes by.
 import ../announcements { announcements }
-import ../rules/forecast { advise }
+import ../rules/forecast { Forecast }
 import ../rules/trips { Situation }
 import ../state
 import ./budget { Budget }
@@ -12,30 +12,28 @@ import ./learned { Learned }
 import ./profile { Profile }
 import ./verdict { Advisor }
 
-pub view Guide(situation: Situation) {
-  live forecast = advise(situation)
-
+pub view Guide(situation: Situation, forecast: Forecast) {
   <div class="sides">
     <section class="hero" tabindex="-1">
-      if state.hike is some(hike) { <HikeBar hike={hike} trip={@forecast.trip}/> }
-      <Advisor situation={situation} forecast={@forecast}/>
+      if state.hike is some(hike) { <HikeBar hike={hike} trip={forecast.trip}/> }
+      <Advisor situation={situation} forecast={forecast}/>
       if state.hike is not none {
         <Callouts
-          announcements={announcements(situation, @forecast.trip, state.progress.is_moving)}
+          announcements={announcements(situation, forecast.trip, state.progress.is_moving)}
         />
       }
-      <Profile situation={situation} forecast={@forecast}/>
+      <Profile situation={situation} forecast={forecast}/>
     </section>
     <div class="pile">
-      if not state.progress.is_finished() { <Budget situation={situation} trip={@forecast.trip}/> }
-      if not @forecast.options.is_empty() {
-        <Landmarks situation={situation} forecast={@forecast}/>
+      if not state.progress.is_finished() { <Budget situation={situation} trip={forecast.trip}/> }
+      if not forecast.options.is_empty() {
+        <Landmarks situation={situation} forecast={forecast}/>
       }
       if state.hike is some(hike) { <Learned situation={situation} hike={hike}/> }
     </div>
     <div class="pile">
-      if not @forecast.trip.stages.is_empty() {
-        <Itinerary situation={situation} trip={@forecast.trip}/>
+      if not forecast.trip.stages.is_empty() {
+        <Itinerary situation={situation} trip={forecast.trip}/>
       }
     </div>
   </div>

@@ -5,6 +5,7 @@ import ../local_time { clock_time }
 import ../rules/hike { Hike }
 import ../rules/trips { Trip }
 import ../state
+import ../voice
 
 fn end_hike() {
   detail = "Its ticks, and the pace that it has learned, will be cleared. The plan stays."
@@ -23,6 +24,7 @@ pub view HikeBar(hike: Hike, trip: Trip) {
   <div class="hike-bar">
     if state.is_rehearsal { <RehearsalClock trip={trip}/> }
     <div class="row end">
+      <button class="ghost" aria-pressed={voice.is_on} on.click={voice.toggle()}><Icon name={icons.volume_2}/>"Speak"</button>
       <button class="ghost" disabled={hike.entries.is_empty()} on.click={state.undo_tick()}>
         <Icon name={icons.undo}/>"Undo last tick"
       </button>

@@ -1,0 +1,69 @@
+// Says the advice and the announcements aloud, for a leader whose hands are busy.
+import browser
+import ./announcements { announcements }
+import ./state
+import ./verdicts
+
+pub port Speaker {
+  say(text: Str)
+}
+
+pub data BrowserSpeaker {}
+
+pub BrowserSpeaker is Speaker {
+  fn say(self, text: Str) {
+    if window.supports("speechSynthesis") {
+      window.speech_synthesis.speak(SpeechSynthesisUtterance(text))
+    }
+  }
+}
+
+pub var is_on = false
+var screen_hold: WakeLockSentinel? = none
+
+live is_guiding = @is_on and state.hike is not none and not state.progress.is_finished()
+
+live lines: List<Text> = if state.situation is some(situation)
+    and state.forecast is some(forecast) {
+  [verdicts.during_hike(situation, forecast).headline]
+    + announcements(situation, forecast.trip, state.progress.is_moving).map(it => it.text)
+} else {
+  []
+}
+
+pub fn toggle() { @is_on = not @is_on }
+
+task speak {
+  run while @is_guiding
+
+  var said = List<Text>()
+  loop {
+    for line in @lines {
+      if not said.has(line) { Speaker.say(line) }
+    }
+
+    said = @lines
+    await until @lines != said
+
+    // A deadline that's half typed can change the advice for a moment, which isn't worth saying.
+    await sleep(3s)
+  }
+}
+
+// A page can't speak once the screen has locked. The browser drops this hold whenever the page is
+// hidden, and may refuse it, as on a low battery.
+task keep_screen_on {
+  restart on @is_guiding
+
+  if @screen_hold is some(hold) {
+    await hold.release() catch _ {}
+  }
+
+  while @is_guiding {
+    if Window.is_visible() and window.supports("WakeLock") {
+      @screen_hold = some(await navigator.wake_lock.request()) catch _ { none }
+    }
+
+    await Window.wait_for(["visibilitychange"])
+  }
+}
