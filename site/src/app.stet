@@ -1,4 +1,5 @@
 import icons { Icon }
+import site
 import widgets/dialog
 import widgets/tabs
 import widgets/toasts
@@ -11,6 +12,17 @@ import ./views/shortcuts { Shortcuts }
 import ./voice { BrowserSpeaker, Speaker }
 
 with Speaker = BrowserSpeaker {}
+
+// There's seldom a signal on the trail, so the page has to open without one.
+const config = site.Config {
+  offline: site.Offline { files: ["icon.png"] },
+  install: site.Install {
+    name: "Turnaround Guide",
+    short_name: "Turnaround",
+    icon: "icon.png",
+    theme_color: "#1c5f46",
+  },
+}
 
 table Screen | label: Str {
   guide      | "Guide"
@@ -38,7 +50,9 @@ view Page() {
     </header>
     <main class="pile">
       if state.is_unreadable {
-        <p class="alert danger" role="alert">"Your saved plan couldn’t be read, so this is the sample."</p>
+        <p class="alert danger" role="alert">
+          "Your saved plan couldn’t be read, so this is the sample."
+        </p>
       }
       <tabs.Panel id="screens">
         match @screen {
@@ -52,7 +66,9 @@ view Page() {
         }
       </tabs.Panel>
     </main>
-    <footer class="caution">"These are estimates, and the page can’t see the sky. If you hear thunder, head down."</footer>
+    <footer class="caution">
+      "These are estimates, and the page can’t see the sky. If you hear thunder, head down."
+    </footer>
     <dialog.ConfirmDialog/>
     <toasts.ToastList/>
   </div>

@@ -24,7 +24,9 @@ pub view HikeBar(hike: Hike, trip: Trip) {
   <div class="hike-bar">
     if state.is_rehearsal { <RehearsalClock trip={trip}/> }
     <div class="row end">
-      <button class="ghost" aria-pressed={voice.is_on} on.click={voice.toggle()}><Icon name={icons.volume_2}/>"Speak"</button>
+      <button class="ghost" aria-pressed={voice.is_on} on.click={voice.toggle()}>
+        <Icon name={icons.volume_2}/>"Speak"
+      </button>
       <button class="ghost" disabled={hike.entries.is_empty()} on.click={state.undo_tick()}>
         <Icon name={icons.undo}/>"Undo last tick"
       </button>
