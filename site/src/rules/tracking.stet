@@ -27,13 +27,13 @@ fn revised_pace(pace: Pace, passage: Passage, progress: Progress) -> Pace {
   Pace { ..pace, samples: pace.samples + [sample] }
 }
 
-// Until its end is ticked off, at least a tenth of a passage is taken to be left.
+// Once a passage is overdue, the later it is the more of it is taken to be left.
 fn underway(pace: Pace, passage: Passage, progress: Progress) -> Underway {
   share = progress.share else 100
   expected = max((pace.seconds(passage) * share).ceil_div(100), 1)
   Underway {
     passage,
-    seconds_left: max(expected - progress.moved, expected.ceil_div(10)),
+    seconds_left: min((expected - progress.moved).abs(), expected),
     percent_done: min(100 - share + (progress.moved * share).ceil_div(expected), 100),
   }
 }

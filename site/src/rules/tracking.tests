@@ -25,7 +25,7 @@ test "the group only gets farther while it's moving" {
 
 test "an overdue leg slows the forecast before it's ticked off" {
   found = after([first_leg], 4350)
-  expect found.trip_to(2).stages.map(stage => stage.seconds) == [405, 4050, 2862, 2862]
+  expect found.trip_to(2).stages.map(stage => stage.seconds) == [300, 4050, 2862, 2862]
 }
 
 test "a planned stop runs down while the group stays" {
