@@ -1,5 +1,7 @@
-import test_tabs { open_tab }
+import test_tabs { css, open_tab, wait }
 import ./pages { enter, open_with, plan_with_shortcut, shown, simple_plan }
+import ./rules/examples { stretch, trail_of }
+import ./rules/group { Member }
 
 with test_tabs
 
@@ -48,4 +50,35 @@ test "a shortcut brings the top within reach" {
   expect shown(tab, ".verdict h2") == ["Peak is within reach"]
   expect shown(tab, ".landmarks .back") == ["9:14 AM", "9:55 AM", "11:09 AM"]
   expect shown(tab, ".landmarks .via") == ["by Cutoff", "by Cutoff"]
+}
+
+test "a long trail with a large group fits a phone, on every screen" {
+  set_time_limit(120s)
+  var plan = simple_plan()
+  plan.trail = trail_of(List.filled(40, stretch(0.1, slope: 4)))
+  plan.trail.legs[0].landmark = "Lake" + "o".repeat(60)
+  plan.members = List.filled_by(20, id => Member { ..plan.members[id % 2], id })
+  tab = open_with(plan)
+  tab.resize(360, 740)
+  tab.click("Rehearse it first")
+
+  // Each leg takes 4 minutes up and 2.4 down, so 29 of them and three rests take 215.6.
+  expect shown(tab, ".verdict h2") == ["Go on as far as L29"]
+  expect tab.count(css(".landmarks strong")) == 40
+  tab.click("Show the whole trip")
+  expect shown(tab, ".itinerary time").last() == "11:36 AM"
+  for screen in ["Trail", "Group", "Guide"] {
+    tab.click(screen)
+    expect not tab.overflows_horizontally(css("html"))
+  }
+}
+
+test "random presses never break the page" {
+  set_time_limit(120s)
+  tab = open_tab("/")
+  tab.click(each("Rehearse it first", "Trail", "Group"))
+  for _ in 0..8 {
+    wait(1s)
+    tab.run_random_steps(6)
+  }
 }

@@ -22,6 +22,7 @@ pub Hike is Json
 // the move since then. `share` is how much of a leg they had done, if they turned round on it.
 pub data Progress {
   landmark: Landmark = 0,
+  farthest: Landmark = 0,
   way: Way? = none,
   share: Percent? = none,
   moved: Int = 0,
@@ -51,6 +52,7 @@ fn Progress.apply(edit self, event: Event) {
     :turn_round(percent_done) => @begin(:back(@landmark), percent_done)
     :arrive(landmark, sample) => {
       (@landmark, @way, @moved, @is_moving) = (landmark, none, 0, false)
+      @farthest = max(@farthest, landmark)
       if sample is some(timed) { @samples.push(timed) }
     }
   }

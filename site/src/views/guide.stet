@@ -14,7 +14,7 @@ import ./verdict { Advisor }
 
 pub view Guide(situation: Situation, forecast: Forecast) {
   <div class="sides">
-    <section class="hero" tabindex="-1">
+    <section class="hero whole" tabindex="-1">
       if state.hike is some(hike) { <HikeBar hike={hike} trip={forecast.trip}/> }
       <Advisor situation={situation} forecast={forecast}/>
       if state.hike is not none {
@@ -24,17 +24,19 @@ pub view Guide(situation: Situation, forecast: Forecast) {
       }
       <Profile situation={situation} forecast={forecast}/>
     </section>
-    <div class="pile">
-      if not state.progress.is_finished() { <Budget situation={situation} trip={forecast.trip}/> }
-      if not forecast.options.is_empty() {
-        <Landmarks situation={situation} forecast={forecast}/>
-      }
-      if state.hike is some(hike) { <Learned situation={situation} hike={hike}/> }
-    </div>
-    <div class="pile">
-      if not forecast.trip.stages.is_empty() {
-        <Itinerary situation={situation} trip={forecast.trip}/>
-      }
-    </div>
+    if state.hike is some(hike) and state.progress.is_finished() {
+      <div class="whole"><Learned situation={situation} hike={hike}/></div>
+    } else {
+      <Details situation={situation} forecast={forecast}/>
+    }
   </div>
+}
+
+view Details(situation: Situation, forecast: Forecast) {
+  <div class="pile">
+    <Budget situation={situation} trip={forecast.trip}/>
+    if not forecast.options.is_empty() { <Landmarks situation={situation} forecast={forecast}/> }
+    if state.hike is some(hike) { <Learned situation={situation} hike={hike}/> }
+  </div>
+  if not forecast.trip.stages.is_empty() { <Itinerary situation={situation} trip={forecast.trip}/> }
 }

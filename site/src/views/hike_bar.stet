@@ -1,13 +1,12 @@
 // The controls for a hike as a whole.
 import icons { Icon }
 import widgets/dialog
-import ../local_time { clock_time }
 import ../rules/hike { Hike }
 import ../rules/trips { Trip }
 import ../state
 import ../voice
 
-fn end_hike() {
+pub fn end_hike() {
   detail = "Its ticks, and the pace that it has learned, will be cleared. The plan stays."
   if state.progress.is_finished()
       or await dialog.confirm(
@@ -28,22 +27,28 @@ pub view HikeBar(hike: Hike, trip: Trip) {
         <Icon name={icons.volume_2}/>"Speak"
       </button>
       <button class="ghost" disabled={hike.entries.is_empty()} on.click={state.undo_tick()}>
-        <Icon name={icons.undo}/>"Undo last tick"
+        <Icon name={icons.undo}/>"Undo tick"
       </button>
       <button class="ghost" on.click={await end_hike()}><Icon name={icons.x}/>"End hike"</button>
     </div>
   </div>
 }
 
+// Returns how long the group should go on moving or resting, which is 0 if a tick is due.
+fn seconds_to_next_tick(trip: Trip, is_moving: Bool) -> Size {
+  next = trip.schedule.ahead().first() else return 0
+  if (next.activity is :move) == is_moving { next.seconds } else { 0 }
+}
+
 view RehearsalClock(trip: Trip) {
+  live seconds = seconds_to_next_tick(trip, state.progress.is_moving)
+
   <div class="row">
     <span class="badge warning">"Rehearsal"</span>
-    if trip.schedule.ahead().first_where(step => step.seconds > 0) is some(next) {
-      <span class="muted wide-only">"Move the clock yourself:"</span>
-      <button on.click={state.skip_ahead(next.seconds)}>
-        <Icon name={icons.fast_forward}/>"Skip to {clock_time(state.now + next.seconds)}"
-      </button>
-      <button on.click={state.skip_ahead(5 * 60)}>"Add 5 min"</button>
-    }
+    <button on.click={state.skip_ahead(5 * 60)}>"+5 min"</button>
+    <button disabled={@seconds == 0} on.click={state.skip_ahead(@seconds)}>
+      <Icon name={icons.fast_forward}/>"Skip to next tick"
+    </button>
+    <span class="muted wide-only">"The clock only moves when you move it."</span>
   </div>
 }

@@ -9,8 +9,9 @@ test "a rehearsal begins at the planned start, and its clock only moves when it'
   tick(tab, "Rehearse it first")
   tick(tab, "Set off for Pond")
   expect advice(tab)[0] == "8:00 AM · On the way to Pond"
-  tab.click("Add 5 min")
-  tab.click("Skip to 8:40 AM")
+  tab.click("+5 min")
+  tab.click("Skip to next tick")
+  expect tab.is_disabled("Skip to next tick")
   tick(tab, "We’ve reached Pond")
   tab.reload()
   expect advice(tab)[0] == "8:40 AM · At Pond" and tab.is_visible("Rehearsal")

@@ -6,7 +6,7 @@ import ../rules/trail { Passage }
 import ../rules/trips { Situation, Trip }
 import ../words
 
-const folded_size = 8
+const folded_size = 10
 
 pub view Itinerary(situation: Situation, trip: Trip) {
   var is_unfolded = false

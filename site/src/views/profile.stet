@@ -9,14 +9,14 @@ import ./skyline { Point, landmark_points, named_landmarks }
 
 pub view Profile(situation: Situation, forecast: Forecast) {
   live points = landmark_points(situation.trail)
-  live reach: Landmark = if forecast.advice is :go_on(turn) { turn } else { situation.landmark }
+  live reach: Landmark = if forecast.advice is :go_on(turn) {
+    turn
+  } else {
+    state.progress.farthest
+  }
 
   <figure>
-    <div
-      class="scene"
-      role="img"
-      aria-label="The trail from the side. The table below has its times."
-    >
+    <div class="scene" role="img" aria-label="The trail from the side. Its times are listed below.">
       <Backdrop/>
       if @points.get(@reach + 1) is some(beyond) {
         <Storm from={@points[@reach].toward(beyond, 20).x}/>

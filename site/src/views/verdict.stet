@@ -19,7 +19,7 @@ pub view Advisor(situation: Situation, forecast: Forecast) {
     }
     some(hike) if state.progress.is_finished() => {
       <Banner
-        context="At the trailhead"
+        context="Farthest landmark: {situation.trail.name_of(state.progress.farthest)}"
         verdict={verdicts.after_hike(hike.last_tick(), situation.deadline)}
       ></Banner>
     }

@@ -34,8 +34,12 @@ test "a hike that goes to plan turns at the hut, and gets down" {
   expect advice(tab)[1] == "Heading home, on time"
   tick(tab, "Head back to Trailhead", then_minutes: 24)
   tick(tab, "We’ve reached Trailhead", then_minutes: 5)
-  expect advice(tab)
-    == ["At the trailhead", "Everyone’s down", "Back at 10:21 AM, 1 h 39 min before the deadline."]
+  expect advice(tab) == [
+    "Farthest landmark: Hut",
+    "Everyone’s down",
+    "Back at 10:21 AM, 1 h 39 min before the deadline.",
+  ]
+  expect shown(tab, ".mark.main .name") == ["Hut"]
   tab.click("End hike")
   expect advice(tab)[1] == "Hut is within reach"
 }
@@ -102,7 +106,7 @@ test "a double tap ticks once, a wrong tick can be undone, and a reload loses no
   tab.double_click("Set off for Pond")
   wait(10m)
   tick(tab, "We’ve reached Pond")
-  tick(tab, "Undo last tick")
+  tick(tab, "Undo tick")
   tab.reload()
   expect advice(tab) == [
     "8:12 AM · On the way to Pond",
