@@ -1,5 +1,5 @@
 // What the leader can tick next.
-import ./forecast { Advice }
+import ./forecast { Forecast }
 import ./hike { Event, Progress }
 import ./routes { way_home }
 import ./tracking { arrival }
@@ -19,18 +19,19 @@ fn ways_home(situation: Situation) -> List<Choice> {
 }
 
 // Returns the choice that follows the advice. There's none for staying at the trailhead.
-pub fn suggested(situation: Situation, advice: Advice, is_moving: Bool) -> Choice? {
+pub fn suggested(situation: Situation, forecast: Forecast, is_moving: Bool) -> Choice? {
   // Against the advice, nothing is suggested that takes the group farther out.
-  claim if advice is :turn_back and not situation.is_homeward {
+  claim if forecast.advice is :turn_back and not situation.is_homeward {
     result is none or result is some(:turn_round | :go_home(_))
   }
 
   if situation.underway is none {
-    return if advice is :go_on(_) { :go_on } else { ways_home(situation).first() }
+    return if forecast.advice is :go_on(_) { :go_on } else { ways_home(situation).first() }
   }
 
-  if advice is :turn_back and not situation.is_homeward { return :turn_round }
-  if is_moving { :reach } else { :resume }
+  if forecast.advice is :turn_back and not situation.is_homeward { return :turn_round }
+  if not is_moving { return :resume }
+  if forecast.trip.schedule.ahead().first()?.activity is some(:rest(_)) { :pause } else { :reach }
 }
 
 // The leader has the last word, so going on can be recorded even where it isn't advised.

@@ -15,7 +15,7 @@ fn estimates_on_the_way(plan: Plan, deadline: Int) -> List<Int> {
     situation = tracking.situation(plan, progress, now, deadline) else panic("the hike fits")
     forecast = advise(situation)
     estimates.push(forecast.trip.back_at)
-    lead = suggested(situation, forecast.advice, progress.is_moving) else return estimates + [now]
+    lead = suggested(situation, forecast, progress.is_moving) else return estimates + [now]
     step = forecast.trip.schedule.ahead()[0]
     choice: Choice? = match step.activity {
       :arrive(_) => lead

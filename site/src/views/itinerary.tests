@@ -48,6 +48,7 @@ test "helpers, rests and stops are announced as they come" {
   expect shown(tab, ".callouts p") == ["A rest is coming at 9:01 AM, for Hal.", helpers]
   wait(5m)
   expect shown(tab, ".callouts p")[0] == "Stop for a rest now: 10 min for Hal."
+  expect shown(tab, ".lead") == ["Stop for a rest"]
   tick(tab, "Stop for a rest", then_minutes: 4)
   expect shown(tab, ".callouts p")[0] == "Rest until 9:11 AM, for Hal."
   wait(6m)

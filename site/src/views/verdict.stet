@@ -28,7 +28,7 @@ pub view Advisor(situation: Situation, forecast: Forecast) {
         context="{clock_time(situation.now)} · {whereabouts(situation, state.progress.is_moving)}"
         verdict={verdicts.during_hike(situation, forecast)}
       >
-        <Choices situation={situation} advice={forecast.advice}/>
+        <Choices situation={situation} forecast={forecast}/>
       </Banner>
     }
   }
@@ -45,15 +45,15 @@ view Banner(context: Str, verdict: Verdict, children: view()) {
   </div>
 }
 
-view Choices(situation: Situation, advice: Advice) {
-  live lead = suggested(situation, advice, state.progress.is_moving)
+view Choices(situation: Situation, forecast: Forecast) {
+  live lead = suggested(situation, forecast, state.progress.is_moving)
   live others = possible(situation, state.progress.is_moving).filter(choice => choice != @lead)
 
   if @lead is some(choice) {
-    <button class="lead" on.click={state.choose(choice)}>{label(choice, situation, advice)}</button>
+    <button class="lead" on.click={state.choose(choice)}>{label(choice, situation, forecast.advice)}</button>
   }
   for i, choice in @others key i {
-    <button on.click={state.choose(choice)}>{label(choice, situation, advice)}</button>
+    <button on.click={state.choose(choice)}>{label(choice, situation, forecast.advice)}</button>
   }
 }
 
