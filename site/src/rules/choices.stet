@@ -1,5 +1,6 @@
 // What the leader can tick next.
 import ./forecast { Forecast }
+import ./group { can_use }
 import ./hike { Event, Progress }
 import ./routes { way_home }
 import ./tracking { arrival }
@@ -8,9 +9,16 @@ import ./trips { Situation }
 
 pub type Choice = go_on | go_home(Way) | reach | pause | resume | turn_round
 
+spec fn suits_everyone(situation: Situation, choice: Choice) -> Bool {
+  :go_home(:shortcut(index)) = choice else return true
+  shortcut = situation.trail.shortcuts.get(index) else return false
+  not shortcut.is_closed
+    and every member in situation.pace.members { can_use(member, shortcut.ground) }
+}
+
 // The quickest way comes first. If that's a shortcut, the group may still keep to the trail.
 fn ways_home(situation: Situation) -> List<Choice> {
-  claim every choice in result { choice is :go_home(_) }
+  claim every choice in result { choice is :go_home(_) and suits_everyone(situation, choice) }
 
   route = way_home(situation.trail, situation.pace, situation.landmark)
   first = route.first() else return []
@@ -20,6 +28,8 @@ fn ways_home(situation: Situation) -> List<Choice> {
 
 // Returns the choice that follows the advice. There's none for staying at the trailhead.
 pub fn suggested(situation: Situation, forecast: Forecast, is_moving: Bool) -> Choice? {
+  claim if result is some(choice) { suits_everyone(situation, choice) }
+
   // Against the advice, nothing is suggested that takes the group farther out.
   claim if forecast.advice is :turn_back and not situation.is_homeward {
     result is none or result is some(:turn_round | :go_home(_))
@@ -36,6 +46,8 @@ pub fn suggested(situation: Situation, forecast: Forecast, is_moving: Bool) -> C
 
 // The leader has the last word, so going on can be recorded even where it isn't advised.
 pub fn possible(situation: Situation, is_moving: Bool) -> List<Choice> {
+  claim every choice in result { suits_everyone(situation, choice) }
+
   is_outward = not situation.is_homeward
   if situation.underway is none {
     var choices = ways_home(situation)

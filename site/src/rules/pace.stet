@@ -35,5 +35,10 @@ pub fn Pace.seconds(self, passage: Passage) -> Int {
   claim result > 0
   claim result * 100 >= @planned_seconds(passage) * percent_on(@samples, passage.ground.surface)
 
+  // Nobody is counted on to beat their own pace, until the group has beaten its plan somewhere.
+  claim if every sample in @samples { sample.actual >= sample.planned } {
+    every member in @members { result >= seconds_for(member, passage.ground) }
+  }
+
   (@planned_seconds(passage) * percent_on(@samples, passage.ground.surface)).ceil_div(100)
 }

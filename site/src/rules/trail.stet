@@ -84,6 +84,15 @@ pub fn Trail.leg_back(self, index: Size) -> Passage {
 // Returns a shortcut in its homeward direction, whichever way round it was entered. It's none
 // unless it joins two different landmarks.
 pub fn Trail.shortcut_home(self, index: Size) -> Passage? {
+  claim if result is some(passage) {
+    entered = @shortcuts[index]
+    if @landmark_with(entered.from_id) == passage.from {
+      passage.ground == entered.ground
+    } else {
+      passage.ground == entered.ground.reversed()
+    }
+  }
+
   shortcut = try @shortcuts.get(index)
   from = try @landmark_with(shortcut.from_id)
   to = try @landmark_with(shortcut.to_id)

@@ -2,7 +2,7 @@
 import ./pace { Pace }
 import ./routes { is_fit_way_back, leads, way_home }
 import ./schedule { Schedule, Step }
-import ./trail { Landmark, Passage, Trail }
+import ./trail { Landmark, Passage, Trail, Way }
 
 pub type Percent = Int where 0 <= it <= 100
 
@@ -77,6 +77,10 @@ fn Situation.seconds_over(self, passage: Passage) -> Size {
 }
 
 fn Situation.stage_out(self, leg: Size) -> Stage {
+  claim result.passage.ground == @trail.legs[leg].ground
+  claim result.stop == @trail.legs[leg].stop_minutes * 60
+  claim result.seconds == @pace.seconds(result.passage) or @underway?.passage.way == Way.out(leg)
+
   passage = @trail.leg_out(leg)
   Stage { passage, seconds: @seconds_over(passage), stop: @trail.legs[leg].stop_minutes * 60 }
 }

@@ -50,7 +50,9 @@ view Choices(situation: Situation, forecast: Forecast) {
   live others = possible(situation, state.progress.is_moving).filter(choice => choice != @lead)
 
   if @lead is some(choice) {
-    <button class="lead" on.click={state.choose(choice)}>{label(choice, situation, forecast.advice)}</button>
+    <button class="lead" on.click={state.choose(choice)}>
+      {label(choice, situation, forecast.advice)}
+    </button>
   }
   for i, choice in @others key i {
     <button on.click={state.choose(choice)}>{label(choice, situation, forecast.advice)}</button>
