@@ -64,6 +64,7 @@ pub fn way_home(trail: Trail, pace: Pace, from: Landmark) -> List<Passage> {
   seconds_home = times_home(trail, pace, from)
   var route = List<Passage>(), landmark = from
   while landmark > 0 {
+    // The route so far is unbroken, and ends where the next passage will begin.
     invariant leads(route, from, landmark)
 
     exit = best_exit(trail, pace, landmark, seconds_home)

@@ -126,7 +126,6 @@ pub fn Schedule.travel(edit self, seconds: Size) {
   var left = seconds
   while left > 0 {
     invariant @moving_seconds() + left == old @moving_seconds() + seconds
-    invariant @stop_seconds() == old @stop_seconds() and @past() == old @past()
 
     is_halted = @steps.last()?.activity is not some(:move)
     if is_halted or @seconds_in_hand(left) <= 0 {

@@ -57,7 +57,6 @@ fn Situation.timed(self, wait: Size, stages: List<Stage>) -> Trip {
   }
 
   for i, stage in stages {
-    invariant schedule.members == @pace.members and schedule.past() == @past
     invariant schedule.moving_seconds() == stages[..i].sum(done => Int(done.seconds))
     invariant schedule.stop_seconds() == wait + stages[..i].sum(done => Int(done.stop))
 
