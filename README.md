@@ -51,4 +51,4 @@ Opening offline was tried once by hand. Nobody has listened to the voice, or che
 
 ## Stet's parts
 
-It uses the starter's look, icons, avatar, data_table, sortable, tabs, dialog, menus and toasts. It leaves out combobox, since each choice is among a few fixed options; tooltips, since it's meant for a finger; uploads, since a plan's file is read at once and sent nowhere; and extra/undo, since the saved log of ticks is its own history.
+It uses the starter's look, icons, avatar, data_table, sortable, tabs, dialog, menus, toasts and uploads. It leaves out combobox, since each choice is among a few fixed options; tooltips, since it's meant for a finger; and extra/undo, since the saved log of ticks is its own history.

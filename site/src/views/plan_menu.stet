@@ -1,6 +1,7 @@
 // Starting a new plan, and keeping one in a file.
 import browser
 import icons { Icon }
+import uploads { DropZone, FileButton }
 import widgets/dialog
 import widgets/menus { Menu, MenuItem }
 import widgets/toasts
@@ -58,13 +59,11 @@ pub view PlanMenu() {
 
 view Opener(on.close) {
   var problem = ""
-  var tries = 0
 
-  fn open(file: File) {
-    text = await Files.read_text(file)
+  action open(files: List<File>) {
+    skip if running
 
-    // A new key replaces the field, so that the same file can be chosen again.
-    @tries += 1
+    text = await Files.read_text(files.first() else return)
     plan = read_plan(text else "") else {
       @problem = "That isn’t a plan from this page, so nothing has changed."
       return
@@ -83,13 +82,12 @@ view Opener(on.close) {
     <div class="stack">
       <h2>"Open a plan"</h2>
       <p>"It replaces the trail and the group that are here now."</p>
-      <input
-        type="file"
-        accept=".json"
-        aria-label="Plan file"
-        key={@tries}
-        on.change={for file in event.files { await open(file) }}
-      />
+      <DropZone class="empty" on.files={open(value)}>
+        <FileButton accept=".json" multiple={false} on.files={open(value)}>
+          "Choose a file"
+        </FileButton>
+        <span>"or drop one here"</span>
+      </DropZone>
       <p class="danger" role="alert">{@problem}</p>
       <button on.click={on.close()}>"Cancel"</button>
     </div>

@@ -7,7 +7,7 @@ fn open_file(tab: BrowserTab, contents: [u8]) {
   tab.click("Plan")
   tab.click("Open a plan")
   tab.add_file("plan.json", "application/json", contents)
-  tab.type("Plan file", "plan.json")
+  tab.drop_files(css(".drop-zone"), ["plan.json"])
 }
 
 test "a plan that was saved to a file comes back after a fresh start" {
