@@ -82,3 +82,9 @@ test "random presses never break the page" {
     tab.run_random_steps(6)
   }
 }
+
+test "each leg names its own slowest person" {
+  var plan = simple_plan()
+  plan.trail.legs[1].ground.slope = -4
+  expect shown(open_with(plan), ".landmarks .slowest") == ["Hal", "Wen", "Hal"]
+}

@@ -26,3 +26,12 @@ test "the hike after a rehearsal goes by the real clock" {
   wait(2m)
   expect advice(tab)[0] == "7:03 AM · At Trailhead" and not tab.is_visible("Rehearsal")
 }
+
+test "midnight doesn't bring a new deadline" {
+  var plan = simple_plan()
+  (plan.start.hour, plan.start.minute) = (23, 58)
+  tab = open_with(plan)
+  tab.click("Rehearse it first")
+  tab.click("+5 min")
+  expect advice(tab)[..2] == ["12:03 AM · At Trailhead", "No landmark is within reach"]
+}
