@@ -5,7 +5,7 @@ import widgets/tabs
 import widgets/toasts
 import ./state
 import ./views/guide { Guide }
-import ./views/hike_bar { end_hike }
+import ./views/hike_bar
 import ./views/legs { Legs }
 import ./views/people { People }
 import ./views/plan_menu { PlanMenu }
@@ -87,7 +87,7 @@ view NotReady() {
       if state.plan.members.is_empty() {
         <button class="primary" on.click={@screen = :group}>"Enter the group"</button>
       }
-      if state.hike is not none { <button on.click={await end_hike()}>"End hike"</button> }
+      if state.hike is not none { <button on.click={hike_bar.end_hike()}>"End hike"</button> }
     </div>
   </section>
 }

@@ -6,7 +6,9 @@ import ../rules/trips { Trip }
 import ../state
 import ../voice
 
-pub fn end_hike() {
+pub action end_hike() {
+  skip if running
+
   detail = "Its ticks, and the pace that it has learned, will be cleared. The plan stays."
   if state.progress.is_finished()
       or await dialog.confirm(
@@ -29,7 +31,7 @@ pub view HikeBar(hike: Hike, trip: Trip) {
       <button class="ghost" disabled={hike.entries.is_empty()} on.click={state.undo_tick()}>
         <Icon name={icons.undo}/>"Undo tick"
       </button>
-      <button class="ghost" on.click={await end_hike()}><Icon name={icons.x}/>"End hike"</button>
+      <button class="ghost" on.click={end_hike()}><Icon name={icons.x}/>"End hike"</button>
     </div>
   </div>
 }

@@ -10,6 +10,7 @@ import ../rules/plan_file { read_plan, write_plan }
 import ../rules/sample
 import ../rules/trail { Trail }
 import ../state
+import ./hike_bar
 
 action offer(plan: Plan, question: Text, detail: Text) {
   skip if running
@@ -39,6 +40,9 @@ pub view PlanMenu() {
   <Menu class="ghost icon" aria-label="Plan">
     view label() { <Icon name={icons.ellipsis_vertical}/> }
     <MenuItem on.click={download()}>"Save the plan to a file"</MenuItem>
+    if @is_hiking {
+      <MenuItem on.click={hike_bar.end_hike()}>"End the hike, to change plans"</MenuItem>
+    }
     <MenuItem disabled={@is_hiking} on.click={@is_opening = true}>"Open a plan"</MenuItem>
     <MenuItem disabled={@is_hiking} on.click={new_trail()}>"New trail, same group"</MenuItem>
     <MenuItem

@@ -48,6 +48,8 @@ test "the plan can't be replaced once a hike has begun, even in another tab" {
   expect tab.is_visible("Test Hill")
   tab.click("Plan")
   expect tab.is_disabled("Load the sample")
+  for button in ["End the hike, to change plans", "End it", "Plan"] { tab.click(button) }
+  expect tab.is_enabled("Load the sample")
 }
 
 test "the sample isn't passed off as a saved plan that can't be read" {
