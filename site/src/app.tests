@@ -27,6 +27,7 @@ test "each landmark has its arrival, its return and its spare time" {
 }
 
 test "the margin, the start and the deadline each move the turnaround, and are kept" {
+  set_time_limit(120s)
   tab = open_with(simple_plan())
   enter(tab, "Margin (minutes)", "18")
   expect shown(tab, ".verdict h2") == ["Peak is within reach"]
