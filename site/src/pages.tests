@@ -2,7 +2,7 @@
 import json
 import test_tabs { BrowserTab, css, open_blank_tab, wait }
 import time { TimeOfDay }
-import ./rules/examples { cutoff, person, stretch, trail_of }
+import ./rules/examples { cutoff, hike_out, person, stretch, trail_of }
 import ./rules/group { Member }
 import ./rules/plan { Plan }
 
@@ -30,12 +30,31 @@ pub fn plan_with_shortcut() -> Plan {
   plan
 }
 
-pub fn open_with(plan: Plan) -> BrowserTab {
+// The same two, who need no rests here, on five such miles, to be down by 12:25.
+pub fn long_plan() -> Plan {
+  var plan = simple_plan()
+  plan.trail = trail_of(List.filled(5, stretch(1, slope: 4)))
+  (plan.members[0].rest_minutes, plan.members[0].rest_every) = (1, 600)
+  plan.deadline.minute = 25
+  plan
+}
+
+fn open_saved(outing: Str) -> BrowserTab {
   tab = open_blank_tab()
   tab.set_time_zone("America/Noronha")  // There, a test's clock starts at 7:00.
   tab.visit("/")
-  tab.store(:unsent, "turnaround", `{"plan":` + json.encode(plan) + "}")
+  tab.store(:unsent, "turnaround", outing)
   tab
+}
+
+pub fn open_with(plan: Plan) -> BrowserTab { open_saved(`{"plan":` + json.encode(plan) + "}") }
+
+// Opens a saved hike that set off at 8:00, and whose first legs took these minutes. Its clock is
+// stopped at the last tick.
+pub fn open_after(plan: Plan, minutes: [Int]) -> BrowserTab {
+  eight_o_clock = 1_803_895_200
+  hike = hike_out(plan, minutes, started: eight_o_clock)
+  open_saved(`{"plan":` + json.encode(plan) + `,"hike":` + json.encode(hike) + `,"rehearsal_clock":` + "{hike.last_tick()}}")
 }
 
 // Returns the text of each match, with a plain space before AM and PM.

@@ -1,8 +1,12 @@
 // People and ground with round numbers, so that the tests' answers can be worked out by hand.
+import ./choices { event_for }
 import ./ground { Ground, Length, Slope, Surface }
 import ./group { Equipment, Member, RestInterval, RestLength, Speed }
+import ./hike { Hike }
 import ./pace { Pace }
-import ./trail { Leg, Shortcut, Trail }
+import ./plan { Plan }
+import ./tracking { situation }
+import ./trail { Leg, Shortcut, Trail, Way }
 import ./trips { Situation }
 
 pub fn stretch(length: Length, slope: Slope = 0, surface: Surface = :paved) -> Ground {
@@ -48,4 +52,23 @@ pub fn climb(deadline_minutes: Int, margin_minutes: Size = 0) -> Situation {
     deadline: deadline_minutes * 60,
     margin: margin_minutes * 60,
   }
+}
+
+pub fn situation_at(plan: Plan, hike: Hike, now: Int) -> Situation {
+  situation(plan, hike.progress(now), now, now + 20_000) else panic("the hike fits the plan")
+}
+
+// Sets off at once, and ticks the arrival as the page would.
+pub fn travel(edit hike: Hike, plan: Plan, way: Way, minutes: Int) {
+  hike.record(:set_off(way), hike.last_tick())
+  now = hike.last_tick() + minutes * 60
+  arrival = event_for(:reach, situation_at(plan, hike, now), hike.progress(now))
+  hike.record(arrival else panic("the group is under way"), now)
+}
+
+// Returns a hike whose first legs took these minutes, with no waiting at the landmarks.
+pub fn hike_out(plan: Plan, minutes: [Int], started: Int = 0) -> Hike {
+  var hike = Hike { started }
+  for leg, taken in minutes { travel(edit hike, plan, :out(leg), taken) }
+  hike
 }

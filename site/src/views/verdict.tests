@@ -1,5 +1,8 @@
 import test_tabs { css, open_blank_tab, wait }
-import ../pages { advice, enter, plan_with_shortcut, shown, simple_plan, start_at_eight, tick }
+import ../pages {
+  advice, enter, long_plan, open_after, plan_with_shortcut, shown, simple_plan, start_at_eight,
+  tick,
+}
 
 with test_tabs
 
@@ -134,4 +137,54 @@ test "two tabs keep one log" {
   tab.click("Set off for Pond")
   other.click("Stop for a rest")
   expect advice(tab)[0] == "8:00 AM · Resting before Pond"
+}
+
+test "Hal's good climbs don't speed up Wen's descent" {
+  tab = open_after(long_plan(), [30, 30, 30, 30])
+  expect advice(tab) == [
+    "10:00 AM · At L4",
+    "Turn back here",
+    "Start home by 10:29 AM. Back at 11:36 AM, with 29 min to spare.",
+  ]
+  expect shown(tab, ".landmarks .back") == ["12:31 PM"]
+}
+
+test "Wen is counted on for her own gain, and not for Hal's greater one" {
+  tab = open_after(long_plan(), [27, 27, 27, 27])
+  expect advice(tab)[1..]
+    == ["Turn back here", "Start home by 10:38 AM. Back at 11:15 AM, with 50 min to spare."]
+  expect shown(tab, ".landmarks .back") == ["12:06 PM"]
+  expect shown(tab, ".landmarks .badge") == ["1 min short"]
+}
+
+fn advice_after(minutes: [Int]) -> List<Text> { advice(open_after(long_plan(), minutes))[1..] }
+
+test "Hal's gain still counts on the climbs" {
+  expect advice_after([30]) == ["Go on as far as L4", "Back at 11:42 AM, with 23 min to spare."]
+}
+
+test "a slow leg slows everyone" {
+  expect advice_after([50]) == ["Go on as far as L3", "Back at 11:53 AM, with 12 min to spare."]
+}
+
+test "a gain on one leg is lost on a slower one" {
+  expect advice_after([24, 36]) == ["Go on as far as L4", "Back at 11:39 AM, with 26 min to spare."]
+}
+
+test "a leg that was ticked off far too soon is nobody's gain" {
+  expect advice_after([30, 5]) == ["Go on as far as L4", "Back at 11:15 AM, with 50 min to spare."]
+}
+
+test "a gain isn't counted again once the pace has been corrected to match it" {
+  set_time_limit(120s)
+  var plan = long_plan()
+  plan.members.retain(member => member.name == "Wen")
+  tab = open_after(plan, [24, 24])
+  expect advice(tab)[1..] == ["Go on as far as L5", "Back at 11:43 AM, with 22 min to spare."]
+  tab.click("Group")
+  tab.click("Edit Wen")
+  tab.type("Level pace (mph)", "3")
+  tab.click("Save")
+  tab.click("Guide")
+  expect advice(tab)[1..] == ["Go on as far as L5", "Back at 11:36 AM, with 29 min to spare."]
 }
