@@ -1,0 +1,119 @@
+// Plays drawn hikes, with corrections along the way, and compares the time that each leg is then
+// given with a plain model of README.md's rule. The model keeps its own record of the ticks.
+import random { Rng }
+import ./choices { event_for }
+import ./effort { seconds_for }
+import ./examples { cutoff, person, situation_at, stretch, trail_of }
+import ./ground { Ground, Surface }
+import ./group { Equipment, Member, Speed }
+import ./hike { Hike }
+import ./learning { Sample, percent_on }
+import ./plan { Plan }
+import ./trail { HelperSpot, Passage, Way }
+
+data Model { plan: Plan, ticked: List<(Way, Sample)> = [], current: (Way, Int)? = none }
+
+fn Model.passage(self, way: Way) -> Passage { @plan.trail.passage(way) else panic("no such way") }
+
+fn Model.own(self, member: Member, way: Way) -> Int {
+  passage = @passage(way)
+  helped = @plan.members.count(other => other.barrier(passage.ground) is not none)
+  seconds_for(member, passage.ground) + 60 * (passage.helper_spot?.minutes else 0) + 180 * helped
+}
+
+fn Model.sample(self, way: Way, actual: Size) -> Sample {
+  planned = @plan.members.map(member => @own(member, way)).max() else panic("nobody is hiking")
+  Sample { surface: @passage(way).ground.surface, planned, actual }
+}
+
+fn Model.by_samples(self, samples: [Sample], way: Way) -> Int {
+  leg = @sample(way, 0)
+  (leg.planned * percent_on(samples, leg.surface)).ceil_div(100)
+}
+
+fn Model.group_estimate(self, way: Way) -> Int {
+  var samples = @ticked.map(((_, sample)) => sample)
+  if @current is some((current, moved)) and moved > @by_samples(samples, current) {
+    samples.push(@sample(current, moved))
+  }
+
+  @by_samples(samples, way)
+}
+
+fn Model.own_times_share(self, member: Member, way: Way) -> Int {
+  var taken = 0, own = 0
+  for (done, sample) in @ticked {
+    if sample.actual * 3 < sample.planned { continue }
+    if @passage(done).ground.surface != @passage(way).ground.surface { continue }
+    taken += sample.actual
+    own += @own(member, done)
+  }
+
+  if taken < own { (@own(member, way) * taken).ceil_div(own) } else { @own(member, way) }
+}
+
+const ways: List<Way> = [:out(0), :out(1), :out(2), :back(2), :back(1), :back(0), :shortcut(0)]
+
+fn compare(model: Model, hike: Hike, now: Int) {
+  pace = situation_at(model.plan, hike, now).pace
+  for way in ways {
+    shown = model.plan.members.map(member => model.own_times_share(member, way))
+    expect pace.seconds(model.passage(way)) == (shown + [model.group_estimate(way)]).max()
+  }
+}
+
+// With only two surfaces, and paces that are close, a leg often bears on several people and legs.
+fn any_ground(edit rng: Rng) -> Ground {
+  surface: Surface = if rng.below(3) == 0 { :gravel } else { :paved }
+  ground = stretch(0.5, slope: rng.below(17) - 8, surface: surface)
+  Ground { ..ground, has_steps: rng.below(5) == 0 }
+}
+
+fn anyone(edit rng: Rng) -> Member {
+  person(Equipment.all[rng.below(4)], Speed.units(20 + rng.below(20)))
+}
+
+fn correct(edit plan: Plan, edit rng: Rng) {
+  match rng.below(7) {
+    0 | 1 => plan.put_member(anyone(edit rng))
+    2 if plan.members.size > 1 => _ = plan.members.remove(0)
+    3 => plan.trail.legs[rng.below(3)].ground = any_ground(edit rng)
+    4 => plan.trail.legs[rng.below(3)].helper_spot = HelperSpot { note: "Gate", minutes: 5 }
+    else => {}
+  }
+}
+
+fn play(edit rng: Rng) {
+  grounds = [any_ground(edit rng), any_ground(edit rng), any_ground(edit rng)]
+  trail = trail_of(grounds, shortcuts: [cutoff(2, 0, any_ground(edit rng))])
+  var model = Model { plan: Plan { trail } }, hike = Hike { started: 0 }, now = 0
+  for _ in 0..3 { model.plan.put_member(anyone(edit rng)) }
+
+  route = if rng.below(2) == 0 { ways[..6].list() } else { ways[..4] + [Way.shortcut(0)] }
+  turns_midway = rng.below(3) == 0
+  for way in route {
+    is_part = turns_midway and way == :back(2)
+    moved = model.sample(way, 0).planned * (20 + rng.below(110)) / 100
+    hike.record(if is_part { :turn_round(50) } else { :set_off(way) }, now)
+    hike.record(:pause, now + moved / 2)
+    hike.record(:resume, now + moved / 2 + 300)
+    now += moved + 300
+    model.current = if is_part { none } else { (way, moved) }
+    compare(model, hike, now)
+    if turns_midway and way == :out(2) { continue }
+
+    arrival = event_for(:reach, situation_at(model.plan, hike, now), hike.progress(now))
+    hike.record(arrival else panic("the group is under way"), now)
+    model.current = none
+    if not is_part { model.ticked.push((way, model.sample(way, moved))) }
+    correct(edit model.plan, edit rng)
+    compare(model, hike, now)
+  }
+}
+
+test "each leg takes the longest of the group's estimate and what each person has shown" (
+  seed: u32,
+) {
+  var rng = random.new(seed)
+  play(edit rng)
+}
