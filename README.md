@@ -19,6 +19,16 @@ Everything stays in the browser, and the menu saves a plan as a file. After one 
 
 The rules are in site/src/rules, where forecast.stet is the place to start. site/src/state.stet holds what's saved, and site/src/views draws it.
 
+## How a leg is timed
+
+A leg or shortcut takes the longest of the group's estimate and each person's own time multiplied by their share. A part of one is timed from that.
+
+- **The group's estimate** is the plan's time for whoever is slowest, revised by how the group's legs compared with the plan when they were ticked off. Slowness carries over to other surfaces, up to ten times the plan, but speed doesn't, and stops at 75% of the plan. A leg that's overdue by this estimate counts before it's ticked off, and one that took under a third of its plan is ignored.
+- **A person's own time,** in a given direction, is what the plan would give it if they were the slowest, with all its helpers' minutes. It goes by the plan as it now stands, also for a person or a leg that's corrected or added during the hike.
+- **Their share** on a surface is the group's total moving time on the whole legs and shortcuts that are ticked off and now have that surface, divided by the total of their own times for those. It's 100% at most, and 100% if there are none. A leg that's ignored above is left out here too.
+
+**A person's gain uphill still counts for that person downhill,** since a share goes by surface and not by slope.
+
 ## The rules, and what's proved
 
 These are proved for every plan, of each calculation that finishes.
@@ -42,7 +52,6 @@ Opening offline was tried once by hand. Nobody has listened to the voice, or che
 
 - A hike goes out and back, and shortcuts are only for the way home. "Walkers" may be on foot or use rolling walkers, so there are both.
 - A main leg that's beyond someone's equipment isn't barred. It calls for helpers, and takes 3 more minutes for each such person.
-- The pace is learned for the group as a whole, since the group is ticked in together. Slowness carries over to other surfaces, up to ten times the plan, but speed doesn't. A leg that's overdue counts before it's ticked off, and one that took under a third of its plan is ignored.
 - Everyone stops when anyone rests, and a halt counts for all whose rest is no longer than it. A rest that isn't ticked is taken for slow going.
 - There's no GPS, so the group's place between landmarks is judged by time.
 - If no landmark is within reach, the advice is to turn back, even if pressing on to a shortcut would be less late. The table shows those times, and the leader can go on against advice.

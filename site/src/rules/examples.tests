@@ -47,7 +47,7 @@ pub fn cutoff(from_id: Int, to_id: Int, ground: Ground) -> Shortcut {
 pub fn climb(deadline_minutes: Int, margin_minutes: Size = 0) -> Situation {
   Situation {
     trail: trail_of(List.filled(3, stretch(1, slope: 10))),
-    pace: Pace { members: [person(:on_foot, 2, rest_minutes: 10, rest_every: 60)] },
+    pace: Pace([person(:on_foot, 2, rest_minutes: 10, rest_every: 60)]),
     now: 0,
     deadline: deadline_minutes * 60,
     margin: margin_minutes * 60,

@@ -6,7 +6,7 @@ import ./schedule { Step }
 import ./trail { Landmark, Way }
 import ./trips { Percent }
 
-// An arrival keeps its sample, so that later changes to the plan don't rewrite what was learned.
+// An arrival keeps its sample, so that later changes to the plan don't rewrite the group's pace.
 pub type Event =
   | set_off(Way)
   | pause
@@ -18,6 +18,9 @@ pub data Entry { at: Int, event: Event }
 pub data Hike { started: Int, entries: List<Entry> = [] }
 pub Hike is Json
 
+// A whole leg or shortcut that has been ticked off.
+pub data Ticked { way: Way, sample: Sample }
+
 // Where the log leaves the group. `landmark` is the last one reached, and `moved` is their time on
 // the move since then. `share` is how much of a leg they had done, if they turned round on it.
 pub data Progress {
@@ -28,7 +31,7 @@ pub data Progress {
   moved: Int = 0,
   is_moving: Bool = false,
   is_homeward: Bool = false,
-  samples: List<Sample> = [],
+  ticked: List<Ticked> = [],
   steps: List<Step> = [],
 }
 
@@ -51,9 +54,9 @@ fn Progress.apply(edit self, event: Event) {
     :resume => @is_moving = true
     :turn_round(percent_done) => @begin(:back(@landmark), percent_done)
     :arrive(landmark, sample) => {
+      if @way is some(way) and sample is some(timed) { @ticked.push(Ticked { way, sample: timed }) }
       (@landmark, @way, @moved, @is_moving) = (landmark, none, 0, false)
       @farthest = max(@farthest, landmark)
-      if sample is some(timed) { @samples.push(timed) }
     }
   }
 }

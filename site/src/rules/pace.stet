@@ -1,6 +1,6 @@
 // How long the whole group takes over a passage.
 import ./effort { seconds_for }
-import ./ground { Ground }
+import ./ground { Ground, Surface }
 import ./group { Member }
 import ./learning { Sample, percent_on }
 import ./trail { Passage }
@@ -8,7 +8,48 @@ import ./trail { Passage }
 // The time that's allowed for each person who has to be helped over a leg.
 pub const assist_minutes = 3
 
-pub data Pace { members: List<Member>, samples: List<Sample> = [] } where not members.is_empty()
+// A whole passage that's been ticked off, as the plan now has it, with the time on the move.
+pub data Timing { passage: Passage, seconds: Size }
+
+// How much of their own time someone has shown that they need. It's a fraction, to save rounding.
+data Share { taken: Int, own: Int } where 0 <= taken <= own and own > 0
+
+// The group learns its pace from `samples`, and each person's share comes from `timings`. A
+// forecast times thousands of passages, so the shares are worked out once, by surface and then by
+// member.
+pub type Pace {
+  pub readonly members: List<Member>,
+  pub readonly samples: List<Sample>,
+  pub readonly timings: List<Timing>,
+  shares: List<List<Share>>,
+} where not members.is_empty()
+
+pub fn Pace.new(members: [Member], samples: [Sample] = [], timings: [Timing] = []) -> Pace {
+  shares =
+    Surface.all.map(surface => members.map(member => share_on(surface, member, members, timings)))
+  Pace { members, samples, timings, shares }
+}
+
+pub fn Pace.with_sample(self, sample: Sample) -> Pace {
+  Pace { ..self, samples: @samples + [sample] }
+}
+
+fn helper_minutes(members: [Member], passage: Passage) -> Int {
+  helped = members.count(member => member.barrier(passage.ground) is not none)
+  (passage.helper_spot?.minutes else 0) + helped * assist_minutes
+}
+
+// Returns what the plan would give a passage if this member were the slowest.
+fn own_seconds(member: Member, members: [Member], passage: Passage) -> Int {
+  seconds_for(member, passage.ground) + 60 * helper_minutes(members, passage)
+}
+
+fn share_on(surface: Surface, member: Member, members: [Member], timings: [Timing]) -> Share {
+  here = timings.filter(timing => timing.passage.ground.surface == surface)
+  taken = here.sum(timing => Int(timing.seconds))
+  own = here.sum(timing => own_seconds(member, members, timing.passage))
+  if taken < own { Share { taken, own } } else { Share { taken: 1, own: 1 } }
+}
 
 pub fn Pace.slowest(self, ground: Ground) -> Member {
   claim @members.has(result)
@@ -17,20 +58,31 @@ pub fn Pace.slowest(self, ground: Ground) -> Member {
   @members.max_by(member => seconds_for(member, ground)) else panic("a group has members")
 }
 
-pub fn Pace.helper_minutes(self, passage: Passage) -> Int {
-  helped = @members.count(member => member.barrier(passage.ground) is not none)
-  (passage.helper_spot?.minutes else 0) + helped * assist_minutes
-}
-
 // Returns the time on the move by the plan alone, with helpers' work but without rests.
 pub fn Pace.planned_seconds(self, passage: Passage) -> Int {
   claim result > 0
   claim every member in @members { result >= seconds_for(member, passage.ground) }
 
-  seconds_for(@slowest(passage.ground), passage.ground) + 60 * @helper_minutes(passage)
+  own_seconds(@slowest(passage.ground), @members, passage)
 }
 
-// Returns that time, revised by what has been learned about the surface.
+// Returns that time, revised by what the group as a whole has done on the surface.
+pub fn Pace.group_seconds(self, passage: Passage) -> Int {
+  (@planned_seconds(passage) * percent_on(@samples, passage.ground.surface)).ceil_div(100)
+}
+
+// Returns each member's own time, multiplied by their share.
+fn Pace.shown_seconds(self, passage: Passage) -> List<Int> {
+  shares = @shares[Int(passage.ground.surface)]
+  helping = 60 * helper_minutes(@members, passage)
+  List.filled_by(@members.size, i => {
+    own = seconds_for(@members[i], passage.ground) + helping
+    (own * shares[i].taken).ceil_div(shares[i].own)
+  })
+}
+
+// Returns the time that a forecast goes by. The group's gain may be just one person's, so it
+// counts only as far as everyone has shown that they can keep up.
 pub fn Pace.seconds(self, passage: Passage) -> Int {
   claim result > 0
   claim result * 100 >= @planned_seconds(passage) * percent_on(@samples, passage.ground.surface)
@@ -40,5 +92,6 @@ pub fn Pace.seconds(self, passage: Passage) -> Int {
     every member in @members { result >= seconds_for(member, passage.ground) }
   }
 
-  (@planned_seconds(passage) * percent_on(@samples, passage.ground.surface)).ceil_div(100)
+  longest = @shown_seconds(passage).max() else panic("a group has members")
+  max(@group_seconds(passage), longest)
 }

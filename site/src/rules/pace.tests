@@ -2,7 +2,7 @@ import ./examples { person, stretch, trail_of }
 import ./trail { HelperSpot }
 
 test "the slowest person going up isn't the slowest coming down" {
-  pace = Pace { members: [person(:on_foot, 3), person(:handcycle, 4)] }
+  pace = Pace([person(:on_foot, 3), person(:handcycle, 4)])
   trail = trail_of([stretch(1, slope: 4)])
 
   // The handcycle's 900 seconds double on the climb, and the walker's 1,200 lose 4% on the descent.
@@ -13,14 +13,14 @@ test "the slowest person going up isn't the slowest coming down" {
 }
 
 test "a steep descent is slower than a gentle one" {
-  pace = Pace { members: [person(:trail_wheelchair, 3)] }
+  pace = Pace([person(:trail_wheelchair, 3)])
   trail = trail_of([stretch(1, slope: -6), stretch(1, slope: -12)])
   expect pace.seconds(trail.leg_out(0)) == 984
   expect pace.seconds(trail.leg_out(1)) == 1416
 }
 
 test "helpers take time in both directions" {
-  pace = Pace { members: [person(:on_foot, 2), person(:handcycle, 4)] }
+  pace = Pace([person(:on_foot, 2), person(:handcycle, 4)])
   var trail = trail_of([Ground { ..stretch(1), has_steps: true }])
   trail.legs[0].helper_spot = HelperSpot { note: "Gate", minutes: 5 }
   expect pace.seconds(trail.leg_out(0)) == (30 + 5 + 3) * 60
@@ -28,10 +28,11 @@ test "helpers take time in both directions" {
 }
 
 test "what's learned revises the legs that have that surface" {
-  pace = Pace {
-    members: [person(:on_foot, 2)],
+  pace = Pace(
+    [person(:on_foot, 2)],
     samples: [Sample { surface: :paved, planned: 600, actual: 480 }],
-  }
+    timings: [Timing { passage: trail_of([stretch(0.33)]).leg_out(0), seconds: 480 }],
+  )
 
   trail = trail_of([stretch(1), stretch(1, surface: :gravel)])
   expect pace.seconds(trail.leg_out(0)) == 1620

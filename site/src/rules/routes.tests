@@ -3,7 +3,7 @@ import ./ground { Ground, Length }
 import ./trail { Shortcut, Way }
 
 fn ways_from_the_top(shortcuts: List<Shortcut>) -> List<Way> {
-  pace = Pace { members: [person(:on_foot, 2), person(:handcycle, 4)] }
+  pace = Pace([person(:on_foot, 2), person(:handcycle, 4)])
   trail = trail_of([stretch(1), stretch(1), stretch(1)], shortcuts: shortcuts)
   way_home(trail, pace, 3).map(passage => passage.way)
 }
@@ -12,7 +12,7 @@ const retraced: List<Way> = [:back(2), :back(1), :back(0)]
 
 test "the way home has each leg's slope reversed" {
   trail = trail_of([stretch(1, slope: 8), stretch(1, slope: -3)])
-  route = way_home(trail, Pace { members: [person(:on_foot, 2)] }, 2)
+  route = way_home(trail, Pace([person(:on_foot, 2)]), 2)
   expect route.map(passage => passage.ground.slope) == [3, -8]
 }
 
@@ -48,7 +48,7 @@ fn least_seconds(trail: Trail, pace: Pace, from: Landmark) -> Int {
 type End = Int where 0 <= it <= 4
 
 test "no route home is quicker than the one that's found" (cuts: List<(End, End, Length)>) {
-  pace = Pace { members: [person(:on_foot, 2), person(:handcycle, 4)] }
+  pace = Pace([person(:on_foot, 2), person(:handcycle, 4)])
   grounds = [stretch(5, slope: 9), stretch(8, slope: -4), stretch(3), stretch(9, slope: 2)]
   trail = trail_of(
     grounds,

@@ -1,7 +1,7 @@
 // Turns the plan and the hike so far into the situation that a forecast goes by.
-import ./hike { Event, Progress }
+import ./hike { Event, Progress, Ticked }
 import ./learning { Sample }
-import ./pace { Pace }
+import ./pace { Pace, Timing }
 import ./plan { Plan }
 import ./trail { Passage, Trail }
 import ./trips { Situation, Underway }
@@ -20,11 +20,26 @@ pub fn arrival(pace: Pace, passage: Passage, progress: Progress) -> Event {
   :arrive(passage.to, sample_so_far(pace, passage, progress))
 }
 
+// The passage is looked up afresh, since it may have been corrected after it was ticked off.
+fn timing_of(trail: Trail, ticked: Ticked) -> Timing? {
+  if not ticked.sample.is_believable() { return none }
+  Timing { passage: try trail.passage(ticked.way), seconds: ticked.sample.actual }
+}
+
+fn pace_after(plan: Plan, ticked: [Ticked]) -> Pace {
+  Pace(
+    plan.members,
+    samples: ticked.map(done => done.sample),
+    timings: ticked.filter_map(done => timing_of(plan.trail, done)),
+  )
+}
+
 // A leg that's overdue is already known to be slow, so the forecast doesn't wait for its tick.
+// That goes by the group's pace, even where someone's share gives the leg longer.
 fn revised_pace(pace: Pace, passage: Passage, progress: Progress) -> Pace {
-  if progress.moved <= pace.seconds(passage) { return pace }
+  if progress.moved <= pace.group_seconds(passage) { return pace }
   sample = sample_so_far(pace, passage, progress) else return pace
-  Pace { ..pace, samples: pace.samples + [sample] }
+  pace.with_sample(sample)
 }
 
 // Once a passage is overdue, the later it is the more of it is taken to be left.
@@ -58,7 +73,7 @@ pub fn situation(plan: Plan, progress: Progress, now: Int, deadline: Int) -> Sit
   if not plan.is_ready() or progress.landmark > plan.trail.legs.size { return none }
   halted = Situation {
     trail: plan.trail,
-    pace: Pace { members: plan.members, samples: progress.samples },
+    pace: pace_after(plan, progress.ticked),
     now,
     deadline,
     margin: plan.margin_minutes * 60,

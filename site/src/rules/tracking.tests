@@ -1,4 +1,4 @@
-import ./examples { climb }
+import ./examples { climb, hike_out, person, situation_at, stretch, trail_of }
 import ./hike { Hike }
 
 // Returns the situation at `now` on the example's climb, which has a stop of 15 minutes at L1.
@@ -46,4 +46,62 @@ test "a clock that's set back loses none of the time on the move" {
 
 test "there's no forecast for a group of nobody" {
   expect situation(Plan { trail: climb(0).trail }, Progress {}, 0, 20_000) is none
+}
+
+// Each mile takes the handcycle 40 minutes up and 16 down, and the walker 30 up and 24 down.
+fn mixed_plan() -> Plan {
+  Plan {
+    trail: trail_of(List.filled(5, stretch(1, slope: 4))),
+    members: [person(:handcycle, 3), person(:on_foot, 2.4)],
+  }
+}
+
+fn last_leg_up_and_down(plan: Plan, hike: Hike, later: Int = 0) -> (Int, Int) {
+  pace = situation_at(plan, hike, hike.last_tick() + later).pace
+  (pace.seconds(plan.trail.leg_out(4)), pace.seconds(plan.trail.leg_back(4)))
+}
+
+fn seconds_after_climbs(minutes: [Int]) -> (Int, Int) {
+  last_leg_up_and_down(mixed_plan(), hike_out(mixed_plan(), minutes))
+}
+
+test seconds_after_climbs {
+  [30]             => (1920, 1440)
+  [27, 27, 27, 27] => (1800, 1296)
+  [50]             => (2880, 1728)
+  [24, 36]         => (1872, 1440)
+  [30, 5]          => (1920, 1440)
+}
+
+test "someone who's added midway has a share of the legs so far" {
+  var plan = Plan { ..mixed_plan(), members: [person(:handcycle, 3)] }
+  hike = hike_out(plan, [30])
+
+  // Their own times are 36 minutes up and 28.8 down, of which they've shown five sixths.
+  plan.put_member(person(:on_foot, 2))
+  expect last_leg_up_and_down(plan, hike) == (1920, 1440)
+}
+
+test "a gain is no longer counted on pavement once its leg turns out to be gravel" {
+  var plan = mixed_plan()
+  hike = hike_out(plan, [27])
+  plan.trail.legs[0].ground.surface = :gravel
+  expect last_leg_up_and_down(plan, hike) == (2400, 1440)
+}
+
+test "a part of a descent is timed from the walker's 24 minutes" {
+  var hike = hike_out(mixed_plan(), [30])
+  hike.record(:set_off(:out(1)), 1800)
+  halfway = 1800 + 16 * 60
+  expect situation_at(mixed_plan(), hike, halfway).trip_home().moving_seconds() == 720 + 1440
+  hike.record(:turn_round(50), halfway)
+  expect left_and_done(situation_at(mixed_plan(), hike, halfway)) == (720, 50)
+}
+
+test "a leg that's overdue for the group teaches slowness, though the walker has time left" {
+  var hike = hike_out(mixed_plan(), [30])
+  hike.record(:set_off(:back(0)), 1800)
+
+  // At the group's 80% the descent takes 19.2 minutes, and 23 bring that up to 86%.
+  expect last_leg_up_and_down(mixed_plan(), hike, later: 23 * 60) == (2064, 1440)
 }
