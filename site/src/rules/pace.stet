@@ -51,7 +51,7 @@ fn share_on(surface: Surface, member: Member, members: [Member], timings: [Timin
   if taken < own { Share { taken, own } } else { Share { taken: 1, own: 1 } }
 }
 
-pub fn Pace.slowest(self, ground: Ground) -> Member {
+fn Pace.slowest_by_plan(self, ground: Ground) -> Member {
   claim @members.has(result)
   claim every member in @members { seconds_for(member, ground) <= seconds_for(result, ground) }
 
@@ -63,7 +63,7 @@ pub fn Pace.planned_seconds(self, passage: Passage) -> Int {
   claim result > 0
   claim every member in @members { result >= seconds_for(member, passage.ground) }
 
-  own_seconds(@slowest(passage.ground), @members, passage)
+  own_seconds(@slowest_by_plan(passage.ground), @members, passage)
 }
 
 // Returns that time, revised by what the group as a whole has done on the surface.
@@ -94,4 +94,13 @@ pub fn Pace.seconds(self, passage: Passage) -> Int {
 
   longest = @shown_seconds(passage).max() else panic("a group has members")
   max(@group_seconds(passage), longest)
+}
+
+// Returns the member who sets that time.
+pub fn Pace.slowest(self, passage: Passage) -> Member {
+  claim @members.has(result)
+
+  seconds = @seconds(passage)
+  if seconds == @group_seconds(passage) { return @slowest_by_plan(passage.ground) }
+  @members[@shown_seconds(passage).find(seconds) else panic("someone sets the time")]
 }

@@ -6,9 +6,9 @@ test "the slowest person going up isn't the slowest coming down" {
   trail = trail_of([stretch(1, slope: 4)])
 
   // The handcycle's 900 seconds double on the climb, and the walker's 1,200 lose 4% on the descent.
-  expect pace.slowest(trail.leg_out(0).ground).equipment == :handcycle
+  expect pace.slowest(trail.leg_out(0)).equipment == :handcycle
   expect pace.seconds(trail.leg_out(0)) == 1800
-  expect pace.slowest(trail.leg_back(0).ground).equipment == :on_foot
+  expect pace.slowest(trail.leg_back(0)).equipment == :on_foot
   expect pace.seconds(trail.leg_back(0)) == 1152
 }
 

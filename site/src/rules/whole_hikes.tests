@@ -58,7 +58,15 @@ fn compare(model: Model, hike: Hike, now: Int) {
   pace = situation_at(model.plan, hike, now).pace
   for way in ways {
     shown = model.plan.members.map(member => model.own_times_share(member, way))
-    expect pace.seconds(model.passage(way)) == (shown + [model.group_estimate(way)]).max()
+    seconds = pace.seconds(model.passage(way))
+    expect seconds == (shown + [model.group_estimate(way)]).max()
+
+    named = pace.slowest(model.passage(way))
+    if seconds == model.group_estimate(way) {
+      expect model.own(named, way) == model.sample(way, 0).planned
+    } else {
+      expect model.own_times_share(named, way) == seconds
+    }
   }
 }
 
