@@ -29,6 +29,8 @@ A leg or shortcut takes the longest of the group's estimate and each person's ow
 
 **A person's gain uphill still counts for that person downhill,** since a share goes by surface and not by slope.
 
+The person who's named as slowest is the one who sets the time. For each surface, **Today's pace** shows the smallest gain that's counted on for any of its legs, up or down, or its shortcuts, and names who limits it. So some legs may be timed quicker than it says. Its list of ticks keeps the times that were planned when they were made.
+
 ## The rules, and what's proved
 
 These are proved for every plan, of each calculation that finishes.

@@ -73,6 +73,14 @@ pub fn tick(tab: BrowserTab, button: Str, then_minutes: Int = 1) {
   wait(1m * then_minutes)
 }
 
+pub fn correct_pace(tab: BrowserTab, name: Str, speed: Str) {
+  tab.click("Group")
+  tab.click("Edit {name}")
+  tab.type("Level pace (mph)", speed)
+  tab.click("Save")
+  tab.click("Guide")
+}
+
 pub fn advice(tab: BrowserTab) -> List<Text> { shown(tab, ".advice > *") }
 
 // Returns a tab whose hike has begun, and is at the trailhead at 8:00 sharp.

@@ -104,3 +104,10 @@ pub fn Pace.slowest(self, passage: Passage) -> Member {
   if seconds == @group_seconds(passage) { return @slowest_by_plan(passage.ground) }
   @members[@shown_seconds(passage).find(seconds) else panic("someone sets the time")]
 }
+
+// Returns that time as a percentage of the plan, which never looks better than it is.
+pub fn Pace.percent_of_plan(self, passage: Passage) -> Int {
+  seconds = @seconds(passage)
+  if seconds == @group_seconds(passage) { return percent_on(@samples, passage.ground.surface) }
+  (seconds * 100).ceil_div(@planned_seconds(passage))
+}

@@ -111,6 +111,14 @@ pub fn Trail.passage(self, way: Way) -> Passage? {
   }
 }
 
+// Returns each leg in both directions, and each shortcut homeward.
+pub fn Trail.passages(self) -> List<Passage> {
+  var found = List<Passage>()
+  for index in 0..@legs.size { found.extend([@leg_out(index), @leg_back(index)]) }
+  for index in 0..@shortcuts.size { found.push(@shortcut_home(index) else continue) }
+  found
+}
+
 // A shortcut can't outlast either of its ends.
 pub fn Trail.remove_leg(edit self, id: Int) {
   @legs.retain(leg => leg.id != id)

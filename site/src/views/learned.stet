@@ -30,20 +30,11 @@ fn timing(sample: Sample) -> Text {
 }
 
 pub view Learned(situation: Situation, hike: Hike) {
-  samples = situation.pace.samples
-
   <section class="panel learned">
     <h2>"Today’s pace"</h2>
     <dl>
       for surface in Surface.all if has_surface(situation.trail, surface) {
-        percent = percent_on(samples, surface)
-        <div data-surface={surface.name}>
-          <dt>{surface.label}</dt>
-          <dd class="figure" class.danger={percent > 100} class.success={percent < 100}>
-            {difference(percent)}
-          </dd>
-          <dd class="muted">{evidence(samples, surface)}</dd>
-        </div>
+        <SurfacePace situation={situation} surface={surface}/>
       }
     </dl>
     <ol>
@@ -57,4 +48,24 @@ pub view Learned(situation: Situation, hike: Hike) {
       }
     </ol>
   </section>
+}
+
+// A gain may count on some legs and not on others, so the figure is for the one that gains least.
+view SurfacePace(situation: Situation, surface: Surface) {
+  pace = situation.pace
+  group_percent = percent_on(pace.samples, surface)
+  passages = situation.trail.passages().filter(passage => passage.ground.surface == surface)
+  gains_least = passages.max_by(passage => pace.percent_of_plan(passage))
+  percent = gains_least.map(passage => pace.percent_of_plan(passage)) else max(group_percent, 100)
+
+  <div data-surface={surface.name}>
+    <dt>{surface.label}</dt>
+    <dd class="figure" class.danger={percent > 100} class.success={percent < 100}>
+      {difference(percent)}
+    </dd>
+    <dd class="muted">{evidence(pace.samples, surface)}</dd>
+    if percent > group_percent and gains_least is some(passage) {
+      <dd class="muted">"Limited by {pace.slowest(passage).name}’s pace"</dd>
+    }
+  </div>
 }

@@ -1,5 +1,6 @@
 import test_tabs
-import ../pages { shown, simple_plan, start_at_eight, tick }
+import ../pages { correct_pace, long_plan, open_after, shown, simple_plan, start_at_eight, tick }
+import ../rules/examples { cutoff, stretch }
 
 test "the pace is shown for each surface, with what it was learned from" with test_tabs {
   set_time_limit(120s)
@@ -17,4 +18,32 @@ test "the pace is shown for each surface, with what it was learned from" with te
   expect shown(tab, ".learned strong") == ["Pond, 8:45 AM", "Hut, 8:47 AM"]
   expect shown(tab, ".learned small")
     == ["45 min moving, against 40 min planned", "Too quick to learn from"]
+}
+
+test "a gain is shown only as far as it's counted on in both directions" with test_tabs {
+  (minutes, figure) = each((30, "As planned"), (27, "10% less time"))
+  tab = open_after(long_plan(), List.filled(4, minutes))
+  expect shown(tab, ".learned dd") == [figure, "Timed on 4 legs", "Limited by Wen’s pace"]
+}
+
+test "a gain is no longer shown once the pace has been corrected to match it" with test_tabs {
+  set_time_limit(120s)
+  var plan = long_plan()
+  plan.members.retain(member => member.name == "Wen")
+  tab = open_after(plan, [24, 24])
+  expect shown(tab, ".learned dd") == ["17% less time", "Timed on 2 legs"]
+  correct_pace(tab, "Wen", "3")
+  expect shown(tab, ".learned .figure") == ["As planned"]
+}
+
+test "a gain isn't shown if a shortcut on that surface doesn't get it" with test_tabs {
+  var plan = long_plan()
+  for edit leg in plan.trail.legs { leg.ground.slope = 0 }
+  plan.members[0].speed = 2
+
+  // On the level, Hal's 30 minutes become 26.4. Wen is slowest down the shortcut, and gains
+  // nothing.
+  expect shown(open_after(plan, [25]), ".learned .figure") == ["12% less time"]
+  plan.trail.shortcuts = [cutoff(3, 0, stretch(1, slope: -6))]
+  expect shown(open_after(plan, [25]), ".learned .figure") == ["As planned"]
 }

@@ -1,6 +1,6 @@
 import test_tabs { css, open_blank_tab, wait }
 import ../pages {
-  advice, enter, long_plan, open_after, plan_with_shortcut, shown, simple_plan, start_at_eight,
+  advice, correct_pace, enter, long_plan, open_after, plan_with_shortcut, shown, simple_plan, start_at_eight,
   tick,
 }
 
@@ -181,10 +181,6 @@ test "a gain isn't counted again once the pace has been corrected to match it" {
   plan.members.retain(member => member.name == "Wen")
   tab = open_after(plan, [24, 24])
   expect advice(tab)[1..] == ["Go on as far as L5", "Back at 11:43 AM, with 22 min to spare."]
-  tab.click("Group")
-  tab.click("Edit Wen")
-  tab.type("Level pace (mph)", "3")
-  tab.click("Save")
-  tab.click("Guide")
+  correct_pace(tab, "Wen", "3")
   expect advice(tab)[1..] == ["Go on as far as L5", "Back at 11:36 AM, with 29 min to spare."]
 }
