@@ -71,13 +71,14 @@ pub fn Pace.group_seconds(self, passage: Passage) -> Int {
   (@planned_seconds(passage) * percent_on(@samples, passage.ground.surface)).ceil_div(100)
 }
 
-// Returns each member's own time, multiplied by their share.
-fn Pace.shown_seconds(self, passage: Passage) -> List<Int> {
+// Returns each member's own time, revised by the group's pace or their share, whichever is slower.
+fn Pace.seconds_each(self, passage: Passage) -> List<Int> {
+  percent = percent_on(@samples, passage.ground.surface)
   shares = @shares[Int(passage.ground.surface)]
   helping = 60 * helper_minutes(@members, passage)
   List.filled_by(@members.size, i => {
     own = seconds_for(@members[i], passage.ground) + helping
-    (own * shares[i].taken).ceil_div(shares[i].own)
+    max((own * percent).ceil_div(100), (own * shares[i].taken).ceil_div(shares[i].own))
   })
 }
 
@@ -92,8 +93,7 @@ pub fn Pace.seconds(self, passage: Passage) -> Int {
     every member in @members { result >= seconds_for(member, passage.ground) }
   }
 
-  longest = @shown_seconds(passage).max() else panic("a group has members")
-  max(@group_seconds(passage), longest)
+  @seconds_each(passage).max() else panic("a group has members")
 }
 
 // Returns the member who sets that time.
@@ -102,7 +102,7 @@ pub fn Pace.slowest(self, passage: Passage) -> Member {
 
   seconds = @seconds(passage)
   if seconds == @group_seconds(passage) { return @slowest_by_plan(passage.ground) }
-  @members[@shown_seconds(passage).find(seconds) else panic("someone sets the time")]
+  @members[@seconds_each(passage).find(seconds) else panic("someone sets the time")]
 }
 
 // Returns that time as a percentage of the plan, which never looks better than it is.
