@@ -54,7 +54,14 @@ pub fn open_with(plan: Plan) -> BrowserTab { open_saved(`{"plan":` + json.encode
 pub fn open_after(plan: Plan, minutes: [Int]) -> BrowserTab {
   eight_o_clock = 1_803_895_200
   hike = hike_out(plan, minutes, started: eight_o_clock)
-  open_saved(`{"plan":` + json.encode(plan) + `,"hike":` + json.encode(hike) + `,"rehearsal_clock":` + "{hike.last_tick()}}")
+  open_saved(
+    `{"plan":`
+      + json.encode(plan)
+      + `,"hike":`
+      + json.encode(hike)
+      + `,"rehearsal_clock":`
+      + "{hike.last_tick()}}"
+  )
 }
 
 // Returns the text of each match, with a plain space before AM and PM.

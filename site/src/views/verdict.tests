@@ -1,7 +1,7 @@
 import test_tabs { css, open_blank_tab, wait }
 import ../pages {
-  advice, correct_pace, enter, long_plan, open_after, plan_with_shortcut, shown, simple_plan, start_at_eight,
-  tick,
+  advice, correct_pace, enter, long_plan, open_after, plan_with_shortcut, shown, simple_plan,
+  start_at_eight, tick,
 }
 
 with test_tabs
