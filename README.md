@@ -39,11 +39,13 @@ These are proved for every plan, of each calculation that finishes.
 - **That estimate covers the whole trip:** each leg still to go, the stops that are planned ahead, and an unbroken route home. At no point ahead does it have anyone moving for longer than they can without their rest, counting the moving that they've done already.
 - **A shortcut is never offered if anyone's equipment can't use it,** or if it's closed, whether in a route or as a tick. That goes by each person's surfaces, width, steepest slope and steps.
 - **Return legs are timed with their slopes reversed.**
-- **A whole leg is timed for whoever is slowest on it.** Nobody is counted on to beat their own pace until the group has beaten its plan somewhere, and no leg is then given less than 75% of its planned time.
+- **A whole leg is timed for whoever is slowest on it.** It takes just the longest of the times above, and the person who's picked as slowest sets that time. So it never gets less than the group's estimate, or than 75% of its planned time.
+- **Nobody is counted on to beat their entered pace by more than they've shown on that surface,** going by the ticked legs that were found. Finding those is only tested.
 
 These are only tested:
 
-- Turning a pace, a slope and a surface into a time, adding the helpers' time, and how much is learned from each leg.
+- Turning a pace, a slope and a surface into a time, adding the helpers' time, and how much the group's estimate learns from each leg, or from one that's overdue.
+- Picking the ticks that count toward a share, and looking up their legs in the plan as it now stands. Drawn hikes compare that with a plain model.
 - Working out from the ticks where the group is, how long it has moved, and what's left of the leg or the stop that it's in. So is timing the part of a leg that it goes back over, if it turns round midway.
 - That the route home is the quickest, and that no needless rest is added.
 - Reading the clock and the deadline, saving, and all that's shown or said.

@@ -14,6 +14,11 @@ pub data Timing { passage: Passage, seconds: Size }
 // How much of their own time someone has shown that they need. It's a fraction, to save rounding.
 data Share { taken: Int, own: Int } where 0 <= taken <= own and own > 0
 
+spec fn Share.is_from(self, totals: (Int, Int)) -> Bool {
+  (taken, own) = totals
+  if taken < own { @taken == taken and @own == own } else { @taken == @own }
+}
+
 // The group learns its pace from `samples`, and each person's share comes from `timings`. A
 // forecast times thousands of passages, so the shares are worked out once, by surface and then by
 // member.
@@ -23,6 +28,12 @@ pub type Pace {
   pub readonly timings: List<Timing>,
   shares: List<List<Share>>,
 } where not members.is_empty()
+  claim @shares.size == Surface.all.size and every surface: Surface {
+    row = @shares[Int(surface)]
+    row.size == @members.size and every i in 0..row.size {
+      row[i].is_from(totals_on(surface, @members[i], @members, @timings))
+    }
+  }
 
 pub fn Pace.new(members: [Member], samples: [Sample] = [], timings: [Timing] = []) -> Pace {
   shares =
@@ -44,7 +55,23 @@ fn own_seconds(member: Member, members: [Member], passage: Passage) -> Int {
   seconds_for(member, passage.ground) + 60 * helper_minutes(members, passage)
 }
 
+// The group's time so far on a surface, and a member's own time for the same passages.
+spec fn totals_on(
+  surface: Surface,
+  member: Member,
+  members: [Member],
+  timings: [Timing],
+) -> (Int, Int) {
+  here = timings.filter(timing => timing.passage.ground.surface == surface)
+  (
+    here.sum(timing => Int(timing.seconds)),
+    here.sum(timing => own_seconds(member, members, timing.passage)),
+  )
+}
+
 fn share_on(surface: Surface, member: Member, members: [Member], timings: [Timing]) -> Share {
+  claim result.is_from(totals_on(surface, member, members, timings))
+
   here = timings.filter(timing => timing.passage.ground.surface == surface)
   taken = here.sum(timing => Int(timing.seconds))
   own = here.sum(timing => own_seconds(member, members, timing.passage))
@@ -71,14 +98,39 @@ pub fn Pace.group_seconds(self, passage: Passage) -> Int {
   (@planned_seconds(passage) * percent_on(@samples, passage.ground.surface)).ceil_div(100)
 }
 
+// These seconds ask a member to beat their entered pace by no more than they have on this surface.
+spec fn Pace.has_shown(self, member: Member, passage: Passage, seconds: Int) -> Bool {
+  own = own_seconds(member, @members, passage)
+  (taken_so_far, own_so_far) = totals_on(passage.ground.surface, member, @members, @timings)
+  seconds >= own or (taken_so_far < own_so_far and seconds * own_so_far >= own * taken_so_far)
+}
+
+// Returns a member's own time for a passage, multiplied by their share.
+fn Pace.shown_seconds(self, index: Size, passage: Passage, own: Int) -> Int {
+  proved require index < @members.size and own == own_seconds(@members[index], @members, passage)
+  claim @has_shown(@members[index], passage, result)
+  claim not @has_shown(@members[index], passage, result - 1)
+
+  share = @shares[Int(passage.ground.surface)][index]
+  (own * share.taken).ceil_div(share.own)
+}
+
 // Returns each member's own time, revised by the group's pace or their share, whichever is slower.
 fn Pace.seconds_each(self, passage: Passage) -> List<Int> {
+  spec by_group = percent_on(@samples, passage.ground.surface)
+  claim result.size == @members.size
+  claim every i in 0..result.size { @has_shown(@members[i], passage, result[i]) }
+  claim every i in 0..result.size {
+    least = (own_seconds(@members[i], @members, passage) * by_group).ceil_div(100)
+    result[i] == least
+      or (result[i] > least and not @has_shown(@members[i], passage, result[i] - 1))
+  }
+
   percent = percent_on(@samples, passage.ground.surface)
-  shares = @shares[Int(passage.ground.surface)]
   helping = 60 * helper_minutes(@members, passage)
   List.filled_by(@members.size, i => {
     own = seconds_for(@members[i], passage.ground) + helping
-    max((own * percent).ceil_div(100), (own * shares[i].taken).ceil_div(shares[i].own))
+    max((own * percent).ceil_div(100), @shown_seconds(i, passage, own))
   })
 }
 
@@ -93,12 +145,22 @@ pub fn Pace.seconds(self, passage: Passage) -> Int {
     every member in @members { result >= seconds_for(member, passage.ground) }
   }
 
+  // Even then, everyone has shown that they can do it, and no more time is added than that takes.
+  claim every member in @members { @has_shown(member, passage, result) }
+  claim result == @group_seconds(passage)
+    or any member in @members { not @has_shown(member, passage, result - 1) }
+
   @seconds_each(passage).max() else panic("a group has members")
 }
 
 // Returns the member who sets that time.
 pub fn Pace.slowest(self, passage: Passage) -> Member {
   claim @members.has(result)
+  claim if @seconds(passage) == @group_seconds(passage) {
+    own_seconds(result, @members, passage) == @planned_seconds(passage)
+  } else {
+    not @has_shown(result, passage, @seconds(passage) - 1)
+  }
 
   seconds = @seconds(passage)
   if seconds == @group_seconds(passage) { return @slowest_by_plan(passage.ground) }
@@ -107,6 +169,8 @@ pub fn Pace.slowest(self, passage: Passage) -> Member {
 
 // Returns that time as a percentage of the plan, which never looks better than it is.
 pub fn Pace.percent_of_plan(self, passage: Passage) -> Int {
+  claim (@planned_seconds(passage) * result).ceil_div(100) >= @seconds(passage)
+
   seconds = @seconds(passage)
   if seconds == @group_seconds(passage) { return percent_on(@samples, passage.ground.surface) }
   (seconds * 100).ceil_div(@planned_seconds(passage))
