@@ -1,7 +1,7 @@
 // How long the whole group takes over a passage.
 import ./effort { seconds_for }
 import ./ground { Ground, Surface }
-import ./group { Member }
+import ./group { Member, can_use }
 import ./learning { Sample, percent_on }
 import ./trail { Passage }
 
@@ -50,8 +50,16 @@ fn helper_minutes(members: [Member], passage: Passage) -> Int {
   (passage.helper_spot?.minutes else 0) + helped * assist_minutes
 }
 
+// Helpers take the minutes that were entered, and 3 more for each person who can't get through.
+spec fn helping_seconds(members: [Member], passage: Passage) -> Int {
+  entered = passage.helper_spot?.minutes else 0
+  60 * entered + 180 * members.count(member => not can_use(member, passage.ground))
+}
+
 // Returns what the plan would give a passage if this member were the slowest.
 fn own_seconds(member: Member, members: [Member], passage: Passage) -> Int {
+  claim result == seconds_for(member, passage.ground) + helping_seconds(members, passage)
+
   seconds_for(member, passage.ground) + 60 * helper_minutes(members, passage)
 }
 
@@ -89,6 +97,8 @@ fn Pace.slowest_by_plan(self, ground: Ground) -> Member {
 pub fn Pace.planned_seconds(self, passage: Passage) -> Int {
   claim result > 0
   claim every member in @members { result >= seconds_for(member, passage.ground) }
+  claim result - helping_seconds(@members, passage)
+    == seconds_for(@slowest_by_plan(passage.ground), passage.ground)
 
   own_seconds(@slowest_by_plan(passage.ground), @members, passage)
 }
@@ -140,9 +150,16 @@ pub fn Pace.seconds(self, passage: Passage) -> Int {
   claim result > 0
   claim result * 100 >= @planned_seconds(passage) * percent_on(@samples, passage.ground.surface)
 
-  // Nobody is counted on to beat their own pace, until the group has beaten its plan somewhere.
+  // No gain takes more than a quarter off anyone's time and the helpers'.
+  claim every member in @members {
+    result * 4 >= (seconds_for(member, passage.ground) + helping_seconds(@members, passage)) * 3
+  }
+
+  // Neither is cut at all, until the group has beaten its plan somewhere.
   claim if every sample in @samples { sample.actual >= sample.planned } {
-    every member in @members { result >= seconds_for(member, passage.ground) }
+    every member in @members {
+      result >= seconds_for(member, passage.ground) + helping_seconds(@members, passage)
+    }
   }
 
   // Even then, everyone has shown that they can do it, and no more time is added than that takes.

@@ -27,6 +27,16 @@ test "helpers take time in both directions" {
   expect pace.seconds(trail.leg_back(0)) == (30 + 5 + 3) * 60
 }
 
+test "each person who needs help adds 3 minutes, whatever stops them" {
+  pace = Pace([person(:on_foot, 2), person(:handcycle, 4), person(:trail_wheelchair, 4)])
+  trail = trail_of([
+    Ground { ..stretch(1), width: 32 },
+    Ground { ..stretch(1), pitch: 16 },
+    Ground { ..stretch(1), width: 17, has_steps: true },
+  ])
+  expect [0, 1, 2].map(leg => pace.seconds(trail.leg_out(leg))) == [33 * 60, 36 * 60, 39 * 60]
+}
+
 test "what's learned revises the legs that have that surface" {
   pace = Pace(
     [person(:on_foot, 2)],

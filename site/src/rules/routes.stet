@@ -3,8 +3,8 @@ import ./group { Member, all_can_use, can_use }
 import ./pace { Pace }
 import ./trail { Landmark, Passage, Trail }
 
-// The group goes home by a leg with its slope reversed, or by an open shortcut that everyone's
-// equipment can use.
+// The group goes home by a leg with its slope reversed and the same work for helpers, or by an open
+// shortcut that everyone's equipment can use.
 pub spec fn is_fit_way_back(trail: Trail, members: [Member], passage: Passage) -> Bool {
   match passage.way {
     :out(_) => false
@@ -12,6 +12,7 @@ pub spec fn is_fit_way_back(trail: Trail, members: [Member], passage: Passage) -
       and passage.from == index + 1
       and passage.to == index
       and passage.ground == trail.legs[index].ground.reversed()
+      and passage.helper_spot == trail.legs[index].helper_spot
     :shortcut(index) => index < trail.shortcuts.size
       and trail.shortcut_home(index) == passage
       and not trail.shortcuts[index].is_closed

@@ -53,11 +53,20 @@ pub fn Trail.name_of(self, landmark: Landmark) -> Text {
 }
 
 pub fn Trail.landmark_with(self, id: Int) -> Landmark? {
+  claim match result {
+    some(0) => id == trailhead_id
+    some(landmark) => landmark <= @legs.size and @legs[landmark - 1].id == id
+    none => id != trailhead_id and every leg in @legs { leg.id != id }
+  }
+
   if id == trailhead_id { return 0 }
   (try @legs.find_where(leg => leg.id == id)) + 1
 }
 
 pub fn Trail.leg_out(self, index: Size) -> Passage {
+  claim result.way == :out(index) and result.from == index and result.to == index + 1
+  claim result.ground == @legs[index].ground and result.helper_spot == @legs[index].helper_spot
+
   leg = @legs[index]
   Passage {
     way: :out(index),
@@ -69,7 +78,10 @@ pub fn Trail.leg_out(self, index: Size) -> Passage {
 }
 
 pub fn Trail.leg_back(self, index: Size) -> Passage {
+  claim result.way == :back(index) and result.from == index + 1 and result.to == index
   claim result.ground.slope == -@legs[index].ground.slope
+  claim result.ground == @legs[index].ground.reversed()
+  claim result.helper_spot == @legs[index].helper_spot
 
   leg = @legs[index]
   Passage {
@@ -91,6 +103,15 @@ pub fn Trail.shortcut_home(self, index: Size) -> Passage? {
     } else {
       passage.ground == entered.ground.reversed()
     }
+  }
+
+  claim if result is some(passage) {
+    ends = (@landmark_with(@shortcuts[index].from_id), @landmark_with(@shortcuts[index].to_id))
+    (from, to) = (some(passage.from), some(passage.to))
+    (ends == (from, to) or ends == (to, from))
+      and passage.to < passage.from
+      and passage.way == :shortcut(index)
+      and passage.helper_spot is none
   }
 
   shortcut = try @shortcuts.get(index)

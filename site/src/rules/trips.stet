@@ -76,6 +76,7 @@ fn Situation.seconds_over(self, passage: Passage) -> Size {
 }
 
 fn Situation.stage_out(self, leg: Size) -> Stage {
+  claim result.passage == @trail.leg_out(leg)
   claim result.passage.ground == @trail.legs[leg].ground
   claim result.stop == @trail.legs[leg].stop_minutes * 60
   claim result.seconds == @pace.seconds(result.passage) or @underway?.passage.way == Way.out(leg)
