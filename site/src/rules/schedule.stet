@@ -111,6 +111,7 @@ fn Schedule.move_up_to(edit self, seconds: Size) -> Size {
   claim @moving_seconds() == old @moving_seconds() + result
   claim @stop_seconds() == old @stop_seconds()
   claim @members == old @members and @past() == old @past()
+  claim (old @ahead()).is_prefix_of(@ahead())
 
   stretch = @seconds_in_hand(seconds)
   @add(Step { activity: :move, seconds: stretch })
@@ -122,6 +123,7 @@ pub fn Schedule.travel(edit self, seconds: Size) {
   claim @moving_seconds() == old @moving_seconds() + seconds
   claim @stop_seconds() == old @stop_seconds()
   claim @members == old @members and @past() == old @past()
+  claim (old @ahead()).is_prefix_of(@ahead())
 
   var left = seconds
   while left > 0 {
@@ -142,6 +144,7 @@ pub fn Schedule.note(edit self, step: Step) {
   claim @moving_seconds() == old @moving_seconds()
   claim @stop_seconds() == old @stop_seconds() + step.stop_seconds()
   claim @members == old @members and @past() == old @past()
+  claim (old @ahead()).is_prefix_of(@ahead())
 
   @add(step)
 }

@@ -37,10 +37,20 @@ pub spec fn Situation.is_timed_fairly(self, trip: Trip) -> Bool {
     and trip.schedule.stop_seconds() >= trip.stages.sum(stage => Int(stage.stop))
 }
 
+// Before anything else, the group stays this long where it is. Its only other stops are the
+// stages'.
+spec fn Situation.waits_first(self, trip: Trip, wait: Size) -> Bool {
+  trip.schedule.stop_seconds() == wait + trip.stages.sum(stage => Int(stage.stop))
+    and if wait > 0 {
+      trip.schedule.ahead().first() == Step { activity: :stop(@landmark), seconds: wait }
+    }
+}
+
 fn add_stage(edit schedule: Schedule, stage: Stage) {
   claim schedule.members == old schedule.members and schedule.past() == old schedule.past()
   claim schedule.moving_seconds() == old schedule.moving_seconds() + stage.seconds
   claim schedule.stop_seconds() == old schedule.stop_seconds() + stage.stop
+  claim (old schedule.ahead()).is_prefix_of(schedule.ahead())
 
   schedule.travel(stage.seconds)
   schedule.note(Step { activity: :arrive(stage.passage.to) })
@@ -49,7 +59,7 @@ fn add_stage(edit schedule: Schedule, stage: Stage) {
 
 fn Situation.timed(self, wait: Size, stages: List<Stage>) -> Trip {
   claim result.stages == stages and @is_timed_fairly(result)
-  claim result.schedule.stop_seconds() == wait + stages.sum(stage => Int(stage.stop))
+  claim @waits_first(result, wait)
 
   var schedule = Schedule.after(@pace.members, @past)
   if wait > 0 {
@@ -79,17 +89,23 @@ fn Situation.stage_out(self, leg: Size) -> Stage {
   claim result.passage == @trail.leg_out(leg)
   claim result.passage.ground == @trail.legs[leg].ground
   claim result.stop == @trail.legs[leg].stop_minutes * 60
-  claim result.seconds == @pace.seconds(result.passage) or @underway?.passage.way == Way.out(leg)
+  claim if @underway is some(current) and current.passage.way == :out(leg) {
+    result.seconds == current.seconds_left
+  } else {
+    result.seconds == @pace.seconds(result.passage)
+  }
 
   passage = @trail.leg_out(leg)
   Stage { passage, seconds: @seconds_over(passage), stop: @trail.legs[leg].stop_minutes * 60 }
 }
 
-// The stages lead to the trailhead, by ways that the group can use, and each has its full time.
+// The stages lead to the trailhead, by ways that the group can use. Each has its full time, and no
+// planned stop.
 spec fn Situation.is_whole_way_home(self, stages: [Stage], from: Int) -> Bool {
   leads(stages.map(stage => stage.passage), from, 0) and every stage in stages {
     is_fit_way_back(@trail, @pace.members, stage.passage)
       and stage.seconds == @pace.seconds(stage.passage)
+      and stage.stop == 0
   }
 }
 
@@ -106,14 +122,31 @@ pub fn Situation.trip_to(self, turn: Landmark) -> Trip {
   claim every leg in @landmark..turn { result.stages[leg - @landmark] == @stage_out(leg) }
   claim @is_whole_way_home(result.stages[turn - @landmark..], turn)
 
+  // It begins with what's left of the stop here, on top of the stops ahead.
+  claim @waits_first(result, @stop_left)
+
   outward = List.filled_by(turn - @landmark, i => @stage_out(@landmark + i))
   @timed(@stop_left, outward + @stages_home(turn))
 }
 
-// Returns the trip that waits, and then goes straight home. Partway out along a leg, that begins by
-// going back over the part that's done.
+// Partway out along a leg, the group goes back over the part that's done, with its slope reversed.
+// That takes the same part of the whole leg's time back, rounded up. Partway home, it carries on.
+spec fn Situation.is_first_stage_home(self, stage: Stage, current: Underway) -> Bool {
+  :out(leg) = current.passage.way
+    else return stage == Stage { passage: current.passage, seconds: current.seconds_left }
+
+  hundredths = @pace.seconds(stage.passage) * current.percent_done
+  stage.passage.way == :back(leg)
+    and is_fit_way_back(@trail, @pace.members, stage.passage)
+    and hundredths <= stage.seconds * 100 < hundredths + 100
+    and stage.stop == 0
+}
+
+// Returns the trip that waits, and then goes straight home.
 pub fn Situation.trip_home(self, wait: Size = 0) -> Trip {
   claim @is_timed_fairly(result)
+  claim @waits_first(result, wait)
+  claim if @underway is some(current) { @is_first_stage_home(result.stages[0], current) }
   claim if @underway is none {
     @is_whole_way_home(result.stages, @landmark)
   } else {

@@ -1,4 +1,5 @@
 import ./examples { climb }
+import ./trail { HelperSpot }
 
 test "a trip has the climb, the descent and the rests on both" {
   trip = climb(600).trip_to(2)
@@ -37,4 +38,28 @@ test "a group that's on the move isn't halted for a rest until it's due" {
   }
 
   expect situation.trip_to(1).seconds_to(1) == 100
+}
+
+test "going on starts with what's left of the stop here, which serves as a rest" {
+  var situation = Situation { ..climb(600), landmark: 1, stop_left: 420 }
+  situation.past = [
+    Step { activity: :move, seconds: 2700 },
+    Step { activity: :stand, seconds: 180 },
+  ]
+  expect situation.trip_to(2).seconds_to(2) == 420 + 2700
+}
+
+test "turning round partway down a leg is a climb, with its part of the helpers' time" {
+  var situation = Situation { ..climb(600), landmark: 1 }
+  situation.trail.legs[1].ground.slope = -10
+  situation.trail.legs[1].helper_spot = HelperSpot { note: "Gate", minutes: 4 }
+  situation.underway = Underway {
+    passage: situation.trail.leg_out(1),
+    seconds_left: 1439,
+    percent_done: 33,
+  }
+
+  // 33% of 49 minutes is 970.2 seconds.
+  expect situation.trip_home().stages.map(stage => (stage.passage.ground.slope, stage.seconds))
+    == [(10, 971), (-10, 1908)]
 }
