@@ -12,6 +12,10 @@ pub type Happening =
 pub data Item { at: Int, happening: Happening }
 
 pub fn agenda(trip: Trip, now: Int) -> List<Item> {
+  claim result.last() is some(last)
+    and last.happening is :home
+    and last.at == now + trip.schedule.ahead().sum(step => Int(step.seconds))
+
   var items = List<Item>(), at = now, stage = 0, has_set_off = false
   for step in trip.schedule.ahead() {
     match step.activity {

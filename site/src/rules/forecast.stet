@@ -12,6 +12,8 @@ pub data Forecast { advice: Advice, trip: Trip, options: List<Option> }
 
 // The time that's left over after a trip and the margin. It's negative for a trip that doesn't fit.
 pub fn spare(situation: Situation, trip: Trip) -> Int {
+  claim if situation.is_timed_fairly(trip) { (result >= 0) == meets_deadline(situation, trip) }
+
   situation.deadline - situation.margin - trip.back_at
 }
 
@@ -56,6 +58,20 @@ pub fn advise(situation: Situation) -> Forecast {
   }
 
   claim situation.is_timed_fairly(result.trip)
+
+  // On turning back, the trip is the one home. It keeps the stop here only if that still fits.
+  claim if result.advice is :turn_back {
+    unhurried = situation.trip_home(wait: situation.stop_left)
+    result.trip
+      == if meets_deadline(situation, unhurried) { unhurried } else { situation.trip_home() }
+  }
+
+  // Each landmark ahead is listed once, in order, with its own trip.
+  claim result.options.size
+    == if situation.is_homeward { 0 } else { situation.trail.legs.size - situation.landmark }
+  claim every i, option in result.options {
+    option.turn == situation.landmark + i + 1 and option.trip == situation.trip_to(option.turn)
+  }
 
   options = options_ahead(situation)
 
