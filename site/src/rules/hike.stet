@@ -21,6 +21,9 @@ pub Hike is Json
 // A whole leg or shortcut that has been ticked off.
 pub data Ticked { way: Way, sample: Sample }
 
+// A leg that the group turned round on, with their time on the move until then.
+pub data GivenUp { way: Way, moved: Int }
+
 // Where the log leaves the group. `landmark` is the last one reached, and `moved` is their time on
 // the move since then. `share` is how much of a leg they had done, if they turned round on it.
 pub data Progress {
@@ -32,6 +35,7 @@ pub data Progress {
   is_moving: Bool = false,
   is_homeward: Bool = false,
   ticked: List<Ticked> = [],
+  given_up: GivenUp? = none,
   steps: List<Step> = [],
 }
 
@@ -52,7 +56,10 @@ fn Progress.apply(edit self, event: Event) {
     :set_off(way) => @begin(way, none)
     :pause => @is_moving = false
     :resume => @is_moving = true
-    :turn_round(percent_done) => @begin(:back(@landmark), percent_done)
+    :turn_round(percent_done) => {
+      if @way is some(way) { @given_up = GivenUp { way, moved: @moved } }
+      @begin(:back(@landmark), percent_done)
+    }
     :arrive(landmark, sample) => {
       if @way is some(way) and sample is some(timed) { @ticked.push(Ticked { way, sample: timed }) }
       (@landmark, @way, @moved, @is_moving) = (landmark, none, 0, false)

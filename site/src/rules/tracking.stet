@@ -6,18 +6,14 @@ import ./plan { Plan }
 import ./trail { Passage, Trail }
 import ./trips { Situation, Underway }
 
-fn sample_so_far(pace: Pace, passage: Passage, progress: Progress) -> Sample? {
-  // Nobody knows just how long a part of a leg is, so it says nothing about the pace.
-  if progress.share is not none { return none }
-  Sample {
-    surface: passage.ground.surface,
-    planned: pace.planned_seconds(passage),
-    actual: progress.moved,
-  }
+fn sample_of(pace: Pace, passage: Passage, moved: Int) -> Sample {
+  Sample { surface: passage.ground.surface, planned: pace.planned_seconds(passage), actual: moved }
 }
 
 pub fn arrival(pace: Pace, passage: Passage, progress: Progress) -> Event {
-  :arrive(passage.to, sample_so_far(pace, passage, progress))
+  // Nobody knows just how long a part of a leg is, so it says nothing about the pace.
+  if progress.share is not none { return :arrive(passage.to, none) }
+  :arrive(passage.to, sample_of(pace, passage, progress.moved))
 }
 
 // The passage is looked up afresh, since it may have been corrected after it was ticked off.
@@ -36,10 +32,17 @@ fn pace_after(plan: Plan, ticked: [Ticked]) -> Pace {
 
 // A leg that's overdue is already known to be slow, so the forecast doesn't wait for its tick.
 // That goes by the group's pace, even where someone's share gives the leg longer.
-fn revised_pace(pace: Pace, passage: Passage, progress: Progress) -> Pace {
-  if progress.moved <= pace.group_seconds(passage) { return pace }
-  sample = sample_so_far(pace, passage, progress) else return pace
-  pace.with_sample(sample)
+fn revised_pace(pace: Pace, passage: Passage, moved: Int) -> Pace {
+  if moved <= pace.group_seconds(passage) { return pace }
+  pace.with_sample(sample_of(pace, passage, moved))
+}
+
+// A leg that's given up is never ticked off, but turning round doesn't make the group any quicker.
+fn pace_so_far(plan: Plan, progress: Progress) -> Pace {
+  pace = pace_after(plan, progress.ticked)
+  given_up = progress.given_up else return pace
+  passage = plan.trail.passage(given_up.way) else return pace
+  revised_pace(pace, passage, given_up.moved)
 }
 
 // Once a passage is overdue, the later it is the more of it is taken to be left.
@@ -73,7 +76,7 @@ pub fn situation(plan: Plan, progress: Progress, now: Int, deadline: Int) -> Sit
   if not plan.is_ready() or progress.landmark > plan.trail.legs.size { return none }
   halted = Situation {
     trail: plan.trail,
-    pace: pace_after(plan, progress.ticked),
+    pace: pace_so_far(plan, progress),
     now,
     deadline,
     margin: plan.margin_minutes * 60,
@@ -84,6 +87,7 @@ pub fn situation(plan: Plan, progress: Progress, now: Int, deadline: Int) -> Sit
 
   way = progress.way else return Situation { ..halted, stop_left: stop_left(plan.trail, progress) }
   passage = try plan.trail.passage(way)
-  pace = revised_pace(halted.pace, passage, progress)
+  is_whole = progress.share is none
+  pace = if is_whole { revised_pace(halted.pace, passage, progress.moved) } else { halted.pace }
   Situation { ..halted, pace, underway: underway(pace, passage, progress) }
 }

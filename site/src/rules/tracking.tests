@@ -105,3 +105,16 @@ test "a leg that's overdue for the group teaches slowness, though the walker has
   // At the group's 80% the descent takes 19.2 minutes, and 23 bring that up to 86%.
   expect last_leg_up_and_down(mixed_plan(), hike, later: 23 * 60) == (2064, 1440)
 }
+
+test "an overdue leg still counts once the group has turned round on it" {
+  plan = mixed_plan()
+  var hike = hike_out(plan, [40, 40])
+  hike.record(:set_off(:out(2)), 80 * 60)
+
+  // After 100 minutes on that leg the group is at 147%, so a descent takes 2,117 seconds.
+  expect situation_at(plan, hike, 180 * 60).trip_home().moving_seconds() == 3 * 2117
+  hike.record(:turn_round(100), 180 * 60)
+  expect situation_at(plan, hike, 180 * 60).trip_home().moving_seconds() == 3 * 2117
+  hike.record(:arrive(2, none), 215 * 60)
+  expect situation_at(plan, hike, 215 * 60).trip_home().moving_seconds() == 2 * 2117
+}

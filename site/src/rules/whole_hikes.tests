@@ -11,7 +11,12 @@ import ./learning { Sample, percent_on }
 import ./plan { Plan }
 import ./trail { HelperSpot, Passage, Way }
 
-data Model { plan: Plan, ticked: List<(Way, Sample)> = [], current: (Way, Int)? = none }
+data Model {
+  plan: Plan,
+  ticked: List<(Way, Sample)> = [],
+  given_up: (Way, Int)? = none,
+  current: (Way, Int)? = none,
+}
 
 fn Model.passage(self, way: Way) -> Passage { @plan.trail.passage(way) else panic("no such way") }
 
@@ -33,8 +38,9 @@ fn Model.by_samples(self, samples: [Sample], way: Way) -> Int {
 
 fn Model.group_estimate(self, way: Way) -> Int {
   var samples = @ticked.map(((_, sample)) => sample)
-  if @current is some((current, moved)) and moved > @by_samples(samples, current) {
-    samples.push(@sample(current, moved))
+  for unticked in [@given_up, @current] {
+    (leg, moved) = unticked else continue
+    if moved > @by_samples(samples, leg) { samples.push(@sample(leg, moved)) }
   }
 
   @by_samples(samples, way)
@@ -106,6 +112,7 @@ fn play(edit rng: Rng) {
     hike.record(:pause, now + moved / 2)
     hike.record(:resume, now + moved / 2 + 300)
     now += moved + 300
+    if is_part { model.given_up = model.current }
     model.current = if is_part { none } else { (way, moved) }
     compare(model, hike, now)
     if turns_midway and way == :out(2) { continue }

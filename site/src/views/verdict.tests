@@ -82,6 +82,19 @@ test "an early storm turns the group round in the middle of a leg" {
   expect advice(tab)[2] == "Back at 8:16 AM, 4 min after the deadline."
 }
 
+test "a group that's late on a slow leg isn't put on time by turning round" {
+  set_time_limit(120s)
+  tab = start_at_eight(simple_plan())
+  tick(tab, "Set off for Pond", then_minutes: 90)
+  enter(tab, "Be down by", "10:15")
+
+  // Legs now take twice their plan, which is 48 minutes down, and Hal is owed a rest of 10.
+  late = "Back at 10:28 AM, 13 min after the deadline."
+  expect advice(tab)[1..] == ["Turn back now", "Pond is out of reach. {late}"]
+  tab.click("Turn around")
+  expect advice(tab)[1..] == ["Heading home, running late", late]
+}
+
 test "a hike that starts after the deadline is never told to set off" {
   set_time_limit(120s)
   tab = start_at_eight(simple_plan())
