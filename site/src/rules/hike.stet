@@ -2,6 +2,7 @@
 // a tick is just dropping the last entry.
 import json { Json }
 import ./learning { Sample }
+import ./log
 import ./schedule { Step }
 import ./trail { Landmark, Way }
 import ./trips { Percent }
@@ -72,12 +73,48 @@ pub fn Hike.last_tick(self) -> Int { @entries.last()?.at else @started }
 
 // The log stays in order even if the device's clock is set back.
 pub fn Hike.record(edit self, event: Event, now: Int) {
+  claim @started == old @started
+  claim @entries == old @entries + [Entry { at: max(now, old @last_tick()), event }]
+
   @entries.push(Entry { at: max(now, @last_tick()), event })
 }
 
+// Each part of the progress is what log.stet reads from the entries.
+spec fn Progress.is_read_from(self, entries: [Entry], now: Int) -> Bool {
+  @landmark == log.last_reached(entries)
+    and @way == log.way_taken(entries)
+    and @share == log.part_turned_at(entries)
+    and @is_homeward == log.is_homeward(entries)
+    and @is_moving == log.is_moving(entries)
+    and @moved == log.seconds_moved(entries, now)
+    and @ticked == log.ticked(entries)
+    and @given_up.map(leg => (leg.way, leg.moved)) == log.given_up(entries)
+}
+
 pub fn Hike.progress(self, now: Int) -> Progress {
+  claim result.is_read_from(@entries, now)
+
+  // There's a step for the time before each tick, and one for the time since the last.
+  claim result.steps.size == @entries.size + 1
+  claim every i in 0..@entries.size {
+    log.ends_with(@started, @entries[..i], @entries[i].at, result.steps[i])
+  }
+
+  claim log.ends_with(@started, @entries, now, result.steps[@entries.size])
+
+  // None of the day goes uncounted, even if the ticks are out of order.
+  claim result.steps.sum(step => Int(step.seconds)) >= now - @started
+
   var progress = Progress {}, time = @started
-  for entry in @entries {
+  for done, entry in @entries {
+    invariant time == (@entries[..done].last()?.at else @started)
+    invariant progress.is_read_from(@entries[..done], time)
+    invariant progress.steps.sum(step => Int(step.seconds)) >= time - @started
+    invariant progress.steps.size == done
+    invariant every i in 0..done {
+      log.ends_with(@started, @entries[..i], @entries[i].at, progress.steps[i])
+    }
+
     progress.pass(max(entry.at - time, 0))
     progress.apply(entry.event)
     time = entry.at

@@ -1,0 +1,42 @@
+const first_climb = Sample { surface: :paved, planned: 500, actual: 500 }
+
+// The group rests on the first leg, and gives up on the second during another rest.
+const ticks: List<(Int, Event)> = [
+  (1060, :set_off(:out(0))),
+  (1260, :pause),
+  (1300, :resume),
+  (1600, :arrive(1, first_climb)),
+  (1670, :set_off(:out(1))),
+  (1750, :pause),
+  (1760, :turn_round(16)),
+  (1850, :arrive(1, none)),
+]
+
+fn after(count: Size, now: Int) -> Progress {
+  var hike = Hike { started: 1000 }
+  for (at, event) in ticks[..count] { hike.record(event, at) }
+  hike.progress(now)
+}
+
+fn place_after(count: Size, now: Int) -> (Landmark, Way?, Int) {
+  progress = after(count, now)
+  (progress.landmark, progress.way, progress.moved)
+}
+
+test place_after {
+  0, 1030 => (0, none, 0)
+  2, 1290 => (0, :out(0), 200)
+  3, 1350 => (0, :out(0), 250)
+  4, 1650 => (1, none, 0)
+  7, 1790 => (1, :back(1), 30)
+  8, 1900 => (1, none, 0)
+}
+
+test "only a whole leg is ticked off, and all of the time is counted" {
+  progress = after(8, 1900)
+  expect progress.ticked == [Ticked { way: :out(0), sample: first_climb }]
+  expect progress.given_up == GivenUp { way: :out(1), moved: 80 }
+  expect progress.farthest == 1 and progress.is_homeward and not progress.is_finished()
+  expect progress.steps.map(step => step.seconds) == [60, 200, 40, 300, 70, 80, 10, 90, 50]
+  expect progress.steps.map(step => step.moving_seconds()) == [0, 200, 0, 300, 0, 80, 0, 90, 0]
+}
