@@ -23,7 +23,7 @@ pub Hike is Json
 pub data Ticked { way: Way, sample: Sample }
 
 // A leg that the group turned round on, with their time on the move until then.
-pub data GivenUp { way: Way, moved: Int }
+pub data GivenUp { way: Way, moved: Size }
 
 // Where the log leaves the group. `landmark` is the last one reached, and `moved` is their time on
 // the move since then. `share` is how much of a leg they had done, if they turned round on it.
@@ -32,7 +32,7 @@ pub data Progress {
   farthest: Landmark = 0,
   way: Way? = none,
   share: Percent? = none,
-  moved: Int = 0,
+  moved: Size = 0,
   is_moving: Bool = false,
   is_homeward: Bool = false,
   ticked: List<Ticked> = [],
@@ -88,7 +88,7 @@ spec fn Progress.is_read_from(self, entries: [Entry], now: Int) -> Bool {
     and @is_moving == log.is_moving(entries)
     and @moved == log.seconds_moved(entries, now)
     and @ticked == log.ticked(entries)
-    and @given_up.map(leg => (leg.way, leg.moved)) == log.given_up(entries)
+    and @given_up.map(leg => (leg.way, Int(leg.moved))) == log.given_up(entries)
 }
 
 pub fn Hike.progress(self, now: Int) -> Progress {

@@ -6,7 +6,16 @@ import ./plan { Plan }
 import ./trail { Passage, Trail }
 import ./trips { Situation, Underway }
 
-fn sample_of(pace: Pace, passage: Passage, moved: Int) -> Sample {
+// A sample sets the time on the move beside the plan's time, and not beside what's been learned.
+pub spec fn is_sample_of(sample: Sample, pace: Pace, passage: Passage, moved: Size) -> Bool {
+  sample.surface == passage.ground.surface
+    and sample.planned == pace.planned_seconds(passage)
+    and sample.actual == moved
+}
+
+fn sample_of(pace: Pace, passage: Passage, moved: Size) -> Sample {
+  claim is_sample_of(result, pace, passage, moved)
+
   Sample { surface: passage.ground.surface, planned: pace.planned_seconds(passage), actual: moved }
 }
 
@@ -22,7 +31,21 @@ fn timing_of(trail: Trail, ticked: Ticked) -> Timing? {
   Timing { passage: try trail.passage(ticked.way), seconds: ticked.sample.actual }
 }
 
+spec fn counted_timing(trail: Trail, ticked: Ticked) -> Timing? {
+  if trail.passage(ticked.way) is some(passage)
+      and 3 * ticked.sample.actual >= ticked.sample.planned {
+    Timing { passage, seconds: ticked.sample.actual }
+  } else {
+    none
+  }
+}
+
 fn pace_after(plan: Plan, ticked: [Ticked]) -> Pace {
+  claim result.members == plan.members and result.samples == ticked.map(done => done.sample)
+
+  // A share goes by each ticked way that took at least a third of its plan, and by nothing else.
+  claim result.timings == ticked.filter_map(done => counted_timing(plan.trail, done))
+
   Pace(
     plan.members,
     samples: ticked.map(done => done.sample),
@@ -30,25 +53,59 @@ fn pace_after(plan: Plan, ticked: [Ticked]) -> Pace {
   )
 }
 
+// The pace gains a sample of this passage just if it's overdue, and is otherwise as it was.
+spec fn counts_if_overdue(before: Pace, after: Pace, passage: Passage, moved: Size) -> Bool {
+  if moved <= before.group_seconds(passage) { return after == before }
+  after.members == before.members
+    and after.timings == before.timings
+    and after.samples.last() is some(added)
+    and after.samples == before.samples + [added]
+    and is_sample_of(added, before, passage, moved)
+}
+
 // A leg that's overdue is already known to be slow, so the forecast doesn't wait for its tick.
 // That goes by the group's pace, even where someone's share gives the leg longer.
-fn revised_pace(pace: Pace, passage: Passage, moved: Int) -> Pace {
+fn revised_pace(pace: Pace, passage: Passage, moved: Size) -> Pace {
+  claim counts_if_overdue(pace, result, passage, moved)
+
   if moved <= pace.group_seconds(passage) { return pace }
   pace.with_sample(sample_of(pace, passage, moved))
 }
 
 // A leg that's given up is never ticked off, but turning round doesn't make the group any quicker.
 fn pace_so_far(plan: Plan, progress: Progress) -> Pace {
+  claim if progress.given_up is some(leg) and plan.trail.passage(leg.way) is some(passage) {
+    counts_if_overdue(pace_after(plan, progress.ticked), result, passage, leg.moved)
+  } else {
+    result == pace_after(plan, progress.ticked)
+  }
+
   pace = pace_after(plan, progress.ticked)
   given_up = progress.given_up else return pace
   passage = plan.trail.passage(given_up.way) else return pace
   revised_pace(pace, passage, given_up.moved)
 }
 
-// Once a passage is overdue, the later it is the more of it is taken to be left.
+// A passage is due after its whole time, or after the part of that which there was to go back over.
+// Once it's overdue, the later it is the more of it is taken to be left.
+spec fn is_judged_by_time(current: Underway, pace: Pace, progress: Progress) -> Bool {
+  (part, moved) = (progress.share else 100, progress.moved)
+  due = if part == 0 { 1 } else { (pace.seconds(current.passage) * part).ceil_div(100) }
+  if moved <= due {
+    moved + current.seconds_left == due
+      and current.percent_done == 100 - part + (moved * part).ceil_div(due)
+  } else {
+    current.seconds_left == min(moved - due, due) and current.percent_done == 100
+  }
+}
+
 fn underway(pace: Pace, passage: Passage, progress: Progress) -> Underway {
+  claim result.passage == passage and is_judged_by_time(result, pace, progress)
+
   share = progress.share else 100
   expected = max((pace.seconds(passage) * share).ceil_div(100), 1)
+  prove if progress.moved <= expected { progress.moved * share <= expected * share }
+  prove if progress.moved <= expected { (progress.moved * share).ceil_div(expected) <= share }
   Underway {
     passage,
     seconds_left: min((expected - progress.moved).abs(), expected),
@@ -62,6 +119,13 @@ fn stop_left(trail: Trail, progress: Progress) -> Size {
   max(trail.legs[progress.landmark - 1].stop_minutes * 60 - stayed, 0)
 }
 
+pub spec fn fits(plan: Plan, progress: Progress) -> Bool {
+  plan.members.size > 0
+    and plan.trail.legs.size > 0
+    and progress.landmark <= plan.trail.legs.size
+    and if progress.way is some(way) { plan.trail.passage(way) is not none }
+}
+
 // It's none if the plan has no people or no legs, or if the log is of some other trail.
 pub fn situation(plan: Plan, progress: Progress, now: Int, deadline: Int) -> Situation? {
   claim if result is some(found) {
@@ -71,6 +135,38 @@ pub fn situation(plan: Plan, progress: Progress, now: Int, deadline: Int) -> Sit
       and found.now == now
       and found.deadline == deadline
       and found.margin == plan.margin_minutes * 60
+      and found.landmark == progress.landmark
+      and found.is_homeward == progress.is_homeward
+  }
+
+  claim (result is not none) == fits(plan, progress)
+
+  // At a landmark on the way out, its planned stop runs down from the latest tick.
+  claim if result is some(found) and progress.way is none {
+    has_stop = progress.landmark > 0 and not progress.is_homeward
+    planned = if has_stop { plan.trail.legs[progress.landmark - 1].stop_minutes * 60 } else { 0 }
+    found.underway is none
+      and found.stop_left == max(planned - (progress.steps.last()?.seconds else 0), 0)
+      and found.pace == pace_so_far(plan, progress)
+  }
+
+  // Between landmarks, the group is on the way that it took, as the plan now has it.
+  claim if result is some(found) and progress.way is some(way) {
+    found.underway is some(current)
+      and plan.trail.passage(way) == current.passage
+      and is_judged_by_time(current, found.pace, progress)
+      and found.stop_left == 0
+      and if progress.share is none {
+        counts_if_overdue(pace_so_far(plan, progress), found.pace, current.passage, progress.moved)
+      } else {
+        found.pace == pace_so_far(plan, progress)
+      }
+  }
+
+  // No part of a whole leg goes missing between what's done and what's left.
+  claim if result is some(found) and found.underway is some(current) and progress.share is none {
+    whole = found.pace.seconds(current.passage)
+    whole * current.percent_done + 100 * current.seconds_left >= 100 * whole
   }
 
   if not plan.is_ready() or progress.landmark > plan.trail.legs.size { return none }

@@ -118,3 +118,20 @@ test "an overdue leg still counts once the group has turned round on it" {
   hike.record(:arrive(2, none), 215 * 60)
   expect situation_at(plan, hike, 215 * 60).trip_home().moving_seconds() == 2 * 2117
 }
+
+test "no stop is planned on passing a landmark on the way home" {
+  events: List<(Int, Event)> = [
+    first_leg,
+    (2700, :arrive(1, none)),
+    (2700, :set_off(:out(1))),
+    (2970, :turn_round(10)),
+    (3160, :arrive(1, none)),
+  ]
+  expect after(events, 3160).stop_left == 0
+}
+
+test "the later an overdue part of a leg is, the more is left, up to all of it" {
+  events: List<(Int, Event)> = [first_leg, (1350, :turn_round(50))]
+  (moved, left) = each((954, 0), (1000, 46), (5000, 954))
+  expect left_and_done(after(events, 1350 + moved)) == (left, 100)
+}
