@@ -3,7 +3,7 @@ import ./forecast { Forecast }
 import ./group { can_use }
 import ./hike { Event, Progress }
 import ./routes { way_home }
-import ./tracking { arrival }
+import ./tracking { arrival, is_sample_of }
 import ./trail { Way }
 import ./trips { Situation }
 
@@ -16,9 +16,16 @@ spec fn suits_everyone(situation: Situation, choice: Choice) -> Bool {
     and every member in situation.pace.members { can_use(member, shortcut.ground) }
 }
 
+spec fn starts_here(situation: Situation, choice: Choice) -> Bool {
+  :go_home(way) = choice else return true
+  way is not :out(_) and situation.trail.passage(way)?.from == situation.landmark
+}
+
 // The quickest way comes first. If that's a shortcut, the group may still keep to the trail.
 fn ways_home(situation: Situation) -> List<Choice> {
   claim every choice in result { choice is :go_home(_) and suits_everyone(situation, choice) }
+  claim every choice in result { starts_here(situation, choice) }
+  claim result.is_empty() == (situation.landmark == 0)
 
   route = way_home(situation.trail, situation.pace, situation.landmark)
   first = route.first() else return []
@@ -47,6 +54,14 @@ pub fn suggested(situation: Situation, forecast: Forecast, is_moving: Bool) -> C
 // The leader has the last word, so going on can be recorded even where it isn't advised.
 pub fn possible(situation: Situation, is_moving: Bool) -> List<Choice> {
   claim every choice in result { suits_everyone(situation, choice) }
+  claim every choice in result { starts_here(situation, choice) }
+
+  // Wherever the group is, there's a tick that takes it toward home.
+  claim if situation.underway is none {
+    situation.landmark == 0 or result.first() is some(:go_home(_))
+  } else {
+    result.has(if situation.is_homeward { :reach } else { :turn_round })
+  }
 
   is_outward = not situation.is_homeward
   if situation.underway is none {
@@ -60,8 +75,40 @@ pub fn possible(situation: Situation, is_moving: Bool) -> List<Choice> {
   choices
 }
 
+// The event says what was chosen, and carries on from where the group is.
+spec fn records(event: Event, choice: Choice, situation: Situation, progress: Progress) -> Bool {
+  current = situation.underway else {
+    :set_off(way) = event else return false
+    return situation.trail.passage(way)?.from == situation.landmark
+      and if way is :out(_) {
+        choice is :go_on and not situation.is_homeward
+      } else {
+        choice == :go_home(way)
+      }
+  }
+
+  match event {
+    :set_off(_) => false
+    :pause => choice is :pause and progress.is_moving
+    :resume => choice is :resume and not progress.is_moving
+    :turn_round(done) =>
+      choice is :turn_round and done == current.percent_done and not situation.is_homeward
+    :arrive(landmark, timed) => choice is :reach
+      and landmark == current.passage.to
+      and (timed is not none) == (progress.share is none)
+      and if timed is some(sample) {
+        is_sample_of(sample, situation.pace, current.passage, progress.moved)
+      }
+  }
+}
+
 // Returns the entry for the log, or none if the moment for this choice has passed.
 pub fn event_for(choice: Choice, situation: Situation, progress: Progress) -> Event? {
+  claim (result is not none) == possible(situation, progress.is_moving).has(choice)
+  claim if result is some(event) {
+    records(event, choice, situation, progress) and suits_everyone(situation, choice)
+  }
+
   if not possible(situation, progress.is_moving).has(choice) { return none }
 
   match choice {
