@@ -1,6 +1,7 @@
 // The advice, in words that can be read at a glance.
 import ./local_time { clock_time, estimated_time }
-import ./rules/forecast { Forecast, last_start_home, spare }
+import ./rules/choices { Choice }
+import ./rules/forecast { Advice, Forecast, advise, last_start_home, meets_deadline, spare }
 import ./rules/trips { Situation, Trip }
 import ./words
 
@@ -52,6 +53,12 @@ fn turning_back(situation: Situation, trip: Trip) -> Verdict {
 }
 
 pub fn before_hike(situation: Situation, forecast: Forecast) -> Verdict {
+  claim if forecast.advice is :go_on(turn) {
+    result.tone == :go and result.headline == "{situation.trail.name_of(turn)} is within reach"
+  } else {
+    result.tone == :late and result.headline == "No landmark is within reach"
+  }
+
   :go_on(turn) = forecast.advice else return out_of_reach(situation, forecast)
   Verdict {
     tone: :go,
@@ -61,6 +68,23 @@ pub fn before_hike(situation: Situation, forecast: Forecast) -> Verdict {
 }
 
 pub fn during_hike(situation: Situation, forecast: Forecast) -> Verdict {
+  spec is_on_time = forecast.trip.back_at + situation.margin <= situation.deadline
+  claim match forecast.advice {
+    :go_on(turn) =>
+      result.tone == :go and result.headline == "Go on as far as {situation.trail.name_of(turn)}"
+    :turn_back if not situation.is_homeward => result.tone != :go
+      and result.headline is "Turn back here" | "Turn back now" | "No landmark is within reach"
+    :turn_back if is_on_time => result.tone == :go and result.headline == "Heading home, on time"
+    :turn_back => result.tone == :late and result.headline == "Heading home, running late"
+  }
+
+  // The leader is never told to go on, or shown green, for a return that cuts into the margin.
+  claim if advise(situation) returns advised
+      and forecast == advised
+      and (result.headline.starts_with("Go on") or result.tone == :go) {
+    is_on_time and meets_deadline(situation, forecast.trip)
+  }
+
   detail = return_sentence(situation, forecast.trip)
   if forecast.advice is :go_on(turn) {
     return Verdict {
@@ -96,5 +120,23 @@ pub fn after_hike(ended: Int, deadline: Int) -> Verdict {
     tone: :go,
     headline,
     detail: "{back}, {words.minutes((deadline - ended) / 60)} before the deadline.",
+  }
+}
+
+pub fn label(choice: Choice, situation: Situation, advice: Advice) -> Text {
+  // A button that leads farther out says so if that's against the advice.
+  claim (result == "Go on against advice") == (choice is :go_on and advice is :turn_back)
+
+  trail = situation.trail
+  match choice {
+    :go_on if advice is :turn_back => "Go on against advice"
+    :go_on => "Set off for {trail.name_of(situation.landmark + 1)}"
+    :go_home(:shortcut(index)) => "Head home by {trail.shortcuts[index].name}"
+    :go_home(_) => "Head back to {trail.name_of(situation.landmark - 1)}"
+    :reach =>
+      "We’ve reached {trail.name_of(situation.underway?.passage.to else situation.landmark)}"
+    :pause => "Stop for a rest"
+    :resume => "Move on again"
+    :turn_round => "Turn around"
   }
 }

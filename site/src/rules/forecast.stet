@@ -7,8 +7,12 @@ pub type Advice = go_on(as_far_as: Landmark) | turn_back
 // A landmark that's still ahead, with the trip that turns there.
 pub data Option { turn: Landmark, trip: Trip }
 
-// `trip` is the one that follows the advice.
-pub data Forecast { advice: Advice, trip: Trip, options: List<Option> }
+// `trip` is the one that follows the advice. Other files can only get a forecast from `advise`.
+pub type Forecast {
+  pub readonly advice: Advice,
+  pub readonly trip: Trip,
+  pub readonly options: List<Option>,
+}
 
 // The time that's left over after a trip and the margin. It's negative for a trip that doesn't fit.
 pub fn spare(situation: Situation, trip: Trip) -> Int {
@@ -17,7 +21,7 @@ pub fn spare(situation: Situation, trip: Trip) -> Int {
   situation.deadline - situation.margin - trip.back_at
 }
 
-spec fn meets_deadline(situation: Situation, trip: Trip) -> Bool {
+pub spec fn meets_deadline(situation: Situation, trip: Trip) -> Bool {
   situation.now + trip.schedule.ahead().sum(step => Int(step.seconds)) + situation.margin
     <= situation.deadline
 }

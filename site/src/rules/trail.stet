@@ -49,6 +49,10 @@ pub data Passage {
 }
 
 pub fn Trail.name_of(self, landmark: Landmark) -> Text {
+  claim every i, leg in @legs {
+    if landmark == i + 1 { result == leg.landmark }
+  }
+
   if landmark == 0 { "Trailhead" } else { @legs[landmark - 1].landmark }
 }
 

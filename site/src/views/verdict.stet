@@ -1,7 +1,7 @@
 // The advice, beside the buttons that the leader answers it with.
 import ../local_time { clock_time }
-import ../rules/choices { Choice, possible, suggested }
-import ../rules/forecast { Advice, Forecast }
+import ../rules/choices { possible, suggested }
+import ../rules/forecast { Forecast }
 import ../rules/trips { Situation }
 import ../state
 import ../verdicts { Verdict }
@@ -51,11 +51,13 @@ view Choices(situation: Situation, forecast: Forecast) {
 
   if @lead is some(choice) {
     <button class="lead" on.click={state.choose(choice)}>
-      {label(choice, situation, forecast.advice)}
+      {verdicts.label(choice, situation, forecast.advice)}
     </button>
   }
   for i, choice in @others key i {
-    <button on.click={state.choose(choice)}>{label(choice, situation, forecast.advice)}</button>
+    <button on.click={state.choose(choice)}>
+      {verdicts.label(choice, situation, forecast.advice)}
+    </button>
   }
 }
 
@@ -63,19 +65,4 @@ fn whereabouts(situation: Situation, is_moving: Bool) -> Text {
   current = situation.underway else return "At {situation.trail.name_of(situation.landmark)}"
   next = situation.trail.name_of(current.passage.to)
   if is_moving { "On the way to {next}" } else { "Resting before {next}" }
-}
-
-fn label(choice: Choice, situation: Situation, advice: Advice) -> Text {
-  trail = situation.trail
-  match choice {
-    :go_on if advice is :turn_back => "Go on against advice"
-    :go_on => "Set off for {trail.name_of(situation.landmark + 1)}"
-    :go_home(:shortcut(index)) => "Head home by {trail.shortcuts[index].name}"
-    :go_home(_) => "Head back to {trail.name_of(situation.landmark - 1)}"
-    :reach =>
-      "We’ve reached {trail.name_of(situation.underway?.passage.to else situation.landmark)}"
-    :pause => "Stop for a rest"
-    :resume => "Move on again"
-    :turn_round => "Turn around"
-  }
 }
