@@ -14,7 +14,19 @@ pub fn on_day_of(seconds: Int, of_day: TimeOfDay) -> Int {
   (locale.moment_at(day, of_day) else panic("the time is out of range")).ms() / 1000
 }
 
-pub fn clock_time(seconds: Int) -> Text { locale.moment_time(moment(seconds)) }
+pub fn clock_time(seconds: Int) -> Text {
+  claim any locale.moment_time(at, _, zone) returned text {
+    at.ms() == seconds * 1000 and zone == "" and result == text
+  }
+
+  locale.moment_time(moment(seconds))
+}
 
 // An estimate is rounded up, so that it never looks better than it is.
-pub fn estimated_time(seconds: Int) -> Text { clock_time(seconds.ceil_div(60) * 60) }
+pub fn estimated_time(seconds: Int) -> Text {
+  claim any clock_time(shown) returned text {
+    seconds <= shown < seconds + 60 and shown % 60 == 0 and result == text
+  }
+
+  clock_time(seconds.ceil_div(60) * 60)
+}

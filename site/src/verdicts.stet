@@ -8,7 +8,26 @@ import ./words
 pub type Tone = go | turn | late
 pub data Verdict { tone: Tone, headline: Text, detail: Text }
 
+// Only the browser can word a time, so this says which time it was asked for.
+spec fn gives_return(detail: Str, trip: Trip) -> Bool {
+  any estimated_time(at) returned shown {
+    at == trip.back_at and detail.contains("Back at {shown}")
+  }
+}
+
 fn return_sentence(situation: Situation, trip: Trip) -> Text {
+  claim gives_return(result, trip)
+
+  // Time is only said to be spare if the margin is whole.
+  spec over = trip.back_at + situation.margin - situation.deadline
+  claim if over <= 0 {
+    result.ends_with(" to spare.")
+  } else if over <= situation.margin {
+    result.ends_with(" into your margin.")
+  } else {
+    result.ends_with(" after the deadline.")
+  }
+
   shortcuts = situation.shortcuts_on(trip)
   by = if shortcuts.is_empty() { "" } else { " by {shortcuts.join(" and ")}" }
   left = spare(situation, trip)
@@ -59,6 +78,8 @@ pub fn before_hike(situation: Situation, forecast: Forecast) -> Verdict {
     result.tone == :late and result.headline == "No landmark is within reach"
   }
 
+  claim if forecast.advice is :go_on(_) { gives_return(result.detail, forecast.trip) }
+
   :go_on(turn) = forecast.advice else return out_of_reach(situation, forecast)
   Verdict {
     tone: :go,
@@ -76,6 +97,16 @@ pub fn during_hike(situation: Situation, forecast: Forecast) -> Verdict {
       and result.headline is "Turn back here" | "Turn back now" | "No landmark is within reach"
     :turn_back if is_on_time => result.tone == :go and result.headline == "Heading home, on time"
     :turn_back => result.tone == :late and result.headline == "Heading home, running late"
+  }
+
+  // The return that's given is that of the advised trip, and no other is estimated.
+  claim forecast.trip.stages.is_empty() or gives_return(result.detail, forecast.trip)
+  claim before estimated_time(at) { at == forecast.trip.back_at }
+
+  claim if result.headline == "Turn back here" {
+    any clock_time(at) returned shown {
+      last_start_home(situation) == at and result.detail.starts_with("Start home by {shown}.")
+    }
   }
 
   // The leader is never told to go on, or shown green, for a return that cuts into the margin.

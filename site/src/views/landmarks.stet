@@ -19,6 +19,10 @@ data Row {
 Row is fields.Fields
 
 fn row_for(situation: Situation, option: Option) -> Row {
+  claim result.name == situation.trail.name_of(option.turn)
+  claim any estimated_time(at) returned shown { at == option.trip.back_at and result.back == shown }
+  claim result.spare == situation.deadline - situation.margin - option.trip.back_at
+
   (trail, trip) = (situation.trail, option.trip)
   Row {
     number: option.turn,
