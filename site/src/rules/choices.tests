@@ -1,9 +1,14 @@
-import ./examples { person, stretch, trail_of }
+import random { Rng }
+import ./agenda { agenda }
+import ./examples { cutoff, person, stretch, trail_of }
 import ./forecast { advise }
+import ./ground { Ground, Length, Surface }
+import ./group { Equipment, Speed }
 import ./hike { Hike }
 import ./plan { Plan }
 import ./sample
 import ./tracking
+import ./trail { HelperSpot }
 
 // Hikes at just the planned pace, and does what the guide says, asking it afresh after every step.
 // Returns each return time that it gave, and then the time when the group got back.
@@ -47,4 +52,92 @@ test "a choice whose moment has passed isn't logged" {
     situation,
     Progress {},
   ) is none
+}
+
+fn any_ground(edit rng: Rng) -> Ground {
+  Ground {
+    length: Length.units(1 + rng.below(40)),
+    slope: rng.below(25) - 12,
+    surface: Surface.all[rng.below(6)],
+    width: 30 + rng.below(30),
+  }
+}
+
+fn any_plan(edit rng: Rng) -> Plan {
+  var plan = Plan { trail: trail_of(List.filled(4, stretch(1))), margin_minutes: rng.below(30) }
+  for edit leg in plan.trail.legs {
+    leg.ground = any_ground(edit rng)
+    if rng.below(2) == 0 { leg.stop_minutes = rng.below(15) }
+    if rng.below(4) == 0 { leg.helper_spot = HelperSpot { note: "Gate", minutes: 5 } }
+  }
+
+  for from in 2..=4 {
+    plan.put_shortcut(cutoff(from, rng.below(from), any_ground(edit rng)))
+  }
+
+  for _ in 0..3 {
+    (equipment, speed) = (Equipment.all[rng.below(4)], Speed.units(20 + rng.below(20)))
+    plan.put_member(
+      person(equipment, speed, rest_minutes: 1 + rng.below(12), rest_every: 5 + rng.below(50))
+    )
+  }
+
+  plan
+}
+
+test "on any plan, a group that does as it's told gets back when it was first told" (seed: u32) {
+  set_time_limit(120s)
+  var rng = random.new(seed)
+  plan = any_plan(edit rng)
+  deadline = 60 * (30 + rng.below(240))
+  estimates = estimates_on_the_way(plan, deadline)
+  expect estimates.min() == estimates.max()
+  expect estimates[0] + plan.margin_minutes * 60 <= deadline
+}
+
+fn situation_on(plan: Plan, hike: Hike, now: Int) -> Situation {
+  tracking.situation(plan, hike.progress(now), now, 9000) else panic("the hike fits")
+}
+
+// The proofs say nothing of a forecast that panics, or of how two forecasts in a row compare.
+test "a leader who ticks anything, at any time, is always shown a way home" (seed: u32) {
+  set_time_limit(120s)
+  var rng = random.new(seed)
+  var plan = any_plan(edit rng), hike = Hike { started: 0 }, now = 0
+  for _ in 0..30 {
+    now += [0, 1, rng.below(600), rng.below(3000)][rng.below(4)]
+    match rng.below(12) {
+      0 => _ = hike.entries.pop()
+      1 => plan.trail.legs[rng.below(4)].ground = any_ground(edit rng)
+      2 => plan.trail.shortcuts[rng.below(3)].is_closed = true
+      else => {}
+    }
+
+    (progress, situation) = (hike.progress(now), situation_on(plan, hike, now))
+    if progress.is_finished() { break }
+    forecast = advise(situation)
+    route = forecast.trip.stages.map(stage => stage.passage)
+    expect (route.last()?.to else situation.landmark) == 0
+    listed = agenda(forecast.trip, now).filter_map(item => {
+      if item.happening is :travel(passage) { some(passage) } else { none }
+    })
+
+    expect listed
+      == forecast.trip.stages.filter(stage => stage.seconds > 0).map(stage => stage.passage)
+
+    choices = possible(situation, progress.is_moving)
+    lead = suggested(situation, forecast, progress.is_moving) else choices[0]
+    choice = if rng.below(2) == 0 { lead } else { choices[rng.below(choices.size)] }
+    hike.record(event_for(choice, situation, progress) else panic("it can be ticked"), now)
+
+    // Only an arrival tells the guide anything about how far there is to go.
+    if choice is :pause | :resume | :go_on | :turn_round {
+      before = situation.trip_home().moving_seconds()
+      after = situation_on(plan, hike, now).trip_home().moving_seconds()
+
+      // Going back over none of a leg is given one second.
+      is_false_start = choice is :turn_round and progress.moved == 0
+      expect after == before + if is_false_start { 1 } else { 0 }
+    }
+  }
 }
