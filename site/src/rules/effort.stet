@@ -41,6 +41,11 @@ fn slope_percent(equipment: Equipment, slope: Slope) -> Int {
 pub fn seconds_for(member: Member, ground: Ground) -> Int {
   claim result > 0
 
+  // Level pavement is covered at the pace that was entered, and only a descent is ever quicker.
+  spec at_entered_pace = (360 * ground.length.units).ceil_div(member.speed.units)
+  claim if ground.slope == 0 and ground.surface == :paved { result == at_entered_pace }
+  claim if ground.slope >= 0 { result >= at_entered_pace }
+
   effort = surface_percent(member.equipment, ground.surface)
     * slope_percent(member.equipment, ground.slope)
 
