@@ -39,6 +39,8 @@ pub fn long_plan() -> Plan {
   plan
 }
 
+const eight_o_clock = 1_803_895_200
+
 fn open_saved(outing: Str) -> BrowserTab {
   tab = open_blank_tab()
   tab.set_time_zone("America/Noronha")  // There, a test's clock starts at 7:00.
@@ -52,7 +54,6 @@ pub fn open_with(plan: Plan) -> BrowserTab { open_saved(`{"plan":` + json.encode
 // Opens a saved hike that set off at 8:00, and whose first legs took these minutes. Its clock is
 // stopped at the last tick.
 pub fn open_after(plan: Plan, minutes: [Int]) -> BrowserTab {
-  eight_o_clock = 1_803_895_200
   hike = hike_out(plan, minutes, started: eight_o_clock)
   open_saved(
     `{"plan":`
@@ -62,6 +63,12 @@ pub fn open_after(plan: Plan, minutes: [Int]) -> BrowserTab {
       + `,"rehearsal_clock":`
       + "{hike.last_tick()}}"
   )
+}
+
+// Opens, at 7:00 by the real clock, a hike that was left at its first landmark the day before.
+pub fn open_next_morning(plan: Plan) -> BrowserTab {
+  hike = hike_out(plan, [40], started: eight_o_clock - 24 * 3600)
+  open_saved(`{"plan":` + json.encode(plan) + `,"hike":` + json.encode(hike) + "}")
 }
 
 // Returns the text of each match, with a plain space before AM and PM.

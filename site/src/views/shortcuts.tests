@@ -42,3 +42,20 @@ test "closing a shortcut during the hike moves the turnaround" {
   for button in ["Trail", "Edit Cutoff", "It’s closed", "Save", "Guide"] { tab.click(button) }
   expect advice(tab)[1] == "Go on as far as Hut"
 }
+
+test "a shortcut is withdrawn for each thing that's entered against it" {
+  set_time_limit(120s)
+  (field, entry, barred) = each(
+    ("Narrowest (in)", "35", "Hal (too narrow)"),
+    ("Steepest pitch (%)", "16", "Hal (too steep)"),
+    ("Surface", "Rocky", "Hal (rocks)"),
+    ("It has steps or ledges", "", "Hal (steps)"),
+  )
+  tab = open_with(plan_with_shortcut())
+  for button in ["Trail", "Edit Cutoff"] { tab.click(button) }
+  if entry.is_empty() { tab.click(field) } else { tab.type(field, entry) }
+  tab.click("Save")
+  expect shown(tab, ".cuts .danger") == ["Not offered. It won’t do for {barred}."]
+  tab.click("Guide")
+  expect advice(tab)[1..] == ["Hut is within reach", "Back at 10:28 AM, with 1 h 12 min to spare."]
+}
