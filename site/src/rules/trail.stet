@@ -128,6 +128,14 @@ pub fn Trail.shortcut_home(self, index: Size) -> Passage? {
 }
 
 pub fn Trail.passage(self, way: Way) -> Passage? {
+  claim if result is some(passage) { passage.way == way }
+  claim every leg in 0..@legs.size {
+    (if way == :out(leg) { result == @leg_out(leg) })
+      and (if way == :back(leg) { result == @leg_back(leg) })
+  }
+
+  claim if way is :shortcut(index) { result == @shortcut_home(index) }
+
   match way {
     :out(index) if index < @legs.size => @leg_out(index)
     :back(index) if index < @legs.size => @leg_back(index)
