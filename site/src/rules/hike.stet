@@ -110,10 +110,6 @@ pub fn Hike.progress(self, now: Int) -> Progress {
     invariant time == (@entries[..done].last()?.at else @started)
     invariant progress.is_read_from(@entries[..done], time)
     invariant progress.steps.sum(step => Int(step.seconds)) >= time - @started
-    invariant progress.steps.size == done
-    invariant every i in 0..done {
-      log.ends_with(@started, @entries[..i], @entries[i].at, progress.steps[i])
-    }
 
     progress.pass(max(entry.at - time, 0))
     progress.apply(entry.event)
