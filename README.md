@@ -29,26 +29,34 @@ A leg or shortcut takes the longest of the group's estimate and each person's ow
 
 **A person's gain uphill still counts for that person downhill,** since a share goes by surface and not by slope.
 
+**A late leg can shorten the estimate for another surface,** if earlier legs were later still, since what carries over is their average.
+
 The person who's named as slowest is the one who sets the time. For each surface, **Today's pace** shows the smallest gain that's counted on for any of its legs, up or down, or its shortcuts, and names who limits it. So some legs may be timed quicker than it says. Its list of ticks keeps the times that were planned when they were made.
 
 ## The rules, and what's proved
 
-These are proved for every plan, of each calculation that finishes.
+These are proved for every plan and every log of ticks, of each calculation that finishes.
 
 - **Going on is advised only if the estimated return, with all rests and the margin, meets the deadline.** No farther landmark's estimate meets it. Against that advice, the suggested tick never takes the group farther out.
-- **That estimate covers the whole trip:** each leg still to go, the stops that are planned ahead, and an unbroken route home. At no point ahead does it have anyone moving for longer than they can without their rest, counting the moving that they've done already.
+- **The words follow that advice.** During a hike, the headline says "Go on" just when that's advised, and names the advised landmark. On the way home, it says "on time" just when the return leaves the whole margin. The button that sets off against advice says so.
+- **"Back at" gives the advised trip's return,** rounded up to the minute, and each row of the table gives the return for its own landmark. Starting home at the "Start home by" minute meets the deadline with the margin. These proofs stop at the time that's handed to the browser to word, and at the text that's handed to a view.
+- **The estimate covers the whole trip:** each leg still to go, the stops that are planned ahead, and an unbroken route home. Going on, it begins with what's left of the stop at this landmark. Turning back, it keeps that stop only if there's time. At no point ahead does it have anyone moving for longer than they can without their rest, counting the moving that they've done already.
 - **A shortcut is never offered if anyone's equipment can't use it,** or if it's closed, whether in a route or as a tick. That goes by each person's surfaces, width, steepest slope and steps.
-- **Return legs are timed with their slopes reversed.**
+- **Return legs are timed with their slopes reversed.** So is the part of a leg that the group would go back over from midway, which takes that part of the whole leg's time back.
+- **A leg's planned time has its helpers' minutes,** both ways: those that were entered, and 3 for each person whose equipment can't use it.
 - **A whole leg is timed for whoever is slowest on it.** It takes just the longest of the times above, and the person who's picked as slowest sets that time. So it never gets less than the group's estimate, or than 75% of its planned time.
-- **Nobody is counted on to beat their entered pace by more than they've shown on that surface,** going by the ticked legs that were found. Finding those is only tested.
+- **Nobody is counted on to beat their entered pace by more than they've shown on that surface,** going by just the ticked legs that count toward a share, as the plan now has them.
+- **The forecast goes by the ticks.** They give the last landmark, the way that the group is on, whether it has turned for home, each spell of moving and standing, and the legs that are ticked off. log.stet defines each of those. A tick records what was chosen, from where the group is.
+- **What's left is judged by time.** A stop runs down from the arrival, and a leg only while the group moves. Once a leg is past its time, it has as long left as it's late, up to its whole time. On a whole leg, what's done and what's left never add up to less than all of it.
 
 These are only tested:
 
-- Turning a pace, a slope and a surface into a time, adding the helpers' time, and how much the group's estimate learns from each leg, or from one that's overdue.
-- Picking the ticks that count toward a share, and looking up their legs in the plan as it now stands. Drawn hikes compare that with a plain model.
-- Working out from the ticks where the group is, how long it has moved, and what's left of the leg or the stop that it's in. So is timing the part of a leg that it goes back over, if it turns round midway.
-- That the route home is the quickest, and that no needless rest is added.
-- Reading the clock and the deadline, saving, and all that's shown or said.
+- The costs of slopes and surfaces. What's proved is that level pavement takes the entered pace, and that only a descent is quicker.
+- How much the group's estimate learns from each leg, or from one that's overdue.
+- That a calculation finishes, that a group which keeps to the plan gets back when it was first told, and that turning round doesn't shorten the way home. Drawn hikes try all three.
+- That the route home is the quickest, that no needless rest is added, and that "Start home by" is the latest minute that would do.
+- Reading the clock, the deadline and the forms, saving, and passing each result on to the next calculation and to the screen.
+- All else that's shown or said, such as the minutes to spare, the itinerary, the announcements and the summary of a finished hike.
 
 Opening offline was tried once by hand. Nobody has listened to the voice, or checked that it keeps a phone's screen on. **The costs of slopes and surfaces, in effort.stet, are guesses and not measurements,** so leave a real margin.
 
@@ -57,7 +65,7 @@ Opening offline was tried once by hand. Nobody has listened to the voice, or che
 - A hike goes out and back, and shortcuts are only for the way home. "Walkers" may be on foot or use rolling walkers, so there are both.
 - A main leg that's beyond someone's equipment isn't barred. It calls for helpers, and takes 3 more minutes for each such person.
 - Everyone stops when anyone rests, and a halt counts for all whose rest is no longer than it. A rest that isn't ticked is taken for slow going.
-- There's no GPS, so the group's place between landmarks is judged by time.
+- There's no GPS, so the group's place between landmarks is judged by time. Helpers' minutes are spread evenly along their leg, since the plan doesn't say where they're spent.
 - If no landmark is within reach, the advice is to turn back, even if pressing on to a shortcut would be less late. The table shows those times, and the leader can go on against advice.
 - The deadline is on the day that the hike starts, and never rolls over to the next.
 - During a hike, anything can be corrected or added, but legs and shortcuts can't be moved or removed. A shortcut that the group is already on stays in the estimate, even if it's then closed. To back out of one, undo its ticks once you're at the landmark again.
