@@ -197,3 +197,21 @@ test "a gain isn't counted again once the pace has been corrected to match it" {
   correct_pace(tab, "Wen", "3")
   expect advice(tab)[1..] == ["Go on as far as L5", "Back at 11:36 AM, with 29 min to spare."]
 }
+
+test "a group that's ready before its time to start home is told to finish its rest" {
+  set_time_limit(120s)
+  var plan = simple_plan()
+  plan.members[0].rest_minutes = 30
+  (plan.deadline.hour, plan.deadline.minute) = (9, 55)
+  tab = open_after(plan, [40])
+  on_time: List<Text> = [
+    "Turn back here",
+    "Start home by 9:11 AM. Back at 9:34 AM, with 1 min to spare.",
+  ]
+  expect advice(tab)[1..] == on_time
+
+  // If they left at 9:05, Hal would need the whole 30 minutes again on the way down.
+  for _ in 0..5 { tab.click("+5 min") }
+  expect advice(tab)[1..] == on_time
+  expect shown(tab, ".callouts p") == ["Rest until 9:10 AM, for Hal."]
+}
