@@ -1,7 +1,7 @@
 import random { Rng }
 import ./agenda { agenda }
-import ./examples { cutoff, person, stretch, trail_of }
-import ./forecast { advise }
+import ./examples { cutoff, hike_out, person, stretch, trail_of }
+import ./forecast { advise, last_start_home, spare }
 import ./ground { Ground, Length, Surface }
 import ./group { Equipment, Speed }
 import ./hike { Hike }
@@ -95,8 +95,8 @@ test "on any plan, a group that does as it's told gets back when it was first to
   expect estimates[0] + plan.margin_minutes * 60 <= deadline
 }
 
-fn situation_on(plan: Plan, hike: Hike, now: Int) -> Situation {
-  tracking.situation(plan, hike.progress(now), now, 9000) else panic("the hike fits")
+fn situation_on(plan: Plan, hike: Hike, now: Int, deadline: Int = 9000) -> Situation {
+  tracking.situation(plan, hike.progress(now), now, deadline) else panic("the hike fits")
 }
 
 // The proofs say nothing of a forecast that panics, or of how two forecasts in a row compare.
@@ -139,5 +139,24 @@ test "a leader who ticks anything, at any time, is always shown a way home" (see
       is_false_start = choice is :turn_round and progress.moved == 0
       expect after == before + if is_false_start { 1 } else { 0 }
     }
+  }
+}
+
+// Waiting is resting, but only a whole rest counts, so a later start can get home sooner.
+test "until its time to start home, a group that does as it's told is on time" (seed: u32) {
+  set_time_limit(120s)
+  var rng = random.new(seed)
+  plan = any_plan(edit rng)
+  hike = hike_out(plan, List.filled_by(1 + rng.below(4), _ => 1 + rng.below(20)))
+  arrived = hike.last_tick()
+  deadline = situation_on(plan, hike, arrived).trip_home().back_at
+    + plan.margin_minutes * 60
+    + rng.below(600)
+    - 200
+  start = last_start_home(situation_on(plan, hike, arrived, deadline: deadline)) else return
+  for now in arrived..start + 1 by 47 {
+    situation = situation_on(plan, hike, now, deadline: deadline)
+    expect spare(situation, advise(situation).trip) >= 0
+    expect last_start_home(situation) == start
   }
 }
