@@ -38,7 +38,7 @@ fn trip_on_turning(situation: Situation) -> Trip {
   claim situation.is_timed_fairly(result)
 
   unhurried = situation.trip_home(wait: situation.stop_left)
-  if spare(situation, unhurried) >= 0 { unhurried } else { situation.trip_home() }
+  if spare(situation, unhurried) >= 0 { unhurried } else { situation.soonest_trip_home() }
 }
 
 pub fn advise(situation: Situation) -> Forecast {
@@ -67,7 +67,11 @@ pub fn advise(situation: Situation) -> Forecast {
   claim if result.advice is :turn_back {
     unhurried = situation.trip_home(wait: situation.stop_left)
     result.trip
-      == if meets_deadline(situation, unhurried) { unhurried } else { situation.trip_home() }
+      == if meets_deadline(situation, unhurried) {
+        unhurried
+      } else {
+        situation.soonest_trip_home()
+      }
   }
 
   // Each landmark ahead is listed once, in order, with its own trip.

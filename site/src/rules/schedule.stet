@@ -66,6 +66,8 @@ pub spec fn Schedule.moving_seconds(self) -> Int { @ahead().sum(step => step.mov
 
 pub spec fn Schedule.stop_seconds(self) -> Int { @ahead().sum(step => step.stop_seconds()) }
 
+fn Schedule.is_halted(self) -> Bool { @steps.last()?.activity is not some(:move) }
+
 fn Schedule.add(edit self, step: Step, is_done: Bool = false) {
   proved require is_done
     or step.activity is not :move
@@ -106,6 +108,20 @@ fn Schedule.rest_needed(self) -> Step? {
   if names.is_empty() { none } else { Step { activity: :rest(names), seconds } }
 }
 
+// Returns what's left of each rest that the group could finish by staying halted.
+pub fn Schedule.unfinished_rests(self) -> List<Step> {
+  claim every step in result { step.activity is :rest(_) }
+
+  if not @is_halted() { return [] }
+  var rests = List<Step>()
+  for i, member in @members {
+    if @moved[i] == 0 { continue }
+    rests.push(Step { activity: :rest([member.name]), seconds: member.rest_minutes * 60 - @stood })
+  }
+
+  rests
+}
+
 // Plans a move that ends when a rest is due, if that's sooner, and returns its length.
 fn Schedule.move_up_to(edit self, seconds: Size) -> Size {
   claim @moving_seconds() == old @moving_seconds() + result
@@ -129,8 +145,7 @@ pub fn Schedule.travel(edit self, seconds: Size) {
   while left > 0 {
     invariant @moving_seconds() + left == old @moving_seconds() + seconds
 
-    is_halted = @steps.last()?.activity is not some(:move)
-    if is_halted or @seconds_in_hand(left) <= 0 {
+    if @is_halted() or @seconds_in_hand(left) <= 0 {
       if @rest_needed() is some(rest) { @note(rest) }
     }
 

@@ -57,7 +57,8 @@ fn add_stage(edit schedule: Schedule, stage: Stage) {
   schedule.note(Step { activity: :stop(stage.passage.to), seconds: stage.stop })
 }
 
-fn Situation.timed(self, wait: Size, stages: List<Stage>) -> Trip {
+fn Situation.timed(self, wait: Size, stages: List<Stage>, rest: Step? = none) -> Trip {
+  proved require if rest is some(step) { step.activity is :rest(_) }
   claim result.stages == stages and @is_timed_fairly(result)
   claim @waits_first(result, wait)
 
@@ -66,6 +67,7 @@ fn Situation.timed(self, wait: Size, stages: List<Stage>) -> Trip {
     schedule.note(Step { activity: :stop(@landmark), seconds: wait })
   }
 
+  if rest is some(step) { schedule.note(step) }
   for i, stage in stages {
     invariant schedule.moving_seconds() == stages[..i].sum(done => Int(done.seconds))
     invariant schedule.stop_seconds() == wait + stages[..i].sum(done => Int(done.stop))
@@ -162,6 +164,20 @@ pub fn Situation.trip_home(self, wait: Size = 0) -> Trip {
   }
 
   @timed(wait, [first] + @stages_home(first.passage.to))
+}
+
+// Only a whole rest counts, so a group that has halted may get home sooner by finishing one first.
+pub fn Situation.soonest_trip_home(self) -> Trip {
+  claim @is_timed_fairly(result) and @waits_first(result, 0)
+  claim result.stages == @trip_home().stages and result.back_at <= @trip_home().back_at
+
+  var soonest = @trip_home()
+  for rest in Schedule.after(@pace.members, @past).unfinished_rests() {
+    rested = @timed(0, soonest.stages, rest: rest)
+    if rested.back_at < soonest.back_at { soonest = rested }
+  }
+
+  soonest
 }
 
 // Returns how long it is until the trip first reaches a landmark.
