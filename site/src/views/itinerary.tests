@@ -1,5 +1,6 @@
 import test_tabs { wait }
 import ../pages { open_with, shown, simple_plan, start_at_eight, tick }
+import ../rules/examples { stretch, trail_of }
 import ../rules/plan { Plan }
 import ../rules/trail { HelperSpot }
 
@@ -57,4 +58,16 @@ test "helpers, rests and stops are announced as they come" {
   tick(tab, "We’ve reached Hut")
   expect shown(tab, ".callouts p")
     == ["Planned stop at Hut, until 9:54 AM.", helpers.replace("Hut", "Pond")]
+}
+
+test "nobody is halted near the trailhead for a rest that wouldn't fall due" {
+  var plan = simple_plan()
+  plan.members[0].rest_minutes = 30
+  plan.trail = trail_of([stretch(0.1, slope: 4), stretch(0.8, slope: 4)])
+
+  // The whole trip takes 57.6 minutes, and Hal can move for 60.
+  tab = open_with(plan)
+  expect shown(tab, ".itinerary .what")
+    == ["To L1", "To L2", "Turn back at L2", "To L1", "To Trailhead", "Back at the trailhead"]
+  expect shown(tab, ".itinerary time").last() == "8:58 AM"
 }
