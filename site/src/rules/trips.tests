@@ -1,4 +1,6 @@
-import ./examples { climb }
+import ./examples { climb, person, stretch, trail_of }
+import ./ground { Length }
+import ./group { RestInterval }
 import ./trail { HelperSpot }
 
 test "a trip has the climb, the descent and the rests on both" {
@@ -62,4 +64,28 @@ test "turning round partway down a leg is a climb, with its part of the helpers'
   // 33% of 49 minutes is 970.2 seconds.
   expect situation.trip_home().stages.map(stage => (stage.passage.ground.slope, stage.seconds))
     == [(10, 971), (-10, 1908)]
+}
+
+type Hundredths = Int where 1 <= it <= 30
+type ShortInterval = RestInterval where it <= 30
+
+test "a rest is only called for someone who couldn't get home without one" (
+  lengths: [Hundredths; 3],
+  intervals: [ShortInterval; 2],
+) {
+  members = [
+    person(:on_foot, 2, rest_minutes: 4, rest_every: intervals[0]),
+    person(:handcycle, 4, rest_minutes: 10, rest_every: intervals[1]),
+  ]
+  trail = trail_of(lengths.map(length => stretch(Length.units(length))))
+  trip = Situation { ..climb(600), trail, pace: Pace(members) }.trip_to(3)
+  for member in members {
+    var to_go = trip.moving_seconds(), to_go_when_rested = to_go
+    for step in trip.schedule.ahead() {
+      to_go -= step.moving_seconds()
+      :rest(names) = step.activity else continue
+      if names.has(member.name) { expect to_go_when_rested > member.rest_every * 60 }
+      if step.seconds >= member.rest_minutes * 60 { to_go_when_rested = to_go }
+    }
+  }
 }
