@@ -54,7 +54,7 @@ These are only tested:
 - The costs of slopes and surfaces. What's proved is that level pavement takes the entered pace, and that only a descent is quicker.
 - How much the group's estimate learns from each leg, or from one that's overdue.
 - That a calculation finishes, that a group which keeps to the plan gets back when it was first told, and that turning round doesn't shorten the way home. Drawn hikes try all three.
-- That the route home is the quickest, that no needless rest is added, and that "Start home by" is the latest minute that would do.
+- That the route home is the quickest, that it has no rest for someone who could get down without one, and that "Start home by" is the latest minute that would do.
 - Reading the clock, the deadline and the forms, saving, and passing each result on to the next calculation and to the screen.
 - All else that's shown or said, such as the minutes to spare, the itinerary, the announcements and the summary of a finished hike.
 
@@ -64,7 +64,7 @@ Opening offline was tried once by hand. Nobody has listened to the voice, or che
 
 - A hike goes out and back, and shortcuts are only for the way home. "Walkers" may be on foot or use rolling walkers, so there are both.
 - A main leg that's beyond someone's equipment isn't barred. It calls for helpers, and takes 3 more minutes for each such person.
-- Everyone stops when anyone rests, and a halt counts for all whose rest is no longer than it. A rest that isn't ticked is taken for slow going. If starting home now would be late, and finishing a rest first would get there sooner, the page calls for that rest. "Start home by" counts on it.
+- Everyone stops when anyone rests, and a halt counts for all whose rest is no longer than it. A rest that's due within 5 minutes of a halt is taken there, unless the group is heading home and would be down first. A rest that isn't ticked is taken for slow going. If starting home now would be late, and finishing a rest first would get there sooner, the page calls for that rest. "Start home by" counts on it.
 - There's no GPS, so the group's place between landmarks is judged by time. Helpers' minutes are spread evenly along their leg, since the plan doesn't say where they're spent.
 - If no landmark is within reach, the advice is to turn back, even if pressing on to a shortcut would be less late. The table shows those times, and the leader can go on against advice.
 - The deadline is on the day that the hike starts, and never rolls over to the next.

@@ -94,13 +94,16 @@ fn Schedule.seconds_in_hand(self, wanted: Int) -> Int {
   seconds
 }
 
-// Returns the rest that the group needs if it halts now. The time that it has already stood counts.
-fn Schedule.rest_needed(self) -> Step? {
+// Returns the rest that the group needs if it halts now. The time that it has already stood counts,
+// and nobody rests who could manage the seconds that there are `to_go` on the trip.
+fn Schedule.rest_needed(self, to_go: Int?) -> Step? {
   claim if result is some(step) { step.activity is :rest(_) }
 
   var names = List<Text>(), seconds = 0
   for i, member in @members {
-    if @moved[i] == 0 or @moved[i] + nearly_due < member.rest_every * 60 { continue }
+    in_hand = member.rest_every * 60 - @moved[i]
+    if @moved[i] == 0 or in_hand > nearly_due { continue }
+    if to_go is some(all) and all <= in_hand { continue }
     names.push(member.name)
     seconds = max(seconds, member.rest_minutes * 60 - @stood)
   }
@@ -134,8 +137,9 @@ fn Schedule.move_up_to(edit self, seconds: Size) -> Size {
   stretch
 }
 
-// Plans this much time on the move, with all the rests that it calls for.
-pub fn Schedule.travel(edit self, seconds: Size) {
+// Plans this much time on the move, with all the rests that it calls for. `later` is the trip's
+// time on the move after that, if it's settled.
+pub fn Schedule.travel(edit self, seconds: Size, later: Size? = none) {
   claim @moving_seconds() == old @moving_seconds() + seconds
   claim @stop_seconds() == old @stop_seconds()
   claim @members == old @members and @past() == old @past()
@@ -146,7 +150,7 @@ pub fn Schedule.travel(edit self, seconds: Size) {
     invariant @moving_seconds() + left == old @moving_seconds() + seconds
 
     if @is_halted() or @seconds_in_hand(left) <= 0 {
-      if @rest_needed() is some(rest) { @note(rest) }
+      if @rest_needed(later.map(after => left + after)) is some(rest) { @note(rest) }
     }
 
     left -= @move_up_to(left)

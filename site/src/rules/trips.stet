@@ -46,13 +46,14 @@ spec fn Situation.waits_first(self, trip: Trip, wait: Size) -> Bool {
     }
 }
 
-fn add_stage(edit schedule: Schedule, stage: Stage) {
+fn add_stage(edit schedule: Schedule, stage: Stage, later: Size) {
   claim schedule.members == old schedule.members and schedule.past() == old schedule.past()
   claim schedule.moving_seconds() == old schedule.moving_seconds() + stage.seconds
   claim schedule.stop_seconds() == old schedule.stop_seconds() + stage.stop
   claim (old schedule.ahead()).is_prefix_of(schedule.ahead())
 
-  schedule.travel(stage.seconds)
+  // On the way out the group may yet go farther, so its rests don't depend on where it turns.
+  schedule.travel(stage.seconds, later: if stage.passage.way is :out(_) { none } else { later })
   schedule.note(Step { activity: :arrive(stage.passage.to) })
   schedule.note(Step { activity: :stop(stage.passage.to), seconds: stage.stop })
 }
@@ -68,11 +69,13 @@ fn Situation.timed(self, wait: Size, stages: List<Stage>, rest: Step? = none) ->
   }
 
   if rest is some(step) { schedule.note(step) }
+  var to_go = stages.sum(stage => Int(stage.seconds))
   for i, stage in stages {
     invariant schedule.moving_seconds() == stages[..i].sum(done => Int(done.seconds))
     invariant schedule.stop_seconds() == wait + stages[..i].sum(done => Int(done.stop))
 
-    add_stage(edit schedule, stage)
+    to_go -= stage.seconds
+    add_stage(edit schedule, stage, to_go)
   }
 
   Trip { stages, back_at: @now + schedule.seconds(), schedule }

@@ -69,7 +69,7 @@ test "turning round partway down a leg is a climb, with its part of the helpers'
 type Hundredths = Int where 1 <= it <= 30
 type ShortInterval = RestInterval where it <= 30
 
-test "a rest is only called for someone who couldn't get home without one" (
+test "on the way home, a rest is only called for someone who couldn't get there without one" (
   lengths: [Hundredths; 3],
   intervals: [ShortInterval; 2],
 ) {
@@ -79,12 +79,16 @@ test "a rest is only called for someone who couldn't get home without one" (
   ]
   trail = trail_of(lengths.map(length => stretch(Length.units(length))))
   trip = Situation { ..climb(600), trail, pace: Pace(members) }.trip_to(3)
+  homeward = trip.stages[3..].sum(stage => Int(stage.seconds))
   for member in members {
     var to_go = trip.moving_seconds(), to_go_when_rested = to_go
     for step in trip.schedule.ahead() {
       to_go -= step.moving_seconds()
       :rest(names) = step.activity else continue
-      if names.has(member.name) { expect to_go_when_rested > member.rest_every * 60 }
+      if to_go <= homeward and names.has(member.name) {
+        expect to_go_when_rested > member.rest_every * 60
+      }
+
       if step.seconds >= member.rest_minutes * 60 { to_go_when_rested = to_go }
     }
   }
