@@ -82,3 +82,15 @@ test "two tabs that edit one person at once keep both changes" {
   expect shown(tabs[0], ".people dd")[..2]
     == ["2.0 mph on level pavement", "12 min after every 1 h"]
 }
+
+test "choosing other equipment doesn't lose a width that was entered" {
+  set_time_limit(120s)
+  var plan = plan_with_shortcut()
+  plan.members[0].limits.width = 61
+  tab = open_with(plan)
+  for button in ["Group", "Edit Hal"] { tab.click(button) }
+  tab.type("Equipment", "Trail wheelchair")
+  if each(false, true) { tab.type("Equipment", "Handcycle") }
+  for button in ["Save", "Trail"] { tab.click(button) }
+  expect shown(tab, ".cuts small").last() == "Not offered. It won’t do for Hal (too narrow)."
+}
