@@ -1,5 +1,6 @@
 import test_tabs { css, open_tab }
 import ../pages { advice, open_with, plan_with_shortcut, shown, simple_plan }
+import ../rules/group { Equipment }
 
 with test_tabs
 
@@ -93,4 +94,20 @@ test "choosing other equipment doesn't lose a width that was entered" {
   if each(false, true) { tab.type("Equipment", "Handcycle") }
   for button in ["Save", "Trail"] { tab.click(button) }
   expect shown(tab, ".cuts small").last() == "Not offered. It won’t do for Hal (too narrow)."
+}
+
+test "no choice of equipment loosens a limit that was entered, and going back restores them all" {
+  set_time_limit(120s)
+  tab = open_with(simple_plan())
+  for button in ["Group", "Edit Wen", "Gravel", "Steps"] { tab.click(button) }
+
+  // This width and slope are also the guesses for a handcycle and for a rolling walker.
+  tab.type("Width needed (in)", "36")
+  tab.type("Steepest slope (%)", "10")
+  for equipment in reverse Equipment.all {
+    tab.type("Equipment", equipment.label)
+    expect tab.value("Width needed (in)") == "36" and tab.value("Steepest slope (%)") == "10"
+    expect not tab.is_checked("Gravel") and not tab.is_checked("Steps")
+    expect tab.is_checked("Sand or mud") == (equipment == :on_foot)
+  }
 }
