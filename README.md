@@ -63,6 +63,7 @@ Opening offline was tried once by hand. Nobody has listened to the voice, or che
 ## What the brief left open
 
 - A hike goes out and back, and shortcuts are only for the way home. "Walkers" may be on foot or use rolling walkers, so there are both.
+- A person's limits start as guesses for their equipment. Choosing other equipment brings its own guesses, except where something stricter was entered.
 - A main leg that's beyond someone's equipment isn't barred. It calls for helpers, and takes 3 more minutes for each such person.
 - Everyone stops when anyone rests, and a halt counts for all whose rest is no longer than it. A rest that's due within 5 minutes of a halt is taken there, unless the group is heading home and would be down first. A rest that isn't ticked is taken for slow going. If starting home now would be late, and finishing a rest first would get there sooner, the page calls for that rest. "Start home by" counts on it.
 - There's no GPS, so the group's place between landmarks is judged by time. Helpers' minutes are spread evenly along their leg, since the plan doesn't say where they're spent.

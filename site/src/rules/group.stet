@@ -32,7 +32,7 @@ pub data Member {
 
 pub Member is Json
 
-// These are only where a new person's form starts, since no two chairs or cycles are alike.
+// These are only first guesses for a person's form, since no two chairs or cycles are alike.
 pub fn Equipment.usual_limits(self) -> Limits {
   firm: List<Surface> = [:paved, :boardwalk, :dirt, :gravel]
   match self {
@@ -51,6 +51,27 @@ pub fn Equipment.usual_limits(self) -> Limits {
     }
     :handcycle => Limits { surfaces: firm, steepest: 15, width: 36, takes_steps: false }
   }
+}
+
+// Limits as the leader left them, with the equipment that they were for.
+pub data Entered { equipment: Equipment, limits: Limits }
+
+// Other equipment gets its own guesses, except where the leader put in something stricter.
+pub fn Entered.limits_for(self, equipment: Equipment) -> Limits {
+  if equipment == @equipment { return @limits }
+
+  guessed = @equipment.usual_limits()
+  var limits = equipment.usual_limits()
+  limits.surfaces.retain(
+    surface => @limits.surfaces.has(surface) or not guessed.surfaces.has(surface)
+  )
+  if @limits.steepest != guessed.steepest {
+    limits.steepest = min(limits.steepest, @limits.steepest)
+  }
+
+  if @limits.width != guessed.width { limits.width = max(limits.width, @limits.width) }
+  if guessed.takes_steps and not @limits.takes_steps { limits.takes_steps = false }
+  limits
 }
 
 pub type Barrier = steps | too_narrow | too_steep | surface

@@ -1,7 +1,7 @@
 import editing { Draft }
 import widgets/dialog
 import ../rules/ground { Surface }
-import ../rules/group { Equipment, Limits, Member }
+import ../rules/group { Entered, Equipment, Limits, Member }
 import ../state
 import ./field { Field }
 
@@ -17,14 +17,25 @@ pub view PersonForm(id: Int, on.close) {
 
   // allow(unchecked-edit): Only another tab can change it, and the draft takes that in at once.
   var draft = Draft.of(@saved).preset((edit new) => if @saved is none { start_blank(edit new, id) })
+  var entered: Entered? =
+    @saved.map(member => Entered { equipment: member.equipment, limits: member.limits })
+  live chosen = @draft.equipment.value() else panic("some equipment is always chosen")
 
   fn save(member: Member) {
     state.save_member(member)
     on.close()
   }
 
-  fn suggest_limits() {
-    if @draft.equipment.value() is some(equipment) { @draft.limits.set(equipment.usual_limits()) }
+  // Arrow keys choose each option that they pass, so limits that were only suggested don't replace
+  // those that were entered.
+  fn choose(equipment: Equipment) {
+    before = @chosen
+    if @draft.limits.value() is some(limits) and @entered?.limits_for(before) != limits {
+      @entered = Entered { equipment: before, limits }
+    }
+
+    @draft.equipment.set(equipment)
+    @draft.limits.set(@entered?.limits_for(equipment) else equipment.usual_limits())
   }
 
   <dialog.AlertDialog class="editor" aria-label="Person" on.close={on.close()}>
@@ -35,7 +46,7 @@ pub view PersonForm(id: Int, on.close) {
       <div class="fields">
         <Field label="Name"><input autofocus value={edit @draft.name}/></Field>
         <Field label="Equipment">
-          <select value={edit @draft.equipment} on.change={suggest_limits()}>
+          <select value={@chosen} on.change={choose(value)}>
             for equipment in Equipment.all {
               <option value={equipment.name}>{equipment.label}</option>
             }
