@@ -3,6 +3,7 @@ import ../pages {
   advice, correct_pace, enter, long_plan, open_after, plan_with_shortcut, shown, simple_plan,
   start_at_eight, tick,
 }
+import ../rules/examples { stretch, trail_of }
 
 with test_tabs
 
@@ -214,4 +215,24 @@ test "a group that's ready before its time to start home is told to finish its r
   for _ in 0..5 { tab.click("+5 min") }
   expect advice(tab)[1..] == on_time
   expect shown(tab, ".callouts p") == ["Rest until 9:10 AM, for Hal."]
+}
+
+test "a landmark doesn't come within reach because a leg has become overdue" {
+  set_time_limit(120s)
+  var plan = long_plan()
+  plan.trail = trail_of([
+    stretch(1, surface: :boardwalk),
+    stretch(2),
+    stretch(0.96),
+    stretch(3, surface: :gravel),
+  ])
+  (plan.deadline.hour, plan.deadline.minute) = (17, 50)
+  tab = open_after(plan, [75, 50])
+  tick(tab, "Set off for L3")
+  expect advice(tab)[1] == "Go on as far as L3"
+
+  // This leg is due after 29.8 minutes, and is less late than the two before it were together.
+  for _ in 0..6 { tab.click("+5 min") }
+  expect advice(tab)[1] == "Go on as far as L3"
+  expect shown(tab, ".learned [data-surface=gravel] .figure") == ["59% more time"]
 }
