@@ -170,7 +170,11 @@ pub fn Pace.seconds(self, passage: Passage) -> Int {
   @seconds_each(passage).max() else panic("a group has members")
 }
 
-// Returns the member who sets that time.
+pub spec fn Pace.is_no_quicker_than(self, other: Pace) -> Bool {
+  every passage: Passage { @seconds(passage) >= other.seconds(passage) }
+}
+
+// Returns the member who sets a passage's time.
 pub fn Pace.slowest(self, passage: Passage) -> Member {
   claim @members.has(result)
   claim if @seconds(passage) == @group_seconds(passage) {

@@ -163,6 +163,11 @@ pub fn situation(plan: Plan, progress: Progress, now: Int, deadline: Int) -> Sit
       }
   }
 
+  // A leg that isn't ticked off may yet take any time, so it never makes another look quicker.
+  claim if result is some(found) {
+    found.pace.is_no_quicker_than(pace_after(plan, progress.ticked))
+  }
+
   // No part of a whole leg goes missing between what's done and what's left.
   claim if result is some(found) and found.underway is some(current) and progress.share is none {
     whole = found.pace.seconds(current.passage)
