@@ -29,7 +29,7 @@ A leg or shortcut takes the longest of the group's estimate and each person's ow
 
 **A person's gain uphill still counts for that person downhill,** since a share goes by surface and not by slope.
 
-**A late leg can shorten the estimate for another surface,** if earlier legs were later still, since what carries over is their average.
+**Ticking off a late leg can shorten the estimate for another surface,** if earlier legs were later still, since what carries over is their average.
 
 The person who's named as slowest is the one who sets the time. For each surface, **Today's pace** shows the smallest gain that's counted on for any of its legs, up or down, or its shortcuts, and names who limits it. So some legs may be timed quicker than it says. Its list of ticks keeps the times that were planned when they were made.
 
@@ -46,6 +46,7 @@ These are proved for every plan and every log of ticks, of each calculation that
 - **A leg's planned time has its helpers' minutes,** both ways: those that were entered, and 3 for each person whose equipment can't use it.
 - **A whole leg is timed for whoever is slowest on it.** It takes just the longest of the times above, and the person who's picked as slowest sets that time. So it never gets less than the group's estimate, or than 75% of its planned time.
 - **Nobody is counted on to beat their entered pace by more than they've shown on that surface,** going by just the ticked legs that count toward a share, as the plan now has them.
+- **A leg that isn't ticked off never makes any leg look quicker** than the ticked ones alone would.
 - **The forecast goes by the ticks.** They give the last landmark, the way that the group is on, whether it has turned for home, each spell of moving and standing, and the legs that are ticked off. log.stet defines each of those. A tick records what was chosen, from where the group is.
 - **What's left is judged by time.** A stop runs down from the arrival, and a leg only while the group moves. Once a leg is past its time, it has as long left as it's late, up to its whole time. On a whole leg, what's done and what's left never add up to less than all of it.
 

@@ -20,14 +20,21 @@ spec fn Share.is_from(self, totals: (Int, Int)) -> Bool {
 }
 
 // The group learns its pace from `samples`, and each person's share comes from `timings`. A
-// forecast times thousands of passages, so the shares are worked out once, by surface and then by
-// member.
+// forecast times thousands of passages, so both are worked out once for each surface, and the
+// shares for each member.
 pub type Pace {
   pub readonly members: List<Member>,
   pub readonly samples: List<Sample>,
   pub readonly timings: List<Timing>,
+  percents: List<Int>,
   shares: List<List<Share>>,
 } where not members.is_empty()
+  claim @percents.size == Surface.all.size and every surface: Surface {
+    percent = @percents[Int(surface)]
+    percent >= percent_on(@samples, surface)
+      and percent >= 75
+      and if every sample in @samples { sample.actual >= sample.planned } { percent >= 100 }
+  }
   claim @shares.size == Surface.all.size and every surface: Surface {
     row = @shares[Int(surface)]
     row.size == @members.size and every i in 0..row.size {
@@ -36,13 +43,31 @@ pub type Pace {
   }
 
 pub fn Pace.new(members: [Member], samples: [Sample] = [], timings: [Timing] = []) -> Pace {
+  claim result.members == members and result.samples == samples and result.timings == timings
+  claim every surface: Surface { result.percent(surface) == percent_on(samples, surface) }
+
+  percents = Surface.all.map(surface => percent_on(samples, surface))
   shares =
     Surface.all.map(surface => members.map(member => share_on(surface, member, members, timings)))
-  Pace { members, samples, timings, shares }
+  Pace { members, samples, timings, percents, shares }
 }
 
-pub fn Pace.with_sample(self, sample: Sample) -> Pace {
-  Pace { ..self, samples: @samples + [sample] }
+// Returns the time that the group takes on a surface, as a percentage of the plan.
+pub fn Pace.percent(self, surface: Surface) -> Int { @percents[Int(surface)] }
+
+// A leg that isn't finished takes at least as long as its sample, so it can only show slowness.
+pub fn Pace.with_unfinished(self, sample: Sample) -> Pace {
+  claim result.members == @members and result.timings == @timings
+  claim result.samples == @samples + [sample]
+  claim every surface: Surface {
+    result.percent(surface) == max(@percent(surface), percent_on(result.samples, surface))
+  }
+
+  claim result.is_no_quicker_than(self)
+
+  samples = @samples + [sample]
+  percents = Surface.all.map(surface => max(@percent(surface), percent_on(samples, surface)))
+  Pace { ..self, samples, percents }
 }
 
 fn helper_minutes(members: [Member], passage: Passage) -> Int {
@@ -105,7 +130,7 @@ pub fn Pace.planned_seconds(self, passage: Passage) -> Int {
 
 // Returns that time, revised by what the group as a whole has done on the surface.
 pub fn Pace.group_seconds(self, passage: Passage) -> Int {
-  (@planned_seconds(passage) * percent_on(@samples, passage.ground.surface)).ceil_div(100)
+  (@planned_seconds(passage) * @percent(passage.ground.surface)).ceil_div(100)
 }
 
 // These seconds ask a member to beat their entered pace by no more than they have on this surface.
@@ -127,7 +152,7 @@ fn Pace.shown_seconds(self, index: Size, passage: Passage, own: Int) -> Int {
 
 // Returns each member's own time, revised by the group's pace or their share, whichever is slower.
 fn Pace.seconds_each(self, passage: Passage) -> List<Int> {
-  spec by_group = percent_on(@samples, passage.ground.surface)
+  spec by_group = @percent(passage.ground.surface)
   claim result.size == @members.size
   claim every i in 0..result.size { @has_shown(@members[i], passage, result[i]) }
   claim every i in 0..result.size {
@@ -136,7 +161,7 @@ fn Pace.seconds_each(self, passage: Passage) -> List<Int> {
       or (result[i] > least and not @has_shown(@members[i], passage, result[i] - 1))
   }
 
-  percent = percent_on(@samples, passage.ground.surface)
+  percent = @percent(passage.ground.surface)
   helping = 60 * helper_minutes(@members, passage)
   List.filled_by(@members.size, i => {
     own = seconds_for(@members[i], passage.ground) + helping
@@ -148,7 +173,7 @@ fn Pace.seconds_each(self, passage: Passage) -> List<Int> {
 // counts only as far as everyone has shown that they can keep up.
 pub fn Pace.seconds(self, passage: Passage) -> Int {
   claim result > 0
-  claim result * 100 >= @planned_seconds(passage) * percent_on(@samples, passage.ground.surface)
+  claim result * 100 >= @planned_seconds(passage) * @percent(passage.ground.surface)
 
   // No gain takes more than a quarter off anyone's time and the helpers'.
   claim every member in @members {
@@ -171,7 +196,26 @@ pub fn Pace.seconds(self, passage: Passage) -> Int {
 }
 
 pub spec fn Pace.is_no_quicker_than(self, other: Pace) -> Bool {
-  every passage: Passage { @seconds(passage) >= other.seconds(passage) }
+  @members == other.members
+    and @timings == other.timings
+    and every surface: Surface { @percent(surface) >= other.percent(surface) }
+}
+
+pub proof fn no_leg_is_quicker(pace: Pace, other: Pace, passage: Passage) {
+  require pace.is_no_quicker_than(other)
+  claim if pace.seconds(passage) returns seconds and other.seconds(passage) returns before {
+    seconds >= before
+  }
+
+  if pace.seconds(passage) returns seconds and other.seconds(passage) returns before {
+    planned = other.planned_seconds(passage)
+    prove pace.planned_seconds(passage) == planned
+    prove seconds * 100 >= planned * other.percent(passage.ground.surface)
+    prove every member in other.members { other.has_shown(member, passage, seconds) }
+    prove every member in other.members {
+      seconds >= before or other.has_shown(member, passage, before - 1)
+    }
+  }
 }
 
 // Returns the member who sets a passage's time.
@@ -193,6 +237,6 @@ pub fn Pace.percent_of_plan(self, passage: Passage) -> Int {
   claim (@planned_seconds(passage) * result).ceil_div(100) >= @seconds(passage)
 
   seconds = @seconds(passage)
-  if seconds == @group_seconds(passage) { return percent_on(@samples, passage.ground.surface) }
+  if seconds == @group_seconds(passage) { return @percent(passage.ground.surface) }
   (seconds * 100).ceil_div(@planned_seconds(passage))
 }

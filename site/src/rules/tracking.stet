@@ -69,7 +69,7 @@ fn revised_pace(pace: Pace, passage: Passage, moved: Size) -> Pace {
   claim counts_if_overdue(pace, result, passage, moved)
 
   if moved <= pace.group_seconds(passage) { return pace }
-  pace.with_sample(sample_of(pace, passage, moved))
+  pace.with_unfinished(sample_of(pace, passage, moved))
 }
 
 // A leg that's given up is never ticked off, but turning round doesn't make the group any quicker.

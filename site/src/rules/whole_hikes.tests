@@ -31,9 +31,15 @@ fn Model.sample(self, way: Way, actual: Size) -> Sample {
   Sample { surface: @passage(way).ground.surface, planned, actual }
 }
 
+// The samples after the ticked ones count only where they make for a longer time.
 fn Model.by_samples(self, samples: [Sample], way: Way) -> Int {
   leg = @sample(way, 0)
-  (leg.planned * percent_on(samples, leg.surface)).ceil_div(100)
+  var percent = 0
+  for count in @ticked.size..=samples.size {
+    percent = max(percent, percent_on(samples[..count], leg.surface))
+  }
+
+  (leg.planned * percent).ceil_div(100)
 }
 
 fn Model.group_estimate(self, way: Way) -> Int {

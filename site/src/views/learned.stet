@@ -3,7 +3,8 @@ import icons { Icon }
 import ../local_time { clock_time }
 import ../rules/ground { Surface }
 import ../rules/hike { Hike }
-import ../rules/learning { Sample, percent_on }
+import ../rules/learning { Sample }
+import ../rules/pace { Pace }
 import ../rules/trail { Trail }
 import ../rules/trips { Situation }
 import ../words
@@ -13,10 +14,10 @@ fn has_surface(trail: Trail, surface: Surface) -> Bool {
     or trail.shortcuts.any(shortcut => shortcut.ground.surface == surface)
 }
 
-fn evidence(samples: [Sample], surface: Surface) -> Text {
-  legs = samples.count(sample => sample.surface == surface and sample.is_believable())
+fn evidence(pace: Pace, surface: Surface) -> Text {
+  legs = pace.samples.count(sample => sample.surface == surface and sample.is_believable())
   if legs > 0 { return "Timed on {legs.with_noun("leg", "legs")}" }
-  if percent_on(samples, surface) == 100 { "Not timed yet" } else { "Guessed from the others" }
+  if pace.percent(surface) == 100 { "Not timed yet" } else { "Guessed from the others" }
 }
 
 fn difference(percent: Int) -> Text {
@@ -53,7 +54,7 @@ pub view Learned(situation: Situation, hike: Hike) {
 // A gain may count on some legs and not on others, so the figure is for the one that gains least.
 view SurfacePace(situation: Situation, surface: Surface) {
   pace = situation.pace
-  group_percent = percent_on(pace.samples, surface)
+  group_percent = pace.percent(surface)
   passages = situation.trail.passages().filter(passage => passage.ground.surface == surface)
   gains_least = passages.max_by(passage => pace.percent_of_plan(passage))
   percent = gains_least.map(passage => pace.percent_of_plan(passage)) else max(group_percent, 100)
@@ -63,7 +64,7 @@ view SurfacePace(situation: Situation, surface: Surface) {
     <dd class="figure" class.danger={percent > 100} class.success={percent < 100}>
       {difference(percent)}
     </dd>
-    <dd class="muted">{evidence(pace.samples, surface)}</dd>
+    <dd class="muted">{evidence(pace, surface)}</dd>
     if percent > group_percent and gains_least is some(passage) {
       <dd class="muted">"Limited by {pace.slowest(passage).name}’s pace"</dd>
     }
