@@ -236,3 +236,18 @@ test "a landmark doesn't come within reach because a leg has become overdue" {
   expect advice(tab)[1] == "Go on as far as L3"
   expect shown(tab, ".learned [data-surface=gravel] .figure") == ["59% more time"]
 }
+
+test "a group that crawls back over part of a leg isn't expected to speed up afterward" {
+  set_time_limit(120s)
+  tab = open_after(long_plan(), [40, 40])
+  tick(tab, "Set off for L3")
+  for _ in 0..6 { tab.click("+5 min") }
+  tick(tab, "Turn around")
+
+  // The whole descent should take 24 minutes, and three quarters of it take 80, which is 150% in
+  // all.
+  for _ in 0..16 { tab.click("+5 min") }
+  tab.click("We’ve reached L2")
+  expect advice(tab)[1..]
+    == ["Heading home, running late", "Back at 12:22 PM, 17 min into your margin."]
+}
