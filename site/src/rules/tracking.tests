@@ -1,5 +1,7 @@
 import ./examples { climb, hike_out, person, situation_at, stretch, trail_of }
 import ./hike { Hike }
+import ./learning { percent_on }
+import ./trail { Minutes }
 
 // Returns the situation at `now` on the example's climb, which has a stop of 15 minutes at L1.
 fn after(events: [(Int, Event)], now: Int) -> Situation {
@@ -134,4 +136,26 @@ test "the later an overdue part of a leg is, the more is left, up to all of it" 
   events: List<(Int, Event)> = [first_leg, (1350, :turn_round(50))]
   (moved, left) = each((954, 0), (1000, 46), (5000, 954))
   expect left_and_done(after(events, 1350 + moved)) == (left, 100)
+}
+
+test "going back over part of a leg shows at least the slowness that all of it would" (
+  minutes_up: Minutes,
+  minutes_down: Minutes,
+  has_arrived: Bool,
+) {
+  (plan, up, down) = (mixed_plan(), minutes_up * 60, minutes_down * 60)
+  var hike = Hike { started: 0 }
+  hike.record(:set_off(:out(0)), 0)
+  hike.record(:turn_round(situation_at(plan, hike, up).underway?.percent_done else 0), up)
+  if has_arrived { hike.record(:arrive(0, none), up + down) }
+
+  whole = Sample { surface: :paved, planned: 1440, actual: down }
+  climb_so_far: List<Sample> = if up > 2400 {
+    [Sample { surface: :paved, planned: 2400, actual: up }]
+  } else {
+    []
+  }
+
+  expect situation_at(plan, hike, up + down).pace.percent(:paved)
+    >= percent_on(climb_so_far + [whole], :paved)
 }
