@@ -23,7 +23,7 @@ The rules are in site/src/rules, where forecast.stet is the place to start. site
 
 A leg or shortcut takes the longest of the group's estimate and each person's own time multiplied by their share. A part of one is timed from that.
 
-- **The group's estimate** is the plan's time for whoever is slowest, revised by how the group's legs compared with the plan when they were ticked off. Slowness carries over to other surfaces, up to ten times the plan, but speed doesn't, and stops at 75% of the plan. A leg that's overdue by this estimate counts before it's ticked off, and goes on counting if the group turns round on it. One that took under a third of its plan is ignored.
+- **The group's estimate** is the plan's time for whoever is slowest, revised by how the group's legs compared with the plan when they were ticked off. Slowness carries over to other surfaces, up to ten times the plan, but speed doesn't, and stops at 75% of the plan. A leg that's overdue by this estimate counts before it's ticked off, and goes on counting if the group turns round on it. So does the way back over a part of a leg, once it has taken longer than all of the leg should. One that took under a third of its plan is ignored.
 - **A person's own time,** in a given direction, is what the plan would give it if they were the slowest, with all its helpers' minutes. It goes by the plan as it now stands, also for a person or a leg that's corrected or added during the hike.
 - **Their share** on a surface is the group's total moving time on the whole legs and shortcuts that are ticked off and now have that surface, divided by the total of their own times for those. It's 100% at most, and 100% if there are none. A leg that's ignored above is left out here too.
 

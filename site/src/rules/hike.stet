@@ -22,8 +22,8 @@ pub Hike is Json
 // A whole leg or shortcut that has been ticked off.
 pub data Ticked { way: Way, sample: Sample }
 
-// A leg that the group turned round on, with their time on the move until then.
-pub data GivenUp { way: Way, moved: Size }
+// A way that the group turned round on, or came back over after that, with their time on the move.
+pub data Part { way: Way, moved: Size }
 
 // Where the log leaves the group. `landmark` is the last one reached, and `moved` is their time on
 // the move since then. `share` is how much of a leg they had done, if they turned round on it.
@@ -36,7 +36,7 @@ pub data Progress {
   is_moving: Bool = false,
   is_homeward: Bool = false,
   ticked: List<Ticked> = [],
-  given_up: GivenUp? = none,
+  parts: List<Part> = [],
   steps: List<Step> = [],
 }
 
@@ -58,11 +58,17 @@ fn Progress.apply(edit self, event: Event) {
     :pause => @is_moving = false
     :resume => @is_moving = true
     :turn_round(percent_done) => {
-      if @way is some(way) { @given_up = GivenUp { way, moved: @moved } }
+      if @way is some(way) { @parts.push(Part { way, moved: @moved }) }
       @begin(:back(@landmark), percent_done)
     }
     :arrive(landmark, sample) => {
-      if @way is some(way) and sample is some(timed) { @ticked.push(Ticked { way, sample: timed }) }
+      if @way is some(way) {
+        match sample {
+          some(timed) => @ticked.push(Ticked { way, sample: timed })
+          none => @parts.push(Part { way, moved: @moved })
+        }
+      }
+
       (@landmark, @way, @moved, @is_moving) = (landmark, none, 0, false)
       @farthest = max(@farthest, landmark)
     }
@@ -88,7 +94,7 @@ spec fn Progress.is_read_from(self, entries: [Entry], now: Int) -> Bool {
     and @is_moving == log.is_moving(entries)
     and @moved == log.seconds_moved(entries, now)
     and @ticked == log.ticked(entries)
-    and @given_up.map(leg => (leg.way, Int(leg.moved))) == log.given_up(entries)
+    and @parts.map(part => (part.way, Int(part.moved))) == log.parts(entries)
 }
 
 pub fn Hike.progress(self, now: Int) -> Progress {

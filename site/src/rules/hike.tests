@@ -35,7 +35,7 @@ test place_after {
 test "only a whole leg is ticked off, and all of the time is counted" {
   progress = after(8, 1900)
   expect progress.ticked == [Ticked { way: :out(0), sample: first_climb }]
-  expect progress.given_up == GivenUp { way: :out(1), moved: 80 }
+  expect progress.parts == [Part { way: :out(1), moved: 80 }, Part { way: :back(1), moved: 90 }]
   expect progress.farthest == 1 and progress.is_homeward and not progress.is_finished()
   expect progress.steps.map(step => step.seconds) == [60, 200, 40, 300, 70, 80, 10, 90, 50]
   expect progress.steps.map(step => step.moving_seconds()) == [0, 200, 0, 300, 0, 80, 0, 90, 0]

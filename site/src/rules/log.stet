@@ -69,14 +69,14 @@ pub spec fn ticked(entries: [Entry]) -> [Ticked] {
   }
 }
 
-// The way that the group turned round on, and how long it had moved along it.
-pub spec fn given_up(entries: [Entry]) -> (Way, Int)? {
-  latest = try entries.last()
+// Each way that the group turned round on or came back over a part of, and how long it moved there.
+pub spec fn parts(entries: [Entry]) -> [(Way, Int)] {
+  latest = entries.last() else return []
   before = earlier(entries)
-  if latest.event is :turn_round(_) and way_taken(before) is some(way) {
-    (way, seconds_moved(before, latest.at))
+  if latest.event is :turn_round(_) | :arrive(_, none) and way_taken(before) is some(way) {
+    parts(before) + [(way, seconds_moved(before, latest.at))]
   } else {
-    given_up(before)
+    parts(before)
   }
 }
 

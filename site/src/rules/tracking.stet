@@ -1,5 +1,5 @@
 // Turns the plan and the hike so far into the situation that a forecast goes by.
-import ./hike { Event, Progress, Ticked }
+import ./hike { Event, Part, Progress, Ticked }
 import ./learning { Sample }
 import ./pace { Pace, Timing }
 import ./plan { Plan }
@@ -20,7 +20,7 @@ fn sample_of(pace: Pace, passage: Passage, moved: Size) -> Sample {
 }
 
 pub fn arrival(pace: Pace, passage: Passage, progress: Progress) -> Event {
-  // Nobody knows just how long a part of a leg is, so it says nothing about the pace.
+  // Nobody knows just how long a part of a leg is, so it can't show a gain.
   if progress.share is not none { return :arrive(passage.to, none) }
   :arrive(passage.to, sample_of(pace, passage, progress.moved))
 }
@@ -72,18 +72,32 @@ fn revised_pace(pace: Pace, passage: Passage, moved: Size) -> Pace {
   pace.with_unfinished(sample_of(pace, passage, moved))
 }
 
-// A leg that's given up is never ticked off, but turning round doesn't make the group any quicker.
+spec fn counts_parts(first: Pace, after: Pace, trail: Trail, parts: [Part]) -> Bool {
+  part = parts.last() else return after == first
+  earlier = parts[..parts.size - 1]
+  passage = trail.passage(part.way) else return counts_parts(first, after, trail, earlier)
+  any before: Pace {
+    counts_parts(first, before, trail, earlier)
+      and counts_if_overdue(before, after, passage, part.moved)
+  }
+}
+
+// A part of a leg is never ticked off, but it was slow if it took longer than all of the leg
+// should.
 fn pace_so_far(plan: Plan, progress: Progress) -> Pace {
-  claim if progress.given_up is some(leg) and plan.trail.passage(leg.way) is some(passage) {
-    counts_if_overdue(pace_after(plan, progress.ticked), result, passage, leg.moved)
-  } else {
-    result == pace_after(plan, progress.ticked)
+  claim counts_parts(pace_after(plan, progress.ticked), result, plan.trail, progress.parts)
+  claim result.is_no_quicker_than(pace_after(plan, progress.ticked))
+
+  var pace = pace_after(plan, progress.ticked)
+  spec first = pace
+  for done, part in progress.parts {
+    invariant counts_parts(first, pace, plan.trail, progress.parts[..done])
+    invariant pace.is_no_quicker_than(first)
+
+    pace = revised_pace(pace, plan.trail.passage(part.way) else continue, part.moved)
   }
 
-  pace = pace_after(plan, progress.ticked)
-  given_up = progress.given_up else return pace
-  passage = plan.trail.passage(given_up.way) else return pace
-  revised_pace(pace, passage, given_up.moved)
+  pace
 }
 
 // A passage is due after its whole time, or after the part of that which there was to go back over.
@@ -156,11 +170,12 @@ pub fn situation(plan: Plan, progress: Progress, now: Int, deadline: Int) -> Sit
       and plan.trail.passage(way) == current.passage
       and is_judged_by_time(current, found.pace, progress)
       and found.stop_left == 0
-      and if progress.share is none {
-        counts_if_overdue(pace_so_far(plan, progress), found.pace, current.passage, progress.moved)
-      } else {
-        found.pace == pace_so_far(plan, progress)
-      }
+      and counts_if_overdue(
+        pace_so_far(plan, progress),
+        found.pace,
+        current.passage,
+        progress.moved,
+      )
   }
 
   // A leg that isn't ticked off may yet take any time, so it never makes another look quicker.
@@ -188,7 +203,6 @@ pub fn situation(plan: Plan, progress: Progress, now: Int, deadline: Int) -> Sit
 
   way = progress.way else return Situation { ..halted, stop_left: stop_left(plan.trail, progress) }
   passage = try plan.trail.passage(way)
-  is_whole = progress.share is none
-  pace = if is_whole { revised_pace(halted.pace, passage, progress.moved) } else { halted.pace }
+  pace = revised_pace(halted.pace, passage, progress.moved)
   Situation { ..halted, pace, underway: underway(pace, passage, progress) }
 }

@@ -134,7 +134,9 @@ test "no stop is planned on passing a landmark on the way home" {
 
 test "the later an overdue part of a leg is, the more is left, up to all of it" {
   events: List<(Int, Event)> = [first_leg, (1350, :turn_round(50))]
-  (moved, left) = each((954, 0), (1000, 46), (5000, 954))
+
+  // After 5,000 seconds the group is at 224%, so that half of the leg takes 2,137.
+  (moved, left) = each((954, 0), (1000, 46), (1908, 954), (5000, 2137))
   expect left_and_done(after(events, 1350 + moved)) == (left, 100)
 }
 

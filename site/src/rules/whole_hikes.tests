@@ -14,7 +14,7 @@ import ./trail { HelperSpot, Passage, Way }
 data Model {
   plan: Plan,
   ticked: List<(Way, Sample)> = [],
-  given_up: (Way, Int)? = none,
+  parts: List<(Way, Int)> = [],
   current: (Way, Int)? = none,
 }
 
@@ -44,8 +44,9 @@ fn Model.by_samples(self, samples: [Sample], way: Way) -> Int {
 
 fn Model.group_estimate(self, way: Way) -> Int {
   var samples = @ticked.map(((_, sample)) => sample)
-  for unticked in [@given_up, @current] {
-    (leg, moved) = unticked else continue
+  var unticked = copy @parts
+  if @current is some(under_way) { unticked.push(under_way) }
+  for (leg, moved) in unticked {
     if moved > @by_samples(samples, leg) { samples.push(@sample(leg, moved)) }
   }
 
@@ -118,10 +119,11 @@ fn play(edit rng: Rng) {
     hike.record(:pause, now + moved / 2)
     hike.record(:resume, now + moved / 2 + 300)
     now += moved + 300
-    if is_part { model.given_up = model.current }
-    model.current = if is_part { none } else { (way, moved) }
+    model.current = (way, moved)
     compare(model, hike, now)
-    if turns_midway and way == :out(2) { continue }
+    is_given_up = turns_midway and way == :out(2)
+    if is_given_up or is_part { model.parts.push((way, moved)) }
+    if is_given_up { continue }
 
     arrival = event_for(:reach, situation_at(model.plan, hike, now), hike.progress(now))
     hike.record(arrival else panic("the group is under way"), now)
