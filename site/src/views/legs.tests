@@ -1,5 +1,7 @@
 import test_tabs { css }
-import ../pages { advice, open_with, plan_with_shortcut, shown, simple_plan, start_at_eight, tick }
+import ../pages {
+  advice, open_after, open_with, plan_with_shortcut, shown, simple_plan, start_at_eight, tick,
+}
 
 with test_tabs
 
@@ -56,4 +58,19 @@ test "on a hike, a leg can be corrected but not removed" {
   tab.click("Save")
   tab.click("Guide")
   expect advice(tab)[1..] == ["Go on as far as Peak", "Back at 11:00 AM, with 40 min to spare."]
+}
+
+test "a leg that's corrected after turning round on it still has all the way back" {
+  set_time_limit(120s)
+  var plan = simple_plan()
+  plan.trail.legs[0].ground.length = 10
+  tab = open_after(plan, [])
+  tick(tab, "Go on against advice")
+  for _ in 0..6 { tab.click("+5 min") }
+  for button in ["Turn around", "Trail", "Edit Pond"] { tab.click(button) }
+  tab.type("Length (miles)", "1")
+  for button in ["Save", "Guide"] { tab.click(button) }
+
+  // In 30 minutes they climbed three quarters of a mile, which takes 18 to come down.
+  expect advice(tab)[2] == "Back at 8:48 AM, with 2 h 52 min to spare."
 }
