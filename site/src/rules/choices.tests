@@ -160,3 +160,19 @@ test "until its time to start home, a group that does as it's told is on time" (
     expect last_start_home(situation) == start
   }
 }
+
+test "a correction after turning round leaves no less of a way home than one before" (seed: u32) {
+  var rng = random.new(seed)
+  (mistaken, corrected) = (any_plan(edit rng), any_plan(edit rng))
+  var outward = hike_out(mistaken, List.filled_by(rng.below(4), _ => 1 + rng.below(20)))
+  outward.record(:set_off(:out(outward.progress(0).landmark)), outward.last_tick())
+  now = outward.last_tick() + rng.below(1500)
+  [late, early] = [mistaken, corrected].map(plan => {
+    turn = event_for(:turn_round, situation_on(plan, outward, now), outward.progress(now))
+    var hike = copy outward
+    hike.record(turn else panic("the group is on its way out"), now)
+    situation_on(corrected, hike, now).trip_home().moving_seconds()
+  }) else panic("there are two plans")
+
+  expect late >= early
+}
