@@ -67,7 +67,7 @@ Opening offline was tried once by hand. Nobody has listened to the voice, or che
 - A person's limits start as guesses for their equipment. Choosing other equipment brings its own guesses, except where something stricter was entered.
 - A main leg that's beyond someone's equipment isn't barred. It calls for helpers, and takes 3 more minutes for each such person.
 - Everyone stops when anyone rests, and a halt counts for all whose rest is no longer than it. A rest that's due within 5 minutes of a halt is taken there, unless the group is heading home and would be down first. A rest that isn't ticked is taken for slow going. If starting home now would be late, and finishing a rest first would get there sooner, the page calls for that rest. "Start home by" counts on it.
-- There's no GPS, so the group's place between landmarks is judged by time. Helpers' minutes are spread evenly along their leg, since the plan doesn't say where they're spent.
+- There's no GPS, so the group's place between landmarks is judged by time. A correction after turning round can put that turn farther along the leg, but never nearer. Helpers' minutes are spread evenly along their leg, since the plan doesn't say where they're spent.
 - If no landmark is within reach, the advice is to turn back, even if pressing on to a shortcut would be less late. The table shows those times, and the leader can go on against advice.
 - The deadline is on the day that the hike starts, and never rolls over to the next.
 - During a hike, anything can be corrected or added, but legs and shortcuts can't be moved or removed. A shortcut that the group is already on stays in the estimate, even if it's then closed. To back out of one, undo its ticks once you're at the landmark again.

@@ -4,7 +4,7 @@ import ./learning { Sample }
 import ./pace { Pace, Timing }
 import ./plan { Plan }
 import ./trail { Passage, Trail }
-import ./trips { Situation, Underway }
+import ./trips { Percent, Situation, Underway }
 
 // A sample sets the time on the move beside the plan's time, and not beside what's been learned.
 pub spec fn is_sample_of(sample: Sample, pace: Pace, passage: Passage, moved: Size) -> Bool {
@@ -100,10 +100,27 @@ fn pace_so_far(plan: Plan, progress: Progress) -> Pace {
   pace
 }
 
+// Returns how much of its way the group has to cover. After turning round, that's the part that was
+// ticked, or the part that its time comes to if a correction has since made that more.
+fn part_to_cover(trail: Trail, pace: Pace, progress: Progress) -> Percent {
+  claim result >= (progress.share else 100)
+  claim if progress.share is some(ticked)
+      and progress.parts.last() is some(done)
+      and trail.passage(done.way) is some(passage) {
+    whole = pace.seconds(passage)
+    (result == 100 or result * whole >= done.moved * 100)
+      and (result == ticked or (result - 1) * whole < done.moved * 100)
+  }
+
+  ticked = progress.share else return 100
+  done = progress.parts.last() else return ticked
+  passage = trail.passage(done.way) else return ticked
+  (done.moved * 100).ceil_div(pace.seconds(passage)).clamp(ticked, 100)
+}
+
 // A passage is due after its whole time, or after the part of that which there was to go back over.
 // Once it's overdue, the later it is the more of it is taken to be left.
-spec fn is_judged_by_time(current: Underway, pace: Pace, progress: Progress) -> Bool {
-  (part, moved) = (progress.share else 100, progress.moved)
+spec fn is_judged_by_time(current: Underway, pace: Pace, part: Percent, moved: Size) -> Bool {
   due = if part == 0 { 1 } else { (pace.seconds(current.passage) * part).ceil_div(100) }
   if moved <= due {
     moved + current.seconds_left == due
@@ -113,17 +130,16 @@ spec fn is_judged_by_time(current: Underway, pace: Pace, progress: Progress) -> 
   }
 }
 
-fn underway(pace: Pace, passage: Passage, progress: Progress) -> Underway {
-  claim result.passage == passage and is_judged_by_time(result, pace, progress)
+fn underway(pace: Pace, passage: Passage, part: Percent, moved: Size) -> Underway {
+  claim result.passage == passage and is_judged_by_time(result, pace, part, moved)
 
-  share = progress.share else 100
-  expected = max((pace.seconds(passage) * share).ceil_div(100), 1)
-  prove if progress.moved <= expected { progress.moved * share <= expected * share }
-  prove if progress.moved <= expected { (progress.moved * share).ceil_div(expected) <= share }
+  expected = max((pace.seconds(passage) * part).ceil_div(100), 1)
+  prove if moved <= expected { moved * part <= expected * part }
+  prove if moved <= expected { (moved * part).ceil_div(expected) <= part }
   Underway {
     passage,
-    seconds_left: min((expected - progress.moved).abs(), expected),
-    percent_done: min(100 - share + (progress.moved * share).ceil_div(expected), 100),
+    seconds_left: min((expected - moved).abs(), expected),
+    percent_done: min(100 - part + (moved * part).ceil_div(expected), 100),
   }
 }
 
@@ -166,9 +182,10 @@ pub fn situation(plan: Plan, progress: Progress, now: Int, deadline: Int) -> Sit
 
   // Between landmarks, the group is on the way that it took, as the plan now has it.
   claim if result is some(found) and progress.way is some(way) {
+    part = part_to_cover(plan.trail, pace_so_far(plan, progress), progress)
     found.underway is some(current)
       and plan.trail.passage(way) == current.passage
-      and is_judged_by_time(current, found.pace, progress)
+      and is_judged_by_time(current, found.pace, part, progress.moved)
       and found.stop_left == 0
       and counts_if_overdue(
         pace_so_far(plan, progress),
@@ -204,5 +221,6 @@ pub fn situation(plan: Plan, progress: Progress, now: Int, deadline: Int) -> Sit
   way = progress.way else return Situation { ..halted, stop_left: stop_left(plan.trail, progress) }
   passage = try plan.trail.passage(way)
   pace = revised_pace(halted.pace, passage, progress.moved)
-  Situation { ..halted, pace, underway: underway(pace, passage, progress) }
+  part = part_to_cover(plan.trail, halted.pace, progress)
+  Situation { ..halted, pace, underway: underway(pace, passage, part, progress.moved) }
 }
