@@ -1,5 +1,7 @@
-import test_tabs { open_tab }
-import ../pages { advice, open_with, plan_with_shortcut, shown, simple_plan, start_at_eight }
+import test_tabs { css, open_tab }
+import ../pages {
+  advice, open_after, open_with, plan_with_shortcut, shown, simple_plan, start_at_eight, tick,
+}
 
 with test_tabs
 
@@ -58,4 +60,30 @@ test "a shortcut is withdrawn for each thing that's entered against it" {
   expect shown(tab, ".cuts .danger") == ["Not offered. It won’t do for {barred}."]
   tab.click("Guide")
   expect advice(tab)[1..] == ["Hut is within reach", "Back at 10:28 AM, with 1 h 12 min to spare."]
+}
+
+test "a group is turned back from a shortcut that it finds it can't use" {
+  set_time_limit(120s)
+  tab = open_after(plan_with_shortcut(), [40, 40])
+  tick(tab, "Head home by Cutoff")
+  found = each("It’s closed", "It has steps or ledges")
+  for button in ["+5 min", "Trail", "Edit Cutoff", found, "Save", "Guide"] { tab.click(button) }
+
+  // That's the rest that Hal is owed, 5 minutes back to the Hut and 48 down. With steps, the part
+  // that's done is rounded up.
+  back = if found == "It’s closed" {
+    "10:28 AM, with 1 h 12 min"
+  } else {
+    "10:29 AM, with 1 h 11 min"
+  }
+
+  sentence = "Back at {back} to spare."
+  expect advice(tab)[1..] == ["Turn back now", "Cutoff can’t be used. {sentence}"]
+  expect shown(tab, ".lead") == ["Turn around"]
+  expect not tab.has_text(css(".callouts"), "before Trailhead")
+  tick(tab, "Turn around")
+  expect advice(tab) == ["9:25 AM · On the way to Hut", "Heading home, on time", sentence]
+  for button in ["+5 min", "We’ve reached Hut"] { tab.click(button) }
+  expect shown(tab, ".choices button") == ["Head back to Pond"]
+  expect shown(tab, ".callouts p") == ["Rest until 9:40 AM, for Hal."]
 }
