@@ -1,4 +1,5 @@
 // The decision: whether to go on, and how far.
+import ./routes { may_be_offered }
 import ./trail { Landmark }
 import ./trips { Situation, Trip }
 
@@ -62,6 +63,11 @@ pub fn advise(situation: Situation) -> Forecast {
   }
 
   claim situation.is_timed_fairly(result.trip)
+
+  // The return never counts on a shortcut that can't be used, even one that the group is on.
+  claim every stage in result.trip.stages {
+    may_be_offered(situation.trail, situation.pace.members, stage.passage.way)
+  }
 
   // On turning back, the trip is the one home. It keeps the stop here only if that still fits.
   claim if result.advice is :turn_back {

@@ -1,7 +1,7 @@
 // The quickest way home from a landmark that the whole group can take.
 import ./group { Member, all_can_use, can_use }
 import ./pace { Pace }
-import ./trail { Landmark, Passage, Trail }
+import ./trail { Landmark, Passage, Trail, Way }
 
 // The group goes home by a leg with its slope reversed and the same work for helpers, or by an open
 // shortcut that everyone's equipment can use.
@@ -18,6 +18,13 @@ pub spec fn is_fit_way_back(trail: Trail, members: [Member], passage: Passage) -
       and not trail.shortcuts[index].is_closed
       and every member in members { can_use(member, trail.shortcuts[index].ground) }
   }
+}
+
+// The way is no shortcut, or else it's one that's open and that everyone's equipment can use.
+pub spec fn may_be_offered(trail: Trail, members: [Member], way: Way) -> Bool {
+  :shortcut(index) = way else return true
+  shortcut = trail.shortcuts.get(index) else return false
+  not shortcut.is_closed and every member in members { can_use(member, shortcut.ground) }
 }
 
 // Each passage begins where the last one ended, and the last of all ends at `to`.
