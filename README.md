@@ -41,8 +41,8 @@ These are proved for every plan and every log of ticks, of each calculation that
 - **The words follow that advice.** During a hike, the headline says "Go on" just when that's advised, and names the advised landmark. On the way home, it says "on time" just when the return leaves the whole margin. The button that sets off against advice says so.
 - **"Back at" gives the advised trip's return,** rounded up to the minute, and each row of the table gives the return for its own landmark. Starting home at the "Start home by" minute meets the deadline with the margin. These proofs stop at the time that's handed to the browser to word, and at the text that's handed to a view.
 - **The estimate covers the whole trip:** each leg still to go, the stops that are planned ahead, and an unbroken route home. Going on, it begins with what's left of the stop at this landmark. Turning back, it keeps that stop only if there's time. At no point ahead does it have anyone moving for longer than they can without their rest, counting the moving that they've done already.
-- **A shortcut is never offered if anyone's equipment can't use it,** or if it's closed, whether in a route or as a tick. That goes by each person's surfaces, width, steepest slope and steps.
-- **Return legs are timed with their slopes reversed.** So is the part of a leg that the group would go back over from midway, which takes that part of the whole leg's time back.
+- **A shortcut is never offered if anyone's equipment can't use it,** or if it's closed, whether in a route or as a tick to set off by. The advised return doesn't count on one even if the group is already on it. That goes by each person's surfaces, width, steepest slope and steps.
+- **Return legs are timed with their slopes reversed.** So is the part of a leg or shortcut that the group would go back over from midway, which takes that part of the whole leg's time back.
 - **A leg's planned time has its helpers' minutes,** both ways: those that were entered, and 3 for each person whose equipment can't use it.
 - **A whole leg is timed for whoever is slowest on it.** It takes just the longest of the times above, and the person who's picked as slowest sets that time. So it never gets less than the group's estimate, or than 75% of its planned time.
 - **Nobody is counted on to beat their entered pace by more than they've shown on that surface,** going by just the ticked legs that count toward a share, as the plan now has them.
@@ -70,7 +70,7 @@ Opening offline was tried once by hand. Nobody has listened to the voice, or che
 - There's no GPS, so the group's place between landmarks is judged by time. A correction after turning round can put that turn farther along the leg, but never nearer. Helpers' minutes are spread evenly along their leg, since the plan doesn't say where they're spent.
 - If no landmark is within reach, the advice is to turn back, even if pressing on to a shortcut would be less late. The table shows those times, and the leader can go on against advice.
 - The deadline is on the day that the hike starts, and never rolls over to the next.
-- During a hike, anything can be corrected or added, but legs and shortcuts can't be moved or removed. A shortcut that the group is already on stays in the estimate, even if it's then closed. To back out of one, undo its ticks once you're at the landmark again.
+- During a hike, anything can be corrected or added, but legs and shortcuts can't be moved or removed. If the group can't get through a shortcut that it's on, close or correct it under **Trail**, and the page turns them back along it. It can't tell whether they're already past the obstacle, so reaching the far end can still be ticked.
 
 ## Stet's parts
 

@@ -56,8 +56,12 @@ fn turning_back(situation: Situation, trip: Trip) -> Verdict {
   sentence = return_sentence(situation, trip)
   tone: Tone = if spare(situation, trip) >= 0 { :turn } else { :late }
   if situation.underway is some(current) {
-    next = situation.trail.name_of(current.passage.to)
-    return Verdict { tone, headline: "Turn back now", detail: "{next} is out of reach. {sentence}" }
+    reason = match situation.trail.shortcut_name(current.passage.way) {
+      some(shortcut) => "{shortcut} can’t be used"
+      none => "{situation.trail.name_of(current.passage.to)} is out of reach"
+    }
+
+    return Verdict { tone, headline: "Turn back now", detail: "{reason}. {sentence}" }
   }
 
   if tone == :turn and last_start_home(situation) is some(start) {
@@ -93,7 +97,7 @@ pub fn during_hike(situation: Situation, forecast: Forecast) -> Verdict {
   claim match forecast.advice {
     :go_on(turn) =>
       result.tone == :go and result.headline == "Go on as far as {situation.trail.name_of(turn)}"
-    :turn_back if not situation.is_homeward => result.tone != :go
+    :turn_back if not situation.is_heading_home() => result.tone != :go
       and result.headline is "Turn back here" | "Turn back now" | "No landmark is within reach"
     :turn_back if is_on_time => result.tone == :go and result.headline == "Heading home, on time"
     :turn_back => result.tone == :late and result.headline == "Heading home, running late"
@@ -125,7 +129,7 @@ pub fn during_hike(situation: Situation, forecast: Forecast) -> Verdict {
     }
   }
 
-  if situation.is_homeward {
+  if situation.is_heading_home() {
     if spare(situation, forecast.trip) >= 0 {
       return Verdict { tone: :go, headline: "Heading home, on time", detail }
     }

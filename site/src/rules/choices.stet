@@ -1,8 +1,7 @@
 // What the leader can tick next.
 import ./forecast { Forecast }
-import ./group { can_use }
 import ./hike { Event, Progress }
-import ./routes { way_home }
+import ./routes { may_be_offered, way_home }
 import ./tracking { arrival, is_sample_of }
 import ./trail { Way }
 import ./trips { Situation }
@@ -10,10 +9,8 @@ import ./trips { Situation }
 pub type Choice = go_on | go_home(Way) | reach | pause | resume | turn_round
 
 spec fn suits_everyone(situation: Situation, choice: Choice) -> Bool {
-  :go_home(:shortcut(index)) = choice else return true
-  shortcut = situation.trail.shortcuts.get(index) else return false
-  not shortcut.is_closed
-    and every member in situation.pace.members { can_use(member, shortcut.ground) }
+  :go_home(way) = choice else return true
+  may_be_offered(situation.trail, situation.pace.members, way)
 }
 
 spec fn starts_here(situation: Situation, choice: Choice) -> Bool {
@@ -37,8 +34,9 @@ fn ways_home(situation: Situation) -> List<Choice> {
 pub fn suggested(situation: Situation, forecast: Forecast, is_moving: Bool) -> Choice? {
   claim if result is some(choice) { suits_everyone(situation, choice) }
 
-  // Against the advice, nothing is suggested that takes the group farther out.
-  claim if forecast.advice is :turn_back and not situation.is_homeward {
+  // Against the advice, nothing is suggested that takes the group farther out, or along a shortcut
+  // that it can't use.
+  claim if forecast.advice is :turn_back and not situation.is_heading_home() {
     result is none or result is some(:turn_round | :go_home(_))
   }
 
@@ -46,7 +44,7 @@ pub fn suggested(situation: Situation, forecast: Forecast, is_moving: Bool) -> C
     return if forecast.advice is :go_on(_) { :go_on } else { ways_home(situation).first() }
   }
 
-  if forecast.advice is :turn_back and not situation.is_homeward { return :turn_round }
+  if forecast.advice is :turn_back and not situation.is_heading_home() { return :turn_round }
   if not is_moving { return :resume }
   if forecast.trip.schedule.ahead().first()?.activity is some(:rest(_)) { :pause } else { :reach }
 }
@@ -60,18 +58,20 @@ pub fn possible(situation: Situation, is_moving: Bool) -> List<Choice> {
   claim if situation.underway is none {
     situation.landmark == 0 or result.first() is some(:go_home(_))
   } else {
-    result.has(if situation.is_homeward { :reach } else { :turn_round })
+    result.has(if situation.is_heading_home() { :reach } else { :turn_round })
   }
 
-  is_outward = not situation.is_homeward
   if situation.underway is none {
     var choices = ways_home(situation)
-    if is_outward and situation.landmark < situation.trail.legs.size { choices.push(:go_on) }
+    if not situation.is_homeward and situation.landmark < situation.trail.legs.size {
+      choices.push(:go_on)
+    }
+
     return choices
   }
 
   var choices: List<Choice> = [:reach, if is_moving { :pause } else { :resume }]
-  if is_outward { choices.push(:turn_round) }
+  if not situation.is_heading_home() { choices.push(:turn_round) }
   choices
 }
 
@@ -92,7 +92,7 @@ spec fn records(event: Event, choice: Choice, situation: Situation, progress: Pr
     :pause => choice is :pause and progress.is_moving
     :resume => choice is :resume and not progress.is_moving
     :turn_round(done) =>
-      choice is :turn_round and done == current.percent_done and not situation.is_homeward
+      choice is :turn_round and done == current.percent_done and not situation.is_heading_home()
     :arrive(landmark, timed) => choice is :reach
       and landmark == current.passage.to
       and (timed is not none) == (progress.share is none)

@@ -1,5 +1,4 @@
 // The decision: whether to go on, and how far.
-import ./routes { may_be_offered }
 import ./trail { Landmark }
 import ./trips { Situation, Trip }
 
@@ -65,9 +64,7 @@ pub fn advise(situation: Situation) -> Forecast {
   claim situation.is_timed_fairly(result.trip)
 
   // The return never counts on a shortcut that can't be used, even one that the group is on.
-  claim every stage in result.trip.stages {
-    may_be_offered(situation.trail, situation.pace.members, stage.passage.way)
-  }
+  claim situation.may_offer(result.trip.stages)
 
   // On turning back, the trip is the one home. It keeps the stop here only if that still fits.
   claim if result.advice is :turn_back {

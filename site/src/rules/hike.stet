@@ -59,7 +59,8 @@ fn Progress.apply(edit self, event: Event) {
     :resume => @is_moving = true
     :turn_round(percent_done) => {
       if @way is some(way) { @parts.push(Part { way, moved: @moved }) }
-      @begin(:back(@landmark), percent_done)
+      back: Way = if @way is some(:shortcut(index)) { :retreat(index) } else { :back(@landmark) }
+      @begin(back, percent_done)
     }
     :arrive(landmark, sample) => {
       if @way is some(way) {

@@ -16,7 +16,10 @@ pub spec fn last_reached(entries: [Entry]) -> Landmark {
 pub spec fn way_taken(entries: [Entry]) -> Way? {
   match (try entries.last()).event {
     :set_off(way) => way
-    :turn_round(_) => Way.back(last_reached(entries))
+    :turn_round(_) => match way_taken(earlier(entries)) {
+      some(:shortcut(index)) => Way.retreat(index)
+      else => Way.back(last_reached(entries))
+    }
     :arrive(_, _) => none
     :pause | :resume => way_taken(earlier(entries))
   }

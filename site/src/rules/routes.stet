@@ -7,7 +7,7 @@ import ./trail { Landmark, Passage, Trail, Way }
 // shortcut that everyone's equipment can use.
 pub spec fn is_fit_way_back(trail: Trail, members: [Member], passage: Passage) -> Bool {
   match passage.way {
-    :out(_) => false
+    :out(_) | :retreat(_) => false
     :back(index) => index < trail.legs.size
       and passage.from == index + 1
       and passage.to == index
@@ -27,6 +27,14 @@ pub spec fn may_be_offered(trail: Trail, members: [Member], way: Way) -> Bool {
   not shortcut.is_closed and every member in members { can_use(member, shortcut.ground) }
 }
 
+pub fn is_barred(trail: Trail, members: [Member], way: Way) -> Bool {
+  claim result == not may_be_offered(trail, members, way)
+
+  :shortcut(index) = way else return false
+  shortcut = trail.shortcuts[index]
+  shortcut.is_closed or not all_can_use(members, shortcut.ground)
+}
+
 // Each passage begins where the last one ended, and the last of all ends at `to`.
 pub spec fn leads(route: [Passage], from: Int, to: Int) -> Bool {
   if route.is_empty() { return from == to }
@@ -41,8 +49,8 @@ fn best_exit(trail: Trail, pace: Pace, from: Landmark, seconds_home: [Int]) -> P
   claim result.to < result.from == from and is_fit_way_back(trail, pace.members, result)
 
   var best = trail.leg_back(from - 1)
-  for index, shortcut in trail.shortcuts {
-    if shortcut.is_closed or not all_can_use(pace.members, shortcut.ground) { continue }
+  for index in 0..trail.shortcuts.size {
+    if is_barred(trail, pace.members, :shortcut(index)) { continue }
     exit = trail.shortcut_home(index) else continue
     if exit.from != from { continue }
     if pace.seconds(exit) + seconds_home[exit.to] < pace.seconds(best) + seconds_home[best.to] {

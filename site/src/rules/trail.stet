@@ -35,8 +35,9 @@ pub data Shortcut {
 pub data Trail { legs: List<Leg> = [], shortcuts: List<Shortcut> = [] }
 pub Trail is Json
 
-// A leg or a shortcut, by its index in the trail. Shortcuts are only taken homeward.
-pub type Way = out(leg: Size) | back(leg: Size) | shortcut(index: Size)
+// A leg or a shortcut, by its index in the trail. Shortcuts are only taken homeward, and a retreat
+// leads back to the start of one that turned out to be barred.
+pub type Way = out(leg: Size) | back(leg: Size) | shortcut(index: Size) | retreat(index: Size)
 pub Way is Json
 
 // A way as the group meets it, with its slope in their direction of travel.
@@ -127,6 +128,15 @@ pub fn Trail.shortcut_home(self, index: Size) -> Passage? {
   Passage { way: :shortcut(index), from: max(from, to), to: min(from, to), ground }
 }
 
+pub fn retreat_from(shortcut: Passage, index: Size) -> Passage {
+  Passage {
+    way: :retreat(index),
+    from: shortcut.to,
+    to: shortcut.from,
+    ground: shortcut.ground.reversed(),
+  }
+}
+
 pub fn Trail.passage(self, way: Way) -> Passage? {
   claim if result is some(passage) { passage.way == way }
   claim every leg in 0..@legs.size {
@@ -135,11 +145,15 @@ pub fn Trail.passage(self, way: Way) -> Passage? {
   }
 
   claim if way is :shortcut(index) { result == @shortcut_home(index) }
+  claim if way is :retreat(index) and @shortcut_home(index) is some(shortcut) {
+    result is some(back) and back.to == shortcut.from and back.ground == shortcut.ground.reversed()
+  }
 
   match way {
     :out(index) if index < @legs.size => @leg_out(index)
     :back(index) if index < @legs.size => @leg_back(index)
     :shortcut(index) => @shortcut_home(index)
+    :retreat(index) => retreat_from(try @shortcut_home(index), index)
     else => none
   }
 }

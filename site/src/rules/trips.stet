@@ -1,8 +1,8 @@
 // The rest of the day, from where the group is now to the trailhead, for each place to turn.
 import ./pace { Pace }
-import ./routes { is_fit_way_back, leads, way_home }
+import ./routes { is_barred, is_fit_way_back, leads, may_be_offered, way_home }
 import ./schedule { Schedule, Step }
-import ./trail { Landmark, Passage, Trail, Way }
+import ./trail { Landmark, Passage, Trail, Way, retreat_from }
 
 pub type Percent = Int where 0 <= it <= 100
 
@@ -120,12 +120,17 @@ fn Situation.stages_home(self, from: Landmark) -> List<Stage> {
   way_home(@trail, @pace, from).map(passage => Stage { passage, seconds: @pace.seconds(passage) })
 }
 
+pub spec fn Situation.may_offer(self, stages: [Stage]) -> Bool {
+  every stage in stages { may_be_offered(@trail, @pace.members, stage.passage.way) }
+}
+
 // Returns the trip that goes on as far as `turn`, and then home.
 pub fn Situation.trip_to(self, turn: Landmark) -> Trip {
   require @landmark < turn <= @trail.legs.size
   claim @is_timed_fairly(result) and result.stages.size > turn - @landmark
   claim every leg in @landmark..turn { result.stages[leg - @landmark] == @stage_out(leg) }
   claim @is_whole_way_home(result.stages[turn - @landmark..], turn)
+  claim @may_offer(result.stages)
 
   // It begins with what's left of the stop here, on top of the stops ahead.
   claim @waits_first(result, @stop_left)
@@ -134,23 +139,50 @@ pub fn Situation.trip_to(self, turn: Landmark) -> Trip {
   @timed(@stop_left, outward + @stages_home(turn))
 }
 
-// Partway out along a leg, the group goes back over the part that's done, with its slope reversed.
-// That takes the same part of the whole leg's time back, rounded up. Partway home, it carries on.
-spec fn Situation.is_first_stage_home(self, stage: Stage, current: Underway) -> Bool {
-  :out(leg) = current.passage.way
-    else return stage == Stage { passage: current.passage, seconds: current.seconds_left }
+pub fn Situation.is_on_barred_shortcut(self) -> Bool {
+  @underway is some(current) and is_barred(@trail, @pace.members, current.passage.way)
+}
 
-  hundredths = @pace.seconds(stage.passage) * current.percent_done
-  stage.passage.way == :back(leg)
-    and is_fit_way_back(@trail, @pace.members, stage.passage)
-    and hundredths <= stage.seconds * 100 < hundredths + 100
-    and stage.stop == 0
+// The group has turned for home, and can carry on by the way that it took.
+pub fn Situation.is_heading_home(self) -> Bool { @is_homeward and not @is_on_barred_shortcut() }
+
+// Partway out along a leg, or along a shortcut that it can't use, the group goes back over the part
+// that's done, with its slope reversed. That takes the same part of the whole time back, rounded
+// up. On any other way, it carries on.
+spec fn Situation.is_first_stage_home(self, stage: Stage, current: Underway) -> Bool {
+  (way, back) = (current.passage.way, stage.passage)
+  is_reversed = match way {
+    :out(leg) => back.way == :back(leg) and is_fit_way_back(@trail, @pace.members, back)
+    :shortcut(index) if not may_be_offered(@trail, @pace.members, way) => back.way
+        == :retreat(index)
+      and back.to == current.passage.from
+      and back.ground == current.passage.ground.reversed()
+    else => return stage == Stage { passage: current.passage, seconds: current.seconds_left }
+  }
+
+  hundredths = @pace.seconds(back) * current.percent_done
+  is_reversed and hundredths <= stage.seconds * 100 < hundredths + 100 and stage.stop == 0
+}
+
+fn Situation.first_stage_home(self, current: Underway) -> Stage {
+  claim @is_first_stage_home(result, current)
+
+  way = current.passage.way
+  passage = match way {
+    :out(leg) => @trail.leg_back(leg)
+    :shortcut(index) if is_barred(@trail, @pace.members, way) =>
+      retreat_from(current.passage, index)
+    else => return Stage { passage: current.passage, seconds: current.seconds_left }
+  }
+
+  Stage { passage, seconds: (@pace.seconds(passage) * current.percent_done).ceil_div(100) }
 }
 
 // Returns the trip that waits, and then goes straight home.
 pub fn Situation.trip_home(self, wait: Size = 0) -> Trip {
   claim @is_timed_fairly(result)
   claim @waits_first(result, wait)
+  claim @may_offer(result.stages)
   claim if @underway is some(current) { @is_first_stage_home(result.stages[0], current) }
   claim if @underway is none {
     @is_whole_way_home(result.stages, @landmark)
@@ -159,13 +191,7 @@ pub fn Situation.trip_home(self, wait: Size = 0) -> Trip {
   }
 
   current = @underway else return @timed(wait, @stages_home(@landmark))
-  first = if current.passage.way is :out(leg) {
-    passage = @trail.leg_back(leg)
-    Stage { passage, seconds: (@pace.seconds(passage) * current.percent_done).ceil_div(100) }
-  } else {
-    Stage { passage: current.passage, seconds: current.seconds_left }
-  }
-
+  first = @first_stage_home(current)
   @timed(wait, [first] + @stages_home(first.passage.to))
 }
 
