@@ -37,7 +37,7 @@ The person who's named as slowest is the one who sets the time. For each surface
 
 These are proved for every plan and every log of ticks, of each calculation that finishes.
 
-- **Going on is advised only if the estimated return, with all rests and the margin, meets the deadline.** No farther landmark's estimate meets it. Against that advice, the suggested tick never takes the group farther out.
+- **Going on is advised only if the estimated return, with all rests and the margin, meets the deadline.** No farther landmark's estimate meets it. Against that advice, the suggested tick never takes the group farther out, and with it, never turns them back.
 - **The words follow that advice.** During a hike, the headline says "Go on" just when that's advised, and names the advised landmark. On the way home, it says "on time" just when the return leaves the whole margin. The button that sets off against advice says so.
 - **"Back at" gives the advised trip's return,** rounded up to the minute, and each row of the table gives the return for its own landmark. Starting home at the "Start home by" minute meets the deadline with the margin. These proofs stop at the time that's handed to the browser to word, and at the text that's handed to a view.
 - **The estimate covers the whole trip:** each leg still to go, the stops that are planned ahead, and an unbroken route home. Going on, it begins with what's left of the stop at this landmark. Turning back, it keeps that stop only if there's time. At no point ahead does it have anyone moving for longer than they can without their rest, counting the moving that they've done already.
@@ -52,7 +52,7 @@ These are proved for every plan and every log of ticks, of each calculation that
 
 These are only tested:
 
-- The costs of slopes and surfaces. What's proved is that level pavement takes the entered pace, and that only a descent is quicker.
+- The costs of slopes and surfaces. What's proved is that level pavement takes the entered pace, and that only a descent is quicker, by 30% at most.
 - How much the group's estimate learns from each leg, or from one that's overdue.
 - That a calculation finishes, that a group which keeps to the plan gets back when it was first told, and that turning round doesn't shorten the way home. Drawn hikes try all three.
 - That the route home is the quickest, that it has no rest for someone who could get down without one, and that "Start home by" is the latest minute that would do.

@@ -40,6 +40,10 @@ pub fn suggested(situation: Situation, forecast: Forecast, is_moving: Bool) -> C
     result is none or result is some(:turn_round | :go_home(_))
   }
 
+  // With the advice to go on, the suggestion never turns for home.
+  claim if forecast.advice is :go_on(_) { result is some(:go_on | :reach | :pause | :resume) }
+  claim if result is none { situation.underway is none and situation.landmark == 0 }
+
   if situation.underway is none {
     return if forecast.advice is :go_on(_) { :go_on } else { ways_home(situation).first() }
   }

@@ -46,6 +46,9 @@ pub fn seconds_for(member: Member, ground: Ground) -> Int {
   claim if ground.slope == 0 and ground.surface == :paved { result == at_entered_pace }
   claim if ground.slope >= 0 { result >= at_entered_pace }
 
+  // The way home is mostly downhill, and no descent takes more than 30% off that time.
+  claim result * member.speed.units * 10 >= 360 * ground.length.units * 7
+
   effort = surface_percent(member.equipment, ground.surface)
     * slope_percent(member.equipment, ground.slope)
 

@@ -119,6 +119,12 @@ pub fn Trail.shortcut_home(self, index: Size) -> Passage? {
       and passage.helper_spot is none
   }
 
+  claim if @shortcuts.get(index) is some(entered)
+      and @landmark_with(entered.from_id) is some(one_end)
+      and @landmark_with(entered.to_id) is some(other_end) {
+    (result is none) == (one_end == other_end)
+  }
+
   shortcut = try @shortcuts.get(index)
   from = try @landmark_with(shortcut.from_id)
   to = try @landmark_with(shortcut.to_id)
