@@ -4,6 +4,19 @@ A leg-by-leg guide for a hiking group with handcycles, trail wheelchairs and wal
 
 It's a web page with no server, written in Stet. Stet's pages are experimental, and this one has only been tried in Chromium, and never on a trail.
 
+## Questions for the owner
+
+Each of these follows from a present rule, and can leave a group out later than it need be or than it was told. Please settle them before the page is relied on.
+
+1. **Should correcting a ticked leg, or a pace, reveal slowness?** The group's estimate keeps what was planned at the tick, and a share is 100% at most. If a mile that took 60 minutes instead of 40 was entered as 1.5 miles and then put right, the page says to go on, back at 11:32. Entered rightly at first, that trip is back at 12:33, after the deadline. It could go by the slower of the two readings.
+2. **Should ticking off a late leg ever shorten another surface's estimate?** It does if earlier legs were later still, since their average carries over, and that can bring a farther landmark within reach. The slowest surface could carry over instead.
+3. **Should climbs and descents have a share each?** Someone who climbs 20% quicker than planned is counted on to descend quicker too, before they've been downhill at all.
+4. **When every trip is late, should the page point out the least late?** It says to turn back, as the brief requires, even where that's back at 10:18 and pressing on to a shortcut is back at 9:39, for a deadline of 9:50. Only the table shows the better time.
+5. **Should a main leg that's beyond someone's equipment be barred?** It calls for helpers, and takes 3 more minutes for each such person, even for a 36-inch handcycle on a 12-inch path.
+6. **Should turning round midway allow all of a leg's helpers' minutes?** They're spread evenly along it. Just past a 20-minute gate at a leg's start, the way back is given 16 minutes.
+7. **Should "Undo tick" ask first, or have a redo?** One stray press, 35 minutes into a leg, puts the group back at the last landmark, and counts that time as a rest.
+8. **Are the costs of slopes and surfaces right,** in effort.stet, and each kind of equipment's usual limits, in group.stet? They're guesses and not measurements, so leave a real margin.
+
 ## Using it
 
 1. Under **Trail**, enter each leg's length, slope and surface, and any shortcuts. Under **Group**, enter each person's pace, rests and equipment. The page opens with a made-up sample, which the ⋮ menu clears.
@@ -23,13 +36,11 @@ The rules are in site/src/rules, where forecast.stet is the place to start. site
 
 A leg or shortcut takes the longest of the group's estimate and each person's own time multiplied by their share. A part of one is timed from that.
 
-- **The group's estimate** is the plan's time for whoever is slowest, revised by how the group's legs compared with the plan when they were ticked off. Slowness carries over to other surfaces, up to ten times the plan, but speed doesn't, and stops at 75% of the plan. A leg that's overdue by this estimate counts before it's ticked off, and goes on counting if the group turns round on it. So does the way back over a part of a leg, once it has taken longer than all of the leg should. One that took under a third of its plan is ignored.
+- **The group's estimate** is the plan's time for whoever is slowest, revised by how the group's legs compared with the plan when they were ticked off. Slowness carries over to other surfaces, up to ten times the plan, but speed doesn't, and stops at 75% of the plan. A leg that's overdue by this estimate counts before it's ticked off, and goes on counting if the group turns round on it. So does the way back over a part of a leg, once it has taken longer than all of the leg should. A leg that took under a third of its plan is ignored.
 - **A person's own time,** in a given direction, is what the plan would give it if they were the slowest, with all its helpers' minutes. It goes by the plan as it now stands, also for a person or a leg that's corrected or added during the hike.
 - **Their share** on a surface is the group's total moving time on the whole legs and shortcuts that are ticked off and now have that surface, divided by the total of their own times for those. It's 100% at most, and 100% if there are none. A leg that's ignored above is left out here too.
 
 **A person's gain uphill still counts for that person downhill,** since a share goes by surface and not by slope.
-
-**Ticking off a late leg can shorten the estimate for another surface,** if earlier legs were later still, since what carries over is their average.
 
 The person who's named as slowest is the one who sets the time. For each surface, **Today's pace** shows the smallest gain that's counted on for any of its legs, up or down, or its shortcuts, and names who limits it. So some legs may be timed quicker than it says. Its list of ticks keeps the times that were planned when they were made.
 
@@ -37,11 +48,11 @@ The person who's named as slowest is the one who sets the time. For each surface
 
 These are proved for every plan and every log of ticks, of each calculation that finishes.
 
-- **Going on is advised only if the estimated return, with all rests and the margin, meets the deadline.** No farther landmark's estimate meets it. Against that advice, the suggested tick never takes the group farther out, and with it, never turns them back.
+- **Going on is advised only if the estimated return, with all rests and the margin, meets the deadline.** No farther landmark's estimate meets it. The suggested tick never takes the group farther out against that advice, or turns it back when going on is advised.
 - **The words follow that advice.** During a hike, the headline says "Go on" just when that's advised, and names the advised landmark. On the way home, it says "on time" just when the return leaves the whole margin. The button that sets off against advice says so.
 - **"Back at" gives the advised trip's return,** rounded up to the minute, and each row of the table gives the return for its own landmark. Starting home at the "Start home by" minute meets the deadline with the margin. These proofs stop at the time that's handed to the browser to word, and at the text that's handed to a view.
 - **The estimate covers the whole trip:** each leg still to go, the stops that are planned ahead, and an unbroken route home. Going on, it begins with what's left of the stop at this landmark. Turning back, it keeps that stop only if there's time. At no point ahead does it have anyone moving for longer than they can without their rest, counting the moving that they've done already.
-- **A shortcut is never offered if anyone's equipment can't use it,** or if it's closed, whether in a route or as a tick to set off by. The advised return doesn't count on one even if the group is already on it. That goes by each person's surfaces, width, steepest slope and steps.
+- **A shortcut is never offered if anyone's equipment can't use it,** or if it's closed, whether in a route or as a tick to set off by. That goes by each person's surfaces, width, steepest slope and steps. The advised return doesn't count on getting through such a shortcut, even if the group is already on it.
 - **Return legs are timed with their slopes reversed.** So is the part of a leg or shortcut that the group would go back over from midway, which takes that part of the whole leg's time back.
 - **A leg's planned time has its helpers' minutes,** both ways: those that were entered, and 3 for each person whose equipment can't use it.
 - **A whole leg is timed for whoever is slowest on it.** It takes just the longest of the times above, and the person who's picked as slowest sets that time. So it never gets less than the group's estimate, or than 75% of its planned time.
@@ -55,20 +66,20 @@ These are only tested:
 - The costs of slopes and surfaces. What's proved is that level pavement takes the entered pace, and that only a descent is quicker, by 30% at most.
 - How much the group's estimate learns from each leg, or from one that's overdue.
 - That a calculation finishes, that a group which keeps to the plan gets back when it was first told, and that turning round doesn't shorten the way home. Drawn hikes try all three.
-- That the route home is the quickest, that it has no rest for someone who could get down without one, and that "Start home by" is the latest minute that would do.
-- Reading the clock, the deadline and the forms, saving, and passing each result on to the next calculation and to the screen.
+- That the route home is the quickest, that it has no rest for someone who could get down without one, and that "Start home by" is the latest minute that would do. Also that a group that's ready earlier is on time, if it first takes any rest that's called for.
+- Reading the clock, the deadline and the forms, keeping a person's limits when their equipment changes, saving, and passing each result on to the next calculation and to the screen.
 - All else that's shown or said, such as the minutes to spare, the itinerary, the announcements and the summary of a finished hike.
 
-Opening offline was tried once by hand. Nobody has listened to the voice, or checked that it keeps a phone's screen on. **The costs of slopes and surfaces, in effort.stet, are guesses and not measurements,** so leave a real margin.
+Opening offline was tried once by hand. Nobody has listened to the voice, or checked that it keeps a phone's screen on.
 
 ## What the brief left open
 
 - A hike goes out and back, and shortcuts are only for the way home. "Walkers" may be on foot or use rolling walkers, so there are both.
 - A person's limits start as guesses for their equipment. Choosing other equipment brings its own guesses, except where something stricter was entered.
-- A main leg that's beyond someone's equipment isn't barred. It calls for helpers, and takes 3 more minutes for each such person.
-- Everyone stops when anyone rests, and a halt counts for all whose rest is no longer than it. A rest that's due within 5 minutes of a halt is taken there, unless the group is heading home and would be down first. A rest that isn't ticked is taken for slow going. If starting home now would be late, and finishing a rest first would get there sooner, the page calls for that rest. "Start home by" counts on it.
-- There's no GPS, so the group's place between landmarks is judged by time. A correction after turning round can put that turn farther along the leg, but never nearer. Helpers' minutes are spread evenly along their leg, since the plan doesn't say where they're spent.
-- If no landmark is within reach, the advice is to turn back, even if pressing on to a shortcut would be less late. The table shows those times, and the leader can go on against advice.
+- Everyone stops when anyone rests, and a halt counts for all whose rest is no longer than it. A rest that's due within 5 minutes of a halt is taken there, unless the group is heading home and would be down first. A rest that isn't ticked is taken for slow going.
+- If starting home now would be late, and finishing a rest first would get there sooner, the page calls for that rest. "Start home by" counts on it.
+- There's no GPS, so the group's place between landmarks is judged by time. A correction after turning round can put that turn farther along the leg, but never nearer.
+- The leader has the last word, and can go on against advice.
 - The deadline is on the day that the hike starts, and never rolls over to the next.
 - During a hike, anything can be corrected or added, but legs and shortcuts can't be moved or removed. If the group can't get through a shortcut that it's on, close or correct it under **Trail**, and the page turns them back along it. It can't tell whether they're already past the obstacle, so reaching the far end can still be ticked.
 

@@ -20,8 +20,8 @@ spec fn Share.is_from(self, totals: (Int, Int)) -> Bool {
 }
 
 // The group learns its pace from `samples`, and each person's share comes from `timings`. A
-// forecast times thousands of passages, so both are worked out once for each surface, and the
-// shares for each member.
+// forecast times thousands of passages, so both are worked out once, by surface and then, for the
+// shares, by member.
 pub type Pace {
   pub readonly members: List<Member>,
   pub readonly samples: List<Sample>,

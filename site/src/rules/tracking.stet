@@ -72,6 +72,7 @@ fn revised_pace(pace: Pace, passage: Passage, moved: Size) -> Pace {
   pace.with_unfinished(sample_of(pace, passage, moved))
 }
 
+// Each part in turn counts if it's overdue.
 spec fn counts_parts(first: Pace, after: Pace, trail: Trail, parts: [Part]) -> Bool {
   part = parts.last() else return after == first
   earlier = parts[..parts.size - 1]
@@ -82,8 +83,7 @@ spec fn counts_parts(first: Pace, after: Pace, trail: Trail, parts: [Part]) -> B
   }
 }
 
-// A part of a leg is never ticked off, but it was slow if it took longer than all of the leg
-// should.
+// A part of a leg is never ticked off, but it's overdue once the whole leg would be.
 fn pace_so_far(plan: Plan, progress: Progress) -> Pace {
   claim counts_parts(pace_after(plan, progress.ticked), result, plan.trail, progress.parts)
   claim result.is_no_quicker_than(pace_after(plan, progress.ticked))
