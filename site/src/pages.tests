@@ -95,6 +95,14 @@ pub fn correct_pace(tab: BrowserTab, name: Str, speed: Str) {
   tab.click("Guide")
 }
 
+pub fn correct_leg(tab: BrowserTab, landmark: Str, field: Str, entry: Str) {
+  tab.click("Trail")
+  tab.click("Edit {landmark}")
+  tab.type(field, entry)
+  tab.click("Save")
+  tab.click("Guide")
+}
+
 pub fn advice(tab: BrowserTab) -> List<Text> { shown(tab, ".advice > *") }
 
 // Returns a tab whose hike has begun, and is at the trailhead at 8:00 sharp.
