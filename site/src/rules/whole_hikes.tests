@@ -4,7 +4,7 @@ import random { Rng }
 import ./choices { event_for }
 import ./effort { seconds_for }
 import ./examples { cutoff, person, situation_at, stretch, trail_of }
-import ./ground { Ground, Surface }
+import ./ground { Ground, Length, Surface }
 import ./group { Equipment, Member, Speed }
 import ./hike { Hike }
 import ./learning { Sample, percent_on }
@@ -16,6 +16,7 @@ data Model {
   ticked: List<(Way, Sample)> = [],
   parts: List<(Way, Int)> = [],
   current: (Way, Int)? = none,
+  removed: List<Member> = [],
 }
 
 fn Model.passage(self, way: Way) -> Passage { @plan.trail.passage(way) else panic("no such way") }
@@ -94,17 +95,20 @@ fn anyone(edit rng: Rng) -> Member {
   person(Equipment.all[rng.below(4)], Speed.units(20 + rng.below(20)))
 }
 
-fn correct(edit plan: Plan, edit rng: Rng) {
-  match rng.below(7) {
+fn correct(edit model: Model, edit rng: Rng) {
+  edit plan = model.plan
+  match rng.below(9) {
     0 | 1 => plan.put_member(anyone(edit rng))
-    2 if plan.members.size > 1 => _ = plan.members.remove(0)
+    2 if plan.members.size > 1 => model.removed.push(plan.members.remove(0))
     3 => plan.trail.legs[rng.below(3)].ground = any_ground(edit rng)
     4 => plan.trail.legs[rng.below(3)].helper_spot = HelperSpot { note: "Gate", minutes: 5 }
+    5 => plan.trail.legs[rng.below(3)].ground.length = Length.units(10 + rng.below(150))
+    6 => plan.trail.shortcuts[0].ground = any_ground(edit rng)
     else => {}
   }
 }
 
-fn play(edit rng: Rng) {
+fn play(edit rng: Rng, check: fn(Model, Hike, Int)) {
   grounds = [any_ground(edit rng), any_ground(edit rng), any_ground(edit rng)]
   trail = trail_of(grounds, shortcuts: [cutoff(2, 0, any_ground(edit rng))])
   var model = Model { plan: Plan { trail } }, hike = Hike { started: 0 }, now = 0
@@ -120,7 +124,7 @@ fn play(edit rng: Rng) {
     hike.record(:resume, now + moved / 2 + 300)
     now += moved + 300
     model.current = (way, moved)
-    compare(model, hike, now)
+    check(model, hike, now)
     is_given_up = turns_midway and way == :out(2)
     if is_given_up or is_part { model.parts.push((way, moved)) }
     if is_given_up { continue }
@@ -129,8 +133,8 @@ fn play(edit rng: Rng) {
     hike.record(arrival else panic("the group is under way"), now)
     model.current = none
     if not is_part { model.ticked.push((way, model.sample(way, moved))) }
-    correct(edit model.plan, edit rng)
-    compare(model, hike, now)
+    correct(edit model, edit rng)
+    check(model, hike, now)
   }
 }
 
@@ -138,5 +142,37 @@ test "each leg takes the longest of the group's estimate and what each person ha
   seed: u32,
 ) {
   var rng = random.new(seed)
-  play(edit rng)
+  play(edit rng, compare)
+}
+
+// Returns the log that the same presses, at the same times, would have made on this plan.
+fn replayed(hike: Hike, plan: Plan) -> Hike {
+  var again = Hike { started: hike.started }
+  for entry in hike.entries {
+    event = if entry.event is :arrive(_, _) {
+      event_for(:reach, situation_at(plan, again, entry.at), again.progress(entry.at))
+        else panic("the group is under way")
+    } else {
+      entry.event
+    }
+
+    again.record(event, entry.at)
+  }
+
+  again
+}
+
+test "a corrected plan gives no leg less time than if it had been right from the start" (
+  seed: u32,
+) {
+  set_time_limit(120s)
+  var rng = random.new(seed)
+  play(edit rng, (model, hike, now) => {
+    if not model.removed.is_empty() { return }
+    corrected = situation_at(model.plan, hike, now).pace
+    from_start = situation_at(model.plan, replayed(hike, model.plan), now).pace
+    for way in ways {
+      expect corrected.seconds(model.passage(way)) >= from_start.seconds(model.passage(way))
+    }
+  })
 }
