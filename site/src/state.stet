@@ -97,7 +97,7 @@ pub fn choose(choice: Choice) {
 
 pub fn undo_tick() {
   if not accepts_press() { return }
-  @saved.change(it => if edit it.hike is some(log) { _ = log.entries.pop() })
+  @saved.change(it => if edit it.hike is some(log) { log.undo() })
 }
 
 pub fn end_hike() { @saved.change(it => it = Outing { plan: it.plan }) }
@@ -113,7 +113,11 @@ pub fn new_id() -> Int { 1 + Random.below(1 << 50) }
 pub fn save_member(member: Member) { @saved.change(it => it.plan.put_member(member)) }
 
 pub fn remove_member(id: Int) {
-  @saved.change(it => it.plan.members.retain(member => member.id != id))
+  @saved.change(it => {
+    index = it.plan.members.find_where(other => other.id == id) else return
+    member = it.plan.members.remove(index)
+    if edit it.hike is some(log) { log.record_departure(member) }
+  })
 }
 
 pub fn set_title(title: Str) { @saved.change(it => it.plan.title = title) }

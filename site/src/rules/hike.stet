@@ -1,6 +1,7 @@
-// A hike is the log of what the leader has ticked off. All else is worked out from that, so undoing
-// a tick is just dropping the last entry.
+// A hike is the log of what the leader has ticked off, and of who has left the group. All else is
+// worked out from that.
 import json { Json }
+import ./group { Member }
 import ./learning { Sample }
 import ./log
 import ./schedule { Step }
@@ -16,7 +17,11 @@ pub type Event =
   | arrive(landmark: Landmark, sample: Sample?)
 
 pub data Entry { at: Int, event: Event }
-pub data Hike { started: Int, entries: List<Entry> = [] }
+
+// Someone who was removed during the hike, as last entered, after this many `legs` were ticked off.
+pub data Departure { member: Member, legs: Size }
+
+pub data Hike { started: Int, entries: List<Entry> = [], departures: List<Departure> = [] }
 pub Hike is Json
 
 // A whole leg or shortcut that has been ticked off.
@@ -38,6 +43,7 @@ pub data Progress {
   ticked: List<Ticked> = [],
   parts: List<Part> = [],
   steps: List<Step> = [],
+  departures: List<Departure> = [],
 }
 
 pub fn Progress.is_finished(self) -> Bool { @is_homeward and @way is none and @landmark == 0 }
@@ -86,6 +92,30 @@ pub fn Hike.record(edit self, event: Event, now: Int) {
   @entries.push(Entry { at: max(now, @last_tick()), event })
 }
 
+fn Hike.legs_ticked(self) -> Size {
+  claim result == log.ticked(@entries).size
+
+  @progress(@last_tick()).ticked.size
+}
+
+pub fn Hike.record_departure(edit self, member: Member) {
+  claim @started == old @started and @entries == old @entries
+  claim @departures.last() is some(gone)
+    and gone.member == member
+    and gone.legs == log.ticked(@entries).size
+
+  // A form that's open in another tab can bring someone back, to be removed again.
+  @departures.retain(gone => gone.member.id != member.id)
+  @departures.push(Departure { member, legs: @legs_ticked() })
+}
+
+// Drops the last tick. If its leg is ticked off again, that comes after each departure so far.
+pub fn Hike.undo(edit self) {
+  _ = @entries.pop()
+  legs = @legs_ticked()
+  for edit gone in @departures { gone.legs = min(gone.legs, legs) }
+}
+
 // Each part of the progress is what log.stet reads from the entries.
 spec fn Progress.is_read_from(self, entries: [Entry], now: Int) -> Bool {
   @landmark == log.last_reached(entries)
@@ -99,7 +129,7 @@ spec fn Progress.is_read_from(self, entries: [Entry], now: Int) -> Bool {
 }
 
 pub fn Hike.progress(self, now: Int) -> Progress {
-  claim result.is_read_from(@entries, now)
+  claim result.is_read_from(@entries, now) and result.departures == @departures
 
   // There's a step for the time before each tick, and one for the time since the last.
   claim result.steps.size == @entries.size + 1
@@ -112,7 +142,7 @@ pub fn Hike.progress(self, now: Int) -> Progress {
   // None of the day goes uncounted, even if the ticks are out of order.
   claim result.steps.sum(step => Int(step.seconds)) >= now - @started
 
-  var progress = Progress {}, time = @started
+  var progress = Progress { departures: @departures }, time = @started
   for done, entry in @entries {
     invariant time == (@entries[..done].last()?.at else @started)
     invariant progress.is_read_from(@entries[..done], time)

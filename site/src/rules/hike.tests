@@ -1,3 +1,5 @@
+import ./examples { person }
+
 const first_climb = Sample { surface: :paved, planned: 500, actual: 500 }
 
 // The group rests on the first leg, and gives up on the second during another rest.
@@ -12,11 +14,13 @@ const ticks: List<(Int, Event)> = [
   (1850, :arrive(1, none)),
 ]
 
-fn after(count: Size, now: Int) -> Progress {
+fn hike_of(count: Size) -> Hike {
   var hike = Hike { started: 1000 }
   for (at, event) in ticks[..count] { hike.record(event, at) }
-  hike.progress(now)
+  hike
 }
+
+fn after(count: Size, now: Int) -> Progress { hike_of(count).progress(now) }
 
 fn place_after(count: Size, now: Int) -> (Landmark, Way?, Int) {
   progress = after(count, now)
@@ -39,4 +43,27 @@ test "only a whole leg is ticked off, and all of the time is counted" {
   expect progress.farthest == 1 and progress.is_homeward and not progress.is_finished()
   expect progress.steps.map(step => step.seconds) == [60, 200, 40, 300, 70, 80, 10, 90, 50]
   expect progress.steps.map(step => step.moving_seconds()) == [0, 200, 0, 300, 0, 80, 0, 90, 0]
+}
+
+test "a departure keeps just the legs that were ticked off before it, and still are" {
+  var hike = hike_of(5)
+  hike.record_departure(person(:handcycle, 3))
+  hike.undo()
+  expect hike.departures.map(gone => gone.legs) == [1]
+  hike.undo()
+  hike.record(:arrive(1, first_climb), 1700)
+  expect hike.departures.map(gone => gone.legs) == [0]
+}
+
+test "someone who's removed twice is kept once, as last entered" {
+  var hike = hike_of(3)
+  hike.record_departure(person(:handcycle, 3))
+  hike.record(:arrive(1, first_climb), 1600)
+  hike.record_departure(person(:handcycle, 2))
+  expect hike.progress(1600).departures == [Departure { member: person(:handcycle, 2), legs: 1 }]
+}
+
+test "a hike that was saved with no list of departures still opens" {
+  saved = `{"started":1000,"entries":[{"at":1060,"event":{"set_off":{"out":0}}}]}`
+  expect json.decode<Hike>(saved) == hike_of(1)
 }
