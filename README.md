@@ -8,7 +8,6 @@ It's a web page with no server, written in Stet. Stet's pages are experimental, 
 
 Each of these follows from a present rule, and can leave a group out later than it need be or than it was told. Please settle them before the page is relied on.
 
-1. **Should correcting a ticked leg, or a pace, reveal slowness?** The group's estimate keeps what was planned at the tick, and a share is 100% at most. If a mile that took 60 minutes instead of 40 was entered as 1.5 miles and then put right, the page says to go on, back at 11:32. Entered rightly at first, that trip is back at 12:33, after the deadline. It could go by the slower of the two readings.
 2. **Should ticking off a late leg ever shorten another surface's estimate?** It does if earlier legs were later still, since their average carries over, and that can bring a farther landmark within reach. The slowest surface could carry over instead.
 3. **Should climbs and descents have a share each?** Someone who climbs 20% quicker than planned is counted on to descend quicker too, before they've been downhill at all.
 4. **When every trip is late, should the page point out the least late?** It says to turn back, as the brief requires, even where that's back at 10:18 and pressing on to a shortcut is back at 9:39, for a deadline of 9:50. Only the table shows the better time.
@@ -34,15 +33,20 @@ The rules are in site/src/rules, where forecast.stet is the place to start. site
 
 ## How a leg is timed
 
-A leg or shortcut takes the longest of the group's estimate and each person's own time multiplied by their share. A part of one is timed from that.
+The ticks are read twice, and a whole leg or shortcut takes the longer of the two times. A part of one is timed from that. The readings only differ once the plan has been changed during the hike.
 
-- **The group's estimate** is the plan's time for whoever is slowest, revised by how the group's legs compared with the plan when they were ticked off. Slowness carries over to other surfaces, up to ten times the plan, but speed doesn't, and stops at 75% of the plan. A leg that's overdue by this estimate counts before it's ticked off, and goes on counting if the group turns round on it. So does the way back over a part of a leg, once it has taken longer than all of the leg should. A leg that took under a third of its plan is ignored.
+- **The first reading** sets each ticked leg beside what was planned when it was ticked off.
+- **The second reading** goes as if the plan had been entered as it now stands before the hike, and judges afresh which legs were too quick to learn from. Someone who's been removed still counts, as last entered, in what it takes as planned for the legs that were ticked off before that.
+
+In each reading, a leg takes the longest of the group's estimate and each person's own time multiplied by their share.
+
+- **The group's estimate** is the plan's time for whoever is slowest, revised by how the group's legs compared with what that reading takes as planned. Slowness carries over to other surfaces, up to ten times the plan, but speed doesn't, and stops at 75% of the plan. A leg that's overdue by this estimate counts before it's ticked off, and goes on counting if the group turns round on it. So does the way back over a part of a leg, once it has taken longer than all of the leg should. A leg that took under a third of its plan is ignored.
 - **A person's own time,** in a given direction, is what the plan would give it if they were the slowest, with all its helpers' minutes. It goes by the plan as it now stands, also for a person or a leg that's corrected or added during the hike.
 - **Their share** on a surface is the group's total moving time on the whole legs and shortcuts that are ticked off and now have that surface, divided by the total of their own times for those. It's 100% at most, and 100% if there are none. A leg that's ignored above is left out here too.
 
 **A person's gain uphill still counts for that person downhill,** since a share goes by surface and not by slope.
 
-The person who's named as slowest is the one who sets the time. For each surface, **Today's pace** shows the smallest gain that's counted on for any of its legs, up or down, or its shortcuts, and names who limits it. So some legs may be timed quicker than it says. Its list of ticks keeps the times that were planned when they were made.
+The person who's named as slowest is the one who sets the time. For each surface, **Today's pace** shows the smallest gain that's counted on for any of its legs, up or down, or its shortcuts, and names who limits it. So some legs may be timed quicker than it says. The words under a figure come from the reading that gives it. If both do, they come from the one that's slower on that surface, or else from the first. Its list of ticks keeps the times that were planned when they were made.
 
 ## The rules, and what's proved
 
@@ -55,7 +59,8 @@ These are proved for every plan and every log of ticks, of each calculation that
 - **A shortcut is never offered if anyone's equipment can't use it,** or if it's closed, whether in a route or as a tick to set off by. That goes by each person's surfaces, width, steepest slope and steps. The advised return doesn't count on getting through such a shortcut, even if the group is already on it.
 - **Return legs are timed with their slopes reversed.** So is the part of a leg or shortcut that the group would go back over from midway, which takes that part of the whole leg's time back.
 - **A leg's planned time has its helpers' minutes,** both ways: those that were entered, and 3 for each person whose equipment can't use it.
-- **A whole leg is timed for whoever is slowest on it.** It takes just the longest of the times above, and the person who's picked as slowest sets that time. So it never gets less than the group's estimate, or than 75% of its planned time.
+- **A whole leg is timed for whoever is slowest on it.** It takes just the longest of the times above, and the person who's picked as slowest sets that time. So it never gets less than either reading gives it, or than 75% of its planned time.
+- **The second reading goes by the plan as it now stands.** Each ticked leg keeps its time on the move, and gets today's surface and planned time, for today's group and those who have left since.
 - **Nobody is counted on to beat their entered pace by more than they've shown on that surface,** going by just the ticked legs that count toward a share, as the plan now has them.
 - **A leg that isn't ticked off never makes any leg look quicker** than the ticked ones alone would.
 - **The forecast goes by the ticks.** They give the last landmark, the way that the group is on, whether it has turned for home, each spell of moving and standing, and the legs that are ticked off. log.stet defines each of those. A tick records what was chosen, from where the group is.
@@ -65,6 +70,7 @@ These are only tested:
 
 - The costs of slopes and surfaces. What's proved is that level pavement takes the entered pace, and that only a descent is quicker, by 30% at most.
 - How much the group's estimate learns from each leg, or from one that's overdue.
+- That making the same ticks on the corrected plan from the start never gives a leg more time, if nobody has been removed, and that the figures in **Today's pace** agree with the times that are used. Drawn hikes try both.
 - That a calculation finishes, that a group which keeps to the plan gets back when it was first told, and that turning round doesn't shorten the way home. Drawn hikes try all three.
 - That the route home is the quickest, that it has no rest for someone who could get down without one, and that "Start home by" is the latest minute that would do. Also that a group that's ready earlier is on time, if it first takes any rest that's called for.
 - Reading the clock, the deadline and the forms, keeping a person's limits when their equipment changes, saving, and passing each result on to the next calculation and to the screen.

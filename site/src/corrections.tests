@@ -74,3 +74,29 @@ test "sending the slowest person home doesn't make the others look slow" {
   expect advice(tab)[1..] == as_planned
   expect shown(tab, ".learned dd") == ["As planned", "Timed on 2 legs"]
 }
+
+test "each surface's words come from the reading that sets its figure" {
+  set_time_limit(120s)
+  var plan = long_plan()
+  plan.trail.legs[0].ground.surface = :gravel
+  plan.trail.legs[4].ground.surface = :gravel
+  tab = open_after(plan, [56])
+  correct_leg(tab, "L1", "Surface", "Paved")
+  expect shown(tab, ".learned dd")
+    == ["32% more time", "Timed on 1 leg", "32% more time", "Guessed from the others"]
+}
+
+test "the person who's named as slowest sets the time that's used" {
+  set_time_limit(120s)
+  var plan = long_plan()
+  plan.trail.legs[1].ground.length = 10
+  plan.trail.legs[2].ground.slope = 2
+  tab = open_after(plan, [30, 60])
+  expect shown(tab, ".landmarks .slowest")[0] == "Wen"
+  expect shown(tab, ".learned dd") == ["As planned", "Timed on 1 leg", "Limited by Wen’s pace"]
+
+  // Hal's 30 minutes for the gentle climb had become 24, and are now 33.6, against Wen's 27.5.
+  correct_leg(tab, "L2", "Length (miles)", "1")
+  expect shown(tab, ".landmarks .slowest")[0] == "Hal"
+  expect shown(tab, ".learned dd") == ["12% more time", "Timed on 2 legs"]
+}

@@ -101,7 +101,7 @@ spec fn records(event: Event, choice: Choice, situation: Situation, progress: Pr
       and landmark == current.passage.to
       and (timed is not none) == (progress.share is none)
       and if timed is some(sample) {
-        is_sample_of(sample, situation.pace, current.passage, progress.moved)
+        is_sample_of(sample, situation.pace.as_ticked, current.passage, progress.moved)
       }
   }
 }
@@ -118,7 +118,7 @@ pub fn event_for(choice: Choice, situation: Situation, progress: Progress) -> Ev
   match choice {
     :go_on => :set_off(:out(situation.landmark))
     :go_home(way) => :set_off(way)
-    :reach => arrival(situation.pace, (try situation.underway).passage, progress)
+    :reach => arrival(situation.pace.as_ticked, (try situation.underway).passage, progress)
     :pause => :pause
     :resume => :resume
     :turn_round => :turn_round((try situation.underway).percent_done)

@@ -5,6 +5,7 @@ import ./group { Equipment, Member, RestInterval, RestLength, Speed }
 import ./hike { Hike }
 import ./pace { Pace }
 import ./plan { Plan }
+import ./readings { Readings }
 import ./tracking { situation }
 import ./trail { Leg, Shortcut, Trail, Way }
 import ./trips { Situation }
@@ -42,12 +43,14 @@ pub fn cutoff(from_id: Int, to_id: Int, ground: Ground) -> Shortcut {
   Shortcut { id: 100 * from_id + to_id, name: "Cutoff", from_id, to_id, ground }
 }
 
+pub fn as_planned(members: [Member]) -> Readings { Readings(Pace(members), Pace(members)) }
+
 // It's time 0 at the foot of three legs that each take 45 minutes up and 31.8 down, for one walker
 // who rests 10 minutes in every hour.
 pub fn climb(deadline_minutes: Int, margin_minutes: Size = 0) -> Situation {
   Situation {
     trail: trail_of(List.filled(3, stretch(1, slope: 10))),
-    pace: Pace([person(:on_foot, 2, rest_minutes: 10, rest_every: 60)]),
+    pace: as_planned([person(:on_foot, 2, rest_minutes: 10, rest_every: 60)]),
     now: 0,
     deadline: deadline_minutes * 60,
     margin: margin_minutes * 60,

@@ -1,4 +1,4 @@
-// How long the whole group takes over a passage.
+// How long the whole group takes over a passage, by one reading of the ticks.
 import ./effort { seconds_for }
 import ./ground { Ground, Surface }
 import ./group { Member, can_use }
@@ -169,8 +169,8 @@ fn Pace.seconds_each(self, passage: Passage) -> List<Int> {
   })
 }
 
-// Returns the time that a forecast goes by. The group's gain may be just one person's, so it
-// counts only as far as everyone has shown that they can keep up.
+// Returns the time by this reading. The group's gain may be just one person's, so it counts
+// only as far as everyone has shown that they can keep up.
 pub fn Pace.seconds(self, passage: Passage) -> Int {
   claim result > 0
   claim result * 100 >= @planned_seconds(passage) * @percent(passage.ground.surface)

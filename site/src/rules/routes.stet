@@ -1,6 +1,6 @@
 // The quickest way home from a landmark that the whole group can take.
 import ./group { Member, all_can_use, can_use }
-import ./pace { Pace }
+import ./readings { Readings }
 import ./trail { Landmark, Passage, Trail, Way }
 
 // The group goes home by a leg with its slope reversed and the same work for helpers, or by an open
@@ -44,7 +44,7 @@ pub spec fn leads(route: [Passage], from: Int, to: Int) -> Bool {
 }
 
 // Returns the best first passage from a landmark, given the time home from each earlier one.
-fn best_exit(trail: Trail, pace: Pace, from: Landmark, seconds_home: [Int]) -> Passage {
+fn best_exit(trail: Trail, pace: Readings, from: Landmark, seconds_home: [Int]) -> Passage {
   require 0 < from <= trail.legs.size
   claim result.to < result.from == from and is_fit_way_back(trail, pace.members, result)
 
@@ -62,7 +62,7 @@ fn best_exit(trail: Trail, pace: Pace, from: Landmark, seconds_home: [Int]) -> P
 }
 
 // Returns the time on the move from each landmark to the trailhead, as far as `last`.
-fn times_home(trail: Trail, pace: Pace, last: Landmark) -> List<Int> {
+fn times_home(trail: Trail, pace: Readings, last: Landmark) -> List<Int> {
   var seconds_home: List<Int> = [0]
   for landmark in 1..=last {
     exit = best_exit(trail, pace, landmark, seconds_home)
@@ -72,7 +72,7 @@ fn times_home(trail: Trail, pace: Pace, last: Landmark) -> List<Int> {
   seconds_home
 }
 
-pub fn way_home(trail: Trail, pace: Pace, from: Landmark) -> List<Passage> {
+pub fn way_home(trail: Trail, pace: Readings, from: Landmark) -> List<Passage> {
   require from <= trail.legs.size
   claim every passage in result { is_fit_way_back(trail, pace.members, passage) }
   claim leads(result, from, 0)

@@ -1,9 +1,9 @@
-import ./examples { cutoff, person, stretch, trail_of }
+import ./examples { as_planned, cutoff, person, stretch, trail_of }
 import ./ground { Ground, Length }
 import ./trail { Shortcut, Way }
 
 fn ways_from_the_top(shortcuts: List<Shortcut>) -> List<Way> {
-  pace = Pace([person(:on_foot, 2), person(:handcycle, 4)])
+  pace = as_planned([person(:on_foot, 2), person(:handcycle, 4)])
   trail = trail_of([stretch(1), stretch(1), stretch(1)], shortcuts: shortcuts)
   way_home(trail, pace, 3).map(passage => passage.way)
 }
@@ -12,7 +12,7 @@ const retraced: List<Way> = [:back(2), :back(1), :back(0)]
 
 test "the way home has each leg's slope reversed" {
   trail = trail_of([stretch(1, slope: 8), stretch(1, slope: -3)])
-  route = way_home(trail, Pace([person(:on_foot, 2)]), 2)
+  route = way_home(trail, as_planned([person(:on_foot, 2)]), 2)
   expect route.map(passage => passage.ground.slope) == [3, -8]
 }
 
@@ -32,7 +32,7 @@ test "a shortcut is passed over if it would skip a better one" {
 }
 
 // Tries every route, however slowly.
-fn least_seconds(trail: Trail, pace: Pace, from: Landmark) -> Int {
+fn least_seconds(trail: Trail, pace: Readings, from: Landmark) -> Int {
   if from == 0 { return 0 }
   var least = pace.seconds(trail.leg_back(from - 1)) + least_seconds(trail, pace, from - 1)
   for index in 0..trail.shortcuts.size {
@@ -48,7 +48,7 @@ fn least_seconds(trail: Trail, pace: Pace, from: Landmark) -> Int {
 type End = Int where 0 <= it <= 4
 
 test "no route home is quicker than the one that's found" (cuts: List<(End, End, Length)>) {
-  pace = Pace([person(:on_foot, 2), person(:handcycle, 4)])
+  pace = as_planned([person(:on_foot, 2), person(:handcycle, 4)])
   grounds = [stretch(5, slope: 9), stretch(8, slope: -4), stretch(3), stretch(9, slope: 2)]
   trail = trail_of(
     grounds,

@@ -1,8 +1,10 @@
 // Turns the plan and the hike so far into the situation that a forecast goes by.
-import ./hike { Event, Part, Progress, Ticked }
+import ./group { Member }
+import ./hike { Departure, Event, Part, Progress, Ticked }
 import ./learning { Sample }
 import ./pace { Pace, Timing }
 import ./plan { Plan }
+import ./readings { Readings }
 import ./trail { Passage, Trail }
 import ./trips { Percent, Situation, Underway }
 
@@ -67,6 +69,7 @@ spec fn counts_if_overdue(before: Pace, after: Pace, passage: Passage, moved: Si
 // That goes by the group's pace, even where someone's share gives the leg longer.
 fn revised_pace(pace: Pace, passage: Passage, moved: Size) -> Pace {
   claim counts_if_overdue(pace, result, passage, moved)
+  claim result.is_no_quicker_than(pace)
 
   if moved <= pace.group_seconds(passage) { return pace }
   pace.with_unfinished(sample_of(pace, passage, moved))
@@ -84,14 +87,14 @@ spec fn counts_parts(first: Pace, after: Pace, trail: Trail, parts: [Part]) -> B
 }
 
 // A part of a leg is never ticked off, but it's overdue once the whole leg would be.
-fn pace_so_far(plan: Plan, progress: Progress) -> Pace {
-  claim counts_parts(pace_after(plan, progress.ticked), result, plan.trail, progress.parts)
-  claim result.is_no_quicker_than(pace_after(plan, progress.ticked))
+fn pace_so_far(plan: Plan, ticked: [Ticked], parts: [Part]) -> Pace {
+  claim counts_parts(pace_after(plan, ticked), result, plan.trail, parts)
+  claim result.is_no_quicker_than(pace_after(plan, ticked))
 
-  var pace = pace_after(plan, progress.ticked)
+  var pace = pace_after(plan, ticked)
   spec first = pace
-  for done, part in progress.parts {
-    invariant counts_parts(first, pace, plan.trail, progress.parts[..done])
+  for done, part in parts {
+    invariant counts_parts(first, pace, plan.trail, parts[..done])
     invariant pace.is_no_quicker_than(first)
 
     pace = revised_pace(pace, plan.trail.passage(part.way) else continue, part.moved)
@@ -100,9 +103,59 @@ fn pace_so_far(plan: Plan, progress: Progress) -> Pace {
   pace
 }
 
+// Returns today's group, and anyone who left it after the ticked leg that has this index.
+fn group_on(index: Size, members: [Member], departures: [Departure]) -> List<Member> {
+  claim members.is_prefix_of(result)
+  claim if departures.is_empty() { result == members }
+  claim every gone in departures {
+    if index < gone.legs {
+      any member in result { member.id == gone.member.id }
+    }
+  }
+
+  claim every member in result[members.size..] {
+    any gone in departures { index < gone.legs and gone.member == member }
+  }
+
+  left_since = departures.filter(
+    gone => index < gone.legs and not members.any(member => member.id == gone.member.id)
+  )
+  members + left_since.map(gone => gone.member)
+}
+
+// Returns the ticked legs, each with the sample that the plan as it now stands would have given it.
+fn ticked_afresh(plan: Plan, progress: Progress) -> List<Ticked> {
+  claim result.size == progress.ticked.size
+  claim every i, done in progress.ticked {
+    result[i].way == done.way
+      and if plan.trail.passage(done.way) is some(passage) {
+        group = Pace(group_on(i, plan.members, progress.departures))
+        is_sample_of(result[i].sample, group, passage, done.sample.actual)
+      }
+  }
+
+  List.filled_by(progress.ticked.size, i => {
+    done = progress.ticked[i]
+    passage = plan.trail.passage(done.way) else return done
+    group = Pace(group_on(i, plan.members, progress.departures))
+    Ticked { ..done, sample: sample_of(group, passage, done.sample.actual) }
+  })
+}
+
+fn readings_so_far(plan: Plan, progress: Progress) -> Readings {
+  claim result.members == plan.members
+  claim result.as_ticked == pace_so_far(plan, progress.ticked, progress.parts)
+  claim result.afresh == pace_so_far(plan, ticked_afresh(plan, progress), progress.parts)
+
+  Readings(
+    pace_so_far(plan, progress.ticked, progress.parts),
+    pace_so_far(plan, ticked_afresh(plan, progress), progress.parts),
+  )
+}
+
 // Returns how much of its way the group has to cover. After turning round, that's the part that was
 // ticked, or the part that its time comes to if a correction has since made that more.
-fn part_to_cover(trail: Trail, pace: Pace, progress: Progress) -> Percent {
+fn part_to_cover(trail: Trail, pace: Readings, progress: Progress) -> Percent {
   claim result >= (progress.share else 100)
   claim if progress.share is some(ticked)
       and progress.parts.last() is some(done)
@@ -120,7 +173,7 @@ fn part_to_cover(trail: Trail, pace: Pace, progress: Progress) -> Percent {
 
 // A passage is due after its whole time, or after the part of that which there was to go back over.
 // Once it's overdue, the later it is the more of it is taken to be left.
-spec fn is_judged_by_time(current: Underway, pace: Pace, part: Percent, moved: Size) -> Bool {
+spec fn is_judged_by_time(current: Underway, pace: Readings, part: Percent, moved: Size) -> Bool {
   due = if part == 0 { 1 } else { (pace.seconds(current.passage) * part).ceil_div(100) }
   if moved <= due {
     moved + current.seconds_left == due
@@ -130,7 +183,7 @@ spec fn is_judged_by_time(current: Underway, pace: Pace, part: Percent, moved: S
   }
 }
 
-fn underway(pace: Pace, passage: Passage, part: Percent, moved: Size) -> Underway {
+fn underway(pace: Readings, passage: Passage, part: Percent, moved: Size) -> Underway {
   claim result.passage == passage and is_judged_by_time(result, pace, part, moved)
 
   expected = max((pace.seconds(passage) * part).ceil_div(100), 1)
@@ -177,27 +230,25 @@ pub fn situation(plan: Plan, progress: Progress, now: Int, deadline: Int) -> Sit
     planned = if has_stop { plan.trail.legs[progress.landmark - 1].stop_minutes * 60 } else { 0 }
     found.underway is none
       and found.stop_left == max(planned - (progress.steps.last()?.seconds else 0), 0)
-      and found.pace == pace_so_far(plan, progress)
+      and found.pace == readings_so_far(plan, progress)
   }
 
   // Between landmarks, the group is on the way that it took, as the plan now has it.
   claim if result is some(found) and progress.way is some(way) {
-    part = part_to_cover(plan.trail, pace_so_far(plan, progress), progress)
+    before = readings_so_far(plan, progress)
+    part = part_to_cover(plan.trail, before, progress)
     found.underway is some(current)
       and plan.trail.passage(way) == current.passage
       and is_judged_by_time(current, found.pace, part, progress.moved)
       and found.stop_left == 0
-      and counts_if_overdue(
-        pace_so_far(plan, progress),
-        found.pace,
-        current.passage,
-        progress.moved,
-      )
+      and counts_if_overdue(before.as_ticked, found.pace.as_ticked, current.passage, progress.moved)
+      and counts_if_overdue(before.afresh, found.pace.afresh, current.passage, progress.moved)
   }
 
   // A leg that isn't ticked off may yet take any time, so it never makes another look quicker.
   claim if result is some(found) {
-    found.pace.is_no_quicker_than(pace_after(plan, progress.ticked))
+    found.pace.as_ticked.is_no_quicker_than(pace_after(plan, progress.ticked))
+      and found.pace.afresh.is_no_quicker_than(pace_after(plan, ticked_afresh(plan, progress)))
   }
 
   // No part of a whole leg goes missing between what's done and what's left.
@@ -209,7 +260,7 @@ pub fn situation(plan: Plan, progress: Progress, now: Int, deadline: Int) -> Sit
   if not plan.is_ready() or progress.landmark > plan.trail.legs.size { return none }
   halted = Situation {
     trail: plan.trail,
-    pace: pace_so_far(plan, progress),
+    pace: readings_so_far(plan, progress),
     now,
     deadline,
     margin: plan.margin_minutes * 60,
@@ -220,7 +271,10 @@ pub fn situation(plan: Plan, progress: Progress, now: Int, deadline: Int) -> Sit
 
   way = progress.way else return Situation { ..halted, stop_left: stop_left(plan.trail, progress) }
   passage = try plan.trail.passage(way)
-  pace = revised_pace(halted.pace, passage, progress.moved)
+  pace = Readings(
+    revised_pace(halted.pace.as_ticked, passage, progress.moved),
+    revised_pace(halted.pace.afresh, passage, progress.moved),
+  )
   part = part_to_cover(plan.trail, halted.pace, progress)
   Situation { ..halted, pace, underway: underway(pace, passage, part, progress.moved) }
 }

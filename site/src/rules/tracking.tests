@@ -158,6 +158,8 @@ test "going back over part of a leg shows at least the slowness that all of it w
     []
   }
 
-  expect situation_at(plan, hike, up + down).pace.percent(:paved)
-    >= percent_on(climb_so_far + [whole], :paved)
+  readings = situation_at(plan, hike, up + down).pace
+  for pace in [readings.as_ticked, readings.afresh] {
+    expect pace.percent(:paved) >= percent_on(climb_so_far + [whole], :paved)
+  }
 }

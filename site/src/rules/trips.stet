@@ -1,5 +1,5 @@
 // The rest of the day, from where the group is now to the trailhead, for each place to turn.
-import ./pace { Pace }
+import ./readings { Readings }
 import ./routes { is_barred, is_fit_way_back, leads, may_be_offered, way_home }
 import ./schedule { Schedule, Step }
 import ./trail { Landmark, Passage, Trail, Way, retreat_from }
@@ -12,7 +12,7 @@ pub data Underway { passage: Passage, seconds_left: Size, percent_done: Percent 
 // All that a forecast goes by. Times are in seconds, and `landmark` is the last one reached.
 pub data Situation {
   trail: Trail,
-  pace: Pace,
+  pace: Readings,
   now: Int,
   deadline: Int,
   margin: Size,

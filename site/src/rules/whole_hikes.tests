@@ -11,12 +11,13 @@ import ./learning { Sample, percent_on }
 import ./plan { Plan }
 import ./trail { HelperSpot, Passage, Way }
 
+// `removed` has each person who has left, with the legs that were ticked off by then.
 data Model {
   plan: Plan,
   ticked: List<(Way, Sample)> = [],
   parts: List<(Way, Int)> = [],
   current: (Way, Int)? = none,
-  removed: List<Member> = [],
+  removed: Map<Int, (Member, List<Way>)> = Map(),
 }
 
 fn Model.passage(self, way: Way) -> Passage { @plan.trail.passage(way) else panic("no such way") }
@@ -66,21 +67,53 @@ fn Model.own_times_share(self, member: Member, way: Way) -> Int {
   if taken < own { (@own(member, way) * taken).ceil_div(own) } else { @own(member, way) }
 }
 
+fn Model.seconds(self, way: Way) -> Int {
+  shown = @plan.members.map(member => @own_times_share(member, way))
+  (shown + [@group_estimate(way)]).max() else panic("nobody is hiking")
+}
+
+fn Model.is_set_by(self, member: Member, way: Way) -> Bool {
+  if @seconds(way) == @group_estimate(way) { return @own(member, way) == @sample(way, 0).planned }
+  @own_times_share(member, way) == @seconds(way)
+}
+
+fn Model.second_reading(self) -> Model {
+  ticked = @ticked.map(((way, sample)) => {
+    var then = Model { plan: @plan }
+    for id, (member, legs) in @removed {
+      is_back = @plan.members.any(other => other.id == id)
+      if legs.has(way) and not is_back { then.plan.members.push(member) }
+    }
+
+    (way, then.sample(way, sample.actual))
+  })
+
+  Model { ..self, ticked }
+}
+
 const ways: List<Way> = [:out(0), :out(1), :out(2), :back(2), :back(1), :back(0), :shortcut(0)]
 
 fn compare(model: Model, hike: Hike, now: Int) {
   pace = situation_at(model.plan, hike, now).pace
+  readings = [model, model.second_reading()]
   for way in ways {
-    shown = model.plan.members.map(member => model.own_times_share(member, way))
     seconds = pace.seconds(model.passage(way))
-    expect seconds == (shown + [model.group_estimate(way)]).max()
+    expect seconds == readings.map(reading => reading.seconds(way)).max()
 
     named = pace.slowest(model.passage(way))
-    if seconds == model.group_estimate(way) {
-      expect model.own(named, way) == model.sample(way, 0).planned
-    } else {
-      expect model.own_times_share(named, way) == seconds
-    }
+    expect readings.any(
+      reading => reading.seconds(way) == seconds and reading.is_set_by(named, way)
+    )
+  }
+
+  // A surface's figure covers the time of each of its legs, and is no more than one of them needs.
+  for surface in [Surface.paved, :gravel] {
+    passages = ways.map(way => model.passage(way)).filter(it => it.ground.surface == surface)
+    shown = pace.slower_over(passages)
+    figure = passages.map(passage => shown.percent_of_plan(passage)).max() else continue
+    legs = passages.map(passage => (model.sample(passage.way, 0).planned, pace.seconds(passage)))
+    expect legs.all(((planned, seconds)) => (planned * figure).ceil_div(100) >= seconds)
+    expect legs.any(((planned, seconds)) => planned * (figure - 1) < seconds * 100)
   }
 }
 
@@ -95,11 +128,15 @@ fn anyone(edit rng: Rng) -> Member {
   person(Equipment.all[rng.below(4)], Speed.units(20 + rng.below(20)))
 }
 
-fn correct(edit model: Model, edit rng: Rng) {
+fn correct(edit model: Model, edit hike: Hike, edit rng: Rng) {
   edit plan = model.plan
   match rng.below(9) {
     0 | 1 => plan.put_member(anyone(edit rng))
-    2 if plan.members.size > 1 => model.removed.push(plan.members.remove(0))
+    2 if plan.members.size > 1 => {
+      member = plan.members.remove(0)
+      hike.record_departure(member)
+      model.removed[member.id] = (member, model.ticked.map(((way, _)) => way))
+    }
     3 => plan.trail.legs[rng.below(3)].ground = any_ground(edit rng)
     4 => plan.trail.legs[rng.below(3)].helper_spot = HelperSpot { note: "Gate", minutes: 5 }
     5 => plan.trail.legs[rng.below(3)].ground.length = Length.units(10 + rng.below(150))
@@ -133,7 +170,7 @@ fn play(edit rng: Rng, check: fn(Model, Hike, Int)) {
     hike.record(arrival else panic("the group is under way"), now)
     model.current = none
     if not is_part { model.ticked.push((way, model.sample(way, moved))) }
-    correct(edit model, edit rng)
+    correct(edit model, edit hike, edit rng)
     check(model, hike, now)
   }
 }
@@ -141,6 +178,7 @@ fn play(edit rng: Rng, check: fn(Model, Hike, Int)) {
 test "each leg takes the longest of the group's estimate and what each person has shown" (
   seed: u32,
 ) {
+  set_time_limit(120s)
   var rng = random.new(seed)
   play(edit rng, compare)
 }
