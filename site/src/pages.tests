@@ -39,6 +39,13 @@ pub fn long_plan() -> Plan {
   plan
 }
 
+// Those five miles, with a level one from L5 to the trailhead.
+pub fn long_plan_with_shortcut() -> Plan {
+  var plan = long_plan()
+  plan.trail.shortcuts = [cutoff(5, 0, stretch(1))]
+  plan
+}
+
 const eight_o_clock = 1_803_895_200
 
 fn open_saved(outing: Str) -> BrowserTab {
@@ -52,8 +59,8 @@ fn open_saved(outing: Str) -> BrowserTab {
 pub fn open_with(plan: Plan) -> BrowserTab { open_saved(`{"plan":` + json.encode(plan) + "}") }
 
 // Opens a saved hike that set off at 8:00, and whose first legs took these minutes. Its clock is
-// stopped at the last tick.
-pub fn open_after(plan: Plan, minutes: [Int]) -> BrowserTab {
+// stopped `then_minutes` after the last tick.
+pub fn open_after(plan: Plan, minutes: [Int], then_minutes: Int = 0) -> BrowserTab {
   hike = hike_out(plan, minutes, started: eight_o_clock)
   open_saved(
     `{"plan":`
@@ -61,7 +68,7 @@ pub fn open_after(plan: Plan, minutes: [Int]) -> BrowserTab {
       + `,"hike":`
       + json.encode(hike)
       + `,"rehearsal_clock":`
-      + "{hike.last_tick()}}"
+      + "{hike.last_tick() + then_minutes * 60}}"
   )
 }
 

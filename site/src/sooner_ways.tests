@@ -1,0 +1,41 @@
+// What a late group is told of a sooner way down.
+import test_tabs { BrowserTab, css }
+import ./pages { advice, long_plan_with_shortcut, open_after, shown, tick }
+import ./rules/ground { Length }
+import ./rules/plan { Plan }
+
+with test_tabs
+
+fn late_at_l4(plan: Plan) -> BrowserTab { open_after(plan, [40, 40, 40, 40], then_minutes: 25) }
+
+const turning_back = "Back at 12:41 PM, 16 min after the deadline."
+const by_cutoff = "There’s a sooner way by L5 and Cutoff: down at 12:10 PM, 5 min into your margin."
+
+test "a late group is told of a sooner way down, and the leader decides" {
+  tab = late_at_l4(long_plan_with_shortcut())
+  expect advice(tab) == ["11:05 AM · At L4", "Turn back now", "{turning_back} {by_cutoff}"]
+  expect tab.attribute(css(".verdict"), "data-tone") == "late"
+  expect shown(tab, ".lead") == ["Head back to L3"]
+  expect shown(tab, ".choices button") == ["Head back to L3", "Go on against advice"]
+}
+
+test "a shortcut that has steps, is too long or is closed isn't a sooner way" {
+  set_time_limit(120s)
+  var plan = long_plan_with_shortcut()
+  edit shortcut = plan.trail.shortcuts[0]
+  (shortcut.ground.has_steps, shortcut.ground.length, shortcut.is_closed) =
+    each<(Bool, Length, Bool)>((true, 1, false), (false, 3, false), (false, 1, true))
+  expect advice(late_at_l4(plan))[1..] == ["Turn back now", turning_back]
+}
+
+test "a sooner way is pointed out between landmarks, until the group turns for home" {
+  set_time_limit(120s)
+  tab = late_at_l4(long_plan_with_shortcut())
+  tick(tab, "Go on against advice")
+  for _ in 0..2 { tab.click("+5 min") }
+  back = "Back at 12:57 PM, 32 min after the deadline."
+  expect advice(tab)[1..] == ["Turn back now", "L5 is out of reach. {back} {by_cutoff}"]
+  expect shown(tab, ".lead") == ["Turn around"]
+  tab.click("Turn around")
+  expect advice(tab)[1..] == ["Heading home, running late", back]
+}
