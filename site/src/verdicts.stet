@@ -107,6 +107,15 @@ pub fn during_hike(situation: Situation, forecast: Forecast) -> Verdict {
   claim forecast.trip.stages.is_empty() or gives_return(result.detail, forecast.trip)
   claim before estimated_time(at) { at == forecast.trip.back_at }
 
+  // A group that's told to turn back isn't left to find an earlier return in the table.
+  claim if result.headline is "Turn back here" | "Turn back now" {
+    every option in forecast.options {
+      if option.trip.back_at.ceil_div(60) < forecast.trip.back_at.ceil_div(60) {
+        result.detail.contains("There’s a sooner way by ")
+      }
+    }
+  }
+
   claim if result.headline == "Turn back here" {
     any clock_time(at) returned shown {
       last_start_home(situation) == at and result.detail.starts_with("Start home by {shown}.")
