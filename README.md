@@ -10,7 +10,6 @@ Each of these follows from a present rule, and can leave a group out later than 
 
 2. **Should ticking off a late leg ever shorten another surface's estimate?** It does if earlier legs were later still, since their average carries over, and that can bring a farther landmark within reach. The slowest surface could carry over instead.
 3. **Should climbs and descents have a share each?** Someone who climbs 20% quicker than planned is counted on to descend quicker too, before they've been downhill at all.
-4. **When every trip is late, should the page point out the least late?** It says to turn back, as the brief requires, even where that's back at 10:18 and pressing on to a shortcut is back at 9:39, for a deadline of 9:50. Only the table shows the better time.
 5. **Should a main leg that's beyond someone's equipment be barred?** It calls for helpers, and takes 3 more minutes for each such person, even for a 36-inch handcycle on a 12-inch path.
 6. **Should turning round midway allow all of a leg's helpers' minutes?** They're spread evenly along it. Just past a 20-minute gate at a leg's start, the way back is given 16 minutes.
 7. **Should "Undo tick" ask first, or have a redo?** One stray press, 35 minutes into a leg, puts the group back at the last landmark, and counts that time as a rest.
@@ -55,6 +54,7 @@ These are proved for every plan and every log of ticks, of each calculation that
 - **Going on is advised only if the estimated return, with all rests and the margin, meets the deadline.** No farther landmark's estimate meets it. The suggested tick never takes the group farther out against that advice, or turns it back when going on is advised.
 - **The words follow that advice.** During a hike, the headline says "Go on" just when that's advised, and names the advised landmark. On the way home, it says "on time" just when the return leaves the whole margin. The button that sets off against advice says so.
 - **"Back at" gives the advised trip's return,** rounded up to the minute, and each row of the table gives the return for its own landmark. Starting home at the "Start home by" minute meets the deadline with the margin. These proofs stop at the time that's handed to the browser to word, and at the text that's handed to a view.
+- **A group that's told to turn back is also told of a sooner way,** if a landmark ahead has an earlier return in the table, by the minutes shown. It's the earliest, and on a tie the nearest. Its estimated return really is earlier, its shortcuts are open and suit everyone's equipment, and there's none once the group has turned for home. The shortcuts that its sentence names, and how late it says it is, are only tested.
 - **The estimate covers the whole trip:** each leg still to go, the stops that are planned ahead, and an unbroken route home. Going on, it begins with what's left of the stop at this landmark. Turning back, it keeps that stop only if there's time. At no point ahead does it have anyone moving for longer than they can without their rest, counting the moving that they've done already.
 - **A shortcut is never offered if anyone's equipment can't use it,** or if it's closed, whether in a route or as a tick to set off by. That goes by each person's surfaces, width, steepest slope and steps. The advised return doesn't count on getting through such a shortcut, even if the group is already on it.
 - **Return legs are timed with their slopes reversed.** So is the part of a leg or shortcut that the group would go back over from midway, which takes that part of the whole leg's time back.
@@ -85,7 +85,7 @@ Opening offline was tried once by hand. Nobody has listened to the voice, or che
 - Everyone stops when anyone rests, and a halt counts for all whose rest is no longer than it. A rest that's due within 5 minutes of a halt is taken there, unless the group is heading home and would be down first. A rest that isn't ticked is taken for slow going.
 - If starting home now would be late, and finishing a rest first would get there sooner, the page calls for that rest. "Start home by" counts on it.
 - There's no GPS, so the group's place between landmarks is judged by time. A correction after turning round can put that turn farther along the leg, but never nearer.
-- The leader has the last word, and can go on against advice.
+- The leader has the last word, and can go on against advice. That's also how to take a sooner way, which changes neither the headline nor the buttons.
 - The deadline is on the day that the hike starts, and never rolls over to the next.
 - During a hike, anything can be corrected or added, but legs and shortcuts can't be moved or removed. If the group can't get through a shortcut that it's on, close or correct it under **Trail**, and the page turns them back along it. It can't tell whether they're already past the obstacle, so reaching the far end can still be ticked.
 

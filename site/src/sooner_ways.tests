@@ -1,6 +1,7 @@
 // What a late group is told of a sooner way down.
 import test_tabs { BrowserTab, css }
 import ./pages { advice, long_plan_with_shortcut, open_after, shown, tick }
+import ./rules/examples { cutoff, stretch }
 import ./rules/ground { Length }
 import ./rules/plan { Plan }
 
@@ -38,4 +39,15 @@ test "a sooner way is pointed out between landmarks, until the group turns for h
   expect shown(tab, ".lead") == ["Turn around"]
   tab.click("Turn around")
   expect advice(tab)[1..] == ["Heading home, running late", back]
+}
+
+test "a sooner way names each of its shortcuts, and may itself be after the deadline" {
+  var plan = long_plan_with_shortcut()
+  plan.trail.shortcuts = [cutoff(5, 3, stretch(0.4)), cutoff(3, 0, stretch(1))]
+  plan.trail.shortcuts[1].name = "Road"
+  plan.trail.legs[4].ground.length = 0.1
+  plan.deadline.hour = 11
+  expect advice(late_at_l4(plan))[2]
+    == "Back at 11:54 AM by Road, 29 min after the deadline. "
+      + "There’s a sooner way by L5 and Cutoff and Road: down at 11:44 AM, 19 min after the deadline."
 }

@@ -1,7 +1,7 @@
 // The advice, in words that can be read at a glance.
 import ./local_time { clock_time, estimated_time }
 import ./rules/choices { Choice }
-import ./rules/forecast { Advice, Forecast, advise, last_start_home, meets_deadline, spare }
+import ./rules/forecast { Advice, Forecast, Option, advise, last_start_home, meets_deadline, spare }
 import ./rules/trips { Situation, Trip }
 import ./words
 
@@ -12,6 +12,17 @@ pub data Verdict { tone: Tone, headline: Text, detail: Text }
 spec fn gives_return(detail: Str, trip: Trip) -> Bool {
   any estimated_time(at) returned shown {
     at == trip.back_at and detail.contains("Back at {shown}")
+  }
+}
+
+fn outcome(situation: Situation, trip: Trip) -> Text {
+  left = spare(situation, trip)
+  if left >= 0 {
+    "with {words.spare(left)}"
+  } else if trip.back_at <= situation.deadline {
+    "{words.duration(-left)} into your margin"
+  } else {
+    "{words.duration(trip.back_at - situation.deadline)} after the deadline"
   }
 }
 
@@ -30,16 +41,18 @@ fn return_sentence(situation: Situation, trip: Trip) -> Text {
 
   shortcuts = situation.shortcuts_on(trip)
   by = if shortcuts.is_empty() { "" } else { " by {shortcuts.join(" and ")}" }
-  left = spare(situation, trip)
-  outcome = if left >= 0 {
-    "with {words.spare(left)}"
-  } else if trip.back_at <= situation.deadline {
-    "{words.duration(-left)} into your margin"
-  } else {
-    "{words.duration(trip.back_at - situation.deadline)} after the deadline"
+  "Back at {estimated_time(trip.back_at)}{by}, {outcome(situation, trip)}."
+}
+
+fn sooner_sentence(situation: Situation, way: Option) -> Text {
+  claim result.starts_with("There’s a sooner way by {situation.trail.name_of(way.turn)}")
+  claim any estimated_time(at) returned shown {
+    at == way.trip.back_at and result.contains(": down at {shown}")
   }
 
-  "Back at {estimated_time(trip.back_at)}{by}, {outcome}."
+  by = [situation.trail.name_of(way.turn)] + situation.shortcuts_on(way.trip)
+  down = estimated_time(way.trip.back_at)
+  "There’s a sooner way by {by.join(" and ")}: down at {down}, {outcome(situation, way.trip)}."
 }
 
 fn out_of_reach(situation: Situation, forecast: Forecast) -> Verdict {
@@ -103,9 +116,11 @@ pub fn during_hike(situation: Situation, forecast: Forecast) -> Verdict {
     :turn_back => result.tone == :late and result.headline == "Heading home, running late"
   }
 
-  // The return that's given is that of the advised trip, and no other is estimated.
+  // The return that's given is that of the advised trip, and only a sooner way's is estimated too.
   claim forecast.trip.stages.is_empty() or gives_return(result.detail, forecast.trip)
-  claim before estimated_time(at) { at == forecast.trip.back_at }
+  claim before estimated_time(at) {
+    at == forecast.trip.back_at or at == forecast.sooner_way()?.trip.back_at
+  }
 
   // A group that's told to turn back isn't left to find an earlier return in the table.
   claim if result.headline is "Turn back here" | "Turn back now" {
@@ -147,7 +162,9 @@ pub fn during_hike(situation: Situation, forecast: Forecast) -> Verdict {
   }
 
   if forecast.trip.stages.is_empty() { return out_of_reach(situation, forecast) }
-  turning_back(situation, forecast.trip)
+  verdict = turning_back(situation, forecast.trip)
+  way = forecast.sooner_way() else return verdict
+  Verdict { ..verdict, detail: "{verdict.detail} {sooner_sentence(situation, way)}" }
 }
 
 pub fn after_hike(ended: Int, deadline: Int) -> Verdict {

@@ -94,6 +94,42 @@ pub fn advise(situation: Situation) -> Forecast {
   Forecast { advice: :turn_back, trip: trip_on_turning(situation), options }
 }
 
+// A return is shown rounded up to the minute.
+fn minute_shown(trip: Trip) -> Int { trip.back_at.ceil_div(60) }
+
+// Returns the landmark ahead by which a group that's told to turn back would be down soonest, if
+// that's sooner than by turning back.
+pub fn Forecast.sooner_way(self) -> Option? {
+  spec advised = @trip.back_at.ceil_div(60)
+  claim (result is not none)
+    == (@advice is :turn_back
+      and any option in @options { option.trip.back_at.ceil_div(60) < advised })
+
+  // It's the earliest, and the nearest of those that tie.
+  claim if result is some(way) {
+    minute = way.trip.back_at.ceil_div(60)
+    @options.has(way) and minute < advised and every other in @options {
+      minute < other.trip.back_at.ceil_div(60)
+        or (minute == other.trip.back_at.ceil_div(60) and way.turn <= other.turn)
+    }
+  }
+
+  if @advice is :go_on(_) { return none }
+  soonest = try @options.min_by(option => (minute_shown(option.trip), option.turn))
+  if minute_shown(soonest.trip) < minute_shown(@trip) { soonest } else { none }
+}
+
+// Nobody is drawn farther out by a way that's no sooner, or that someone can't use.
+pub proof fn a_sooner_way_is_real(situation: Situation) {
+  claim if advise(situation) returns forecast and forecast.sooner_way() is some(way) {
+    not situation.is_homeward
+      and way.trip == situation.trip_to(way.turn)
+      and situation.is_timed_fairly(way.trip)
+      and way.trip.back_at < forecast.trip.back_at
+      and situation.may_offer(way.trip.stages)
+  }
+}
+
 // Returns the last whole minute at which the group could start home from here, if any is to come.
 // Waiting is also resting, so that's often later than the spare time suggests.
 pub fn last_start_home(situation: Situation) -> Int? {

@@ -39,3 +39,26 @@ test "the last start home counts the wait as a rest, if it's long enough for one
   expect last_start_home(Situation { ..climb(60), landmark: 1, past: tired }) == 28 * 60
   expect last_start_home(Situation { ..climb(41), landmark: 1, past: tired }) is none
 }
+
+// Takes the seconds until the return by turning back, and by each landmark ahead.
+fn sooner_landmark(turning_back: Int, going_on: [Int]) -> Landmark? {
+  trip = climb(0).trip_home()
+  options = List.filled_by(going_on.size, i => {
+    Option { turn: i + 1, trip: Trip { ..trip, back_at: going_on[i] } }
+  })
+
+  forecast = Forecast { advice: :turn_back, trip: Trip { ..trip, back_at: turning_back }, options }
+  forecast.sooner_way()?.turn
+}
+
+test sooner_landmark {
+  600, []              => none
+  600, [541, 600, 700] => none
+  601, [600]           => 1
+  600, [700, 540, 480] => 3
+  600, [700, 480, 421] => 2
+}
+
+test "a group that can still go on isn't told of a sooner way" {
+  expect advise(climb(261)).sooner_way() is none
+}
