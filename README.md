@@ -85,7 +85,7 @@ Opening offline was tried once by hand. Nobody has listened to the voice, or che
 - Everyone stops when anyone rests, and a halt counts for all whose rest is no longer than it. A rest that's due within 5 minutes of a halt is taken there, unless the group is heading home and would be down first. A rest that isn't ticked is taken for slow going.
 - If starting home now would be late, and finishing a rest first would get there sooner, the page calls for that rest. "Start home by" counts on it.
 - There's no GPS, so the group's place between landmarks is judged by time. A correction after turning round can put that turn farther along the leg, but never nearer.
-- The leader has the last word, and can go on against advice. That's also how to take a sooner way, which changes neither the headline nor the buttons.
+- The leader has the last word, and can go on against advice. That's also how to take a sooner way, which changes neither the headline nor the buttons. **Speak** says it once, and again only after the headline or the plan has changed.
 - The deadline is on the day that the hike starts, and never rolls over to the next.
 - During a hike, anything can be corrected or added, but legs and shortcuts can't be moved or removed. If the group can't get through a shortcut that it's on, close or correct it under **Trail**, and the page turns them back along it. It can't tell whether they're already past the obstacle, so reaching the far end can still be ticked.
 

@@ -23,9 +23,16 @@ var screen_hold: WakeLockSentinel? = none
 
 live is_guiding = @is_on and state.hike is not none and not state.progress.is_finished()
 
+// This gives no time, so that it stays the same as the minutes pass.
+live sooner_way: List<Text> = match state.forecast?.sooner_way() {
+  some(way) => ["There’s a sooner way by {state.plan.trail.name_of(way.turn)}."]
+  none => []
+}
+
 live lines: List<Text> = if state.situation is some(situation)
     and state.forecast is some(forecast) {
   [verdicts.during_hike(situation, forecast).headline]
+    + @sooner_way
     + announcements(situation, forecast.trip, state.progress.is_moving).map(it => it.text)
 } else {
   []
@@ -36,17 +43,23 @@ pub fn toggle() { @is_on = not @is_on }
 task speak {
   run while @is_guiding
 
-  var said = List<Text>()
+  var said = List<Text>(), ways_said = Set<Text>()
   loop {
     for line in @lines {
-      if not said.has(line) { Speaker.say(line) }
+      if not said.has(line) and not ways_said.has(line) { Speaker.say(line) }
     }
 
     said = @lines
+    for line in @sooner_way { _ = ways_said.add(line) }
+    plan = state.plan
     await until @lines != said
 
     // A deadline that's half typed can change the advice for a moment, which isn't worth saying.
     await sleep(3s)
+
+    // A way that's only seconds sooner comes and goes as the minutes are rounded, so it's news
+    // again only under another headline or plan.
+    if @lines.first() != said.first() or state.plan != plan { ways_said.clear() }
   }
 }
 

@@ -1,5 +1,8 @@
 import test_tabs { wait }
-import ./pages { advice, enter, simple_plan, start_at_eight, tick }
+import ./pages {
+  advice, enter, long_plan_with_shortcut, open_after, open_next_morning, plan_with_shortcut,
+  simple_plan, start_at_eight, tick,
+}
 
 data SilentSpeaker {}
 
@@ -39,4 +42,43 @@ test "the browser's own voice can be turned on and off" with test_tabs {
   expect tab.attribute("Speak", "aria-pressed") == "true"
   tick(tab, "Speak")
   expect advice(tab)[0] == "8:02 AM · At Trailhead"
+}
+
+test "a sooner way is said once, until the advice changes"
+    with test_tabs, Speaker = SilentSpeaker {} {
+  set_time_limit(120s)
+  tab = open_after(long_plan_with_shortcut(), [40, 40, 40, 40], then_minutes: 25)
+  for button in ["Speak", "+5 min", "+5 min", "Go on against advice", "+5 min"] {
+    tick(tab, button)
+  }
+
+  late: List<Text> = ["Turn back now", "There’s a sooner way by L5."]
+  expect Speaker.say.calls.map(call => call.args.text) == late
+  for deadline in ["13:00", "12:25"] {
+    enter(tab, "Be down by", deadline)
+    wait(5s)
+  }
+
+  expect Speaker.say.calls.map(call => call.args.text) == late + ["Go on as far as L5"] + late
+}
+
+test "a way that's seconds sooner isn't said again each minute"
+    with test_tabs, Speaker = SilentSpeaker {} {
+  set_time_limit(120s)
+
+  // From the Pond it's 24 minutes back, or 4 up to the Hut and 19.5 down from there.
+  var plan = plan_with_shortcut()
+  plan.trail.legs[1].ground.length = 0.1
+  plan.trail.shortcuts[0].ground.length = 0.78
+  tab = open_next_morning(plan)
+  tab.click("Speak")
+  var is_shown = List<Bool>()
+  for _ in 0..6 {
+    wait(30s)
+    is_shown.push(advice(tab)[2].contains("sooner way"))
+  }
+
+  expect is_shown == [true, false, true, false, true, false]
+  expect Speaker.say.calls.map(call => call.args.text)
+    == ["Turn back now", "There’s a sooner way by Hut."]
 }
