@@ -1,5 +1,5 @@
-import test_tabs { wait }
-import ../pages { advice, open_with, simple_plan, tick }
+import test_tabs { BrowserTab, open_tab, wait }
+import ../pages { advice, long_plan, open_after, open_with, simple_plan, tick }
 
 with test_tabs
 
@@ -34,4 +34,47 @@ test "midnight doesn't bring a new deadline" {
   tab.click("Rehearse it first")
   tab.click("+5 min")
   expect advice(tab)[..2] == ["12:03 AM · At Trailhead", "No landmark is within reach"]
+}
+
+// The group set off for L2 at 8:40, and it's now 9:15.
+fn partway_to_l2() -> BrowserTab {
+  tab = open_after(long_plan(), [40])
+  tick(tab, "Set off for L2")
+  for _ in 0..7 { tab.click("+5 min") }
+  tab
+}
+
+fn is_asking(tab: BrowserTab, question: Str) -> Bool {
+  tab.screen().replace("\u{202f}", " ").contains(question)
+}
+
+test "undoing a tick asks first, and declining changes nothing" {
+  set_time_limit(120s)
+  tab = partway_to_l2()
+  tab.click("Undo tick")
+  expect is_asking(tab, "Undo setting off for L2 at 8:40 AM?")
+  tab.click("Cancel")
+  expect advice(tab) == [
+    "9:15 AM · On the way to L2",
+    "Go on as far as L3",
+    "Back at 11:12 AM, with 53 min to spare.",
+  ]
+  for button in ["Undo tick", "Undo it"] { tab.click(button) }
+  expect advice(tab)
+    == ["9:15 AM · At L1", "Go on as far as L3", "Back at 11:47 AM, with 18 min to spare."]
+}
+
+test "nothing is undone if another tab has changed the ticks since the question" {
+  set_time_limit(120s)
+  (buttons, place) = each<(List<Text>, Text)>(
+    (["Stop for a rest"], "Resting before L2"),
+    (["Undo tick", "Undo it"], "At L1"),
+    (["Undo tick", "Undo it", "Set off for L2"], "On the way to L2"),
+  )
+  (tab, other) = (partway_to_l2(), open_tab("/"))
+  tab.click("Undo tick")
+  for button in buttons { tick(other, button) }
+  tab.click("Undo it")
+  expect advice(tab)[0] == "9:15 AM · {place}"
+  expect tab.is_visible("The ticks have changed in another tab, so nothing was undone.")
 }
