@@ -3,6 +3,7 @@ import site
 import widgets/dialog
 import widgets/tabs
 import widgets/toasts
+import ./rules/hike { Hike }
 import ./state
 import ./views/guide { Guide }
 import ./views/hike_bar
@@ -13,6 +14,10 @@ import ./views/shortcuts { Shortcuts }
 import ./voice { BrowserSpeaker, Speaker }
 
 with Speaker = BrowserSpeaker {}
+
+// A tick can't be made again at its old time, so none is undone without a yes.
+claim before state.undo_tick { dialog.confirm returned true }
+claim never uses Hike.undo except [state.undo_tick]
 
 // There's seldom a signal on the trail, so the page has to open without one.
 const config = site.Config {
