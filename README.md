@@ -12,14 +12,13 @@ Each of these follows from a present rule, and can leave a group out later than 
 3. **Should climbs and descents have a share each?** Someone who climbs 20% quicker than planned is counted on to descend quicker too, before they've been downhill at all.
 5. **Should a main leg that's beyond someone's equipment be barred?** It calls for helpers, and takes 3 more minutes for each such person, even for a 36-inch handcycle on a 12-inch path.
 6. **Should turning round midway allow all of a leg's helpers' minutes?** They're spread evenly along it. Just past a 20-minute gate at a leg's start, the way back is given 16 minutes.
-7. **Should "Undo tick" ask first, or have a redo?** One stray press, 35 minutes into a leg, puts the group back at the last landmark, and counts that time as a rest.
 8. **Are the costs of slopes and surfaces right,** in effort.stet, and each kind of equipment's usual limits, in group.stet? They're guesses and not measurements, so leave a real margin.
 
 ## Using it
 
 1. Under **Trail**, enter each leg's length, slope and surface, and any shortcuts. Under **Group**, enter each person's pace, rests and equipment. The page opens with a made-up sample, which the ⋮ menu clears.
 2. Under **Guide**, set the deadline and a margin. **Rehearse it first** plays the day on a clock that you move yourself.
-3. On the day, start the hike. Tick each time that you set off, stop for a rest or reach a landmark. The large button follows the advice, and **Speak** reads out the advice, the stops and the calls for helpers while the screen is on.
+3. On the day, start the hike. Tick each time that you set off, stop for a rest or reach a landmark. The large button follows the advice, and **Speak** reads out the advice, the stops and the calls for helpers while the screen is on. **Undo tick** asks before it removes the last tick.
 
 Everything stays in the browser, and the menu saves a plan as a file. After one visit over https, the page opens without a signal.
 
@@ -64,6 +63,7 @@ These are proved for every plan and every log of ticks, of each calculation that
 - **Nobody is counted on to beat their entered pace by more than they've shown on that surface,** going by just the ticked legs that count toward a share, as the plan now has them.
 - **A leg that isn't ticked off never makes any leg look quicker** than the ticked ones alone would.
 - **The forecast goes by the ticks.** They give the last landmark, the way that the group is on, whether it has turned for home, each spell of moving and standing, and the legs that are ticked off. log.stet defines each of those. A tick records what was chosen, from where the group is.
+- **"Undo tick" removes nothing without a yes.** It then removes just the last of the ticks that it was handed, and nothing if the saved ticks differ from those. That the question names that tick and its time is only tested.
 - **What's left is judged by time.** A stop runs down from the arrival, and a leg only while the group moves. Once a leg is past its time, it has as long left as it's late, up to its whole time. On a whole leg, what's done and what's left never add up to less than all of it.
 
 These are only tested:

@@ -7,7 +7,7 @@ import ./local_time { on_day_of, seconds_now }
 import ./rules/choices { Choice, event_for }
 import ./rules/forecast { advise }
 import ./rules/group { Member }
-import ./rules/hike { Hike, Progress }
+import ./rules/hike { Entry, Hike, Progress }
 import ./rules/plan { Plan }
 import ./rules/sample
 import ./rules/tracking
@@ -95,9 +95,12 @@ pub fn choose(choice: Choice) {
   @saved.change(it => if it.hike == seen and edit it.hike is some(log) { log.record(happened, at) })
 }
 
-pub fn undo_tick() {
-  if not accepts_press() { return }
-  @saved.change(it => if edit it.hike is some(log) { log.undo() })
+// Returns false if the ticks are no longer those that were `seen`. It's the answer to a question,
+// so it's never taken for a double tap, though the next press may be.
+pub fn undo_tick(seen: [Entry]) -> Bool {
+  settle()
+  @clock = seconds_now()
+  @saved.change(it => if edit it.hike is some(log) { log.undo(seen) } else { false })
 }
 
 pub fn end_hike() { @saved.change(it => it = Outing { plan: it.plan }) }

@@ -1,7 +1,8 @@
 // How things are worded, wherever they're shown.
 import ./rules/ground { Ground }
 import ./rules/group { Member }
-import ./rules/trail { HelperSpot }
+import ./rules/hike { Event }
+import ./rules/trail { HelperSpot, Trail }
 
 pub fn minutes(count: Int) -> Text {
   if count < 60 { return "{count} min" }
@@ -49,6 +50,19 @@ pub fn helper_jobs(spot: HelperSpot?, stretch: Ground, members: [Member]) -> Tex
   helped = barred(stretch, members)
   if not helped.is_empty() { jobs.push("Help {listed(helped)}.") }
   if jobs.is_empty() { none } else { jobs.join(" ") }
+}
+
+// Names a tick, as in "Undo reaching the lake?".
+pub fn tick(event: Event, trail: Trail) -> Text {
+  match event {
+    :set_off(:out(leg)) => "setting off for {trail.name_of(leg + 1)}"
+    :set_off(:back(leg)) => "heading back to {trail.name_of(leg)}"
+    :set_off(:shortcut(index)) => "heading home by {trail.shortcuts[index].name}"
+    :set_off(:retreat(_)) | :turn_round(_) => "turning around"
+    :pause => "stopping for a rest"
+    :resume => "moving on again"
+    :arrive(landmark, _) => "reaching {trail.name_of(landmark)}"
+  }
 }
 
 expect listed(["Al", "Bo", "Cy"]) == "Al, Bo and Cy"

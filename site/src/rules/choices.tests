@@ -107,7 +107,7 @@ test "a leader who ticks anything, at any time, is always shown a way home" (see
   for _ in 0..30 {
     now += [0, 1, rng.below(600), rng.below(3000)][rng.below(4)]
     match rng.below(12) {
-      0 => hike.undo()
+      0 => _ = hike.undo(copy hike.entries)
       1 => plan.trail.legs[rng.below(4)].ground = any_ground(edit rng)
       2 => plan.trail.shortcuts[rng.below(3)].is_closed = true
       else => {}

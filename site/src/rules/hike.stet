@@ -109,11 +109,18 @@ pub fn Hike.record_departure(edit self, member: Member) {
   @departures.push(Departure { member, legs: @legs_ticked() })
 }
 
-// Drops the last tick. If its leg is ticked off again, that comes after each departure so far.
-pub fn Hike.undo(edit self) {
-  _ = @entries.pop()
+// Drops the last of the ticks that were `seen`. It returns false if they've changed since.
+pub fn Hike.undo(edit self, seen: [Entry]) -> Bool {
+  claim result == (old @entries == seen and not seen.is_empty())
+  claim if result { @entries == seen[..seen.size - 1] } else { identical(self, old self) }
+  claim @started == old @started
+
+  if @entries != seen or @entries.pop() is none { return false }
+
+  // If that leg is ticked off again, it comes after each departure so far.
   legs = @legs_ticked()
   for edit gone in @departures { gone.legs = min(gone.legs, legs) }
+  true
 }
 
 // Each part of the progress is what log.stet reads from the entries.

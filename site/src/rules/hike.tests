@@ -48,9 +48,9 @@ test "only a whole leg is ticked off, and all of the time is counted" {
 test "a departure keeps just the legs that were ticked off before it, and still are" {
   var hike = hike_of(5)
   hike.record_departure(person(:handcycle, 3))
-  hike.undo()
+  expect hike.undo(copy hike.entries)
   expect hike.departures.map(gone => gone.legs) == [1]
-  hike.undo()
+  expect hike.undo(copy hike.entries)
   hike.record(:arrive(1, first_climb), 1700)
   expect hike.departures.map(gone => gone.legs) == [0]
 }

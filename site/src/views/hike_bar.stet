@@ -1,10 +1,13 @@
 // The controls for a hike as a whole.
 import icons { Icon }
 import widgets/dialog
-import ../rules/hike { Hike }
+import widgets/toasts
+import ../local_time { clock_time }
+import ../rules/hike { Entry, Hike }
 import ../rules/trips { Trip }
 import ../state
 import ../voice
+import ../words
 
 pub action end_hike() {
   skip if running
@@ -21,6 +24,21 @@ pub action end_hike() {
   }
 }
 
+action ask_to_undo(ticks: List<Entry>) {
+  skip if running
+
+  last = ticks.last() else return
+  question = "Undo {words.tick(last.event, state.plan.trail)} at {clock_time(last.at)}?"
+  detail = "It can’t be ticked again at that time."
+  if not await dialog.confirm(question, detail: detail, accept: "Undo it", is_destructive: true) {
+    return
+  }
+
+  if not state.undo_tick(ticks) {
+    toasts.show("The ticks have changed in another tab, so nothing was undone.", kind: :warning)
+  }
+}
+
 pub view HikeBar(hike: Hike, trip: Trip) {
   <div class="hike-bar">
     if state.is_rehearsal { <RehearsalClock trip={trip}/> }
@@ -28,7 +46,7 @@ pub view HikeBar(hike: Hike, trip: Trip) {
       <button class="ghost" aria-pressed={voice.is_on} on.click={voice.toggle()}>
         <Icon name={icons.volume_2}/>"Speak"
       </button>
-      <button class="ghost" disabled={hike.entries.is_empty()} on.click={state.undo_tick()}>
+      <button class="ghost" disabled={hike.entries.is_empty()} on.click={ask_to_undo(hike.entries)}>
         <Icon name={icons.undo}/>"Undo tick"
       </button>
       <button class="ghost" on.click={end_hike()}><Icon name={icons.x}/>"End hike"</button>

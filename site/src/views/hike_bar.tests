@@ -1,5 +1,5 @@
 import test_tabs { BrowserTab, open_tab, wait }
-import ../pages { advice, long_plan, open_after, open_with, simple_plan, tick }
+import ../pages { advice, long_plan, open_after, open_with, plan_with_shortcut, simple_plan, tick }
 
 with test_tabs
 
@@ -77,4 +77,23 @@ test "nothing is undone if another tab has changed the ticks since the question"
   tab.click("Undo it")
   expect advice(tab)[0] == "9:15 AM · {place}"
   expect tab.is_visible("The ticks have changed in another tab, so nothing was undone.")
+}
+
+test "each kind of tick is named, and undone in turn" {
+  set_time_limit(120s)
+  tab = open_after(plan_with_shortcut(), [40, 40])
+  (buttons, names) = each<(List<Text>, List<Text>)>(
+    (["Set off for Peak", "Turn around"], ["turning around", "setting off for Peak"]),
+    (["Head back to Pond"], ["heading back to Pond", "reaching Hut"]),
+    (
+      ["Head home by Cutoff", "Stop for a rest", "Move on again"],
+      ["moving on again", "stopping for a rest", "heading home by Cutoff"],
+    ),
+  )
+  for button in buttons { tick(tab, button) }
+  for name in names {
+    tab.click("Undo tick")
+    expect is_asking(tab, "Undo {name} at 9:20 AM?")
+    tab.click("Undo it")
+  }
 }

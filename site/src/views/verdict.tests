@@ -123,7 +123,8 @@ test "a double tap ticks once, a wrong tick can be undone, and a reload loses no
   tab.double_click("Set off for Pond")
   wait(10m)
   tick(tab, "We’ve reached Pond")
-  tick(tab, "Undo tick")
+  tab.click("Undo tick")
+  tick(tab, "Undo it")
   tab.reload()
   expect advice(tab) == [
     "8:12 AM · On the way to Pond",
