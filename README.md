@@ -4,16 +4,6 @@ A leg-by-leg guide for a hiking group with handcycles, trail wheelchairs and wal
 
 It's a web page with no server, written in Stet. Stet's pages are experimental, and this one has only been tried in Chromium, and never on a trail.
 
-## Questions for the owner
-
-Each of these follows from a present rule, and can leave a group out later than it need be or than it was told. Please settle them before the page is relied on.
-
-2. **Should ticking off a late leg ever shorten another surface's estimate?** It does if earlier legs were later still, since their average carries over, and that can bring a farther landmark within reach. The slowest surface could carry over instead.
-3. **Should climbs and descents have a share each?** Someone who climbs 20% quicker than planned is counted on to descend quicker too, before they've been downhill at all.
-5. **Should a main leg that's beyond someone's equipment be barred?** It calls for helpers, and takes 3 more minutes for each such person, even for a 36-inch handcycle on a 12-inch path.
-6. **Should turning round midway allow all of a leg's helpers' minutes?** They're spread evenly along it. Just past a 20-minute gate at a leg's start, the way back is given 16 minutes.
-8. **Are the costs of slopes and surfaces right,** in effort.stet, and each kind of equipment's usual limits, in group.stet? They're guesses and not measurements, so leave a real margin.
-
 ## Using it
 
 1. Under **Trail**, enter each leg's length, slope and surface, and any shortcuts. Under **Group**, enter each person's pace, rests and equipment. The page opens with a made-up sample, which the ⋮ menu clears.
@@ -29,6 +19,15 @@ Everything stays in the browser, and the menu saves a plan as a file. After one 
 
 The rules are in site/src/rules, where forecast.stet is the place to start. site/src/state.stet holds what's saved, and site/src/views draws it.
 
+## Limits
+
+- **The costs of slopes and surfaces, and each kind of equipment's usual limits, are guesses.** They're in effort.stet and group.stet. Leave a real margin.
+- **A main leg that's beyond someone's equipment isn't barred.** It calls for helpers, and takes 3 more minutes for each such person. Where 3 won't do, enter the helpers' minutes for that leg.
+- **Correcting a pace downward may count someone's slowness twice,** since the page can't tell a mistaken pace from someone who has just tired.
+- **A gain uphill counts for that person downhill too,** before they've been downhill at all.
+- **Ticking off a late leg can bring a farther landmark within reach,** if earlier legs were later still, since their average carries over to other surfaces.
+- **Helpers' minutes are spread evenly along a leg,** so turning round just past a slow gate allows only a part of them for the way back.
+
 ## How a leg is timed
 
 The ticks are read twice, and a whole leg or shortcut takes the longer of the two times. A part of one is timed from that. The readings only differ once the plan has been changed during the hike.
@@ -41,8 +40,6 @@ In each reading, a leg takes the longest of the group's estimate and each person
 - **The group's estimate** is the plan's time for whoever is slowest, revised by how the group's legs compared with what that reading takes as planned. Slowness carries over to other surfaces, up to ten times the plan, but speed doesn't, and stops at 75% of the plan. A leg that's overdue by this estimate counts before it's ticked off, and goes on counting if the group turns round on it. So does the way back over a part of a leg, once it has taken longer than all of the leg should. A leg that took under a third of its plan is ignored.
 - **A person's own time,** in a given direction, is what the plan would give it if they were the slowest, with all its helpers' minutes. It goes by the plan as it now stands, also for a person or a leg that's corrected or added during the hike.
 - **Their share** on a surface is the group's total moving time on the whole legs and shortcuts that are ticked off and now have that surface, divided by the total of their own times for those. It's 100% at most, and 100% if there are none. A leg that's ignored above is left out here too.
-
-**A person's gain uphill still counts for that person downhill,** since a share goes by surface and not by slope.
 
 The person who's named as slowest is the one who sets the time. For each surface, **Today's pace** shows the smallest gain that's counted on for any of its legs, up or down, or its shortcuts, and names who limits it. So some legs may be timed quicker than it says. The words under a figure come from the reading that gives it. If both do, they come from the one that's slower on that surface, or else from the first. Its list of ticks keeps the times that were planned when they were made.
 
@@ -86,6 +83,7 @@ Opening offline was tried once by hand. Nobody has listened to the voice, or che
 - If starting home now would be late, and finishing a rest first would get there sooner, the page calls for that rest. "Start home by" counts on it.
 - There's no GPS, so the group's place between landmarks is judged by time. A correction after turning round can put that turn farther along the leg, but never nearer.
 - The leader has the last word, and can go on against advice. That's also how to take a sooner way, which changes neither the headline nor the buttons. **Speak** says it once, and again only after the headline or the plan has changed.
+- Someone who's removed counts only for legs that were ticked off by then. A leg that's under way, was turned round on, or is undone and ticked again is judged by those who are left, and can make them look slow.
 - The deadline is on the day that the hike starts, and never rolls over to the next.
 - During a hike, anything can be corrected or added, but legs and shortcuts can't be moved or removed. If the group can't get through a shortcut that it's on, close or correct it under **Trail**, and the page turns them back along it. It can't tell whether they're already past the obstacle, so reaching the far end can still be ticked.
 
