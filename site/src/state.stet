@@ -54,8 +54,8 @@ task catch_up {
   }
 }
 
-// Each tick puts a new button under the finger, so a double tap would tick twice.
-action settle() {
+// Each tick or answer puts a new button under the finger, which a double tap would press too.
+pub action settle() {
   restart if running
 
   await sleep(700ms)
@@ -95,10 +95,8 @@ pub fn choose(choice: Choice) {
   @saved.change(it => if it.hike == seen and edit it.hike is some(log) { log.record(happened, at) })
 }
 
-// Returns false if the ticks are no longer those that were `seen`. It's the answer to a question,
-// so it's never taken for a double tap, though the next press may be.
+// Returns false if the ticks are no longer those that were `seen`.
 pub fn undo_tick(seen: [Entry]) -> Bool {
-  settle()
   @clock = seconds_now()
   @saved.change(it => if edit it.hike is some(log) { log.undo(seen) } else { false })
 }

@@ -30,11 +30,9 @@ action ask_to_undo(ticks: List<Entry>) {
   last = ticks.last() else return
   question = "Undo {words.tick(last.event, state.plan.trail)} at {clock_time(last.at)}?"
   detail = "It can’t be ticked again at that time."
-  if not await dialog.confirm(question, detail: detail, accept: "Undo it", is_destructive: true) {
-    return
-  }
-
-  if not state.undo_tick(ticks) {
+  is_sure = await dialog.confirm(question, detail: detail, accept: "Undo it", is_destructive: true)
+  state.settle()
+  if is_sure and not state.undo_tick(ticks) {
     toasts.show("The ticks have changed in another tab, so nothing was undone.", kind: :warning)
   }
 }

@@ -97,3 +97,12 @@ test "each kind of tick is named, and undone in turn" {
     tab.click("Undo it")
   }
 }
+
+test "a double tap on either answer doesn't tick the button that's under it" {
+  set_time_limit(120s)
+  (answer, under, place) =
+    each(("Cancel", "We’ve reached L2", "On the way to L2"), ("Undo it", "Set off for L2", "At L1"))
+  tab = partway_to_l2()
+  for button in ["Undo tick", answer, under] { tab.click(button) }
+  expect advice(tab)[0] == "9:15 AM · {place}"
+}
