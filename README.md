@@ -56,7 +56,7 @@ These are proved for every plan and every log of ticks, of each calculation that
 - **Return legs are timed with their slopes reversed.** So is the part of a leg or shortcut that the group would go back over from midway, which takes that part of the whole leg's time back.
 - **A leg's planned time has its helpers' minutes,** both ways: those that were entered, and 3 for each person whose equipment can't use it.
 - **A whole leg is timed for whoever is slowest on it.** It takes just the longest of the times above, and the person who's picked as slowest sets that time. So it never gets less than either reading gives it, or than 75% of its planned time.
-- **The second reading goes by the plan as it now stands.** Each ticked leg keeps its time on the move, and gets today's surface and planned time, for today's group and those who have left since.
+- **The second reading goes by the plan as it now stands.** Each ticked leg keeps its time on the move, and gets its present surface and planned time, for the present group and those who are on record as leaving after it. Keeping that record through removals and undone ticks is only tested.
 - **Nobody is counted on to beat their entered pace by more than they've shown on that surface,** going by just the ticked legs that count toward a share, as the plan now has them.
 - **A leg that isn't ticked off never makes any leg look quicker** than the ticked ones alone would.
 - **The forecast goes by the ticks.** They give the last landmark, the way that the group is on, whether it has turned for home, each spell of moving and standing, and the legs that are ticked off. log.stet defines each of those. A tick records what was chosen, from where the group is.
@@ -83,7 +83,7 @@ Opening offline was tried once by hand. Nobody has listened to the voice, or che
 - If starting home now would be late, and finishing a rest first would get there sooner, the page calls for that rest. "Start home by" counts on it.
 - There's no GPS, so the group's place between landmarks is judged by time. A correction after turning round can put that turn farther along the leg, but never nearer.
 - The leader has the last word, and can go on against advice. That's also how to take a sooner way, which changes neither the headline nor the buttons. **Speak** says it once, and again only after the headline or the plan has changed.
-- Someone who's removed counts only for legs that were ticked off by then. A leg that's under way, was turned round on, or is undone and ticked again is judged by those who are left, and can make them look slow.
+- Someone who's removed counts only for legs that were ticked off by then. A leg that's under way, was turned round on, or is undone and ticked again is judged by those who are left, and can make them look slow. So can a removal in a hike that an older version saved, which has no record of it.
 - The deadline is on the day that the hike starts, and never rolls over to the next.
 - During a hike, anything can be corrected or added, but legs and shortcuts can't be moved or removed. If the group can't get through a shortcut that it's on, close or correct it under **Trail**, and the page turns them back along it. It can't tell whether they're already past the obstacle, so reaching the far end can still be ticked.
 
