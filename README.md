@@ -9,6 +9,7 @@ It's a web page with no server, written in Stet. Stet's pages are experimental, 
 1. Under **Trail**, enter each leg's length, slope and surface, and any shortcuts. Under **Group**, enter each person's pace, rests and equipment. The page opens with a made-up sample, which the ⋮ menu clears.
 2. Under **Guide**, set the deadline and a margin. **Rehearse it first** plays the day on a clock that you move yourself.
 3. On the day, start the hike. Tick each time that you set off, stop for a rest or reach a landmark. The large button follows the advice, and **Speak** reads out the advice, the stops and the calls for helpers while the screen is on. **Undo tick** asks before it removes the last tick.
+4. If you ticked late or forgot, open **Fix ticks**, during the hike or once everyone's down. For a forgotten landmark or setting off, tick it now, and then change its time there.
 
 Everything stays in the browser, and the menu saves a plan as a file. After one visit over https, the page opens without a signal.
 
@@ -42,6 +43,17 @@ In each reading, a leg takes the longest of the group's estimate and each person
 - **Their share** on a surface is the group's total moving time on the whole legs and shortcuts that are ticked off and now have that surface, divided by the total of their own times for those. It's 100% at most, and 100% if there are none. A leg that's ignored above is left out here too.
 
 The person who's named as slowest is the one who sets the time. For each surface, **Today's pace** shows the smallest gain that's counted on for any of its legs, up or down, or its shortcuts, and names who limits it. So some legs may be timed quicker than it says. The words under a figure come from the reading that gives it. If both do, they come from the one that's slower on that surface, or else from the first. Its list of ticks keeps the times that were planned when they were made.
+
+## Fixing ticks
+
+**Fix ticks** lists every tick, and marks those that were changed or added. From it you can change a tick's time, add a rest within one spell of moving, add a missing "Move on again", or remove a rest between landmarks, whose time then counts as moving.
+
+- **Times are whole minutes on the day that the hike started,** and are compared as they're shown. A tick can't go before the one before it, after the one after it, or after now. The first may go before the hike was started. An added rest ends after it starts. Anything else is refused, with the times that would do.
+- **A time in the same minute as the tick before it takes that tick's exact moment.** Saving a tick's time as it's shown changes nothing.
+- **Everything goes by the new times at once.** Each ticked leg keeps what was planned when it was ticked off, and someone who was removed counts for the same legs as before.
+- **A turning around is judged afresh** if it or anything before it is changed. That goes by the plan as it now stands, and may put the turn nearer or farther.
+- **If another tab has changed the ticks** since a change was begun, nothing is saved, and a notice says so.
+- **The Guide asks "Did you miss a tick?"** while the last tick is an arrival that's too quick to learn from, or that came straight after "Stop for a rest". That changes no advice, and isn't spoken.
 
 ## The rules, and what's proved
 
@@ -81,7 +93,7 @@ Opening offline was tried once by hand. Nobody has listened to the voice, or che
 - A person's limits start as guesses for their equipment. Choosing other equipment brings its own guesses, except where something stricter was entered.
 - Everyone stops when anyone rests, and a halt counts for all whose rest is no longer than it. A rest that's due within 5 minutes of a halt is taken there, unless the group is heading home and would be down first. A rest that isn't ticked is taken for slow going.
 - If starting home now would be late, and finishing a rest first would get there sooner, the page calls for that rest. "Start home by" counts on it.
-- There's no GPS, so the group's place between landmarks is judged by time. A correction after turning round can put that turn farther along the leg, but never nearer.
+- There's no GPS, so the group's place between landmarks is judged by time. A correction to the plan after turning round can put that turn farther along the leg, but never nearer.
 - The leader has the last word, and can go on against advice. That's also how to take a sooner way, which changes neither the headline nor the buttons. **Speak** says it once, and again only after the headline or the plan has changed.
 - Someone who's removed counts only for legs that were ticked off by then. A leg that's under way, was turned round on, or is undone and ticked again is judged by those who are left, and can make them look slow. So can a removal in a hike that an older version saved, which has no record of it.
 - The deadline is on the day that the hike starts, and never rolls over to the next.
