@@ -16,7 +16,10 @@ pub type Event =
   | turn_round(percent_done: Percent)
   | arrive(landmark: Landmark, sample: Sample?)
 
-pub data Entry { at: Int, event: Event }
+// What the leader has done to a tick under "Fix ticks".
+pub type Mark = changed | added
+
+pub data Entry { at: Int, event: Event, mark: Mark? = none }
 
 // Someone who was removed during the hike, as last entered, after this many `legs` were ticked off.
 pub data Departure { member: Member, legs: Size }

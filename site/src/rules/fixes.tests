@@ -1,0 +1,90 @@
+import ./choices { Choice, event_for }
+import ./examples { person, situation_at, stretch, trail_of }
+
+// Each leg takes 30 minutes.
+fn level_plan() -> Plan {
+  Plan { trail: trail_of(List.filled(3, stretch(1))), members: [person(:on_foot, 2)] }
+}
+
+// Times are in seconds since midnight, and the hike was started at 600.
+fn hike_of(ticks: [(Int, Choice)]) -> Hike {
+  var hike = Hike { started: 600 }
+  for (at, choice) in ticks {
+    event = event_for(choice, situation_at(level_plan(), hike, at), hike.progress(at))
+    hike.record(event else panic("that can't be ticked here"), at)
+  }
+
+  hike
+}
+
+// It's now 3630, which is in minute 60.
+fn timeline(hike: Hike) -> Timeline {
+  Timeline { entries: hike.entries, day: Span { first: 0, last: 1439 }, now: 3630 }
+}
+
+fn fixed(hike: Hike, fix: Fix, plan: Plan = level_plan()) -> Hike? {
+  var changed = hike
+  if apply(edit changed, fix, timeline(hike), plan) == :saved { return changed }
+  expect changed == hike
+  none
+}
+
+// Its ticks are in minutes 10, 40 and 45.
+fn on_second_leg() -> Hike { hike_of([(610, :go_on), (2430, :reach), (2720, :go_on)]) }
+
+fn time_after_retiming(index: Size, minute: Int) -> Int? {
+  (try fixed(on_second_leg(), :retime(index, minute))).entries[index].at
+}
+
+test time_after_retiming {
+  0, -1 => none
+  0, 0  => 0
+  0, 40 => 2400
+  0, 41 => none
+  1, 9  => none
+  1, 10 => 610
+  1, 45 => 2700
+  1, 46 => none
+  2, 39 => none
+  2, 40 => 2430
+  2, 60 => 3600
+  2, 61 => none
+  3, 50 => none
+}
+
+test "a time that's saved as it's shown changes nothing" {
+  (index, minute) = each((0, 10), (1, 40), (2, 45))
+  expect fixed(on_second_leg(), :retime(index, minute)) == on_second_leg()
+}
+
+test "a leg gets its new time on the move, and keeps what was planned for it" {
+  var corrected = level_plan()
+  corrected.trail.legs[0].ground = stretch(2, surface: :gravel)
+  hike = fixed(on_second_leg(), :retime(0, 5), plan: corrected) else panic("it fits")
+  expect hike.entries[1].event
+    == :arrive(1, Sample { surface: :paved, planned: 1800, actual: 2130 })
+  expect hike.entries.map(entry => entry.mark) == [some(:changed), none, none]
+}
+
+// The group turned a third of the way along a leg, which has since been made twice as long.
+fn turn_after_retiming(index: Size, minute: Int) -> Event? {
+  var corrected = level_plan()
+  corrected.trail.legs[0].ground.length = 2
+  hike = hike_of([(600, :go_on), (1200, :turn_round), (1800, :reach)])
+  (try fixed(hike, :retime(index, minute), plan: corrected)).entries[1].event
+}
+
+test turn_after_retiming {
+  0, 5  => :turn_round(25)
+  1, 28 => :turn_round(30)
+  1, 20 => :turn_round(34)
+  2, 35 => :turn_round(34)
+}
+
+test "nothing is fixed if the ticks aren't those that were seen" {
+  var hike = on_second_leg()
+  hike.record(:pause, 3000)
+  before = copy hike
+  expect apply(edit hike, :retime(2, 40), timeline(on_second_leg()), level_plan()) == :outdated
+  expect hike == before
+}
