@@ -65,6 +65,12 @@ h2, h3, p { margin: 0 }
 .editor fieldset { --field-width: 7.5rem }
 .fields { display: grid; grid-template-columns: repeat(auto-fit, minmax(var(--field-width, 8.5rem), 1fr)); gap: .75rem 1rem; align-items: start }
 
+/* A sheet's buttons are large and at the foot of the screen, where a thumb can reach them. */
+dialog.thumb-sheet { width: min(32rem, 100%); margin-inline: auto }
+.thumb-sheet footer { display: flex; gap: .75rem; order: 1 }
+.thumb-sheet footer button { flex: 1; min-height: 3.25rem }
+.thumb-sheet input { min-height: 3.25rem; font-size: 1.25rem }
+
 .pin {
   display: inline-grid;
   flex: none;

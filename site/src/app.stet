@@ -5,6 +5,7 @@ import widgets/tabs
 import widgets/toasts
 import ./rules/hike { Hike }
 import ./state
+import ./views/fix_ticks { FixTicks }
 import ./views/guide { Guide }
 import ./views/hike_bar
 import ./views/legs { Legs }
@@ -15,7 +16,7 @@ import ./voice { BrowserSpeaker, Speaker }
 
 with Speaker = BrowserSpeaker {}
 
-// A tick can't be made again at its old time, so none is undone without a yes.
+// Undoing a tick loses its time, so none is undone without a yes.
 claim before state.undo_tick { dialog.confirm returned true }
 claim never uses Hike.undo except [state.undo_tick]
 
@@ -75,6 +76,7 @@ view Page() {
     <footer class="caution">
       "These are estimates, and the page can’t see the sky. If you hear thunder, head down."
     </footer>
+    <FixTicks/>
     <dialog.ConfirmDialog/>
     <toasts.ToastList/>
   </div>

@@ -14,6 +14,13 @@ pub fn on_day_of(seconds: Int, of_day: TimeOfDay) -> Int {
   (locale.moment_at(day, of_day) else panic("the time is out of range")).ms() / 1000
 }
 
+// Returns the whole minute that the clock shows.
+pub fn time_of_day(seconds: Int) -> TimeOfDay {
+  offset = locale.utc_offset(moment(seconds)) else panic("the time is out of range")
+  minutes = (seconds + offset.ms() / 1000).floor_div(60).floor_mod(24 * 60)
+  TimeOfDay.from_ms_since_midnight(minutes * 60_000)
+}
+
 pub fn clock_time(seconds: Int) -> Text {
   claim any locale.moment_time(at, _, zone) returned text {
     at.ms() == seconds * 1000 and zone == "" and result == text

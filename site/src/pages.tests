@@ -2,8 +2,10 @@
 import json
 import test_tabs { BrowserTab, css, open_blank_tab, wait }
 import time { TimeOfDay }
-import ./rules/examples { cutoff, hike_out, person, stretch, trail_of }
+import ./rules/choices { Choice }
+import ./rules/examples { cutoff, hike_of, hike_out, person, stretch, trail_of }
 import ./rules/group { Member }
+import ./rules/hike { Hike }
 import ./rules/plan { Plan }
 
 // Three paved miles that climb at 4%, from 8:00 to noon with a margin of 20 minutes. Going up,
@@ -58,10 +60,7 @@ fn open_saved(outing: Str) -> BrowserTab {
 
 pub fn open_with(plan: Plan) -> BrowserTab { open_saved(`{"plan":` + json.encode(plan) + "}") }
 
-// Opens a saved hike that set off at 8:00, and whose first legs took these minutes. Its clock is
-// stopped `then_minutes` after the last tick.
-pub fn open_after(plan: Plan, minutes: [Int], then_minutes: Int = 0) -> BrowserTab {
-  hike = hike_out(plan, minutes, started: eight_o_clock)
+fn open_rehearsal(plan: Plan, hike: Hike, then_minutes: Int) -> BrowserTab {
   open_saved(
     `{"plan":`
       + json.encode(plan)
@@ -70,6 +69,23 @@ pub fn open_after(plan: Plan, minutes: [Int], then_minutes: Int = 0) -> BrowserT
       + `,"rehearsal_clock":`
       + "{hike.last_tick() + then_minutes * 60}}"
   )
+}
+
+// Opens a saved hike that set off at 8:00, and whose first legs took these minutes. Its clock is
+// stopped `then_minutes` after the last tick.
+pub fn open_after(plan: Plan, minutes: [Int], then_minutes: Int = 0) -> BrowserTab {
+  open_rehearsal(plan, hike_out(plan, minutes, started: eight_o_clock), then_minutes)
+}
+
+// Opens a saved hike whose ticks were made at these times, such as "08:40". It was started at the
+// first, and its clock is stopped at the last.
+pub fn open_ticked(plan: Plan, ticks: [(Text, Choice)]) -> BrowserTab {
+  timed = ticks.map(((clock, choice)) => {
+    of_day = TimeOfDay.parse(clock) else panic("that's not a time")
+    (eight_o_clock - 8 * 3600 + of_day.ms_since_midnight() / 1000, choice)
+  })
+
+  open_rehearsal(plan, hike_of(plan, timed, started: timed[0].0), 0)
 }
 
 // Opens, at 7:00 by the real clock, a hike that was left at its first landmark the day before.
@@ -108,6 +124,29 @@ pub fn correct_leg(tab: BrowserTab, landmark: Str, field: Str, entry: Str) {
   tab.type(field, entry)
   tab.click("Save")
   tab.click("Guide")
+}
+
+// Presses a button in a row of "Fix ticks". The first row is 1.
+pub fn press_in_row(tab: BrowserTab, row: Int, button: Str = ".tick") {
+  tab.click(css(".ticks li:nth-child({row}) {button}"))
+}
+
+pub fn change_time(tab: BrowserTab, row: Int, clock: Str) {
+  tab.click("Fix ticks")
+  press_in_row(tab, row)
+  tab.type("Time", clock)
+  for button in ["Save", "Done"] { tab.click(button) }
+}
+
+// Returns the time, name and any mark of each row of "Fix ticks".
+pub fn listed_ticks(tab: BrowserTab) -> List<Text> {
+  tab.click("Fix ticks")
+  rows = List.filled_by(tab.count(css(".ticks li")), i => {
+    shown(tab, ".ticks li:nth-child({i + 1}) .tick > :not(svg)").join(" · ")
+  })
+
+  tab.click("Done")
+  rows
 }
 
 pub fn advice(tab: BrowserTab) -> List<Text> { shown(tab, ".advice > *") }

@@ -5,6 +5,7 @@ import time { TimeOfDay }
 import extra/sortable { Move }
 import ./local_time { on_day_of, seconds_now }
 import ./rules/choices { Choice, event_for }
+import ./rules/fixes { Fix, Outcome, Span, Timeline, minute_of }
 import ./rules/forecast { advise }
 import ./rules/group { Member }
 import ./rules/hike { Entry, Hike, Progress }
@@ -99,6 +100,26 @@ pub fn choose(choice: Choice) {
 pub fn undo_tick(seen: [Entry]) -> Bool {
   @clock = seconds_now()
   @saved.change(it => if edit it.hike is some(log) { log.undo(seen) } else { false })
+}
+
+// A time that's entered for a tick is on the day that the hike started.
+pub fn minute_at(of_day: TimeOfDay) -> Int { minute_of(on_day_of(@started, of_day)) }
+
+pub fn timeline(entries: [Entry]) -> Timeline {
+  day = Span {
+    first: minute_at(TimeOfDay { hour: 0, minute: 0, second: 0, ms: 0 }),
+    last: minute_at(TimeOfDay { hour: 23, minute: 59, second: 0, ms: 0 }),
+  }
+
+  Timeline { entries, day, now: @now }
+}
+
+pub fn fix_ticks(fix: Fix, seen: [Entry]) -> Outcome {
+  @clock = seconds_now()
+  known = timeline(seen)
+  @saved.change(it => {
+    if edit it.hike is some(log) { fixes.apply(edit log, fix, known, it.plan) } else { :outdated }
+  })
 }
 
 pub fn end_hike() { @saved.change(it => it = Outing { plan: it.plan }) }

@@ -52,6 +52,8 @@ pub fn helper_jobs(spot: HelperSpot?, stretch: Ground, members: [Member]) -> Tex
   if jobs.is_empty() { none } else { jobs.join(" ") }
 }
 
+pub fn capitalized(words: Str) -> Text { words[..1].upper_ascii() + words[1..] }
+
 // Names a tick, as in "Undo reaching the lake?".
 pub fn tick(event: Event, trail: Trail) -> Text {
   match event {

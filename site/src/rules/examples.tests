@@ -1,5 +1,5 @@
 // People and ground with round numbers, so that the tests' answers can be worked out by hand.
-import ./choices { event_for }
+import ./choices { Choice, event_for }
 import ./ground { Ground, Length, Slope, Surface }
 import ./group { Equipment, Member, RestInterval, RestLength, Speed }
 import ./hike { Hike }
@@ -67,6 +67,17 @@ pub fn travel(edit hike: Hike, plan: Plan, way: Way, minutes: Int) {
   now = hike.last_tick() + minutes * 60
   arrival = event_for(:reach, situation_at(plan, hike, now), hike.progress(now))
   hike.record(arrival else panic("the group is under way"), now)
+}
+
+// Returns the hike that these presses make, each at its time.
+pub fn hike_of(plan: Plan, ticks: [(Int, Choice)], started: Int) -> Hike {
+  var hike = Hike { started }
+  for (at, choice) in ticks {
+    event = event_for(choice, situation_at(plan, hike, at), hike.progress(at))
+    hike.record(event else panic("that can't be ticked here"), at)
+  }
+
+  hike
 }
 
 // Returns a hike whose first legs took these minutes, with no waiting at the landmarks.

@@ -1,5 +1,5 @@
-import ./choices { Choice, event_for }
-import ./examples { person, situation_at, stretch, trail_of }
+import ./choices { Choice }
+import ./examples { person, stretch, trail_of }
 
 // Each leg takes 30 minutes.
 fn level_plan() -> Plan {
@@ -7,15 +7,7 @@ fn level_plan() -> Plan {
 }
 
 // Times are in seconds since midnight, and the hike was started at 600.
-fn hike_of(ticks: [(Int, Choice)]) -> Hike {
-  var hike = Hike { started: 600 }
-  for (at, choice) in ticks {
-    event = event_for(choice, situation_at(level_plan(), hike, at), hike.progress(at))
-    hike.record(event else panic("that can't be ticked here"), at)
-  }
-
-  hike
-}
+fn hike_of(ticks: [(Int, Choice)]) -> Hike { examples.hike_of(level_plan(), ticks, started: 600) }
 
 // It's now 3630, which is in minute 60.
 fn timeline(hike: Hike) -> Timeline {

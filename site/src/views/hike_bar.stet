@@ -8,6 +8,7 @@ import ../rules/trips { Trip }
 import ../state
 import ../voice
 import ../words
+import ./fix_ticks
 
 pub action end_hike() {
   skip if running
@@ -29,7 +30,7 @@ action ask_to_undo(ticks: List<Entry>) {
 
   last = ticks.last() else return
   question = "Undo {words.tick(last.event, state.plan.trail)} at {clock_time(last.at)}?"
-  detail = "It can’t be ticked again at that time."
+  detail = "That time will be lost. Ticking it again takes the time then, until you change it under “Fix ticks”."
   is_sure = await dialog.confirm(question, detail: detail, accept: "Undo it", is_destructive: true)
   state.settle()
   if is_sure and not state.undo_tick(ticks) {
@@ -43,6 +44,9 @@ pub view HikeBar(hike: Hike, trip: Trip) {
     <div class="row end">
       <button class="ghost" aria-pressed={voice.is_on} on.click={voice.toggle()}>
         <Icon name={icons.volume_2}/>"Speak"
+      </button>
+      <button class="ghost" on.click={fix_ticks.open()}>
+        <Icon name={icons.pencil}/>"Fix ticks"
       </button>
       <button class="ghost" disabled={hike.entries.is_empty()} on.click={ask_to_undo(hike.entries)}>
         <Icon name={icons.undo}/>"Undo tick"

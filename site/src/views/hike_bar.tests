@@ -53,6 +53,7 @@ test "undoing a tick asks first, and declining changes nothing" {
   tab = partway_to_l2()
   tab.click("Undo tick")
   expect is_asking(tab, "Undo setting off for L2 at 8:40 AM?")
+  expect is_asking(tab, "Ticking it again takes the time then, until you change it")
   tab.click("Cancel")
   expect advice(tab) == [
     "9:15 AM · On the way to L2",

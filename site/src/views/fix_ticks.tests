@@ -1,0 +1,171 @@
+import test_tabs { css, open_tab, wait }
+import ../pages {
+  advice, change_time, correct_leg, listed_ticks, long_plan, open_after, open_next_morning,
+  open_ticked, press_in_row, shown, start_at_eight, tick,
+}
+
+with test_tabs
+
+const outdated = "The ticks have changed in another tab, so nothing was saved."
+
+test "a setting off that was forgotten is put back to its time, and stays there" {
+  set_time_limit(120s)
+  tab = open_ticked(long_plan(), [
+    ("08:00", :go_on), ("08:40", :reach), ("09:40", :go_on), ("09:40", :reach),
+  ])
+  expect shown(tab, ".landmarks .back")[0] == "11:32 AM"
+  change_time(tab, 3, "08:40")
+  for _ in 0..2 {
+    expect shown(tab, ".landmarks .back")[0] == "11:58 AM"
+    expect shown(tab, ".learned .figure") == ["23% more time"]
+    expect shown(tab, ".learned small")[1] == "1 h moving, against 40 min planned"
+    expect listed_ticks(tab) == [
+      "8:00 AM · Setting off for L1",
+      "8:40 AM · Reaching L1",
+      "8:40 AM · Setting off for L2 · Changed",
+      "9:40 AM · Reaching L2",
+    ]
+    tab.reload()
+  }
+}
+
+test "an arrival that was ticked late starts its stop sooner, and is undone by its new time" {
+  set_time_limit(120s)
+  var plan = long_plan()
+  plan.trail.legs[1].stop_minutes = 20
+  tab = open_after(plan, [40, 55])
+  expect advice(tab)[1] == "Turn back here"
+  change_time(tab, 4, "09:20")
+  expect advice(tab)[1..] == ["Go on as far as L3", "Back at 11:32 AM, with 33 min to spare."]
+  expect shown(tab, ".callouts p") == ["Planned stop at L2, until 9:40 AM."]
+  expect shown(tab, ".learned strong") == ["L1, 8:40 AM", "L2, 9:20 AM"]
+  tab.click("Undo tick")
+  expect shown(tab, "dialog h2") == ["Undo reaching L2 at 9:20 AM?"]
+}
+
+test "a turn is judged afresh, and may be farther or nearer" {
+  set_time_limit(120s)
+  tab = open_ticked(long_plan(), [
+    ("08:00", :go_on), ("08:40", :reach), ("09:00", :go_on), ("09:10", :turn_round),
+  ])
+  expect advice(tab)[2].starts_with("Back at 9:40 AM")
+  change_time(tab, 3, "08:40")
+  expect advice(tab)[2].starts_with("Back at 9:52 AM")
+  change_time(tab, 4, "09:00")
+  expect advice(tab)[2].starts_with("Back at 9:36 AM")
+}
+
+test "a corrected leg keeps what was planned when it was ticked off" {
+  set_time_limit(120s)
+  var plan = long_plan()
+  plan.trail.legs[0].ground.length = 1.5
+  tab = open_after(plan, [60])
+  correct_leg(tab, "L1", "Length (miles)", "1")
+  expect advice(tab)[1..] == ["Go on as far as L2", "Back at 11:04 AM, with 1 h 1 min to spare."]
+  change_time(tab, 2, "08:50")
+  expect advice(tab)[1..] == ["Go on as far as L3", "Back at 12:03 PM, with 2 min to spare."]
+  expect shown(tab, ".learned small") == ["50 min moving, against 1 h planned"]
+}
+
+test "someone who was removed counts for the same legs" {
+  set_time_limit(120s)
+  tab = open_after(long_plan(), [40, 50])
+  for button in ["Group", "Remove Hal", "Remove", "Guide"] { tab.click(button) }
+  expect shown(tab, ".landmarks .back")[0] == "11:25 AM"
+  change_time(tab, 4, "09:20")
+  expect shown(tab, ".landmarks .back")[0] == "11:12 AM"
+  expect shown(tab, ".learned .figure") == ["As planned"]
+}
+
+test "the first tick may go before the start, and a time that doesn't fit is refused" {
+  set_time_limit(120s)
+  tab = open_ticked(long_plan(), [("08:50", :go_on), ("08:50", :reach)])
+  expect shown(tab, ".landmarks .back")[1] == "11:22 AM"
+  change_time(tab, 1, "08:00")
+  tab.click("Fix ticks")
+  press_in_row(tab, 2)
+  for (clock, reason) in [
+    ("07:59", "That doesn’t fit."), ("", "Enter a time."), ("08:51", "That doesn’t fit."),
+  ] {
+    tab.type("Time", clock)
+    tab.click("Save")
+    expect shown(tab, "dialog [role=alert]") == ["{reason} 8:00 AM to 8:50 AM would do."]
+  }
+
+  for button in ["Cancel", "Done"] { tab.click(button) }
+  expect shown(tab, ".landmarks .back")[1] == "11:53 AM"
+  expect listed_ticks(tab) == ["8:00 AM · Setting off for L1 · Changed", "8:50 AM · Reaching L1"]
+}
+
+test "minutes are compared as they're shown" {
+  set_time_limit(120s)
+  tab = open_ticked(long_plan(), [("08:00", :go_on), ("08:40:30", :reach), ("08:45", :go_on)])
+  change_time(tab, 3, "08:40")
+  change_time(tab, 2, "08:40")
+  expect listed_ticks(tab)[1..]
+    == ["8:40 AM · Reaching L1", "8:40 AM · Setting off for L2 · Changed"]
+
+  // At 9:20 the second leg has taken 39.5 minutes, and the first still has its 40.5.
+  for _ in 0..7 { tab.click("+5 min") }
+  wait(1s)
+  tab.click("We’ve reached L2")
+  expect tab.stored(:unsent, "turnaround")?.contains(`"actual":2370`) == true
+  expect shown(tab, ".learned small")[0] == "41 min moving, against 40 min planned"
+}
+
+test "nothing is saved if another tab has changed the ticks since the change was begun" {
+  set_time_limit(120s)
+  tab = open_ticked(long_plan(), [("08:00", :go_on), ("08:40:30", :reach), ("08:45", :go_on)])
+  other = open_tab("/")
+  tab.click("Fix ticks")
+  press_in_row(tab, 3)
+  tab.type("Time", "08:41")
+  for button in each<List<Text>>(["Stop for a rest"], ["End hike", "End it"]) {
+    other.click(button)
+  }
+
+  before = tab.stored(:unsent, "turnaround")
+  tab.click("Save")
+  expect tab.is_visible(outdated) and tab.stored(:unsent, "turnaround") == before
+}
+
+test "a tick can go up to now by the real clock, and no later" {
+  set_time_limit(120s)
+  tab = start_at_eight(long_plan())
+  tick(tab, "Set off for L1", then_minutes: 10)
+  tab.click("Fix ticks")
+  press_in_row(tab, 1)
+  tab.type("Time", "08:11")
+  tab.click("Save")
+  expect shown(tab, "dialog [role=alert]") == ["That doesn’t fit. 12:00 AM to 8:10 AM would do."]
+  wait(1m)
+  for button in ["Save", "Done"] { tab.click(button) }
+  expect listed_ticks(tab) == ["8:11 AM · Setting off for L1 · Changed"]
+}
+
+test "a tick that was made the next day can be saved as it is, or put on the hike's own day" {
+  set_time_limit(120s)
+  tab = open_next_morning(long_plan())
+  for button in ["Head back to Trailhead", "We’ve reached Trailhead"] { tick(tab, button) }
+  change_time(tab, 4, "07:01")
+  expect listed_ticks(tab)[3] == "7:01 AM · Reaching Trailhead"
+  tab.click("Fix ticks")
+  press_in_row(tab, 4)
+  tab.type("Time", "09:10")
+  tab.click("Save")
+  expect shown(tab, "dialog [role=alert]")
+    == ["That doesn’t fit. No time on the day that the hike started would do."]
+  for button in ["Cancel", "Done"] { tab.click(button) }
+  change_time(tab, 3, "08:45")
+  change_time(tab, 4, "09:10")
+  expect advice(tab)[1..] == ["Everyone’s down", "Back at 9:10 AM, 3 h 15 min before the deadline."]
+}
+
+test "a double tap on Done doesn't tick the button that's under it" {
+  set_time_limit(120s)
+  tab = start_at_eight(long_plan())
+  tab.click("Fix ticks")
+  expect tab.is_visible("Nothing has been ticked yet.")
+  for button in ["Done", "Set off for L1"] { tab.click(button) }
+  expect advice(tab)[0] == "8:00 AM · At Trailhead"
+}
