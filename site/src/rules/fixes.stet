@@ -15,7 +15,12 @@ fn Span.has(self, minute: Int) -> Bool { @first <= minute <= @last }
 // All that a time is checked against: the ticks, the day that the hike started, and now.
 pub data Timeline { entries: List<Entry>, day: Span, now: Int }
 
-pub type Fix = retime(index: Size, minute: Int)
+// An index is that of the tick to change, or of the one that began the rest.
+pub type Fix =
+  | retime(index: Size, minute: Int)
+  | add_rest(start: Int, end: Int)
+  | add_resume(index: Size, minute: Int)
+  | remove_rest(index: Size)
 
 // Returns the minutes that are open to a tick which follows the first `earlier` ticks, and comes
 // before the one at index `next`.
@@ -30,6 +35,25 @@ fn Timeline.room(self, earlier: Size, next: Size) -> Span {
 }
 
 pub fn Timeline.room_for(self, index: Size) -> Span { @room(index, index + 1) }
+
+pub fn Timeline.room_after(self, index: Size) -> Span { @room(index + 1, index + 1) }
+
+// It's none unless this tick set the group moving, for long enough to hold a rest.
+fn Timeline.spell_after(self, index: Size) -> Span? {
+  if @entries[index].event is :pause | :arrive(_, _) { return none }
+  room = @room_after(index)
+  if room.first < room.last { room } else { none }
+}
+
+// Returns the spells of moving that a rest can be added to.
+pub fn Timeline.spells(self) -> List<Span> {
+  List.filled_by(@entries.size, index => @spell_after(index)).filter_map(spell => spell)
+}
+
+pub fn lacks_resume(entries: [Entry], index: Size) -> Bool {
+  entries.get(index)?.event is some(:pause)
+    and entries.get(index + 1)?.event is some(:arrive(_, _) | :turn_round(_))
+}
 
 // The start of a minute may be before the tick that shares it, so that tick's moment is used.
 fn Timeline.moment_after(self, earlier: Size, minute: Int) -> Int {
@@ -56,10 +80,52 @@ fn Timeline.retimed(self, index: Size, minute: Int) -> Amended? {
   Amended { entries, untouched: index }
 }
 
+fn Timeline.with_rest(self, start: Int, end: Int) -> Amended? {
+  if end <= start { return none }
+  for index in 0..@entries.size {
+    spell = @spell_after(index) else continue
+    if not spell.has(start) or not spell.has(end) { continue }
+    var entries = @entries
+    entries.insert(index + 1, Entry {
+      at: @moment_after(index + 1, start),
+      event: :pause,
+      mark: :added,
+    })
+
+    entries.insert(index + 2, Entry { at: end * 60, event: :resume, mark: :added })
+    return Amended { entries, untouched: index + 1 }
+  }
+
+  none
+}
+
+fn Timeline.with_resume(self, index: Size, minute: Int) -> Amended? {
+  if not lacks_resume(@entries, index) or not @room_after(index).has(minute) { return none }
+  var entries = @entries
+  entries.insert(index + 1, Entry {
+    at: @moment_after(index + 1, minute),
+    event: :resume,
+    mark: :added,
+  })
+
+  Amended { entries, untouched: index + 1 }
+}
+
+fn Timeline.without_rest(self, index: Size) -> Amended? {
+  if @entries.get(index)?.event is not some(:pause) { return none }
+  count = if @entries.get(index + 1)?.event is some(:resume) { 2 } else { 1 }
+  var entries = @entries
+  entries.remove_range(index, index + count)
+  Amended { entries, untouched: index }
+}
+
 // It's none if the fix is refused.
 fn Timeline.amended(self, fix: Fix) -> Amended? {
   match fix {
     :retime(index, minute) => @retimed(index, minute)
+    :add_rest(start, end) => @with_rest(start, end)
+    :add_resume(index, minute) => @with_resume(index, minute)
+    :remove_rest(index) => @without_rest(index)
   }
 }
 

@@ -80,3 +80,71 @@ test "nothing is fixed if the ticks aren't those that were seen" {
   expect apply(edit hike, :retime(2, 40), timeline(on_second_leg()), level_plan()) == :outdated
   expect hike == before
 }
+
+fn times_after_adding_rest(start: Int, end: Int) -> List<Int>? {
+  (try fixed(on_second_leg(), :add_rest(start, end))).entries.map(entry => entry.at)
+}
+
+test times_after_adding_rest {
+  10, 40 => [610, 610, 2400, 2430, 2720]
+  20, 21 => [610, 1200, 1260, 2430, 2720]
+  45, 60 => [610, 2430, 2720, 2720, 3600]
+  9, 20  => none
+  20, 20 => none
+  21, 20 => none
+  39, 41 => none
+  40, 45 => none
+  30, 50 => none
+  50, 61 => none
+}
+
+// The first rest has its "Move on again". The others end in an arrival, in a turn, and not yet.
+fn with_four_rests() -> Hike {
+  hike_of([
+    (600, :go_on),
+    (900, :pause),
+    (960, :resume),
+    (1230, :pause),
+    (1800, :reach),
+    (1800, :go_on),
+    (2100, :pause),
+    (2400, :turn_round),
+    (2430, :pause),
+  ])
+}
+
+test "the spells that a rest would fit in leave out standing, and any within one minute" {
+  expect timeline(with_four_rests()).spells().map(spell => (spell.first, spell.last))
+    == [(10, 15), (16, 20), (30, 35)]
+}
+
+fn time_of_added_resume(index: Size, minute: Int) -> Int? {
+  (try fixed(with_four_rests(), :add_resume(index, minute))).entries[index + 1].at
+}
+
+test time_of_added_resume {
+  3, 19 => none
+  3, 20 => 1230
+  3, 30 => 1800
+  3, 31 => none
+  6, 38 => 2280
+  1, 15 => none
+  5, 32 => none
+  8, 50 => none
+}
+
+// Returns the number of ticks, the first leg's time on the move, and how far along the turn was.
+fn after_removing_rest(index: Size) -> (Int, Int, Int?)? {
+  hike = try fixed(with_four_rests(), :remove_rest(index))
+  progress = hike.progress(3630)
+  (hike.entries.size, progress.ticked[0].sample.actual, progress.share.map(percent => Int(percent)))
+}
+
+test after_removing_rest {
+  1 => (7, 630, 23)
+  3 => (8, 1140, 23)
+  6 => (8, 570, 34)
+  8 => (8, 570, 17)
+  2 => none
+  9 => none
+}
