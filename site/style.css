@@ -69,6 +69,7 @@ h2, h3, p { margin: 0 }
 dialog.thumb-sheet { width: min(32rem, 100%); margin-inline: auto }
 .thumb-sheet footer { display: flex; gap: .75rem; order: 1 }
 .thumb-sheet footer button { flex: 1; min-height: 3.25rem }
+.thumb-sheet [role=alert] { max-height: 30dvh; overflow-y: auto }
 .thumb-sheet input { min-height: 3.25rem; font-size: 1.25rem }
 
 .pin {

@@ -9,13 +9,13 @@ import ../rules/hike { Entry }
 import ../state
 import ./field { Field }
 
-pub type Kind = retime(index: Size)
+pub type Kind = retime(index: Size) | add_rest | add_resume(index: Size)
 
 // `seen` has the ticks as they were when the leader began it.
 pub data Change { title: Text, kind: Kind, seen: List<Entry> }
 
 // Returns false if the fix is refused for its times.
-fn submit(fix: Fix, seen: [Entry]) -> Bool {
+pub fn submit(fix: Fix, seen: [Entry]) -> Bool {
   outcome = state.fix_ticks(fix, seen)
   if outcome == :outdated {
     toasts.show("The ticks have changed in another tab, so nothing was saved.", kind: :warning)
@@ -31,46 +31,66 @@ fn span_text(span: Span) -> Text {
 
 fn times_that_would_do(change: Change) -> Text {
   timeline = state.timeline(change.seen)
-  room = match change.kind {
-    :retime(index) => timeline.room_for(index)
+  spans: List<Span> = match change.kind {
+    :retime(index) => [timeline.room_for(index)]
+    :add_resume(index) => [timeline.room_after(index)]
+    :add_rest => timeline.spells()
   }
 
-  if room.first > room.last { return "No time on the day that the hike started would do." }
-  "{span_text(room)} would do."
+  open = spans.filter(span => span.first <= span.last)
+  if open.is_empty() { return "No time on the day that the hike started would do." }
+  "{open.map(span_text).join(", or ")} would do."
+}
+
+fn refusal(change: Change, is_filled_in: Bool) -> Text {
+  reason = match (change.kind, is_filled_in) {
+    (:add_rest, false) => "Enter both times."
+    (:add_rest, true) => "A rest has to end after it starts, and lie within one spell of moving."
+    (_, false) => "Enter a time."
+    (_, true) => "That doesn’t fit."
+  }
+
+  "{reason} {times_that_would_do(change)}"
 }
 
 fn Change.time_shown(self) -> TimeOfDay? {
-  match @kind {
-    :retime(index) => time_of_day(@seen[index].at)
-  }
+  :retime(index) = @kind else return none
+  time_of_day(@seen[index].at)
 }
 
-// It's none if a time is missing.
-fn Change.fix(self, time: TimeOfDay?) -> Fix? {
+// It's none if a time is missing. Only a rest has an end.
+fn Change.fix(self, time: TimeOfDay?, end: TimeOfDay?) -> Fix? {
   minute = state.minute_at(try time)
   match @kind {
     // A tick that was made after midnight stays on its own day if it's saved as it's shown.
     :retime(index) if time == @time_shown() => :retime(index, minute_of(@seen[index].at))
     :retime(index) => :retime(index, minute)
+    :add_resume(index) => :add_resume(index, minute)
+    :add_rest => :add_rest(minute, state.minute_at(try end))
   }
 }
 
 pub view FixForm(change: Change, on.close) {
   var time = change.time_shown()
+  var end: TimeOfDay? = none
 
   fn save() {
-    fix = change.fix(@time) else fail calls.invalid("Enter a time. {times_that_would_do(change)}")
-    if not submit(fix, change.seen) {
-      fail calls.invalid("That doesn’t fit. {times_that_would_do(change)}")
-    }
-
+    fix = change.fix(@time, @end) else fail calls.invalid(refusal(change, false))
+    if not submit(fix, change.seen) { fail calls.invalid(refusal(change, true)) }
     on.close()
   }
 
   <dialog.Sheet side={:bottom} class="thumb-sheet" aria-label={change.title} on.close={on.close()}>
     <form on.submit={save()}>
       <h2>{change.title}</h2>
-      <Field label="Time"><input type="time" value={edit @time}/></Field>
+      <div class="fields">
+        if change.kind is :add_rest {
+          <Field label="Start"><input type="time" value={edit @time}/></Field>
+          <Field label="End"><input type="time" value={edit @end}/></Field>
+        } else {
+          <Field label="Time"><input type="time" value={edit @time}/></Field>
+        }
+      </div>
       <footer>
         <button type="button" on.click={on.close()}>"Cancel"</button>
         <button class="primary">"Save"</button>

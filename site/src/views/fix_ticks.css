@@ -9,3 +9,6 @@ li { margin: 0; border-top: 1px solid var(--border) }
 .tick :global(svg) { flex: none; color: var(--muted-foreground) }
 time { flex: none; min-width: 4.75rem; font-weight: 700; font-variant-numeric: tabular-nums }
 .name { flex: 1; min-width: 0; overflow-wrap: anywhere }
+
+.rest-buttons { display: flex; flex-wrap: wrap; justify-content: end; gap: .5rem; padding-bottom: .6rem }
+.rest-buttons button { min-height: 2.75rem; padding-inline: .7rem; font-size: .875rem }

@@ -2,10 +2,11 @@
 import icons { Icon }
 import widgets/dialog
 import ../local_time { clock_time }
+import ../rules/fixes { lacks_resume }
 import ../rules/hike { Entry }
 import ../state
 import ../words
-import ./fix_form { Change, FixForm }
+import ./fix_form { Change, FixForm, submit }
 
 var is_open = false
 
@@ -14,6 +15,16 @@ pub fn open() { @is_open = true }
 fn close() {
   @is_open = false
   state.settle()
+}
+
+action ask_to_remove_rest(ticks: List<Entry>, index: Size) {
+  skip if running
+
+  question = "Remove the rest at {clock_time(ticks[index].at)}?"
+  detail = "That time will count as moving."
+  if await dialog.confirm(question, detail: detail, accept: "Remove it", is_destructive: true) {
+    _ = submit(:remove_rest(index), ticks)
+  }
 }
 
 // This is drawn outside the Guide, so that a change that's under way still gets its notice if
@@ -37,7 +48,15 @@ pub view FixTicks() {
             }
           </ol>
         </div>
-        <footer><button class="primary" autofocus on.click={close()}>"Done"</button></footer>
+        <footer>
+          <button
+            disabled={@ticks.is_empty()}
+            on.click={@change = Change { title: "Add a rest", kind: :add_rest, seen: @ticks }}
+          >
+            "Add a rest"
+          </button>
+          <button class="primary" autofocus on.click={close()}>"Done"</button>
+        </footer>
       </div>
     </dialog.Sheet>
   }
@@ -60,5 +79,26 @@ view Tick(ticks: List<Entry>, index: Size, on.begin: Change) {
       }
       <Icon name={icons.pencil}/>
     </button>
+    if entry.event is :pause {
+      <RestButtons ticks={ticks} index={index} on.begin={on.begin(value)}/>
+    }
   </li>
+}
+
+view RestButtons(ticks: List<Entry>, index: Size, on.begin: Change) {
+  <div class="rest-buttons">
+    if lacks_resume(ticks, index) {
+      <button
+        class="add-resume"
+        on.click={on.begin(Change {
+          title: "Moving on again",
+          kind: :add_resume(index),
+          seen: ticks,
+        })}
+      >
+        "Add “Move on again”"
+      </button>
+    }
+    <button class="remove-rest" on.click={ask_to_remove_rest(ticks, index)}>"Remove rest"</button>
+  </div>
 }

@@ -1,4 +1,4 @@
-import test_tabs { css, open_tab, wait }
+import test_tabs { BrowserTab, css, open_tab, wait }
 import ../pages {
   advice, change_time, correct_leg, listed_ticks, long_plan, open_after, open_next_morning,
   open_ticked, press_in_row, shown, start_at_eight, tick,
@@ -168,4 +168,92 @@ test "a double tap on Done doesn't tick the button that's under it" {
   expect tab.is_visible("Nothing has been ticked yet.")
   for button in ["Done", "Set off for L1"] { tab.click(button) }
   expect advice(tab)[0] == "8:00 AM · At Trailhead"
+}
+
+fn enter_rest(tab: BrowserTab, start: Str, end: Str) {
+  tab.type("Start", start)
+  tab.type("End", end)
+  tab.click("Save")
+}
+
+fn remove_rest(tab: BrowserTab, row: Int) {
+  tab.click("Fix ticks")
+  press_in_row(tab, row, button: ".remove-rest")
+  for button in ["Remove it", "Done"] { tab.click(button) }
+}
+
+test "a rest that wasn't ticked is added within one spell of moving, and can be removed" {
+  set_time_limit(120s)
+  var plan = long_plan()
+  (plan.members[0].rest_minutes, plan.members[0].rest_every) = (10, 60)
+  tab = open_after(plan, [40, 50])
+  first_advice = advice(tab)
+  expect first_advice[1] == "Turn back here"
+  expect shown(tab, ".callouts p") == ["Rest until 9:40 AM, for Hal."]
+  for button in ["Fix ticks", "Add a rest"] { tab.click(button) }
+  misfit = "A rest has to end after it starts, and lie within one spell of moving."
+  for (start, end, reason) in [
+    ("08:35", "08:45", misfit),
+    ("09:00", "", "Enter both times."),
+    ("09:10", "09:00", misfit),
+  ] {
+    enter_rest(tab, start, end)
+    expect shown(tab, "dialog [role=alert]")
+      == ["{reason} 8:00 AM to 8:40 AM, or 8:40 AM to 9:30 AM would do."]
+  }
+
+  enter_rest(tab, "09:00", "09:10")
+  tab.click("Done")
+  expect advice(tab)[1..] == ["Go on as far as L3", "Back at 11:42 AM, with 23 min to spare."]
+  expect shown(tab, ".callouts p") == [] and shown(tab, ".learned .figure") == ["As planned"]
+  expect listed_ticks(tab)[2..] == [
+    "8:40 AM · Setting off for L2",
+    "9:00 AM · Stopping for a rest · Added",
+    "9:10 AM · Moving on again · Added",
+    "9:30 AM · Reaching L2",
+  ]
+  remove_rest(tab, 4)
+  expect advice(tab) == first_advice and listed_ticks(tab).size == 4
+  expect shown(tab, ".callouts p") == ["Rest until 9:40 AM, for Hal."]
+}
+
+test "a rest gets its missing \"Move on again\", and the two are removed together" {
+  set_time_limit(120s)
+  tab = open_ticked(long_plan(), [("08:00", :go_on), ("08:30", :pause), ("08:55", :reach)])
+  expect shown(tab, ".landmarks .back")[1] == "11:11 AM"
+  tab.click("Fix ticks")
+  tab.click("Add “Move on again”")
+  tab.type("Time", "08:56")
+  tab.click("Save")
+  expect shown(tab, "dialog [role=alert]") == ["That doesn’t fit. 8:30 AM to 8:55 AM would do."]
+  tab.type("Time", "08:35")
+  tab.click("Save")
+  expect not tab.is_visible("Add “Move on again”")
+  for button in ["Remove rest", "Cancel", "Done"] { tab.click(button) }
+  expect shown(tab, ".landmarks .back")[1] == "11:58 AM"
+  expect listed_ticks(tab)[2] == "8:35 AM · Moving on again · Added"
+  remove_rest(tab, 2)
+  expect advice(tab)[1..] == ["Go on as far as L2", "Back at 10:50 AM, with 1 h 15 min to spare."]
+}
+
+test "a rest on the way that the group is on becomes its last tick, for Undo too" {
+  set_time_limit(120s)
+  tab = open_after(long_plan(), [40])
+  tick(tab, "Head back to Trailhead")
+  for button in ["+5 min", "+5 min", "Fix ticks", "Add a rest"] { tab.click(button) }
+  enter_rest(tab, "08:44", "08:50")
+  tab.click("Done")
+  expect advice(tab)[0] == "8:50 AM · On the way to Trailhead"
+  expect advice(tab)[2].starts_with("Back at 9:10 AM")
+  tab.click("Undo tick")
+  expect shown(tab, "dialog h2") == ["Undo moving on again at 8:50 AM?"]
+}
+
+test "no rest is removed if another tab has changed the ticks since the question" {
+  set_time_limit(120s)
+  tab = open_ticked(long_plan(), [("08:00", :go_on), ("08:30", :pause)])
+  for button in ["Fix ticks", "Remove rest"] { tab.click(button) }
+  open_tab("/").click("Move on again")
+  for button in ["Remove it", "Done"] { tab.click(button) }
+  expect tab.is_visible(outdated) and listed_ticks(tab).size == 3
 }
