@@ -1,7 +1,7 @@
 import test_tabs { wait }
 import ./pages {
-  advice, enter, long_plan_with_shortcut, open_after, open_next_morning, plan_with_shortcut,
-  simple_plan, start_at_eight, tick,
+  advice, change_time, enter, long_plan, long_plan_with_shortcut, open_after, open_next_morning,
+  plan_with_shortcut, simple_plan, start_at_eight, tick,
 }
 
 data SilentSpeaker {}
@@ -81,4 +81,18 @@ test "a way that's seconds sooner isn't said again each minute"
   expect is_shown == [true, false, true, false, true, false]
   expect Speaker.say.calls.map(call => call.args.text)
     == ["Turn back now", "There’s a sooner way by Hut."]
+}
+
+test "what follows from a fixed tick is said, and the reminder isn't"
+    with test_tabs, Speaker = SilentSpeaker {} {
+  set_time_limit(120s)
+  var plan = long_plan()
+  plan.trail.legs[1].stop_minutes = 20
+  tab = open_after(plan, [40, 5], then_minutes: 50)
+  tick(tab, "Speak")
+  expect tab.is_visible("Did you miss a tick?")
+  change_time(tab, 4, "09:20")
+  wait(5s)
+  expect Speaker.say.calls.map(call => call.args.text.replace("\u{202f}", " "))
+    == ["Go on as far as L3", "Planned stop at L2, until 9:40 AM."]
 }

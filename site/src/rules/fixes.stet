@@ -159,3 +159,10 @@ pub fn apply(edit hike: Hike, fix: Fix, seen: Timeline, plan: Plan) -> Outcome {
 
   :saved
 }
+
+// That's so if the last tick is an arrival that came too quickly, or without moving on from a rest.
+pub fn suggests_missed_tick(entries: [Entry]) -> Bool {
+  some(:arrive(_, timed)) = entries.last()?.event else return false
+  if timed is some(sample) and not sample.is_believable() { return true }
+  entries.size > 1 and entries[entries.size - 2].event is :pause
+}

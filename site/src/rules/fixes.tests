@@ -148,3 +148,17 @@ test after_removing_rest {
   2 => none
   9 => none
 }
+
+fn is_reminded(ticks: List<(Int, Choice)>) -> Bool { suggests_missed_tick(hike_of(ticks).entries) }
+
+test is_reminded {
+  []                              => false
+  [(600, :go_on), (1199, :reach)] => true
+  [(600, :go_on), (1200, :reach)] => false
+  [(600, :go_on), (700, :reach), (700, :go_on)] => false
+  [(600, :go_on), (2400, :pause), (2500, :reach)] => true
+  [(600, :go_on), (2400, :pause), (2500, :resume), (2500, :reach)] => false
+  [(600, :go_on), (900, :pause), (950, :turn_round)] => false
+  [(600, :go_on), (900, :turn_round), (901, :reach)] => false
+  [(600, :go_on), (900, :turn_round), (1000, :pause), (1300, :reach)] => true
+}

@@ -12,3 +12,6 @@ time { flex: none; min-width: 4.75rem; font-weight: 700; font-variant-numeric: t
 
 .rest-buttons { display: flex; flex-wrap: wrap; justify-content: end; gap: .5rem; padding-bottom: .6rem }
 .rest-buttons button { min-height: 2.75rem; padding-inline: .7rem; font-size: .875rem }
+
+.reminder { display: flex; flex-wrap: wrap; align-items: center; justify-content: space-between; gap: .5rem; padding: .6rem clamp(1.1rem, 3vw, 2rem); background: color-mix(in srgb, var(--turn) 25%, var(--panel)); font-weight: 600 }
+.reminder button { min-height: 2.75rem; padding-inline: .7rem; font-size: .875rem }

@@ -2,7 +2,7 @@
 import icons { Icon }
 import widgets/dialog
 import ../local_time { clock_time }
-import ../rules/fixes { lacks_resume }
+import ../rules/fixes { lacks_resume, suggests_missed_tick }
 import ../rules/hike { Entry }
 import ../state
 import ../words
@@ -25,6 +25,17 @@ action ask_to_remove_rest(ticks: List<Entry>, index: Size) {
   if await dialog.confirm(question, detail: detail, accept: "Remove it", is_destructive: true) {
     _ = submit(:remove_rest(index), ticks)
   }
+}
+
+pub view Reminder(ticks: [Entry]) {
+  <div role="status">
+    if suggests_missed_tick(ticks) {
+      <div class="reminder">
+        <p>"Did you miss a tick?"</p>
+        <button on.click={open()}><Icon name={icons.pencil}/>"Check the ticks"</button>
+      </div>
+    }
+  </div>
 }
 
 // This is drawn outside the Guide, so that a change that's under way still gets its notice if

@@ -6,6 +6,7 @@ import ../pages {
 
 with test_tabs
 
+const reminder = "Did you miss a tick?"
 const outdated = "The ticks have changed in another tab, so nothing was saved."
 
 test "a setting off that was forgotten is put back to its time, and stays there" {
@@ -13,10 +14,10 @@ test "a setting off that was forgotten is put back to its time, and stays there"
   tab = open_ticked(long_plan(), [
     ("08:00", :go_on), ("08:40", :reach), ("09:40", :go_on), ("09:40", :reach),
   ])
-  expect shown(tab, ".landmarks .back")[0] == "11:32 AM"
+  expect shown(tab, ".landmarks .back")[0] == "11:32 AM" and tab.is_visible(reminder)
   change_time(tab, 3, "08:40")
   for _ in 0..2 {
-    expect shown(tab, ".landmarks .back")[0] == "11:58 AM"
+    expect shown(tab, ".landmarks .back")[0] == "11:58 AM" and not tab.is_visible(reminder)
     expect shown(tab, ".learned .figure") == ["23% more time"]
     expect shown(tab, ".learned small")[1] == "1 h moving, against 40 min planned"
     expect listed_ticks(tab) == [
@@ -220,8 +221,8 @@ test "a rest that wasn't ticked is added within one spell of moving, and can be 
 test "a rest gets its missing \"Move on again\", and the two are removed together" {
   set_time_limit(120s)
   tab = open_ticked(long_plan(), [("08:00", :go_on), ("08:30", :pause), ("08:55", :reach)])
-  expect shown(tab, ".landmarks .back")[1] == "11:11 AM"
-  tab.click("Fix ticks")
+  expect shown(tab, ".landmarks .back")[1] == "11:11 AM" and tab.is_visible(reminder)
+  tab.click("Check the ticks")
   tab.click("Add “Move on again”")
   tab.type("Time", "08:56")
   tab.click("Save")
@@ -230,7 +231,7 @@ test "a rest gets its missing \"Move on again\", and the two are removed togethe
   tab.click("Save")
   expect not tab.is_visible("Add “Move on again”")
   for button in ["Remove rest", "Cancel", "Done"] { tab.click(button) }
-  expect shown(tab, ".landmarks .back")[1] == "11:58 AM"
+  expect shown(tab, ".landmarks .back")[1] == "11:58 AM" and not tab.is_visible(reminder)
   expect listed_ticks(tab)[2] == "8:35 AM · Moving on again · Added"
   remove_rest(tab, 2)
   expect advice(tab)[1..] == ["Go on as far as L2", "Back at 10:50 AM, with 1 h 15 min to spare."]
@@ -256,4 +257,27 @@ test "no rest is removed if another tab has changed the ticks since the question
   open_tab("/").click("Move on again")
   for button in ["Remove it", "Done"] { tab.click(button) }
   expect tab.is_visible(outdated) and listed_ticks(tab).size == 3
+}
+
+test "on a phone, the latest ticks are in reach, and each control is large enough for a thumb" {
+  set_time_limit(120s)
+  var plan = long_plan()
+  plan.trail.legs[4].landmark = "Lake" + "o".repeat(60)
+  tab = open_after(plan, [40, 40, 40, 40])
+  tab.resize(360, 740)
+  for button in ["Go on against advice", "Stop for a rest"] { tick(tab, button) }
+  tab.click(css(".choices button", text: "We’ve reached {plan.trail.legs[4].landmark}"))
+  for button in ["Fix ticks", "Check the ticks"] { expect tab.bounding_box(button).height >= 44 }
+  tab.click("Fix ticks")
+  wait(1s)
+  expect not tab.overflows_horizontally(css(".scroller"))
+  for target in [
+    css(".ticks li:last-child .tick"),
+    css(".add-resume"),
+    css(".remove-rest"),
+    css(".ticks footer .primary"),
+  ] {
+    box = tab.bounding_box(target)
+    expect box.height >= 44 and box.y >= 370 and box.y + box.height <= 740
+  }
 }

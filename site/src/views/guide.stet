@@ -5,6 +5,7 @@ import ../rules/trips { Situation }
 import ../state
 import ./budget { Budget }
 import ./callouts { Callouts }
+import ./fix_ticks { Reminder }
 import ./hike_bar { HikeBar }
 import ./itinerary { Itinerary }
 import ./landmarks { Landmarks }
@@ -17,10 +18,11 @@ pub view Guide(situation: Situation, forecast: Forecast) {
     <section class="hero whole" tabindex="-1">
       if state.hike is some(hike) { <HikeBar hike={hike} trip={forecast.trip}/> }
       <Advisor situation={situation} forecast={forecast}/>
-      if state.hike is not none {
+      if state.hike is some(hike) {
         <Callouts
           announcements={announcements(situation, forecast.trip, state.progress.is_moving)}
         />
+        <Reminder ticks={hike.entries}/>
       }
       <Profile situation={situation} forecast={forecast}/>
     </section>
