@@ -66,7 +66,7 @@ h2, h3, p { margin: 0 }
 .fields { display: grid; grid-template-columns: repeat(auto-fit, minmax(var(--field-width, 8.5rem), 1fr)); gap: .75rem 1rem; align-items: start }
 
 /* A sheet's buttons are large and at the foot of the screen, where a thumb can reach them. */
-dialog.thumb-sheet { width: min(32rem, 100%); margin-inline: auto }
+dialog.thumb-sheet { padding-inline: max(1rem, 50vw - 16rem) }
 .thumb-sheet footer { display: flex; gap: .75rem; order: 1 }
 .thumb-sheet footer button { flex: 1; min-height: 3.25rem }
 .thumb-sheet [role=alert] { max-height: 30dvh; overflow-y: auto }

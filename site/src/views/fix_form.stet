@@ -1,4 +1,4 @@
-// Asks for the times of one change to the ticks.
+// Asks for the times of one change to the ticks, or for a yes to removing a rest.
 import calls
 import time { TimeOfDay }
 import widgets/dialog
@@ -9,20 +9,10 @@ import ../rules/hike { Entry }
 import ../state
 import ./field { Field }
 
-pub type Kind = retime(index: Size) | add_rest | add_resume(index: Size)
+pub type Kind = retime(index: Size) | add_rest | add_resume(index: Size) | remove_rest(index: Size)
 
 // `seen` has the ticks as they were when the leader began it.
 pub data Change { title: Text, kind: Kind, seen: List<Entry> }
-
-// Returns false if the fix is refused for its times.
-pub fn submit(fix: Fix, seen: [Entry]) -> Bool {
-  outcome = state.fix_ticks(fix, seen)
-  if outcome == :outdated {
-    toasts.show("The ticks have changed in another tab, so nothing was saved.", kind: :warning)
-  }
-
-  outcome != :refused
-}
 
 fn span_text(span: Span) -> Text {
   first = clock_time(span.first * 60)
@@ -35,6 +25,7 @@ fn times_that_would_do(change: Change) -> Text {
     :retime(index) => [timeline.room_for(index)]
     :add_resume(index) => [timeline.room_after(index)]
     :add_rest => timeline.spells()
+    :remove_rest(_) => []
   }
 
   open = spans.filter(span => span.first <= span.last)
@@ -60,13 +51,13 @@ fn Change.time_shown(self) -> TimeOfDay? {
 
 // It's none if a time is missing. Only a rest has an end.
 fn Change.fix(self, time: TimeOfDay?, end: TimeOfDay?) -> Fix? {
-  minute = state.minute_at(try time)
   match @kind {
     // A tick that was made after midnight stays on its own day if it's saved as it's shown.
     :retime(index) if time == @time_shown() => :retime(index, minute_of(@seen[index].at))
-    :retime(index) => :retime(index, minute)
-    :add_resume(index) => :add_resume(index, minute)
-    :add_rest => :add_rest(minute, state.minute_at(try end))
+    :retime(index) => :retime(index, state.minute_at(try time))
+    :add_resume(index) => :add_resume(index, state.minute_at(try time))
+    :add_rest => :add_rest(state.minute_at(try time), state.minute_at(try end))
+    :remove_rest(index) => :remove_rest(index)
   }
 }
 
@@ -76,24 +67,33 @@ pub view FixForm(change: Change, on.close) {
 
   fn save() {
     fix = change.fix(@time, @end) else fail calls.invalid(refusal(change, false))
-    if not submit(fix, change.seen) { fail calls.invalid(refusal(change, true)) }
+    match state.fix_ticks(fix, change.seen) {
+      :saved => {}
+      :refused => fail calls.invalid(refusal(change, true))
+      :outdated => toasts.show("The ticks have changed in another tab, so nothing was saved.", kind: :warning)
+    }
+
     on.close()
   }
 
   <dialog.Sheet side={:bottom} class="thumb-sheet" aria-label={change.title} on.close={on.close()}>
     <form on.submit={save()}>
       <h2>{change.title}</h2>
-      <div class="fields">
-        if change.kind is :add_rest {
+      match change.kind {
+        :retime(_) | :add_resume(_) => <Field label="Time"><input type="time" value={edit @time}/></Field>
+        :add_rest => {
           <Field label="Start"><input type="time" value={edit @time}/></Field>
           <Field label="End"><input type="time" value={edit @end}/></Field>
-        } else {
-          <Field label="Time"><input type="time" value={edit @time}/></Field>
         }
-      </div>
+        :remove_rest(_) => <p>"That time will count as moving."</p>
+      }
       <footer>
         <button type="button" on.click={on.close()}>"Cancel"</button>
-        <button class="primary">"Save"</button>
+        if change.kind is :remove_rest(_) {
+          <button class="danger">"Remove it"</button>
+        } else {
+          <button class="primary">"Save"</button>
+        }
       </footer>
     </form>
   </dialog.Sheet>

@@ -6,7 +6,7 @@ import ../rules/fixes { lacks_resume, suggests_missed_tick }
 import ../rules/hike { Entry }
 import ../state
 import ../words
-import ./fix_form { Change, FixForm, submit }
+import ./fix_form { Change, FixForm, Kind }
 
 var is_open = false
 
@@ -15,16 +15,6 @@ pub fn open() { @is_open = true }
 fn close() {
   @is_open = false
   state.settle()
-}
-
-action ask_to_remove_rest(ticks: List<Entry>, index: Size) {
-  skip if running
-
-  question = "Remove the rest at {clock_time(ticks[index].at)}?"
-  detail = "That time will count as moving."
-  if await dialog.confirm(question, detail: detail, accept: "Remove it", is_destructive: true) {
-    _ = submit(:remove_rest(index), ticks)
-  }
 }
 
 pub view Reminder(ticks: [Entry]) {
@@ -97,19 +87,19 @@ view Tick(ticks: List<Entry>, index: Size, on.begin: Change) {
 }
 
 view RestButtons(ticks: List<Entry>, index: Size, on.begin: Change) {
+  fn begin(title: Str, kind: Kind) { on.begin(Change { title, kind, seen: ticks }) }
+
   <div class="rest-buttons">
     if lacks_resume(ticks, index) {
-      <button
-        class="add-resume"
-        on.click={on.begin(Change {
-          title: "Moving on again",
-          kind: :add_resume(index),
-          seen: ticks,
-        })}
-      >
+      <button class="add-resume" on.click={begin("Moving on again", :add_resume(index))}>
         "Add “Move on again”"
       </button>
     }
-    <button class="remove-rest" on.click={ask_to_remove_rest(ticks, index)}>"Remove rest"</button>
+    <button
+      class="remove-rest"
+      on.click={begin("Remove the rest at {clock_time(ticks[index].at)}?", :remove_rest(index))}
+    >
+      "Remove rest"
+    </button>
   </div>
 }

@@ -281,3 +281,13 @@ test "on a phone, the latest ticks are in reach, and each control is large enoug
     expect box.height >= 44 and box.y >= 370 and box.y + box.height <= 740
   }
 }
+
+test "on a phone, each change is answered with a large button at the foot of the screen" {
+  set_time_limit(120s)
+  (button, answer) = each(("Add a rest", "Save"), ("Remove rest", "Remove it"))
+  tab = open_ticked(long_plan(), [("08:00", :go_on), ("08:30", :pause)])
+  tab.resize(360, 740)
+  for step in ["Fix ticks", button] { tick(tab, step) }
+  box = tab.bounding_box(answer)
+  expect box.height >= 44 and box.y >= 640 and box.y + box.height <= 740
+}
