@@ -291,3 +291,17 @@ test "on a phone, each change is answered with a large button at the foot of the
   box = tab.bounding_box(answer)
   expect box.height >= 44 and box.y >= 640 and box.y + box.height <= 740
 }
+
+test "a thumb that's drawn down a long list scrolls it, and doesn't push it away" {
+  set_time_limit(120s)
+  tab = open_after(long_plan(), List.filled(5, 20))
+  tab.resize(360, 640)
+  tick(tab, "Fix ticks")
+  (first, scroller) = (css(".ticks li:first-child"), css(".scroller"))
+  expect tab.bounding_box(first).y < tab.bounding_box(scroller).y
+  tab.finger_down(scroller, 100, 20)
+  tab.finger_move(scroller, 100, 380)
+  tab.finger_up()
+  wait(1s)
+  expect tab.bounding_box(first).y >= tab.bounding_box(scroller).y - 1
+}
