@@ -1,0 +1,135 @@
+// Plays drawn hikes, with fixes along the way. A plain model keeps just the presses and their
+// times, and the fixed hike has to match one in which those were made in the first place.
+import random { Rng }
+import ./choices { Choice, event_for, possible }
+import ./examples { cutoff, hike_of, person, situation_at, stretch, trail_of }
+import ./fixes { Fix, Outcome, Span, Timeline, apply }
+import ./forecast { Advice, advise }
+import ./hike { Hike }
+import ./plan { Plan }
+import ./schedule { Step }
+import ./trips { Situation }
+
+type Presses = List<(Int, Choice)>
+
+fn put(edit presses: Presses, index: Size, minute: Int, choice: Choice) {
+  shares_minute = index > 0 and presses[index - 1].0 / 60 == minute
+  presses.insert(index, (if shares_minute { presses[index - 1].0 } else { minute * 60 }, choice))
+}
+
+// Returns each list of presses that the fix could mean, whether or not its times are in order.
+fn readings_of(fix: Fix, presses: Presses) -> List<Presses> {
+  var changed = presses
+  match fix {
+    :retime(index, minute) => if minute != presses[index].0 / 60 {
+      (_, choice) = changed.remove(index)
+      put(edit changed, index, minute, choice)
+    }
+    :add_resume(index, minute) => {
+      next = presses.get(index + 1) else return []
+      if presses[index].1 != :pause or next.1 is not :reach | :turn_round { return [] }
+      put(edit changed, index + 1, minute, :resume)
+    }
+    :remove_rest(index) => {
+      if changed.remove(index).1 != :pause { return [] }
+      if changed.get(index) is some((_, :resume)) { _ = changed.remove(index) }
+    }
+    :add_rest(start, end) => {
+      var found = List<Presses>()
+      for i, (_, choice) in presses {
+        if end <= start or choice is :reach | :pause { continue }
+        changed = presses
+        put(edit changed, i + 1, start, :pause)
+        put(edit changed, i + 2, end, :resume)
+        found.push(changed)
+      }
+
+      return found
+    }
+  }
+
+  [changed]
+}
+
+fn modelled(fix: Fix, presses: Presses, now: Int) -> Presses? {
+  readings_of(fix, presses).first_where(reading => {
+    times = reading.map(press => press.0) + [now]
+    times == times.sorted()
+  })
+}
+
+fn any_plan(edit rng: Rng) -> Plan {
+  grounds = List.filled_by(
+    3,
+    _ => stretch(
+      0.2,
+      slope: rng.below(13) - 4,
+      surface: if rng.below(3) == 0 { :gravel } else { :paved },
+    ),
+  )
+  var trail = trail_of(grounds, shortcuts: [cutoff(2, 0, stretch(0.2))])
+  trail.legs[rng.below(3)].stop_minutes = 10
+  Plan {
+    trail,
+    members: [person(:handcycle, 3, rest_minutes: 3, rest_every: 10), person(:on_foot, 2.4)],
+  }
+}
+
+// Its times are near a tick's, where it matters how they're compared.
+fn any_fix(edit rng: Rng, presses: Presses) -> Fix {
+  index = rng.below(presses.size)
+  minute = presses[index].0 / 60 + rng.below(11) - 4
+  match rng.below(5) {
+    0 => :add_rest(minute, minute + rng.below(5) - 1)
+    1 => :add_resume(index, minute)
+    2 => :remove_rest(index)
+    else => :retime(index, minute)
+  }
+}
+
+fn any_press(edit rng: Rng, plan: Plan, hike: Hike, now: Int) -> Choice {
+  choices = possible(situation_at(plan, hike, now), hike.progress(now).is_moving)
+  onward = choices.first_where(choice => choice is :go_on | :reach | :pause)
+  if onward is some(choice) and rng.below(2) == 0 {
+    choice
+  } else {
+    choices[rng.below(choices.size)]
+  }
+}
+
+test "a fixed hike gets the advice that it would have had with those ticks at those times" (
+  seed: u32,
+) {
+  set_time_limit(120s)
+  var rng = random.new(seed)
+  plan = any_plan(edit rng)
+  var now = 30_000, hike = Hike { started: now }, presses: Presses = []
+  while presses.size < 16 and not hike.progress(now).is_finished() {
+    choice = any_press(edit rng, plan, hike, now)
+    event = event_for(choice, situation_at(plan, hike, now), hike.progress(now))
+    hike.record(event else panic("it was offered"), now)
+    presses.push((now, choice))
+    now += rng.below(if rng.below(4) == 0 { 60 } else { 600 })
+
+    fix = any_fix(edit rng, presses)
+    seen = Timeline { entries: hike.entries, day: Span { first: 0, last: 1439 }, now }
+    expected = modelled(fix, presses, now)
+    expect apply(edit hike, fix, seen, plan)
+      == if expected is none { Outcome.refused } else { :saved }
+    if expected is some(changed) { presses = copy changed }
+
+    on_time = hike_of(plan, presses, started: presses[0].0)
+    expect hike.entries.map(it => (it.at, it.event)) == on_time.entries.map(it => (it.at, it.event))
+    expect estimates(plan, hike, now) == estimates(plan, on_time, now)
+  }
+}
+
+// Returns the advice, its timetable, and each landmark's return.
+fn estimates(plan: Plan, hike: Hike, now: Int) -> (Advice, List<Step>, List<Int>) {
+  forecast = advise(Situation { ..situation_at(plan, hike, now), deadline: 33_600 })
+  (
+    forecast.advice,
+    forecast.trip.schedule.ahead().list(),
+    forecast.options.map(option => option.trip.back_at),
+  )
+}
