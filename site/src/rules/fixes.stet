@@ -1,6 +1,7 @@
 // Putting the ticks right, when they were made late or not at all.
 import ./hike { Entry, Event, Hike }
 import ./learning { Sample }
+import ./log
 import ./plan { Plan }
 import ./tracking { situation }
 
@@ -22,9 +23,50 @@ pub type Fix =
   | add_resume(index: Size, minute: Int)
   | remove_rest(index: Size)
 
+spec fn is_in_order(entries: [Entry], now: Int) -> Bool {
+  (every i in 1..entries.size { entries[i - 1].at <= entries[i].at })
+    and every entry in entries { entry.at <= now }
+}
+
+// What a tick says about where the group went and what was planned, without what comes from times.
+spec fn untimed(event: Event) -> Event {
+  match event {
+    :turn_round(_) => :turn_round(0)
+    :arrive(landmark, some(sample)) => :arrive(landmark, Sample { ..sample, actual: 0 })
+    else => event
+  }
+}
+
+spec fn course(entries: [Entry]) -> [Event] {
+  entries.flat_map(entry => if entry.event is :pause | :resume {
+    []
+  } else {
+    [untimed(entry.event)]
+  })
+}
+
+// The minute is on the hike's day, and as shown it's neither out of order nor after now.
+spec fn Timeline.allows(self, earlier: Size, next: Int, minute: Int) -> Bool {
+  @day.first <= minute <= @day.last
+    and minute * 60 <= @now
+    and (if earlier > 0 { @entries[earlier - 1].at < minute * 60 + 60 })
+    and (if next < @entries.size { minute * 60 <= @entries[next].at })
+}
+
+// It's the moment of the tick before, if that's in the same minute, or else the minute's start.
+spec fn Timeline.is_moment(self, earlier: Size, minute: Int, at: Int) -> Bool {
+  if earlier > 0 and @entries[earlier - 1].at.floor_div(60) == minute {
+    at == @entries[earlier - 1].at
+  } else {
+    at == minute * 60
+  }
+}
+
 // Returns the minutes that are open to a tick which follows the first `earlier` ticks, and comes
 // before the one at index `next`.
 fn Timeline.room(self, earlier: Size, next: Size) -> Span {
+  claim every minute: Int { result.has(minute) == @allows(earlier, next, minute) }
+
   var room = Span { first: @day.first, last: min(@day.last, minute_of(@now)) }
   if earlier > 0 {
     room.first = max(room.first, minute_of(@entries[earlier - 1].at))
@@ -63,7 +105,33 @@ fn Timeline.moment_after(self, earlier: Size, minute: Int) -> Int {
 // The ticks with a fix made, and how many of the first of them it left alone.
 data Amended { entries: List<Entry>, untouched: Size }
 
+// No fix may disturb the ticks' order or the course that they give.
+spec fn Timeline.is_respected_by(self, amended: Amended) -> Bool {
+  amended.untouched <= amended.entries.size
+    and amended.untouched <= @entries.size
+    and amended.entries[..amended.untouched] == @entries[..amended.untouched]
+    and course(amended.entries) == course(@entries)
+    and if is_in_order(@entries, @now) { is_in_order(amended.entries, @now) }
+}
+
 fn Timeline.retimed(self, index: Size, minute: Int) -> Amended? {
+  spec is_as_shown = index < @entries.size and @entries[index].at.floor_div(60) == minute
+  claim (result is not none)
+    == (is_as_shown or (index < @entries.size and @allows(index, index + 1, minute)))
+  claim if result is some(amended) { @is_respected_by(amended) }
+  claim if is_as_shown {
+    result == Amended { entries: @entries, untouched: @entries.size }
+  }
+
+  claim if result is some(amended) and not is_as_shown {
+    changed = amended.entries[index]
+    amended.untouched == index
+      and @is_moment(index, minute, changed.at)
+      and changed.event == @entries[index].event
+      and changed.mark is not none
+      and amended.entries[index + 1..] == @entries[index + 1..]
+  }
+
   entry = try @entries.get(index)
   if minute == minute_of(entry.at) {
     return Amended { entries: @entries, untouched: @entries.size }
@@ -80,7 +148,27 @@ fn Timeline.retimed(self, index: Size, minute: Int) -> Amended? {
   Amended { entries, untouched: index }
 }
 
+spec fn Timeline.holds_rest(self, earlier: Size, start: Int, end: Int) -> Bool {
+  log.is_moving(@entries[..earlier])
+    and start < end
+    and @allows(earlier, earlier, start)
+    and @allows(earlier, earlier, end)
+}
+
 fn Timeline.with_rest(self, start: Int, end: Int) -> Amended? {
+  claim (result is not none)
+    == any earlier in 1..=@entries.size { @holds_rest(earlier, start, end) }
+  claim if result is some(amended) { @is_respected_by(amended) }
+  claim if result is some(amended) {
+    (at, pause) = (amended.untouched, amended.entries[amended.untouched])
+    @holds_rest(at, start, end)
+      and @is_moment(at, start, pause.at)
+      and pause.event is :pause
+      and pause.mark == :added
+      and amended.entries[at + 1] == Entry { at: end * 60, event: :resume, mark: :added }
+      and amended.entries[at + 2..] == @entries[at..]
+  }
+
   if end <= start { return none }
   for index in 0..@entries.size {
     spell = @spell_after(index) else continue
@@ -92,6 +180,7 @@ fn Timeline.with_rest(self, start: Int, end: Int) -> Amended? {
       mark: :added,
     })
 
+    prove course(entries) == course(@entries)
     entries.insert(index + 2, Entry { at: end * 60, event: :resume, mark: :added })
     return Amended { entries, untouched: index + 1 }
   }
@@ -100,6 +189,21 @@ fn Timeline.with_rest(self, start: Int, end: Int) -> Amended? {
 }
 
 fn Timeline.with_resume(self, index: Size, minute: Int) -> Amended? {
+  claim (result is not none)
+    == (index + 1 < @entries.size
+      and @entries[index].event is :pause
+      and @entries[index + 1].event is :arrive(_, _) | :turn_round(_)
+      and @allows(index + 1, index + 1, minute))
+  claim if result is some(amended) { @is_respected_by(amended) }
+  claim if result is some(amended) {
+    resume = amended.entries[index + 1]
+    amended.untouched == index + 1
+      and @is_moment(index + 1, minute, resume.at)
+      and resume.event is :resume
+      and resume.mark == :added
+      and amended.entries[index + 2..] == @entries[index + 1..]
+  }
+
   if not lacks_resume(@entries, index) or not @room_after(index).has(minute) { return none }
   var entries = @entries
   entries.insert(index + 1, Entry {
@@ -112,6 +216,15 @@ fn Timeline.with_resume(self, index: Size, minute: Int) -> Amended? {
 }
 
 fn Timeline.without_rest(self, index: Size) -> Amended? {
+  claim (result is not none) == (index < @entries.size and @entries[index].event is :pause)
+  claim if result is some(amended) { @is_respected_by(amended) }
+  claim if result is some(amended) {
+    later = @entries[index + 1..]
+    amended.untouched == index
+      and amended.entries[index..]
+        == if later.first()?.event is some(:resume) { later[1..] } else { later }
+  }
+
   if @entries.get(index)?.event is not some(:pause) { return none }
   count = if @entries.get(index + 1)?.event is some(:resume) { 2 } else { 1 }
   var entries = @entries
@@ -121,6 +234,8 @@ fn Timeline.without_rest(self, index: Size) -> Amended? {
 
 // It's none if the fix is refused.
 fn Timeline.amended(self, fix: Fix) -> Amended? {
+  claim if result is some(amended) { @is_respected_by(amended) }
+
   match fix {
     :retime(index, minute) => @retimed(index, minute)
     :add_rest(start, end) => @with_rest(start, end)
@@ -132,6 +247,11 @@ fn Timeline.amended(self, fix: Fix) -> Amended? {
 // An arrival and a turn each hold something that was worked out from the ticks before them. This
 // returns the entry's event as it would be if it came next in this hike.
 fn judged_afresh(entry: Entry, hike: Hike, plan: Plan) -> Event {
+  claim untimed(result) == untimed(entry.event)
+  claim if result is :arrive(_, some(sample)) {
+    sample.actual == log.seconds_moved(hike.entries, entry.at)
+  }
+
   match entry.event {
     :arrive(landmark, some(sample)) =>
       :arrive(landmark, Sample { ..sample, actual: hike.progress(entry.at).moved })
@@ -147,8 +267,41 @@ fn judged_afresh(entry: Entry, hike: Hike, plan: Plan) -> Event {
 
 pub type Outcome = saved | refused | outdated
 
+spec fn is_same_tick(one: Entry, other: Entry) -> Bool {
+  one.at == other.at and one.mark == other.mark and untimed(one.event) == untimed(other.event)
+}
+
+// Each leg that's ticked off has the time on the move that the ticks before it give.
+spec fn has_true_times(entries: [Entry]) -> Bool {
+  every i, entry in entries {
+    if entry.event is :arrive(_, some(sample)) {
+      sample.actual == log.seconds_moved(entries[..i], entry.at)
+    }
+  }
+}
+
 // `seen` has the ticks as they were when the leader began this fix.
 pub fn apply(edit hike: Hike, fix: Fix, seen: Timeline, plan: Plan) -> Outcome {
+  claim (result == :outdated) == (old hike.entries != seen.entries)
+  claim if result != :outdated { (result == :refused) == (seen.amended(fix) is none) }
+  claim if result != :saved { identical(hike, old hike) }
+  claim hike.started == old hike.started and hike.departures == old hike.departures
+
+  // The ticks that are saved are the amended ones, apart from what's worked out from their times.
+  claim if result == :saved and seen.amended(fix) is some(wanted) {
+    hike.entries.size == wanted.entries.size
+      and hike.entries[..wanted.untouched] == seen.entries[..wanted.untouched]
+      and every i, entry in hike.entries { is_same_tick(entry, wanted.entries[i]) }
+  }
+
+  claim if has_true_times(old hike.entries) { has_true_times(hike.entries) }
+
+  // The ticks stay in order, and none is put in the future.
+  claim if is_in_order(old hike.entries, seen.now) { is_in_order(hike.entries, seen.now) }
+
+  // The group reached the same landmarks by the same ways, and each leg keeps what was planned.
+  claim course(hike.entries) == course(old hike.entries)
+
   if hike.entries != seen.entries { return :outdated }
   amended = seen.amended(fix) else return :refused
   hike.entries = amended.entries[..amended.untouched]

@@ -70,7 +70,8 @@ pub view FixForm(change: Change, on.close) {
     match state.fix_ticks(fix, change.seen) {
       :saved => {}
       :refused => fail calls.invalid(refusal(change, true))
-      :outdated => toasts.show("The ticks have changed in another tab, so nothing was saved.", kind: :warning)
+      :outdated =>
+        toasts.show("The ticks have changed in another tab, so nothing was saved.", kind: :warning)
     }
 
     on.close()
@@ -80,7 +81,9 @@ pub view FixForm(change: Change, on.close) {
     <form on.submit={save()}>
       <h2>{change.title}</h2>
       match change.kind {
-        :retime(_) | :add_resume(_) => <Field label="Time"><input type="time" value={edit @time}/></Field>
+        :retime(_) | :add_resume(_) => <Field label="Time">
+          <input type="time" value={edit @time}/>
+        </Field>
         :add_rest => {
           <Field label="Start"><input type="time" value={edit @time}/></Field>
           <Field label="End"><input type="time" value={edit @end}/></Field>
