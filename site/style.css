@@ -70,6 +70,7 @@ dialog.thumb-sheet { padding-inline: max(1rem, 50vw - 16rem) }
 .thumb-sheet footer { display: flex; gap: .75rem; order: 1 }
 .thumb-sheet footer button { flex: 1; min-height: 3.25rem }
 .thumb-sheet [role=alert] { max-height: 30dvh; overflow-y: auto }
+:root:has(.thumb-sheet) .toasts { --toasts-inset: 1rem 1rem auto auto }
 .thumb-sheet input { min-height: 3.25rem; font-size: 1.25rem }
 
 .pin {

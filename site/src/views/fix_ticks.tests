@@ -253,9 +253,15 @@ test "a rest on the way that the group is on becomes its last tick, for Undo too
 test "no rest is removed if another tab has changed the ticks since the question" {
   set_time_limit(120s)
   tab = open_ticked(long_plan(), [("08:00", :go_on), ("08:30", :pause)])
+  tab.resize(360, 740)
   for button in ["Fix ticks", "Remove rest"] { tab.click(button) }
   open_tab("/").click("Move on again")
-  for button in ["Remove it", "Done"] { tab.click(button) }
+  tab.click("Remove it")
+
+  // The notice doesn't cover the list's buttons.
+  notice = tab.bounding_box(css(".toast"))
+  expect notice.y + notice.height < tab.bounding_box("Done").y
+  tab.click("Done")
   expect tab.is_visible(outdated) and listed_ticks(tab).size == 3
 }
 
