@@ -1,3 +1,4 @@
+import json
 import ./choices { Choice }
 import ./examples { person, stretch, trail_of }
 
@@ -161,4 +162,13 @@ test is_reminded {
   [(600, :go_on), (900, :pause), (950, :turn_round)] => false
   [(600, :go_on), (900, :turn_round), (901, :reach)] => false
   [(600, :go_on), (900, :turn_round), (1000, :pause), (1300, :reach)] => true
+}
+
+test "a hike that was saved before ticks had marks can be fixed, and its marks are saved" {
+  saved = `{"started":600,"entries":[{"at":600,"event":{"set_off":{"out":0}}},`
+    + `{"at":2400,"event":{"arrive":[1,`
+    + `{"surface":"paved","planned":1800,"actual":1800}]}}],"departures":[]}`
+  hike = fixed(json.decode<Hike>(saved), :retime(1, 35)) else panic("it fits")
+  expect hike.progress(3630).ticked[0].sample.actual == 1500
+  expect json.decode<Hike>(json.encode(hike)) == hike
 }
