@@ -27,6 +27,7 @@ The rules are in site/src/rules, where forecast.stet is the place to start. site
 - **Correcting a pace downward may count someone's slowness twice,** since the page can't tell a mistaken pace from someone who has just tired.
 - **A gain uphill counts for that person downhill too,** before they've been downhill at all.
 - **Ticking off a late leg can bring a farther landmark within reach,** if earlier legs were later still, since their average carries over to other surfaces.
+- **A tick can't be given a time after the midnight that ends the hike's first day.** One that was made later can be left as it is, or moved back to that day.
 - **Helpers' minutes are spread evenly along a leg,** so turning round just past a slow gate allows only a part of them for the way back.
 
 ## How a leg is timed
@@ -73,6 +74,8 @@ These are proved for every plan and every log of ticks, of each calculation that
 - **A leg that isn't ticked off never makes any leg look quicker** than the ticked ones alone would.
 - **The forecast goes by the ticks.** They give the last landmark, the way that the group is on, whether it has turned for home, each spell of moving and standing, and the legs that are ticked off. log.stet defines each of those. A tick records what was chosen, from where the group is.
 - **"Undo tick" removes nothing without a yes.** It then removes just the last of the ticks that it was handed, and nothing if the saved ticks differ from those. That the question names that tick and its time is only tested.
+- **Fixing ticks keeps them in order, and puts none after now.** It never changes which landmarks were reached, by which ways, what was planned for each leg, or the record of who was removed. Each ticked leg's time on the move still agrees with the ticks. "Now" is the time that the Guide shows, which is the last tick's if the device's clock has been set back before that.
+- **A fix is accepted just when it fits the rules under "Fixing ticks",** and then adds, removes or retimes only the ticks that it names. Nothing changes if it's refused, if a time is saved as it's shown, or if the saved ticks differ from those that it was begun on. Passing what was entered to the right kind of fix, as minutes of the hike's day, and the times that a refusal gives, are only tested.
 - **What's left is judged by time.** A stop runs down from the arrival, and a leg only while the group moves. Once a leg is past its time, it has as long left as it's late, up to its whole time. On a whole leg, what's done and what's left never add up to less than all of it.
 
 These are only tested:
@@ -80,10 +83,11 @@ These are only tested:
 - The costs of slopes and surfaces. What's proved is that level pavement takes the entered pace, and that only a descent is quicker, by 30% at most.
 - How much the group's estimate learns from each leg, or from one that's overdue.
 - That making the same ticks on the corrected plan from the start never gives a leg more time, if nobody has been removed, and that the figures in **Today's pace** agree with the times that are used. Drawn hikes try both.
+- That a fixed hike gets just the advice and estimates that it would have had with those ticks made at those times, if the plan hasn't changed. Drawn hikes try that, with how far along a turn is judged to be.
 - That a calculation finishes, that a group which keeps to the plan gets back when it was first told, and that turning round doesn't shorten the way home. Drawn hikes try all three.
 - That the route home is the quickest, that it has no rest for someone who could get down without one, and that "Start home by" is the latest minute that would do. Also that a group that's ready earlier is on time, if it first takes any rest that's called for.
 - Reading the clock, the deadline and the forms, keeping a person's limits when their equipment changes, saving, and passing each result on to the next calculation and to the screen.
-- All else that's shown or said, such as the minutes to spare, the itinerary, the announcements and the summary of a finished hike.
+- All else that's shown or said, such as the minutes to spare, the itinerary, the announcements, the list of ticks, "Did you miss a tick?" and the summary of a finished hike.
 
 Opening offline was tried once by hand. Nobody has listened to the voice, or checked that it keeps a phone's screen on.
 
@@ -91,14 +95,15 @@ Opening offline was tried once by hand. Nobody has listened to the voice, or che
 
 - A hike goes out and back, and shortcuts are only for the way home. "Walkers" may be on foot or use rolling walkers, so there are both.
 - A person's limits start as guesses for their equipment. Choosing other equipment brings its own guesses, except where something stricter was entered.
-- Everyone stops when anyone rests, and a halt counts for all whose rest is no longer than it. A rest that's due within 5 minutes of a halt is taken there, unless the group is heading home and would be down first. A rest that isn't ticked is taken for slow going.
+- Everyone stops when anyone rests, and a halt counts for all whose rest is no longer than it. A rest that's due within 5 minutes of a halt is taken there, unless the group is heading home and would be down first. A rest that isn't ticked is taken for slow going, until it's added under **Fix ticks**.
 - If starting home now would be late, and finishing a rest first would get there sooner, the page calls for that rest. "Start home by" counts on it.
 - There's no GPS, so the group's place between landmarks is judged by time. A correction to the plan after turning round can put that turn farther along the leg, but never nearer.
 - The leader has the last word, and can go on against advice. That's also how to take a sooner way, which changes neither the headline nor the buttons. **Speak** says it once, and again only after the headline or the plan has changed.
 - Someone who's removed counts only for legs that were ticked off by then. A leg that's under way, was turned round on, or is undone and ticked again is judged by those who are left, and can make them look slow. So can a removal in a hike that an older version saved, which has no record of it.
+- Removing a rest asks first. A tick stays marked if it's changed back, and an added one stays "Added" when its time is changed. Changing a time may leave a rest with no length, since equal times are allowed.
 - The deadline is on the day that the hike starts, and never rolls over to the next.
 - During a hike, anything can be corrected or added, but legs and shortcuts can't be moved or removed. If the group can't get through a shortcut that it's on, close or correct it under **Trail**, and the page turns them back along it. It can't tell whether they're already past the obstacle, so reaching the far end can still be ticked.
 
 ## Stet's parts
 
-It uses the starter's look, icons, avatar, data_table, sortable, tabs, dialog, menus, toasts and uploads. It leaves out combobox, since each choice is among a few fixed options; tooltips, since it's meant for a finger; and extra/undo, since the saved log of ticks is its own history.
+It uses the starter's look, icons, avatar, data_table, sortable, tabs, dialog, menus, toasts and uploads. It leaves out combobox, since each choice is among a few fixed options; tooltips, since it's meant for a finger; and extra/undo, since the saved log of ticks is its own history. **Fix ticks** is a list of large buttons and not a data_table, since its order is fixed and each row is pressed as a whole.
