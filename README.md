@@ -56,6 +56,16 @@ The person who's named as slowest is the one who sets the time. For each surface
 - **If another tab has changed the ticks** since a change was begun, nothing is saved, and a notice says so.
 - **The Guide asks "Did you miss a tick?"** while the last tick is an arrival that's too quick to learn from, or that came straight after "Stop for a rest". That changes no advice, and isn't spoken.
 
+## Shortening a stop
+
+Before a hike, and until the group turns for home, the Guide may show one offer below the advice: "L4 is within reach if the stop at L2 is cut to 14 min. Back at 12:30 PM." A stop that's cut to 0 min "is skipped". The offer follows the clock, the ticks and the plan, changes no advice, and isn't spoken.
+
+- **It's for the nearest landmark beyond the advised one** that taking at most 15 minutes off one planned stop would bring within reach. If none is advised, it may be any landmark ahead.
+- **The stop is at that landmark, on the way to it, or where the group is standing.** Time that's been spent at it can't be won back.
+- **It uses the longest stop that would do,** and on a tie the farthest out, and takes off as few whole minutes as will do.
+- **The trip is timed again with the shorter stop,** which may no longer count as someone's rest. So the minutes that come off can differ from those that the table says are short.
+- **Shorten the stop** sets that leg's stop to the minutes shown, as editing it under **Trail** would, also in a rehearsal. It changes nothing else. A double tap shortens only once, and ticks nothing.
+
 ## The rules, and what's proved
 
 These are proved for every plan and every log of ticks, of each calculation that finishes.
