@@ -57,6 +57,9 @@ pub fn Trail.name_of(self, landmark: Landmark) -> Text {
   if landmark == 0 { "Trailhead" } else { @legs[landmark - 1].landmark }
 }
 
+// Returns the stop that's planned at a landmark beyond the trailhead.
+pub fn Trail.stop_at(self, landmark: Landmark) -> Minutes { @legs[landmark - 1].stop_minutes }
+
 pub fn Trail.landmark_with(self, id: Int) -> Landmark? {
   claim match result {
     some(0) => id == trailhead_id

@@ -139,6 +139,23 @@ pub fn Situation.trip_to(self, turn: Landmark) -> Trip {
   @timed(@stop_left, outward + @stages_home(turn))
 }
 
+// Returns how much of the stop at a landmark is still to come, on a trip that goes at least that
+// far.
+pub fn Situation.stop_to_come(self, at: Landmark) -> Size {
+  if at < @landmark { return 0 }
+  if at == @landmark { @stop_left } else { @trail.stop_at(at) * 60 }
+}
+
+// Returns a trip that goes on, with these seconds taken off what's to come of one of its stops. Its
+// rests are planned afresh, since the shorter stop may no longer count as one.
+pub fn Situation.with_shorter_stop(self, trip: Trip, at: Landmark, off: Size) -> Trip {
+  left = max(@stop_to_come(at) - off, 0)
+  if at == @landmark { return @timed(left, trip.stages) }
+  var stages = trip.stages
+  stages[at - @landmark - 1].stop = left
+  @timed(@stop_left, stages)
+}
+
 pub fn Situation.is_on_barred_shortcut(self) -> Bool {
   @underway is some(current) and is_barred(@trail, @pace.members, current.passage.way)
 }
