@@ -2,6 +2,8 @@
 import ./local_time { clock_time, estimated_time }
 import ./rules/choices { Choice }
 import ./rules/forecast { Advice, Forecast, Option, advise, last_start_home, meets_deadline, spare }
+import ./rules/offers { Offer }
+import ./rules/trail { Trail }
 import ./rules/trips { Situation, Trip }
 import ./words
 
@@ -182,6 +184,13 @@ pub fn after_hike(ended: Int, deadline: Int) -> Verdict {
     headline,
     detail: "{back}, {words.minutes((deadline - ended) / 60)} before the deadline.",
   }
+}
+
+pub fn offer_sentence(offer: Offer, trail: Trail) -> Text {
+  (turn, stop) = (trail.name_of(offer.turn), trail.name_of(offer.stop_at))
+  cut = if offer.minutes == 0 { "skipped" } else { "cut to {words.minutes(offer.minutes)}" }
+  back = estimated_time(offer.trip.back_at)
+  "{turn} is within reach if the stop at {stop} is {cut}. Back at {back}."
 }
 
 pub fn label(choice: Choice, situation: Situation, advice: Advice) -> Text {

@@ -1,7 +1,7 @@
 import test_tabs { wait }
 import ./pages {
   advice, change_time, enter, long_plan, long_plan_with_shortcut, open_after, open_next_morning,
-  plan_with_shortcut, simple_plan, start_at_eight, tick,
+  plan_with_shortcut, shown, simple_plan, start_at_eight, tick,
 }
 
 data SilentSpeaker {}
@@ -95,4 +95,15 @@ test "what follows from a fixed tick is said, and the reminder isn't"
   wait(5s)
   expect Speaker.say.calls.map(call => call.args.text.replace("\u{202f}", " "))
     == ["Go on as far as L3", "Planned stop at L2, until 9:40 AM."]
+}
+
+test "the offer of a shorter stop isn't said" with test_tabs, Speaker = SilentSpeaker {} {
+  set_time_limit(120s)
+  var plan = long_plan()
+  plan.trail.legs[1].stop_minutes = 20
+  tab = open_after(plan, [40, 55])
+  for button in ["Speak", "+5 min"] { tick(tab, button) }
+  expect shown(tab, ".offer p").size == 1
+  expect Speaker.say.calls.map(call => call.args.text.replace("\u{202f}", " "))
+    == ["Turn back here", "Planned stop at L2, until 9:55 AM."]
 }

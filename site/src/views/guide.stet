@@ -11,6 +11,7 @@ import ./itinerary { Itinerary }
 import ./landmarks { Landmarks }
 import ./learned { Learned }
 import ./profile { Profile }
+import ./shorter_stop { ShorterStop }
 import ./verdict { Advisor }
 
 pub view Guide(situation: Situation, forecast: Forecast) {
@@ -18,6 +19,7 @@ pub view Guide(situation: Situation, forecast: Forecast) {
     <section class="hero whole" tabindex="-1">
       if state.hike is some(hike) { <HikeBar hike={hike} trip={forecast.trip}/> }
       <Advisor situation={situation} forecast={forecast}/>
+      <ShorterStop situation={situation} forecast={forecast}/>
       if state.hike is some(hike) {
         <Callouts
           announcements={announcements(situation, forecast.trip, state.progress.is_moving)}
