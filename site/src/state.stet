@@ -12,7 +12,7 @@ import ./rules/hike { Entry, Hike, Progress }
 import ./rules/plan { Plan }
 import ./rules/sample
 import ./rules/tracking
-import ./rules/trail { Leg, Minutes, Shortcut }
+import ./rules/trail { Landmark, Leg, Minutes, Shortcut }
 
 // A rehearsal is a hike that has a clock of its own, which only moves when it's told to.
 data Outing { plan: Plan, hike: Hike? = none, rehearsal_clock: Int? = none }
@@ -145,6 +145,11 @@ pub fn remove_member(id: Int) {
 pub fn set_title(title: Str) { @saved.change(it => it.plan.title = title) }
 
 pub fn save_leg(leg: Leg) { @saved.change(it => it.plan.put_leg(leg)) }
+
+pub fn shorten_stop(at: Landmark, seen: Leg, minutes: Minutes) {
+  if not accepts_press() { return }
+  @saved.change(it => it.plan.shorten_stop(at, seen, minutes))
+}
 
 // A hike's log names legs and shortcuts by position, so none can go or move until it has ended.
 pub fn remove_leg(id: Int) {

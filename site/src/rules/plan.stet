@@ -2,7 +2,7 @@
 import json { Json }
 import time { TimeOfDay }
 import ./group { Member }
-import ./trail { Leg, Minutes, Shortcut, Trail }
+import ./trail { Landmark, Leg, Minutes, Shortcut, Trail }
 
 pub data Plan {
   title: Text = "",
@@ -37,4 +37,9 @@ pub fn Plan.put_shortcut(edit self, shortcut: Shortcut) {
     some(index) => @trail.shortcuts[index] = shortcut
     none => @trail.shortcuts.push(shortcut)
   }
+}
+
+// Another tab may have changed or moved the leg that was `seen`, and then it's left alone.
+pub fn Plan.shorten_stop(edit self, at: Landmark, seen: Leg, minutes: Minutes) {
+  if @trail.legs.get(at - 1) == seen { @trail.legs[at - 1].stop_minutes = minutes }
 }

@@ -1,8 +1,8 @@
-import test_tabs { BrowserTab }
+import test_tabs { BrowserTab, css, wait }
 import time { TimeOfDay }
 import ../pages {
   advice, change_time, correct_leg, enter, long_plan, open_after, open_ticked, open_with, shown,
-  tick,
+  start_at_eight, tick,
 }
 import ../rules/examples { cutoff, stretch }
 import ../rules/plan { Plan }
@@ -24,6 +24,9 @@ fn headline(tab: BrowserTab) -> Text { advice(tab)[1] }
 
 fn at_l2_at_9_35() -> BrowserTab { open_after(plan_with([0, 20], "12:25"), [40, 55]) }
 
+fn saved(tab: BrowserTab) -> Text { tab.stored(:unsent, "turnaround") else panic("it was saved") }
+
+const shorten = "Shorten the stop"
 const lunch_of_14 = "L4 is within reach if the stop at L2 is cut to 14 min. Back at 12:30 PM."
 const lunch_of_18 = "L3 is within reach if the stop at L2 is cut to 18 min. Back at 12:05 PM."
 
@@ -111,4 +114,78 @@ test "there's an offer where no landmark is within reach" {
 test "a stop of over an hour is worded as it is under Trail" {
   expect offered(open_with(plan_with([75], "10:29")))
     == "L1 is within reach if the stop at L1 is cut to 1 h 5 min. Back at 10:09 AM."
+}
+
+test "the button shortens the stop under Trail, and that's kept" {
+  set_time_limit(120s)
+  tab = open_with(plan_with([0, 20], "12:50"))
+  tab.click(shorten)
+  for _ in 0..2 {
+    expect advice(tab)[1..] == ["L4 is within reach", "Back at 12:30 PM, with 0 min to spare."]
+    expect offered(tab) is none
+    tab.click("Trail")
+    expect shown(tab, ".legs small")[1] == "1.00 mi · 4% up · pavement · stop for 14 min"
+    tab.reload()
+  }
+}
+
+test "in a rehearsal, the button saves just what editing the stop would" {
+  set_time_limit(120s)
+  tab = at_l2_at_9_35()
+  correct_leg(tab, "L2", "Stop there (min)", "18")
+  by_hand = saved(tab)
+  correct_leg(tab, "L2", "Stop there (min)", "20")
+  expect saved(tab) != by_hand
+  tab.click(shorten)
+  expect saved(tab) == by_hand
+  expect headline(tab) == "Go on as far as L3"
+  expect shown(tab, ".callouts p") == ["Planned stop at L2, until 9:53 AM."]
+}
+
+test "on a real hike, the offer follows the clock, and the button sets the minutes that it shows" {
+  set_time_limit(120s)
+  tab = start_at_eight(plan_with([0, 20], "12:50"))
+  expect offered(tab) == lunch_of_14
+  wait(2m)
+  expect offered(tab) == "L4 is within reach if the stop at L2 is cut to 12 min. Back at 12:30 PM."
+
+  // These seconds use up the offer's last minute, so another is offered.
+  wait(5s)
+  tab.click(shorten)
+  expect offered(tab) == "L4 is within reach if the stop at L2 is cut to 11 min. Back at 12:30 PM."
+  tab.click("Trail")
+  expect shown(tab, ".legs small")[1].ends_with("stop for 12 min")
+}
+
+// L5 is a few steps beyond L4, so one offer is followed by another.
+test "a double tap shortens only once, and ticks nothing" {
+  set_time_limit(120s)
+  var plan = plan_with([0, 20], "12:50")
+  plan.trail.legs[4].ground.length = 0.1
+  tab = open_after(plan, [40])
+  for button in [shorten, each(shorten, "Set off for L2")] { tab.click(button) }
+  expect advice(tab)[..2] == ["8:40 AM · At L1", "Go on as far as L4"]
+  expect offered(tab) == "L5 is within reach if the stop at L2 is cut to 7 min. Back at 12:30 PM."
+  wait(1s)
+  tab.click(shorten)
+  expect headline(tab) == "Go on as far as L5"
+}
+
+test "a double tap on a tick doesn't shorten the stop" {
+  tab = open_after(plan_with([0, 20], "12:50"), [40])
+  for button in ["Set off for L2", shorten] { tab.click(button) }
+  expect advice(tab)[0] == "8:40 AM · On the way to L2" and offered(tab) == lunch_of_14
+}
+
+test "on a phone, the button suits a thumb, and the offer doesn't move the tick buttons" {
+  set_time_limit(120s)
+  var plan = plan_with([0, 20], "12:25")
+  plan.trail.legs[1].landmark = "Lake" + "o".repeat(60)
+  tab = open_after(plan, [40, 55], then_minutes: 15)
+  tab.resize(360, 740)
+  (button, lead) = (tab.bounding_box(shorten), tab.bounding_box(css(".lead")))
+  expect button.height >= 44 and button.width >= 280
+  expect not tab.overflows_horizontally(css(".offer"))
+  tab.click("+5 min")
+  expect offered(tab) is none and tab.bounding_box(css(".lead")).y == lead.y
 }
