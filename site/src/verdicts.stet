@@ -187,6 +187,16 @@ pub fn after_hike(ended: Int, deadline: Int) -> Verdict {
 }
 
 pub fn offer_sentence(offer: Offer, trail: Trail) -> Text {
+  spec opening =
+    "{trail.name_of(offer.turn)} is within reach if the stop at {trail.name_of(offer.stop_at)}"
+  claim if offer.minutes == 0 {
+    result.starts_with("{opening} is skipped.")
+  } else {
+    result.starts_with("{opening} is cut to {words.minutes(offer.minutes)}.")
+  }
+
+  claim gives_return(result, offer.trip)
+
   (turn, stop) = (trail.name_of(offer.turn), trail.name_of(offer.stop_at))
   cut = if offer.minutes == 0 { "skipped" } else { "cut to {words.minutes(offer.minutes)}" }
   back = estimated_time(offer.trip.back_at)

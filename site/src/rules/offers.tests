@@ -123,7 +123,7 @@ test "a minute off a stop that can't move the rests wins that minute at most" (s
   for option in advise(situation).options {
     for at in max(situation.landmark, 1)..=option.turn {
       var back = option.trip.back_at
-      for off in 1..=situation.stop_to_come(at).ceil_div(60) {
+      for off in 1..=15 {
         sooner = situation.with_shorter_stop(option.trip, at, off * 60).back_at
         expect may_move_rests(situation, option.trip, at, off) or back - sooner <= 60
         back = sooner

@@ -41,5 +41,11 @@ pub fn Plan.put_shortcut(edit self, shortcut: Shortcut) {
 
 // Another tab may have changed or moved the leg that was `seen`, and then it's left alone.
 pub fn Plan.shorten_stop(edit self, at: Landmark, seen: Leg, minutes: Minutes) {
+  claim self == Plan { ..old self, trail: Trail { ..old @trail, legs: @trail.legs } }
+  claim @trail.legs.size == old @trail.legs.size and every i, leg in old @trail.legs {
+    @trail.legs[i]
+      == if i + 1 == at and leg == seen { Leg { ..leg, stop_minutes: minutes } } else { leg }
+  }
+
   if @trail.legs.get(at - 1) == seen { @trail.legs[at - 1].stop_minutes = minutes }
 }

@@ -134,6 +134,7 @@ pub fn Situation.trip_to(self, turn: Landmark) -> Trip {
 
   // It begins with what's left of the stop here, on top of the stops ahead.
   claim @waits_first(result, @stop_left)
+  claim @has_planned_stops(result, turn)
 
   outward = List.filled_by(turn - @landmark, i => @stage_out(@landmark + i))
   @timed(@stop_left, outward + @stages_home(turn))
@@ -142,13 +143,43 @@ pub fn Situation.trip_to(self, turn: Landmark) -> Trip {
 // Returns how much of the stop at a landmark is still to come, on a trip that goes at least that
 // far.
 pub fn Situation.stop_to_come(self, at: Landmark) -> Size {
-  if at < @landmark { return 0 }
+  claim if at == @landmark { result == @stop_left }
+  claim every leg in @landmark..@trail.legs.size {
+    if at == leg + 1 { result == @trail.legs[leg].stop_minutes * 60 }
+  }
+
   if at == @landmark { @stop_left } else { @trail.stop_at(at) * 60 }
+}
+
+// The trip has all that's to come of the stops, from here as far as `turn`.
+pub spec fn Situation.has_planned_stops(self, trip: Trip, turn: Int) -> Bool {
+  @is_timed_fairly(trip)
+    and @waits_first(trip, @stop_left)
+    and turn <= min(@trail.legs.size, @landmark + trip.stages.size)
+    and every leg in @landmark..turn {
+      trip.stages[leg - @landmark].stop == @trail.legs[leg].stop_minutes * 60
+    }
 }
 
 // Returns a trip that goes on, with these seconds taken off what's to come of one of its stops. Its
 // rests are planned afresh, since the shorter stop may no longer count as one.
 pub fn Situation.with_shorter_stop(self, trip: Trip, at: Landmark, off: Size) -> Trip {
+  require @landmark <= at <= @landmark + trip.stages.size
+  spec shorter = max(@stop_to_come(at) - off, 0)
+  claim @is_timed_fairly(result) and result.stages.size == trip.stages.size
+  claim @waits_first(result, if at == @landmark { shorter } else { @stop_left })
+  claim every i, stage in trip.stages {
+    result.stages[i]
+      == if @landmark + i + 1 == at { Stage { ..stage, stop: shorter } } else { stage }
+  }
+
+  claim if @may_offer(trip.stages) { @may_offer(result.stages) }
+
+  // It wins no more than what's taken off, and the trip's rests.
+  claim if @has_planned_stops(trip, at) {
+    trip.back_at - result.back_at <= off + trip.rest_seconds()
+  }
+
   left = max(@stop_to_come(at) - off, 0)
   if at == @landmark { return @timed(left, trip.stages) }
   var stages = trip.stages
