@@ -10,6 +10,7 @@ It's a web page with no server, written in Stet. Stet's pages are experimental, 
 2. Under **Guide**, set the deadline and a margin. **Rehearse it first** plays the day on a clock that you move yourself.
 3. On the day, start the hike. Tick each time that you set off, stop for a rest or reach a landmark. The large button follows the advice, and **Speak** reads out the advice, the stops and the calls for helpers while the screen is on. **Undo tick** asks before it removes the last tick.
 4. If you ticked late or forgot, open **Fix ticks**, during the hike or once everyone's down. For a forgotten landmark or setting off, tick it now, and then change its time there.
+5. If a shorter stop would bring a farther landmark within reach, the Guide says so, and **Shorten the stop** changes the plan.
 
 Everything stays in the browser, and the menu saves a plan as a file. After one visit over https, the page opens without a signal.
 
@@ -28,6 +29,7 @@ The rules are in site/src/rules, where forecast.stet is the place to start. site
 - **A gain uphill counts for that person downhill too,** before they've been downhill at all.
 - **Ticking off a late leg can bring a farther landmark within reach,** if earlier legs were later still, since their average carries over to other surfaces.
 - **A tick can't be given a time after the midnight that ends the hike's first day.** One that was made later can be left as it is, or moved back to that day.
+- **A very long plan that's full of stops is slower to update.** With 100 legs and 30 people, the Guide takes about half a second in a test, and about 1.6 seconds with a 5-minute stop at every landmark.
 - **Helpers' minutes are spread evenly along a leg,** so turning round just past a slow gate allows only a part of them for the way back.
 
 ## How a leg is timed
@@ -86,6 +88,9 @@ These are proved for every plan and every log of ticks, of each calculation that
 - **"Undo tick" removes nothing without a yes.** It then removes just the last of the ticks that it was handed, and nothing if the saved ticks differ from those. That the question names that tick and its time is only tested.
 - **Fixing ticks keeps them in order, and puts none after now.** It never changes which landmarks were reached, by which ways, what was planned for each leg, or the record of who was removed. Each ticked leg's time on the move still agrees with the ticks. "Now" is the time that the Guide shows, which is the last tick's if the device's clock has been set back before that.
 - **A fix is accepted just when it fits the rules under "Fixing ticks",** and then adds, removes or retimes only the ticks that it names. Nothing changes if it's refused, if a time is saved as it's shown, or if the saved ticks differ from those that it was begun on. Passing what was entered to the right kind of fix, as minutes of the hike's day, and the times that a refusal gives, are only tested.
+- **The offer of a shorter stop meets the deadline, with all rests and the margin.** It's for a landmark beyond the advised one, by the same ways as that landmark's trip in the table, so its shortcuts suit everyone. It takes 1 to 15 minutes off one stop that's here or on the way, and wins back no time that's been spent. There's none once the group has turned for home. Its sentence gives that landmark, stop, length and return.
+- **No nearer landmark, longer stop, equal stop farther out or smaller cut would do, and no offer is missed.** That's proved given one fact that's only tested: a minute off a stop wins no more than a minute, except where `may_move_rests` in offers.stet says that it may. The search relies on it to skip most cuts.
+- **Shortening a stop changes just that stop in the plan,** and nothing if the leg isn't as it was shown. That the button passes on the offer, leaves the ticks alone and ignores a double tap is only tested.
 - **What's left is judged by time.** A stop runs down from the arrival, and a leg only while the group moves. Once a leg is past its time, it has as long left as it's late, up to its whole time. On a whole leg, what's done and what's left never add up to less than all of it.
 
 These are only tested:
@@ -94,6 +99,7 @@ These are only tested:
 - How much the group's estimate learns from each leg, or from one that's overdue.
 - That making the same ticks on the corrected plan from the start never gives a leg more time, if nobody has been removed, and that the figures in **Today's pace** agree with the times that are used. Drawn hikes try both.
 - That a fixed hike gets just the advice and estimates that it would have had with those ticks made at those times, if the plan hasn't changed. Drawn hikes try that, with how far along a turn is judged to be.
+- That editing the offered stop gives just the offered return, and that no other edit of one stop would be preferred. Drawn hikes try every such edit.
 - That a calculation finishes, that a group which keeps to the plan gets back when it was first told, and that turning round doesn't shorten the way home. Drawn hikes try all three.
 - That the route home is the quickest, that it has no rest for someone who could get down without one, and that "Start home by" is the latest minute that would do. Also that a group that's ready earlier is on time, if it first takes any rest that's called for.
 - Reading the clock, the deadline and the forms, keeping a person's limits when their equipment changes, saving, and passing each result on to the next calculation and to the screen.
@@ -111,6 +117,8 @@ Opening offline was tried once by hand. Nobody has listened to the voice, or che
 - The leader has the last word, and can go on against advice. That's also how to take a sooner way, which changes neither the headline nor the buttons. **Speak** says it once, and again only after the headline or the plan has changed.
 - Someone who's removed counts only for legs that were ticked off by then. A leg that's under way, was turned round on, or is undone and ticked again is judged by those who are left, and can make them look slow. So can a removal in a hike that an older version saved, which has no record of it.
 - Removing a rest asks first. A tick stays marked if it's changed back, and an added one stays "Added" when its time is changed. Changing a time may leave a rest with no length, since equal times are allowed.
+- The longest stop is the one with the most planned minutes, even if some of them have been spent. A stop of an hour or more is worded as under **Trail**, as in "cut to 1 h 5 min".
+- **Shorten the stop** sets the minutes that were shown, even if the clock has just made them too many. The advice then says so, and another offer may follow. It does nothing if another tab has just changed that leg, or within 0.7 seconds of a tick.
 - The deadline is on the day that the hike starts, and never rolls over to the next.
 - During a hike, anything can be corrected or added, but legs and shortcuts can't be moved or removed. If the group can't get through a shortcut that it's on, close or correct it under **Trail**, and the page turns them back along it. It can't tell whether they're already past the obstacle, so reaching the far end can still be ticked.
 
