@@ -70,42 +70,57 @@ Before a hike, and until the group turns for home, the Guide may show one offer 
 
 ## The rules, and what's proved
 
-These are proved for every plan and every log of ticks, of each calculation that finishes.
+These rules are proved for every plan and every list of ticks, except where a part is said to be only tested. The proofs are about the calculations, and take what was entered and ticked to be true. **Reading the forms and the clock, saving, passing each result on, and drawing the screen are only tested.** REVIEWS.md lists the bugs that are known there.
 
-- **Going on is advised only if the estimated return, with all rests and the margin, meets the deadline.** No farther landmark's estimate meets it. The suggested tick never takes the group farther out against that advice, or turns it back when going on is advised.
+**The advice**
+
+- **Going on is advised only if the estimated return, with all rests and the margin, meets the deadline.** The advised landmark is the farthest that does. The large button never takes the group farther out against that advice, or turns it back when going on is advised.
 - **The words follow that advice.** During a hike, the headline says "Go on" just when that's advised, and names the advised landmark. On the way home, it says "on time" just when the return leaves the whole margin. The button that sets off against advice says so.
-- **"Back at" gives the advised trip's return,** rounded up to the minute, and each row of the table gives the return for its own landmark. Starting home at the "Start home by" minute meets the deadline with the margin. These proofs stop at the time that's handed to the browser to word, and at the text that's handed to a view.
-- **A group that's told to turn back is also told of a sooner way,** if a landmark ahead has an earlier return in the table, by the minutes shown. It's the earliest, and on a tie the nearest. Its estimated return really is earlier, its shortcuts are open and suit everyone's equipment, and there's none once the group has turned for home. The shortcuts that its sentence names, and how late it says it is, are only tested.
-- **The estimate covers the whole trip:** each leg still to go, the stops that are planned ahead, and an unbroken route home. Going on, it begins with what's left of the stop at this landmark. Turning back, it keeps that stop only if there's time. At no point ahead does it have anyone moving for longer than they can without their rest, counting the moving that they've done already.
-- **A shortcut is never offered if anyone's equipment can't use it,** or if it's closed, whether in a route or as a tick to set off by. That goes by each person's surfaces, width, steepest slope and steps. The advised return doesn't count on getting through such a shortcut, even if the group is already on it.
-- **Return legs are timed with their slopes reversed.** So is the part of a leg or shortcut that the group would go back over from midway, which takes that part of the whole leg's time back.
-- **A leg's planned time has its helpers' minutes,** both ways: those that were entered, and 3 for each person whose equipment can't use it.
-- **A whole leg is timed for whoever is slowest on it.** It takes just the longest of the times above, and the person who's picked as slowest sets that time. So it never gets less than either reading gives it, or than 75% of its planned time.
-- **The second reading goes by the plan as it now stands.** Each ticked leg keeps its time on the move, and gets its present surface and planned time, for the present group and those who are on record as leaving after it. Keeping that record through removals and undone ticks is only tested.
-- **Nobody is counted on to beat their entered pace by more than they've shown on that surface,** going by just the ticked legs that count toward a share, as the plan now has them.
-- **A leg that isn't ticked off never makes any leg look quicker** than the ticked ones alone would.
-- **The forecast goes by the ticks.** They give the last landmark, the way that the group is on, whether it has turned for home, each spell of moving and standing, and the legs that are ticked off. log.stet defines each of those. A tick records what was chosen, from where the group is.
-- **"Undo tick" removes nothing without a yes.** It then removes just the last of the ticks that it was handed, and nothing if the saved ticks differ from those. That the question names that tick and its time is only tested.
-- **Fixing ticks keeps them in order, and puts none after now.** It never changes which landmarks were reached, by which ways, what was planned for each leg, or the record of who was removed. Each ticked leg's time on the move still agrees with the ticks. "Now" is the time that the Guide shows, which is the last tick's if the device's clock has been set back before that.
-- **A fix is accepted just when it fits the rules under "Fixing ticks",** and then adds, removes or retimes only the ticks that it names. Nothing changes if it's refused, if a time is saved as it's shown, or if the saved ticks differ from those that it was begun on. Passing what was entered to the right kind of fix, as minutes of the hike's day, and the times that a refusal gives, are only tested.
-- **The offer of a shorter stop meets the deadline, with all rests and the margin.** It's for a landmark beyond the advised one, by the same ways as that landmark's trip in the table, so its shortcuts suit everyone. It takes 1 to 15 minutes off one stop that's here or on the way, and wins back no time that's been spent. There's none once the group has turned for home. Its sentence gives that landmark, stop, length and return.
-- **No nearer landmark, longer stop, equal stop farther out or smaller cut would do, and no offer is missed.** That's proved given one fact that's only tested: a minute off a stop wins no more than a minute, except where `may_move_rests` in offers.stet says that it may. The search relies on it to skip most cuts.
-- **Shortening a stop changes just that stop in the plan,** and nothing if the leg isn't as it was shown. That the button passes on the offer, leaves the ticks alone and ignores a double tap is only tested.
-- **What's left is judged by time.** A stop runs down from the arrival, and a leg only while the group moves. Once a leg is past its time, it has as long left as it's late, up to its whole time. On a whole leg, what's done and what's left never add up to less than all of it.
+- **"Back at" gives the advised trip's return,** rounded up to the minute, and each row of the table gives the return for its own landmark. Starting home at the "Start home by" minute meets the deadline with the margin.
+- **A group that's told to turn back is also told of a sooner way,** if a landmark ahead has an earlier return in the table. It's the earliest, and on a tie the nearest, and there's none once the group has turned for home. The table counts planned stops, so a way that's sooner only without them isn't mentioned. The sentence's shortcut names, and how late it says the way is, are only tested.
+- **A shortcut is never offered if it's closed, or if anyone's equipment can't use it,** going by the surfaces, width, slope and steps that are saved for each person. The advised return doesn't count on such a shortcut, even if the group is already on it. Check a person's limits after choosing other equipment, since the form can lose them.
 
-These are only tested:
+**The estimate**
+
+- **It covers the whole trip:** each leg still to go, the stops that are planned ahead, and an unbroken route home. Going on, it begins with what's left of the stop at this landmark. Turning back, it keeps that stop only if there's time.
+- **It never has anyone moving for longer than they can without their rest,** counting the moving that they've done already.
+- **Return legs are timed with their slopes reversed.** So is a part of one: a group that turns round a third of the way along a leg is given a third of that leg's return time.
+- **A leg's planned time has its helpers' minutes,** both ways: those that were entered, and 3 for each person whose equipment can't use it.
+- **A whole leg is timed for whoever is slowest on it.** It takes the longest of the times under "How a leg is timed", and never less than 75% of its planned time.
+- **After a correction, the ticked legs are also judged by the plan as it now stands.** Someone who was removed still counts for the legs before they left. Keeping track of when they left is only tested.
+- **Nobody is counted on to beat their entered pace by more than they've shown on that surface.** What's proved is that the gain is no more than the group's ticked legs show, set beside that person's own time for them. So helpers' minutes that weren't needed count as speed, and someone who joins midway gets credit for legs that they didn't do.
+- **A leg that isn't ticked off never makes any leg look quicker** than the ticked ones alone would.
+- **What's left is judged by time.** A stop runs down from the arrival, and a leg only while the group moves. An overdue leg has as long left as it's past its estimate, up to the whole estimate. But that estimate grows as the leg runs late, so little may be left: 4 minutes, after 60 on a first leg that was planned at 40.
+
+**The ticks**
+
+- **The forecast goes by the ticks.** They give the last landmark, the way that the group is on, whether it has turned for home, when it moved and stood, and the legs that it has done. A tick records what was chosen, from where the group is.
+- **"Undo tick" removes nothing without a yes.** It then removes just the last tick, and nothing if the ticks have changed meanwhile. That the question names that tick and its time is only tested.
+- **Fixing ticks keeps them in order, and puts none after the time that the Guide shows.** It never changes which landmarks were reached, by which ways, what was planned for each leg, or the record of who was removed. Each ticked leg's time on the move still agrees with the ticks.
+- **A fix is accepted just when it fits the rules under "Fixing ticks",** and then adds, removes or retimes only the ticks that it names. Nothing changes if it's refused, if a time is saved as it's shown, or if the ticks have changed meanwhile. The times that a refusal suggests are only tested.
+
+**A shorter stop**
+
+- **An offer meets the deadline, with all rests and the margin, at the moment that it's made.** It may have only seconds to spare. It's for a landmark beyond the advised one, by shortcuts that suit everyone, and there's none once the group has turned for home. Its sentence gives that landmark, stop, length and return.
+- **It takes 1 to 15 minutes off one stop that's here or on the way,** and wins back no time that's been spent.
+- **No offer is missed, and it's for the nearest landmark, the longest stop and the smallest cut.** Of equal stops, it uses the farthest. This is only partly proved. The search skips most cuts, on the assumption that a minute off a stop wins at most a minute unless it changes the rests. That assumption is only tested.
+- **Shortening a stop changes just that stop in the plan,** and nothing if the leg has changed since it was shown. That the button leaves the ticks alone is only tested.
+
+**These are only tested**
 
 - The costs of slopes and surfaces. What's proved is that level pavement takes the entered pace, and that only a descent is quicker, by 30% at most.
 - How much the group's estimate learns from each leg, or from one that's overdue.
-- That making the same ticks on the corrected plan from the start never gives a leg more time, if nobody has been removed, and that the figures in **Today's pace** agree with the times that are used. Drawn hikes try both.
-- That a fixed hike gets just the advice and estimates that it would have had with those ticks made at those times, if the plan hasn't changed. Drawn hikes try that, with how far along a turn is judged to be.
-- That editing the offered stop gives just the offered return, and that no other edit of one stop would be preferred. Drawn hikes try every such edit.
-- That a calculation finishes, that a group which keeps to the plan gets back when it was first told, and that turning round doesn't shorten the way home. Drawn hikes try all three.
-- That the route home is the quickest, that it has no rest for someone who could get down without one, and that "Start home by" is the latest minute that would do. Also that a group that's ready earlier is on time, if it first takes any rest that's called for.
-- Reading the clock, the deadline and the forms, keeping a person's limits when their equipment changes, saving, and passing each result on to the next calculation and to the screen.
+- That a corrected plan gives no leg less time than if it had been right from the start, provided that nobody has been removed.
+- That the figures in **Today's pace** agree with the times that are used.
+- That a fixed hike gets the advice and estimates that it would have had if those ticks had been made on time, provided that the plan hasn't changed.
+- That shortening the offered stop gives the offered return, and that no other cut to one stop would be better.
+- That a calculation finishes, that a group which keeps to the plan gets back when it was first told, and that turning round doesn't shorten the way home.
+- That the route home is the quickest, and has no rest for someone who could get down without one.
+- That "Start home by" is the latest minute that would do, and that leaving earlier is on time too, after any rest that's called for.
+- That a double tap counts once, and that a person's limits are kept when their equipment changes. REVIEWS.md has cases where each of these fails.
 - All else that's shown or said, such as the minutes to spare, the itinerary, the announcements, the list of ticks, "Did you miss a tick?" and the summary of a finished hike.
 
-Opening offline was tried once by hand. Nobody has listened to the voice, or checked that it keeps a phone's screen on.
+Opening offline has only been tried by hand. Nobody has listened to the voice, or checked that it keeps a phone's screen on.
 
 ## What the brief left open
 
