@@ -57,3 +57,64 @@ Each of these follows the rules as they're written, but could hurt a group. I sa
 10. **Should closing a shortcut ask whether the group is past the obstacle?** A minute from the trailhead, it gives "Turn back now", and a return that's 71 minutes later.
 
 You've settled the following, and they're still as README.md has them. A 12-inch main leg costs a 36-inch handcycle only 3 minutes. Turning just past a 20-minute gate allows 16 minutes back. A gain uphill counts downhill. Ticking off a late leg can bring a farther landmark within reach. Removing the slowest person midway along a leg makes the others look slow.
+
+## 2027-01-08, a second review, of 30f4958
+
+The code is as it was above, so those four bugs and ten questions still stand. I drove the released page in Chromium, and looked where that review didn't: "Fix ticks", Speak, rehearsals, a killed browser, and the other double taps. **I found five more bugs,** and changed no code.
+
+These gave no fault:
+
+- 224 drawn hikes with 1,479 tries under "Fix ticks", many of them at the edge of what's allowed. Each was accepted or refused as a model of my own said. After a reload, each fixed hike's Guide matched, word for word, one whose ticks were made at those times.
+- "Fix ticks" on 320 × 568 and 667 × 320 screens, and with 360 ticks, 100 legs and 30 people.
+- Killing the browser 0.1 to 5 seconds after a tick, which lost nothing.
+- A form that's open while another tab changes the same person or shortcut, or removes the shortcut's landmark.
+- Moving a leg past the other end of its shortcut, ticking by keyboard, and numbers in Spanish, German and Arabic browsers.
+
+I recorded what Speak says, and when it asks to keep the screen on, through stand-ins. I haven't heard the voice, or used a real phone.
+
+Unless a case says otherwise, the plan is the one with five legs above, and they reach L1 at 8:40.
+
+### Bugs, worst first
+
+**5. A slow double tap on a bin removes a person or a leg, since it also answers the question.**
+
+- **Input:** open the sample on a 390 × 844 screen. Under Trail, scroll until the bin beside Aspen Grove is about 470 pixels from the top, where the question's "Remove" will be. Tap it twice, 0.5 to 0.68 seconds apart. The same goes for Theo under Group. It didn't happen with taps up to 0.4 seconds apart.
+- **Right:** "Remove Aspen Grove?" stays open, and nothing is removed. The page takes presses within 0.7 seconds for one tap elsewhere, and README.md says that a double tap counts once.
+- **It did:** it removed the leg, or Theo, with no notice and no undo. The trip to Marmot Lake then has "39 min to spare" in place of 7.
+
+**6. Following "Turn back now" during a rest throws away the rest so far, and can make the group late.**
+
+- **Input:** Hal rests 10 minutes after every 60. They set off from L1 at once, and stop for his rest at 9:00. At 9:09, change the deadline to 10:10. The page says "Turn back now", "Back at 9:46 AM, with 4 min to spare" and "Rest until 9:10 AM, for Hal." Press the large button, "Turn around", and then "Stop for a rest" at once.
+- **Right:** nobody has moved, so Hal has a minute of rest left, and they're back at 9:46. Or else the headline and the large button wait for the rest to end. Turning at 9:10 does give 9:46.
+- **It did:** "Heading home, running late. Back at 9:55 AM, 5 min into your margin", and "Rest until 9:19 AM, for Hal." A group that obeys stays out 9 minutes longer.
+
+**7. Speak announces a planned stop at a landmark that the group hasn't reached.**
+
+- **Input:** L1 has a stop of 20 minutes. Turn on Speak, set off at 8:00, and still be on the way at 8:42. It depends on the second at which the page reads its clock, every 10 seconds, and happened for five of the ten.
+- **Right:** no stop is said to have begun until they reach L1, since "A stop runs down from the arrival".
+- **It did:** under "On the way to L1", it showed and said "Planned stop at L1, until 9:00 AM", or 9:01 or 9:02. Those are the words that it uses on arriving. The line soon goes from the screen, but nothing that's spoken takes it back.
+
+**8. A slow double tap on "We’ve reached Trailhead" can erase the hike.**
+
+- **Input:** head back from L1. On a 412 × 915 screen, scroll until that button is about 105 pixels from the top. Tap its right end twice, 0.5 to 0.68 seconds apart. It also happened at 390 × 844, with the button 45 pixels from the top. It didn't with taps up to 0.4 seconds apart, or with the page unscrolled.
+- **Right:** it ticks once, and shows "Everyone’s down", with the day's times and "Fix ticks".
+- **It did:** the page jumped, and the second tap pressed "End hike", which doesn't ask once everyone's down. All the ticks and the summary were gone.
+
+**9. In a rehearsal, "Skip to next tick" skips past the landmark when the group goes on against advice.**
+
+- **Input:** the deadline is 10:00. Rehearse as far as L1, and press "Go on against advice". "Skip to next tick" is grayed out, so press "+5 min". Then skip five times.
+- **Right:** it goes to 9:20, when the table says that they arrive at L2, or else it stays grayed out.
+- **It did:** it went to 8:48, 8:53, 9:01, 9:13 and 9:34, and no tick was due at any of those. Ticking L2 then gave "16% more time" for the rest of the rehearsal.
+
+### For the owner to decide
+
+I saw each of these on the page. The first three could hurt most.
+
+11. **Should the page question a deadline that's late at night?** With 12:25 PM in "Be down by", typing 1145 to bring it forward gives 11:45 PM. The advice goes from L3 to a green "Go on as far as L5. Back at 1:20 PM, with 10 h 5 min to spare." That banner doesn't name the deadline.
+12. **Should Speak say when to start home, and when a stop is over?** At the turning point it says only "Turn back here", while the screen adds "Start home by 11:05 AM". Its next words are "Turn back now", once 11:05 has passed and the margin is being spent. It also says nothing when a planned stop ends.
+13. **Should a sooner way say that it needs helpers?** The leg to L5 has steps, and 10 minutes for "Carry Hal up the ledges", and a level paved mile, Cutoff, leads from L5 to the trailhead. At L4 at 11:05, the Guide says "There’s a sooner way by L5 and Cutoff: down at 12:23 PM". Nothing on that screen mentions the carry.
+14. **Should Speak stay on after a reload?** The hike comes back, but Speak is off, and only its button shows that. A leader who's listening for "Turn back now" won't hear it.
+15. **Should a rehearsal from an earlier day be ended, or stand out more?** The next morning it's still open, with the same tick buttons. At 11:40, after real ticks, it says "8:00 AM" and "Go on as far as L4". On a phone there's a "Rehearsal" badge with its two buttons, but "The clock only moves when you move it" is hidden.
+16. **Should going on count on finishing a rest, as going home does?** Hal rests 10 minutes after every 60, the deadline is 10:50, and they stand at L1. At 8:49 it's "Turn back here", with L2 "7 min short". At 8:50 it's "Go on as far as L2". Nothing said that waiting a minute would do it.
+17. **Should a rest that's listed as 10 minutes count as 10?** With Hal as in 16, "Stop for a rest" is ticked at 9:00:20, and the missing "Move on again" is added at 9:10. The list shows 9:00 to 9:10, but that's 20 seconds short, so at L2 the page calls for his whole rest again.
+18. **Should a group that has turned for home be able to go on again?** They turn round at 8:45 for a dark cloud, and are back at L1 at 8:48, with "2 h 53 min to spare". If it clears, the only tick is "Head back to Trailhead", unless they undo ticks that were true.
