@@ -1,6 +1,9 @@
-import test_tabs { css, open_tab }
-import ../pages { advice, open_with, plan_with_shortcut, shown, simple_plan }
+import test_tabs { BrowserTab, css, open_tab }
+import ../pages { advice, long_plan, open_with, plan_with_shortcut, shown, simple_plan }
+import ../rules/examples { cutoff, stretch }
+import ../rules/ground { Ground }
 import ../rules/group { Equipment }
+import ../rules/plan { Plan }
 
 with test_tabs
 
@@ -110,4 +113,52 @@ test "no choice of equipment loosens a limit that was entered, and going back re
     expect not tab.is_checked("Gravel") and not tab.is_checked("Steps")
     expect tab.is_checked("Sand or mud") == (equipment == :on_foot)
   }
+}
+
+// Hal has a trail wheelchair here, and Cutoff leads from L5 to the trailhead.
+fn wheelchair_plan(shortcut: Ground) -> Plan {
+  var plan = long_plan()
+  plan.members[0].equipment = :trail_wheelchair
+  plan.members[0].limits = Equipment.trail_wheelchair.usual_limits()
+  plan.trail.shortcuts = [cutoff(5, 0, shortcut)]
+  plan
+}
+
+fn editing_hal(plan: Plan) -> BrowserTab {
+  tab = open_with(plan)
+  for button in ["Group", "Edit Hal"] { tab.click(button) }
+  tab
+}
+
+test "a surface stays unticked through equipment that can't use it anyway, even if that's saved" {
+  set_time_limit(120s)
+  var plan = wheelchair_plan(stretch(0.5, surface: :rocky))
+  plan.members[0].limits.surfaces.retain(surface => surface != :rocky)
+  plan.deadline.minute = 45
+  tab = editing_hal(plan)
+  tab.type("Equipment", "Handcycle")
+  tab.type("Width needed (in)", "40")
+  if each(false, true) {
+    tab.click("Save")
+    tab.reload()
+    for button in ["Group", "Edit Hal"] { tab.click(button) }
+  }
+
+  tab.type("Equipment", "Trail wheelchair")
+  expect not tab.is_checked("Rocky") and tab.value("Width needed (in)") == "40"
+  for button in ["Save", "Guide"] { tab.click(button) }
+  expect advice(tab)[1] == "L4 is within reach" and advice(tab)[2].starts_with("Back at 11:36 AM,")
+}
+
+test "an empty width doesn't lose the other limits" {
+  set_time_limit(120s)
+  tab = editing_hal(wheelchair_plan(stretch(1, surface: :gravel)))
+  tab.click("Gravel")
+  tab.type("Steepest slope (%)", "6")
+  tab.type("Width needed (in)", "")
+  tab.type("Equipment", "Handcycle")
+  expect not tab.is_checked("Gravel") and tab.value("Steepest slope (%)") == "6"
+  expect tab.value("Width needed (in)") == "36"
+  for button in ["Save", "Guide"] { tab.click(button) }
+  expect advice(tab)[1] == "L3 is within reach" and advice(tab)[2].starts_with("Back at 11:12 AM,")
 }
