@@ -78,7 +78,8 @@ These rules are proved for every plan and every list of ticks, except where a pa
 - **The words follow that advice.** During a hike, the headline says "Go on" just when that's advised, and names the advised landmark. On the way home, it says "on time" just when the return leaves the whole margin. The button that sets off against advice says so.
 - **"Back at" gives the advised trip's return,** rounded up to the minute, and each row of the table gives the return for its own landmark. Starting home at the "Start home by" minute meets the deadline with the margin.
 - **A group that's told to turn back is also told of a sooner way,** if a landmark ahead has an earlier return in the table. It's the earliest, and on a tie the nearest, and there's none once the group has turned for home. The table counts planned stops, so a way that's sooner only without them isn't mentioned. The sentence's shortcut names, and how late it says the way is, are only tested.
-- **A shortcut is never offered if it's closed, or if anyone's equipment can't use it,** going by the surfaces, width, slope and steps that are saved for each person. The advised return doesn't count on such a shortcut, even if the group is already on it. Check a person's limits after choosing other equipment, since the form can lose them.
+- **A shortcut is never offered if it's closed, or if anyone's equipment can't use it,** going by the surfaces, width, slope and steps that are saved for each person. The advised return doesn't count on such a shortcut, even if the group is already on it.
+- **No choice of equipment gives someone a limit that's looser than the one recorded as entered.** That record changes only for a limit that differs from what the form suggested. Reading the limits from the form, and saving the record, are only tested.
 
 **The estimate**
 
@@ -117,7 +118,7 @@ These rules are proved for every plan and every list of ticks, except where a pa
 - That a calculation finishes, that a group which keeps to the plan gets back when it was first told, and that turning round doesn't shorten the way home.
 - That the route home is the quickest, and has no rest for someone who could get down without one.
 - That "Start home by" is the latest minute that would do, and that leaving earlier is on time too, after any rest that's called for.
-- That a double tap counts once, and that a person's limits are kept when their equipment changes. REVIEWS.md has cases where each of these fails.
+- That a double tap counts once. REVIEWS.md has cases where it doesn't.
 - All else that's shown or said, such as the minutes to spare, the itinerary, the announcements, the list of ticks, "Did you miss a tick?" and the summary of a finished hike.
 
 Opening offline has only been tried by hand. Nobody has listened to the voice, or checked that it keeps a phone's screen on.
@@ -125,7 +126,7 @@ Opening offline has only been tried by hand. Nobody has listened to the voice, o
 ## What the brief left open
 
 - A hike goes out and back, and shortcuts are only for the way home. "Walkers" may be on foot or use rolling walkers, so there are both.
-- A person's limits start as guesses for their equipment. Choosing other equipment brings its own guesses, except where something stricter was entered.
+- A person's limits start as guesses for their equipment. Choosing other equipment brings its own guesses, except where something stricter was entered. Each limit that the leader changes counts as entered until they change it again, also after saving, and even if it equals a guess. Emptying a field doesn't change its limit, and choosing equipment fills it in again. For someone whom an older version saved, whatever differs from their equipment's guess counts as entered.
 - Everyone stops when anyone rests, and a halt counts for all whose rest is no longer than it. A rest that's due within 5 minutes of a halt is taken there, unless the group is heading home and would be down first. A rest that isn't ticked is taken for slow going, until it's added under **Fix ticks**.
 - If starting home now would be late, and finishing a rest first would get there sooner, the page calls for that rest. "Start home by" counts on it.
 - There's no GPS, so the group's place between landmarks is judged by time. A correction to the plan after turning round can put that turn farther along the leg, but never nearer.

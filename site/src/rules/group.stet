@@ -18,8 +18,11 @@ pub table Equipment | label: Str {
 // What one person's equipment can do without helpers.
 pub data Limits { surfaces: List<Surface>, steepest: Steepness, width: Inches, takes_steps: Bool }
 
+pub const no_limits = Limits { surfaces: Surface.all, steepest: 100, width: 6, takes_steps: true }
+
 // `speed` is on level pavement. They need to rest for `rest_minutes` after each `rest_every`
-// minutes on the move.
+// minutes on the move. `entered` has those of their limits that the leader put in, since `limits`
+// can't show one that this equipment's guess covers.
 pub data Member {
   key id: Int,
   name: Name,
@@ -28,6 +31,7 @@ pub data Member {
   rest_minutes: RestLength,
   rest_every: RestInterval,
   limits: Limits,
+  entered: Limits = no_limits,
 }
 
 pub Member is Json
@@ -51,27 +55,6 @@ pub fn Equipment.usual_limits(self) -> Limits {
     }
     :handcycle => Limits { surfaces: firm, steepest: 15, width: 36, takes_steps: false }
   }
-}
-
-// Limits as the leader left them, with the equipment that they were for.
-pub data Entered { equipment: Equipment, limits: Limits }
-
-// Other equipment gets its own guesses, except where the leader put in something stricter.
-pub fn Entered.limits_for(self, equipment: Equipment) -> Limits {
-  if equipment == @equipment { return @limits }
-
-  guessed = @equipment.usual_limits()
-  var limits = equipment.usual_limits()
-  limits.surfaces.retain(
-    surface => @limits.surfaces.has(surface) or not guessed.surfaces.has(surface)
-  )
-  if @limits.steepest != guessed.steepest {
-    limits.steepest = min(limits.steepest, @limits.steepest)
-  }
-
-  if @limits.width != guessed.width { limits.width = max(limits.width, @limits.width) }
-  if guessed.takes_steps and not @limits.takes_steps { limits.takes_steps = false }
-  limits
 }
 
 pub type Barrier = steps | too_narrow | too_steep | surface

@@ -162,3 +162,28 @@ test "an empty width doesn't lose the other limits" {
   for button in ["Save", "Guide"] { tab.click(button) }
   expect advice(tab)[1] == "L3 is within reach" and advice(tab)[2].starts_with("Back at 11:12 AM,")
 }
+
+test "a limit that another tab enters outlasts a choice of equipment in this one" {
+  set_time_limit(120s)
+  (tab, other) = (editing_hal(wheelchair_plan(stretch(1))), open_tab("/"))
+  tab.click("Gravel")
+  tab.type("Equipment", "On foot")
+  for button in ["Group", "Edit Hal", "Rocky"] { other.click(button) }
+  other.type("Width needed (in)", "50")
+  for saving in [other, tab] { saving.click("Save") }
+  expect shown(tab, ".people li:first-child dd")[2] == "50 in of width, slopes up to 35%"
+  expect shown(tab, ".people li:first-child .badge")
+    == ["Paved", "Boardwalk", "Packed dirt", "Sand or mud"]
+}
+
+test "a limit that was loosened comes back only with the equipment that it was for" {
+  set_time_limit(120s)
+  tab = editing_hal(simple_plan())
+  tab.click("Steps")
+  tab.type("Steepest slope (%)", "20")
+  for (equipment, steepest) in [("Rolling walker", "10"), ("Handcycle", "20")] {
+    tab.type("Equipment", equipment)
+    expect tab.value("Steepest slope (%)") == steepest
+    expect tab.is_checked("Steps") == (equipment == "Handcycle")
+  }
+}

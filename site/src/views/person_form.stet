@@ -1,14 +1,21 @@
 import editing { Draft }
 import widgets/dialog
+import ../rules/entered { Entered, entered_for, stricter, with_changes }
 import ../rules/ground { Surface }
-import ../rules/group { Entered, Equipment, Limits, Member }
+import ../rules/group { Equipment, Limits, Member, no_limits }
 import ../state
 import ./field { Field }
 
+const blank = Entered {
+  limits: no_limits,
+  equipment: :trail_wheelchair,
+  edited: Equipment.trail_wheelchair.usual_limits(),
+}
+
 fn start_blank(edit draft: Draft<Member?>, id: Int) {
   draft.id.set(id)
-  draft.equipment.set(:trail_wheelchair)
-  draft.limits.set(Equipment.trail_wheelchair.usual_limits())
+  draft.equipment.set(blank.equipment)
+  draft.limits.set(blank.edited)
 }
 
 // Edits the person who has this id, or adds one if nobody has.
@@ -17,29 +24,38 @@ pub view PersonForm(id: Int, on.close) {
 
   // allow(unchecked-edit): Only another tab can change it, and the draft takes that in at once.
   var draft = Draft.of(@saved).preset((edit new) => if @saved is none { start_blank(edit new, id) })
-  var entered: Entered? =
-    @saved.map(member => Entered { equipment: member.equipment, limits: member.limits })
+  live on_record = @saved.map(entered_for) else blank
+  var on_opening = @on_record.limits
+  var own = @on_record
   live chosen = @draft.equipment.value() else panic("some equipment is always chosen")
 
+  // A field that's empty, or makes no sense, leaves its limit as it was.
+  fn note_edits() {
+    before = @own.limits_for(@chosen)
+    @own.note(@chosen, Limits {
+      surfaces: @draft.limits.surfaces.value() else before.surfaces,
+      steepest: @draft.limits.steepest.value() else before.steepest,
+      width: @draft.limits.width.value() else before.width,
+      takes_steps: @draft.limits.takes_steps.value() else before.takes_steps,
+    })
+  }
+
+  fn choose(equipment: Equipment) {
+    note_edits()
+    @draft.equipment.set(equipment)
+    @draft.limits.set(@own.limits_for(equipment))
+  }
+
+  // A limit that another tab has entered meanwhile is kept too.
   fn save(member: Member) {
-    state.save_member(member)
+    note_edits()
+    both = with_changes(@on_record.limits, @on_opening, @own.limits)
+    state.save_member(Member { ..member, limits: stricter(member.limits, both), entered: both })
     on.close()
   }
 
-  // Arrow keys choose each option that they pass, so limits that were only suggested don't replace
-  // those that were entered.
-  fn choose(equipment: Equipment) {
-    before = @chosen
-    if @draft.limits.value() is some(limits) and @entered?.limits_for(before) != limits {
-      @entered = Entered { equipment: before, limits }
-    }
-
-    @draft.equipment.set(equipment)
-    @draft.limits.set(@entered?.limits_for(equipment) else equipment.usual_limits())
-  }
-
   <dialog.AlertDialog class="editor" aria-label="Person" on.close={on.close()}>
-    <form edits={edit @draft} key={id} on.submit={save(form)}>
+    <form edits={edit @draft} key={id} on.change={note_edits()} on.submit={save(form)}>
       <h2>
         if @saved is none { "A new person" } else { "Edit this person" }
       </h2>
