@@ -4,6 +4,7 @@ import ./pages { advice, long_plan_with_shortcut, open_after, shown, tick }
 import ./rules/examples { cutoff, stretch }
 import ./rules/ground { Length }
 import ./rules/plan { Plan }
+import ./rules/trail { Minutes }
 
 with test_tabs
 
@@ -50,4 +51,34 @@ test "a sooner way names each of its shortcuts, and may itself be after the dead
   expect advice(late_at_l4(plan))[2]
     == "Back at 11:54 AM by Road, 29 min after the deadline. "
       + "There’s a sooner way by L5 and Cutoff and Road: down at 11:44 AM, 19 min after the deadline."
+}
+
+const skipping = "There’s a sooner way by L5 and Cutoff, skipping planned stops: down at"
+
+test "a planned stop, here or ahead, doesn't hide a sooner way" {
+  set_time_limit(120s)
+  var plan = long_plan_with_shortcut()
+  (leg, minutes, in_table) = each<(Size, Minutes, Text)>((4, 45, "12:55 PM"), (3, 60, "12:45 PM"))
+  plan.trail.legs[leg].stop_minutes = minutes
+  tab = late_at_l4(plan)
+  expect advice(tab)[1..]
+    == ["Turn back now", "{turning_back} {skipping} 12:10 PM, 5 min into your margin."]
+  expect shown(tab, ".landmarks .back") == [in_table]
+  expect shown(tab, ".choices button") == ["Head back to L3", "Go on against advice"]
+}
+
+test "stops are skipped once turning back cuts into the margin, though that way would be on time" {
+  var plan = long_plan_with_shortcut()
+  plan.trail.legs[4].stop_minutes = 45
+  expect advice(open_after(plan, [40, 40, 40, 40]))[1..] == [
+    "Turn back now",
+    "Back at 12:16 PM, 11 min into your margin. {skipping} 11:45 AM, with 20 min to spare.",
+  ]
+}
+
+test "no stop is skipped while turning back is on time" {
+  var plan = long_plan_with_shortcut()
+  (plan.trail.legs[4].stop_minutes, plan.deadline.minute) = (60, 40)
+  expect advice(open_after(plan, [40, 40, 40, 40]))[1..]
+    == ["Turn back here", "Start home by 10:44 AM. Back at 12:16 PM, with 4 min to spare."]
 }
