@@ -1,4 +1,7 @@
-import ./examples { climb, cutoff, stretch }
+import random { Rng }
+import ./examples { climb, cutoff, hike_out, person, situation_at, stretch, trail_of }
+import ./ground { Length }
+import ./plan { Plan }
 import ./schedule { Step }
 
 // Turning at the three landmarks gets the walker back after 86.8, 173.6 and 260.4 minutes.
@@ -61,4 +64,41 @@ test sooner_landmark {
 
 test "a group that can still go on isn't told of a sooner way" {
   expect advise(climb(261)).sooner_way() is none
+}
+
+fn any_plan(edit rng: Rng) -> Plan {
+  var trail = trail_of(List.filled_by(4, _ => stretch(0.2, slope: rng.below(9))))
+  for edit leg in trail.legs { leg.stop_minutes = [0, 1, rng.below(12), 45][rng.below(4)] }
+  for from in 2..=4 {
+    trail.shortcuts.push(cutoff(from, rng.below(2), stretch(Length.units(1 + rng.below(40)))))
+  }
+
+  walker = person(:on_foot, 2.4, rest_minutes: 1 + rng.below(12), rest_every: 10 + rng.below(30))
+  Plan { trail, members: [walker] }
+}
+
+// The model takes the stops out of the plan, as the leader could under "Trail", and reads the
+// table.
+test "a late group is told of the soonest way down, whatever stops were planned" (seed: u32) {
+  var rng = random.new(seed)
+  plan = any_plan(edit rng)
+  var stopless = copy plan, hike = hike_out(plan, List.filled(1 + rng.below(3), 7))
+  for edit leg in stopless.trail.legs { leg.stop_minutes = 0 }
+  if rng.below(2) == 0 {
+    hike.record(:set_off(:out(hike.progress(0).landmark)), hike.last_tick())
+  }
+
+  now = hike.last_tick() + rng.below(400)
+  situation = Situation { ..situation_at(plan, hike, now), deadline: now + rng.below(3000) }
+  forecast = advise(situation)
+  var ways = copy forecast.options
+  if forecast.trip.back_at + situation.margin > situation.deadline {
+    ways += advise(situation_at(stopless, hike, now)).options
+  }
+
+  sooner = ways
+    .map(way => (way.trip.back_at.ceil_div(60), way.turn))
+    .filter(way => forecast.advice is :turn_back and way.0 < forecast.trip.back_at.ceil_div(60))
+  told = forecast.sooner_way()
+  expect told.map(way => (way.trip.back_at.ceil_div(60), way.turn)) == sooner.min()
 }
