@@ -77,7 +77,7 @@ These rules are proved for every plan and every list of ticks, except where a pa
 - **Going on is advised only if the estimated return, with all rests and the margin, meets the deadline.** The advised landmark is the farthest that does. The large button never takes the group farther out against that advice, or turns it back when going on is advised.
 - **The words follow that advice.** During a hike, the headline says "Go on" just when that's advised, and names the advised landmark. On the way home, it says "on time" just when the return leaves the whole margin. The button that sets off against advice says so.
 - **"Back at" gives the advised trip's return,** rounded up to the minute, and each row of the table gives the return for its own landmark. Starting home at the "Start home by" minute meets the deadline with the margin.
-- **A group that's told to turn back is also told of a sooner way,** if a landmark ahead has an earlier return in the table. It's the earliest, and on a tie the nearest, and there's none once the group has turned for home. The table counts planned stops, so a way that's sooner only without them isn't mentioned. The sentence's shortcut names, and how late it says the way is, are only tested.
+- **A group that's told to turn back is also told of a sooner way,** if a landmark ahead has an earlier return in the table. It's the earliest, and on a tie the nearest, and there's none once the group has turned for home. If turning back would cut into the margin, each way ahead is also timed with no planned stops, but with all rests. Where that gives an earlier minute than the table, it's used, and the sentence says "skipping planned stops". The sentence's shortcut names, and how late it says the way is, are only tested.
 - **A shortcut is never offered if it's closed, or if anyone's equipment can't use it,** going by the surfaces, width, slope and steps that are saved for each person. The advised return doesn't count on such a shortcut, even if the group is already on it.
 - **No choice of equipment gives someone a limit that's looser than the one recorded as entered.** That record changes only for a limit that differs from what the form suggested. Reading the limits from the form, and saving the record, are only tested.
 
@@ -130,7 +130,7 @@ Opening offline has only been tried by hand. Nobody has listened to the voice, o
 - Everyone stops when anyone rests, and a halt counts for all whose rest is no longer than it. A rest that's due within 5 minutes of a halt is taken there, unless the group is heading home and would be down first. A rest that isn't ticked is taken for slow going, until it's added under **Fix ticks**.
 - If starting home now would be late, and finishing a rest first would get there sooner, the page calls for that rest. "Start home by" counts on it.
 - There's no GPS, so the group's place between landmarks is judged by time. A correction to the plan after turning round can put that turn farther along the leg, but never nearer.
-- The leader has the last word, and can go on against advice. That's also how to take a sooner way, which changes neither the headline nor the buttons. **Speak** says it once, and again only after the headline or the plan has changed.
+- The leader has the last word, and can go on against advice. That's also how to take a sooner way, which changes neither the headline nor the buttons. **Speak** gives just its landmark, even if it skips stops. It says that once, and again only after the headline or the plan has changed.
 - Someone who's removed counts only for legs that were ticked off by then. A leg that's under way, was turned round on, or is undone and ticked again is judged by those who are left, and can make them look slow. So can a removal in a hike that an older version saved, which has no record of it.
 - Removing a rest asks first. A tick stays marked if it's changed back, and an added one stays "Added" when its time is changed. Changing a time may leave a rest with no length, since equal times are allowed.
 - The longest stop is the one with the most planned minutes, even if some of them have been spent. A stop of an hour or more is worded as under **Trail**, as in "cut to 1 h 5 min".

@@ -1,7 +1,10 @@
 // The advice, in words that can be read at a glance.
 import ./local_time { clock_time, estimated_time }
 import ./rules/choices { Choice }
-import ./rules/forecast { Advice, Forecast, Option, advise, last_start_home, meets_deadline, spare }
+import ./rules/forecast {
+  Advice, Forecast, SoonerWay, advise, cuts_into_margin, last_start_home, meets_deadline,
+  sooner_way, spare,
+}
 import ./rules/offers { Offer }
 import ./rules/trail { Trail }
 import ./rules/trips { Situation, Trip }
@@ -46,15 +49,18 @@ fn return_sentence(situation: Situation, trip: Trip) -> Text {
   "Back at {estimated_time(trip.back_at)}{by}, {outcome(situation, trip)}."
 }
 
-fn sooner_sentence(situation: Situation, way: Option) -> Text {
+fn sooner_sentence(situation: Situation, way: SoonerWay) -> Text {
   claim result.starts_with("There’s a sooner way by {situation.trail.name_of(way.turn)}")
   claim any estimated_time(at) returned shown {
     at == way.trip.back_at and result.contains(": down at {shown}")
   }
 
+  claim if way.skips_stops { result.contains(", skipping planned stops") }
+
   by = [situation.trail.name_of(way.turn)] + situation.shortcuts_on(way.trip)
+  skipping = if way.skips_stops { ", skipping planned stops" } else { "" }
   down = estimated_time(way.trip.back_at)
-  "There’s a sooner way by {by.join(" and ")}: down at {down}, {outcome(situation, way.trip)}."
+  "There’s a sooner way by {by.join(" and ")}{skipping}: down at {down}, {outcome(situation, way.trip)}."
 }
 
 fn out_of_reach(situation: Situation, forecast: Forecast) -> Verdict {
@@ -121,13 +127,24 @@ pub fn during_hike(situation: Situation, forecast: Forecast) -> Verdict {
   // The return that's given is that of the advised trip, and only a sooner way's is estimated too.
   claim forecast.trip.stages.is_empty() or gives_return(result.detail, forecast.trip)
   claim before estimated_time(at) {
-    at == forecast.trip.back_at or at == forecast.sooner_way()?.trip.back_at
+    at == forecast.trip.back_at or at == sooner_way(situation, forecast)?.trip.back_at
   }
 
   // A group that's told to turn back isn't left to find an earlier return in the table.
   claim if result.headline is "Turn back here" | "Turn back now" {
     every option in forecast.options {
       if option.trip.back_at.ceil_div(60) < forecast.trip.back_at.ceil_div(60) {
+        result.detail.contains("There’s a sooner way by ")
+      }
+    }
+  }
+
+  // Nor does a planned stop hide one from a group that would be late.
+  claim if result.headline is "Turn back here" | "Turn back now"
+      and cuts_into_margin(situation, forecast.trip) {
+    every option in forecast.options {
+      if situation.without_stops(option.trip) returns hurried
+          and hurried.back_at.ceil_div(60) < forecast.trip.back_at.ceil_div(60) {
         result.detail.contains("There’s a sooner way by ")
       }
     }
@@ -165,7 +182,7 @@ pub fn during_hike(situation: Situation, forecast: Forecast) -> Verdict {
 
   if forecast.trip.stages.is_empty() { return out_of_reach(situation, forecast) }
   verdict = turning_back(situation, forecast.trip)
-  way = forecast.sooner_way() else return verdict
+  way = sooner_way(situation, forecast) else return verdict
   Verdict { ..verdict, detail: "{verdict.detail} {sooner_sentence(situation, way)}" }
 }
 

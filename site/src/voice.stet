@@ -1,6 +1,7 @@
 // Says the advice and the announcements aloud, for a leader whose hands are busy.
 import browser
 import ./announcements { announcements }
+import ./rules/forecast { sooner_way }
 import ./state
 import ./verdicts
 
@@ -24,15 +25,18 @@ var screen_hold: WakeLockSentinel? = none
 live is_guiding = @is_on and state.hike is not none and not state.progress.is_finished()
 
 // This gives no time, so that it stays the same as the minutes pass.
-live sooner_way: List<Text> = match state.forecast?.sooner_way() {
-  some(way) => ["There’s a sooner way by {state.plan.trail.name_of(way.turn)}."]
-  none => []
+live way_down: List<Text> = if state.situation is some(situation)
+    and state.forecast is some(forecast)
+    and sooner_way(situation, forecast) is some(way) {
+  ["There’s a sooner way by {situation.trail.name_of(way.turn)}."]
+} else {
+  []
 }
 
 live lines: List<Text> = if state.situation is some(situation)
     and state.forecast is some(forecast) {
   [verdicts.during_hike(situation, forecast).headline]
-    + @sooner_way
+    + @way_down
     + announcements(situation, forecast.trip, state.progress.is_moving).map(it => it.text)
 } else {
   []
@@ -50,7 +54,7 @@ task speak {
     }
 
     said = @lines
-    for line in @sooner_way { _ = ways_said.add(line) }
+    for line in @way_down { _ = ways_said.add(line) }
     plan = state.plan
     await until @lines != said
 

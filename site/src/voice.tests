@@ -62,6 +62,15 @@ test "a sooner way is said once, until the advice changes"
   expect Speaker.say.calls.map(call => call.args.text) == late + ["Go on as far as L5"] + late
 }
 
+test "a sooner way that skips a stop is said like any other"
+    with test_tabs, Speaker = SilentSpeaker {} {
+  var plan = long_plan_with_shortcut()
+  plan.trail.legs[4].stop_minutes = 45
+  tick(open_after(plan, [40, 40, 40, 40], then_minutes: 25), "Speak")
+  expect Speaker.say.calls.map(call => call.args.text)
+    == ["Turn back now", "There’s a sooner way by L5."]
+}
+
 test "a way that's seconds sooner isn't said again each minute"
     with test_tabs, Speaker = SilentSpeaker {} {
   set_time_limit(120s)

@@ -51,7 +51,7 @@ fn sooner_landmark(turning_back: Int, going_on: [Int]) -> Landmark? {
   })
 
   forecast = Forecast { advice: :turn_back, trip: Trip { ..trip, back_at: turning_back }, options }
-  forecast.sooner_way()?.turn
+  sooner_way(climb(999), forecast)?.turn
 }
 
 test sooner_landmark {
@@ -63,7 +63,7 @@ test sooner_landmark {
 }
 
 test "a group that can still go on isn't told of a sooner way" {
-  expect advise(climb(261)).sooner_way() is none
+  expect sooner_way(climb(261), advise(climb(261))) is none
 }
 
 fn any_plan(edit rng: Rng) -> Plan {
@@ -99,6 +99,10 @@ test "a late group is told of the soonest way down, whatever stops were planned"
   sooner = ways
     .map(way => (way.trip.back_at.ceil_div(60), way.turn))
     .filter(way => forecast.advice is :turn_back and way.0 < forecast.trip.back_at.ceil_div(60))
-  told = forecast.sooner_way()
+  told = sooner_way(situation, forecast)
   expect told.map(way => (way.trip.back_at.ceil_div(60), way.turn)) == sooner.min()
+  if told is some(way) {
+    in_table = forecast.options[way.turn - situation.landmark - 1].trip.back_at
+    expect way.skips_stops == (way.trip.back_at.ceil_div(60) < in_table.ceil_div(60))
+  }
 }

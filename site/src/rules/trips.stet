@@ -187,6 +187,16 @@ pub fn Situation.with_shorter_stop(self, trip: Trip, at: Landmark, off: Size) ->
   @timed(@stop_left, stages)
 }
 
+// Returns the same trip with no planned stop, here or farther on. Its rests are planned afresh.
+pub fn Situation.without_stops(self, trip: Trip) -> Trip {
+  claim @is_timed_fairly(result) and result.schedule.stop_seconds() == 0
+  claim result.stages == trip.stages.map(stage => Stage { ..stage, stop: 0 })
+  claim result.back_at >= @now + trip.moving_seconds()
+  claim if @may_offer(trip.stages) { @may_offer(result.stages) }
+
+  @timed(0, trip.stages.map(stage => Stage { ..stage, stop: 0 }))
+}
+
 pub fn Situation.is_on_barred_shortcut(self) -> Bool {
   @underway is some(current) and is_barred(@trail, @pace.members, current.passage.way)
 }
