@@ -1,6 +1,9 @@
 import test_tabs
-import ../pages { correct_pace, long_plan, open_after, shown, simple_plan, start_at_eight, tick }
+import ../pages {
+  advice, correct_pace, long_plan, open_after, shown, simple_plan, start_at_eight, tick,
+}
 import ../rules/examples { cutoff, stretch }
+import ../rules/trail { HelperSpot }
 
 test "the pace is shown for each surface, with what it was learned from" with test_tabs {
   set_time_limit(120s)
@@ -46,4 +49,23 @@ test "a gain isn't shown if a shortcut on that surface doesn't get it" with test
   expect shown(open_after(plan, [25]), ".learned .figure") == ["12% less time"]
   plan.trail.shortcuts = [cutoff(3, 0, stretch(1, slope: -6))]
   expect shown(open_after(plan, [25]), ".learned .figure") == ["As planned"]
+}
+
+// By herself, Wen needs 30 minutes for that leg.
+test "helpers' minutes that weren't needed aren't a gain" with test_tabs {
+  set_time_limit(120s)
+  var plan = long_plan()
+  plan.members.retain(member => member.name == "Wen")
+  plan.trail.legs[0].helper_spot = HelperSpot { note: "Gate", minutes: 15 }
+  plan.deadline.minute = 20
+  (minutes, turn, back, figure) = each(
+    (30, "L4", "11:51 AM", "As planned"),
+    (24, "L5", "11:48 AM", "20% less time"),
+    (45, "L3", "11:12 AM", "As planned"),
+    (54, "L3", "11:46 AM", "17% more time"),
+  )
+  tab = open_after(plan, [minutes])
+  expect advice(tab)[1] == "Go on as far as {turn}"
+    and advice(tab)[2].starts_with("Back at {back},")
+  expect shown(tab, ".learned .figure") == [figure]
 }
