@@ -187,6 +187,15 @@ pub fn Pace.seconds(self, passage: Passage) -> Int {
     }
   }
 
+  // Whatever was allowed for helpers, nobody is counted on to beat their entered pace unless the
+  // group has covered this surface in less time than they need for the ground itself.
+  spec done = @timings.filter(timing => timing.passage.ground.surface == passage.ground.surface)
+  claim every member in @members {
+    result >= seconds_for(member, passage.ground) + helping_seconds(@members, passage)
+      or done.sum(timing => Int(timing.seconds))
+        < done.sum(timing => seconds_for(member, timing.passage.ground))
+  }
+
   // Even then, everyone has shown that they can do it, and no more time is added than that takes.
   claim every member in @members { @has_shown(member, passage, result) }
   claim result == @group_seconds(passage)

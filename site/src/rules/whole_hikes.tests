@@ -61,7 +61,7 @@ fn Model.own_times_share(self, member: Member, way: Way) -> Int {
     if sample.actual * 3 < sample.planned { continue }
     if @passage(done).ground.surface != @passage(way).ground.surface { continue }
     taken += sample.actual
-    own += @own(member, done)
+    own += seconds_for(member, @passage(done).ground)
   }
 
   if taken < own { (@own(member, way) * taken).ceil_div(own) } else { @own(member, way) }
