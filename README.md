@@ -30,6 +30,7 @@ The rules are in site/src/rules, where forecast.stet is the place to start. site
 - **Ticking off a late leg can bring a farther landmark within reach,** if earlier legs were later still, since their average carries over to other surfaces.
 - **A tick can't be given a time after the midnight that ends the hike's first day.** One that was made later can be left as it is, or moved back to that day.
 - **A very long plan that's full of stops is slower to update.** With 100 legs and 30 people, the Guide takes about half a second in a test, and about 1.6 seconds with a 5-minute stop at every landmark.
+- **Helpers' minutes can hide a real gain, or slowness,** since the page can't know how long helpers took. Time that they did take counts against a person's share, and minutes that they didn't need let a slow leg pass as on plan.
 - **Helpers' minutes are spread evenly along a leg,** so turning round just past a slow gate allows only a part of them for the way back.
 
 ## How a leg is timed
@@ -43,7 +44,7 @@ In each reading, a leg takes the longest of the group's estimate and each person
 
 - **The group's estimate** is the plan's time for whoever is slowest, revised by how the group's legs compared with what that reading takes as planned. Slowness carries over to other surfaces, up to ten times the plan, but speed doesn't, and stops at 75% of the plan. A leg that's overdue by this estimate counts before it's ticked off, and goes on counting if the group turns round on it. So does the way back over a part of a leg, once it has taken longer than all of the leg should. A leg that took under a third of its plan is ignored.
 - **A person's own time,** in a given direction, is what the plan would give it if they were the slowest, with all its helpers' minutes. It goes by the plan as it now stands, also for a person or a leg that's corrected or added during the hike.
-- **Their share** on a surface is the group's total moving time on the whole legs and shortcuts that are ticked off and now have that surface, divided by the total of their own times for those. It's 100% at most, and 100% if there are none. A leg that's ignored above is left out here too.
+- **Their share** on a surface is the group's total moving time on the whole legs and shortcuts that are ticked off and now have that surface, divided by the total of their own times for those, without any helpers' minutes, whether entered or added for equipment. The moving time counts in full. It's 100% at most, and 100% if there are none. A leg that's ignored above is left out here too.
 
 The person who's named as slowest is the one who sets the time. For each surface, **Today's pace** shows the smallest gain that's counted on for any of its legs, up or down, or its shortcuts, and names who limits it. So some legs may be timed quicker than it says. The words under a figure come from the reading that gives it. If both do, they come from the one that's slower on that surface, or else from the first. Its list of ticks keeps the times that were planned when they were made.
 
@@ -89,7 +90,7 @@ These rules are proved for every plan and every list of ticks, except where a pa
 - **A leg's planned time has its helpers' minutes,** both ways: those that were entered, and 3 for each person whose equipment can't use it.
 - **A whole leg is timed for whoever is slowest on it.** It takes the longest of the times under "How a leg is timed", and never less than 75% of its planned time.
 - **After a correction, the ticked legs are also judged by the plan as it now stands.** Someone who was removed still counts for the legs before they left. Keeping track of when they left is only tested.
-- **Nobody is counted on to beat their entered pace by more than they've shown on that surface.** What's proved is that the gain is no more than the group's ticked legs show, set beside that person's own time for them. So helpers' minutes that weren't needed count as speed, and someone who joins midway gets credit for legs that they didn't do.
+- **Nobody is counted on to beat their entered pace by more than they've shown on that surface.** What's proved is that the gain is no more than the group's ticked legs show, set beside that person's own time for them without helpers. So nobody is counted on to beat that pace because helpers weren't needed, but someone who joins midway gets credit for legs that they didn't do.
 - **A leg that isn't ticked off never makes any leg look quicker** than the ticked ones alone would.
 - **What's left is judged by time.** A stop runs down from the arrival, and a leg only while the group moves. An overdue leg has as long left as it's past its estimate, up to the whole estimate. But that estimate grows as the leg runs late, so little may be left: 4 minutes, after 60 on a first leg that was planned at 40.
 

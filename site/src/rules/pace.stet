@@ -37,9 +37,8 @@ pub type Pace {
   }
   claim @shares.size == Surface.all.size and every surface: Surface {
     row = @shares[Int(surface)]
-    row.size == @members.size and every i in 0..row.size {
-      row[i].is_from(totals_on(surface, @members[i], @members, @timings))
-    }
+    row.size == @members.size
+      and every i in 0..row.size { row[i].is_from(totals_on(surface, @members[i], @timings)) }
   }
 
 pub fn Pace.new(members: [Member], samples: [Sample] = [], timings: [Timing] = []) -> Pace {
@@ -47,8 +46,7 @@ pub fn Pace.new(members: [Member], samples: [Sample] = [], timings: [Timing] = [
   claim every surface: Surface { result.percent(surface) == percent_on(samples, surface) }
 
   percents = Surface.all.map(surface => percent_on(samples, surface))
-  shares =
-    Surface.all.map(surface => members.map(member => share_on(surface, member, members, timings)))
+  shares = Surface.all.map(surface => members.map(member => share_on(surface, member, timings)))
   Pace { members, samples, timings, percents, shares }
 }
 
@@ -88,26 +86,22 @@ fn own_seconds(member: Member, members: [Member], passage: Passage) -> Int {
   seconds_for(member, passage.ground) + 60 * helper_minutes(members, passage)
 }
 
-// The group's time so far on a surface, and a member's own time for the same passages.
-spec fn totals_on(
-  surface: Surface,
-  member: Member,
-  members: [Member],
-  timings: [Timing],
-) -> (Int, Int) {
+// The group's time so far on a surface, and what a member needs for the same ground. That leaves
+// out helpers' minutes, which may not have been needed.
+spec fn totals_on(surface: Surface, member: Member, timings: [Timing]) -> (Int, Int) {
   here = timings.filter(timing => timing.passage.ground.surface == surface)
   (
     here.sum(timing => Int(timing.seconds)),
-    here.sum(timing => own_seconds(member, members, timing.passage)),
+    here.sum(timing => seconds_for(member, timing.passage.ground)),
   )
 }
 
-fn share_on(surface: Surface, member: Member, members: [Member], timings: [Timing]) -> Share {
-  claim result.is_from(totals_on(surface, member, members, timings))
+fn share_on(surface: Surface, member: Member, timings: [Timing]) -> Share {
+  claim result.is_from(totals_on(surface, member, timings))
 
   here = timings.filter(timing => timing.passage.ground.surface == surface)
   taken = here.sum(timing => Int(timing.seconds))
-  own = here.sum(timing => own_seconds(member, members, timing.passage))
+  own = here.sum(timing => seconds_for(member, timing.passage.ground))
   if taken < own { Share { taken, own } } else { Share { taken: 1, own: 1 } }
 }
 
@@ -136,7 +130,7 @@ pub fn Pace.group_seconds(self, passage: Passage) -> Int {
 // These seconds ask a member to beat their entered pace by no more than they have on this surface.
 spec fn Pace.has_shown(self, member: Member, passage: Passage, seconds: Int) -> Bool {
   own = own_seconds(member, @members, passage)
-  (taken_so_far, own_so_far) = totals_on(passage.ground.surface, member, @members, @timings)
+  (taken_so_far, own_so_far) = totals_on(passage.ground.surface, member, @timings)
   seconds >= own or (taken_so_far < own_so_far and seconds * own_so_far >= own * taken_so_far)
 }
 
