@@ -1,0 +1,92 @@
+// Presses one spot twice, whatever is there the second time.
+import test_tabs { BrowserTab, css, open_tab, wait }
+import ./pages { advice, listed_ticks, long_plan, open_ticked, shown, start_at_eight, tick }
+
+with test_tabs
+
+data Spot { x: F64, y: F64 }
+
+fn middle_of(tab: BrowserTab, target: Str) -> Spot {
+  box = tab.bounding_box(target)
+  Spot { x: box.x + box.width / 2, y: box.y + box.height / 2 }
+}
+
+// Returns a selector for all that can be pressed just now.
+fn front(tab: BrowserTab) -> Text {
+  if tab.count(css("dialog")) > 0 { "dialog:last-of-type" } else { "html" }
+}
+
+// A spot is measured from the corner of the window, wherever the page has been scrolled to.
+fn press(tab: BrowserTab, spot: Spot, by_finger: Bool) {
+  page = css(front(tab))
+  corner = tab.bounding_box(page)
+  if by_finger {
+    tab.finger_down(page, spot.x - corner.x, spot.y - corner.y)
+    tab.finger_up()
+  } else {
+    tab.point_at(page, spot.x - corner.x, spot.y - corner.y)
+    tab.pointer_down()
+    tab.pointer_up()
+  }
+}
+
+fn double_tap(tab: BrowserTab, spot: Spot, by_finger: Bool = true) {
+  press(tab, spot, by_finger)
+  wait(550ms)
+  press(tab, spot, by_finger)
+  wait(1s)
+}
+
+// The group is on its way to L2, where it has been offered a shorter lunch.
+fn asked_to_end(width: Int, height: Int) -> BrowserTab {
+  var plan = long_plan()
+  (plan.trail.legs[1].stop_minutes, plan.deadline.minute) = (20, 50)
+  tab = open_ticked(plan, [("08:00", :go_on), ("08:40", :reach), ("08:40", :go_on)])
+  tab.resize(width, height)
+  tick(tab, "End hike")
+  tab
+}
+
+test "a double tap on Cancel ticks nothing" {
+  set_time_limit(120s)
+  tab = asked_to_end(360, 740)
+  double_tap(tab, middle_of(tab, "Cancel"), by_finger: each(true, false))
+  expect advice(tab)[0] == "8:40 AM · On the way to L2" and listed_ticks(tab).size == 3
+}
+
+test "a double tap on End it doesn't shorten the saved lunch" {
+  set_time_limit(120s)
+  tab = asked_to_end(390, 844)
+  double_tap(tab, middle_of(tab, "End it"), by_finger: each(true, false))
+  expect tab.is_visible("Start the hike now")
+  tab.click("Trail")
+  expect shown(tab, ".legs small")[1].ends_with("stop for 20 min")
+}
+
+test "a double tap on a bin doesn't answer its question" {
+  set_time_limit(120s)
+  tab = open_tab("/")
+  tab.resize(390, 844)
+  for button in ["Trail", "Remove Aspen Grove"] { tick(tab, button) }
+  answer = middle_of(tab, "Remove")
+  tick(tab, "Cancel")
+  tab.scroll_by(css(".legs h2"), 0, middle_of(tab, "Remove Aspen Grove").y - answer.y)
+  wait(1s)
+  double_tap(tab, middle_of(tab, "Remove Aspen Grove"))
+  expect shown(tab, "dialog h2") == ["Remove Aspen Grove?"]
+}
+
+test "a double tap on the last arrival doesn't end the hike" {
+  set_time_limit(120s)
+  tab = start_at_eight(long_plan())
+  tab.resize(412, 915)
+  for button in ["Set off for L1", "We’ve reached L1", "Head back to Trailhead"] {
+    tick(tab, button)
+  }
+
+  arrival = "We’ve reached Trailhead"
+  tab.scroll_by(css(".advice"), 0, middle_of(tab, arrival).y - 105)
+  wait(1s)
+  double_tap(tab, Spot { ..middle_of(tab, arrival), x: 350 })
+  expect advice(tab)[1] == "Everyone’s down"
+}
