@@ -1,4 +1,5 @@
 // Presses one spot twice, whatever is there the second time.
+import random { Rng }
 import test_tabs { BrowserTab, css, open_tab, wait }
 import ./pages { advice, listed_ticks, long_plan, open_ticked, shown, start_at_eight, tick }
 
@@ -89,4 +90,40 @@ test "a double tap on the last arrival doesn't end the hike" {
   wait(1s)
   double_tap(tab, Spot { ..middle_of(tab, arrival), x: 350 })
   expect advice(tab)[1] == "Everyone’s down"
+}
+
+// Returns a spot on any button that's in sight, apart from the one whose presses each count.
+fn any_button(tab: BrowserTab, height: Int, edit rng: Rng) -> Spot {
+  in_front = if tab.count(css("[role=menu]")) > 0 { "[role=menu]" } else { front(tab) }
+  boxes = tab.bounding_boxes(css("{in_front} button:enabled")).filter(box => {
+    box.y >= 0
+      and box.y + box.height <= F64(height)
+      and not (tab.is_visible("+5 min") and box == tab.bounding_box("+5 min"))
+  })
+
+  box = boxes[rng.below(boxes.size)]
+  Spot {
+    x: box.x + box.width * (0.2 + 0.6 * rng.float()),
+    y: box.y + box.height * (0.2 + 0.6 * rng.float()),
+  }
+}
+
+fn all_there_is(tab: BrowserTab) -> (Text, Text?, Int) {
+  (tab.screen(), tab.stored(:unsent, "turnaround"), tab.count(css("[aria-pressed=true], :checked")))
+}
+
+test "wherever a double tap lands, its second half changes nothing" {
+  set_time_limit(120s)
+  var rng = random.new(each(0..8))
+  (width, height) = [(360, 740), (390, 844), (1000, 700)][rng.below(3)]
+  tab = asked_to_end(width, height)
+  for _ in 0..16 {
+    (spot, by_finger) = (any_button(tab, height, edit rng), width < 1000)
+    press(tab, spot, by_finger)
+    wait([100ms, 550ms, 690ms][rng.below(3)])
+    once = all_there_is(tab)
+    press(tab, spot, by_finger)
+    expect all_there_is(tab) == once
+    wait(1s)
+  }
 }
