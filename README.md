@@ -69,6 +69,10 @@ Before a hike, and until the group turns for home, the Guide may show one offer 
 - **The trip is timed again with the shorter stop,** which may no longer count as someone's rest. So the minutes that come off can differ from those that the table says are short.
 - **Shorten the stop** sets that leg's stop to the minutes shown, as editing it under **Trail** would, also in a rehearsal. It changes nothing else. A double tap shortens only once, and ticks nothing.
 
+## Double taps
+
+**A double tap counts once, anywhere on the page.** A second press is dropped if it comes within 0.7 seconds of the first, and lands within 45 pixels of it, or 10 with a mouse. Quick presses of **+5 min** each count, as do those on a form's fields, and a double tap on a leg's handle lifts the leg and puts it back. Nothing is ticked or shortened within 0.7 seconds of a tick, or of an answer about undoing one or ending the hike, wherever that press was.
+
 ## The rules, and what's proved
 
 These rules are proved for every plan and every list of ticks, except where a part is said to be only tested. The proofs are about the calculations, and take what was entered and ticked to be true. **Reading the forms and the clock, saving, passing each result on, and drawing the screen are only tested.** REVIEWS.md lists the bugs that are known there.
@@ -119,7 +123,7 @@ These rules are proved for every plan and every list of ticks, except where a pa
 - That a calculation finishes, that a group which keeps to the plan gets back when it was first told, and that turning round doesn't shorten the way home.
 - That the route home is the quickest, and has no rest for someone who could get down without one.
 - That "Start home by" is the latest minute that would do, and that leaving earlier is on time too, after any rest that's called for.
-- That a double tap counts once. REVIEWS.md has cases where it doesn't.
+- That a double tap counts once. That it does so while a slow update holds the second tap back has only been tried by hand.
 - All else that's shown or said, such as the minutes to spare, the itinerary, the announcements, the list of ticks, "Did you miss a tick?" and the summary of a finished hike.
 
 Opening offline has only been tried by hand. Nobody has listened to the voice, or checked that it keeps a phone's screen on.

@@ -3,6 +3,7 @@ import site
 import widgets/dialog
 import widgets/tabs
 import widgets/toasts
+import ./double_taps
 import ./rules/hike { Hike }
 import ./state
 import ./views/fix_ticks { FixTicks }
@@ -40,7 +41,7 @@ table Screen | label: Str {
 var screen = Screen.guide
 
 view Page() {
-  <div class="page">
+  <div class="page" on.pointerup={double_taps.note_press(event)}>
     <header class="masthead">
       <Icon name={icons.mountain_snow}/>
       <hgroup><h1>"Turnaround Guide"</h1><p>{state.plan.title}</p></hgroup>

@@ -1,7 +1,9 @@
 // Presses one spot twice, whatever is there the second time.
 import random { Rng }
 import test_tabs { BrowserTab, css, open_tab, wait }
-import ./pages { advice, listed_ticks, long_plan, open_ticked, shown, start_at_eight, tick }
+import ./pages {
+  advice, listed_ticks, long_plan, open_ticked, open_with, shown, start_at_eight, tick,
+}
 
 with test_tabs
 
@@ -92,15 +94,46 @@ test "a double tap on the last arrival doesn't end the hike" {
   expect advice(tab)[1] == "Everyone’s down"
 }
 
-// Returns a spot on any button that's in sight, apart from the one whose presses each count.
-fn any_button(tab: BrowserTab, height: Int, edit rng: Rng) -> Spot {
-  in_front = if tab.count(css("[role=menu]")) > 0 { "[role=menu]" } else { front(tab) }
-  boxes = tab.bounding_boxes(css("{in_front} button:enabled")).filter(box => {
-    box.y >= 0
-      and box.y + box.height <= F64(height)
-      and not (tab.is_visible("+5 min") and box == tab.bounding_box("+5 min"))
-  })
+test "quick presses of +5 min each count, and so does a quick press of another button" {
+  set_time_limit(120s)
+  tab = open_ticked(long_plan(), [("08:00", :go_on)])
+  tab.resize(360, 740)
+  spot = middle_of(tab, "+5 min")
+  for _ in 0..3 { press(tab, spot, true) }
+  press(tab, middle_of(tab, "Stop for a rest"), true)
+  expect advice(tab)[0] == "8:15 AM · Resting before L1"
+}
 
+test "a finger that slips still makes a double tap, and its next press counts after 0.7 seconds" {
+  set_time_limit(120s)
+  tab = open_ticked(long_plan(), [("08:00", :go_on)])
+  tab.resize(360, 740)
+  spot = middle_of(tab, "Speak")
+  press(tab, Spot { ..spot, x: spot.x - 20 }, true)
+  for (gap, is_on) in [(690ms, "true"), (20ms, "false")] {
+    wait(gap)
+    press(tab, Spot { ..spot, x: spot.x + 20 }, true)
+    expect tab.attribute("Speak", "aria-pressed") == is_on
+  }
+}
+
+test "a double tap on a leg's handle lifts the leg, and puts it back where it was" {
+  set_time_limit(120s)
+  tab = open_with(long_plan())
+  tick(tab, "Trail")
+  before = all_there_is(tab).1
+  double_tap(tab, middle_of(tab, "Move L2"))
+  expect tab.attribute("Move L2", "aria-pressed") != "true" and all_there_is(tab).1 == before
+}
+
+// Returns a spot on any button that's in sight, apart from the two kinds that have their own tests.
+fn any_button(tab: BrowserTab, height: Int, edit rng: Rng) -> Spot? {
+  in_front = if tab.count(css("[role=menu]")) > 0 { "[role=menu]" } else { front(tab) }
+  five_minutes = if tab.is_visible("+5 min") { some(tab.bounding_box("+5 min")) } else { none }
+  boxes = tab.bounding_boxes(css("{in_front} button:enabled:not([aria-label^=Move])"))
+    .filter(box => box.y >= 0 and box.y + box.height <= F64(height) and box != five_minutes)
+
+  if boxes.is_empty() { return none }
   box = boxes[rng.below(boxes.size)]
   Spot {
     x: box.x + box.width * (0.2 + 0.6 * rng.float()),
@@ -116,9 +149,14 @@ test "wherever a double tap lands, its second half changes nothing" {
   set_time_limit(120s)
   var rng = random.new(each(0..8))
   (width, height) = [(360, 740), (390, 844), (1000, 700)][rng.below(3)]
-  tab = asked_to_end(width, height)
+  (tab, by_finger) = (asked_to_end(width, height), width < 1000)
   for _ in 0..16 {
-    (spot, by_finger) = (any_button(tab, height, edit rng), width < 1000)
+    // A long form's buttons may be below the screen.
+    spot = any_button(tab, height, edit rng) else {
+      tab.press("escape")
+      continue
+    }
+
     press(tab, spot, by_finger)
     wait([100ms, 550ms, 690ms][rng.below(3)])
     once = all_there_is(tab)

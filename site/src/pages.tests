@@ -110,6 +110,12 @@ pub fn tick(tab: BrowserTab, button: Str, then_minutes: Int = 1) {
   wait(1m * then_minutes)
 }
 
+// A form's buttons are where the next ones will be, so this leaves more time than a double tap.
+pub fn answer(tab: BrowserTab, button: Str) {
+  tab.click(button)
+  wait(1s)
+}
+
 pub fn correct_pace(tab: BrowserTab, name: Str, speed: Str) {
   tab.click("Group")
   tab.click("Edit {name}")
@@ -135,7 +141,8 @@ pub fn change_time(tab: BrowserTab, row: Int, clock: Str) {
   tab.click("Fix ticks")
   press_in_row(tab, row)
   tab.type("Time", clock)
-  for button in ["Save", "Done"] { tab.click(button) }
+  answer(tab, "Save")
+  tab.click("Done")
 }
 
 // Returns the time, name and any mark of each row of "Fix ticks".

@@ -55,7 +55,7 @@ task catch_up {
   }
 }
 
-// Each tick or answer puts a new button under the finger, which a double tap would press too.
+// Nothing is ticked just after a tick or an answer, even by a key, or far from the first press.
 pub action settle() {
   restart if running
 

@@ -1,6 +1,6 @@
 import test_tabs { BrowserTab, css, open_tab, wait }
 import ../pages {
-  advice, change_time, correct_leg, listed_ticks, long_plan, open_after, open_next_morning,
+  advice, answer, change_time, correct_leg, listed_ticks, long_plan, open_after, open_next_morning,
   open_ticked, press_in_row, shown, start_at_eight, tick,
 }
 
@@ -89,11 +89,11 @@ test "the first tick may go before the start, and a time that doesn't fit is ref
     ("07:59", "That doesn’t fit."), ("", "Enter a time."), ("08:51", "That doesn’t fit."),
   ] {
     tab.type("Time", clock)
-    tab.click("Save")
+    answer(tab, "Save")
     expect shown(tab, "dialog [role=alert]") == ["{reason} 8:00 AM to 8:50 AM would do."]
   }
 
-  for button in ["Cancel", "Done"] { tab.click(button) }
+  for button in ["Cancel", "Done"] { answer(tab, button) }
   expect shown(tab, ".landmarks .back")[1] == "11:53 AM"
   expect listed_ticks(tab) == ["8:00 AM · Setting off for L1 · Changed", "8:50 AM · Reaching L1"]
 }
@@ -126,7 +126,7 @@ test "nothing is saved if another tab has changed the ticks since the change was
   }
 
   before = tab.stored(:unsent, "turnaround")
-  tab.click("Save")
+  answer(tab, "Save")
   expect tab.is_visible(outdated) and tab.stored(:unsent, "turnaround") == before
 }
 
@@ -137,10 +137,10 @@ test "a tick can go up to now by the real clock, and no later" {
   tab.click("Fix ticks")
   press_in_row(tab, 1)
   tab.type("Time", "08:11")
-  tab.click("Save")
+  answer(tab, "Save")
   expect shown(tab, "dialog [role=alert]") == ["That doesn’t fit. 12:00 AM to 8:10 AM would do."]
   wait(1m)
-  for button in ["Save", "Done"] { tab.click(button) }
+  for button in ["Save", "Done"] { answer(tab, button) }
   expect listed_ticks(tab) == ["8:11 AM · Setting off for L1 · Changed"]
 }
 
@@ -153,10 +153,10 @@ test "a tick that was made the next day can be saved as it is, or put on the hik
   tab.click("Fix ticks")
   press_in_row(tab, 4)
   tab.type("Time", "09:10")
-  tab.click("Save")
+  answer(tab, "Save")
   expect shown(tab, "dialog [role=alert]")
     == ["That doesn’t fit. No time on the day that the hike started would do."]
-  for button in ["Cancel", "Done"] { tab.click(button) }
+  for button in ["Cancel", "Done"] { answer(tab, button) }
   change_time(tab, 3, "08:45")
   change_time(tab, 4, "09:10")
   expect advice(tab)[1..] == ["Everyone’s down", "Back at 9:10 AM, 3 h 15 min before the deadline."]
@@ -174,13 +174,13 @@ test "a double tap on Done doesn't tick the button that's under it" {
 fn enter_rest(tab: BrowserTab, start: Str, end: Str) {
   tab.type("Start", start)
   tab.type("End", end)
-  tab.click("Save")
+  answer(tab, "Save")
 }
 
 fn remove_rest(tab: BrowserTab, row: Int) {
   tab.click("Fix ticks")
   press_in_row(tab, row, button: ".remove-rest")
-  for button in ["Remove it", "Done"] { tab.click(button) }
+  for button in ["Remove it", "Done"] { answer(tab, button) }
 }
 
 test "a rest that wasn't ticked is added within one spell of moving, and can be removed" {
@@ -225,12 +225,12 @@ test "a rest gets its missing \"Move on again\", and the two are removed togethe
   tab.click("Check the ticks")
   tab.click("Add “Move on again”")
   tab.type("Time", "08:56")
-  tab.click("Save")
+  answer(tab, "Save")
   expect shown(tab, "dialog [role=alert]") == ["That doesn’t fit. 8:30 AM to 8:55 AM would do."]
   tab.type("Time", "08:35")
-  tab.click("Save")
+  answer(tab, "Save")
   expect not tab.is_visible("Add “Move on again”")
-  for button in ["Remove rest", "Cancel", "Done"] { tab.click(button) }
+  for button in ["Remove rest", "Cancel", "Done"] { answer(tab, button) }
   expect shown(tab, ".landmarks .back")[1] == "11:58 AM" and not tab.is_visible(reminder)
   expect listed_ticks(tab)[2] == "8:35 AM · Moving on again · Added"
   remove_rest(tab, 2)
@@ -256,7 +256,7 @@ test "no rest is removed if another tab has changed the ticks since the question
   tab.resize(360, 740)
   for button in ["Fix ticks", "Remove rest"] { tab.click(button) }
   open_tab("/").click("Move on again")
-  tab.click("Remove it")
+  answer(tab, "Remove it")
 
   // The notice doesn't cover the list's buttons.
   notice = tab.bounding_box(css(".toast"))
@@ -290,11 +290,11 @@ test "on a phone, the latest ticks are in reach, and each control is large enoug
 
 test "on a phone, each change is answered with a large button at the foot of the screen" {
   set_time_limit(120s)
-  (button, answer) = each(("Add a rest", "Save"), ("Remove rest", "Remove it"))
+  (button, reply) = each(("Add a rest", "Save"), ("Remove rest", "Remove it"))
   tab = open_ticked(long_plan(), [("08:00", :go_on), ("08:30", :pause)])
   tab.resize(360, 740)
   for step in ["Fix ticks", button] { tick(tab, step) }
-  box = tab.bounding_box(answer)
+  box = tab.bounding_box(reply)
   expect box.height >= 44 and box.y >= 640 and box.y + box.height <= 740
 }
 

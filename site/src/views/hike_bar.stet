@@ -14,15 +14,15 @@ pub action end_hike() {
   skip if running
 
   detail = "Its ticks, and the pace that it has learned, will be cleared. The plan stays."
-  if state.progress.is_finished()
-      or await dialog.confirm(
-        "End this hike?",
-        detail: detail,
-        accept: "End it",
-        is_destructive: true,
-      ) {
-    state.end_hike()
-  }
+  is_sure = state.progress.is_finished()
+    or await dialog.confirm(
+      "End this hike?",
+      detail: detail,
+      accept: "End it",
+      is_destructive: true,
+    )
+  state.settle()
+  if is_sure { state.end_hike() }
 }
 
 action ask_to_undo(ticks: List<Entry>) {
@@ -67,7 +67,7 @@ view RehearsalClock(trip: Trip) {
 
   <div class="row">
     <span class="badge warning">"Rehearsal"</span>
-    <button on.click={state.skip_ahead(5 * 60)}>"+5 min"</button>
+    <button class="repeatable" on.click={state.skip_ahead(5 * 60)}>"+5 min"</button>
     <button disabled={@seconds == 0} on.click={state.skip_ahead(@seconds)}>
       <Icon name={icons.fast_forward}/>"Skip to next tick"
     </button>

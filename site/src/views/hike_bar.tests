@@ -22,6 +22,7 @@ test "the hike after a rehearsal goes by the real clock" {
   tick(tab, "Rehearse it first")
   tab.click("End hike")
   tab.click("End it")
+  wait(1s)
   tab.click("Start the hike now")
   wait(2m)
   expect advice(tab)[0] == "7:03 AM · At Trailhead" and not tab.is_visible("Rehearsal")
@@ -101,9 +102,12 @@ test "each kind of tick is named, and undone in turn" {
 
 test "a double tap on either answer doesn't tick the button that's under it" {
   set_time_limit(120s)
-  (answer, under, place) =
-    each(("Cancel", "We’ve reached L2", "On the way to L2"), ("Undo it", "Set off for L2", "At L1"))
+  (question, answer, under, place) = each(
+    ("Undo tick", "Cancel", "We’ve reached L2", "On the way to L2"),
+    ("Undo tick", "Undo it", "Set off for L2", "At L1"),
+    ("End hike", "Cancel", "We’ve reached L2", "On the way to L2"),
+  )
   tab = partway_to_l2()
-  for button in ["Undo tick", answer, under] { tab.click(button) }
+  for button in [question, answer, under] { tab.click(button) }
   expect advice(tab)[0] == "9:15 AM · {place}"
 }

@@ -1,6 +1,7 @@
 import test_tabs { css }
 import ../pages {
-  advice, open_after, open_with, plan_with_shortcut, shown, simple_plan, start_at_eight, tick,
+  advice, answer, open_after, open_with, plan_with_shortcut, shown, simple_plan, start_at_eight,
+  tick,
 }
 
 with test_tabs
@@ -18,7 +19,7 @@ test "a leg that's entered is listed, and timed both ways" {
   tab.type("Surface", "Paved")
   tab.type("Narrowest (in)", "30")
   tab.click("It has a spot that needs helpers")
-  tab.click("Save")
+  answer(tab, "Save")
   expect tab.is_visible("Say what the helpers should do.")
   tab.type("What helpers do", "Watch the edge.")
   tab.type("Minutes each way", "2")
