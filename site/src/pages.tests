@@ -78,14 +78,14 @@ pub fn open_after(plan: Plan, minutes: [Int], then_minutes: Int = 0) -> BrowserT
 }
 
 // Opens a saved hike whose ticks were made at these times, such as "08:40". It was started at the
-// first, and its clock is stopped at the last.
-pub fn open_ticked(plan: Plan, ticks: [(Text, Choice)]) -> BrowserTab {
+// first, and its clock is stopped `then_minutes` after the last.
+pub fn open_ticked(plan: Plan, ticks: [(Text, Choice)], then_minutes: Int = 0) -> BrowserTab {
   timed = ticks.map(((clock, choice)) => {
     of_day = TimeOfDay.parse(clock) else panic("that's not a time")
     (eight_o_clock - 8 * 3600 + of_day.ms_since_midnight() / 1000, choice)
   })
 
-  open_rehearsal(plan, hike_of(plan, timed, started: timed[0].0), 0)
+  open_rehearsal(plan, hike_of(plan, timed, started: timed[0].0), then_minutes)
 }
 
 // Opens, at 7:00 by the real clock, a hike that was left at its first landmark the day before.
