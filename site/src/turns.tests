@@ -1,6 +1,8 @@
 // Turning for home in the middle of a rest.
+import random
 import test_tabs { BrowserTab }
 import ./pages { advice, enter, long_plan, open_ticked, shown, tick }
+import ./rules/choices { Choice }
 
 with test_tabs
 
@@ -40,4 +42,27 @@ test "turning around once the rest is over sets the group moving" {
   tab = resting_for(10)
   tick(tab, "Turn around")
   expect advice(tab) == ["9:10 AM · On the way to L1"] + on_time
+}
+
+test "a turn ends a halt just if no rest is called for, and never costs the return that was given" {
+  set_time_limit(120s)
+  var rng = random.new(each(0..16)), plan = long_plan()
+  for edit member in plan.members {
+    (member.rest_minutes, member.rest_every) = (2 + rng.below(12), 45 + rng.below(40))
+  }
+
+  (plan.deadline.hour, plan.deadline.minute) = (9 + rng.below(3), rng.below(60))
+  halt = "09:{rng.below(15).zero_pad(2)}"
+  ticks: List<(Text, Choice)> = [
+    ("08:00", :go_on),
+    ("08:40", :reach),
+    ("08:40", :go_on),
+    (halt, :pause),
+  ]
+  tab = open_ticked(plan, ticks, then_minutes: rng.below(12))
+  (before, calls) = (advice(tab), shown(tab, ".callouts p"))
+  tab.click("Turn around")
+  is_resting = calls.any(call => call.starts_with("Rest until"))
+  expect advice(tab)[0].ends_with(if is_resting { "Resting before L1" } else { "On the way to L1" })
+  if before[1] == "Turn back now" { expect before[2] == "L2 is out of reach. {advice(tab)[2]}" }
 }
