@@ -8,7 +8,7 @@ It's a web page with no server, written in Stet. Stet's pages are experimental, 
 
 1. Under **Trail**, enter each leg's length, slope and surface, and any shortcuts. Under **Group**, enter each person's pace, rests and equipment. The page opens with a made-up sample, which the ⋮ menu clears.
 2. Under **Guide**, set the deadline and a margin. **Rehearse it first** plays the day on a clock that you move yourself.
-3. On the day, start the hike. Tick each time that you set off, stop for a rest or reach a landmark. The large button follows the advice, and **Speak** reads out the advice, the stops and the calls for helpers while the screen is on. **Undo tick** asks before it removes the last tick.
+3. On the day, start the hike. Tick each time that you set off, stop for a rest or reach a landmark. The large button follows the advice. While the page says "Rest until", **Turn around** leaves that rest running until you tick **Move on again**, and at other times it sets the group moving. **Speak** reads out the advice, the stops and the calls for helpers while the screen is on. **Undo tick** asks before it removes the last tick.
 4. If you ticked late or forgot, open **Fix ticks**, during the hike or once everyone's down. For a forgotten landmark or setting off, tick it now, and then change its time there.
 5. If a shorter stop would bring a farther landmark within reach, the Guide says so, and **Shorten the stop** changes the plan.
 
@@ -56,8 +56,9 @@ The person who's named as slowest is the one who sets the time. For each surface
 - **A time in the same minute as the tick before it takes that tick's exact moment.** Saving a tick's time as it's shown changes nothing.
 - **Everything goes by the new times at once.** Each ticked leg keeps what was planned when it was ticked off, and someone who was removed counts for the same legs as before.
 - **A turning around is judged afresh** if it or anything before it is changed. That goes by the plan as it now stands, and may put the turn nearer or farther.
+- **A turn that left a rest running is a part of that rest,** whatever time it's given. A missing "Move on again" is added after it. Removing the rest keeps the turn, as one that was made on the move.
 - **If another tab has changed the ticks** since a change was begun, nothing is saved, and a notice says so.
-- **The Guide asks "Did you miss a tick?"** while the last tick is an arrival that's too quick to learn from, or that came straight after "Stop for a rest". That changes no advice, and isn't spoken.
+- **The Guide asks "Did you miss a tick?"** while the last tick is an arrival that's too quick to learn from, or that came straight after "Stop for a rest" or a turn that left a rest running. That changes no advice, and isn't spoken.
 
 ## Shortening a stop
 
@@ -101,9 +102,10 @@ These rules are proved for every plan and every list of ticks, except where a pa
 **The ticks**
 
 - **The forecast goes by the ticks.** They give the last landmark, the way that the group is on, whether it has turned for home, when it moved and stood, and the legs that it has done. A tick records what was chosen, from where the group is.
+- **A turn leaves the group resting just if it's halted and a rest is due.** That "due" means just when the page says "Rest until", and that the turn then keeps the return that was given, are only tested.
 - **"Undo tick" removes nothing without a yes.** It then removes just the last tick, and nothing if the ticks have changed meanwhile. That the question names that tick and its time is only tested.
 - **Fixing ticks keeps them in order, and puts none after the time that the Guide shows.** It never changes which landmarks were reached, by which ways, what was planned for each leg, or the record of who was removed. Each ticked leg's time on the move still agrees with the ticks.
-- **A fix is accepted just when it fits the rules under "Fixing ticks",** and then adds, removes or retimes only the ticks that it names. Nothing changes if it's refused, if a time is saved as it's shown, or if the ticks have changed meanwhile. The times that a refusal suggests are only tested.
+- **A fix is accepted just when it fits the rules under "Fixing ticks",** and then adds, removes or retimes only the ticks that it names, apart from setting the group moving at a turn whose rest is removed. Nothing changes if it's refused, if a time is saved as it's shown, or if the ticks have changed meanwhile. The times that a refusal suggests are only tested.
 
 **A shorter stop**
 
@@ -118,7 +120,7 @@ These rules are proved for every plan and every list of ticks, except where a pa
 - How much the group's estimate learns from each leg, or from one that's overdue.
 - That a corrected plan gives no leg less time than if it had been right from the start, provided that nobody has been removed.
 - That the figures in **Today's pace** agree with the times that are used.
-- That a fixed hike gets the advice and estimates that it would have had if those ticks had been made on time, provided that the plan hasn't changed.
+- That a fixed hike gets the advice and estimates that it would have had if those ticks had been made on time, provided that the plan hasn't changed, and that a rest was due at the same turns.
 - That shortening the offered stop gives the offered return, and that no other cut to one stop would be better.
 - That a calculation finishes, that a group which keeps to the plan gets back when it was first told, and that turning round doesn't shorten the way home.
 - That the route home is the quickest, and has no rest for someone who could get down without one.

@@ -1,7 +1,10 @@
 // Turning for home in the middle of a rest.
 import random
-import test_tabs { BrowserTab }
-import ./pages { advice, enter, long_plan, open_ticked, shown, tick }
+import test_tabs { BrowserTab, wait }
+import ./pages {
+  advice, answer, change_time, enter, listed_ticks, long_plan, open_ticked, press_in_row, shown,
+  start_at_eight, tick,
+}
 import ./rules/choices { Choice }
 
 with test_tabs
@@ -42,6 +45,48 @@ test "turning around once the rest is over sets the group moving" {
   tab = resting_for(10)
   tick(tab, "Turn around")
   expect advice(tab) == ["9:10 AM · On the way to L1"] + on_time
+}
+
+test "a turn goes by what the page says, though the rest has ended since that was drawn" {
+  set_time_limit(120s)
+  var plan = long_plan()
+  plan.members[0].rest_every = 5
+  tab = start_at_eight(plan)
+  tick(tab, "Set off for L1", then_minutes: 5)
+  wait(3s)
+  tick(tab, "Stop for a rest")
+  expect shown(tab, ".callouts p") == ["Rest until 8:07 AM, for Hal."]
+  tab.click("Turn around")
+  expect advice(tab)[0] == "8:06 AM · Resting before Trailhead"
+}
+
+test "a turn in a rest is one tick, which can be undone or given another time" {
+  set_time_limit(120s)
+  tab = resting_for(9)
+  tick(tab, "Turn around")
+  change_time(tab, 5, "09:04")
+  expect advice(tab) == ["9:09 AM · Resting before L1"] + on_time
+  tick(tab, "Undo tick")
+  expect shown(tab, "dialog h2") == ["Undo turning around at 9:04 AM?"]
+  tab.click("Undo it")
+  expect advice(tab)[..2] == ["9:09 AM · Resting before L2", "Turn back now"]
+}
+
+test "a rest with a turn in it gets its missing \"Move on again\", and is removed without the turn" {
+  set_time_limit(120s)
+  tab = resting_for(9)
+  for button in ["Turn around", "+5 min", "+5 min", "We’ve reached L1", "Check the ticks"] {
+    tick(tab, button)
+  }
+
+  expect shown(tab, ".rest-buttons button") == ["Remove rest", "Add “Move on again”"]
+  press_in_row(tab, 5, button: ".add-resume")
+  tab.type("Time", "09:10")
+  for button in ["Save", "Done"] { answer(tab, button) }
+  expect advice(tab)[2].starts_with("Back at 9:43 AM") and listed_ticks(tab).size == 7
+  for button in ["Fix ticks", "Remove rest", "Remove it", "Done"] { answer(tab, button) }
+  expect listed_ticks(tab)[3..] == ["9:09 AM · Turning around", "9:19 AM · Reaching L1"]
+  expect shown(tab, ".callouts p") == ["Rest until 9:29 AM, for Hal."]
 }
 
 test "a turn ends a halt just if no rest is called for, and never costs the return that was given" {

@@ -38,6 +38,11 @@ pub fn agenda(trip: Trip, now: Int) -> List<Item> {
   items + [Item { at, happening: :home }]
 }
 
+// A group that has halted is then told to rest until a time.
+pub fn begins_with_rest(trip: Trip, now: Int) -> Bool {
+  agenda(trip, now).any(item => item.at == now and item.happening is :rest(_, _))
+}
+
 fn turns_before(trip: Trip, stage: Int) -> Bool {
   stage > 0
     and trip.stages[stage - 1].passage.way is :out(_)

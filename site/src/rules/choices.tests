@@ -1,5 +1,5 @@
 import random { Rng }
-import ./agenda { agenda }
+import ./agenda { agenda, begins_with_rest }
 import ./examples { cutoff, hike_out, person, stretch, trail_of }
 import ./forecast { advise, last_start_home, spare }
 import ./ground { Ground, Length, Surface }
@@ -128,7 +128,9 @@ test "a leader who ticks anything, at any time, is always shown a way home" (see
     choices = possible(situation, progress.is_moving)
     lead = suggested(situation, forecast, progress.is_moving) else choices[0]
     choice = if rng.below(2) == 0 { lead } else { choices[rng.below(choices.size)] }
-    hike.record(event_for(choice, situation, progress) else panic("it can be ticked"), now)
+    is_rest_due = begins_with_rest(forecast.trip, now)
+    event = event_for(choice, situation, progress, is_rest_due: is_rest_due)
+    hike.record(event else panic("it can be ticked"), now)
 
     // Only an arrival tells the guide anything about how far there is to go.
     if choice is :pause | :resume | :go_on | :turn_round {

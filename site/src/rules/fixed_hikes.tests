@@ -17,8 +17,13 @@ fn put(edit presses: Presses, index: Size, minute: Int, choice: Choice) {
   presses.insert(index, (if shares_minute { presses[index - 1].0 } else { minute * 60 }, choice))
 }
 
+// In a hike whose halts are all called for, a turn that's made during one leaves it running.
+fn is_turn_in_rest(presses: Presses, index: Size, is_rest_due: Bool) -> Bool {
+  is_rest_due and presses.get(index) is some((_, :turn_round)) and presses[index - 1].1 == :pause
+}
+
 // Returns each list of presses that the fix could mean, whether or not its times are in order.
-fn readings_of(fix: Fix, presses: Presses) -> List<Presses> {
+fn readings_of(fix: Fix, presses: Presses, is_rest_due: Bool) -> List<Presses> {
   var changed = presses
   match fix {
     :retime(index, minute) => if minute != presses[index].0 / 60 {
@@ -27,17 +32,24 @@ fn readings_of(fix: Fix, presses: Presses) -> List<Presses> {
     }
     :add_resume(index, minute) => {
       next = presses.get(index + 1) else return []
-      if presses[index].1 != :pause or next.1 is not :reach | :turn_round { return [] }
+      is_halted = presses[index].1 == :pause or is_turn_in_rest(presses, index, is_rest_due)
+      is_over =
+        next.1 is :reach | :turn_round and not is_turn_in_rest(presses, index + 1, is_rest_due)
+      if not is_halted or not is_over { return [] }
       put(edit changed, index + 1, minute, :resume)
     }
     :remove_rest(index) => {
       if changed.remove(index).1 != :pause { return [] }
-      if changed.get(index) is some((_, :resume)) { _ = changed.remove(index) }
+      end = if is_turn_in_rest(presses, index + 1, is_rest_due) { index + 1 } else { index }
+      if changed.get(end) is some((_, :resume)) { _ = changed.remove(end) }
     }
     :add_rest(start, end) => {
       var found = List<Presses>()
       for i, (_, choice) in presses {
-        if end <= start or choice is :reach | :pause { continue }
+        if end <= start or choice is :reach | :pause or is_turn_in_rest(presses, i, is_rest_due) {
+          continue
+        }
+
         changed = presses
         put(edit changed, i + 1, start, :pause)
         put(edit changed, i + 2, end, :resume)
@@ -51,8 +63,8 @@ fn readings_of(fix: Fix, presses: Presses) -> List<Presses> {
   [changed]
 }
 
-fn modelled(fix: Fix, presses: Presses, now: Int) -> Presses? {
-  readings_of(fix, presses).first_where(reading => {
+fn modelled(fix: Fix, presses: Presses, now: Int, is_rest_due: Bool) -> Presses? {
+  readings_of(fix, presses, is_rest_due).first_where(reading => {
     times = reading.map(press => press.0) + [now]
     times == times.sorted()
   })
@@ -99,6 +111,7 @@ fn any_press(edit rng: Rng, plan: Plan, hike: Hike, now: Int) -> Choice {
 
 test "a fixed hike gets the advice that it would have had with those ticks at those times" (
   seed: u32,
+  is_rest_due: Bool,
 ) {
   set_time_limit(120s)
   var rng = random.new(seed)
@@ -106,19 +119,20 @@ test "a fixed hike gets the advice that it would have had with those ticks at th
   var now = 30_000, hike = Hike { started: now }, presses: Presses = []
   while presses.size < 16 and not hike.progress(now).is_finished() {
     choice = any_press(edit rng, plan, hike, now)
-    event = event_for(choice, situation_at(plan, hike, now), hike.progress(now))
+    event =
+      event_for(choice, situation_at(plan, hike, now), hike.progress(now), is_rest_due: is_rest_due)
     hike.record(event else panic("it was offered"), now)
     presses.push((now, choice))
     now += rng.below(if rng.below(4) == 0 { 60 } else { 600 })
 
     fix = any_fix(edit rng, presses)
     seen = Timeline { entries: hike.entries, day: Span { first: 0, last: 1439 }, now }
-    expected = modelled(fix, presses, now)
+    expected = modelled(fix, presses, now, is_rest_due)
     expect apply(edit hike, fix, seen, plan)
       == if expected is none { Outcome.refused } else { :saved }
     if expected is some(changed) { presses = copy changed }
 
-    on_time = hike_of(plan, presses, started: presses[0].0)
+    on_time = hike_of(plan, presses, started: presses[0].0, is_rest_due: is_rest_due)
     expect hike.entries.map(it => (it.at, it.event)) == on_time.entries.map(it => (it.at, it.event))
     expect estimates(plan, hike, now) == estimates(plan, on_time, now)
   }

@@ -16,7 +16,8 @@ fn Span.has(self, minute: Int) -> Bool { @first <= minute <= @last }
 // All that a time is checked against: the ticks, the day that the hike started, and now.
 pub data Timeline { entries: List<Entry>, day: Span, now: Int }
 
-// An index is that of the tick to change, or of the one that began the rest.
+// An index is that of the tick to change, of the last in a rest that lacks its end, or of the one
+// that began the rest to remove.
 pub type Fix =
   | retime(index: Size, minute: Int)
   | add_rest(start: Int, end: Int)
@@ -32,16 +33,17 @@ spec fn is_in_order(entries: [Entry], now: Int) -> Bool {
 spec fn untimed(event: Event) -> Event {
   match event {
     :turn_round(_) => :turn_round(0)
+    :turn_resting(_) => :turn_resting(0)
     :arrive(landmark, some(sample)) => :arrive(landmark, Sample { ..sample, actual: 0 })
     else => event
   }
 }
 
 spec fn course(entries: [Entry]) -> [Event] {
-  entries.flat_map(entry => if entry.event is :pause | :resume {
-    []
-  } else {
-    [untimed(entry.event)]
+  entries.flat_map(entry => match untimed(entry.event) {
+    :pause | :resume => []
+    :turn_resting(_) => [Event.turn_round(0)]
+    other => [other]
   })
 }
 
@@ -82,7 +84,7 @@ pub fn Timeline.room_after(self, index: Size) -> Span { @room(index + 1, index +
 
 // It's none unless this tick set the group moving, for long enough to hold a rest.
 fn Timeline.spell_after(self, index: Size) -> Span? {
-  if @entries[index].event is :pause | :arrive(_, _) { return none }
+  if @entries[index].event is :pause | :turn_resting(_) | :arrive(_, _) { return none }
   room = @room_after(index)
   if room.first < room.last { room } else { none }
 }
@@ -93,7 +95,7 @@ pub fn Timeline.spells(self) -> List<Span> {
 }
 
 pub fn lacks_resume(entries: [Entry], index: Size) -> Bool {
-  entries.get(index)?.event is some(:pause)
+  entries.get(index)?.event is some(:pause | :turn_resting(_))
     and entries.get(index + 1)?.event is some(:arrive(_, _) | :turn_round(_))
 }
 
@@ -191,7 +193,7 @@ fn Timeline.with_rest(self, start: Int, end: Int) -> Amended? {
 fn Timeline.with_resume(self, index: Size, minute: Int) -> Amended? {
   claim (result is not none)
     == (index + 1 < @entries.size
-      and @entries[index].event is :pause
+      and @entries[index].event is :pause | :turn_resting(_)
       and @entries[index + 1].event is :arrive(_, _) | :turn_round(_)
       and @allows(index + 1, index + 1, minute))
   claim if result is some(amended) { @is_respected_by(amended) }
@@ -215,20 +217,34 @@ fn Timeline.with_resume(self, index: Size, minute: Int) -> Amended? {
   Amended { entries, untouched: index + 1 }
 }
 
+spec fn without_resume(later: [Entry]) -> [Entry] {
+  if later.first()?.event is some(:resume) { later[1..] } else { later }
+}
+
+// A turn that was made during the rest stays, and is then made on the move.
 fn Timeline.without_rest(self, index: Size) -> Amended? {
   claim (result is not none) == (index < @entries.size and @entries[index].event is :pause)
   claim if result is some(amended) { @is_respected_by(amended) }
   claim if result is some(amended) {
     later = @entries[index + 1..]
     amended.untouched == index
-      and amended.entries[index..]
-        == if later.first()?.event is some(:resume) { later[1..] } else { later }
+      and if later.first()?.event is some(:turn_resting(done)) {
+        amended.entries[index] == Entry { ..later[0], event: :turn_round(done) }
+          and amended.entries[index + 1..] == without_resume(later[1..])
+      } else {
+        amended.entries[index..] == without_resume(later)
+      }
   }
 
   if @entries.get(index)?.event is not some(:pause) { return none }
-  count = if @entries.get(index + 1)?.event is some(:resume) { 2 } else { 1 }
-  var entries = @entries
-  entries.remove_range(index, index + count)
+  var entries = @entries, end = index + 1
+  if entries.get(end)?.event is some(:turn_resting(done)) {
+    entries[end].event = :turn_round(done)
+    end += 1
+  }
+
+  if entries.get(end)?.event is some(:resume) { _ = entries.remove(end) }
+  _ = entries.remove(index)
   Amended { entries, untouched: index }
 }
 
@@ -255,11 +271,11 @@ fn judged_afresh(entry: Entry, hike: Hike, plan: Plan) -> Event {
   match entry.event {
     :arrive(landmark, some(sample)) =>
       :arrive(landmark, Sample { ..sample, actual: hike.progress(entry.at).moved })
-    :turn_round(_) => {
+    :turn_round(_) | :turn_resting(_) => {
       // There's nothing to judge by if another tab has just removed the whole group.
       found = situation(plan, hike.progress(entry.at), entry.at, entry.at)
-      current = found?.underway else return entry.event
-      :turn_round(current.percent_done)
+      done = found?.underway?.percent_done else return entry.event
+      if entry.event is :turn_round(_) { :turn_round(done) } else { :turn_resting(done) }
     }
     else => entry.event
   }
@@ -317,5 +333,5 @@ pub fn apply(edit hike: Hike, fix: Fix, seen: Timeline, plan: Plan) -> Outcome {
 pub fn suggests_missed_tick(entries: [Entry]) -> Bool {
   some(:arrive(_, timed)) = entries.last()?.event else return false
   if timed is some(sample) and not sample.is_believable() { return true }
-  entries.size > 1 and entries[entries.size - 2].event is :pause
+  entries.size > 1 and entries[entries.size - 2].event is :pause | :turn_resting(_)
 }

@@ -9,11 +9,13 @@ import ./trail { Landmark, Way }
 import ./trips { Percent }
 
 // An arrival keeps its sample, so that later changes to the plan don't rewrite the group's pace.
+// `turn_round` sets the group moving, and `turn_resting` leaves its rest running.
 pub type Event =
   | set_off(Way)
   | pause
   | resume
   | turn_round(percent_done: Percent)
+  | turn_resting(percent_done: Percent)
   | arrive(landmark: Landmark, sample: Sample?)
 
 // What the leader has done to a tick under "Fix ticks".
@@ -66,10 +68,11 @@ fn Progress.apply(edit self, event: Event) {
     :set_off(way) => @begin(way, none)
     :pause => @is_moving = false
     :resume => @is_moving = true
-    :turn_round(percent_done) => {
+    :turn_round(percent_done) | :turn_resting(percent_done) => {
       if @way is some(way) { @parts.push(Part { way, moved: @moved }) }
       back: Way = if @way is some(:shortcut(index)) { :retreat(index) } else { :back(@landmark) }
       @begin(back, percent_done)
+      @is_moving = event is :turn_round(_)
     }
     :arrive(landmark, sample) => {
       if @way is some(way) {

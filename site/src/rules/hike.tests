@@ -67,3 +67,10 @@ test "a hike that was saved with no list of departures still opens" {
   saved = `{"started":1000,"entries":[{"at":1060,"event":{"set_off":{"out":0}}}]}`
   expect json.decode<Hike>(saved) == hike_of(1)
 }
+
+test "a turn that an older version saved during a rest still sets the group moving" {
+  saved = `{"started":0,"entries":[{"at":0,"event":{"set_off":{"out":0}}},`
+    + `{"at":200,"event":"pause"},{"at":260,"event":{"turn_round":16}}]}`
+  progress = json.decode<Hike>(saved).progress(300)
+  expect progress.is_moving and progress.moved == 40
+}

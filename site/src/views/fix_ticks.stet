@@ -80,7 +80,7 @@ view Tick(ticks: List<Entry>, index: Size, on.begin: Change) {
       }
       <Icon name={icons.pencil}/>
     </button>
-    if entry.event is :pause {
+    if entry.event is :pause or lacks_resume(ticks, index) {
       <RestButtons ticks={ticks} index={index} on.begin={on.begin(value)}/>
     }
   </li>
@@ -95,11 +95,13 @@ view RestButtons(ticks: List<Entry>, index: Size, on.begin: Change) {
         "Add “Move on again”"
       </button>
     }
-    <button
-      class="remove-rest"
-      on.click={begin("Remove the rest at {clock_time(ticks[index].at)}?", :remove_rest(index))}
-    >
-      "Remove rest"
-    </button>
+    if ticks.get(index)?.event is some(:pause) {
+      <button
+        class="remove-rest"
+        on.click={begin("Remove the rest at {clock_time(ticks[index].at)}?", :remove_rest(index))}
+      >
+        "Remove rest"
+      </button>
+    }
   </div>
 }
