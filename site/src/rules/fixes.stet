@@ -243,7 +243,9 @@ fn Timeline.without_rest(self, index: Size) -> Amended? {
     end += 1
   }
 
+  prove course(entries) == course(@entries)
   if entries.get(end)?.event is some(:resume) { _ = entries.remove(end) }
+  prove course(entries) == course(@entries)
   _ = entries.remove(index)
   Amended { entries, untouched: index }
 }
