@@ -32,6 +32,31 @@ The rules are in site/src/rules, where forecast.stet is the place to start. site
 - **A very long plan that's full of stops is slower to update.** With 100 legs and 30 people, the Guide takes about half a second in a test, and about 1.6 seconds with a 5-minute stop at every landmark.
 - **Helpers' minutes can hide a real gain, or slowness,** since the page can't know how long helpers took. Time that they did take counts against a person's share, and minutes that they didn't need let a slow leg pass as on plan.
 - **Helpers' minutes are spread evenly along a leg,** so turning round just past a slow gate allows only a part of them for the way back.
+- **Someone who joins midway gets the gain from legs that they didn't do,** and may be timed quicker than their entered pace.
+- **An overdue leg is taken as nearly done.** After 60 minutes on a first leg that was planned at 40, it has 4 left.
+
+**Times**
+
+- **Check AM or PM in "Be down by".** Typing 1145 over 12:25 PM gives 11:45 PM, and a green "Go on" that doesn't name the deadline.
+- **Start the hike on its own day.** One that was started the evening before keeps that day's deadline. A rehearsal from an earlier day stays open too, with its clock stopped, and on a phone only its badge and two buttons show that.
+- **If the device's clock is set back,** the Guide's stays at the last tick until it catches up, with no warning.
+- **The announced end of a stop is rounded up, and a shortened stop may leave only seconds in hand.** Staying until that minute, or resting a little longer, can lose the landmark that it was shortened for.
+- **In a rehearsal, "Skip to next tick" follows the advised trip,** so it can skip past the landmark when the group goes on against advice. Use **+5 min** there.
+
+**Rests and ways**
+
+- **Only a whole rest counts, to the second.** Setting off from a landmark or **Move on again** ends one, even while the page says "Rest until". One that's listed as 10 minutes may be seconds short, and be called for again.
+- **If "Move on again" is forgotten,** the group is taken to be resting where it stopped, however long that goes on. Nothing asks about it until the next arrival.
+- **Going on doesn't count on finishing a rest that isn't due yet,** so "Turn back here" may become "Go on" a minute later, when the rest is whole.
+- **A sooner way doesn't say that it needs helpers,** though its time has their minutes. Check its legs under **Trail**.
+- **Only the quickest shortcut from a landmark can be ticked.** Closing one that the group is on turns them back along it, even if they're past the obstacle.
+- **A group that has turned for home can't tick going on again,** unless that turn is undone.
+
+**Speak**
+
+- **It never says "Start home by", or that a planned stop is over.** After "Turn back here", its next words may be "Turn back now", once the margin is being spent.
+- **It's off after a reload,** and only its button shows that.
+- **It can announce a planned stop before the group is there,** just as the leg to it falls due. The screen shows that for a moment too.
 
 ## How a leg is timed
 
@@ -76,14 +101,14 @@ Before a hike, and until the group turns for home, the Guide may show one offer 
 
 ## The rules, and what's proved
 
-These rules are proved for every plan and every list of ticks, except where a part is said to be only tested. The proofs are about the calculations, and take what was entered and ticked to be true. **Reading the forms and the clock, saving, passing each result on, and drawing the screen are only tested.** REVIEWS.md lists the bugs that are known there.
+These rules are proved for every plan and every list of ticks, except where a part is said to be only tested. The proofs are about the calculations, and take what was entered and ticked to be true. **Reading the forms and the clock, saving, passing each result on, and drawing the screen are only tested.** The bugs that are known there are under "Limits".
 
 **The advice**
 
 - **Going on is advised only if the estimated return, with all rests and the margin, meets the deadline.** The advised landmark is the farthest that does. The large button never takes the group farther out against that advice, or turns it back when going on is advised.
 - **The words follow that advice.** During a hike, the headline says "Go on" just when that's advised, and names the advised landmark. On the way home, it says "on time" just when the return leaves the whole margin. The button that sets off against advice says so.
 - **"Back at" gives the advised trip's return,** rounded up to the minute, and each row of the table gives the return for its own landmark. Starting home at the "Start home by" minute meets the deadline with the margin.
-- **A group that's told to turn back is also told of a sooner way,** if a landmark ahead has an earlier return in the table. It's the earliest, and on a tie the nearest, and there's none once the group has turned for home. If turning back would cut into the margin, each way ahead is also timed with no planned stops, but with all rests. Where that gives an earlier minute than the table, it's used, and the sentence says "skipping planned stops". The sentence's shortcut names, and how late it says the way is, are only tested.
+- **A group that's told to turn back is also told of a sooner way,** if a landmark ahead has an earlier return in the table. It's the earliest, and on a tie the nearest, and there's none once the group has turned for home. If turning back would cut into the margin, each way ahead is also timed with no planned stops, but with all rests. Where that gives an earlier minute than the table, it's used. The sentence's shortcut names, when it says "skipping planned stops", and how late it says the way is, are only tested.
 - **A shortcut is never offered if it's closed, or if anyone's equipment can't use it,** going by the surfaces, width, slope and steps that are saved for each person. The advised return doesn't count on such a shortcut, even if the group is already on it.
 - **No choice of equipment gives someone a limit that's looser than the one recorded as entered.** That record changes only for a limit that differs from what the form suggested. Reading the limits from the form, and saving the record, are only tested.
 

@@ -1,5 +1,7 @@
 # Reviews
 
+Bugs 1, 2, 4, 5, 6 and 8 have since been fixed, and questions 1 and 3 settled. The rest stay as they were, and README.md gives them under "Limits".
+
 ## 2027-01-08, of 0ef17eb
 
 I drove the built page in Chromium, by touch and by mouse. **I found four bugs,** and changed no code.
