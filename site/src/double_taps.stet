@@ -38,6 +38,7 @@ pub fn note_press(lift: PointerEvent) {
 task drop_second_halves {
   document.on_click(
     click => if @is_second_half and click.detail > 0 {
+      @is_second_half = false
       click.prevent_default()
       click.stop_immediate_propagation()
     },
