@@ -70,10 +70,16 @@ pub fn travel(edit hike: Hike, plan: Plan, way: Way, minutes: Int) {
 }
 
 // Returns the hike that these presses make, each at its time. `is_rest_due` goes for all of them.
-pub fn hike_of(plan: Plan, ticks: [(Int, Choice)], started: Int, is_rest_due: Bool = false) -> Hike {
+pub fn hike_of(
+  plan: Plan,
+  ticks: [(Int, Choice)],
+  started: Int,
+  is_rest_due: Bool = false,
+) -> Hike {
   var hike = Hike { started }
   for (at, choice) in ticks {
-    event = event_for(choice, situation_at(plan, hike, at), hike.progress(at), is_rest_due: is_rest_due)
+    event =
+      event_for(choice, situation_at(plan, hike, at), hike.progress(at), is_rest_due: is_rest_due)
     hike.record(event else panic("that can't be ticked here"), at)
   }
 

@@ -76,7 +76,8 @@ pub spec fn ticked(entries: [Entry]) -> [Ticked] {
 pub spec fn parts(entries: [Entry]) -> [(Way, Int)] {
   latest = entries.last() else return []
   before = earlier(entries)
-  if latest.event is :turn_round(_) | :turn_resting(_) | :arrive(_, none) and way_taken(before) is some(way) {
+  if latest.event is :turn_round(_) | :turn_resting(_) | :arrive(_, none)
+      and way_taken(before) is some(way) {
     parts(before) + [(way, seconds_moved(before, latest.at))]
   } else {
     parts(before)
