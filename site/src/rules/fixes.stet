@@ -324,6 +324,8 @@ pub fn apply(edit hike: Hike, fix: Fix, seen: Timeline, plan: Plan) -> Outcome {
   amended = seen.amended(fix) else return :refused
   hike.entries = amended.entries[..amended.untouched]
   for entry in amended.entries[amended.untouched..] {
+    invariant course(hike.entries) == course(amended.entries[..hike.entries.size])
+
     event = judged_afresh(entry, hike, plan)
     hike.entries.push(Entry { ..entry, event })
   }
