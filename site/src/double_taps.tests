@@ -2,7 +2,7 @@
 import random { Rng }
 import test_tabs { BrowserTab, css, open_tab, wait }
 import ./pages {
-  advice, listed_ticks, long_plan, open_ticked, open_with, shown, start_at_eight, tick,
+  advice, listed_ticks, long_plan, open_after, open_ticked, open_with, shown, start_at_eight, tick,
 }
 
 with test_tabs
@@ -115,6 +115,18 @@ test "a finger that slips still makes a double tap, and its next press counts af
     press(tab, Spot { ..spot, x: spot.x + 20 }, true)
     expect tab.attribute("Speak", "aria-pressed") == is_on
   }
+}
+
+test "a key ticks nothing within 0.7 seconds of a tick, and one that's refused doesn't add to that" {
+  set_time_limit(120s)
+  tab = open_after(long_plan(), [40])
+  tab.press_in("Set off for L2", "enter")
+  wait(550ms)
+  tab.press_in("We’ve reached L2", "enter")
+  expect advice(tab)[0] == "8:40 AM · On the way to L2"
+  wait(200ms)
+  tab.press_in("Stop for a rest", "enter")
+  expect advice(tab)[0] == "8:40 AM · Resting before L2" and listed_ticks(tab).size == 4
 }
 
 test "a double tap on a leg's handle lifts the leg, and puts it back where it was" {

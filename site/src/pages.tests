@@ -4,7 +4,8 @@ import test_tabs { BrowserTab, css, open_blank_tab, wait }
 import time { TimeOfDay }
 import ./rules/choices { Choice }
 import ./rules/examples { cutoff, hike_of, hike_out, person, stretch, trail_of }
-import ./rules/group { Member }
+import ./rules/ground { Ground }
+import ./rules/group { Equipment, Member }
 import ./rules/hike { Hike }
 import ./rules/plan { Plan }
 
@@ -48,9 +49,18 @@ pub fn long_plan_with_shortcut() -> Plan {
   plan
 }
 
+// Those five miles with this shortcut from L5 to the trailhead, and Hal in a trail wheelchair.
+pub fn wheelchair_plan(shortcut: Ground) -> Plan {
+  var plan = long_plan()
+  plan.members[0].equipment = :trail_wheelchair
+  plan.members[0].limits = Equipment.trail_wheelchair.usual_limits()
+  plan.trail.shortcuts = [cutoff(5, 0, shortcut)]
+  plan
+}
+
 const eight_o_clock = 1_803_895_200
 
-fn open_saved(outing: Str) -> BrowserTab {
+pub fn open_saved(outing: Str) -> BrowserTab {
   tab = open_blank_tab()
   tab.set_time_zone("America/Noronha")  // There, a test's clock starts at 7:00.
   tab.visit("/")

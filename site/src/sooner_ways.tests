@@ -1,6 +1,6 @@
 // What a late group is told of a sooner way down.
 import test_tabs { BrowserTab, css }
-import ./pages { advice, long_plan_with_shortcut, open_after, shown, tick }
+import ./pages { advice, long_plan_with_shortcut, open_after, open_ticked, shown, tick }
 import ./rules/examples { cutoff, stretch }
 import ./rules/ground { Length }
 import ./rules/plan { Plan }
@@ -81,4 +81,24 @@ test "no stop is skipped while turning back is on time" {
   (plan.trail.legs[4].stop_minutes, plan.deadline.minute) = (60, 40)
   expect advice(open_after(plan, [40, 40, 40, 40]))[1..]
     == ["Turn back here", "Start home by 10:44 AM. Back at 12:16 PM, with 4 min to spare."]
+}
+
+test "a way that skips a stop has the rest that the stop would have given" {
+  var plan = long_plan_with_shortcut()
+  (plan.members[0].rest_minutes, plan.members[0].rest_every) = (10, 60)
+  plan.trail.legs[4].stop_minutes = 45
+  tab = open_ticked(
+    plan,
+    [
+      ("08:00", :go_on), ("08:40", :reach), ("08:50", :go_on), ("09:30", :reach),
+      ("09:40", :go_on), ("10:20", :reach), ("10:30", :go_on), ("11:10", :reach),
+    ],
+    then_minutes: 10,
+  )
+  expect advice(tab) == [
+    "11:20 AM · At L4",
+    "Turn back now",
+    "Back at 1:06 PM, 41 min after the deadline. {skipping} 12:35 PM, 10 min after the deadline.",
+  ]
+  expect shown(tab, ".landmarks .back") == ["1:10 PM"]
 }

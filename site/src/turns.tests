@@ -2,10 +2,11 @@
 import random
 import test_tabs { BrowserTab, wait }
 import ./pages {
-  advice, answer, change_time, enter, listed_ticks, long_plan, open_ticked, press_in_row, shown,
-  start_at_eight, tick,
+  advice, answer, change_time, enter, listed_ticks, long_plan, open_saved, open_ticked,
+  press_in_row, shown, start_at_eight, tick,
 }
 import ./rules/choices { Choice }
+import ./rules/examples { cutoff, stretch }
 
 with test_tabs
 
@@ -110,4 +111,44 @@ test "a turn ends a halt just if no rest is called for, and never costs the retu
   is_resting = calls.any(call => call.starts_with("Rest until"))
   expect advice(tab)[0].ends_with(if is_resting { "Resting before L1" } else { "On the way to L1" })
   if before[1] == "Turn back now" { expect before[2] == "L2 is out of reach. {advice(tab)[2]}" }
+}
+
+// The group has been resting since 9:00, on a shortcut home that's found to be closed at 9:04.
+fn resting_on_closed_shortcut() -> BrowserTab {
+  var plan = long_plan()
+  (plan.members[0].rest_minutes, plan.members[0].rest_every) = (10, 60)
+  plan.trail.shortcuts = [cutoff(1, 0, stretch(0.9))]
+  tab = open_ticked(
+    plan,
+    [("08:00", :go_on), ("08:40", :reach), ("08:40", :go_home(:shortcut(0))), ("09:00", :pause)],
+    then_minutes: 4,
+  )
+  for button in ["Trail", "Edit Cutoff", "It’s closed", "Save", "Guide"] { tab.click(button) }
+  tab
+}
+
+const by_the_trail = "Back at 9:55 AM, with 2 h 10 min to spare."
+
+fn expect_rest_then_retreat(tab: BrowserTab) {
+  expect advice(tab) == ["9:04 AM · Resting before L1", "Heading home, on time", by_the_trail]
+  expect shown(tab, ".callouts p") == ["Rest until 9:10 AM, for Hal."]
+  for button in ["Skip to next tick", "Move on again"] { tick(tab, button) }
+  expect advice(tab) == ["9:10 AM · On the way to L1", "Heading home, on time", by_the_trail]
+  expect shown(tab, ".callouts p") == []
+}
+
+test "turning back from a closed shortcut leaves a rest running" {
+  set_time_limit(120s)
+  tab = resting_on_closed_shortcut()
+  expect advice(tab)[1..] == ["Turn back now", "Cutoff can’t be used. {by_the_trail}"]
+  tick(tab, "Turn around")
+  expect_rest_then_retreat(tab)
+}
+
+// The page saved this just after the turn above, on 2027-01-08.
+const saved_after_turn: Str = embed "golden/turn_in_rest.json"
+
+test "a turn in a rest that an earlier version saved still leaves the rest running" {
+  set_time_limit(120s)
+  expect_rest_then_retreat(open_saved(saved_after_turn))
 }

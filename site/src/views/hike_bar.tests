@@ -1,5 +1,8 @@
 import test_tabs { BrowserTab, open_tab, wait }
-import ../pages { advice, long_plan, open_after, open_with, plan_with_shortcut, simple_plan, tick }
+import ../pages {
+  advice, long_plan, open_after, open_ticked, open_with, plan_with_shortcut, shown, simple_plan,
+  tick,
+}
 
 with test_tabs
 
@@ -26,6 +29,33 @@ test "the hike after a rehearsal goes by the real clock" {
   tab.click("Start the hike now")
   wait(2m)
   expect advice(tab)[0] == "7:03 AM · At Trailhead" and not tab.is_visible("Rehearsal")
+}
+
+test "a hike that got down late says so, and is ended without a question" {
+  var plan = long_plan()
+  (plan.deadline.hour, plan.deadline.minute) = (9, 30)
+  tab = open_ticked(plan, [
+    ("08:00", :go_on), ("08:40", :reach), ("09:10", :go_home(:back(0))), ("09:36", :reach),
+  ])
+  expect advice(tab)
+    == ["Farthest landmark: L1", "Everyone’s down", "Back at 9:36 AM, 6 min after the deadline."]
+  tab.click("End hike")
+  expect shown(tab, "dialog h2") == [] and advice(tab)[1] == "L1 is within reach"
+}
+
+test "a hike can still be ended once everyone has been removed" {
+  set_time_limit(120s)
+  tab = open_after(long_plan(), [40])
+  for button in ["Group", "Remove Hal", "Remove", "Remove Wen", "Remove", "Guide"] {
+    tick(tab, button)
+  }
+
+  expect shown(tab, ".not-ready h2") == ["There’s nothing to time yet"]
+  expect shown(tab, ".not-ready button") == ["Enter the group", "End hike"]
+  tick(tab, "End hike")
+  expect shown(tab, "dialog h2") == ["End this hike?"]
+  tab.click("End it")
+  expect shown(tab, ".not-ready button") == ["Enter the group"]
 }
 
 test "midnight doesn't bring a new deadline" {

@@ -1,7 +1,7 @@
 import test_tabs { css }
 import ../pages {
-  advice, answer, open_after, open_with, plan_with_shortcut, shown, simple_plan, start_at_eight,
-  tick,
+  advice, answer, long_plan, open_after, open_with, plan_with_shortcut, shown, simple_plan,
+  start_at_eight, tick,
 }
 
 with test_tabs
@@ -33,6 +33,21 @@ test "a leg that's entered is listed, and timed both ways" {
   // That's 12 minutes down, 20 up, 5 of help each way and the stop.
   tab.click("Guide")
   expect advice(tab)[2] == "Back at 8:49 AM, with 2 h 51 min to spare."
+}
+
+test "a new leg starts with the last one's surface and width, and a new shortcut with neither" {
+  set_time_limit(120s)
+  var plan = long_plan()
+  (plan.trail.legs[4].ground.surface, plan.trail.legs[4].ground.width) = (:gravel, 48)
+  tab = open_with(plan)
+  ground = ["Surface", "Narrowest (in)", "Length (miles)", "Average slope (%)"]
+  for button in ["Trail", "Add a leg"] { answer(tab, button) }
+  expect ground.map(field => tab.value(field)) == ["gravel", "48", "", ""]
+  expect tab.value("Stop there (min)") == "0"
+  answer(tab, "Cancel")
+  expect shown(tab, ".legs strong").size == 5
+  tab.click("Add a shortcut")
+  expect ground.map(field => tab.value(field)) == ["", "", "", ""]
 }
 
 test "legs can be put in a new order, and removed" {

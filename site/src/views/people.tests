@@ -1,7 +1,8 @@
 import test_tabs { BrowserTab, css, open_tab }
-import ../pages { advice, long_plan, open_with, plan_with_shortcut, shown, simple_plan }
+import ../pages {
+  advice, long_plan, open_with, plan_with_shortcut, shown, simple_plan, wheelchair_plan,
+}
 import ../rules/examples { cutoff, stretch }
-import ../rules/ground { Ground }
 import ../rules/group { Equipment }
 import ../rules/plan { Plan }
 
@@ -113,15 +114,6 @@ test "no choice of equipment loosens a limit that was entered, and going back re
     expect not tab.is_checked("Gravel") and not tab.is_checked("Steps")
     expect tab.is_checked("Sand or mud") == (equipment == :on_foot)
   }
-}
-
-// Hal has a trail wheelchair here, and Cutoff leads from L5 to the trailhead.
-fn wheelchair_plan(shortcut: Ground) -> Plan {
-  var plan = long_plan()
-  plan.members[0].equipment = :trail_wheelchair
-  plan.members[0].limits = Equipment.trail_wheelchair.usual_limits()
-  plan.trail.shortcuts = [cutoff(5, 0, shortcut)]
-  plan
 }
 
 fn editing_hal(plan: Plan) -> BrowserTab {

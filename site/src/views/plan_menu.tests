@@ -1,5 +1,6 @@
 import test_tabs { BrowserTab, css, open_tab }
-import ../pages { advice, open_with, shown, simple_plan }
+import ../pages { advice, answer, open_with, shown, simple_plan, wheelchair_plan }
+import ../rules/examples { stretch }
 
 with test_tabs
 
@@ -22,6 +23,31 @@ test "a plan that was saved to a file comes back after a fresh start" {
   expect file.name == "Test Hill.json"
   open_file(tab, file.body)
   expect advice(tab)[2] == "Back at 10:28 AM, with 1 h 12 min to spare."
+}
+
+test "a plan's file keeps a limit that was entered, though the equipment's guess covers it" {
+  set_time_limit(120s)
+  var plan = wheelchair_plan(stretch(0.5, surface: :rocky))
+  plan.deadline.minute = 45
+  tab = open_with(plan)
+  expect advice(tab)[1] == "L5 is within reach"
+  expect advice(tab)[2].starts_with("Back at 10:48 AM by Cutoff,")
+  for button in ["Group", "Edit Hal", "Rocky"] { tab.click(button) }
+  tab.type("Equipment", "Handcycle")
+  for button in ["Save", "Trail"] { answer(tab, button) }
+  tab.type("Trail’s name", "")
+  for button in ["Plan", "Save the plan to a file", "Plan", "New trail and group", "Go ahead"] {
+    answer(tab, button)
+  }
+
+  file = tab.downloads()[0]
+  expect file.name == "Hike.json"
+  open_file(tab, file.body)
+  for button in ["Group", "Edit Hal"] { answer(tab, button) }
+  tab.type("Equipment", "Trail wheelchair")
+  expect not tab.is_checked("Rocky") and tab.value("Width needed (in)") == "32"
+  for button in ["Save", "Guide"] { answer(tab, button) }
+  expect advice(tab)[1] == "L4 is within reach" and advice(tab)[2].starts_with("Back at 11:36 AM,")
 }
 
 test "a file that isn't a plan changes nothing" {

@@ -1,6 +1,7 @@
 import test_tabs { css, open_tab }
 import ../pages {
-  advice, open_after, open_with, plan_with_shortcut, shown, simple_plan, start_at_eight, tick,
+  advice, answer, long_plan_with_shortcut, open_after, open_with, plan_with_shortcut, shown,
+  simple_plan, start_at_eight, tick,
 }
 
 with test_tabs
@@ -35,6 +36,22 @@ test "a shortcut that isn't offered says why" {
   expect shown(tab, ".cuts strong") == ["Mine Road", "Goat Steps"]
   expect shown(tab, ".cuts .danger")
     == ["Not offered. It won’t do for Maya (steps), Theo (steps) and Ruth (steps)."]
+}
+
+test "a shortcut is removed only after a yes, and stays removed" {
+  set_time_limit(120s)
+  tab = open_with(long_plan_with_shortcut())
+  before = advice(tab)
+  expect before[1] == "L5 is within reach" and before[2].starts_with("Back at 11:45 AM by Cutoff,")
+  for button in ["Trail", "Remove Cutoff", "Cancel", "Guide"] { answer(tab, button) }
+  expect advice(tab) == before
+  for button in ["Trail", "Remove Cutoff", "Remove"] { answer(tab, button) }
+  expect tab.is_visible("With none, you’ll come back the way you went.")
+  tab.click("Guide")
+  for _ in 0..2 {
+    expect advice(tab)[1..] == ["L3 is within reach", "Back at 11:12 AM, with 53 min to spare."]
+    tab.reload()
+  }
 }
 
 test "closing a shortcut during the hike moves the turnaround" {
