@@ -1,13 +1,12 @@
 import random { Rng }
 import ./agenda { agenda, begins_with_rest }
-import ./examples { cutoff, hike_out, person, stretch, trail_of }
+import ./examples { cutoff, hike_out, person, situation_at, stretch, tick, trail_of }
 import ./forecast { advise, last_start_home, spare }
 import ./ground { Ground, Length, Surface }
 import ./group { Equipment, Speed }
 import ./hike { Hike }
 import ./plan { Plan }
 import ./sample
-import ./tracking
 import ./trail { HelperSpot }
 
 // Hikes at just the planned pace, and does what the guide says, asking it afresh after every step.
@@ -16,8 +15,7 @@ fn estimates_on_the_way(plan: Plan, deadline: Int) -> List<Int> {
   var hike = Hike { started: 0 }, now = 0, estimates = List<Int>()
   loop {
     expect now <= deadline
-    progress = hike.progress(now)
-    situation = tracking.situation(plan, progress, now, deadline) else panic("the hike fits")
+    (progress, situation) = (hike.progress(now), situation_at(plan, hike, now, deadline: deadline))
     forecast = advise(situation)
     estimates.push(forecast.trip.back_at)
     lead = suggested(situation, forecast, progress.is_moving) else return estimates + [now]
@@ -28,11 +26,7 @@ fn estimates_on_the_way(plan: Plan, deadline: Int) -> List<Int> {
       else => if progress.is_moving { :pause } else { none }
     }
 
-    if choice is some(ticked) {
-      hike.record(event_for(ticked, situation, progress) else panic("it can be ticked"), now)
-    } else {
-      now += step.seconds
-    }
+    if choice is some(chosen) { tick(edit hike, plan, chosen, now) } else { now += step.seconds }
   }
 }
 
@@ -46,7 +40,7 @@ test "a group that keeps to its plan gets back just when it was first told" {
 
 test "a choice whose moment has passed isn't logged" {
   plan = Plan { trail: trail_of([stretch(1)]), members: [person(:on_foot, 2)] }
-  situation = tracking.situation(plan, Progress {}, 0, 9000) else panic("the plan is ready")
+  situation = situation_at(plan, Hike { started: 0 }, 0)
   expect event_for(
     each(Choice.reach, :pause, :turn_round, :go_home(:back(0))),
     situation,
@@ -95,10 +89,6 @@ test "on any plan, a group that does as it's told gets back when it was first to
   expect estimates[0] + plan.margin_minutes * 60 <= deadline
 }
 
-fn situation_on(plan: Plan, hike: Hike, now: Int, deadline: Int = 9000) -> Situation {
-  tracking.situation(plan, hike.progress(now), now, deadline) else panic("the hike fits")
-}
-
 // The proofs say nothing of a forecast that panics, or of how two forecasts in a row compare.
 test "a leader who ticks anything, at any time, is always shown a way home" (seed: u32) {
   set_time_limit(120s)
@@ -113,7 +103,7 @@ test "a leader who ticks anything, at any time, is always shown a way home" (see
       else => {}
     }
 
-    (progress, situation) = (hike.progress(now), situation_on(plan, hike, now))
+    (progress, situation) = (hike.progress(now), situation_at(plan, hike, now, deadline: 9000))
     if progress.is_finished() { break }
     forecast = advise(situation)
     route = forecast.trip.stages.map(stage => stage.passage)
@@ -128,14 +118,12 @@ test "a leader who ticks anything, at any time, is always shown a way home" (see
     choices = possible(situation, progress.is_moving)
     lead = suggested(situation, forecast, progress.is_moving) else choices[0]
     choice = if rng.below(2) == 0 { lead } else { choices[rng.below(choices.size)] }
-    is_rest_due = begins_with_rest(forecast.trip, now)
-    event = event_for(choice, situation, progress, is_rest_due: is_rest_due)
-    hike.record(event else panic("it can be ticked"), now)
+    tick(edit hike, plan, choice, now, is_rest_due: begins_with_rest(forecast.trip, now))
 
     // Only an arrival tells the guide anything about how far there is to go.
     if choice is :pause | :resume | :go_on | :turn_round {
       before = situation.trip_home().moving_seconds()
-      after = situation_on(plan, hike, now).trip_home().moving_seconds()
+      after = situation_at(plan, hike, now).trip_home().moving_seconds()
 
       // Going back over none of a leg is given one second.
       is_false_start = choice is :turn_round and progress.moved == 0
@@ -151,13 +139,13 @@ test "until its time to start home, a group that does as it's told is on time" (
   plan = any_plan(edit rng)
   hike = hike_out(plan, List.filled_by(1 + rng.below(4), _ => 1 + rng.below(20)))
   arrived = hike.last_tick()
-  deadline = situation_on(plan, hike, arrived).trip_home().back_at
+  deadline = situation_at(plan, hike, arrived).trip_home().back_at
     + plan.margin_minutes * 60
     + rng.below(600)
     - 200
-  start = last_start_home(situation_on(plan, hike, arrived, deadline: deadline)) else return
+  start = last_start_home(situation_at(plan, hike, arrived, deadline: deadline)) else return
   for now in arrived..start + 1 by 47 {
-    situation = situation_on(plan, hike, now, deadline: deadline)
+    situation = situation_at(plan, hike, now, deadline: deadline)
     expect spare(situation, advise(situation).trip) >= 0
     expect last_start_home(situation) == start
   }
@@ -170,10 +158,9 @@ test "a correction after turning round leaves no less of a way home than one bef
   outward.record(:set_off(:out(outward.progress(0).landmark)), outward.last_tick())
   now = outward.last_tick() + rng.below(1500)
   [late, early] = [mistaken, corrected].map(plan => {
-    turn = event_for(:turn_round, situation_on(plan, outward, now), outward.progress(now))
     var hike = copy outward
-    hike.record(turn else panic("the group is on its way out"), now)
-    situation_on(corrected, hike, now).trip_home().moving_seconds()
+    tick(edit hike, plan, :turn_round, now)
+    situation_at(corrected, hike, now).trip_home().moving_seconds()
   }) else panic("there are two plans")
 
   expect late >= early

@@ -2,7 +2,7 @@
 import ./choices { Choice, event_for }
 import ./ground { Ground, Length, Slope, Surface }
 import ./group { Equipment, Member, RestInterval, RestLength, Speed }
-import ./hike { Hike }
+import ./hike { Event, Hike }
 import ./pace { Pace }
 import ./plan { Plan }
 import ./readings { Readings }
@@ -57,38 +57,46 @@ pub fn climb(deadline_minutes: Int, margin_minutes: Size = 0) -> Situation {
   }
 }
 
-pub fn situation_at(plan: Plan, hike: Hike, now: Int) -> Situation {
-  situation(plan, hike.progress(now), now, now + 20_000) else panic("the hike fits the plan")
+// Unless a deadline is given, there are over five hours to go.
+pub fn situation_at(plan: Plan, hike: Hike, now: Int, deadline: Int? = none) -> Situation {
+  situation(plan, hike.progress(now), now, deadline else (now + 20_000))
+    else panic("the hike fits the plan")
 }
 
-// Sets off at once, and ticks the arrival as the page would.
-pub fn travel(edit hike: Hike, plan: Plan, way: Way, minutes: Int) {
-  hike.record(:set_off(way), hike.last_tick())
-  now = hike.last_tick() + minutes * 60
-  arrival = event_for(:reach, situation_at(plan, hike, now), hike.progress(now))
-  hike.record(arrival else panic("the group is under way"), now)
+// Ticks a choice, as the page does. `is_rest_due` stands for what the page was saying then.
+pub fn tick(edit hike: Hike, plan: Plan, choice: Choice, at: Int, is_rest_due: Bool = false) {
+  event =
+    event_for(choice, situation_at(plan, hike, at), hike.progress(at), is_rest_due: is_rest_due)
+  hike.record(event else panic("that can't be ticked here"), at)
 }
 
 // Returns the hike that these presses make, each at its time. `is_rest_due` goes for all of them.
 pub fn hike_of(
   plan: Plan,
-  ticks: [(Int, Choice)],
+  presses: [(Int, Choice)],
   started: Int,
   is_rest_due: Bool = false,
 ) -> Hike {
   var hike = Hike { started }
-  for (at, choice) in ticks {
-    event =
-      event_for(choice, situation_at(plan, hike, at), hike.progress(at), is_rest_due: is_rest_due)
-    hike.record(event else panic("that can't be ticked here"), at)
-  }
-
+  for (at, choice) in presses { tick(edit hike, plan, choice, at, is_rest_due: is_rest_due) }
   hike
 }
 
 // Returns a hike whose first legs took these minutes, with no waiting at the landmarks.
 pub fn hike_out(plan: Plan, minutes: [Int], started: Int = 0) -> Hike {
   var hike = Hike { started }
-  for leg, taken in minutes { travel(edit hike, plan, :out(leg), taken) }
+  for taken in minutes {
+    left_at = hike.last_tick()
+    tick(edit hike, plan, :go_on, left_at)
+    tick(edit hike, plan, :reach, left_at + taken * 60)
+  }
+
+  hike
+}
+
+// Returns a hike whose log has just these events, whatever a plan would have made of them.
+pub fn logged(events: [(Int, Event)], started: Int = 0) -> Hike {
+  var hike = Hike { started }
+  for (at, event) in events { hike.record(event, at) }
   hike
 }

@@ -2,7 +2,7 @@
 // times, and the fixed hike has to match one in which those were made in the first place.
 import random { Rng }
 import ./choices { Choice, event_for, possible }
-import ./examples { cutoff, hike_of, person, situation_at, stretch, trail_of }
+import ./examples { cutoff, hike_of, person, situation_at, stretch, tick, trail_of }
 import ./fixes { Fix, Outcome, Span, Timeline, apply }
 import ./forecast { Advice, advise }
 import ./hike { Hike }
@@ -119,9 +119,7 @@ test "a fixed hike gets the advice that it would have had with those ticks at th
   var now = 30_000, hike = Hike { started: now }, presses: Presses = []
   while presses.size < 16 and not hike.progress(now).is_finished() {
     choice = any_press(edit rng, plan, hike, now)
-    event =
-      event_for(choice, situation_at(plan, hike, now), hike.progress(now), is_rest_due: is_rest_due)
-    hike.record(event else panic("it was offered"), now)
+    tick(edit hike, plan, choice, now, is_rest_due: is_rest_due)
     presses.push((now, choice))
     now += rng.below(if rng.below(4) == 0 { 60 } else { 600 })
 
@@ -140,7 +138,7 @@ test "a fixed hike gets the advice that it would have had with those ticks at th
 
 // Returns the advice, its timetable, and each landmark's return.
 fn estimates(plan: Plan, hike: Hike, now: Int) -> (Advice, List<Step>, List<Int>) {
-  forecast = advise(Situation { ..situation_at(plan, hike, now), deadline: 33_600 })
+  forecast = advise(situation_at(plan, hike, now, deadline: 33_600))
   (
     forecast.advice,
     forecast.trip.schedule.ahead().list(),

@@ -1,6 +1,6 @@
 import json
 import ./choices { Choice }
-import ./examples { person, stretch, trail_of }
+import ./examples { hike_of, person, stretch, trail_of }
 
 // Each leg takes 30 minutes.
 fn level_plan() -> Plan {
@@ -8,7 +8,7 @@ fn level_plan() -> Plan {
 }
 
 // Times are in seconds since midnight, and the hike was started at 600.
-fn hike_of(ticks: [(Int, Choice)]) -> Hike { examples.hike_of(level_plan(), ticks, started: 600) }
+fn level_hike(presses: [(Int, Choice)]) -> Hike { hike_of(level_plan(), presses, started: 600) }
 
 // It's now 3630, which is in minute 60.
 fn timeline(hike: Hike) -> Timeline {
@@ -23,7 +23,7 @@ fn fixed(hike: Hike, fix: Fix, plan: Plan = level_plan()) -> Hike? {
 }
 
 // Its ticks are in minutes 10, 40 and 45.
-fn on_second_leg() -> Hike { hike_of([(610, :go_on), (2430, :reach), (2720, :go_on)]) }
+fn on_second_leg() -> Hike { level_hike([(610, :go_on), (2430, :reach), (2720, :go_on)]) }
 
 fn time_after_retiming(index: Size, minute: Int) -> Int? {
   (try fixed(on_second_leg(), :retime(index, minute))).entries[index].at
@@ -63,7 +63,7 @@ test "a leg gets its new time on the move, and keeps what was planned for it" {
 fn turn_after_retiming(index: Size, minute: Int) -> Event? {
   var corrected = level_plan()
   corrected.trail.legs[0].ground.length = 2
-  hike = hike_of([(600, :go_on), (1200, :turn_round), (1800, :reach)])
+  hike = level_hike([(600, :go_on), (1200, :turn_round), (1800, :reach)])
   (try fixed(hike, :retime(index, minute), plan: corrected)).entries[1].event
 }
 
@@ -101,7 +101,7 @@ test times_after_adding_rest {
 
 // The first rest has its "Move on again". The others end in an arrival, in a turn, and not yet.
 fn with_four_rests() -> Hike {
-  hike_of([
+  level_hike([
     (600, :go_on),
     (900, :pause),
     (960, :resume),
@@ -150,7 +150,9 @@ test after_removing_rest {
   9 => none
 }
 
-fn is_reminded(ticks: List<(Int, Choice)>) -> Bool { suggests_missed_tick(hike_of(ticks).entries) }
+fn is_reminded(ticks: List<(Int, Choice)>) -> Bool {
+  suggests_missed_tick(level_hike(ticks).entries)
+}
 
 test is_reminded {
   []                              => false

@@ -89,7 +89,7 @@ test "a late group is told of the soonest way down, whatever stops were planned"
   }
 
   now = hike.last_tick() + rng.below(400)
-  situation = Situation { ..situation_at(plan, hike, now), deadline: now + rng.below(3000) }
+  situation = situation_at(plan, hike, now, deadline: now + rng.below(3000))
   forecast = advise(situation)
   var ways = copy forecast.options
   if forecast.trip.back_at + situation.margin > situation.deadline {

@@ -1,4 +1,4 @@
-import ./examples { person }
+import ./examples { logged, person }
 
 const first_climb = Sample { surface: :paved, planned: 500, actual: 500 }
 
@@ -14,13 +14,9 @@ const ticks: List<(Int, Event)> = [
   (1850, :arrive(1, none)),
 ]
 
-fn hike_of(count: Size) -> Hike {
-  var hike = Hike { started: 1000 }
-  for (at, event) in ticks[..count] { hike.record(event, at) }
-  hike
-}
+fn first_ticks(count: Size) -> Hike { logged(ticks[..count], started: 1000) }
 
-fn after(count: Size, now: Int) -> Progress { hike_of(count).progress(now) }
+fn after(count: Size, now: Int) -> Progress { first_ticks(count).progress(now) }
 
 fn place_after(count: Size, now: Int) -> (Landmark, Way?, Int) {
   progress = after(count, now)
@@ -46,7 +42,7 @@ test "only a whole leg is ticked off, and all of the time is counted" {
 }
 
 test "a departure keeps just the legs that were ticked off before it, and still are" {
-  var hike = hike_of(5)
+  var hike = first_ticks(5)
   hike.record_departure(person(:handcycle, 3))
   expect hike.undo(copy hike.entries)
   expect hike.departures.map(gone => gone.legs) == [1]
@@ -56,7 +52,7 @@ test "a departure keeps just the legs that were ticked off before it, and still 
 }
 
 test "someone who's removed twice is kept once, as last entered" {
-  var hike = hike_of(3)
+  var hike = first_ticks(3)
   hike.record_departure(person(:handcycle, 3))
   hike.record(:arrive(1, first_climb), 1600)
   hike.record_departure(person(:handcycle, 2))
@@ -65,7 +61,7 @@ test "someone who's removed twice is kept once, as last entered" {
 
 test "a hike that was saved with no list of departures still opens" {
   saved = `{"started":1000,"entries":[{"at":1060,"event":{"set_off":{"out":0}}}]}`
-  expect json.decode<Hike>(saved) == hike_of(1)
+  expect json.decode<Hike>(saved) == first_ticks(1)
 }
 
 test "a turn that an older version saved during a rest still sets the group moving" {

@@ -1,6 +1,6 @@
 import random { Rng }
 import ./choices { event_for, possible }
-import ./examples { as_planned, climb, cutoff, person, situation_at, stretch, trail_of }
+import ./examples { as_planned, climb, cutoff, person, situation_at, stretch, tick, trail_of }
 import ./forecast { advise }
 import ./ground { Length }
 import ./hike { Hike }
@@ -64,12 +64,10 @@ fn any_plan(edit rng: Rng) -> Plan {
 fn any_hike(edit rng: Rng, plan: Plan) -> (Hike, Int) {
   var hike = Hike { started: 0 }, now = 0
   for _ in 0..rng.below(8) {
-    situation = situation_at(plan, hike, now)
-    choices = possible(situation, hike.progress(now).is_moving)
+    choices = possible(situation_at(plan, hike, now), hike.progress(now).is_moving)
     onward = choices.filter(choice => choice is not :go_home(_) | :turn_round or rng.below(9) == 0)
     if onward.is_empty() { break }
-    event = event_for(onward[rng.below(onward.size)], situation, hike.progress(now))
-    hike.record(event else panic("it was offered"), now)
+    tick(edit hike, plan, onward[rng.below(onward.size)], now)
 
     // Often it's just as a leg is due, with none of it left.
     due = situation_at(plan, hike, now).underway?.seconds_left
@@ -107,7 +105,7 @@ test "the offer is the best that editing any one stop would give" (seed: u32) {
 
   // It tries each deadline that some edit just meets, or just misses.
   for deadline in Set.of(rows.flat_map(row => [row.3, row.3 - 1]) + [now + 3600]) {
-    situation = Situation { ..situation_at(plan, hike, now), deadline }
+    situation = situation_at(plan, hike, now, deadline: deadline)
     advised = if advise(situation).advice is :go_on(turn) { turn } else { 0 }
     expect terms(situation)
       == rows.first_where(((turn, _, _, back)) => turn > advised and back <= deadline)

@@ -1,4 +1,6 @@
-import ./examples { climb, hike_out, person, situation_at, stretch, trail_of }
+import ./examples {
+  climb, hike_of, hike_out, logged, person, situation_at, stretch, tick, trail_of,
+}
 import ./hike { Hike }
 import ./learning { percent_on }
 import ./trail { Minutes }
@@ -7,9 +9,7 @@ import ./trail { Minutes }
 fn after(events: [(Int, Event)], now: Int) -> Situation {
   var plan = Plan { trail: climb(0).trail, members: climb(0).pace.members }
   plan.trail.legs[0].stop_minutes = 15
-  var hike = Hike { started: 0 }
-  for (time, event) in events { hike.record(event, time) }
-  situation(plan, hike.progress(now), now, 20_000) else panic("the hike fits the plan")
+  situation_at(plan, logged(events), now)
 }
 
 fn left_and_done(found: Situation) -> (Int, Int)? {
@@ -146,10 +146,8 @@ test "going back over part of a leg shows at least the slowness that all of it w
   has_arrived: Bool,
 ) {
   (plan, up, down) = (mixed_plan(), minutes_up * 60, minutes_down * 60)
-  var hike = Hike { started: 0 }
-  hike.record(:set_off(:out(0)), 0)
-  hike.record(:turn_round(situation_at(plan, hike, up).underway?.percent_done else 0), up)
-  if has_arrived { hike.record(:arrive(0, none), up + down) }
+  var hike = hike_of(plan, [(0, :go_on), (up, :turn_round)], started: 0)
+  if has_arrived { tick(edit hike, plan, :reach, up + down) }
 
   whole = Sample { surface: :paved, planned: 1440, actual: down }
   climb_so_far: List<Sample> = if up > 2400 {

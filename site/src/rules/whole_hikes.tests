@@ -3,7 +3,7 @@
 import random { Rng }
 import ./choices { event_for }
 import ./effort { seconds_for }
-import ./examples { cutoff, person, situation_at, stretch, trail_of }
+import ./examples { cutoff, person, situation_at, stretch, tick, trail_of }
 import ./ground { Ground, Length, Surface }
 import ./group { Equipment, Member, Speed }
 import ./hike { Hike }
@@ -166,8 +166,7 @@ fn play(edit rng: Rng, check: fn(Model, Hike, Int)) {
     if is_given_up or is_part { model.parts.push((way, moved)) }
     if is_given_up { continue }
 
-    arrival = event_for(:reach, situation_at(model.plan, hike, now), hike.progress(now))
-    hike.record(arrival else panic("the group is under way"), now)
+    tick(edit hike, model.plan, :reach, now)
     model.current = none
     if not is_part { model.ticked.push((way, model.sample(way, moved))) }
     correct(edit model, edit hike, edit rng)
@@ -187,14 +186,11 @@ test "each leg takes the longest of the group's estimate and what each person ha
 fn replayed(hike: Hike, plan: Plan) -> Hike {
   var again = Hike { started: hike.started }
   for entry in hike.entries {
-    event = if entry.event is :arrive(_, _) {
-      event_for(:reach, situation_at(plan, again, entry.at), again.progress(entry.at))
-        else panic("the group is under way")
+    if entry.event is :arrive(_, _) {
+      tick(edit again, plan, :reach, entry.at)
     } else {
-      entry.event
+      again.record(entry.event, entry.at)
     }
-
-    again.record(event, entry.at)
   }
 
   again
