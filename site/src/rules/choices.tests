@@ -1,5 +1,6 @@
 import random { Rng }
 import ./agenda { agenda, begins_with_rest }
+import ./drawn { Mix, People, Terrain, any_ground, any_plan, one_of }
 import ./examples { cutoff, hike_out, person, situation_at, stretch, tick, trail_of }
 import ./forecast { advise, last_start_home, spare }
 import ./ground { Ground, Length, Surface }
@@ -48,41 +49,28 @@ test "a choice whose moment has passed isn't logged" {
   ) is none
 }
 
-fn any_ground(edit rng: Rng) -> Ground {
-  Ground {
-    length: Length.units(1 + rng.below(40)),
-    slope: rng.below(25) - 12,
-    surface: Surface.all[rng.below(6)],
-    width: 30 + rng.below(30),
-  }
-}
+const rough = Terrain { length: (1, 40), slope: (-12, 12), surfaces: Surface.all, width: (30, 59) }
 
-fn any_plan(edit rng: Rng) -> Plan {
-  var plan = Plan { trail: trail_of(List.filled(4, stretch(1))), margin_minutes: rng.below(30) }
-  for edit leg in plan.trail.legs {
-    leg.ground = any_ground(edit rng)
-    if rng.below(2) == 0 { leg.stop_minutes = rng.below(15) }
-    if rng.below(4) == 0 { leg.helper_spot = HelperSpot { note: "Gate", minutes: 5 } }
-  }
-
-  for from in 2..=4 {
-    plan.put_shortcut(cutoff(from, rng.below(from), any_ground(edit rng)))
-  }
-
-  for _ in 0..3 {
-    (equipment, speed) = (Equipment.all[rng.below(4)], Speed.units(20 + rng.below(20)))
-    plan.put_member(
-      person(equipment, speed, rest_minutes: 1 + rng.below(12), rest_every: 5 + rng.below(50))
-    )
-  }
-
-  plan
+const anything = Mix {
+  terrain: rough,
+  stop_minutes: [(0, 0), (0, 14)],
+  has_gate: [true, false, false, false],
+  shortcut_ends: [((2, 2), (0, 1)), ((3, 3), (0, 2)), ((4, 4), (0, 3))],
+  shortcut_terrain: rough,
+  group_sizes: [1, 2, 2, 2, 3, 3],
+  people: People {
+    equipment: Equipment.all,
+    speed: (20, 39),
+    rest_minutes: (1, 12),
+    rest_every: (5, 54),
+  },
+  margin_minutes: (0, 29),
 }
 
 test "on any plan, a group that does as it's told gets back when it was first told" (seed: u32) {
   set_time_limit(120s)
   var rng = random.new(seed)
-  plan = any_plan(edit rng)
+  plan = any_plan(edit rng, anything)
   deadline = 60 * (30 + rng.below(240))
   estimates = estimates_on_the_way(plan, deadline)
   expect estimates.min() == estimates.max()
@@ -93,12 +81,12 @@ test "on any plan, a group that does as it's told gets back when it was first to
 test "a leader who ticks anything, at any time, is always shown a way home" (seed: u32) {
   set_time_limit(120s)
   var rng = random.new(seed)
-  var plan = any_plan(edit rng), hike = Hike { started: 0 }, now = 0
+  var plan = any_plan(edit rng, anything), hike = Hike { started: 0 }, now = 0
   for _ in 0..30 {
     now += [0, 1, rng.below(600), rng.below(3000)][rng.below(4)]
     match rng.below(12) {
       0 => _ = hike.undo(copy hike.entries)
-      1 => plan.trail.legs[rng.below(4)].ground = any_ground(edit rng)
+      1 => plan.trail.legs[rng.below(4)].ground = any_ground(edit rng, rough)
       2 => plan.trail.shortcuts[rng.below(3)].is_closed = true
       else => {}
     }
@@ -117,7 +105,7 @@ test "a leader who ticks anything, at any time, is always shown a way home" (see
 
     choices = possible(situation, progress.is_moving)
     lead = suggested(situation, forecast, progress.is_moving) else choices[0]
-    choice = if rng.below(2) == 0 { lead } else { choices[rng.below(choices.size)] }
+    choice = if rng.below(2) == 0 { lead } else { one_of(edit rng, choices) }
     tick(edit hike, plan, choice, now, is_rest_due: begins_with_rest(forecast.trip, now))
 
     // Only an arrival tells the guide anything about how far there is to go.
@@ -136,7 +124,7 @@ test "a leader who ticks anything, at any time, is always shown a way home" (see
 test "until its time to start home, a group that does as it's told is on time" (seed: u32) {
   set_time_limit(120s)
   var rng = random.new(seed)
-  plan = any_plan(edit rng)
+  plan = any_plan(edit rng, anything)
   hike = hike_out(plan, List.filled_by(1 + rng.below(4), _ => 1 + rng.below(20)))
   arrived = hike.last_tick()
   deadline = situation_at(plan, hike, arrived).trip_home().back_at
@@ -153,7 +141,7 @@ test "until its time to start home, a group that does as it's told is on time" (
 
 test "a correction after turning round leaves no less of a way home than one before" (seed: u32) {
   var rng = random.new(seed)
-  (mistaken, corrected) = (any_plan(edit rng), any_plan(edit rng))
+  (mistaken, corrected) = (any_plan(edit rng, anything), any_plan(edit rng, anything))
   var outward = hike_out(mistaken, List.filled_by(rng.below(4), _ => 1 + rng.below(20)))
   outward.record(:set_off(:out(outward.progress(0).landmark)), outward.last_tick())
   now = outward.last_tick() + rng.below(1500)

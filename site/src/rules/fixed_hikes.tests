@@ -2,6 +2,7 @@
 // times, and the fixed hike has to match one in which those were made in the first place.
 import random { Rng }
 import ./choices { Choice, event_for, possible }
+import ./drawn { Mix, People, Terrain, any_plan, one_of }
 import ./examples { cutoff, hike_of, person, situation_at, stretch, tick, trail_of }
 import ./fixes { Fix, Outcome, Span, Timeline, apply }
 import ./forecast { Advice, advise }
@@ -70,21 +71,14 @@ fn modelled(fix: Fix, presses: Presses, now: Int, is_rest_due: Bool) -> Presses?
   })
 }
 
-fn any_plan(edit rng: Rng) -> Plan {
-  grounds = List.filled_by(
-    3,
-    _ => stretch(
-      0.2,
-      slope: rng.below(13) - 4,
-      surface: if rng.below(3) == 0 { :gravel } else { :paved },
-    ),
-  )
-  var trail = trail_of(grounds, shortcuts: [cutoff(2, 0, stretch(0.2))])
-  trail.legs[rng.below(3)].stop_minutes = 10
-  Plan {
-    trail,
-    members: [person(:handcycle, 3, rest_minutes: 3, rest_every: 10), person(:on_foot, 2.4)],
-  }
+// The legs are short, so that a few presses get the group down again.
+const short_legs = Mix {
+  legs: 3,
+  terrain: Terrain { length: (20, 20), slope: (-4, 8), surfaces: [:paved, :paved, :gravel] },
+  stop_minutes: [(0, 0), (0, 0), (10, 10)],
+  shortcut_ends: [((2, 2), (0, 0))],
+  shortcut_terrain: Terrain { length: (20, 20) },
+  people: People {},
 }
 
 // Its times are near a tick's, where it matters how they're compared.
@@ -102,11 +96,7 @@ fn any_fix(edit rng: Rng, presses: Presses) -> Fix {
 fn any_press(edit rng: Rng, plan: Plan, hike: Hike, now: Int) -> Choice {
   choices = possible(situation_at(plan, hike, now), hike.progress(now).is_moving)
   onward = choices.first_where(choice => choice is :go_on | :reach | :pause)
-  if onward is some(choice) and rng.below(2) == 0 {
-    choice
-  } else {
-    choices[rng.below(choices.size)]
-  }
+  if onward is some(choice) and rng.below(2) == 0 { choice } else { one_of(edit rng, choices) }
 }
 
 test "a fixed hike gets the advice that it would have had with those ticks at those times" (
@@ -115,7 +105,8 @@ test "a fixed hike gets the advice that it would have had with those ticks at th
 ) {
   set_time_limit(120s)
   var rng = random.new(seed)
-  plan = any_plan(edit rng)
+  var plan = any_plan(edit rng, short_legs)
+  plan.members.insert(0, person(:handcycle, 3, rest_minutes: 3, rest_every: 10))
   var now = 30_000, hike = Hike { started: now }, presses: Presses = []
   while presses.size < 16 and not hike.progress(now).is_finished() {
     choice = any_press(edit rng, plan, hike, now)

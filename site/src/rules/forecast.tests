@@ -1,4 +1,5 @@
 import random { Rng }
+import ./drawn { Mix, People, Terrain, any_plan }
 import ./examples { climb, cutoff, hike_out, person, situation_at, stretch, trail_of }
 import ./ground { Length }
 import ./plan { Plan }
@@ -66,22 +67,20 @@ test "a group that can still go on isn't told of a sooner way" {
   expect sooner_way(climb(261), advise(climb(261))) is none
 }
 
-fn any_plan(edit rng: Rng) -> Plan {
-  var trail = trail_of(List.filled_by(4, _ => stretch(0.2, slope: rng.below(9))))
-  for edit leg in trail.legs { leg.stop_minutes = [0, 1, rng.below(12), 45][rng.below(4)] }
-  for from in 2..=4 {
-    trail.shortcuts.push(cutoff(from, rng.below(2), stretch(Length.units(1 + rng.below(40)))))
-  }
-
-  walker = person(:on_foot, 2.4, rest_minutes: 1 + rng.below(12), rest_every: 10 + rng.below(30))
-  Plan { trail, members: [walker] }
+// Each landmark ahead has a short way down, which a stop may hide.
+const stops_and_shortcuts = Mix {
+  terrain: Terrain { length: (20, 20), slope: (0, 8) },
+  stop_minutes: [(0, 0), (1, 1), (0, 11), (45, 45)],
+  shortcut_ends: [((2, 2), (0, 1)), ((3, 3), (0, 1)), ((4, 4), (0, 1))],
+  shortcut_terrain: Terrain { length: (1, 40) },
+  people: People { rest_minutes: (1, 12), rest_every: (10, 39) },
 }
 
 // The model takes the stops out of the plan, as the leader could under "Trail", and reads the
 // table.
 test "a late group is told of the soonest way down, whatever stops were planned" (seed: u32) {
   var rng = random.new(seed)
-  plan = any_plan(edit rng)
+  plan = any_plan(edit rng, stops_and_shortcuts)
   var stopless = copy plan, hike = hike_out(plan, List.filled(1 + rng.below(3), 7))
   for edit leg in stopless.trail.legs { leg.stop_minutes = 0 }
   if rng.below(2) == 0 {

@@ -1,5 +1,6 @@
 import random { Rng }
 import ./choices { event_for, possible }
+import ./drawn { Mix, People, Terrain, any_plan, one_of }
 import ./examples { as_planned, climb, cutoff, person, situation_at, stretch, tick, trail_of }
 import ./forecast { advise }
 import ./ground { Length }
@@ -49,15 +50,14 @@ test "what's been spent at a stop can't be won back, and a part of a minute that
 }
 
 // Rests are frequent, and about as long as the stops, so that a cut often moves them.
-fn any_plan(edit rng: Rng) -> Plan {
-  grounds = List.filled_by(4, _ => stretch(Length.units(5 + rng.below(30)), slope: rng.below(9)))
-  var trail = trail_of(grounds, shortcuts: [cutoff(2 + rng.below(3), rng.below(2), stretch(0.1))])
-  for edit leg in trail.legs { leg.stop_minutes = [0, 5, 10, rng.below(25)][rng.below(4)] }
-  members = List.filled_by(1 + rng.below(4), _ => {
-    person(:on_foot, 2.4, rest_minutes: 1 + rng.below(14), rest_every: 8 + rng.below(25))
-  })
-
-  Plan { trail, members, margin_minutes: 0 }
+const close_rests = Mix {
+  terrain: Terrain { length: (5, 34), slope: (0, 8) },
+  stop_minutes: [(0, 0), (5, 5), (10, 10), (0, 24)],
+  shortcut_ends: [((2, 4), (0, 1))],
+  shortcut_terrain: Terrain { length: (10, 10) },
+  group_sizes: [1, 2, 3, 4],
+  people: People { rest_minutes: (1, 14), rest_every: (8, 32) },
+  margin_minutes: (0, 0),
 }
 
 // Returns a hike that may have got anywhere, but has seldom turned for home, and the time.
@@ -67,7 +67,7 @@ fn any_hike(edit rng: Rng, plan: Plan) -> (Hike, Int) {
     choices = possible(situation_at(plan, hike, now), hike.progress(now).is_moving)
     onward = choices.filter(choice => choice is not :go_home(_) | :turn_round or rng.below(9) == 0)
     if onward.is_empty() { break }
-    tick(edit hike, plan, onward[rng.below(onward.size)], now)
+    tick(edit hike, plan, one_of(edit rng, onward), now)
 
     // Often it's just as a leg is due, with none of it left.
     due = situation_at(plan, hike, now).underway?.seconds_left
@@ -99,7 +99,7 @@ fn every_edit(plan: Plan, hike: Hike, now: Int) -> List<Terms> {
 test "the offer is the best that editing any one stop would give" (seed: u32) {
   set_time_limit(120s)
   var rng = random.new(seed)
-  plan = any_plan(edit rng)
+  plan = any_plan(edit rng, close_rests)
   (hike, now) = any_hike(edit rng, plan)
   rows = every_edit(plan, hike, now)
 
@@ -115,7 +115,7 @@ test "the offer is the best that editing any one stop would give" (seed: u32) {
 test "a minute off a stop that can't move the rests wins that minute at most" (seed: u32) {
   set_time_limit(120s)
   var rng = random.new(seed)
-  plan = any_plan(edit rng)
+  plan = any_plan(edit rng, close_rests)
   (hike, now) = any_hike(edit rng, plan)
   situation = situation_at(plan, hike, now)
   for option in advise(situation).options {

@@ -2,6 +2,7 @@
 // given with a plain model of README.md's rule. The model keeps its own record of the ticks.
 import random { Rng }
 import ./choices { event_for }
+import ./drawn { People, Terrain, any_ground, anyone }
 import ./effort { seconds_for }
 import ./examples { cutoff, person, situation_at, stretch, tick, trail_of }
 import ./ground { Ground, Length, Surface }
@@ -118,38 +119,37 @@ fn compare(model: Model, hike: Hike, now: Int) {
 }
 
 // With only two surfaces, and paces that are close, a leg often bears on several people and legs.
-fn any_ground(edit rng: Rng) -> Ground {
-  surface: Surface = if rng.below(3) == 0 { :gravel } else { :paved }
-  ground = stretch(0.5, slope: rng.below(17) - 8, surface: surface)
-  Ground { ..ground, has_steps: rng.below(5) == 0 }
+const terrain = Terrain {
+  length: (50, 50),
+  slope: (-8, 8),
+  surfaces: [:paved, :paved, :gravel],
+  has_steps: [true, false, false, false, false],
 }
 
-fn anyone(edit rng: Rng) -> Member {
-  person(Equipment.all[rng.below(4)], Speed.units(20 + rng.below(20)))
-}
+const people = People { equipment: Equipment.all, speed: (20, 39) }
 
 fn correct(edit model: Model, edit hike: Hike, edit rng: Rng) {
   edit plan = model.plan
   match rng.below(9) {
-    0 | 1 => plan.put_member(anyone(edit rng))
+    0 | 1 => plan.put_member(anyone(edit rng, people))
     2 if plan.members.size > 1 => {
       member = plan.members.remove(0)
       hike.record_departure(member)
       model.removed[member.id] = (member, model.ticked.map(((way, _)) => way))
     }
-    3 => plan.trail.legs[rng.below(3)].ground = any_ground(edit rng)
+    3 => plan.trail.legs[rng.below(3)].ground = any_ground(edit rng, terrain)
     4 => plan.trail.legs[rng.below(3)].helper_spot = HelperSpot { note: "Gate", minutes: 5 }
     5 => plan.trail.legs[rng.below(3)].ground.length = Length.units(10 + rng.below(150))
-    6 => plan.trail.shortcuts[0].ground = any_ground(edit rng)
+    6 => plan.trail.shortcuts[0].ground = any_ground(edit rng, terrain)
     else => {}
   }
 }
 
 fn play(edit rng: Rng, check: fn(Model, Hike, Int)) {
-  grounds = [any_ground(edit rng), any_ground(edit rng), any_ground(edit rng)]
-  trail = trail_of(grounds, shortcuts: [cutoff(2, 0, any_ground(edit rng))])
+  grounds = List.filled_by(3, _ => any_ground(edit rng, terrain))
+  trail = trail_of(grounds, shortcuts: [cutoff(2, 0, any_ground(edit rng, terrain))])
   var model = Model { plan: Plan { trail } }, hike = Hike { started: 0 }, now = 0
-  for _ in 0..3 { model.plan.put_member(anyone(edit rng)) }
+  for _ in 0..3 { model.plan.put_member(anyone(edit rng, people)) }
 
   route = if rng.below(2) == 0 { ways[..6].list() } else { ways[..4] + [Way.shortcut(0)] }
   turns_midway = rng.below(3) == 0
