@@ -2,7 +2,8 @@
 import random { Rng }
 import test_tabs { BrowserTab, css, open_tab, wait }
 import ./pages {
-  advice, listed_ticks, long_plan, open_after, open_ticked, open_with, shown, start_at_eight, tick,
+  advice, listed_ticks, long_plan, open_after, open_ticked, open_with, press, press_each, shown,
+  start_at_eight,
 }
 
 with test_tabs
@@ -20,7 +21,7 @@ fn front(tab: BrowserTab) -> Text {
 }
 
 // A spot is measured from the corner of the window, wherever the page has been scrolled to.
-fn press(tab: BrowserTab, spot: Spot, by_finger: Bool) {
+fn press_at(tab: BrowserTab, spot: Spot, by_finger: Bool) {
   page = css(front(tab))
   corner = tab.bounding_box(page)
   if by_finger {
@@ -34,9 +35,9 @@ fn press(tab: BrowserTab, spot: Spot, by_finger: Bool) {
 }
 
 fn double_tap(tab: BrowserTab, spot: Spot, by_finger: Bool = true) {
-  press(tab, spot, by_finger)
+  press_at(tab, spot, by_finger)
   wait(550ms)
-  press(tab, spot, by_finger)
+  press_at(tab, spot, by_finger)
   wait(1s)
 }
 
@@ -46,7 +47,7 @@ fn asked_to_end(width: Int, height: Int) -> BrowserTab {
   (plan.trail.legs[1].stop_minutes, plan.deadline.minute) = (20, 50)
   tab = open_ticked(plan, [("08:00", :go_on), ("08:40", :reach), ("08:40", :go_on)])
   tab.resize(width, height)
-  tick(tab, "End hike")
+  press(tab, "End hike")
   tab
 }
 
@@ -70,9 +71,9 @@ test "a double tap on a bin doesn't answer its question" {
   set_time_limit(120s)
   tab = open_tab("/")
   tab.resize(390, 844)
-  for button in ["Trail", "Remove Aspen Grove"] { tick(tab, button) }
+  press_each(tab, ["Trail", "Remove Aspen Grove"])
   answer = middle_of(tab, "Remove")
-  tick(tab, "Cancel")
+  press(tab, "Cancel")
   tab.scroll_by(css(".legs h2"), 0, middle_of(tab, "Remove Aspen Grove").y - answer.y)
   wait(1s)
   double_tap(tab, middle_of(tab, "Remove Aspen Grove"))
@@ -83,9 +84,7 @@ test "a double tap on the last arrival doesn't end the hike" {
   set_time_limit(120s)
   tab = start_at_eight(long_plan())
   tab.resize(412, 915)
-  for button in ["Set off for L1", "We’ve reached L1", "Head back to Trailhead"] {
-    tick(tab, button)
-  }
+  press_each(tab, ["Set off for L1", "We’ve reached L1", "Head back to Trailhead"], then: 1m)
 
   arrival = "We’ve reached Trailhead"
   tab.scroll_by(css(".advice"), 0, middle_of(tab, arrival).y - 105)
@@ -99,8 +98,8 @@ test "quick presses of +5 min each count, and so does a quick press of another b
   tab = open_ticked(long_plan(), [("08:00", :go_on)])
   tab.resize(360, 740)
   spot = middle_of(tab, "+5 min")
-  for _ in 0..3 { press(tab, spot, true) }
-  press(tab, middle_of(tab, "Stop for a rest"), true)
+  for _ in 0..3 { press_at(tab, spot, true) }
+  press_at(tab, middle_of(tab, "Stop for a rest"), true)
   expect advice(tab)[0] == "8:15 AM · Resting before L1"
 }
 
@@ -109,10 +108,10 @@ test "a finger that slips still makes a double tap, and its next press counts af
   tab = open_ticked(long_plan(), [("08:00", :go_on)])
   tab.resize(360, 740)
   spot = middle_of(tab, "Speak")
-  press(tab, Spot { ..spot, x: spot.x - 20 }, true)
+  press_at(tab, Spot { ..spot, x: spot.x - 20 }, true)
   for (gap, is_on) in [(690ms, "true"), (20ms, "false")] {
     wait(gap)
-    press(tab, Spot { ..spot, x: spot.x + 20 }, true)
+    press_at(tab, Spot { ..spot, x: spot.x + 20 }, true)
     expect tab.attribute("Speak", "aria-pressed") == is_on
   }
 }
@@ -132,7 +131,7 @@ test "a key ticks nothing within 0.7 seconds of a tick, and one that's refused d
 test "a double tap on a leg's handle lifts the leg, and puts it back where it was" {
   set_time_limit(120s)
   tab = open_with(long_plan())
-  tick(tab, "Trail")
+  press(tab, "Trail")
   before = all_there_is(tab).1
   double_tap(tab, middle_of(tab, "Move L2"))
   expect tab.attribute("Move L2", "aria-pressed") != "true" and all_there_is(tab).1 == before
@@ -169,10 +168,10 @@ test "wherever a double tap lands, its second half changes nothing" {
       continue
     }
 
-    press(tab, spot, by_finger)
+    press_at(tab, spot, by_finger)
     wait([100ms, 550ms, 690ms][rng.below(3)])
     once = all_there_is(tab)
-    press(tab, spot, by_finger)
+    press_at(tab, spot, by_finger)
     expect all_there_is(tab) == once
     wait(1s)
   }

@@ -104,9 +104,11 @@ pub fn open_next_morning(plan: Plan) -> BrowserTab {
   open_saved(`{"plan":` + json.encode(plan) + `,"hike":` + json.encode(hike) + "}")
 }
 
-// Returns the text of each match, with a plain space before AM and PM.
+// The browser puts a narrow space before AM and PM, and the tests are written with a plain one.
+pub fn plain(text: Str) -> Text { text.replace("\u{202f}", " ") }
+
 pub fn shown(tab: BrowserTab, selector: Str) -> List<Text> {
-  tab.texts(css(selector)).map(text => text.replace("\u{202f}", " "))
+  tab.texts(css(selector)).map(text => plain(text))
 }
 
 pub fn enter(tab: BrowserTab, field: Str, text: Str) {
@@ -114,16 +116,21 @@ pub fn enter(tab: BrowserTab, field: Str, text: Str) {
   tab.press("enter")
 }
 
-// Time passes after each tick, or else the next would be taken for a double tap.
-pub fn tick(tab: BrowserTab, button: Str, then_minutes: Int = 1) {
+// Time passes after a press, or else the next might be taken for the second half of a double tap.
+pub fn press(tab: BrowserTab, button: Str, then: Duration = 1s) {
   tab.click(button)
-  wait(1m * then_minutes)
+  wait(then)
 }
 
-// A form's buttons are where the next ones will be, so this leaves more time than a double tap.
-pub fn answer(tab: BrowserTab, button: Str) {
-  tab.click(button)
-  wait(1s)
+pub fn press_each(tab: BrowserTab, buttons: [Str], then: Duration = 1s) {
+  for button in buttons { press(tab, button, then: then) }
+}
+
+// Moves a rehearsal's clock on, by pressing "+5 min".
+pub fn skip_minutes(tab: BrowserTab, minutes: Int) {
+  require minutes % 5 == 0
+
+  for _ in 0..minutes / 5 { tab.click("+5 min") }
 }
 
 pub fn correct_pace(tab: BrowserTab, name: Str, speed: Str) {
@@ -151,7 +158,7 @@ pub fn change_time(tab: BrowserTab, row: Int, clock: Str) {
   tab.click("Fix ticks")
   press_in_row(tab, row)
   tab.type("Time", clock)
-  answer(tab, "Save")
+  press(tab, "Save")
   tab.click("Done")
 }
 
@@ -172,6 +179,6 @@ pub fn advice(tab: BrowserTab) -> List<Text> { shown(tab, ".advice > *") }
 pub fn start_at_eight(plan: Plan) -> BrowserTab {
   tab = open_with(plan)
   wait(59m)
-  tick(tab, "Start the hike now")
+  press(tab, "Start the hike now", then: 1m)
   tab
 }

@@ -1,6 +1,8 @@
 // What a late group is told of a sooner way down.
 import test_tabs { BrowserTab, css }
-import ./pages { advice, long_plan_with_shortcut, open_after, open_ticked, shown, tick }
+import ./pages {
+  advice, long_plan_with_shortcut, open_after, open_ticked, press, shown, skip_minutes,
+}
 import ./rules/examples { cutoff, stretch }
 import ./rules/ground { Length }
 import ./rules/plan { Plan }
@@ -33,8 +35,8 @@ test "a shortcut that has steps, is too long or is closed isn't a sooner way" {
 test "a sooner way is pointed out between landmarks, until the group turns for home" {
   set_time_limit(120s)
   tab = late_at_l4(long_plan_with_shortcut())
-  tick(tab, "Go on against advice")
-  for _ in 0..2 { tab.click("+5 min") }
+  press(tab, "Go on against advice")
+  skip_minutes(tab, 10)
   back = "Back at 12:57 PM, 32 min after the deadline."
   expect advice(tab)[1..] == ["Turn back now", "L5 is out of reach. {back} {by_cutoff}"]
   expect shown(tab, ".lead") == ["Turn around"]

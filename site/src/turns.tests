@@ -2,8 +2,8 @@
 import random
 import test_tabs { BrowserTab, wait }
 import ./pages {
-  advice, answer, change_time, enter, listed_ticks, long_plan, open_saved, open_ticked,
-  press_in_row, shown, start_at_eight, tick,
+  advice, change_time, enter, listed_ticks, long_plan, open_saved, open_ticked, press, press_each,
+  press_in_row, shown, start_at_eight,
 }
 import ./rules/choices { Choice }
 import ./rules/examples { cutoff, stretch }
@@ -29,14 +29,14 @@ test "turning around leaves a rest running, until the group moves on" {
   set_time_limit(120s)
   tab = resting_for(9)
   expect advice(tab)[1] == "Turn back now"
-  tick(tab, "Turn around")
+  press(tab, "Turn around")
   for _ in 0..2 {
     expect advice(tab) == ["9:09 AM · Resting before L1"] + on_time
     expect shown(tab, ".callouts p") == ["Rest until 9:10 AM, for Hal."]
     tab.reload()
   }
 
-  for button in ["Skip to next tick", "Move on again"] { tick(tab, button) }
+  press_each(tab, ["Skip to next tick", "Move on again"])
   expect advice(tab) == ["9:10 AM · On the way to L1"] + on_time
   expect shown(tab, ".callouts p") == []
 }
@@ -44,7 +44,7 @@ test "turning around leaves a rest running, until the group moves on" {
 test "turning around once the rest is over sets the group moving" {
   set_time_limit(120s)
   tab = resting_for(10)
-  tick(tab, "Turn around")
+  press(tab, "Turn around")
   expect advice(tab) == ["9:10 AM · On the way to L1"] + on_time
 }
 
@@ -53,9 +53,9 @@ test "a turn goes by what the page says, though the rest has ended since that wa
   var plan = long_plan()
   plan.members[0].rest_every = 5
   tab = start_at_eight(plan)
-  tick(tab, "Set off for L1", then_minutes: 5)
+  press(tab, "Set off for L1", then: 5m)
   wait(3s)
-  tick(tab, "Stop for a rest")
+  press(tab, "Stop for a rest", then: 1m)
   expect shown(tab, ".callouts p") == ["Rest until 8:07 AM, for Hal."]
   tab.click("Turn around")
   expect advice(tab)[0] == "8:06 AM · Resting before Trailhead"
@@ -64,10 +64,10 @@ test "a turn goes by what the page says, though the rest has ended since that wa
 test "a turn in a rest is one tick, which can be undone or given another time" {
   set_time_limit(120s)
   tab = resting_for(9)
-  tick(tab, "Turn around")
+  press(tab, "Turn around")
   change_time(tab, 5, "09:04")
   expect advice(tab) == ["9:09 AM · Resting before L1"] + on_time
-  tick(tab, "Undo tick")
+  press(tab, "Undo tick")
   expect shown(tab, "dialog h2") == ["Undo turning around at 9:04 AM?"]
   tab.click("Undo it")
   expect advice(tab)[..2] == ["9:09 AM · Resting before L2", "Turn back now"]
@@ -76,16 +76,14 @@ test "a turn in a rest is one tick, which can be undone or given another time" {
 test "a rest with a turn in it gets its missing \"Move on again\", and is removed without the turn" {
   set_time_limit(120s)
   tab = resting_for(9)
-  for button in ["Turn around", "+5 min", "+5 min", "We’ve reached L1", "Check the ticks"] {
-    tick(tab, button)
-  }
+  press_each(tab, ["Turn around", "+5 min", "+5 min", "We’ve reached L1", "Check the ticks"])
 
   expect shown(tab, ".rest-buttons button") == ["Remove rest", "Add “Move on again”"]
   press_in_row(tab, 5, button: ".add-resume")
   tab.type("Time", "09:10")
-  for button in ["Save", "Done"] { answer(tab, button) }
+  press_each(tab, ["Save", "Done"])
   expect advice(tab)[2].starts_with("Back at 9:43 AM") and listed_ticks(tab).size == 7
-  for button in ["Fix ticks", "Remove rest", "Remove it", "Done"] { answer(tab, button) }
+  press_each(tab, ["Fix ticks", "Remove rest", "Remove it", "Done"])
   expect listed_ticks(tab)[3..] == ["9:09 AM · Turning around", "9:19 AM · Reaching L1"]
   expect shown(tab, ".callouts p") == ["Rest until 9:29 AM, for Hal."]
 }
@@ -132,7 +130,7 @@ const by_the_trail = "Back at 9:55 AM, with 2 h 10 min to spare."
 fn expect_rest_then_retreat(tab: BrowserTab) {
   expect advice(tab) == ["9:04 AM · Resting before L1", "Heading home, on time", by_the_trail]
   expect shown(tab, ".callouts p") == ["Rest until 9:10 AM, for Hal."]
-  for button in ["Skip to next tick", "Move on again"] { tick(tab, button) }
+  press_each(tab, ["Skip to next tick", "Move on again"])
   expect advice(tab) == ["9:10 AM · On the way to L1", "Heading home, on time", by_the_trail]
   expect shown(tab, ".callouts p") == []
 }
@@ -141,7 +139,7 @@ test "turning back from a closed shortcut leaves a rest running" {
   set_time_limit(120s)
   tab = resting_on_closed_shortcut()
   expect advice(tab)[1..] == ["Turn back now", "Cutoff can’t be used. {by_the_trail}"]
-  tick(tab, "Turn around")
+  press(tab, "Turn around")
   expect_rest_then_retreat(tab)
 }
 

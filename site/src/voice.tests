@@ -1,7 +1,7 @@
 import test_tabs { wait }
 import ./pages {
   advice, change_time, enter, long_plan, long_plan_with_shortcut, open_after, open_next_morning,
-  plan_with_shortcut, shown, simple_plan, start_at_eight, tick,
+  plain, plan_with_shortcut, press, press_each, shown, simple_plan, start_at_eight,
 }
 
 data SilentSpeaker {}
@@ -10,22 +10,24 @@ SilentSpeaker is Speaker {
   fn say(self, _text: Str) {}
 }
 
+fn said() -> List<Text> { Speaker.say.calls.map(call => plain(call.args.text)) }
+
 test "each piece of news is said once, on any screen" with test_tabs, Speaker = SilentSpeaker {} {
   set_time_limit(120s)
   var plan = simple_plan()
   plan.members[1].rest_every = 10
   tab = start_at_eight(plan)
   tab.click("Speak")
-  tick(tab, "Set off for Pond")
+  press(tab, "Set off for Pond", then: 1m)
   tab.click("Group")
   wait(11m)
   tab.click("Guide")
-  tick(tab, "Stop for a rest", then_minutes: 2)
+  press(tab, "Stop for a rest", then: 2m)
   enter(tab, "Be down by", "09:00")
   wait(3s)
   tab.click("Speak")
-  tick(tab, "Turn around")
-  expect Speaker.say.calls.map(call => call.args.text.replace("\u{202f}", " ")) == [
+  press(tab, "Turn around", then: 1m)
+  expect said() == [
     "Go on as far as Hut",
     "A rest is coming at 8:10 AM, for Wen.",
     "Stop for a rest now: 1 min for Wen.",
@@ -38,9 +40,9 @@ test "each piece of news is said once, on any screen" with test_tabs, Speaker = 
 test "the browser's own voice can be turned on and off" with test_tabs {
   set_time_limit(120s)
   tab = start_at_eight(simple_plan())
-  tick(tab, "Speak")
+  press(tab, "Speak", then: 1m)
   expect tab.attribute("Speak", "aria-pressed") == "true"
-  tick(tab, "Speak")
+  press(tab, "Speak", then: 1m)
   expect advice(tab)[0] == "8:02 AM · At Trailhead"
 }
 
@@ -48,27 +50,24 @@ test "a sooner way is said once, until the advice changes"
     with test_tabs, Speaker = SilentSpeaker {} {
   set_time_limit(120s)
   tab = open_after(long_plan_with_shortcut(), [40, 40, 40, 40], then_minutes: 25)
-  for button in ["Speak", "+5 min", "+5 min", "Go on against advice", "+5 min"] {
-    tick(tab, button)
-  }
+  press_each(tab, ["Speak", "+5 min", "+5 min", "Go on against advice", "+5 min"], then: 1m)
 
   late: List<Text> = ["Turn back now", "There’s a sooner way by L5."]
-  expect Speaker.say.calls.map(call => call.args.text) == late
+  expect said() == late
   for deadline in ["13:00", "12:25"] {
     enter(tab, "Be down by", deadline)
     wait(5s)
   }
 
-  expect Speaker.say.calls.map(call => call.args.text) == late + ["Go on as far as L5"] + late
+  expect said() == late + ["Go on as far as L5"] + late
 }
 
 test "a sooner way that skips a stop is said like any other"
     with test_tabs, Speaker = SilentSpeaker {} {
   var plan = long_plan_with_shortcut()
   plan.trail.legs[4].stop_minutes = 45
-  tick(open_after(plan, [40, 40, 40, 40], then_minutes: 25), "Speak")
-  expect Speaker.say.calls.map(call => call.args.text)
-    == ["Turn back now", "There’s a sooner way by L5."]
+  press(open_after(plan, [40, 40, 40, 40], then_minutes: 25), "Speak", then: 1m)
+  expect said() == ["Turn back now", "There’s a sooner way by L5."]
 }
 
 test "a way that's seconds sooner isn't said again each minute"
@@ -88,8 +87,7 @@ test "a way that's seconds sooner isn't said again each minute"
   }
 
   expect is_shown == [true, false, true, false, true, false]
-  expect Speaker.say.calls.map(call => call.args.text)
-    == ["Turn back now", "There’s a sooner way by Hut."]
+  expect said() == ["Turn back now", "There’s a sooner way by Hut."]
 }
 
 test "what follows from a fixed tick is said, and the reminder isn't"
@@ -98,12 +96,11 @@ test "what follows from a fixed tick is said, and the reminder isn't"
   var plan = long_plan()
   plan.trail.legs[1].stop_minutes = 20
   tab = open_after(plan, [40, 5], then_minutes: 50)
-  tick(tab, "Speak")
+  press(tab, "Speak", then: 1m)
   expect tab.is_visible("Did you miss a tick?")
   change_time(tab, 4, "09:20")
   wait(5s)
-  expect Speaker.say.calls.map(call => call.args.text.replace("\u{202f}", " "))
-    == ["Go on as far as L3", "Planned stop at L2, until 9:40 AM."]
+  expect said() == ["Go on as far as L3", "Planned stop at L2, until 9:40 AM."]
 }
 
 test "the offer of a shorter stop isn't said" with test_tabs, Speaker = SilentSpeaker {} {
@@ -111,8 +108,7 @@ test "the offer of a shorter stop isn't said" with test_tabs, Speaker = SilentSp
   var plan = long_plan()
   plan.trail.legs[1].stop_minutes = 20
   tab = open_after(plan, [40, 55])
-  for button in ["Speak", "+5 min"] { tick(tab, button) }
+  press_each(tab, ["Speak", "+5 min"], then: 1m)
   expect shown(tab, ".offer p").size == 1
-  expect Speaker.say.calls.map(call => call.args.text.replace("\u{202f}", " "))
-    == ["Turn back here", "Planned stop at L2, until 9:55 AM."]
+  expect said() == ["Turn back here", "Planned stop at L2, until 9:55 AM."]
 }

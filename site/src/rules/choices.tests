@@ -8,7 +8,6 @@ import ./group { Equipment, Speed }
 import ./hike { Hike }
 import ./plan { Plan }
 import ./sample
-import ./trail { HelperSpot }
 
 // Hikes at just the planned pace, and does what the guide says, asking it afresh after every step.
 // Returns each return time that it gave, and then the time when the group got back.

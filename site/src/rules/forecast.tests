@@ -1,8 +1,6 @@
 import random { Rng }
 import ./drawn { Mix, People, Terrain, any_plan }
 import ./examples { climb, cutoff, hike_out, person, situation_at, stretch, trail_of }
-import ./ground { Length }
-import ./plan { Plan }
 import ./schedule { Step }
 
 // Turning at the three landmarks gets the walker back after 86.8, 173.6 and 260.4 minutes.

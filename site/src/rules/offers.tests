@@ -3,7 +3,6 @@ import ./choices { event_for, possible }
 import ./drawn { Mix, People, Terrain, any_plan, one_of }
 import ./examples { as_planned, climb, cutoff, person, situation_at, stretch, tick, trail_of }
 import ./forecast { advise }
-import ./ground { Length }
 import ./hike { Hike }
 import ./plan { Plan }
 

@@ -1,7 +1,7 @@
 import test_tabs { BrowserTab, css, open_tab, wait }
 import ../pages {
-  advice, answer, change_time, correct_leg, listed_ticks, long_plan, open_after, open_next_morning,
-  open_ticked, press_in_row, shown, start_at_eight, tick,
+  advice, change_time, correct_leg, listed_ticks, long_plan, open_after, open_next_morning,
+  open_ticked, press, press_each, press_in_row, shown, skip_minutes, start_at_eight,
 }
 
 with test_tabs
@@ -89,11 +89,11 @@ test "the first tick may go before the start, and a time that doesn't fit is ref
     ("07:59", "That doesn’t fit."), ("", "Enter a time."), ("08:51", "That doesn’t fit."),
   ] {
     tab.type("Time", clock)
-    answer(tab, "Save")
+    press(tab, "Save")
     expect shown(tab, "dialog [role=alert]") == ["{reason} 8:00 AM to 8:50 AM would do."]
   }
 
-  for button in ["Cancel", "Done"] { answer(tab, button) }
+  press_each(tab, ["Cancel", "Done"])
   expect shown(tab, ".landmarks .back")[1] == "11:53 AM"
   expect listed_ticks(tab) == ["8:00 AM · Setting off for L1 · Changed", "8:50 AM · Reaching L1"]
 }
@@ -107,7 +107,7 @@ test "minutes are compared as they're shown" {
     == ["8:40 AM · Reaching L1", "8:40 AM · Setting off for L2 · Changed"]
 
   // At 9:20 the second leg has taken 39.5 minutes, and the first still has its 40.5.
-  for _ in 0..7 { tab.click("+5 min") }
+  skip_minutes(tab, 35)
   wait(1s)
   tab.click("We’ve reached L2")
   expect tab.stored(:unsent, "turnaround")?.contains(`"actual":2370`) == true
@@ -126,37 +126,37 @@ test "nothing is saved if another tab has changed the ticks since the change was
   }
 
   before = tab.stored(:unsent, "turnaround")
-  answer(tab, "Save")
+  press(tab, "Save")
   expect tab.is_visible(outdated) and tab.stored(:unsent, "turnaround") == before
 }
 
 test "a tick can go up to now by the real clock, and no later" {
   set_time_limit(120s)
   tab = start_at_eight(long_plan())
-  tick(tab, "Set off for L1", then_minutes: 10)
+  press(tab, "Set off for L1", then: 10m)
   tab.click("Fix ticks")
   press_in_row(tab, 1)
   tab.type("Time", "08:11")
-  answer(tab, "Save")
+  press(tab, "Save")
   expect shown(tab, "dialog [role=alert]") == ["That doesn’t fit. 12:00 AM to 8:10 AM would do."]
   wait(1m)
-  for button in ["Save", "Done"] { answer(tab, button) }
+  press_each(tab, ["Save", "Done"])
   expect listed_ticks(tab) == ["8:11 AM · Setting off for L1 · Changed"]
 }
 
 test "a tick that was made the next day can be saved as it is, or put on the hike's own day" {
   set_time_limit(120s)
   tab = open_next_morning(long_plan())
-  for button in ["Head back to Trailhead", "We’ve reached Trailhead"] { tick(tab, button) }
+  press_each(tab, ["Head back to Trailhead", "We’ve reached Trailhead"], then: 1m)
   change_time(tab, 4, "07:01")
   expect listed_ticks(tab)[3] == "7:01 AM · Reaching Trailhead"
   tab.click("Fix ticks")
   press_in_row(tab, 4)
   tab.type("Time", "09:10")
-  answer(tab, "Save")
+  press(tab, "Save")
   expect shown(tab, "dialog [role=alert]")
     == ["That doesn’t fit. No time on the day that the hike started would do."]
-  for button in ["Cancel", "Done"] { answer(tab, button) }
+  press_each(tab, ["Cancel", "Done"])
   change_time(tab, 3, "08:45")
   change_time(tab, 4, "09:10")
   expect advice(tab)[1..] == ["Everyone’s down", "Back at 9:10 AM, 3 h 15 min before the deadline."]
@@ -174,13 +174,13 @@ test "a double tap on Done doesn't tick the button that's under it" {
 fn enter_rest(tab: BrowserTab, start: Str, end: Str) {
   tab.type("Start", start)
   tab.type("End", end)
-  answer(tab, "Save")
+  press(tab, "Save")
 }
 
 fn remove_rest(tab: BrowserTab, row: Int) {
   tab.click("Fix ticks")
   press_in_row(tab, row, button: ".remove-rest")
-  for button in ["Remove it", "Done"] { answer(tab, button) }
+  press_each(tab, ["Remove it", "Done"])
 }
 
 test "a rest that wasn't ticked is added within one spell of moving, and can be removed" {
@@ -225,12 +225,12 @@ test "a rest gets its missing \"Move on again\", and the two are removed togethe
   tab.click("Check the ticks")
   tab.click("Add “Move on again”")
   tab.type("Time", "08:56")
-  answer(tab, "Save")
+  press(tab, "Save")
   expect shown(tab, "dialog [role=alert]") == ["That doesn’t fit. 8:30 AM to 8:55 AM would do."]
   tab.type("Time", "08:35")
-  answer(tab, "Save")
+  press(tab, "Save")
   expect not tab.is_visible("Add “Move on again”")
-  for button in ["Remove rest", "Cancel", "Done"] { answer(tab, button) }
+  press_each(tab, ["Remove rest", "Cancel", "Done"])
   expect shown(tab, ".landmarks .back")[1] == "11:58 AM" and not tab.is_visible(reminder)
   expect listed_ticks(tab)[2] == "8:35 AM · Moving on again · Added"
   remove_rest(tab, 2)
@@ -240,7 +240,7 @@ test "a rest gets its missing \"Move on again\", and the two are removed togethe
 test "a rest on the way that the group is on becomes its last tick, for Undo too" {
   set_time_limit(120s)
   tab = open_after(long_plan(), [40])
-  tick(tab, "Head back to Trailhead")
+  press(tab, "Head back to Trailhead")
   for button in ["+5 min", "+5 min", "Fix ticks", "Add a rest"] { tab.click(button) }
   enter_rest(tab, "08:44", "08:50")
   tab.click("Done")
@@ -256,7 +256,7 @@ test "no rest is removed if another tab has changed the ticks since the question
   tab.resize(360, 740)
   for button in ["Fix ticks", "Remove rest"] { tab.click(button) }
   open_tab("/").click("Move on again")
-  answer(tab, "Remove it")
+  press(tab, "Remove it")
 
   // The notice doesn't cover the list's buttons.
   notice = tab.bounding_box(css(".toast"))
@@ -271,7 +271,7 @@ test "on a phone, the latest ticks are in reach, and each control is large enoug
   plan.trail.legs[4].landmark = "Lake" + "o".repeat(60)
   tab = open_after(plan, [40, 40, 40, 40])
   tab.resize(360, 740)
-  for button in ["Go on against advice", "Stop for a rest"] { tick(tab, button) }
+  press_each(tab, ["Go on against advice", "Stop for a rest"])
   tab.click(css(".choices button", text: "We’ve reached {plan.trail.legs[4].landmark}"))
   for button in ["Fix ticks", "Check the ticks"] { expect tab.bounding_box(button).height >= 44 }
   tab.click("Fix ticks")
@@ -293,7 +293,7 @@ test "on a phone, each change is answered with a large button at the foot of the
   (button, reply) = each(("Add a rest", "Save"), ("Remove rest", "Remove it"))
   tab = open_ticked(long_plan(), [("08:00", :go_on), ("08:30", :pause)])
   tab.resize(360, 740)
-  for step in ["Fix ticks", button] { tick(tab, step) }
+  press_each(tab, ["Fix ticks", button])
   box = tab.bounding_box(reply)
   expect box.height >= 44 and box.y >= 640 and box.y + box.height <= 740
 }
@@ -302,7 +302,7 @@ test "a thumb that's drawn down a long list scrolls it, and doesn't push it away
   set_time_limit(120s)
   tab = open_after(long_plan(), List.filled(5, 20))
   tab.resize(360, 640)
-  tick(tab, "Fix ticks")
+  press(tab, "Fix ticks")
   (first, scroller) = (css(".ticks li:first-child"), css(".scroller"))
   expect tab.bounding_box(first).y < tab.bounding_box(scroller).y
   tab.finger_down(scroller, 100, 20)

@@ -1,7 +1,7 @@
 import test_tabs { BrowserTab, open_tab, wait }
 import ../pages {
-  advice, long_plan, open_after, open_ticked, open_with, plan_with_shortcut, shown, simple_plan,
-  tick,
+  advice, long_plan, open_after, open_ticked, open_with, plain, plan_with_shortcut, press,
+  press_each, shown, simple_plan, skip_minutes,
 }
 
 with test_tabs
@@ -9,20 +9,20 @@ with test_tabs
 test "a rehearsal begins at the planned start, and its clock only moves when it's told to" {
   set_time_limit(120s)
   tab = open_with(simple_plan())
-  tick(tab, "Rehearse it first")
-  tick(tab, "Set off for Pond")
+  press(tab, "Rehearse it first", then: 1m)
+  press(tab, "Set off for Pond", then: 1m)
   expect advice(tab)[0] == "8:00 AM · On the way to Pond"
-  tab.click("+5 min")
+  skip_minutes(tab, 5)
   tab.click("Skip to next tick")
   expect tab.is_disabled("Skip to next tick")
-  tick(tab, "We’ve reached Pond")
+  press(tab, "We’ve reached Pond", then: 1m)
   tab.reload()
   expect advice(tab)[0] == "8:40 AM · At Pond" and tab.is_visible("Rehearsal")
 }
 
 test "the hike after a rehearsal goes by the real clock" {
   tab = open_with(simple_plan())
-  tick(tab, "Rehearse it first")
+  press(tab, "Rehearse it first", then: 1m)
   tab.click("End hike")
   tab.click("End it")
   wait(1s)
@@ -46,13 +46,11 @@ test "a hike that got down late says so, and is ended without a question" {
 test "a hike can still be ended once everyone has been removed" {
   set_time_limit(120s)
   tab = open_after(long_plan(), [40])
-  for button in ["Group", "Remove Hal", "Remove", "Remove Wen", "Remove", "Guide"] {
-    tick(tab, button)
-  }
+  press_each(tab, ["Group", "Remove Hal", "Remove", "Remove Wen", "Remove", "Guide"])
 
   expect shown(tab, ".not-ready h2") == ["There’s nothing to time yet"]
   expect shown(tab, ".not-ready button") == ["Enter the group", "End hike"]
-  tick(tab, "End hike")
+  press(tab, "End hike")
   expect shown(tab, "dialog h2") == ["End this hike?"]
   tab.click("End it")
   expect shown(tab, ".not-ready button") == ["Enter the group"]
@@ -63,21 +61,19 @@ test "midnight doesn't bring a new deadline" {
   (plan.start.hour, plan.start.minute) = (23, 58)
   tab = open_with(plan)
   tab.click("Rehearse it first")
-  tab.click("+5 min")
+  skip_minutes(tab, 5)
   expect advice(tab)[..2] == ["12:03 AM · At Trailhead", "No landmark is within reach"]
 }
 
 // The group set off for L2 at 8:40, and it's now 9:15.
 fn partway_to_l2() -> BrowserTab {
   tab = open_after(long_plan(), [40])
-  tick(tab, "Set off for L2")
-  for _ in 0..7 { tab.click("+5 min") }
+  press(tab, "Set off for L2")
+  skip_minutes(tab, 35)
   tab
 }
 
-fn is_asking(tab: BrowserTab, question: Str) -> Bool {
-  tab.screen().replace("\u{202f}", " ").contains(question)
-}
+fn is_asking(tab: BrowserTab, question: Str) -> Bool { plain(tab.screen()).contains(question) }
 
 test "undoing a tick asks first, and declining changes nothing" {
   set_time_limit(120s)
@@ -105,7 +101,7 @@ test "nothing is undone if another tab has changed the ticks since the question"
   )
   (tab, other) = (partway_to_l2(), open_tab("/"))
   tab.click("Undo tick")
-  for button in buttons { tick(other, button) }
+  press_each(other, buttons)
   tab.click("Undo it")
   expect advice(tab)[0] == "9:15 AM · {place}"
   expect tab.is_visible("The ticks have changed in another tab, so nothing was undone.")
@@ -122,7 +118,7 @@ test "each kind of tick is named, and undone in turn" {
       ["moving on again", "stopping for a rest", "heading home by Cutoff"],
     ),
   )
-  for button in buttons { tick(tab, button) }
+  press_each(tab, buttons)
   for name in names {
     tab.click("Undo tick")
     expect is_asking(tab, "Undo {name} at 9:20 AM?")

@@ -1,5 +1,5 @@
 import test_tabs { wait }
-import ../pages { open_with, shown, simple_plan, start_at_eight, tick }
+import ../pages { open_with, press, shown, simple_plan, start_at_eight }
 import ../rules/examples { stretch, trail_of }
 import ../rules/plan { Plan }
 import ../rules/trail { HelperSpot }
@@ -41,21 +41,21 @@ test "helpers, rests and stops are announced as they come" {
   set_time_limit(120s)
   tab = start_at_eight(eventful_plan())
   helpers = "Helpers needed before Hut. Hold the gate. Help Hal (steps)."
-  tick(tab, "Set off for Pond", then_minutes: 40)
+  press(tab, "Set off for Pond", then: 40m)
   expect shown(tab, ".callouts p").is_empty()
-  tick(tab, "We’ve reached Pond")
+  press(tab, "We’ve reached Pond", then: 1m)
   expect shown(tab, ".callouts p") == [helpers]
-  tick(tab, "Set off for Hut", then_minutes: 15)
+  press(tab, "Set off for Hut", then: 15m)
   expect shown(tab, ".callouts p") == ["A rest is coming at 9:01 AM, for Hal.", helpers]
   wait(5m)
   expect shown(tab, ".callouts p")[0] == "Stop for a rest now: 10 min for Hal."
   expect shown(tab, ".lead") == ["Stop for a rest"]
-  tick(tab, "Stop for a rest", then_minutes: 4)
+  press(tab, "Stop for a rest", then: 4m)
   expect shown(tab, ".callouts p")[0] == "Rest until 9:11 AM, for Hal."
   wait(6m)
   expect shown(tab, ".callouts p")[0] == "No more rest is due for now."
-  tick(tab, "Move on again", then_minutes: 28)
-  tick(tab, "We’ve reached Hut")
+  press(tab, "Move on again", then: 28m)
+  press(tab, "We’ve reached Hut", then: 1m)
   expect shown(tab, ".callouts p")
     == ["Planned stop at Hut, until 9:54 AM.", helpers.replace("Hut", "Pond")]
 }

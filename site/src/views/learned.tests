@@ -1,6 +1,6 @@
 import test_tabs
 import ../pages {
-  advice, correct_pace, long_plan, open_after, shown, simple_plan, start_at_eight, tick,
+  advice, correct_pace, long_plan, open_after, press, shown, simple_plan, start_at_eight,
 }
 import ../rules/examples { cutoff, stretch }
 import ../rules/trail { HelperSpot }
@@ -12,10 +12,10 @@ test "the pace is shown for each surface, with what it was learned from" with te
   tab = start_at_eight(plan)
   expect shown(tab, ".learned dt") == ["Paved", "Gravel"]
   expect shown(tab, ".learned dd") == ["As planned", "Not timed yet", "As planned", "Not timed yet"]
-  tick(tab, "Set off for Pond", then_minutes: 45)
-  tick(tab, "We’ve reached Pond")
-  tick(tab, "Set off for Hut")
-  tick(tab, "We’ve reached Hut")
+  press(tab, "Set off for Pond", then: 45m)
+  press(tab, "We’ve reached Pond", then: 1m)
+  press(tab, "Set off for Hut", then: 1m)
+  press(tab, "We’ve reached Hut", then: 1m)
   expect shown(tab, ".learned dd")
     == ["10% more time", "Timed on 1 leg", "10% more time", "Guessed from the others"]
   expect shown(tab, ".learned strong") == ["Pond, 8:45 AM", "Hut, 8:47 AM"]

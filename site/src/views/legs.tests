@@ -1,7 +1,7 @@
 import test_tabs { css }
 import ../pages {
-  advice, answer, long_plan, open_after, open_with, plan_with_shortcut, shown, simple_plan,
-  start_at_eight, tick,
+  advice, long_plan, open_after, open_with, plan_with_shortcut, press, press_each, shown,
+  simple_plan, skip_minutes, start_at_eight,
 }
 
 with test_tabs
@@ -19,7 +19,7 @@ test "a leg that's entered is listed, and timed both ways" {
   tab.type("Surface", "Paved")
   tab.type("Narrowest (in)", "30")
   tab.click("It has a spot that needs helpers")
-  answer(tab, "Save")
+  press(tab, "Save")
   expect tab.is_visible("Say what the helpers should do.")
   tab.type("What helpers do", "Watch the edge.")
   tab.type("Minutes each way", "2")
@@ -41,10 +41,10 @@ test "a new leg starts with the last one's surface and width, and a new shortcut
   (plan.trail.legs[4].ground.surface, plan.trail.legs[4].ground.width) = (:gravel, 48)
   tab = open_with(plan)
   ground = ["Surface", "Narrowest (in)", "Length (miles)", "Average slope (%)"]
-  for button in ["Trail", "Add a leg"] { answer(tab, button) }
+  press_each(tab, ["Trail", "Add a leg"])
   expect ground.map(field => tab.value(field)) == ["gravel", "48", "", ""]
   expect tab.value("Stop there (min)") == "0"
-  answer(tab, "Cancel")
+  press(tab, "Cancel")
   expect shown(tab, ".legs strong").size == 5
   tab.click("Add a shortcut")
   expect ground.map(field => tab.value(field)) == ["", "", "", ""]
@@ -66,7 +66,7 @@ test "legs can be put in a new order, and removed" {
 test "on a hike, a leg can be corrected but not removed" {
   set_time_limit(120s)
   tab = start_at_eight(simple_plan())
-  tick(tab, "Set off for Pond")
+  press(tab, "Set off for Pond", then: 1m)
   tab.click("Trail")
   expect not tab.is_visible("Remove Hut")
   tab.click("Edit Pond")
@@ -81,8 +81,8 @@ test "a leg that's corrected after turning round on it still has all the way bac
   var plan = simple_plan()
   plan.trail.legs[0].ground.length = 10
   tab = open_after(plan, [])
-  tick(tab, "Go on against advice")
-  for _ in 0..6 { tab.click("+5 min") }
+  press(tab, "Go on against advice")
+  skip_minutes(tab, 30)
   for button in ["Turn around", "Trail", "Edit Pond"] { tab.click(button) }
   tab.type("Length (miles)", "1")
   for button in ["Save", "Guide"] { tab.click(button) }

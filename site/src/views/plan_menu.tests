@@ -1,5 +1,5 @@
 import test_tabs { BrowserTab, css, open_tab }
-import ../pages { advice, answer, open_with, shown, simple_plan, wheelchair_plan }
+import ../pages { advice, open_with, press_each, shown, simple_plan, wheelchair_plan }
 import ../rules/examples { stretch }
 
 with test_tabs
@@ -34,19 +34,17 @@ test "a plan's file keeps a limit that was entered, though the equipment's guess
   expect advice(tab)[2].starts_with("Back at 10:48 AM by Cutoff,")
   for button in ["Group", "Edit Hal", "Rocky"] { tab.click(button) }
   tab.type("Equipment", "Handcycle")
-  for button in ["Save", "Trail"] { answer(tab, button) }
+  press_each(tab, ["Save", "Trail"])
   tab.type("Trail’s name", "")
-  for button in ["Plan", "Save the plan to a file", "Plan", "New trail and group", "Go ahead"] {
-    answer(tab, button)
-  }
+  press_each(tab, ["Plan", "Save the plan to a file", "Plan", "New trail and group", "Go ahead"])
 
   file = tab.downloads()[0]
   expect file.name == "Hike.json"
   open_file(tab, file.body)
-  for button in ["Group", "Edit Hal"] { answer(tab, button) }
+  press_each(tab, ["Group", "Edit Hal"])
   tab.type("Equipment", "Trail wheelchair")
   expect not tab.is_checked("Rocky") and tab.value("Width needed (in)") == "32"
-  for button in ["Save", "Guide"] { answer(tab, button) }
+  press_each(tab, ["Save", "Guide"])
   expect advice(tab)[1] == "L4 is within reach" and advice(tab)[2].starts_with("Back at 11:36 AM,")
 }
 

@@ -1,7 +1,7 @@
 import test_tabs { css, open_tab }
 import ../pages {
-  advice, answer, long_plan_with_shortcut, open_after, open_with, plan_with_shortcut, shown,
-  simple_plan, start_at_eight, tick,
+  advice, long_plan_with_shortcut, open_after, open_with, plan_with_shortcut, press, press_each,
+  shown, simple_plan, start_at_eight,
 }
 
 with test_tabs
@@ -43,9 +43,9 @@ test "a shortcut is removed only after a yes, and stays removed" {
   tab = open_with(long_plan_with_shortcut())
   before = advice(tab)
   expect before[1] == "L5 is within reach" and before[2].starts_with("Back at 11:45 AM by Cutoff,")
-  for button in ["Trail", "Remove Cutoff", "Cancel", "Guide"] { answer(tab, button) }
+  press_each(tab, ["Trail", "Remove Cutoff", "Cancel", "Guide"])
   expect advice(tab) == before
-  for button in ["Trail", "Remove Cutoff", "Remove"] { answer(tab, button) }
+  press_each(tab, ["Trail", "Remove Cutoff", "Remove"])
   expect tab.is_visible("With none, you’ll come back the way you went.")
   tab.click("Guide")
   for _ in 0..2 {
@@ -82,7 +82,7 @@ test "a shortcut is withdrawn for each thing that's entered against it" {
 test "a group is turned back from a shortcut that it finds it can't use" {
   set_time_limit(120s)
   tab = open_after(plan_with_shortcut(), [40, 40])
-  tick(tab, "Head home by Cutoff")
+  press(tab, "Head home by Cutoff")
   found = each("It’s closed", "It has steps or ledges")
   for button in ["+5 min", "Trail", "Edit Cutoff", found, "Save", "Guide"] { tab.click(button) }
 
@@ -98,7 +98,7 @@ test "a group is turned back from a shortcut that it finds it can't use" {
   expect advice(tab)[1..] == ["Turn back now", "Cutoff can’t be used. {sentence}"]
   expect shown(tab, ".lead") == ["Turn around"]
   expect not tab.has_text(css(".callouts"), "before Trailhead")
-  tick(tab, "Turn around")
+  press(tab, "Turn around")
   expect advice(tab) == ["9:25 AM · On the way to Hut", "Heading home, on time", sentence]
   for button in ["+5 min", "We’ve reached Hut"] { tab.click(button) }
   expect shown(tab, ".choices button") == ["Head back to Pond"]

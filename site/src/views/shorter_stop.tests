@@ -1,8 +1,8 @@
 import test_tabs { BrowserTab, css, wait }
 import time { TimeOfDay }
 import ../pages {
-  advice, change_time, correct_leg, enter, long_plan, open_after, open_ticked, open_with, shown,
-  start_at_eight, tick,
+  advice, change_time, correct_leg, enter, long_plan, open_after, open_ticked, open_with, press,
+  shown, skip_minutes, start_at_eight,
 }
 import ../rules/examples { cutoff, stretch }
 import ../rules/plan { Plan }
@@ -66,9 +66,9 @@ test "the stop where the group stands is offered, until its minutes have been sp
   tab = at_l2_at_9_35()
   expect headline(tab) == "Turn back here" and offered(tab) == lunch_of_18
   expect shown(tab, ".choices button") == ["Head back to L1", "Go on against advice"]
-  for _ in 0..3 { tab.click("+5 min") }
+  skip_minutes(tab, 15)
   expect advice(tab)[0] == "9:50 AM · At L2" and offered(tab) == lunch_of_18
-  tab.click("+5 min")
+  skip_minutes(tab, 5)
   expect offered(tab) is none
 }
 
@@ -77,7 +77,7 @@ test "the offer goes on turning for home, on leaving the stop, or when it's no l
   tab = at_l2_at_9_35()
   match each("Head back to L1", "Go on against advice", "Fix ticks") {
     "Fix ticks" => change_time(tab, 4, "09:20")
-    button => tick(tab, button)
+    button => press(tab, button)
   }
 
   expect offered(tab) is none
@@ -89,10 +89,10 @@ test "a stop ahead is cut by more as a rest goes on" {
     ("08:00", :go_on), ("08:40", :reach), ("08:40", :go_on), ("09:20", :reach), ("09:20", :go_on),
     ("09:30", :pause),
   ])
-  for _ in 0..2 { tab.click("+5 min") }
+  skip_minutes(tab, 10)
   expect headline(tab) == "Turn back now"
   expect offered(tab) == "L3 is within reach if the stop at L3 is cut to 43 min. Back at 12:05 PM."
-  tab.click("+5 min")
+  skip_minutes(tab, 5)
   expect offered(tab) == "L3 is within reach if the stop at L3 is cut to 38 min. Back at 12:05 PM."
 }
 
@@ -186,6 +186,6 @@ test "on a phone, the button suits a thumb, and the offer doesn't move the tick 
   (button, lead) = (tab.bounding_box(shorten), tab.bounding_box(css(".lead")))
   expect button.height >= 44 and button.width >= 280
   expect not tab.overflows_horizontally(css(".offer"))
-  tab.click("+5 min")
+  skip_minutes(tab, 5)
   expect offered(tab) is none and tab.bounding_box(css(".lead")).y == lead.y
 }

@@ -1,7 +1,7 @@
 import test_tabs { css, open_blank_tab, wait }
 import ../pages {
-  advice, correct_pace, enter, long_plan, open_after, plan_with_shortcut, shown, simple_plan,
-  start_at_eight, tick,
+  advice, correct_pace, enter, long_plan, open_after, plan_with_shortcut, press, press_each, shown,
+  simple_plan, skip_minutes, start_at_eight,
 }
 import ../rules/examples { stretch, trail_of }
 
@@ -15,29 +15,29 @@ test "a hike that goes to plan turns at the hut, and gets down" {
     "Go on as far as Hut",
     "Back at 10:28 AM, with 1 h 12 min to spare.",
   ]
-  tick(tab, "Set off for Pond", then_minutes: 40)
-  tick(tab, "We’ve reached Pond")
-  tick(tab, "Set off for Hut", then_minutes: 20)
-  tick(tab, "Stop for a rest", then_minutes: 10)
+  press(tab, "Set off for Pond", then: 40m)
+  press(tab, "We’ve reached Pond", then: 1m)
+  press(tab, "Set off for Hut", then: 20m)
+  press(tab, "Stop for a rest", then: 10m)
   expect advice(tab) == [
     "9:11 AM · Resting before Hut",
     "Go on as far as Hut",
     "Back at 10:29 AM, with 1 h 11 min to spare.",
   ]
   expect (tab.attribute(css(".scene .group"), "style") else "").contains("left: 49.5%")
-  tick(tab, "Move on again", then_minutes: 20)
-  tick(tab, "We’ve reached Hut")
+  press(tab, "Move on again", then: 20m)
+  press(tab, "We’ve reached Hut", then: 1m)
   expect advice(tab) == [
     "9:32 AM · At Hut",
     "Turn back here",
     "Start home by 10:52 AM. Back at 10:30 AM, with 1 h 10 min to spare.",
   ]
   expect shown(tab, ".choices button") == ["Head back to Pond", "Go on against advice"]
-  tick(tab, "Head back to Pond", then_minutes: 24)
-  tick(tab, "We’ve reached Pond")
+  press(tab, "Head back to Pond", then: 24m)
+  press(tab, "We’ve reached Pond", then: 1m)
   expect advice(tab)[1] == "Heading home, on time"
-  tick(tab, "Head back to Trailhead", then_minutes: 24)
-  tick(tab, "We’ve reached Trailhead", then_minutes: 5)
+  press(tab, "Head back to Trailhead", then: 24m)
+  press(tab, "We’ve reached Trailhead", then: 5m)
   expect advice(tab) == [
     "Farthest landmark: Hut",
     "Everyone’s down",
@@ -51,8 +51,8 @@ test "a hike that goes to plan turns at the hut, and gets down" {
 test "a slow leg eats the spare time, and lingering then moves the turnaround" {
   set_time_limit(120s)
   tab = start_at_eight(simple_plan())
-  tick(tab, "Set off for Pond", then_minutes: 60)
-  tick(tab, "We’ve reached Pond")
+  press(tab, "Set off for Pond", then: 60m)
+  press(tab, "We’ve reached Pond", then: 1m)
 
   // Legs now take 140% of their plan, which is 56 minutes up and 33.6 down.
   expect advice(tab)[2] == "Back at 11:34 AM, with 6 min to spare."
@@ -64,18 +64,18 @@ test "a slow leg eats the spare time, and lingering then moves the turnaround" {
     "Turn back here",
     "Start home by 11:06 AM. Back at 9:51 AM, with 1 h 49 min to spare.",
   ]
-  tick(tab, "Go on against advice")
+  press(tab, "Go on against advice", then: 1m)
   expect advice(tab)[1] == "Turn back now" and shown(tab, ".lead") == ["Turn around"]
 }
 
 test "an early storm turns the group round in the middle of a leg" {
   set_time_limit(120s)
   tab = start_at_eight(simple_plan())
-  tick(tab, "Set off for Pond", then_minutes: 10)
+  press(tab, "Set off for Pond", then: 10m)
   enter(tab, "Be down by", "09:00")
   expect advice(tab)[1..]
     == ["Turn back now", "Pond is out of reach. Back at 8:16 AM, with 24 min to spare."]
-  tick(tab, "Turn around")
+  press(tab, "Turn around", then: 1m)
   enter(tab, "Be down by", "08:30")
   expect advice(tab)[1..]
     == ["Heading home, running late", "Back at 8:16 AM, 6 min into your margin."]
@@ -86,7 +86,7 @@ test "an early storm turns the group round in the middle of a leg" {
 test "a group that's late on a slow leg isn't put on time by turning round" {
   set_time_limit(120s)
   tab = start_at_eight(simple_plan())
-  tick(tab, "Set off for Pond", then_minutes: 90)
+  press(tab, "Set off for Pond", then: 90m)
   enter(tab, "Be down by", "10:15")
 
   // Legs now take twice their plan, which is 48 minutes down, and Hal is owed a rest of 10.
@@ -106,13 +106,15 @@ test "a hike that starts after the deadline is never told to set off" {
 test "the group can go home by a shortcut, or keep to the trail" {
   set_time_limit(120s)
   tab = start_at_eight(plan_with_shortcut())
-  for button in ["Set off for Pond", "We’ve reached Pond", "Set off for Hut", "We’ve reached Hut"] {
-    tick(tab, button)
-  }
+  press_each(
+    tab,
+    ["Set off for Pond", "We’ve reached Pond", "Set off for Hut", "We’ve reached Hut"],
+    then: 1m,
+  )
 
   expect shown(tab, ".choices button")
     == ["Set off for Peak", "Head home by Cutoff", "Head back to Pond"]
-  tick(tab, "Head home by Cutoff")
+  press(tab, "Head home by Cutoff", then: 1m)
   expect advice(tab)[2] == "Back at 8:29 AM by Cutoff, with 3 h 11 min to spare."
   expect shown(tab, ".choices button") == ["We’ve reached Trailhead", "Stop for a rest"]
 }
@@ -122,9 +124,9 @@ test "a double tap ticks once, a wrong tick can be undone, and a reload loses no
   tab = start_at_eight(simple_plan())
   tab.double_click("Set off for Pond")
   wait(10m)
-  tick(tab, "We’ve reached Pond")
+  press(tab, "We’ve reached Pond", then: 1m)
   tab.click("Undo tick")
-  tick(tab, "Undo it")
+  press(tab, "Undo it", then: 1m)
   tab.reload()
   expect advice(tab) == [
     "8:12 AM · On the way to Pond",
@@ -213,7 +215,7 @@ test "a group that's ready before its time to start home is told to finish its r
   expect advice(tab)[1..] == on_time
 
   // If they left at 9:05, Hal would need the whole 30 minutes again on the way down.
-  for _ in 0..5 { tab.click("+5 min") }
+  skip_minutes(tab, 25)
   expect advice(tab)[1..] == on_time
   expect shown(tab, ".callouts p") == ["Rest until 9:10 AM, for Hal."]
 }
@@ -229,11 +231,11 @@ test "a landmark doesn't come within reach because a leg has become overdue" {
   ])
   (plan.deadline.hour, plan.deadline.minute) = (17, 50)
   tab = open_after(plan, [75, 50])
-  tick(tab, "Set off for L3")
+  press(tab, "Set off for L3")
   expect advice(tab)[1] == "Go on as far as L3"
 
   // This leg is due after 29.8 minutes, and is less late than the two before it were together.
-  for _ in 0..6 { tab.click("+5 min") }
+  skip_minutes(tab, 30)
   expect advice(tab)[1] == "Go on as far as L3"
   expect shown(tab, ".learned [data-surface=gravel] .figure") == ["59% more time"]
 }
@@ -241,13 +243,13 @@ test "a landmark doesn't come within reach because a leg has become overdue" {
 test "a group that crawls back over part of a leg isn't expected to speed up afterward" {
   set_time_limit(120s)
   tab = open_after(long_plan(), [40, 40])
-  tick(tab, "Set off for L3")
-  for _ in 0..6 { tab.click("+5 min") }
-  tick(tab, "Turn around")
+  press(tab, "Set off for L3")
+  skip_minutes(tab, 30)
+  press(tab, "Turn around")
 
   // The whole descent should take 24 minutes, and three quarters of it take 80, which is 150% in
   // all.
-  for _ in 0..16 { tab.click("+5 min") }
+  skip_minutes(tab, 80)
   tab.click("We’ve reached L2")
   expect advice(tab)[1..]
     == ["Heading home, running late", "Back at 12:22 PM, 17 min into your margin."]
