@@ -1,5 +1,5 @@
 import test_tabs { css, open_tab, wait }
-import ./pages { enter, long_plan, open_after, open_with, plan_with_shortcut, shown, simple_plan }
+import ./pages { enter, open_with, plan_with_shortcut, shown, simple_plan }
 import ./rules/examples { stretch, trail_of }
 import ./rules/group { Member }
 
@@ -88,16 +88,4 @@ test "each leg names its own slowest person" {
   var plan = simple_plan()
   plan.trail.legs[1].ground.slope = -4
   expect shown(open_with(plan), ".landmarks .slowest") == ["Hal", "Wen", "Hal"]
-}
-
-test "once Hal has gained on Wen, it's her pace that's named on a gentler climb" {
-  var plan = long_plan()
-  plan.trail.legs[1].ground.slope = 2
-  expect shown(open_with(plan), ".landmarks .slowest")[1] == "Hal"
-
-  // Hal's 30 minutes for that leg become 24, and Wen still needs her 27.5.
-  tab = open_after(plan, [30])
-  expect shown(tab, ".landmarks .slowest") == ["Wen", "Hal", "Hal", "Hal"]
-  expect shown(tab, ".itinerary .facts")[..2]
-    == ["1.00 mi · 2% up · pavement · Wen’s pace", "1.00 mi · 4% up · pavement · Hal’s pace"]
 }

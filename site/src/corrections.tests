@@ -64,6 +64,16 @@ test "a pace that's changed downward counts in full" {
     == ["Go on as far as L3", "Back at 11:03 AM, with 1 h 2 min to spare."]
 }
 
+test "a gain isn't counted again once the pace has been corrected to match it" {
+  set_time_limit(120s)
+  var plan = long_plan()
+  plan.members.retain(member => member.name == "Wen")
+  tab = open_after(plan, [24, 24])
+  expect advice(tab)[1..] == ["Go on as far as L5", "Back at 11:43 AM, with 22 min to spare."]
+  correct_pace(tab, "Wen", "3")
+  expect advice(tab)[1..] == ["Go on as far as L5", "Back at 11:36 AM, with 29 min to spare."]
+}
+
 test "sending the slowest person home doesn't make the others look slow" {
   set_time_limit(120s)
   tab = open_after(long_plan(), [40, 40])

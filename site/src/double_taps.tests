@@ -1,10 +1,11 @@
-// Presses one spot twice, whatever is there the second time.
+// Presses that come too quickly, at one spot or anywhere else.
 import random { Rng }
 import test_tabs { BrowserTab, css, open_tab, wait }
 import ./pages {
-  advice, listed_ticks, long_plan, open_after, open_ticked, open_with, press, press_each, shown,
-  start_at_eight,
+  advice, listed_ticks, long_plan, offered, open_after, open_ticked, open_with, partway_to_l2,
+  press, press_each, shown, simple_plan, start_at_eight,
 }
+import ./rules/plan { Plan }
 
 with test_tabs
 
@@ -41,14 +42,35 @@ fn double_tap(tab: BrowserTab, spot: Spot, by_finger: Bool = true) {
   wait(1s)
 }
 
-// The group is on its way to L2, where it has been offered a shorter lunch.
-fn asked_to_end(width: Int, height: Int) -> BrowserTab {
+// The lunch at L2 is too long for the group to get as far as L4, so a shorter one is offered.
+fn plan_with_offer() -> Plan {
   var plan = long_plan()
   (plan.trail.legs[1].stop_minutes, plan.deadline.minute) = (20, 50)
-  tab = open_ticked(plan, [("08:00", :go_on), ("08:40", :reach), ("08:40", :go_on)])
+  plan
+}
+
+// The group is on its way to L2.
+fn asked_to_end(width: Int, height: Int) -> BrowserTab {
+  tab = open_ticked(plan_with_offer(), [("08:00", :go_on), ("08:40", :reach), ("08:40", :go_on)])
   tab.resize(width, height)
   press(tab, "End hike")
   tab
+}
+
+test "a double tap ticks once, a wrong tick can be undone, and a reload loses nothing" {
+  set_time_limit(120s)
+  tab = start_at_eight(simple_plan())
+  tab.double_click("Set off for Pond")
+  wait(10m)
+  press(tab, "We’ve reached Pond", then: 1m)
+  tab.click("Undo tick")
+  press(tab, "Undo it", then: 1m)
+  tab.reload()
+  expect advice(tab) == [
+    "8:12 AM · On the way to Pond",
+    "Go on as far as Hut",
+    "Back at 10:28 AM, with 1 h 12 min to spare.",
+  ]
 }
 
 test "a double tap on Cancel ticks nothing" {
@@ -116,18 +138,6 @@ test "a finger that slips still makes a double tap, and its next press counts af
   }
 }
 
-test "a key ticks nothing within 0.7 seconds of a tick, and one that's refused doesn't add to that" {
-  set_time_limit(120s)
-  tab = open_after(long_plan(), [40])
-  tab.press_in("Set off for L2", "enter")
-  wait(550ms)
-  tab.press_in("We’ve reached L2", "enter")
-  expect advice(tab)[0] == "8:40 AM · On the way to L2"
-  wait(200ms)
-  tab.press_in("Stop for a rest", "enter")
-  expect advice(tab)[0] == "8:40 AM · Resting before L2" and listed_ticks(tab).size == 4
-}
-
 test "a double tap on a leg's handle lifts the leg, and puts it back where it was" {
   set_time_limit(120s)
   tab = open_with(long_plan())
@@ -175,4 +185,63 @@ test "wherever a double tap lands, its second half changes nothing" {
     expect all_there_is(tab) == once
     wait(1s)
   }
+}
+
+// The tests from here on press by key or far apart, where only the pause after a tick can help.
+
+test "a key ticks nothing within 0.7 seconds of a tick, and one that's refused doesn't add to that" {
+  set_time_limit(120s)
+  tab = open_after(long_plan(), [40])
+  tab.press_in("Set off for L2", "enter")
+  wait(550ms)
+  tab.press_in("We’ve reached L2", "enter")
+  expect advice(tab)[0] == "8:40 AM · On the way to L2"
+  wait(200ms)
+  tab.press_in("Stop for a rest", "enter")
+  expect advice(tab)[0] == "8:40 AM · Resting before L2" and listed_ticks(tab).size == 4
+}
+
+test "a double tap on either answer doesn't tick the button that's under it" {
+  set_time_limit(120s)
+  (question, answer, under, place) = each(
+    ("Undo tick", "Cancel", "We’ve reached L2", "On the way to L2"),
+    ("Undo tick", "Undo it", "Set off for L2", "At L1"),
+    ("End hike", "Cancel", "We’ve reached L2", "On the way to L2"),
+  )
+  tab = partway_to_l2()
+  for button in [question, answer, under] { tab.click(button) }
+  expect advice(tab)[0] == "9:15 AM · {place}"
+}
+
+test "a double tap on Done doesn't tick the button that's under it" {
+  set_time_limit(120s)
+  tab = start_at_eight(long_plan())
+  tab.click("Fix ticks")
+  expect tab.is_visible("Nothing has been ticked yet.")
+  for button in ["Done", "Set off for L1"] { tab.click(button) }
+  expect advice(tab)[0] == "8:00 AM · At Trailhead"
+}
+
+// L5 is a few steps beyond L4, so one offer is followed by another.
+test "a double tap shortens only once, and ticks nothing" {
+  set_time_limit(120s)
+  var plan = plan_with_offer()
+  plan.trail.legs[4].ground.length = 0.1
+  tab = open_after(plan, [40])
+  for button in ["Shorten the stop", each("Shorten the stop", "Set off for L2")] {
+    tab.click(button)
+  }
+
+  expect advice(tab)[..2] == ["8:40 AM · At L1", "Go on as far as L4"]
+  expect offered(tab) == "L5 is within reach if the stop at L2 is cut to 7 min. Back at 12:30 PM."
+  wait(1s)
+  tab.click("Shorten the stop")
+  expect advice(tab)[1] == "Go on as far as L5"
+}
+
+test "a double tap on a tick doesn't shorten the stop" {
+  tab = open_after(plan_with_offer(), [40])
+  for button in ["Set off for L2", "Shorten the stop"] { tab.click(button) }
+  expect advice(tab)[0] == "8:40 AM · On the way to L2"
+  expect offered(tab) == "L4 is within reach if the stop at L2 is cut to 14 min. Back at 12:30 PM."
 }

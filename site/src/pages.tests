@@ -175,10 +175,20 @@ pub fn listed_ticks(tab: BrowserTab) -> List<Text> {
 
 pub fn advice(tab: BrowserTab) -> List<Text> { shown(tab, ".advice > *") }
 
+pub fn offered(tab: BrowserTab) -> Text? { shown(tab, ".offer p").first() }
+
 // Returns a tab whose hike has begun, and is at the trailhead at 8:00 sharp.
 pub fn start_at_eight(plan: Plan) -> BrowserTab {
   tab = open_with(plan)
   wait(59m)
   press(tab, "Start the hike now", then: 1m)
+  tab
+}
+
+// The group set off for L2 at 8:40, and it's now 9:15.
+pub fn partway_to_l2() -> BrowserTab {
+  tab = open_after(long_plan(), [40])
+  press(tab, "Set off for L2")
+  skip_minutes(tab, 35)
   tab
 }

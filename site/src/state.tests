@@ -1,5 +1,6 @@
-// The proofs take the time and the deadline as given, so these check what the page gives them.
-import test_tabs { wait }
+// The proofs take the time, the deadline and the ticks as given, so these check what the page gives
+// them.
+import test_tabs { open_blank_tab, wait }
 import ./pages { advice, open_next_morning, simple_plan, start_at_eight }
 
 with test_tabs
@@ -21,4 +22,14 @@ test "a phone that wakes shows the advice for now, without waiting for its timer
 test "a hike that's opened the next day keeps its own day's deadline" {
   expect advice(open_next_morning(simple_plan()))
     == ["7:00 AM · At Pond", "Turn back now", "Back at 7:24 AM, 19 h 24 min after the deadline."]
+}
+
+test "two tabs keep one log" {
+  set_time_limit(120s)
+  tab = start_at_eight(simple_plan())
+  other = open_blank_tab()
+  other.visit("/")
+  tab.click("Set off for Pond")
+  other.click("Stop for a rest")
+  expect advice(tab)[0] == "8:00 AM · Resting before Pond"
 }

@@ -1,10 +1,10 @@
-import random { Rng }
+import random
 import ./agenda { agenda, begins_with_rest }
 import ./drawn { Mix, People, Terrain, any_ground, any_plan, one_of }
-import ./examples { cutoff, hike_out, person, situation_at, stretch, tick, trail_of }
+import ./examples { hike_out, person, situation_at, stretch, tick, trail_of }
 import ./forecast { advise, last_start_home, spare }
-import ./ground { Ground, Length, Surface }
-import ./group { Equipment, Speed }
+import ./ground { Surface }
+import ./group { Equipment }
 import ./hike { Hike }
 import ./plan { Plan }
 import ./sample

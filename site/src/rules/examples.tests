@@ -7,7 +7,7 @@ import ./pace { Pace }
 import ./plan { Plan }
 import ./readings { Readings }
 import ./tracking { situation }
-import ./trail { Leg, Shortcut, Trail, Way }
+import ./trail { Leg, Shortcut, Trail }
 import ./trips { Situation }
 
 pub fn stretch(length: Length, slope: Slope = 0, surface: Surface = :paved) -> Ground {

@@ -1,15 +1,14 @@
 // Plays drawn hikes, with fixes along the way. A plain model keeps just the presses and their
 // times, and the fixed hike has to match one in which those were made in the first place.
 import random { Rng }
-import ./choices { Choice, event_for, possible }
+import ./choices { Choice, possible }
 import ./drawn { Mix, People, Terrain, any_plan, one_of }
-import ./examples { cutoff, hike_of, person, situation_at, stretch, tick, trail_of }
+import ./examples { hike_of, person, situation_at, tick }
 import ./fixes { Fix, Outcome, Span, Timeline, apply }
 import ./forecast { Advice, advise }
 import ./hike { Hike }
 import ./plan { Plan }
 import ./schedule { Step }
-import ./trips { Situation }
 
 type Presses = List<(Int, Choice)>
 

@@ -1,6 +1,6 @@
-import random { Rng }
+import random
 import ./drawn { Mix, People, Terrain, any_plan }
-import ./examples { climb, cutoff, hike_out, person, situation_at, stretch, trail_of }
+import ./examples { climb, cutoff, hike_out, situation_at, stretch }
 import ./schedule { Step }
 
 // Turning at the three landmarks gets the walker back after 86.8, 173.6 and 260.4 minutes.

@@ -1,7 +1,7 @@
 import random { Rng }
-import ./choices { event_for, possible }
+import ./choices { possible }
 import ./drawn { Mix, People, Terrain, any_plan, one_of }
-import ./examples { as_planned, climb, cutoff, person, situation_at, stretch, tick, trail_of }
+import ./examples { as_planned, climb, person, situation_at, stretch, tick, trail_of }
 import ./forecast { advise }
 import ./hike { Hike }
 import ./plan { Plan }

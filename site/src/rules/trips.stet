@@ -2,7 +2,7 @@
 import ./readings { Readings }
 import ./routes { is_barred, is_fit_way_back, leads, may_be_offered, way_home }
 import ./schedule { Schedule, Step }
-import ./trail { Landmark, Passage, Trail, Way, retreat_from }
+import ./trail { Landmark, Passage, Trail, retreat_from }
 
 pub type Percent = Int where 0 <= it <= 100
 

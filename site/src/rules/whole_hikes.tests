@@ -1,12 +1,11 @@
 // Plays drawn hikes, with corrections along the way, and compares the time that each leg is then
 // given with a plain model of README.md's rule. The model keeps its own record of the ticks.
 import random { Rng }
-import ./choices { event_for }
 import ./drawn { People, Terrain, any_ground, anyone }
 import ./effort { seconds_for }
-import ./examples { cutoff, person, situation_at, stretch, tick, trail_of }
-import ./ground { Ground, Length, Surface }
-import ./group { Equipment, Member, Speed }
+import ./examples { cutoff, person, situation_at, tick, trail_of }
+import ./ground { Length, Surface }
+import ./group { Equipment, Member }
 import ./hike { Hike }
 import ./learning { Sample, percent_on }
 import ./plan { Plan }

@@ -162,15 +162,6 @@ test "a tick that was made the next day can be saved as it is, or put on the hik
   expect advice(tab)[1..] == ["Everyone’s down", "Back at 9:10 AM, 3 h 15 min before the deadline."]
 }
 
-test "a double tap on Done doesn't tick the button that's under it" {
-  set_time_limit(120s)
-  tab = start_at_eight(long_plan())
-  tab.click("Fix ticks")
-  expect tab.is_visible("Nothing has been ticked yet.")
-  for button in ["Done", "Set off for L1"] { tab.click(button) }
-  expect advice(tab)[0] == "8:00 AM · At Trailhead"
-}
-
 fn enter_rest(tab: BrowserTab, start: Str, end: Str) {
   tab.type("Start", start)
   tab.type("End", end)

@@ -1,7 +1,7 @@
 import test_tabs { BrowserTab, open_tab, wait }
 import ../pages {
-  advice, long_plan, open_after, open_ticked, open_with, plain, plan_with_shortcut, press,
-  press_each, shown, simple_plan, skip_minutes,
+  advice, long_plan, open_after, open_ticked, open_with, partway_to_l2, plain, plan_with_shortcut,
+  press, press_each, shown, simple_plan, skip_minutes, start_at_eight,
 }
 
 with test_tabs
@@ -29,6 +29,17 @@ test "the hike after a rehearsal goes by the real clock" {
   tab.click("Start the hike now")
   wait(2m)
   expect advice(tab)[0] == "7:03 AM · At Trailhead" and not tab.is_visible("Rehearsal")
+}
+
+test "ending a hike early has to be confirmed" {
+  set_time_limit(120s)
+  tab = start_at_eight(simple_plan())
+  tab.click("End hike")
+  tab.click("Cancel")
+  expect tab.is_visible("Set off for Pond")
+  tab.click("End hike")
+  tab.click("End it")
+  expect tab.is_visible("Start the hike now")
 }
 
 test "a hike that got down late says so, and is ended without a question" {
@@ -63,14 +74,6 @@ test "midnight doesn't bring a new deadline" {
   tab.click("Rehearse it first")
   skip_minutes(tab, 5)
   expect advice(tab)[..2] == ["12:03 AM · At Trailhead", "No landmark is within reach"]
-}
-
-// The group set off for L2 at 8:40, and it's now 9:15.
-fn partway_to_l2() -> BrowserTab {
-  tab = open_after(long_plan(), [40])
-  press(tab, "Set off for L2")
-  skip_minutes(tab, 35)
-  tab
 }
 
 fn is_asking(tab: BrowserTab, question: Str) -> Bool { plain(tab.screen()).contains(question) }
@@ -124,16 +127,4 @@ test "each kind of tick is named, and undone in turn" {
     expect is_asking(tab, "Undo {name} at 9:20 AM?")
     tab.click("Undo it")
   }
-}
-
-test "a double tap on either answer doesn't tick the button that's under it" {
-  set_time_limit(120s)
-  (question, answer, under, place) = each(
-    ("Undo tick", "Cancel", "We’ve reached L2", "On the way to L2"),
-    ("Undo tick", "Undo it", "Set off for L2", "At L1"),
-    ("End hike", "Cancel", "We’ve reached L2", "On the way to L2"),
-  )
-  tab = partway_to_l2()
-  for button in [question, answer, under] { tab.click(button) }
-  expect advice(tab)[0] == "9:15 AM · {place}"
 }

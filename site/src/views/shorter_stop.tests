@@ -1,8 +1,8 @@
 import test_tabs { BrowserTab, css, wait }
 import time { TimeOfDay }
 import ../pages {
-  advice, change_time, correct_leg, enter, long_plan, open_after, open_ticked, open_with, press,
-  shown, skip_minutes, start_at_eight,
+  advice, change_time, correct_leg, enter, long_plan, offered, open_after, open_ticked, open_with,
+  press, shown, skip_minutes, start_at_eight,
 }
 import ../rules/examples { cutoff, stretch }
 import ../rules/plan { Plan }
@@ -17,8 +17,6 @@ fn plan_with(stops: [Minutes], deadline: Str) -> Plan {
   plan.deadline = TimeOfDay.parse(deadline) else panic("that's not a time")
   plan
 }
-
-fn offered(tab: BrowserTab) -> Text? { shown(tab, ".offer p").first() }
 
 fn headline(tab: BrowserTab) -> Text { advice(tab)[1] }
 
@@ -155,26 +153,6 @@ test "on a real hike, the offer follows the clock, and the button sets the minut
   expect offered(tab) == "L4 is within reach if the stop at L2 is cut to 11 min. Back at 12:30 PM."
   tab.click("Trail")
   expect shown(tab, ".legs small")[1].ends_with("stop for 12 min")
-}
-
-// L5 is a few steps beyond L4, so one offer is followed by another.
-test "a double tap shortens only once, and ticks nothing" {
-  set_time_limit(120s)
-  var plan = plan_with([0, 20], "12:50")
-  plan.trail.legs[4].ground.length = 0.1
-  tab = open_after(plan, [40])
-  for button in [shorten, each(shorten, "Set off for L2")] { tab.click(button) }
-  expect advice(tab)[..2] == ["8:40 AM · At L1", "Go on as far as L4"]
-  expect offered(tab) == "L5 is within reach if the stop at L2 is cut to 7 min. Back at 12:30 PM."
-  wait(1s)
-  tab.click(shorten)
-  expect headline(tab) == "Go on as far as L5"
-}
-
-test "a double tap on a tick doesn't shorten the stop" {
-  tab = open_after(plan_with([0, 20], "12:50"), [40])
-  for button in ["Set off for L2", shorten] { tab.click(button) }
-  expect advice(tab)[0] == "8:40 AM · On the way to L2" and offered(tab) == lunch_of_14
 }
 
 test "on a phone, the button suits a thumb, and the offer doesn't move the tick buttons" {
