@@ -60,7 +60,7 @@ pub fn tick(event: Event, trail: Trail) -> Text {
     :set_off(:out(leg)) => "setting off for {trail.name_of(leg + 1)}"
     :set_off(:back(leg)) => "heading back to {trail.name_of(leg)}"
     :set_off(:shortcut(index)) => "heading home by {trail.shortcuts[index].name}"
-    :set_off(:retreat(_)) | :turn_round(_) | :turn_resting(_) => "turning around"
+    :set_off(:retreat(_)) | :turn_round(_, _) => "turning around"
     :pause => "stopping for a rest"
     :resume => "moving on again"
     :arrive(landmark, _) => "reaching {trail.name_of(landmark)}"

@@ -95,7 +95,7 @@ spec fn records(event: Event, choice: Choice, situation: Situation, progress: Pr
     :set_off(_) => false
     :pause => choice is :pause and progress.is_moving
     :resume => choice is :resume and not progress.is_moving
-    :turn_round(done) | :turn_resting(done) =>
+    :turn_round(done, _) =>
       choice is :turn_round and done == current.percent_done and not situation.is_heading_home()
     :arrive(landmark, timed) => choice is :reach
       and landmark == current.passage.to
@@ -119,12 +119,8 @@ pub fn event_for(
   }
 
   // A turn never cuts short a rest that's called for, and at any other time sets the group moving.
-  claim if result is some(event) and choice is :turn_round {
-    if is_rest_due and not progress.is_moving {
-      event is :turn_resting(_)
-    } else {
-      event is :turn_round(_)
-    }
+  claim if result is some(:turn_round(_, keeps_resting)) {
+    keeps_resting == (is_rest_due and not progress.is_moving)
   }
 
   if not possible(situation, progress.is_moving).has(choice) { return none }
@@ -135,8 +131,7 @@ pub fn event_for(
     :reach => arrival(situation.pace.as_ticked, (try situation.underway).passage, progress)
     :pause => :pause
     :resume => :resume
-    :turn_round if is_rest_due and not progress.is_moving =>
-      :turn_resting((try situation.underway).percent_done)
-    :turn_round => :turn_round((try situation.underway).percent_done)
+    :turn_round =>
+      :turn_round((try situation.underway).percent_done, is_rest_due and not progress.is_moving)
   }
 }

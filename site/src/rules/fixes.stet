@@ -32,8 +32,7 @@ spec fn is_in_order(entries: [Entry], now: Int) -> Bool {
 // What a tick says about where the group went and what was planned, without what comes from times.
 spec fn untimed(event: Event) -> Event {
   match event {
-    :turn_round(_) => :turn_round(0)
-    :turn_resting(_) => :turn_resting(0)
+    :turn_round(_, keeps_resting) => :turn_round(0, keeps_resting)
     :arrive(landmark, some(sample)) => :arrive(landmark, Sample { ..sample, actual: 0 })
     else => event
   }
@@ -42,7 +41,7 @@ spec fn untimed(event: Event) -> Event {
 spec fn course(entries: [Entry]) -> [Event] {
   entries.flat_map(entry => match untimed(entry.event) {
     :pause | :resume => []
-    :turn_resting(_) => [Event.turn_round(0)]
+    :turn_round(_, _) => [Event.turn_round(0, false)]
     other => [other]
   })
 }
@@ -84,7 +83,7 @@ pub fn Timeline.room_after(self, index: Size) -> Span { @room(index + 1, index +
 
 // It's none unless this tick set the group moving, for long enough to hold a rest.
 fn Timeline.spell_after(self, index: Size) -> Span? {
-  if @entries[index].event is :pause | :turn_resting(_) | :arrive(_, _) { return none }
+  if @entries[index].event.leaves() != :moving { return none }
   room = @room_after(index)
   if room.first < room.last { room } else { none }
 }
@@ -94,9 +93,10 @@ pub fn Timeline.spells(self) -> List<Span> {
   List.filled_by(@entries.size, index => @spell_after(index)).filter_map(spell => spell)
 }
 
+// This tick left the group resting, and the next is one that's made on the move.
 pub fn lacks_resume(entries: [Entry], index: Size) -> Bool {
-  entries.get(index)?.event is some(:pause | :turn_resting(_))
-    and entries.get(index + 1)?.event is some(:arrive(_, _) | :turn_round(_))
+  next = entries.get(index + 1) else return false
+  entries[index].event.leaves() == :resting and next.event is :arrive(_, _) | :turn_round(_, false)
 }
 
 // The start of a minute may be before the tick that shares it, so that tick's moment is used.
@@ -193,8 +193,8 @@ fn Timeline.with_rest(self, start: Int, end: Int) -> Amended? {
 fn Timeline.with_resume(self, index: Size, minute: Int) -> Amended? {
   claim (result is not none)
     == (index + 1 < @entries.size
-      and @entries[index].event is :pause | :turn_resting(_)
-      and @entries[index + 1].event is :arrive(_, _) | :turn_round(_)
+      and @entries[index].event is :pause | :turn_round(_, true)
+      and @entries[index + 1].event is :arrive(_, _) | :turn_round(_, false)
       and @allows(index + 1, index + 1, minute))
   claim if result is some(amended) { @is_respected_by(amended) }
   claim if result is some(amended) {
@@ -228,8 +228,8 @@ fn Timeline.without_rest(self, index: Size) -> Amended? {
   claim if result is some(amended) {
     later = @entries[index + 1..]
     amended.untouched == index
-      and if later.first()?.event is some(:turn_resting(done)) {
-        amended.entries[index] == Entry { ..later[0], event: :turn_round(done) }
+      and if later.first()?.event is some(:turn_round(done, true)) {
+        amended.entries[index] == Entry { ..later[0], event: :turn_round(done, false) }
           and amended.entries[index + 1..] == without_resume(later[1..])
       } else {
         amended.entries[index..] == without_resume(later)
@@ -238,8 +238,8 @@ fn Timeline.without_rest(self, index: Size) -> Amended? {
 
   if @entries.get(index)?.event is not some(:pause) { return none }
   var entries = @entries, end = index + 1
-  if entries.get(end)?.event is some(:turn_resting(done)) {
-    entries[end].event = :turn_round(done)
+  if entries.get(end)?.event is some(:turn_round(done, true)) {
+    entries[end].event = :turn_round(done, false)
     end += 1
   }
 
@@ -273,11 +273,11 @@ fn judged_afresh(entry: Entry, hike: Hike, plan: Plan) -> Event {
   match entry.event {
     :arrive(landmark, some(sample)) =>
       :arrive(landmark, Sample { ..sample, actual: hike.progress(entry.at).moved })
-    :turn_round(_) | :turn_resting(_) => {
+    :turn_round(_, keeps_resting) => {
       // There's nothing to judge by if another tab has just removed the whole group.
       found = situation(plan, hike.progress(entry.at), entry.at, entry.at)
       done = found?.underway?.percent_done else return entry.event
-      if entry.event is :turn_round(_) { :turn_round(done) } else { :turn_resting(done) }
+      :turn_round(done, keeps_resting)
     }
     else => entry.event
   }
@@ -337,5 +337,5 @@ pub fn apply(edit hike: Hike, fix: Fix, seen: Timeline, plan: Plan) -> Outcome {
 pub fn suggests_missed_tick(entries: [Entry]) -> Bool {
   some(:arrive(_, timed)) = entries.last()?.event else return false
   if timed is some(sample) and not sample.is_believable() { return true }
-  entries.size > 1 and entries[entries.size - 2].event is :pause | :turn_resting(_)
+  entries.size > 1 and lacks_resume(entries, entries.size - 2)
 }

@@ -68,10 +68,10 @@ fn turn_after_retiming(index: Size, minute: Int) -> Event? {
 }
 
 test turn_after_retiming {
-  0, 5  => :turn_round(25)
-  1, 28 => :turn_round(30)
-  1, 20 => :turn_round(34)
-  2, 35 => :turn_round(34)
+  0, 5  => :turn_round(25, false)
+  1, 28 => :turn_round(30, false)
+  1, 20 => :turn_round(34, false)
+  2, 35 => :turn_round(34, false)
 }
 
 test "nothing is fixed if the ticks aren't those that were seen" {

@@ -9,14 +9,58 @@ import ./trail { Landmark, Way }
 import ./trips { Percent }
 
 // An arrival keeps its sample, so that later changes to the plan don't rewrite the group's pace.
-// `turn_round` sets the group moving, and `turn_resting` leaves its rest running.
+// A turn sets the group moving, unless it's made in a rest that's called for.
 pub type Event =
+  | set_off(Way)
+  | pause
+  | resume
+  | turn_round(percent_done: Percent, keeps_resting: Bool)
+  | arrive(landmark: Landmark, sample: Sample?)
+
+// What a tick leaves the group doing. `resting` is any halt between landmarks.
+pub type Stance = moving | resting | at_landmark
+
+pub fn Event.leaves(self) -> Stance {
+  match self {
+    :set_off(_) | :resume => :moving
+    :pause => :resting
+    :turn_round(_, keeps_resting) => if keeps_resting { :resting } else { :moving }
+    :arrive(_, _) => :at_landmark
+  }
+}
+
+// Turns were saved before one could keep a rest running, so that kind is saved as its own case.
+type SavedEvent =
   | set_off(Way)
   | pause
   | resume
   | turn_round(percent_done: Percent)
   | turn_resting(percent_done: Percent)
   | arrive(landmark: Landmark, sample: Sample?)
+
+pub Event is StandIn {
+  fn stand_in(self) -> SavedEvent {
+    match self {
+      :set_off(way) => :set_off(way)
+      :pause => :pause
+      :resume => :resume
+      :turn_round(done, false) => :turn_round(done)
+      :turn_round(done, true) => :turn_resting(done)
+      :arrive(landmark, sample) => :arrive(landmark, sample)
+    }
+  }
+
+  fn from_stand_in(take saved: SavedEvent) -> Event? {
+    match saved {
+      :set_off(way) => :set_off(way)
+      :pause => :pause
+      :resume => :resume
+      :turn_round(done) => :turn_round(done, false)
+      :turn_resting(done) => :turn_round(done, true)
+      :arrive(landmark, sample) => :arrive(landmark, sample)
+    }
+  }
+}
 
 // What the leader has done to a tick under "Fix ticks".
 pub type Mark = changed | added
@@ -59,20 +103,19 @@ fn Progress.pass(edit self, seconds: Size) {
 }
 
 fn Progress.begin(edit self, way: Way, share: Percent?) {
-  (@way, @share, @moved, @is_moving) = (way, share, 0, true)
+  (@way, @share, @moved) = (way, share, 0)
   @is_homeward = way is not :out(_)
 }
 
 fn Progress.apply(edit self, event: Event) {
+  @is_moving = event.leaves() == :moving
   match event {
     :set_off(way) => @begin(way, none)
-    :pause => @is_moving = false
-    :resume => @is_moving = true
-    :turn_round(percent_done) | :turn_resting(percent_done) => {
+    :pause | :resume => {}
+    :turn_round(percent_done, _) => {
       if @way is some(way) { @parts.push(Part { way, moved: @moved }) }
       back: Way = if @way is some(:shortcut(index)) { :retreat(index) } else { :back(@landmark) }
       @begin(back, percent_done)
-      @is_moving = event is :turn_round(_)
     }
     :arrive(landmark, sample) => {
       if @way is some(way) {
@@ -82,7 +125,7 @@ fn Progress.apply(edit self, event: Event) {
         }
       }
 
-      (@landmark, @way, @moved, @is_moving) = (landmark, none, 0, false)
+      (@landmark, @way, @moved) = (landmark, none, 0)
       @farthest = max(@farthest, landmark)
     }
   }

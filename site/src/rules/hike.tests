@@ -10,7 +10,7 @@ const ticks: List<(Int, Event)> = [
   (1600, :arrive(1, first_climb)),
   (1670, :set_off(:out(1))),
   (1750, :pause),
-  (1760, :turn_round(16)),
+  (1760, :turn_round(16, false)),
   (1850, :arrive(1, none)),
 ]
 
@@ -69,4 +69,19 @@ test "a turn that an older version saved during a rest still sets the group movi
     + `{"at":200,"event":"pause"},{"at":260,"event":{"turn_round":16}}]}`
   progress = json.decode<Hike>(saved).progress(300)
   expect progress.is_moving and progress.moved == 40
+}
+
+test "each kind of tick is read and written just as earlier versions saved it" {
+  (event, text) = each<(Event, Text)>(
+    (:set_off(:retreat(2)), `{"set_off":{"retreat":2}}`),
+    (:pause, `"pause"`),
+    (:resume, `"resume"`),
+    (:turn_round(16, false), `{"turn_round":16}`),
+    (:turn_round(16, true), `{"turn_resting":16}`),
+    (:arrive(1, none), `{"arrive":[1,null]}`),
+    (:arrive(1, first_climb), `{"arrive":[1,{"surface":"paved","planned":500,"actual":500}]}`),
+  )
+  saved = `{"started":0,"entries":[{"at":5,"event":` + text + `}],"departures":[]}`
+  expect json.decode<Hike>(saved) == logged([(5, event)])
+  expect json.encode(logged([(5, event)])) == saved
 }

@@ -16,7 +16,7 @@ pub spec fn last_reached(entries: [Entry]) -> Landmark {
 pub spec fn way_taken(entries: [Entry]) -> Way? {
   match (try entries.last()).event {
     :set_off(way) => way
-    :turn_round(_) | :turn_resting(_) => match way_taken(earlier(entries)) {
+    :turn_round(_, _) => match way_taken(earlier(entries)) {
       some(:shortcut(index)) => Way.retreat(index)
       else => Way.back(last_reached(entries))
     }
@@ -29,7 +29,7 @@ pub spec fn way_taken(entries: [Entry]) -> Way? {
 pub spec fn part_turned_at(entries: [Entry]) -> Percent? {
   match (try entries.last()).event {
     :set_off(_) => none
-    :turn_round(percent_done) | :turn_resting(percent_done) => percent_done
+    :turn_round(percent_done, _) => percent_done
     else => part_turned_at(earlier(entries))
   }
 }
@@ -38,13 +38,13 @@ pub spec fn is_homeward(entries: [Entry]) -> Bool {
   latest = entries.last() else return false
   match latest.event {
     :set_off(:out(_)) => false
-    :set_off(_) | :turn_round(_) | :turn_resting(_) => true
+    :set_off(_) | :turn_round(_, _) => true
     else => is_homeward(earlier(entries))
   }
 }
 
 pub spec fn is_moving(entries: [Entry]) -> Bool {
-  entries.last()?.event is some(:set_off(_) | :resume | :turn_round(_))
+  entries.last()?.event is some(:set_off(_) | :resume | :turn_round(_, false))
 }
 
 // The time on the move since the group last set off, turned round or arrived.
@@ -54,8 +54,8 @@ pub spec fn seconds_moved(entries: [Entry], until: Int) -> Int {
   latest = entries.last() else return 0
   since = max(until - latest.at, 0)
   match latest.event {
-    :arrive(_, _) | :turn_resting(_) => 0
-    :set_off(_) | :turn_round(_) => since
+    :arrive(_, _) | :turn_round(_, true) => 0
+    :set_off(_) | :turn_round(_, false) => since
     :pause => seconds_moved(earlier(entries), latest.at)
     :resume => seconds_moved(earlier(entries), latest.at) + since
   }
@@ -76,8 +76,7 @@ pub spec fn ticked(entries: [Entry]) -> [Ticked] {
 pub spec fn parts(entries: [Entry]) -> [(Way, Int)] {
   latest = entries.last() else return []
   before = earlier(entries)
-  if latest.event is :turn_round(_) | :turn_resting(_) | :arrive(_, none)
-      and way_taken(before) is some(way) {
+  if latest.event is :turn_round(_, _) | :arrive(_, none) and way_taken(before) is some(way) {
     parts(before) + [(way, seconds_moved(before, latest.at))]
   } else {
     parts(before)

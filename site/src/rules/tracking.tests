@@ -37,7 +37,7 @@ test "a planned stop runs down while the group stays" {
 }
 
 test "turning round halfway leaves half of the way down" {
-  found = after([first_leg, (1350, :turn_round(50))], 1350)
+  found = after([first_leg, (1350, :turn_round(50, false))], 1350)
   expect found.is_homeward and left_and_done(found) == (954, 50)
   expect found.trip_home().back_at == 1350 + 954
 }
@@ -96,7 +96,7 @@ test "a part of a descent is timed from the walker's 24 minutes" {
   hike.record(:set_off(:out(1)), 1800)
   halfway = 1800 + 16 * 60
   expect situation_at(mixed_plan(), hike, halfway).trip_home().moving_seconds() == 720 + 1440
-  hike.record(:turn_round(50), halfway)
+  hike.record(:turn_round(50, false), halfway)
   expect left_and_done(situation_at(mixed_plan(), hike, halfway)) == (720, 50)
 }
 
@@ -115,7 +115,7 @@ test "an overdue leg still counts once the group has turned round on it" {
 
   // After 100 minutes on that leg the group is at 147%, so a descent takes 2,117 seconds.
   expect situation_at(plan, hike, 180 * 60).trip_home().moving_seconds() == 3 * 2117
-  hike.record(:turn_round(100), 180 * 60)
+  hike.record(:turn_round(100, false), 180 * 60)
   expect situation_at(plan, hike, 180 * 60).trip_home().moving_seconds() == 3 * 2117
   hike.record(:arrive(2, none), 215 * 60)
   expect situation_at(plan, hike, 215 * 60).trip_home().moving_seconds() == 2 * 2117
@@ -126,14 +126,14 @@ test "no stop is planned on passing a landmark on the way home" {
     first_leg,
     (2700, :arrive(1, none)),
     (2700, :set_off(:out(1))),
-    (2970, :turn_round(10)),
+    (2970, :turn_round(10, false)),
     (3160, :arrive(1, none)),
   ]
   expect after(events, 3160).stop_left == 0
 }
 
 test "the later an overdue part of a leg is, the more is left, up to all of it" {
-  events: List<(Int, Event)> = [first_leg, (1350, :turn_round(50))]
+  events: List<(Int, Event)> = [first_leg, (1350, :turn_round(50, false))]
 
   // After 5,000 seconds the group is at 224%, so that half of the leg takes 2,137.
   (moved, left) = each((954, 0), (1000, 46), (1908, 954), (5000, 2137))

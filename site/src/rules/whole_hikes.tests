@@ -155,7 +155,7 @@ fn play(edit rng: Rng, check: fn(Model, Hike, Int)) {
   for way in route {
     is_part = turns_midway and way == :back(2)
     moved = model.sample(way, 0).planned * (20 + rng.below(110)) / 100
-    hike.record(if is_part { :turn_round(50) } else { :set_off(way) }, now)
+    hike.record(if is_part { :turn_round(50, false) } else { :set_off(way) }, now)
     hike.record(:pause, now + moved / 2)
     hike.record(:resume, now + moved / 2 + 300)
     now += moved + 300
