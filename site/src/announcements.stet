@@ -21,7 +21,7 @@ fn about_halt(item: Item, situation: Situation, is_moving: Bool) -> Announcement
     }
     :rest(names, seconds) => {
       who = words.listed(names)
-      text = if item.at > situation.now {
+      text = if not item.is_rest_due(situation.now) {
         "A rest is coming at {estimated_time(item.at)}, for {who}."
       } else if is_moving {
         "Stop for a rest now: {words.duration(seconds)} for {who}."

@@ -4,7 +4,7 @@ import storage
 import time { TimeOfDay }
 import extra/sortable { Move }
 import ./local_time { on_day_of, seconds_now }
-import ./rules/agenda { begins_with_rest }
+import ./rules/agenda { has_rest_due }
 import ./rules/choices { Choice, event_for }
 import ./rules/fixes { Fix, Outcome, Span, Timeline, minute_of }
 import ./rules/forecast { advise }
@@ -90,10 +90,10 @@ pub fn skip_ahead(seconds: Size) {
 
 pub fn choose(choice: Choice) {
   // This goes by what the page says, so it's read before the press brings the clock up to date.
-  is_rest_due = @forecast is some(shown) and begins_with_rest(shown.trip, @now)
+  is_rest_due = @forecast is some(shown) and has_rest_due(shown.trip, @now)
   if not accepts_press() { return }
   happened =
-    event_for(choice, @situation else return, @progress, is_rest_due: is_rest_due) else return
+    event_for(choice, @situation else return, @progress, is_rest_due) else return
   (seen, at) = (@hike, @now)
 
   // Another tab may have ticked something that this one hasn't heard of yet.

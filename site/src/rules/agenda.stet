@@ -38,9 +38,12 @@ pub fn agenda(trip: Trip, now: Int) -> List<Item> {
   items + [Item { at, happening: :home }]
 }
 
-// A group that has halted is then told to rest until a time.
-pub fn begins_with_rest(trip: Trip, now: Int) -> Bool {
-  agenda(trip, now).any(item => item.at == now and item.happening is :rest(_, _))
+// A rest is due when nothing that takes time comes before it. The callouts, the large button and a
+// turn in a rest all go by this.
+pub fn Item.is_rest_due(self, now: Int) -> Bool { @happening is :rest(_, _) and @at == now }
+
+pub fn has_rest_due(trip: Trip, now: Int) -> Bool {
+  agenda(trip, now).any(item => item.is_rest_due(now))
 }
 
 fn turns_before(trip: Trip, stage: Int) -> Bool {

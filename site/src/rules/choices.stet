@@ -1,4 +1,5 @@
 // What the leader can tick next.
+import ./agenda { has_rest_due }
 import ./forecast { Forecast }
 import ./hike { Event, Progress }
 import ./routes { may_be_offered, way_home }
@@ -44,13 +45,19 @@ pub fn suggested(situation: Situation, forecast: Forecast, is_moving: Bool) -> C
   claim if forecast.advice is :go_on(_) { result is some(:go_on | :reach | :pause | :resume) }
   claim if result is none { situation.underway is none and situation.landmark == 0 }
 
-  if situation.underway is none {
+  current = situation.underway else {
     return if forecast.advice is :go_on(_) { :go_on } else { ways_home(situation).first() }
   }
 
   if forecast.advice is :turn_back and not situation.is_heading_home() { return :turn_round }
   if not is_moving { return :resume }
-  if forecast.trip.schedule.ahead().first()?.activity is some(:rest(_)) { :pause } else { :reach }
+
+  // With none of the leg left, a rest that's due is taken at the landmark, so that's ticked first.
+  if current.seconds_left > 0 and has_rest_due(forecast.trip, situation.now) {
+    :pause
+  } else {
+    :reach
+  }
 }
 
 // The leader has the last word, so going on can be recorded even where it isn't advised.
@@ -106,12 +113,13 @@ spec fn records(event: Event, choice: Choice, situation: Situation, progress: Pr
   }
 }
 
-// Returns the entry for the log, or none if the moment for this choice has passed.
+// Returns the entry for the log, or none if the moment for this choice has passed. `is_rest_due` is
+// what the page was saying when the leader chose, which may be a few seconds behind `situation`.
 pub fn event_for(
   choice: Choice,
   situation: Situation,
   progress: Progress,
-  is_rest_due: Bool = false,
+  is_rest_due: Bool,
 ) -> Event? {
   claim (result is not none) == possible(situation, progress.is_moving).has(choice)
   claim if result is some(event) {

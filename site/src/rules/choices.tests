@@ -1,7 +1,7 @@
 import random
-import ./agenda { agenda, begins_with_rest }
+import ./agenda { agenda, has_rest_due }
 import ./drawn { Mix, People, Terrain, any_ground, any_plan, one_of }
-import ./examples { hike_out, person, situation_at, stretch, tick, trail_of }
+import ./examples { hike_of, hike_out, person, situation_at, stretch, tick, trail_of }
 import ./forecast { advise, last_start_home, spare }
 import ./ground { Surface }
 import ./group { Equipment }
@@ -45,7 +45,26 @@ test "a choice whose moment has passed isn't logged" {
     each(Choice.reach, :pause, :turn_round, :go_home(:back(0))),
     situation,
     Progress {},
+    each(false, true),
   ) is none
+}
+
+// The walker needs a rest after 31 minutes, so it's nearly due on reaching L1 after 30.
+fn lead_and_rest(seconds_moved: Int) -> (Choice?, Bool) {
+  plan = Plan {
+    trail: trail_of([stretch(1), stretch(1)]),
+    members: [person(:on_foot, 2, rest_minutes: 5, rest_every: 31)],
+  }
+
+  situation = situation_at(plan, hike_of(plan, [(0, :go_on)], started: 0), seconds_moved)
+  forecast = advise(situation)
+  (suggested(situation, forecast, true), has_rest_due(forecast.trip, seconds_moved))
+}
+
+test lead_and_rest {
+  1799 => (:reach, false)
+  1800 => (:reach, true)
+  1860 => (:pause, true)
 }
 
 const rough = Terrain { length: (1, 40), slope: (-12, 12), surfaces: Surface.all, width: (30, 59) }
@@ -105,7 +124,7 @@ test "a leader who ticks anything, at any time, is always shown a way home" (see
     choices = possible(situation, progress.is_moving)
     lead = suggested(situation, forecast, progress.is_moving) else choices[0]
     choice = if rng.below(2) == 0 { lead } else { one_of(edit rng, choices) }
-    tick(edit hike, plan, choice, now, is_rest_due: begins_with_rest(forecast.trip, now))
+    tick(edit hike, plan, choice, now, is_rest_due: has_rest_due(forecast.trip, now))
 
     // Only an arrival tells the guide anything about how far there is to go.
     if choice is :pause | :resume | :go_on | :turn_round {

@@ -1,5 +1,7 @@
 // People and ground with round numbers, so that the tests' answers can be worked out by hand.
+import ./agenda { has_rest_due }
 import ./choices { Choice, event_for }
+import ./forecast { advise }
 import ./ground { Ground, Length, Slope, Surface }
 import ./group { Equipment, Member, RestInterval, RestLength, Speed }
 import ./hike { Event, Hike }
@@ -63,10 +65,11 @@ pub fn situation_at(plan: Plan, hike: Hike, now: Int, deadline: Int? = none) -> 
     else panic("the hike fits the plan")
 }
 
-// Ticks a choice, as the page does. `is_rest_due` stands for what the page was saying then.
-pub fn tick(edit hike: Hike, plan: Plan, choice: Choice, at: Int, is_rest_due: Bool = false) {
-  event =
-    event_for(choice, situation_at(plan, hike, at), hike.progress(at), is_rest_due: is_rest_due)
+// Ticks a choice, as the page does. `is_rest_due` overrides what the page would be saying then.
+pub fn tick(edit hike: Hike, plan: Plan, choice: Choice, at: Int, is_rest_due: Bool? = none) {
+  found = situation_at(plan, hike, at)
+  is_due = is_rest_due else (choice is :turn_round and has_rest_due(advise(found).trip, at))
+  event = event_for(choice, found, hike.progress(at), is_due)
   hike.record(event else panic("that can't be ticked here"), at)
 }
 
@@ -75,7 +78,7 @@ pub fn hike_of(
   plan: Plan,
   presses: [(Int, Choice)],
   started: Int,
-  is_rest_due: Bool = false,
+  is_rest_due: Bool? = none,
 ) -> Hike {
   var hike = Hike { started }
   for (at, choice) in presses { tick(edit hike, plan, choice, at, is_rest_due: is_rest_due) }
