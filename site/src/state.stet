@@ -92,8 +92,7 @@ pub fn choose(choice: Choice) {
   // This goes by what the page says, so it's read before the press brings the clock up to date.
   is_rest_due = @forecast is some(shown) and has_rest_due(shown.trip, @now)
   if not accepts_press() { return }
-  happened =
-    event_for(choice, @situation else return, @progress, is_rest_due) else return
+  happened = event_for(choice, @situation else return, @progress, is_rest_due) else return
   (seen, at) = (@hike, @now)
 
   // Another tab may have ticked something that this one hasn't heard of yet.

@@ -21,8 +21,8 @@ pub data Limits { surfaces: List<Surface>, steepest: Steepness, width: Inches, t
 pub const no_limits = Limits { surfaces: Surface.all, steepest: 100, width: 6, takes_steps: true }
 
 // `speed` is on level pavement. They need to rest for `rest_minutes` after each `rest_every`
-// minutes on the move. `entered` has those of their limits that the leader put in, since `limits`
-// can't show one that this equipment's guess covers.
+// minutes on the move. The rules go by `limits`. Only their form reads `entered_limits`, which
+// entered.stet explains.
 pub data Member {
   key id: Int,
   name: Name,
@@ -31,10 +31,10 @@ pub data Member {
   rest_minutes: RestLength,
   rest_every: RestInterval,
   limits: Limits,
-  entered: Limits = no_limits,
+  entered_limits: Limits = no_limits,
 }
 
-pub Member is Json
+pub Member is Json { entered_limits as "entered" }
 
 // These are only first guesses for a person's form, since no two chairs or cycles are alike.
 pub fn Equipment.usual_limits(self) -> Limits {

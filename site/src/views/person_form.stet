@@ -1,21 +1,15 @@
 import editing { Draft }
 import widgets/dialog
-import ../rules/entered { Entered, entered_for, stricter, with_changes }
+import ../rules/entered { LimitsEditor, first_equipment }
 import ../rules/ground { Surface }
-import ../rules/group { Equipment, Limits, Member, no_limits }
+import ../rules/group { Equipment, Limits, Member }
 import ../state
 import ./field { Field }
 
-const blank = Entered {
-  limits: no_limits,
-  equipment: :trail_wheelchair,
-  edited: Equipment.trail_wheelchair.usual_limits(),
-}
-
 fn start_blank(edit draft: Draft<Member?>, id: Int) {
   draft.id.set(id)
-  draft.equipment.set(blank.equipment)
-  draft.limits.set(blank.edited)
+  draft.equipment.set(first_equipment)
+  draft.limits.set(first_equipment.usual_limits())
 }
 
 // Edits the person who has this id, or adds one if nobody has.
@@ -24,33 +18,29 @@ pub view PersonForm(id: Int, on.close) {
 
   // allow(unchecked-edit): Only another tab can change it, and the draft takes that in at once.
   var draft = Draft.of(@saved).preset((edit new) => if @saved is none { start_blank(edit new, id) })
-  live on_record = @saved.map(entered_for) else blank
-  var on_opening = @on_record.limits
-  var own = @on_record
+  var editor = LimitsEditor(@saved)
   live chosen = @draft.equipment.value() else panic("some equipment is always chosen")
 
   // A field that's empty, or makes no sense, leaves its limit as it was.
   fn note_edits() {
-    before = @own.limits_for(@chosen)
-    @own.note(@chosen, Limits {
-      surfaces: @draft.limits.surfaces.value() else before.surfaces,
-      steepest: @draft.limits.steepest.value() else before.steepest,
-      width: @draft.limits.width.value() else before.width,
-      takes_steps: @draft.limits.takes_steps.value() else before.takes_steps,
+    suggested = @editor.suggested_for(@chosen)
+    @editor.note(@chosen, Limits {
+      surfaces: @draft.limits.surfaces.value() else suggested.surfaces,
+      steepest: @draft.limits.steepest.value() else suggested.steepest,
+      width: @draft.limits.width.value() else suggested.width,
+      takes_steps: @draft.limits.takes_steps.value() else suggested.takes_steps,
     })
   }
 
   fn choose(equipment: Equipment) {
     note_edits()
     @draft.equipment.set(equipment)
-    @draft.limits.set(@own.limits_for(equipment))
+    @draft.limits.set(@editor.suggested_for(equipment))
   }
 
-  // A limit that another tab has entered meanwhile is kept too.
   fn save(member: Member) {
     note_edits()
-    both = with_changes(@on_record.limits, @on_opening, @own.limits)
-    state.save_member(Member { ..member, limits: stricter(member.limits, both), entered: both })
+    state.save_member(@editor.to_save(member, @saved))
     on.close()
   }
 
