@@ -187,7 +187,7 @@ test "wherever a double tap lands, its second half changes nothing" {
   }
 }
 
-// The tests from here on press by key or far apart, where only the pause after a tick can help.
+// The tests from here on press by key or far apart, where only the second guard can help.
 
 test "a key ticks nothing within 0.7 seconds of a tick, and one that's refused doesn't add to that" {
   set_time_limit(120s)
@@ -244,4 +244,10 @@ test "a double tap on a tick doesn't shorten the stop" {
   for button in ["Set off for L2", "Shorten the stop"] { tab.click(button) }
   expect advice(tab)[0] == "8:40 AM · On the way to L2"
   expect offered(tab) == "L4 is within reach if the stop at L2 is cut to 14 min. Back at 12:30 PM."
+}
+
+test "ending a finished hike doesn't start another" {
+  tab = open_ticked(long_plan(), [("08:00", :go_on), ("08:10", :turn_round), ("08:16", :reach)])
+  for button in ["End hike", "Start the hike now"] { tab.press_in(button, "enter") }
+  expect tab.is_visible("Start the hike now")
 }

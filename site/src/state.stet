@@ -3,8 +3,8 @@ import json { Json }
 import storage
 import time { TimeOfDay }
 import extra/sortable { Move }
+import ./double_taps
 import ./local_time { on_day_of, seconds_now }
-import ./rules/agenda { has_rest_due }
 import ./rules/choices { Choice, event_for }
 import ./rules/fixes { Fix, Outcome, Span, Timeline, minute_of }
 import ./rules/forecast { advise }
@@ -41,10 +41,12 @@ pub live progress = @hike?.progress(@now) else Progress {}
 pub live situation = tracking.situation(@plan, @progress, @now, on_day_of(@started, @plan.deadline))
 pub live forecast = @situation.map(found => advise(found))
 
+fn read_clock() { @clock = seconds_now() }
+
 task keep_time {
   loop {
     await sleep(10s)
-    @clock = seconds_now()
+    read_clock()
   }
 }
 
@@ -52,35 +54,25 @@ task keep_time {
 task catch_up {
   loop {
     await Window.wait_for(["visibilitychange", "focus"])
-    @clock = seconds_now()
+    read_clock()
   }
 }
 
-// Nothing is ticked just after a tick or an answer, even by a key, or far from the first press.
-pub action settle() {
-  restart if running
-
-  await sleep(700ms)
-}
-
-fn accepts_press() -> Bool {
-  if settle.running { return false }
-  settle()
-  @clock = seconds_now()
-  true
-}
-
 pub fn start_hike() {
-  if not accepts_press() { return }
-  fresh = Hike { started: @clock }
-  @saved.change(it => if it.hike is none { it.hike = fresh })
+  double_taps.guard(() => {
+    read_clock()
+    fresh = Hike { started: @clock }
+    @saved.change(it => if it.hike is none { it.hike = fresh })
+  })
 }
 
 pub fn start_rehearsal() {
-  if not accepts_press() { return }
-  start = @started
-  @saved.change(it => if it.hike is none {
-    (it.hike, it.rehearsal_clock) = (Hike { started: start }, start)
+  double_taps.guard(() => {
+    read_clock()
+    start = @started
+    @saved.change(it => if it.hike is none {
+      (it.hike, it.rehearsal_clock) = (Hike { started: start }, start)
+    })
   })
 }
 
@@ -88,20 +80,23 @@ pub fn skip_ahead(seconds: Size) {
   @saved.change(it => if edit it.rehearsal_clock is some(time) { time += seconds })
 }
 
-pub fn choose(choice: Choice) {
-  // This goes by what the page says, so it's read before the press brings the clock up to date.
-  is_rest_due = @forecast is some(shown) and has_rest_due(shown.trip, @now)
-  if not accepts_press() { return }
-  happened = event_for(choice, @situation else return, @progress, is_rest_due) else return
-  (seen, at) = (@hike, @now)
+// `is_rest_due` is what the page was saying, though the rest may have ended since that was drawn.
+pub fn choose(choice: Choice, is_rest_due: Bool) {
+  double_taps.guard(() => {
+    read_clock()
+    happened = event_for(choice, @situation else return, @progress, is_rest_due) else return
+    (seen, at) = (@hike, @now)
 
-  // Another tab may have ticked something that this one hasn't heard of yet.
-  @saved.change(it => if it.hike == seen and edit it.hike is some(log) { log.record(happened, at) })
+    // Another tab may have ticked something that this one hasn't heard of yet.
+    @saved.change(it => if it.hike == seen and edit it.hike is some(log) {
+      log.record(happened, at)
+    })
+  })
 }
 
 // Returns false if the ticks are no longer those that were `seen`.
 pub fn undo_tick(seen: [Entry]) -> Bool {
-  @clock = seconds_now()
+  read_clock()
   @saved.change(it => if edit it.hike is some(log) { log.undo(seen) } else { false })
 }
 
@@ -118,7 +113,7 @@ pub fn timeline(entries: [Entry]) -> Timeline {
 }
 
 pub fn fix_ticks(fix: Fix, seen: [Entry]) -> Outcome {
-  @clock = seconds_now()
+  read_clock()
   known = timeline(seen)
   @saved.change(it => {
     if edit it.hike is some(log) { fixes.apply(edit log, fix, known, it.plan) } else { :outdated }
@@ -150,8 +145,10 @@ pub fn set_title(title: Str) { @saved.change(it => it.plan.title = title) }
 pub fn save_leg(leg: Leg) { @saved.change(it => it.plan.put_leg(leg)) }
 
 pub fn shorten_stop(at: Landmark, seen: Leg, minutes: Minutes) {
-  if not accepts_press() { return }
-  @saved.change(it => it.plan.shorten_stop(at, seen, minutes))
+  double_taps.guard(() => {
+    read_clock()
+    @saved.change(it => it.plan.shorten_stop(at, seen, minutes))
+  })
 }
 
 // A hike's log names legs and shortcuts by position, so none can go or move until it has ended.

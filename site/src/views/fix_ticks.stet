@@ -1,6 +1,7 @@
 // The list of ticks, from which the leader puts them right.
 import icons { Icon }
 import widgets/dialog
+import ../double_taps
 import ../local_time { clock_time }
 import ../rules/fixes { lacks_resume, suggests_missed_tick }
 import ../rules/hike { Entry }
@@ -14,7 +15,7 @@ pub fn open() { @is_open = true }
 
 fn close() {
   @is_open = false
-  state.settle()
+  double_taps.guard_after_dialog()
 }
 
 pub view Reminder(ticks: [Entry]) {

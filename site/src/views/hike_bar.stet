@@ -2,6 +2,7 @@
 import icons { Icon }
 import widgets/dialog
 import widgets/toasts
+import ../double_taps
 import ../local_time { clock_time }
 import ../rules/hike { Entry, Hike }
 import ../rules/trips { Trip }
@@ -21,7 +22,9 @@ pub action end_hike() {
       accept: "End it",
       is_destructive: true,
     )
-  state.settle()
+
+  // If nothing was asked, this still keeps the same press from starting another hike.
+  double_taps.guard_after_dialog()
   if is_sure { state.end_hike() }
 }
 
@@ -32,7 +35,7 @@ action ask_to_undo(ticks: List<Entry>) {
   question = "Undo {words.tick(last.event, state.plan.trail)} at {clock_time(last.at)}?"
   detail = "That time will be lost. Ticking it again takes the time then, until you change it under “Fix ticks”."
   is_sure = await dialog.confirm(question, detail: detail, accept: "Undo it", is_destructive: true)
-  state.settle()
+  double_taps.guard_after_dialog()
   if is_sure and not state.undo_tick(ticks) {
     toasts.show("The ticks have changed in another tab, so nothing was undone.", kind: :warning)
   }

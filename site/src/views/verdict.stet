@@ -1,6 +1,7 @@
 // The advice, beside the buttons that the leader answers it with.
 import ../local_time { clock_time }
-import ../rules/choices { possible, suggested }
+import ../rules/agenda { has_rest_due }
+import ../rules/choices { Choice, possible, suggested }
 import ../rules/forecast { Forecast }
 import ../rules/trips { Situation }
 import ../state
@@ -49,15 +50,17 @@ view Choices(situation: Situation, forecast: Forecast) {
   live lead = suggested(situation, forecast, state.progress.is_moving)
   live others = possible(situation, state.progress.is_moving).filter(choice => choice != @lead)
 
+  fn choose(choice: Choice) {
+    state.choose(choice, has_rest_due(forecast.trip, situation.now))
+  }
+
   if @lead is some(choice) {
-    <button class="lead" on.click={state.choose(choice)}>
+    <button class="lead" on.click={choose(choice)}>
       {verdicts.label(choice, situation, forecast.advice)}
     </button>
   }
   for i, choice in @others key i {
-    <button on.click={state.choose(choice)}>
-      {verdicts.label(choice, situation, forecast.advice)}
-    </button>
+    <button on.click={choose(choice)}>{verdicts.label(choice, situation, forecast.advice)}</button>
   }
 }
 
