@@ -1,17 +1,18 @@
 // The advice, in words that can be read at a glance.
 import ./local_time { clock_time, estimated_time }
 import ./rules/choices { Choice }
-import ./rules/forecast {
-  Advice, Forecast, SoonerWay, advise, cuts_into_margin, last_start_home, meets_deadline,
-  sooner_way, spare,
-}
+import ./rules/forecast { Advice, Forecast, advise, last_start_home, meets_deadline, spare }
 import ./rules/offers { Offer }
+import ./rules/sooner_ways { SoonerWay, cuts_into_margin, sooner_way }
 import ./rules/trail { Trail }
 import ./rules/trips { Situation, Trip }
 import ./words
 
 pub type Tone = go | turn | late
-pub data Verdict { tone: Tone, headline: Text, detail: Text }
+
+// Speak says the headline, and then `sooner_way`. That gives no time, so that it stays the same as
+// the minutes pass.
+pub data Verdict { tone: Tone, headline: Text, detail: Text, sooner_way: Text? = none }
 
 // Only the browser can word a time, so this says which time it was asked for.
 spec fn gives_return(detail: Str, trip: Trip) -> Bool {
@@ -49,6 +50,10 @@ fn return_sentence(situation: Situation, trip: Trip) -> Text {
   "Back at {estimated_time(trip.back_at)}{by}, {outcome(situation, trip)}."
 }
 
+fn sooner_opening(situation: Situation, way: SoonerWay) -> Text {
+  "There’s a sooner way by {situation.trail.name_of(way.turn)}"
+}
+
 fn sooner_sentence(situation: Situation, way: SoonerWay) -> Text {
   claim result.starts_with("There’s a sooner way by {situation.trail.name_of(way.turn)}")
   claim any estimated_time(at) returned shown {
@@ -57,10 +62,10 @@ fn sooner_sentence(situation: Situation, way: SoonerWay) -> Text {
 
   claim if way.skips_stops { result.contains(", skipping planned stops") }
 
-  by = [situation.trail.name_of(way.turn)] + situation.shortcuts_on(way.trip)
+  opening = [sooner_opening(situation, way)] + situation.shortcuts_on(way.trip)
   skipping = if way.skips_stops { ", skipping planned stops" } else { "" }
   down = estimated_time(way.trip.back_at)
-  "There’s a sooner way by {by.join(" and ")}{skipping}: down at {down}, {outcome(situation, way.trip)}."
+  "{opening.join(" and ")}{skipping}: down at {down}, {outcome(situation, way.trip)}."
 }
 
 fn out_of_reach(situation: Situation, forecast: Forecast) -> Verdict {
@@ -183,7 +188,11 @@ pub fn during_hike(situation: Situation, forecast: Forecast) -> Verdict {
   if forecast.trip.stages.is_empty() { return out_of_reach(situation, forecast) }
   verdict = turning_back(situation, forecast.trip)
   way = sooner_way(situation, forecast) else return verdict
-  Verdict { ..verdict, detail: "{verdict.detail} {sooner_sentence(situation, way)}" }
+  Verdict {
+    ..verdict,
+    detail: "{verdict.detail} {sooner_sentence(situation, way)}",
+    sooner_way: "{sooner_opening(situation, way)}.",
+  }
 }
 
 pub fn after_hike(ended: Int, deadline: Int) -> Verdict {

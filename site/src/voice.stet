@@ -1,9 +1,8 @@
 // Says the advice and the announcements aloud, for a leader whose hands are busy.
 import browser
 import ./announcements { announcements }
-import ./rules/forecast { sooner_way }
 import ./state
-import ./verdicts
+import ./verdicts { Verdict }
 
 pub port Speaker {
   say(text: Str)
@@ -24,20 +23,19 @@ var screen_hold: WakeLockSentinel? = none
 
 live is_guiding = @is_on and state.hike is not none and not state.progress.is_finished()
 
-// This gives no time, so that it stays the same as the minutes pass.
-live way_down: List<Text> = if state.situation is some(situation)
-    and state.forecast is some(forecast)
-    and sooner_way(situation, forecast) is some(way) {
-  ["There’s a sooner way by {situation.trail.name_of(way.turn)}."]
+live verdict: Verdict? = if state.situation is some(situation)
+    and state.forecast is some(forecast) {
+  verdicts.during_hike(situation, forecast)
 } else {
-  []
+  none
 }
 
 live lines: List<Text> = if state.situation is some(situation)
-    and state.forecast is some(forecast) {
-  [verdicts.during_hike(situation, forecast).headline]
-    + @way_down
-    + announcements(situation, forecast.trip, state.progress.is_moving).map(it => it.text)
+    and state.forecast is some(forecast)
+    and @verdict is some(verdict) {
+  var found: List<Text> = [verdict.headline]
+  if verdict.sooner_way is some(way) { found.push(way) }
+  found + announcements(situation, forecast.trip, state.progress.is_moving).map(it => it.text)
 } else {
   []
 }
@@ -54,7 +52,7 @@ task speak {
     }
 
     said = @lines
-    for line in @way_down { _ = ways_said.add(line) }
+    if @verdict?.sooner_way is some(way) { _ = ways_said.add(way) }
     plan = state.plan
     await until @lines != said
 
