@@ -3,7 +3,7 @@ import ./local_time { clock_time, estimated_time }
 import ./rules/choices { Choice }
 import ./rules/forecast { Advice, Forecast, advise, last_start_home, meets_deadline, spare }
 import ./rules/offers { Offer }
-import ./rules/sooner_ways { SoonerWay, cuts_into_margin, sooner_way }
+import ./rules/sooner_ways { SoonerWay, has_no_sooner_way, sooner_way }
 import ./rules/trail { Trail }
 import ./rules/trips { Situation, Trip }
 import ./words
@@ -36,10 +36,9 @@ fn return_sentence(situation: Situation, trip: Trip) -> Text {
   claim gives_return(result, trip)
 
   // Time is only said to be spare if the margin is whole.
-  spec over = trip.back_at + situation.margin - situation.deadline
-  claim if over <= 0 {
+  claim if meets_deadline(situation, trip) {
     result.ends_with(" to spare.")
-  } else if over <= situation.margin {
+  } else if trip.back_at <= situation.deadline {
     result.ends_with(" into your margin.")
   } else {
     result.ends_with(" after the deadline.")
@@ -119,7 +118,7 @@ pub fn before_hike(situation: Situation, forecast: Forecast) -> Verdict {
 }
 
 pub fn during_hike(situation: Situation, forecast: Forecast) -> Verdict {
-  spec is_on_time = forecast.trip.back_at + situation.margin <= situation.deadline
+  spec is_on_time = meets_deadline(situation, forecast.trip)
   claim match forecast.advice {
     :go_on(turn) =>
       result.tone == :go and result.headline == "Go on as far as {situation.trail.name_of(turn)}"
@@ -135,24 +134,10 @@ pub fn during_hike(situation: Situation, forecast: Forecast) -> Verdict {
     at == forecast.trip.back_at or at == sooner_way(situation, forecast)?.trip.back_at
   }
 
-  // A group that's told to turn back isn't left to find an earlier return in the table.
+  // A group that's told to turn back isn't left to find an earlier return in the table, nor does a
+  // planned stop hide one from a group that would be late.
   claim if result.headline is "Turn back here" | "Turn back now" {
-    every option in forecast.options {
-      if option.trip.back_at.ceil_div(60) < forecast.trip.back_at.ceil_div(60) {
-        result.detail.contains("There’s a sooner way by ")
-      }
-    }
-  }
-
-  // Nor does a planned stop hide one from a group that would be late.
-  claim if result.headline is "Turn back here" | "Turn back now"
-      and cuts_into_margin(situation, forecast.trip) {
-    every option in forecast.options {
-      if situation.without_stops(option.trip) returns hurried
-          and hurried.back_at.ceil_div(60) < forecast.trip.back_at.ceil_div(60) {
-        result.detail.contains("There’s a sooner way by ")
-      }
-    }
+    has_no_sooner_way(situation, forecast) or result.detail.contains("There’s a sooner way by ")
   }
 
   claim if result.headline == "Turn back here" {
@@ -165,7 +150,7 @@ pub fn during_hike(situation: Situation, forecast: Forecast) -> Verdict {
   claim if advise(situation) returns advised
       and forecast == advised
       and (result.headline.starts_with("Go on") or result.tone == :go) {
-    is_on_time and meets_deadline(situation, forecast.trip)
+    is_on_time and situation.is_timed_fairly(forecast.trip)
   }
 
   detail = return_sentence(situation, forecast.trip)

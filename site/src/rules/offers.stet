@@ -203,7 +203,7 @@ pub proof fn an_offer_is_safe(situation: Situation) {
   claim if advise(situation) returns forecast and offer(situation, forecast) returns some(found) {
     not situation.is_homeward
       and situation.is_timed_fairly(found.trip)
-      and found.trip.back_at + situation.margin <= situation.deadline
+      and meets_deadline(situation, found.trip)
       and situation.may_offer(found.trip.stages)
   }
 }

@@ -1,26 +1,24 @@
 // Going on can get a group down sooner than turning back, if a shortcut lies ahead. That changes no
 // advice, and is only pointed out.
-import ./forecast { Forecast, Option, advise, spare }
+import ./forecast { Forecast, Option, advise, meets_deadline, spare }
 import ./trail { Landmark }
 import ./trips { Situation, Trip }
-
-// A return is shown rounded up to the minute.
-fn minute_shown(trip: Trip) -> Int { trip.back_at.ceil_div(60) }
 
 // A way down by a landmark ahead. Its trip is the table's, unless it `skips_stops`.
 pub data SoonerWay { turn: Landmark, trip: Trip, skips_stops: Bool }
 
-pub spec fn cuts_into_margin(situation: Situation, trip: Trip) -> Bool {
-  trip.back_at + situation.margin > situation.deadline
+// The claims compare returns as they're shown, rounded up to the minute.
+spec fn is_sooner(trip: Trip, other: Trip) -> Bool {
+  trip.back_at.ceil_div(60) < other.back_at.ceil_div(60)
 }
 
 // Stops are skipped only by a group that would be late by turning `back`, and to win a minute.
 spec fn SoonerWay.is_by(self, situation: Situation, option: Option, back: Trip) -> Bool {
   @turn == option.turn
     and if @skips_stops {
-      cuts_into_margin(situation, back)
+      not meets_deadline(situation, back)
         and @trip == situation.without_stops(option.trip)
-        and @trip.back_at.ceil_div(60) < option.trip.back_at.ceil_div(60)
+        and is_sooner(@trip, option.trip)
     } else {
       @trip == option.trip
     }
@@ -28,13 +26,12 @@ spec fn SoonerWay.is_by(self, situation: Situation, option: Option, back: Trip) 
 
 // If this trip beats turning `back`, the way that's `told` is earlier, or as early and no farther.
 spec fn isnt_missed(told: SoonerWay?, turn: Landmark, trip: Trip, back: Trip) -> Bool {
-  minute = trip.back_at.ceil_div(60)
-  if minute >= back.back_at.ceil_div(60) { return true }
+  if not is_sooner(trip, back) { return true }
   way = told else return false
-  way.trip.back_at.ceil_div(60) < minute
-    or (way.trip.back_at.ceil_div(60) == minute and way.turn <= turn)
+  is_sooner(way.trip, trip) or (not is_sooner(trip, way.trip) and way.turn <= turn)
 }
 
+// That goes for the table's trip, and for a group that would be late, the same with no stops.
 spec fn misses_no_way_by(
   told: SoonerWay?,
   situation: Situation,
@@ -42,11 +39,18 @@ spec fn misses_no_way_by(
   back: Trip,
 ) -> Bool {
   isnt_missed(told, option.turn, option.trip, back)
-    and if cuts_into_margin(situation, back)
+    and if not meets_deadline(situation, back)
         and situation.without_stops(option.trip) returns hurried {
           isnt_missed(told, option.turn, hurried, back)
         }
 }
+
+// No landmark ahead gets the group down sooner than turning back.
+pub spec fn has_no_sooner_way(situation: Situation, forecast: Forecast) -> Bool {
+  every option in forecast.options { misses_no_way_by(none, situation, option, forecast.trip) }
+}
+
+fn minute_shown(trip: Trip) -> Int { trip.back_at.ceil_div(60) }
 
 fn way_by(situation: Situation, option: Option, back: Trip) -> SoonerWay {
   claim result.is_by(situation, option, back) and misses_no_way_by(result, situation, option, back)
@@ -67,7 +71,7 @@ fn way_by(situation: Situation, option: Option, back: Trip) -> SoonerWay {
 pub fn sooner_way(situation: Situation, forecast: Forecast) -> SoonerWay? {
   claim if result is some(way) {
     forecast.advice is :turn_back
-      and way.trip.back_at.ceil_div(60) < forecast.trip.back_at.ceil_div(60)
+      and is_sooner(way.trip, forecast.trip)
       and any option in forecast.options { way.is_by(situation, option, forecast.trip) }
   }
 
