@@ -38,7 +38,7 @@ fn about_halt(item: Item, situation: Situation, is_moving: Bool) -> Announcement
 fn about_helpers(situation: Situation, trip: Trip) -> Announcement? {
   if situation.is_on_barred_shortcut() { return none }
   passage = situation.underway?.passage else (try trip.stages.first()).passage
-  jobs = try words.helper_jobs(passage.helper_spot, passage.ground, situation.pace.members)
+  jobs = try words.helper_jobs(passage.helper_spot, passage.ground, situation.readings.members)
   Announcement {
     topic: :helpers,
     text: "Helpers needed before {situation.trail.name_of(passage.to)}. {jobs}",

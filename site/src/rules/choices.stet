@@ -11,7 +11,7 @@ pub type Choice = go_on | go_home(Way) | reach | pause | resume | turn_round
 
 spec fn suits_everyone(situation: Situation, choice: Choice) -> Bool {
   :go_home(way) = choice else return true
-  may_be_offered(situation.trail, situation.pace.members, way)
+  may_be_offered(situation.trail, situation.readings.members, way)
 }
 
 spec fn starts_here(situation: Situation, choice: Choice) -> Bool {
@@ -25,7 +25,7 @@ fn ways_home(situation: Situation) -> List<Choice> {
   claim every choice in result { starts_here(situation, choice) }
   claim result.is_empty() == (situation.landmark == 0)
 
-  route = way_home(situation.trail, situation.pace, situation.landmark)
+  route = way_home(situation.trail, situation.readings, situation.landmark)
   first = route.first() else return []
   if first.way is :back(_) { return [:go_home(first.way)] }
   [:go_home(first.way), :go_home(:back(situation.landmark - 1))]
@@ -106,9 +106,9 @@ spec fn records(event: Event, choice: Choice, situation: Situation, progress: Pr
       choice is :turn_round and done == current.percent_done and not situation.is_heading_home()
     :arrive(landmark, timed) => choice is :reach
       and landmark == current.passage.to
-      and (timed is not none) == (progress.share is none)
+      and (timed is not none) == (progress.percent_done_at_turn is none)
       and if timed is some(sample) {
-        is_sample_of(sample, situation.pace.as_ticked, current.passage, progress.moved)
+        is_sample_of(sample, situation.readings.as_ticked, current.passage, progress.moved)
       }
   }
 }
@@ -136,7 +136,7 @@ pub fn event_for(
   match choice {
     :go_on => :set_off(:out(situation.landmark))
     :go_home(way) => :set_off(way)
-    :reach => arrival(situation.pace.as_ticked, (try situation.underway).passage, progress)
+    :reach => arrival(situation.readings.as_ticked, (try situation.underway).passage, progress)
     :pause => :pause
     :resume => :resume
     :turn_round =>

@@ -52,7 +52,7 @@ pub fn as_planned(members: [Member]) -> Readings { Readings(Pace(members), Pace(
 pub fn climb(deadline_minutes: Int, margin_minutes: Size = 0) -> Situation {
   Situation {
     trail: trail_of(List.filled(3, stretch(1, slope: 10))),
-    pace: as_planned([person(:on_foot, 2, rest_minutes: 10, rest_every: 60)]),
+    readings: as_planned([person(:on_foot, 2, rest_minutes: 10, rest_every: 60)]),
     now: 0,
     deadline: deadline_minutes * 60,
     margin: margin_minutes * 60,

@@ -138,7 +138,11 @@ test time_of_added_resume {
 fn after_removing_rest(index: Size) -> (Int, Int, Int?)? {
   hike = try fixed(with_four_rests(), :remove_rest(index))
   progress = hike.progress(3630)
-  (hike.entries.size, progress.ticked[0].sample.actual, progress.share.map(percent => Int(percent)))
+  (
+    hike.entries.size,
+    progress.ticked[0].sample.actual,
+    progress.percent_done_at_turn.map(percent => Int(percent)),
+  )
 }
 
 test after_removing_rest {

@@ -80,12 +80,13 @@ pub data Ticked { way: Way, sample: Sample }
 pub data Part { way: Way, moved: Size }
 
 // Where the log leaves the group. `landmark` is the last one reached, and `moved` is their time on
-// the move since then. `share` is how much of a leg they had done, if they turned round on it.
+// the move since then. `percent_done_at_turn` is none unless they've turned round since last
+// setting off.
 pub data Progress {
   landmark: Landmark = 0,
   farthest: Landmark = 0,
   way: Way? = none,
-  share: Percent? = none,
+  percent_done_at_turn: Percent? = none,
   moved: Size = 0,
   is_moving: Bool = false,
   is_homeward: Bool = false,
@@ -102,8 +103,8 @@ fn Progress.pass(edit self, seconds: Size) {
   if @is_moving { @moved += seconds }
 }
 
-fn Progress.begin(edit self, way: Way, share: Percent?) {
-  (@way, @share, @moved) = (way, share, 0)
+fn Progress.begin(edit self, way: Way, percent_done_at_turn: Percent?) {
+  (@way, @percent_done_at_turn, @moved) = (way, percent_done_at_turn, 0)
   @is_homeward = way is not :out(_)
 }
 
@@ -176,7 +177,7 @@ pub fn Hike.undo(edit self, seen: [Entry]) -> Bool {
 spec fn Progress.is_read_from(self, entries: [Entry], now: Int) -> Bool {
   @landmark == log.last_reached(entries)
     and @way == log.way_taken(entries)
-    and @share == log.part_turned_at(entries)
+    and @percent_done_at_turn == log.percent_done_at_turn(entries)
     and @is_homeward == log.is_homeward(entries)
     and @is_moving == log.is_moving(entries)
     and @moved == log.seconds_moved(entries, now)

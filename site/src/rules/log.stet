@@ -26,11 +26,11 @@ pub spec fn way_taken(entries: [Entry]) -> Way? {
 }
 
 // How much of a leg was done, if the group has turned round since it last set off.
-pub spec fn part_turned_at(entries: [Entry]) -> Percent? {
+pub spec fn percent_done_at_turn(entries: [Entry]) -> Percent? {
   match (try entries.last()).event {
     :set_off(_) => none
     :turn_round(percent_done, _) => percent_done
-    else => part_turned_at(earlier(entries))
+    else => percent_done_at_turn(earlier(entries))
   }
 }
 

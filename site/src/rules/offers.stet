@@ -53,7 +53,7 @@ fn is_deciding_rest(members: [Member], minutes: Int) -> Bool {
 fn may_move_rests(situation: Situation, trip: Trip, at: Landmark, off: Int) -> Bool {
   at == situation.landmark
     or (at == situation.landmark + 1 and trip.stages[0].seconds == 0)
-    or is_deciding_rest(situation.pace.members, situation.trail.stop_at(at) - off + 1)
+    or is_deciding_rest(situation.readings.members, situation.trail.stop_at(at) - off + 1)
 }
 
 spec fn back_with(situation: Situation, trip: Trip, at: Landmark, off: Int) -> Int {

@@ -32,7 +32,7 @@ test "a cut can win more than its own minutes, by moving the rests" {
   var situation = climb(142)
   situation.trail = trail_of([stretch(1), stretch(1.36)])
   situation.trail.legs[0].stop_minutes = 5
-  situation.pace = as_planned([
+  situation.readings = as_planned([
     person(:on_foot, 2.4, rest_minutes: 10, rest_every: 60),
     person(:on_foot, 2.4, rest_minutes: 5, rest_every: 32),
   ])
@@ -76,8 +76,8 @@ fn any_hike(edit rng: Rng, plan: Plan) -> (Hike, Int) {
   (hike, now)
 }
 
-// A plain model of the ticket. It makes each edit that there is to the plan, and reads the table
-// again. Returns each row that it finds, with the one that would be preferred first.
+// A plain model of README.md's rule. It makes each edit that there is to the plan, and reads the
+// table again. Returns each row that it finds, with the one that would be preferred first.
 fn every_edit(plan: Plan, hike: Hike, now: Int) -> List<Terms> {
   var rows = List<Terms>()
   for index, leg in plan.trail.legs {

@@ -11,12 +11,18 @@ pub const assist_minutes = 3
 // A whole passage that's been ticked off, as the plan now has it, with the time on the move.
 pub data Timing { passage: Passage, seconds: Size }
 
-// How much of their own time someone has shown that they need. It's a fraction, to save rounding.
-data Share { taken: Int, own: Int } where 0 <= taken <= own and own > 0
+// How much of their entered time someone has shown that they need: the group's seconds on a
+// surface, over theirs for the same ground. It's a fraction, to save rounding.
+data Share { taken: Int, without_helpers: Int }
+  where 0 <= taken <= without_helpers and without_helpers > 0
 
 spec fn Share.is_from(self, totals: (Int, Int)) -> Bool {
-  (taken, own) = totals
-  if taken < own { @taken == taken and @own == own } else { @taken == @own }
+  (taken, without_helpers) = totals
+  if taken < without_helpers {
+    @taken == taken and @without_helpers == without_helpers
+  } else {
+    @taken == @without_helpers
+  }
 }
 
 // The group learns its pace from `samples`, and each person's share comes from `timings`. A
@@ -80,7 +86,7 @@ spec fn helping_seconds(members: [Member], passage: Passage) -> Int {
 }
 
 // Returns what the plan would give a passage if this member were the slowest.
-fn own_seconds(member: Member, members: [Member], passage: Passage) -> Int {
+fn seconds_with_helpers(member: Member, members: [Member], passage: Passage) -> Int {
   claim result == seconds_for(member, passage.ground) + helping_seconds(members, passage)
 
   seconds_for(member, passage.ground) + 60 * helper_minutes(members, passage)
@@ -101,8 +107,12 @@ fn share_on(surface: Surface, member: Member, timings: [Timing]) -> Share {
 
   here = timings.filter(timing => timing.passage.ground.surface == surface)
   taken = here.sum(timing => Int(timing.seconds))
-  own = here.sum(timing => seconds_for(member, timing.passage.ground))
-  if taken < own { Share { taken, own } } else { Share { taken: 1, own: 1 } }
+  without_helpers = here.sum(timing => seconds_for(member, timing.passage.ground))
+  if taken < without_helpers {
+    Share { taken, without_helpers }
+  } else {
+    Share { taken: 1, without_helpers: 1 }
+  }
 }
 
 fn Pace.slowest_by_plan(self, ground: Ground) -> Member {
@@ -119,7 +129,7 @@ pub fn Pace.planned_seconds(self, passage: Passage) -> Int {
   claim result - helping_seconds(@members, passage)
     == seconds_for(@slowest_by_plan(passage.ground), passage.ground)
 
-  own_seconds(@slowest_by_plan(passage.ground), @members, passage)
+  seconds_with_helpers(@slowest_by_plan(passage.ground), @members, passage)
 }
 
 // Returns that time, revised by what the group as a whole has done on the surface.
@@ -129,28 +139,30 @@ pub fn Pace.group_seconds(self, passage: Passage) -> Int {
 
 // These seconds ask a member to beat their entered pace by no more than they have on this surface.
 spec fn Pace.has_shown(self, member: Member, passage: Passage, seconds: Int) -> Bool {
-  own = own_seconds(member, @members, passage)
-  (taken_so_far, own_so_far) = totals_on(passage.ground.surface, member, @timings)
-  seconds >= own or (taken_so_far < own_so_far and seconds * own_so_far >= own * taken_so_far)
+  with_helpers = seconds_with_helpers(member, @members, passage)
+  (taken, without_helpers) = totals_on(passage.ground.surface, member, @timings)
+  seconds >= with_helpers
+    or (taken < without_helpers and seconds * without_helpers >= with_helpers * taken)
 }
 
-// Returns a member's own time for a passage, multiplied by their share.
-fn Pace.shown_seconds(self, index: Size, passage: Passage, own: Int) -> Int {
-  proved require index < @members.size and own == own_seconds(@members[index], @members, passage)
+// Returns a member's time for a passage, with helpers, multiplied by their share.
+fn Pace.shown_seconds(self, index: Size, passage: Passage, with_helpers: Int) -> Int {
+  proved require index < @members.size
+    and with_helpers == seconds_with_helpers(@members[index], @members, passage)
   claim @has_shown(@members[index], passage, result)
   claim not @has_shown(@members[index], passage, result - 1)
 
   share = @shares[Int(passage.ground.surface)][index]
-  (own * share.taken).ceil_div(share.own)
+  (with_helpers * share.taken).ceil_div(share.without_helpers)
 }
 
-// Returns each member's own time, revised by the group's pace or their share, whichever is slower.
+// Returns each member's time, revised by the group's pace or their share, whichever is slower.
 fn Pace.seconds_each(self, passage: Passage) -> List<Int> {
   spec by_group = @percent(passage.ground.surface)
   claim result.size == @members.size
   claim every i in 0..result.size { @has_shown(@members[i], passage, result[i]) }
   claim every i in 0..result.size {
-    least = (own_seconds(@members[i], @members, passage) * by_group).ceil_div(100)
+    least = (seconds_with_helpers(@members[i], @members, passage) * by_group).ceil_div(100)
     result[i] == least
       or (result[i] > least and not @has_shown(@members[i], passage, result[i] - 1))
   }
@@ -158,8 +170,8 @@ fn Pace.seconds_each(self, passage: Passage) -> List<Int> {
   percent = @percent(passage.ground.surface)
   helping = 60 * helper_minutes(@members, passage)
   List.filled_by(@members.size, i => {
-    own = seconds_for(@members[i], passage.ground) + helping
-    max((own * percent).ceil_div(100), @shown_seconds(i, passage, own))
+    with_helpers = seconds_for(@members[i], passage.ground) + helping
+    max((with_helpers * percent).ceil_div(100), @shown_seconds(i, passage, with_helpers))
   })
 }
 
@@ -225,7 +237,7 @@ pub proof fn no_leg_is_quicker(pace: Pace, other: Pace, passage: Passage) {
 pub fn Pace.slowest(self, passage: Passage) -> Member {
   claim @members.has(result)
   claim if @seconds(passage) == @group_seconds(passage) {
-    own_seconds(result, @members, passage) == @planned_seconds(passage)
+    seconds_with_helpers(result, @members, passage) == @planned_seconds(passage)
   } else {
     not @has_shown(result, passage, @seconds(passage) - 1)
   }

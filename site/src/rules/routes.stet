@@ -44,16 +44,17 @@ pub spec fn leads(route: [Passage], from: Int, to: Int) -> Bool {
 }
 
 // Returns the best first passage from a landmark, given the time home from each earlier one.
-fn best_exit(trail: Trail, pace: Readings, from: Landmark, seconds_home: [Int]) -> Passage {
+fn best_exit(trail: Trail, readings: Readings, from: Landmark, seconds_home: [Int]) -> Passage {
   require 0 < from <= trail.legs.size
-  claim result.to < result.from == from and is_fit_way_back(trail, pace.members, result)
+  claim result.to < result.from == from and is_fit_way_back(trail, readings.members, result)
 
   var best = trail.leg_back(from - 1)
   for index in 0..trail.shortcuts.size {
-    if is_barred(trail, pace.members, :shortcut(index)) { continue }
+    if is_barred(trail, readings.members, :shortcut(index)) { continue }
     exit = trail.shortcut_home(index) else continue
     if exit.from != from { continue }
-    if pace.seconds(exit) + seconds_home[exit.to] < pace.seconds(best) + seconds_home[best.to] {
+    if readings.seconds(exit) + seconds_home[exit.to]
+        < readings.seconds(best) + seconds_home[best.to] {
       best = exit
     }
   }
@@ -62,28 +63,28 @@ fn best_exit(trail: Trail, pace: Readings, from: Landmark, seconds_home: [Int]) 
 }
 
 // Returns the time on the move from each landmark to the trailhead, as far as `last`.
-fn times_home(trail: Trail, pace: Readings, last: Landmark) -> List<Int> {
+fn times_home(trail: Trail, readings: Readings, last: Landmark) -> List<Int> {
   var seconds_home: List<Int> = [0]
   for landmark in 1..=last {
-    exit = best_exit(trail, pace, landmark, seconds_home)
-    seconds_home.push(pace.seconds(exit) + seconds_home[exit.to])
+    exit = best_exit(trail, readings, landmark, seconds_home)
+    seconds_home.push(readings.seconds(exit) + seconds_home[exit.to])
   }
 
   seconds_home
 }
 
-pub fn way_home(trail: Trail, pace: Readings, from: Landmark) -> List<Passage> {
+pub fn way_home(trail: Trail, readings: Readings, from: Landmark) -> List<Passage> {
   require from <= trail.legs.size
-  claim every passage in result { is_fit_way_back(trail, pace.members, passage) }
+  claim every passage in result { is_fit_way_back(trail, readings.members, passage) }
   claim leads(result, from, 0)
 
-  seconds_home = times_home(trail, pace, from)
+  seconds_home = times_home(trail, readings, from)
   var route = List<Passage>(), landmark = from
   while landmark > 0 {
     // The route so far is unbroken, and ends where the next passage will begin.
     invariant leads(route, from, landmark)
 
-    exit = best_exit(trail, pace, landmark, seconds_home)
+    exit = best_exit(trail, readings, landmark, seconds_home)
     landmark = exit.to
     route.push(exit)
   }

@@ -3,9 +3,9 @@ import ./ground { Ground, Length }
 import ./trail { Shortcut, Way }
 
 fn ways_from_the_top(shortcuts: List<Shortcut>) -> List<Way> {
-  pace = as_planned([person(:on_foot, 2), person(:handcycle, 4)])
+  readings = as_planned([person(:on_foot, 2), person(:handcycle, 4)])
   trail = trail_of([stretch(1), stretch(1), stretch(1)], shortcuts: shortcuts)
-  way_home(trail, pace, 3).map(passage => passage.way)
+  way_home(trail, readings, 3).map(passage => passage.way)
 }
 
 const retraced: List<Way> = [:back(2), :back(1), :back(0)]
@@ -32,13 +32,13 @@ test "a shortcut is passed over if it would skip a better one" {
 }
 
 // Tries every route, however slowly.
-fn least_seconds(trail: Trail, pace: Readings, from: Landmark) -> Int {
+fn least_seconds(trail: Trail, readings: Readings, from: Landmark) -> Int {
   if from == 0 { return 0 }
-  var least = pace.seconds(trail.leg_back(from - 1)) + least_seconds(trail, pace, from - 1)
+  var least = readings.seconds(trail.leg_back(from - 1)) + least_seconds(trail, readings, from - 1)
   for index in 0..trail.shortcuts.size {
     exit = trail.shortcut_home(index) else continue
     if exit.from == from {
-      least = min(least, pace.seconds(exit) + least_seconds(trail, pace, exit.to))
+      least = min(least, readings.seconds(exit) + least_seconds(trail, readings, exit.to))
     }
   }
 
@@ -48,12 +48,12 @@ fn least_seconds(trail: Trail, pace: Readings, from: Landmark) -> Int {
 type End = Int where 0 <= it <= 4
 
 test "no route home is quicker than the one that's found" (cuts: List<(End, End, Length)>) {
-  pace = as_planned([person(:on_foot, 2), person(:handcycle, 4)])
+  readings = as_planned([person(:on_foot, 2), person(:handcycle, 4)])
   grounds = [stretch(5, slope: 9), stretch(8, slope: -4), stretch(3), stretch(9, slope: 2)]
   trail = trail_of(
     grounds,
     shortcuts: cuts.map(((from, to, length)) => cutoff(from, to, stretch(length))),
   )
-  expect way_home(trail, pace, 4).sum(passage => pace.seconds(passage))
-    == least_seconds(trail, pace, 4)
+  expect way_home(trail, readings, 4).sum(passage => readings.seconds(passage))
+    == least_seconds(trail, readings, 4)
 }

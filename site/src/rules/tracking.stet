@@ -23,7 +23,7 @@ fn sample_of(pace: Pace, passage: Passage, moved: Size) -> Sample {
 
 pub fn arrival(pace: Pace, passage: Passage, progress: Progress) -> Event {
   // Nobody knows just how long a part of a leg is, so it can't show a gain.
-  if progress.share is not none { return :arrive(passage.to, none) }
+  if progress.percent_done_at_turn is not none { return :arrive(passage.to, none) }
   :arrive(passage.to, sample_of(pace, passage, progress.moved))
 }
 
@@ -155,44 +155,49 @@ fn readings_so_far(plan: Plan, progress: Progress) -> Readings {
 
 // Returns how much of its way the group has to cover. After turning round, that's the part that was
 // ticked, or the part that its time comes to if a correction has since made that more.
-fn part_to_cover(trail: Trail, pace: Readings, progress: Progress) -> Percent {
-  claim result >= (progress.share else 100)
-  claim if progress.share is some(ticked)
+fn percent_to_cover(trail: Trail, readings: Readings, progress: Progress) -> Percent {
+  claim result >= (progress.percent_done_at_turn else 100)
+  claim if progress.percent_done_at_turn is some(ticked)
       and progress.parts.last() is some(done)
       and trail.passage(done.way) is some(passage) {
-    whole = pace.seconds(passage)
+    whole = readings.seconds(passage)
     (result == 100 or result * whole >= done.moved * 100)
       and (result == ticked or (result - 1) * whole < done.moved * 100)
   }
 
-  ticked = progress.share else return 100
+  ticked = progress.percent_done_at_turn else return 100
   done = progress.parts.last() else return ticked
   passage = trail.passage(done.way) else return ticked
-  (done.moved * 100).ceil_div(pace.seconds(passage)).clamp(ticked, 100)
+  (done.moved * 100).ceil_div(readings.seconds(passage)).clamp(ticked, 100)
 }
 
 // A passage is due after its whole time, or after the part of that which there was to go back over.
 // Once it's overdue, the later it is the more of it is taken to be left.
-spec fn is_judged_by_time(current: Underway, pace: Readings, part: Percent, moved: Size) -> Bool {
-  due = if part == 0 { 1 } else { (pace.seconds(current.passage) * part).ceil_div(100) }
+spec fn is_judged_by_time(
+  current: Underway,
+  readings: Readings,
+  to_cover: Percent,
+  moved: Size,
+) -> Bool {
+  due = if to_cover == 0 { 1 } else { (readings.seconds(current.passage) * to_cover).ceil_div(100) }
   if moved <= due {
     moved + current.seconds_left == due
-      and current.percent_done == 100 - part + (moved * part).ceil_div(due)
+      and current.percent_done == 100 - to_cover + (moved * to_cover).ceil_div(due)
   } else {
     current.seconds_left == min(moved - due, due) and current.percent_done == 100
   }
 }
 
-fn underway(pace: Readings, passage: Passage, part: Percent, moved: Size) -> Underway {
-  claim result.passage == passage and is_judged_by_time(result, pace, part, moved)
+fn underway(readings: Readings, passage: Passage, to_cover: Percent, moved: Size) -> Underway {
+  claim result.passage == passage and is_judged_by_time(result, readings, to_cover, moved)
 
-  expected = max((pace.seconds(passage) * part).ceil_div(100), 1)
-  prove if moved <= expected { moved * part <= expected * part }
-  prove if moved <= expected { (moved * part).ceil_div(expected) <= part }
+  expected = max((readings.seconds(passage) * to_cover).ceil_div(100), 1)
+  prove if moved <= expected { moved * to_cover <= expected * to_cover }
+  prove if moved <= expected { (moved * to_cover).ceil_div(expected) <= to_cover }
   Underway {
     passage,
     seconds_left: min((expected - moved).abs(), expected),
-    percent_done: min(100 - part + (moved * part).ceil_div(expected), 100),
+    percent_done: min(100 - to_cover + (moved * to_cover).ceil_div(expected), 100),
   }
 }
 
@@ -213,7 +218,7 @@ pub spec fn fits(plan: Plan, progress: Progress) -> Bool {
 pub fn situation(plan: Plan, progress: Progress, now: Int, deadline: Int) -> Situation? {
   claim if result is some(found) {
     found.trail == plan.trail
-      and found.pace.members == plan.members
+      and found.readings.members == plan.members
       and found.past == progress.steps
       and found.now == now
       and found.deadline == deadline
@@ -230,37 +235,41 @@ pub fn situation(plan: Plan, progress: Progress, now: Int, deadline: Int) -> Sit
     planned = if has_stop { plan.trail.legs[progress.landmark - 1].stop_minutes * 60 } else { 0 }
     found.underway is none
       and found.stop_left == max(planned - (progress.steps.last()?.seconds else 0), 0)
-      and found.pace == readings_so_far(plan, progress)
+      and found.readings == readings_so_far(plan, progress)
   }
 
   // Between landmarks, the group is on the way that it took, as the plan now has it.
   claim if result is some(found) and progress.way is some(way) {
     before = readings_so_far(plan, progress)
-    part = part_to_cover(plan.trail, before, progress)
+    to_cover = percent_to_cover(plan.trail, before, progress)
     found.underway is some(current)
       and plan.trail.passage(way) == current.passage
-      and is_judged_by_time(current, found.pace, part, progress.moved)
+      and is_judged_by_time(current, found.readings, to_cover, progress.moved)
       and found.stop_left == 0
-      and counts_if_overdue(before.as_ticked, found.pace.as_ticked, current.passage, progress.moved)
-      and counts_if_overdue(before.afresh, found.pace.afresh, current.passage, progress.moved)
+      and counts_if_overdue(
+        before.as_ticked, found.readings.as_ticked, current.passage, progress.moved,
+      )
+      and counts_if_overdue(before.afresh, found.readings.afresh, current.passage, progress.moved)
   }
 
   // A leg that isn't ticked off may yet take any time, so it never makes another look quicker.
   claim if result is some(found) {
-    found.pace.as_ticked.is_no_quicker_than(pace_after(plan, progress.ticked))
-      and found.pace.afresh.is_no_quicker_than(pace_after(plan, ticked_afresh(plan, progress)))
+    found.readings.as_ticked.is_no_quicker_than(pace_after(plan, progress.ticked))
+      and found.readings.afresh.is_no_quicker_than(pace_after(plan, ticked_afresh(plan, progress)))
   }
 
   // No part of a whole leg goes missing between what's done and what's left.
-  claim if result is some(found) and found.underway is some(current) and progress.share is none {
-    whole = found.pace.seconds(current.passage)
+  claim if result is some(found)
+      and found.underway is some(current)
+      and progress.percent_done_at_turn is none {
+    whole = found.readings.seconds(current.passage)
     whole * current.percent_done + 100 * current.seconds_left >= 100 * whole
   }
 
   if not plan.is_ready() or progress.landmark > plan.trail.legs.size { return none }
   halted = Situation {
     trail: plan.trail,
-    pace: readings_so_far(plan, progress),
+    readings: readings_so_far(plan, progress),
     now,
     deadline,
     margin: plan.margin_minutes * 60,
@@ -271,10 +280,10 @@ pub fn situation(plan: Plan, progress: Progress, now: Int, deadline: Int) -> Sit
 
   way = progress.way else return Situation { ..halted, stop_left: stop_left(plan.trail, progress) }
   passage = try plan.trail.passage(way)
-  pace = Readings(
-    revised_pace(halted.pace.as_ticked, passage, progress.moved),
-    revised_pace(halted.pace.afresh, passage, progress.moved),
+  readings = Readings(
+    revised_pace(halted.readings.as_ticked, passage, progress.moved),
+    revised_pace(halted.readings.afresh, passage, progress.moved),
   )
-  part = part_to_cover(plan.trail, halted.pace, progress)
-  Situation { ..halted, pace, underway: underway(pace, passage, part, progress.moved) }
+  to_cover = percent_to_cover(plan.trail, halted.readings, progress)
+  Situation { ..halted, readings, underway: underway(readings, passage, to_cover, progress.moved) }
 }

@@ -7,7 +7,7 @@ import ./trail { Minutes }
 
 // Returns the situation at `now` on the example's climb, which has a stop of 15 minutes at L1.
 fn after(events: [(Int, Event)], now: Int) -> Situation {
-  var plan = Plan { trail: climb(0).trail, members: climb(0).pace.members }
+  var plan = Plan { trail: climb(0).trail, members: climb(0).readings.members }
   plan.trail.legs[0].stop_minutes = 15
   situation_at(plan, logged(events), now)
 }
@@ -59,8 +59,8 @@ fn mixed_plan() -> Plan {
 }
 
 fn last_leg_up_and_down(plan: Plan, hike: Hike, later: Int = 0) -> (Int, Int) {
-  pace = situation_at(plan, hike, hike.last_tick() + later).pace
-  (pace.seconds(plan.trail.leg_out(4)), pace.seconds(plan.trail.leg_back(4)))
+  readings = situation_at(plan, hike, hike.last_tick() + later).readings
+  (readings.seconds(plan.trail.leg_out(4)), readings.seconds(plan.trail.leg_back(4)))
 }
 
 fn seconds_after_climbs(minutes: [Int]) -> (Int, Int) {
@@ -156,7 +156,7 @@ test "going back over part of a leg shows at least the slowness that all of it w
     []
   }
 
-  readings = situation_at(plan, hike, up + down).pace
+  readings = situation_at(plan, hike, up + down).readings
   for pace in [readings.as_ticked, readings.afresh] {
     expect pace.percent(:paved) >= percent_on(climb_so_far + [whole], :paved)
   }

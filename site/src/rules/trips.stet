@@ -12,7 +12,7 @@ pub data Underway { passage: Passage, seconds_left: Size, percent_done: Percent 
 // All that a forecast goes by. Times are in seconds, and `landmark` is the last one reached.
 pub data Situation {
   trail: Trail,
-  pace: Readings,
+  readings: Readings,
   now: Int,
   deadline: Int,
   margin: Size,
@@ -31,7 +31,7 @@ pub data Trip { stages: List<Stage>, schedule: Schedule, back_at: Int }
 // A trip is timed from now, for the whole group, and as tired as they really are.
 pub spec fn Situation.is_timed_fairly(self, trip: Trip) -> Bool {
   trip.back_at == @now + trip.schedule.ahead().sum(step => Int(step.seconds))
-    and trip.schedule.members == @pace.members
+    and trip.schedule.members == @readings.members
     and trip.schedule.past() == @past
     and trip.schedule.moving_seconds() == trip.stages.sum(stage => Int(stage.seconds))
     and trip.schedule.stop_seconds() >= trip.stages.sum(stage => Int(stage.stop))
@@ -63,7 +63,7 @@ fn Situation.timed(self, wait: Size, stages: List<Stage>, rest: Step? = none) ->
   claim result.stages == stages and @is_timed_fairly(result)
   claim @waits_first(result, wait)
 
-  var schedule = Schedule.after(@pace.members, @past)
+  var schedule = Schedule.after(@readings.members, @past)
   if wait > 0 {
     schedule.note(Step { activity: :stop(@landmark), seconds: wait })
   }
@@ -86,7 +86,7 @@ fn Situation.seconds_over(self, passage: Passage) -> Size {
   if @underway is some(current) and current.passage.way == passage.way {
     current.seconds_left
   } else {
-    @pace.seconds(passage)
+    @readings.seconds(passage)
   }
 }
 
@@ -97,7 +97,7 @@ fn Situation.stage_out(self, leg: Size) -> Stage {
   claim if @underway is some(current) and current.passage.way == :out(leg) {
     result.seconds == current.seconds_left
   } else {
-    result.seconds == @pace.seconds(result.passage)
+    result.seconds == @readings.seconds(result.passage)
   }
 
   passage = @trail.leg_out(leg)
@@ -108,8 +108,8 @@ fn Situation.stage_out(self, leg: Size) -> Stage {
 // planned stop.
 spec fn Situation.is_whole_way_home(self, stages: [Stage], from: Int) -> Bool {
   leads(stages.map(stage => stage.passage), from, 0) and every stage in stages {
-    is_fit_way_back(@trail, @pace.members, stage.passage)
-      and stage.seconds == @pace.seconds(stage.passage)
+    is_fit_way_back(@trail, @readings.members, stage.passage)
+      and stage.seconds == @readings.seconds(stage.passage)
       and stage.stop == 0
   }
 }
@@ -117,11 +117,12 @@ spec fn Situation.is_whole_way_home(self, stages: [Stage], from: Int) -> Bool {
 fn Situation.stages_home(self, from: Landmark) -> List<Stage> {
   claim @is_whole_way_home(result, from)
 
-  way_home(@trail, @pace, from).map(passage => Stage { passage, seconds: @pace.seconds(passage) })
+  way_home(@trail, @readings, from)
+    .map(passage => Stage { passage, seconds: @readings.seconds(passage) })
 }
 
 pub spec fn Situation.may_offer(self, stages: [Stage]) -> Bool {
-  every stage in stages { may_be_offered(@trail, @pace.members, stage.passage.way) }
+  every stage in stages { may_be_offered(@trail, @readings.members, stage.passage.way) }
 }
 
 // Returns the trip that goes on as far as `turn`, and then home.
@@ -198,7 +199,7 @@ pub fn Situation.without_stops(self, trip: Trip) -> Trip {
 }
 
 pub fn Situation.is_on_barred_shortcut(self) -> Bool {
-  @underway is some(current) and is_barred(@trail, @pace.members, current.passage.way)
+  @underway is some(current) and is_barred(@trail, @readings.members, current.passage.way)
 }
 
 // The group has turned for home, and can carry on by the way that it took.
@@ -210,15 +211,15 @@ pub fn Situation.is_heading_home(self) -> Bool { @is_homeward and not @is_on_bar
 spec fn Situation.is_first_stage_home(self, stage: Stage, current: Underway) -> Bool {
   (way, back) = (current.passage.way, stage.passage)
   is_reversed = match way {
-    :out(leg) => back.way == :back(leg) and is_fit_way_back(@trail, @pace.members, back)
-    :shortcut(index) if not may_be_offered(@trail, @pace.members, way) => back.way
+    :out(leg) => back.way == :back(leg) and is_fit_way_back(@trail, @readings.members, back)
+    :shortcut(index) if not may_be_offered(@trail, @readings.members, way) => back.way
         == :retreat(index)
       and back.to == current.passage.from
       and back.ground == current.passage.ground.reversed()
     else => return stage == Stage { passage: current.passage, seconds: current.seconds_left }
   }
 
-  hundredths = @pace.seconds(back) * current.percent_done
+  hundredths = @readings.seconds(back) * current.percent_done
   is_reversed and hundredths <= stage.seconds * 100 < hundredths + 100 and stage.stop == 0
 }
 
@@ -228,12 +229,12 @@ fn Situation.first_stage_home(self, current: Underway) -> Stage {
   way = current.passage.way
   passage = match way {
     :out(leg) => @trail.leg_back(leg)
-    :shortcut(index) if is_barred(@trail, @pace.members, way) =>
+    :shortcut(index) if is_barred(@trail, @readings.members, way) =>
       retreat_from(current.passage, index)
     else => return Stage { passage: current.passage, seconds: current.seconds_left }
   }
 
-  Stage { passage, seconds: (@pace.seconds(passage) * current.percent_done).ceil_div(100) }
+  Stage { passage, seconds: (@readings.seconds(passage) * current.percent_done).ceil_div(100) }
 }
 
 // Returns the trip that waits, and then goes straight home.
@@ -259,7 +260,7 @@ pub fn Situation.soonest_trip_home(self) -> Trip {
   claim result.stages == @trip_home().stages and result.back_at <= @trip_home().back_at
 
   var soonest = @trip_home()
-  for rest in Schedule.after(@pace.members, @past).unfinished_rests() {
+  for rest in Schedule.after(@readings.members, @past).unfinished_rests() {
     rested = @timed(0, soonest.stages, rest: rest)
     if rested.back_at < soonest.back_at { soonest = rested }
   }

@@ -78,7 +78,7 @@ test "on the way home, a rest is only called for someone who couldn't get there 
     person(:handcycle, 4, rest_minutes: 10, rest_every: intervals[1]),
   ]
   trail = trail_of(lengths.map(length => stretch(Length.units(length))))
-  trip = Situation { ..climb(600), trail, pace: as_planned(members) }.trip_to(3)
+  trip = Situation { ..climb(600), trail, readings: as_planned(members) }.trip_to(3)
   homeward = trip.stages[3..].sum(stage => Int(stage.seconds))
   for member in members {
     var to_go = trip.moving_seconds(), to_go_when_rested = to_go

@@ -22,14 +22,15 @@ data Model {
 
 fn Model.passage(self, way: Way) -> Passage { @plan.trail.passage(way) else panic("no such way") }
 
-fn Model.own(self, member: Member, way: Way) -> Int {
+fn Model.with_helpers(self, member: Member, way: Way) -> Int {
   passage = @passage(way)
   helped = @plan.members.count(other => other.barrier(passage.ground) is not none)
   seconds_for(member, passage.ground) + 60 * (passage.helper_spot?.minutes else 0) + 180 * helped
 }
 
 fn Model.sample(self, way: Way, actual: Size) -> Sample {
-  planned = @plan.members.map(member => @own(member, way)).max() else panic("nobody is hiking")
+  planned =
+    @plan.members.map(member => @with_helpers(member, way)).max() else panic("nobody is hiking")
   Sample { surface: @passage(way).ground.surface, planned, actual }
 }
 
@@ -55,26 +56,33 @@ fn Model.group_estimate(self, way: Way) -> Int {
   @by_samples(samples, way)
 }
 
-fn Model.own_times_share(self, member: Member, way: Way) -> Int {
-  var taken = 0, own = 0
+fn Model.shown_seconds(self, member: Member, way: Way) -> Int {
+  var taken = 0, without_helpers = 0
   for (done, sample) in @ticked {
     if sample.actual * 3 < sample.planned { continue }
     if @passage(done).ground.surface != @passage(way).ground.surface { continue }
     taken += sample.actual
-    own += seconds_for(member, @passage(done).ground)
+    without_helpers += seconds_for(member, @passage(done).ground)
   }
 
-  if taken < own { (@own(member, way) * taken).ceil_div(own) } else { @own(member, way) }
+  if taken < without_helpers {
+    (@with_helpers(member, way) * taken).ceil_div(without_helpers)
+  } else {
+    @with_helpers(member, way)
+  }
 }
 
 fn Model.seconds(self, way: Way) -> Int {
-  shown = @plan.members.map(member => @own_times_share(member, way))
+  shown = @plan.members.map(member => @shown_seconds(member, way))
   (shown + [@group_estimate(way)]).max() else panic("nobody is hiking")
 }
 
 fn Model.is_set_by(self, member: Member, way: Way) -> Bool {
-  if @seconds(way) == @group_estimate(way) { return @own(member, way) == @sample(way, 0).planned }
-  @own_times_share(member, way) == @seconds(way)
+  if @seconds(way) == @group_estimate(way) {
+    return @with_helpers(member, way) == @sample(way, 0).planned
+  }
+
+  @shown_seconds(member, way) == @seconds(way)
 }
 
 fn Model.second_reading(self) -> Model {
@@ -94,24 +102,23 @@ fn Model.second_reading(self) -> Model {
 const ways: List<Way> = [:out(0), :out(1), :out(2), :back(2), :back(1), :back(0), :shortcut(0)]
 
 fn compare(model: Model, hike: Hike, now: Int) {
-  pace = situation_at(model.plan, hike, now).pace
-  readings = [model, model.second_reading()]
+  readings = situation_at(model.plan, hike, now).readings
+  models = [model, model.second_reading()]
   for way in ways {
-    seconds = pace.seconds(model.passage(way))
-    expect seconds == readings.map(reading => reading.seconds(way)).max()
+    seconds = readings.seconds(model.passage(way))
+    expect seconds == models.map(reading => reading.seconds(way)).max()
 
-    named = pace.slowest(model.passage(way))
-    expect readings.any(
-      reading => reading.seconds(way) == seconds and reading.is_set_by(named, way)
-    )
+    named = readings.slowest(model.passage(way))
+    expect models.any(reading => reading.seconds(way) == seconds and reading.is_set_by(named, way))
   }
 
   // A surface's figure covers the time of each of its legs, and is no more than one of them needs.
   for surface in [Surface.paved, :gravel] {
     passages = ways.map(way => model.passage(way)).filter(it => it.ground.surface == surface)
-    shown = pace.slower_over(passages)
+    shown = readings.slower_over(passages)
     figure = passages.map(passage => shown.percent_of_plan(passage)).max() else continue
-    legs = passages.map(passage => (model.sample(passage.way, 0).planned, pace.seconds(passage)))
+    legs =
+      passages.map(passage => (model.sample(passage.way, 0).planned, readings.seconds(passage)))
     expect legs.all(((planned, seconds)) => (planned * figure).ceil_div(100) >= seconds)
     expect legs.any(((planned, seconds)) => planned * (figure - 1) < seconds * 100)
   }
@@ -202,8 +209,8 @@ test "a corrected plan gives no leg less time than if it had been right from the
   var rng = random.new(seed)
   play(edit rng, (model, hike, now) => {
     if not model.removed.is_empty() { return }
-    corrected = situation_at(model.plan, hike, now).pace
-    from_start = situation_at(model.plan, replayed(hike, model.plan), now).pace
+    corrected = situation_at(model.plan, hike, now).readings
+    from_start = situation_at(model.plan, replayed(hike, model.plan), now).readings
     for way in ways {
       expect corrected.seconds(model.passage(way)) >= from_start.seconds(model.passage(way))
     }

@@ -1,4 +1,4 @@
-// The day's limits, and how the time up to the deadline would be spent.
+// The day's start, deadline and margin, and how the time up to the deadline would be spent.
 import ../rules/forecast { spare }
 import ../rules/trips { Situation, Trip }
 import ../state
@@ -12,42 +12,42 @@ table Use | label: Str {
   margin  | "Margin"
 }
 
-data Share { key use: Use, minutes: Int }
+data Segment { key use: Use, minutes: Int }
 
 // The time on the move takes up the rounding, so that the trip's parts add up to its whole.
-fn shares(situation: Situation, trip: Trip) -> List<Share> {
+fn segments_of(situation: Situation, trip: Trip) -> List<Segment> {
   (rests, stops) = (trip.rest_seconds() / 60, trip.stop_seconds() / 60)
   [
-    Share { use: :moving, minutes: trip.schedule.seconds().ceil_div(60) - rests - stops },
-    Share { use: :rests, minutes: rests },
-    Share { use: :stops, minutes: stops },
-    Share { use: :spare, minutes: max(spare(situation, trip), 0) / 60 },
-    Share { use: :margin, minutes: situation.margin / 60 },
+    Segment { use: :moving, minutes: trip.schedule.seconds().ceil_div(60) - rests - stops },
+    Segment { use: :rests, minutes: rests },
+    Segment { use: :stops, minutes: stops },
+    Segment { use: :spare, minutes: max(spare(situation, trip), 0) / 60 },
+    Segment { use: :margin, minutes: situation.margin / 60 },
   ]
 }
 
 pub view Budget(situation: Situation, trip: Trip) {
-  live parts = shares(situation, trip)
+  live segments = segments_of(situation, trip)
 
   <section class="panel budget">
     <h2>"Time before the storms"</h2>
-    <Limits/>
+    <TimeFields/>
     <div class="bar" aria-hidden="true">
-      for part in @parts if part.minutes > 0 {
-        <span data-use={part.use.name} style.flex-grow="{part.minutes}"></span>
+      for segment in @segments if segment.minutes > 0 {
+        <span data-use={segment.use.name} style.flex-grow="{segment.minutes}"></span>
       }
     </div>
     <dl>
-      for part in @parts {
-        <div data-use={part.use.name}>
-          <dt>{part.use.label}</dt><dd>{words.minutes(part.minutes)}</dd>
+      for segment in @segments {
+        <div data-use={segment.use.name}>
+          <dt>{segment.use.label}</dt><dd>{words.minutes(segment.minutes)}</dd>
         </div>
       }
     </dl>
   </section>
 }
 
-view Limits() {
+view TimeFields() {
   <div class="fields">
     if state.hike is none {
       <label>

@@ -70,9 +70,9 @@ view Travel(situation: Situation, passage: Passage) {
       if trail.shortcut_name(passage.way) is some(name) { " by {name}" }
     </strong>
     <small class="facts">
-      "{words.ground(ground)} · {situation.pace.slowest(passage).name}’s pace"
+      "{words.ground(ground)} · {situation.readings.slowest(passage).name}’s pace"
     </small>
-    if words.helper_jobs(passage.helper_spot, ground, situation.pace.members) is some(jobs) {
+    if words.helper_jobs(passage.helper_spot, ground, situation.readings.members) is some(jobs) {
       <small class="helpers" data-topic="helpers"><Icon name={icons.hand_helping}/>{jobs}</small>
     }
   </div>

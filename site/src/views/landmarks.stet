@@ -27,7 +27,7 @@ fn row_for(situation: Situation, option: Option) -> Row {
   Row {
     number: option.turn,
     name: trail.name_of(option.turn),
-    slowest: situation.pace.slowest(trail.leg_out(option.turn - 1)).name,
+    slowest: situation.readings.slowest(trail.leg_out(option.turn - 1)).name,
     arrive: estimated_time(situation.now + trip.seconds_to(option.turn)),
     back: estimated_time(trip.back_at),
     shortcuts: situation.shortcuts_on(trip).join(" and "),

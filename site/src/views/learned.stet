@@ -54,7 +54,7 @@ pub view Learned(situation: Situation, hike: Hike) {
 // A gain may count on some legs and not on others, so the figure is for the one that gains least.
 view SurfacePace(situation: Situation, surface: Surface) {
   passages = situation.trail.passages().filter(passage => passage.ground.surface == surface)
-  pace = situation.pace.slower_over(passages)
+  pace = situation.readings.slower_over(passages)
   group_percent = pace.percent(surface)
   gains_least = passages.max_by(passage => pace.percent_of_plan(passage))
   percent = gains_least.map(passage => pace.percent_of_plan(passage)) else max(group_percent, 100)
@@ -66,7 +66,7 @@ view SurfacePace(situation: Situation, surface: Surface) {
     </dd>
     <dd class="muted">{evidence(pace, surface)}</dd>
     if percent > group_percent and gains_least is some(passage) {
-      <dd class="muted">"Limited by {situation.pace.slowest(passage).name}’s pace"</dd>
+      <dd class="muted">"Limited by {situation.readings.slowest(passage).name}’s pace"</dd>
     }
   </div>
 }

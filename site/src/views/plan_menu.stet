@@ -12,7 +12,7 @@ import ../rules/trail { Trail }
 import ../state
 import ./hike_bar
 
-action offer(plan: Plan, question: Text, detail: Text) {
+action ask_to_replace(plan: Plan, question: Text, detail: Text) {
   skip if running
 
   if await dialog.confirm(question, detail: detail, accept: "Go ahead", is_destructive: true) {
@@ -21,7 +21,7 @@ action offer(plan: Plan, question: Text, detail: Text) {
 }
 
 fn new_trail() {
-  offer(
+  ask_to_replace(
     Plan { ..state.plan, title: "", trail: Trail {} },
     "Start a new trail?",
     "This one is cleared, and the group stays.",
@@ -47,13 +47,21 @@ pub view PlanMenu() {
     <MenuItem disabled={@is_hiking} on.click={new_trail()}>"New trail, same group"</MenuItem>
     <MenuItem
       disabled={@is_hiking}
-      on.click={offer(Plan {}, "Start from nothing?", "The trail and the group are cleared.")}
+      on.click={ask_to_replace(
+        Plan {},
+        "Start from nothing?",
+        "The trail and the group are cleared.",
+      )}
     >
       "New trail and group"
     </MenuItem>
     <MenuItem
       disabled={@is_hiking}
-      on.click={offer(sample.plan(), "Load the sample?", "It replaces the trail and the group.")}
+      on.click={ask_to_replace(
+        sample.plan(),
+        "Load the sample?",
+        "It replaces the trail and the group.",
+      )}
     >
       "Load the sample"
     </MenuItem>

@@ -16,8 +16,8 @@ const name_width = 9.5
 pub data Point { x: F64, y: F64 }
 
 pub fn Point.toward(self, other: Point, percent: Int) -> Point {
-  share = F64(percent) / 100.0
-  Point { x: @x + (other.x - @x) * share, y: @y + (other.y - @y) * share }
+  fraction = F64(percent) / 100.0
+  Point { x: @x + (other.x - @x) * fraction, y: @y + (other.y - @y) * fraction }
 }
 
 pub fn landmark_points(trail: Trail) -> List<Point> {
