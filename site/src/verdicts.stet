@@ -61,10 +61,10 @@ fn sooner_sentence(situation: Situation, way: SoonerWay) -> Text {
 
   claim if way.skips_stops { result.contains(", skipping planned stops") }
 
-  opening = [sooner_opening(situation, way)] + situation.shortcuts_on(way.trip)
+  shortcuts = situation.shortcuts_on(way.trip).map(name => " and {name}").join("")
   skipping = if way.skips_stops { ", skipping planned stops" } else { "" }
   down = estimated_time(way.trip.back_at)
-  "{opening.join(" and ")}{skipping}: down at {down}, {outcome(situation, way.trip)}."
+  "{sooner_opening(situation, way)}{shortcuts}{skipping}: down at {down}, {outcome(situation, way.trip)}."
 }
 
 fn out_of_reach(situation: Situation, forecast: Forecast) -> Verdict {
