@@ -1,5 +1,7 @@
 import test_tabs { css, open_tab, wait }
-import ./pages { enter, open_with, plan_with_shortcut, shown, simple_plan }
+import ./pages {
+  advice, enter, open_with, plan_with_shortcut, press, press_each, shown, simple_plan,
+}
 import ./rules/examples { stretch, trail_of }
 import ./rules/group { Member }
 
@@ -7,6 +9,35 @@ with test_tabs
 
 test "the page opens on a sample whose last landmark is too far" {
   expect shown(open_tab("/"), ".verdict h2") == ["Marmot Lake is within reach"]
+}
+
+test "README.md's rehearsal of the sample runs as it's shown" {
+  set_time_limit(120s)
+  tab = open_tab("/")
+  at_first = advice(tab)
+  expect at_first == [
+    "If you leave at 7:30 AM",
+    "Marmot Lake is within reach",
+    "Back at 11:33 AM by Mine Road, with 7 min to spare.",
+  ]
+  press(tab, "Rehearse it first")
+  expect advice(tab)[1] == "Go on as far as Marmot Lake"
+  for (button, time) in [
+    ("Set off for Beaver Ponds", "7:30"),
+    ("Skip to next tick", "7:46"),
+    ("+5 min", "7:51"),
+    ("+5 min", "7:56"),
+  ] {
+    press(tab, button)
+    expect advice(tab)[0] == "{time} AM · On the way to Beaver Ponds"
+  }
+
+  press(tab, "We’ve reached Beaver Ponds")
+  expect advice(tab)[1..]
+    == ["Go on as far as Miner’s Creek", "Back at 11:26 AM, with 14 min to spare."]
+  expect shown(tab, ".callouts p") == ["Rest until 8:02 AM, for Maya."]
+  press_each(tab, ["End hike", "End it"])
+  expect advice(tab) == at_first
 }
 
 test "each landmark has its arrival, its return and its spare time" {
